@@ -1,0 +1,64 @@
+// Both poi at one moment, and what it takes for them to tangle or to close a figure.
+import ./circle { Point }
+import ./poi { Poi }
+
+// Cords this near catch on each other. It's the width of a light, and more than two cords can close
+// in on each other in a tick, so they can't pass through each other unseen.
+const clearance = 22.0
+
+// The player reverses the lead poi. Its partner keeps to one spin.
+pub data Pose { lead: Poi, partner: Poi }
+
+pub spec fn follows(before: Pose, after: Pose) -> Bool {
+  poi.glides(before.lead, after.lead) and poi.glides(before.partner, after.partner)
+}
+
+pub fn Pose.advanced(self) -> Pose {
+  claim follows(self, result)
+
+  Pose { lead: @lead.advanced(), partner: @partner.advanced() }
+}
+
+// It isn't enough for the light to be in its starting place, which it can reach with the arm and
+// the poi both at other steps.
+pub fn Pose.closes(self, start: Pose) -> Bool {
+  @lead.arm_step == start.lead.arm_step and @lead.step == start.lead.step
+}
+
+pub fn Pose.is_tangled(self) -> Bool { @cord_gap() < clearance }
+
+// The shortest distance between the two cords.
+pub fn Pose.cord_gap(self) -> F64 {
+  Cord { hand: @lead.hand(), light: @lead.light() }.gap_to(Cord {
+    hand: @partner.hand(),
+    light: @partner.light(),
+  })
+}
+
+data Cord { hand: Point, light: Point }
+
+// Unless two cords cross, they're nearest at an end of one of them.
+fn Cord.gap_to(self, other: Cord) -> F64 {
+  if @parts_ends_of(other) and other.parts_ends_of(self) { return 0.0 }
+  min(@distance_to_ends_of(other), other.distance_to_ends_of(self))
+}
+
+fn Cord.parts_ends_of(self, other: Cord) -> Bool {
+  @side_of(other.hand) * @side_of(other.light) < 0.0
+}
+
+// Positive on one side of the cord's line, and negative on the other.
+fn Cord.side_of(self, point: Point) -> F64 {
+  (along, out) = (@light - @hand, point - @hand)
+  along.x * out.y - along.y * out.x
+}
+
+fn Cord.distance_to_ends_of(self, other: Cord) -> F64 {
+  min(@distance_to(other.hand), @distance_to(other.light))
+}
+
+fn Cord.distance_to(self, point: Point) -> F64 {
+  (along, out) = (@light - @hand, point - @hand)
+  share = (along.x * out.x + along.y * out.y) / along.length().powi(2)
+  (out - along * share.clamp(0.0, 1.0)).length()
+}

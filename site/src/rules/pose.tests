@@ -1,0 +1,52 @@
+import ./circle { Step }
+
+fn pose_at(lead_arm: Step, lead: Step, partner_arm: Step, partner: Step) -> Pose {
+  Pose {
+    lead: Poi { reach: 260, cord: 200, turns: 10, arm_step: lead_arm, step: lead, spin: :loops },
+    partner: Poi {
+      reach: 140,
+      cord: 125,
+      turns: 7,
+      arm_step: partner_arm,
+      step: partner,
+      spin: :petals,
+    },
+  }
+}
+
+test "cords that cross are tangled, though all four ends are far apart" {
+  // The lead hangs down from above the head, and the partner reaches across it from the right.
+  crossed = pose_at(0, 1800, 300, 2700)
+  expect crossed.cord_gap() == 0.0 and crossed.is_tangled()
+}
+
+test "cords that point at each other from opposite sides stop short" {
+  facing = pose_at(0, 1800, 1800, 0)
+  expect facing.cord_gap().is_near(75.0, 1e-6) and not facing.is_tangled()
+}
+
+fn beads_on(poi: Poi) -> List<Point> {
+  List.filled_by(51, i => poi.hand() + (poi.light() - poi.hand()) * (F64(i) / 50.0))
+}
+
+test "the gap is that of the nearest two beads strung on the cords" (a: Step, b: Step, c: Step) {
+  pose = pose_at(0, a, b, c)
+  var nearest = F64.infinity()
+  others = beads_on(pose.partner)
+  for bead in beads_on(pose.lead) {
+    for other in others { nearest = min(nearest, (bead - other).length()) }
+  }
+
+  // A point of one cord is within 2 of a bead, and a point of the other within 1.25.
+  expect nearest - 3.25 <= pose.cord_gap() <= nearest + 1e-6
+}
+
+test "a light that's back in place by other steps closes nothing" {
+  start = pose_at(0, 900, 1800, 1800)
+  mirrored = pose_at(751, 3451, 1800, 1800)
+  expect (mirrored.lead.light() - start.lead.light()).length() < 1.0
+  expect not mirrored.closes(start)
+  expect not pose_at(0, 901, 1800, 1800).closes(start)
+  expect not pose_at(1, 900, 1800, 1800).closes(start)
+  expect start.closes(start)
+}
