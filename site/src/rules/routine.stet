@@ -1,0 +1,77 @@
+// A routine is the written plan for a dance. Nothing here says that it's a safe one: see
+// figure.stet.
+import ./circle { half_turn, steps_per_turn, wrap }
+import ./poi { Poi, Spin, Turns }
+import ./pose { Pose }
+
+const lead_reach = 260
+const partner_reach = 140
+const partner_cord = 125
+
+// A form repeats a phrase of some beats, while the arms make a whole number of laps.
+pub table Form | label: Str  | repeats: Int | phrase_beats: Int | laps: Int {
+  single       | "Single"    | 1            | 12                | 1
+  twofold      | "Twofold"   | 2            | 12                | 1
+  threefold    | "Threefold" | 3            | 8                 | 2
+  fourfold     | "Fourfold"  | 4            | 6                 | 1
+  fivefold     | "Fivefold"  | 5            | 8                 | 2
+  sixfold      | "Sixfold"   | 6            | 4                 | 1
+}
+
+pub fn Form.beats(self) -> Int { @repeats * @phrase_beats }
+pub fn Form.ticks(self) -> Int { @laps * steps_per_turn }
+pub fn Form.ticks_per_beat(self) -> Int { @ticks() / @beats() }
+
+claim every form: Form { form.ticks_per_beat() * form.beats() == form.ticks() }
+
+// Where the lead poi points as its arm first passes the bottom of the circle.
+pub type Facing = inward | outward
+
+pub type CordLength = Int where 120 <= it <= 200
+pub type PetalCount = Int where 3 <= it <= 8
+
+// How far the partner's arm is ahead of the lead's, as on a clock. At 6 they're furthest apart.
+pub type Hours = Int where 1 <= it <= 11
+
+pub data Routine {
+  form: Form,
+  // The lead poi's spin in each beat of the phrase.
+  phrase: List<Spin>,
+  turns: Turns,
+  cord: CordLength,
+  facing: Facing,
+  partner_petals: PetalCount,
+  partner_ahead: Hours,
+} where phrase.size == form.phrase_beats
+
+pub fn Routine.spin_in(self, beat: Int) -> Spin { @phrase[beat.floor_mod(@phrase.size)] }
+
+// The ticks at which the lead poi has to be reversed.
+pub fn Routine.cues(self) -> List<Int> {
+  var cues = List<Int>()
+  for beat in 1..@form.beats() {
+    if @spin_in(beat) != @spin_in(beat - 1) { cues.push(beat * @form.ticks_per_beat()) }
+  }
+
+  cues
+}
+
+// The arm starts so that it passes the bottom halfway to the first cue, and the partner so that it
+// has a petal at the top. That stands both flowers upright.
+pub fn Routine.opening(self) -> Pose {
+  spin = @spin_in(0)
+  ticks_to_bottom = (@cues().first() else @form.ticks()) / 2
+  step_at_bottom = if @facing == :inward { 0 } else { half_turn }
+  arm_step = wrap(half_turn - ticks_to_bottom)
+  step = wrap(step_at_bottom - spin.sign * @turns * ticks_to_bottom)
+  Pose {
+    lead: Poi { reach: lead_reach, cord: @cord, turns: @turns, arm_step, step, spin },
+    partner: @partner_at(wrap(arm_step + @partner_ahead * steps_per_turn / 12)),
+  }
+}
+
+fn Routine.partner_at(self, arm_step: circle.Step) -> Poi {
+  turns = @partner_petals - 1
+  step = wrap(-turns * arm_step)
+  Poi { reach: partner_reach, cord: partner_cord, turns, arm_step, step, spin: :petals }
+}

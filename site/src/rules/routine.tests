@@ -1,0 +1,16 @@
+import ./notation
+
+fn written(text: Str) -> Routine { notation.parse(text) else panic("bad notation") }
+
+test "there's a cue wherever the spin changes, between phrases too" {
+  expect written("twofold.LLLLLLLPPPPP.6.170.outward.6.3").cues() == [1050, 1800, 2850]
+  expect written("twofold.LLLPPPPPPLLL.6.170.outward.6.3").cues() == [450, 1350, 2250, 3150]
+  expect written("sixfold.PPPP.6.170.outward.6.3").cues().is_empty()
+}
+
+test "the opening pose is worked back from the bottom of the circle" {
+  // The first cue is at tick 1500, so the bottom comes at 750, after 4500 steps of the poi.
+  opening = written("single.LLLLLPPPPPPP.6.170.inward.5.6").opening()
+  expect (opening.lead.arm_step, opening.lead.step) == (1050, 2700)
+  expect (opening.partner.arm_step, opening.partner.step) == (2850, 3000)
+}
