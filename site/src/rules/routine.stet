@@ -75,3 +75,25 @@ fn Routine.partner_at(self, arm_step: circle.Step) -> Poi {
   step = wrap(-turns * arm_step)
   Poi { reach: partner_reach, cord: partner_cord, turns, arm_step, step, spin: :petals }
 }
+
+// The pose at `tick` of a perfect dance, given the one before it.
+pub fn Routine.pose_after(self, before: Pose, tick: Int) -> Pose {
+  next = before.advanced()
+  if next.lead.spin == @spin_in(tick / @form.ticks_per_beat()) { return next }
+  Pose { ..next, lead: next.lead.reversed(0) }
+}
+
+pub spec fn is_rehearsal(poses: [Pose], plan: Routine) -> Bool {
+  poses.size == plan.form.ticks() + 1
+    and poses[0] == plan.opening()
+    and every tick in 1..poses.size { poses[tick] == plan.pose_after(poses[tick - 1], tick) }
+}
+
+// Every pose of a perfect dance, by its tick. It carries on through any tangle.
+pub fn Routine.rehearse(self) -> List<Pose> {
+  claim is_rehearsal(result, self)
+
+  var poses: List<Pose> = [@opening()]
+  for tick in 1..=@form.ticks() { poses.push(@pose_after(poses[tick - 1], tick)) }
+  poses
+}

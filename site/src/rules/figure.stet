@@ -1,0 +1,29 @@
+// A Figure is a routine that has been checked. It's the only thing that can be a target, and
+// `Figure.check` is the only way to make one.
+import ./circle { steps_between }
+import ./pose { Pose }
+import ./routine { Routine }
+
+pub type Figure { pub readonly plan: Routine, pub readonly poses: List<Pose> }
+  claim routine.is_rehearsal(@poses, @plan)
+  claim every moment in @poses { not moment.is_tangled() }
+  claim @poses[@poses.size - 1].closes(@poses[0])
+
+pub type Flaw = tangled(tick: Int) | open(steps_short: Int)
+
+pub fn Figure.check(plan: Routine) -> Figure {
+  spec danced = plan.rehearse()
+  claim succeeds
+    == (danced[danced.size - 1].closes(danced[0])
+      and every moment in danced { not moment.is_tangled() })
+  claim if succeeds { result.plan == plan }
+
+  poses = plan.rehearse()
+  if poses.find_where(moment => moment.is_tangled()) is some(tick) { fail Flaw.tangled(tick) }
+  (first, last) = (poses[0], poses[poses.size - 1])
+  if not last.closes(first) {
+    fail Flaw.open(steps_between(first.lead.step, last.lead.step))
+  }
+
+  Figure { plan, poses }
+}
