@@ -79,7 +79,8 @@ fn Routine.partner_at(self, arm_step: circle.Step) -> Poi {
 // The pose at `tick` of a perfect dance, given the one before it.
 pub fn Routine.pose_after(self, before: Pose, tick: Int) -> Pose {
   next = before.advanced()
-  if next.lead.spin == @spin_in(tick / @form.ticks_per_beat()) { return next }
+  is_cue = tick < @form.ticks() and next.lead.spin != @spin_in(tick / @form.ticks_per_beat())
+  if not is_cue { return next }
   Pose { ..next, lead: next.lead.reversed(0) }
 }
 

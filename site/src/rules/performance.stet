@@ -1,0 +1,76 @@
+// One attempt at a figure: every pose so far, and the ticks at which the player pressed.
+import ./figure { Figure }
+import ./pose { Pose, follows }
+
+pub type Ending = closed | open | tangled
+
+pub type Performance {
+  pub readonly target: Frozen<Figure>,
+  // These are by tick, so the last is the present. The stage draws nothing but these.
+  pub readonly poses: List<Pose>,
+  pub readonly presses: List<Int> = [],
+}
+  claim 1 <= @poses.size <= @target.poses.size
+  // Whenever the player presses, no light jumps, no arm falters and no cord changes its length.
+  claim every tick in 1..@poses.size { follows(@poses[tick - 1], @poses[tick]) }
+  // A dance never carries on through a tangle.
+  claim every tick in 0..@poses.size - 1 { not @poses[tick].is_tangled() }
+
+pub fn Performance.new(target: Frozen<Figure>) -> Performance {
+  claim result.poses == [target.poses[0]]
+
+  Performance { target, poses: [target.poses[0]] }
+}
+
+pub fn Performance.tick(self) -> Int { @poses.size - 1 }
+pub fn Performance.now(self) -> Pose { @poses[@tick()] }
+
+// None while the dance is still going.
+pub fn Performance.ending(self) -> Ending? {
+  spec is_home =
+    @now().lead.arm_step == @poses[0].lead.arm_step and @now().lead.step == @poses[0].lead.step
+  spec has_tangled = any moment in @poses { moment.is_tangled() }
+  claim (result == :tangled) == has_tangled
+  claim (result == :closed) == (@poses.size == @target.poses.size and is_home and not has_tangled)
+
+  if @now().is_tangled() { return :tangled }
+  if @poses.size < @target.poses.size { return none }
+  if @now().closes(@poses[0]) { :closed } else { :open }
+}
+
+// Stops early if the dance ends. A tick that has passed changes nothing.
+pub fn Performance.advance_to(edit self, tick: Int) {
+  while @tick() < tick and @ending() is none { @poses.push(@now().advanced()) }
+}
+
+pub fn Performance.reverse(edit self) {
+  claim @poses.size == old @poses.size
+  claim (@now().lead.spin != old @now().lead.spin) == (old @ending() is none)
+  claim identical(@now().lead.light(), old @now().lead.light())
+  claim @now().lead.cord == old @now().lead.cord and @now().partner == old @now().partner
+
+  // What has been drawn stays as it was.
+  claim every tick in 0..@tick() { @poses[tick] == (old @poses)[tick] }
+
+  if @ending() is not none { return }
+  tick = @tick()
+  @poses[tick].lead = @now().lead.reversed(tick - @nearest_beat_tick(tick))
+  @presses.push(tick)
+}
+
+pub fn Performance.nearest_beat_tick(self, tick: Int) -> Int {
+  beat = @target.plan.form.ticks_per_beat()
+  (tick + beat / 2) / beat * beat
+}
+
+// Dances to the end, with a press at each of these ticks.
+pub fn replay(target: Frozen<Figure>, presses: [Int]) -> Performance {
+  var dance = Performance(target)
+  for tick in presses {
+    dance.advance_to(tick)
+    dance.reverse()
+  }
+
+  dance.advance_to(target.plan.form.ticks())
+  dance
+}

@@ -1,0 +1,26 @@
+// The figures that the page asks for, from the easiest to the hardest.
+import ./figure { Figure }
+import ./notation
+
+pub table Piece | title: Str   | written: Str {
+  lotus         | "Lotus"      | "single.LLLLLPPPPPPP.6.180.inward.5.4"
+  lily          | "Water Lily" | "single.LLLPPPPPPLLL.4.190.inward.5.3"
+  dragonfly     | "Dragonfly"  | "twofold.LLLLLLLPPPPP.6.170.outward.6.3"
+  lantern       | "Lantern"    | "twofold.LLLLLLLLLPPP.6.190.outward.6.9"
+  clover        | "Clover"     | "threefold.LLLLLPPP.4.190.outward.3.9"
+  iris          | "Iris"       | "threefold.LLPPPPPP.7.180.inward.6.4"
+  rose          | "Wild Rose"  | "fivefold.LLLLLPPP.4.180.outward.5.3"
+  star          | "Star Anise" | "fivefold.LLLLLPPP.4.200.inward.5.3"
+  dogwood       | "Dogwood"    | "fourfold.LLPPPP.9.180.inward.4.8"
+  camellia      | "Camellia"   | "fivefold.LLLPPPPP.6.180.outward.5.3"
+  frost         | "Frost"      | "sixfold.LPPP.10.180.inward.6.4"
+  dahlia        | "Dahlia"     | "fivefold.LLPPPPPP.8.180.outward.5.9"
+}
+
+// These get the same check as anyone else's routine.
+pub fn Piece.figure(self) -> Frozen<Figure> {
+  plan = notation.parse(@written) else panic("a piece's notation is damaged")
+  Frozen.of(Figure.check(plan) catch _ { panic("a piece tangles or doesn't close") })
+}
+
+pub fn Piece.next(self) -> Piece? { Piece.all.get(Int(self) + 1) }
