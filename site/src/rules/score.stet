@@ -1,0 +1,70 @@
+// How well a performance followed its target.
+import ./circle { steps_between }
+import ./performance { Ending, Performance }
+
+// The light is on the figure while its cord is within 20° of the target's.
+const tolerance_steps = 200
+
+pub const percent_for_star = [70, 90, 98]
+
+pub data Score { ending: Ending, percent_traced: Int }
+
+// None until the dance has ended.
+pub fn of(dance: Performance) -> Score? {
+  claim result?.ending == dance.ending()
+
+  Score { ending: try dance.ending(), percent_traced: percent_traced(dance) }
+}
+
+pub fn Score.stars(self) -> Int {
+  claim (result > 0) == (@ending == :closed and @percent_traced >= 70)
+
+  if @ending != :closed { return 0 }
+  percent_for_star.count(needed => @percent_traced >= needed)
+}
+
+// Rounds down, so 100 means that the light never left the figure.
+fn percent_traced(dance: Performance) -> Int {
+  var traced = 0
+  for tick in 1..dance.poses.size {
+    apart = steps_between(dance.poses[tick].lead.step, dance.target.poses[tick].lead.step)
+    if apart <= tolerance_steps { traced += 1 }
+  }
+
+  traced * 100 / dance.target.plan.form.ticks()
+}
+
+// A stray press is one that no cue asked for.
+pub type Timing = exact | early | late | stray
+
+pub data Press { tick: Int, timing: Timing }
+
+// Each cue is answered by the first press that's nearer to it than to any other beat.
+pub fn judge_presses(dance: Performance) -> List<Press> {
+  var waiting = Set.of(dance.target.plan.cues()), judged = List<Press>()
+  for tick in dance.presses {
+    beat_tick = dance.nearest_beat_tick(tick)
+    timing = if waiting.has(beat_tick) {
+      timing_of(tick - beat_tick, dance.target.plan.turns)
+    } else {
+      :stray
+    }
+
+    waiting.swap_remove(beat_tick)
+    judged.push(Press { tick, timing })
+  }
+
+  judged
+}
+
+// A press is exact if it's too near its cue to take the light off the figure.
+fn timing_of(ticks_late: Int, turns: Int) -> Timing {
+  if 2 * turns * ticks_late.abs() <= tolerance_steps { return :exact }
+  if ticks_late < 0 { :early } else { :late }
+}
+
+// Counts the cues that went by with no press.
+pub fn missed_cues(dance: Performance) -> Int {
+  passed = dance.target.plan.cues().filter(cue => cue < dance.nearest_beat_tick(dance.tick()))
+  passed.count(cue => not dance.presses.any(tick => dance.nearest_beat_tick(tick) == cue))
+}

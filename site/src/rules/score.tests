@@ -1,0 +1,30 @@
+import ./performance { replay }
+import ./repertoire { Piece }
+
+test "a perfect dance earns three stars, and standing by earns none" {
+  for piece in Piece.all {
+    target = piece.figure()
+    expect of(replay(target, target.plan.cues())) == Score { ending: :closed, percent_traced: 100 }
+    expect of(replay(target, []))?.stars() == 0
+  }
+}
+
+test "stars come at 70, 90 and 98 percent" {
+  stars = [69, 70, 89, 90, 97, 98, 100].map(
+    percent_traced => Score { ending: :closed, percent_traced }.stars()
+  )
+  expect stars == [0, 1, 1, 2, 2, 3, 3]
+}
+
+test "a late press costs the ticks for which the light is off the figure" {
+  // The gap grows by 12 steps a tick for 100 ticks, and then shrinks by 5 a tick. So it's over 200
+  // for 84 + 199 ticks of the 3600.
+  expect percent_traced(replay(Piece.lotus.figure(), [1600])) == 92
+}
+
+test "each press is judged against its cue, and a cue is answered only once" {
+  dance = replay(Piece.iris.figure(), [614, 2385, 3015, 3020, 3900])
+  expect dance.target.plan.cues() == [600, 2400, 3000, 4800, 5400]
+  expect judge_presses(dance).map(press => press.timing) == [:exact, :early, :late, :stray, :stray]
+  expect missed_cues(dance) == 2
+}
