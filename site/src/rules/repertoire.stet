@@ -8,10 +8,10 @@ pub table Piece | title: Str   | written: Str {
   dragonfly     | "Dragonfly"  | "twofold.LLLLLLLPPPPP.6.170.outward.6.3"
   lantern       | "Lantern"    | "twofold.LLLLLLLLLPPP.6.190.outward.6.9"
   clover        | "Clover"     | "threefold.LLLLLPPP.4.190.outward.3.9"
-  iris          | "Iris"       | "threefold.LLPPPPPP.7.180.inward.6.4"
+  iris          | "Iris"       | "threefold.LLPPPPPP.7.165.inward.3.3"
   rose          | "Wild Rose"  | "fivefold.LLLLLPPP.4.180.outward.5.3"
   star          | "Star Anise" | "fivefold.LLLLLPPP.4.200.inward.5.3"
-  dogwood       | "Dogwood"    | "fourfold.LLPPPP.9.180.inward.4.8"
+  dogwood       | "Dogwood"    | "fourfold.LLPPPP.9.150.inward.8.9"
   camellia      | "Camellia"   | "fivefold.LLLPPPPP.6.180.outward.5.3"
   frost         | "Frost"      | "sixfold.LPPP.10.180.inward.6.4"
   dahlia        | "Dahlia"     | "fivefold.LLPPPPPP.8.180.outward.5.9"

@@ -1,3 +1,5 @@
+import ./figure { Figure }
+import ./notation
 import ./performance { replay }
 import ./repertoire { Piece }
 
@@ -23,7 +25,9 @@ test "a late press costs the ticks for which the light is off the figure" {
 }
 
 test "each press is judged against its cue, and a cue is answered only once" {
-  dance = replay(Piece.iris.figure(), [614, 2385, 3015, 3020, 3900])
+  // The partner is out of reach here, so the stray presses can't end the dance.
+  plan = notation.parse("threefold.LLPPPPPP.7.180.inward.6.6") else panic("bad notation")
+  dance = replay(Frozen.of(Figure.check(plan)), [614, 2385, 3015, 3020, 3900])
   expect dance.target.plan.cues() == [600, 2400, 3000, 4800, 5400]
   expect judge_presses(dance).map(press => press.timing) == [:exact, :early, :late, :stray, :stray]
   expect missed_cues(dance) == 2
