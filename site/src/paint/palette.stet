@@ -1,0 +1,23 @@
+// The colors of the lights. Loops are always golden, and each form has its own for the rest.
+import ../rules/poi { Spin }
+import ../rules/routine { Form }
+
+// These are hues, in degrees.
+pub data Palette { loops: Int, petals: Int, partner: Int }
+
+pub table of(form: Form) -> Palette {
+  :single    => Palette { loops: 40, petals: 330, partner: 185 }
+  :twofold   => Palette { loops: 44, petals: 165, partner: 255 }
+  :threefold => Palette { loops: 38, petals: 280, partner: 160 }
+  :fourfold  => Palette { loops: 46, petals: 355, partner: 205 }
+  :fivefold  => Palette { loops: 34, petals: 320, partner: 200 }
+  :sixfold   => Palette { loops: 44, petals: 200, partner: 285 }
+}
+
+pub fn Palette.hue_of(self, spin: Spin) -> Int {
+  if spin == :loops { @loops } else { @petals }
+}
+
+pub fn color(hue: Int, lightness: Int = 60, opacity: F64 = 1.0) -> Text {
+  "hsl({hue} 100% {lightness}% / {opacity})"
+}
