@@ -1,0 +1,102 @@
+// The course of a show: a demonstration, a count-in, the player's dance, and then its picture.
+// This turns milliseconds into ticks, and knows nothing of the page.
+import ./figure { Figure }
+import ./performance { Performance }
+import ./pose { Pose }
+import ./routine { Routine }
+
+const count_in_beats = 3.0
+
+// The demonstration opens partway through, so that there's something to see at once. It then rests
+// on the whole figure before it starts over. Both are shares of the routine's length.
+const demonstration_start = 0.7
+const demonstration_rest = 0.2
+
+// This also keeps a last, late press from dismissing the picture.
+const developing_ms = 1200.0
+
+pub type Phase = watching | counting | playing | paused | developing | shown
+
+pub table Tempo | label: Str | speed: F64 {
+  slow          | "Slow"     | 0.6
+  steady        | "Steady"   | 1.0
+  swift         | "Swift"    | 1.5
+}
+
+pub type Show {
+  pub readonly dance: Performance,
+  pub readonly phase: Phase = :watching,
+  pub readonly beats_to_go: F64 = 0.0,
+  // How far the picture has come up, from 0 to 1.
+  pub readonly developed: F64 = 0.0,
+  // The time in ticks, with the fraction that a frame leaves over.
+  clock: F64,
+}
+
+pub fn Show.new(target: Frozen<Figure>) -> Show {
+  Show { dance: Performance(target), clock: demonstration_start * F64(target.plan.form.ticks()) }
+}
+
+pub fn Show.plan(self) -> read Routine { @dance.target.plan }
+pub fn Show.is_under_way(self) -> Bool { @phase is :counting | :playing }
+
+// The poses that the stage has shown so far, of which the last is the present.
+pub fn Show.poses(self) -> [Pose] {
+  if @phase != :watching { return @dance.poses }
+  @dance.target.poses[..=@clock.to_int_clamped(0, @plan().form.ticks())]
+}
+
+pub fn Show.begin(edit self) {
+  self = Show {
+    dance: Performance(@dance.target),
+    phase: :counting,
+    beats_to_go: count_in_beats,
+    clock: 0.0,
+  }
+}
+
+pub fn Show.pause(edit self) {
+  if @is_under_way() { @phase = :paused }
+}
+
+pub fn Show.resume(edit self) {
+  if @phase != :paused { return }
+  @phase = :counting
+  @beats_to_go = count_in_beats
+}
+
+pub fn Show.reverse(edit self) {
+  claim if old @phase != :playing { identical(self, old self) }
+
+  if @phase == :playing { @dance.reverse() }
+}
+
+pub fn Show.elapse(edit self, ms: F64, tempo: Tempo) {
+  beats = ms * tempo.speed / beat_ms(@plan())
+  ticks = beats * F64(@plan().form.ticks_per_beat())
+  match @phase {
+    :watching => {
+      round = F64(@plan().form.ticks()) * (1.0 + demonstration_rest)
+      @clock = (@clock + ticks).floor_mod(round)
+    }
+    :counting => {
+      @beats_to_go = max(@beats_to_go - beats, 0.0)
+      if @beats_to_go == 0.0 { @phase = :playing }
+    }
+    :playing => {
+      @clock += ticks
+      @dance.advance_to(@clock.to_int_clamped())
+      if @dance.ending() is not none { @phase = :developing }
+    }
+    :developing => {
+      @developed = min(@developed + ms / developing_ms, 1.0)
+      if @developed == 1.0 { @phase = :shown }
+    }
+    :paused | :shown => return
+  }
+}
+
+// At a steady tempo a poi takes a second and a half to go round, unless that would rush the beats.
+pub fn beat_ms(plan: Routine) -> F64 {
+  max(1500.0 * F64(plan.turns * plan.form.laps) / F64(plan.form.beats()), 500.0)
+}

@@ -1,0 +1,48 @@
+import ./repertoire { Piece }
+
+// A beat of the Lotus is 750 ms and 300 ticks.
+fn lotus_under_way() -> Show {
+  var show = Show(Piece.lotus.figure())
+  show.begin()
+  show.elapse(2250.0, :steady)
+  show
+}
+
+test "the dance keeps time at each tempo, however the frames fall" {
+  (tempo, ticks) = each((Tempo.slow, 240), (Tempo.steady, 400), (Tempo.swift, 600))
+  frames = each(1, 30, 144)
+  var show = lotus_under_way()
+  for _ in 0..frames { show.elapse(1001.0 / F64(frames), tempo) }
+  expect show.dance.tick() == ticks
+}
+
+test "nothing moves or reverses in a pause, or in the count-in after it" {
+  var show = lotus_under_way()
+  show.elapse(750.0, :steady)
+  show.pause()
+  show.reverse()
+  show.elapse(5000.0, :steady)
+  show.resume()
+  show.reverse()
+  show.elapse(2250.0, :steady)
+  expect show.phase == :playing and show.dance.tick() == 300 and show.dance.presses.is_empty()
+}
+
+test "a dance ends in its picture, and beginning again clears it" {
+  var show = lotus_under_way()
+  show.elapse(9000.0, :steady)
+  show.pause()
+  expect show.phase == :developing
+  show.elapse(1200.0, :steady)
+  expect show.phase == :shown and show.poses().size == 3601
+  show.begin()
+  expect show.poses().size == 1 and show.developed == 0.0
+}
+
+test "the demonstration rests on the whole figure, and then starts over" {
+  var show = Show(Piece.lotus.figure())
+  show.elapse(3000.0, :steady)
+  expect show.poses().size == 3601
+  show.elapse(2250.0, :steady)
+  expect show.poses().size == 301
+}
