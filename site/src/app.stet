@@ -1,24 +1,22 @@
-import browser
-import ./paint/brush { Brush }
-import ./paint/film { Film }
+// Petals of Light. The rules are in rules/, the drawing is in paint/, and the markup is in views/.
+import ./game
+import ./keys
 import ./paint/palette
-import ./paint/performer
-import ./rules/repertoire { Piece }
-
-fn paint(canvas: HTMLCanvasElement) {
-  target = Piece.lotus.figure()
-  colors = palette.of(target.plan.form)
-  var exposure = Film(document.create_element("canvas"), 800, colors)
-  exposure.expose(target.poses[..=3000])
-  stage = Brush(canvas, 800)
-  performer.draw_body(stage, target.poses[3000], colors)
-  stage.blend(:lighter)
-  stage.cover_with(exposure.canvas())
-  performer.draw_poi(stage, target.poses[3000], colors)
-}
+import ./views/controls { Controls }
+import ./views/stage { Stage }
 
 view Page() {
-  <main class="dark">
-    <canvas role="img" aria-label="The stage" on.mount={paint(element)}></canvas>
+  live colors = palette.of(game.plan.form)
+
+  <main
+    class="dark theater"
+    style.--loops={@colors.loops}
+    style.--petals={@colors.petals}
+    style.--partner={@colors.partner}
+    on.keydown={keys.press(event)}
+  >
+    <header><h1>"Petals " <i>"of"</i> " Light"</h1></header>
+    <div class="house"><Stage/></div>
+    <div class="wings"><Controls/></div>
   </main>
 }

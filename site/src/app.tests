@@ -1,7 +1,53 @@
-import test_tabs { css, open_tab }
+import test_tabs { css, wait }
+import ./playing { dance_lotus, is_lit, open_game, stage_color }
 
-test "the Lotus has a golden loop whose tip is 80 below the chest" with test_tabs {
-  tab = open_tab("/")
-  tip = tab.color_at(css("canvas"), 400.0, 400.0 + 80.0 * 800.0 / 1040.0)
-  expect tip.r > 240 and tip.r >= tip.g >= tip.b
+with test_tabs
+
+// The arm is 260 long and the Lotus's cord 180. Its middle loop comes to 80 below the chest, and it
+// has a petal every seventh of a lap, of which one has its tip 440 out and 25.7° right of the top.
+test "a press on the cue joins golden loops to pink petals" {
+  tab = open_game()
+  dance_lotus(tab)
+  expect is_lit(tab, 0.0, 80.0) and is_lit(tab, 191.0, -396.0) and not is_lit(tab, 0.0, -440.0)
+
+  // A trail's core burns out to white, so its color is read from the glow beside it.
+  (by_loop, by_petal) = (stage_color(tab, 266.0, 366.0), stage_color(tab, 196.0, -407.0))
+  expect by_loop.r > by_loop.g > by_loop.b
+  expect by_petal.r > by_petal.b > by_petal.g
+}
+
+test "with no press, the picture has loops all the way round" {
+  tab = open_game()
+  tab.click("Begin")
+  wait(13s)
+  expect is_lit(tab, 0.0, -440.0) and not is_lit(tab, 191.0, -396.0)
+}
+
+test "beginning wipes the demonstration, and leaves the faint target" {
+  tab = open_game()
+  expect stage_color(tab, 0.0, 80.0).a > 200
+  tab.press("space")
+  wait(800ms)
+  expect tab.texts(css(".count")) == ["2"]
+  expect 30 < stage_color(tab, -191.0, -396.0).a < 100
+}
+
+test "a pause, or a look at another tab, holds the dance until it's counted in again" {
+  tab = open_game()
+  tab.click("Begin")
+  wait(5s)
+  if each(true, false) {
+    tab.press("escape")
+  } else {
+    tab.hide()
+    tab.show()
+  }
+
+  wait(3s)
+  expect tab.is_visible("Paused")
+  tab.click("Resume")
+  wait(3250ms)
+  tab.press("space")
+  wait(7s)
+  expect is_lit(tab, 191.0, -396.0)
 }

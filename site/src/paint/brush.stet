@@ -28,6 +28,14 @@ pub fn Brush.wipe(self) {
 
 pub fn Brush.blend(self, mode: GlobalCompositeOperation) { @pen.global_composite_operation = mode }
 
+pub fn Brush.layer(self, mode: GlobalCompositeOperation, opacity: F64, draw: fn()) {
+  @pen.save()
+  @blend(mode)
+  @pen.global_alpha = opacity
+  draw()
+  @pen.restore()
+}
+
 pub fn Brush.cover_with(self, canvas: HTMLCanvasElement) {
   @pen.draw_image(canvas, -stage_width / 2.0, -stage_width / 2.0, stage_width, stage_width)
 }

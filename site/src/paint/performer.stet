@@ -6,8 +6,8 @@ import ../rules/pose { Pose }
 import ./brush { Brush }
 import ./palette { Palette, color }
 
-const cloth = "#1a1733"
-const rim = "#38325f"
+const cloth = "#262147"
+const rim = "#5d559b"
 const floor_y = 486.0
 const shoulder_x = 40.0
 const arm_length = 280.0

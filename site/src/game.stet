@@ -1,0 +1,43 @@
+// The page's state, and the clock that moves it.
+import ./rules/repertoire { Piece }
+import ./rules/show { Show, Tempo }
+
+// After a stall, the dance carries on from about where it was, and doesn't leap ahead.
+const longest_frame_ms = 120.0
+
+pub var piece = Piece.lotus
+pub var current = Show(Piece.lotus.figure())
+pub var tempo = Tempo.steady
+var clock_ms = 0.0
+
+pub live phase = @current.phase
+pub live plan = @current.plan()
+
+task keep_time {
+  loop { catch_up(await Window.next_frame()) }
+}
+
+task pause_when_away {
+  loop {
+    await Window.wait_for(["blur", "visibilitychange"])
+    pause()
+  }
+}
+
+// An event can be stamped earlier than the latest frame. Going back to it would make a light jump.
+fn catch_up(now_ms: F64) {
+  if now_ms <= @clock_ms { return }
+  @current.elapse(min(now_ms - @clock_ms, longest_frame_ms), @tempo)
+  @clock_ms = now_ms
+}
+
+// A press counts from when it was made, which is usually between two frames.
+pub fn reverse(pressed_ms: F64) {
+  catch_up(pressed_ms)
+  @current.reverse()
+}
+
+pub fn begin() { @current.begin() }
+pub fn pause() { @current.pause() }
+pub fn resume() { @current.resume() }
+pub fn set_tempo(chosen: Tempo) { @tempo = chosen }

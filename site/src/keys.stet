@@ -1,0 +1,25 @@
+// The keyboard. Space is only taken during a dance, so at other times it still presses buttons.
+import widgets/shortcuts { Command, Listener }
+import ./game
+
+pub type Action = reverse | pause | start_over
+
+pub const commands: List<Command<Action>> = [
+  Command { id: Action.reverse, label: "Reverse the poi", keys: "space" },
+  Command { id: Action.pause, label: "Pause", keys: "escape" },
+  Command { id: Action.start_over, label: "Start over", keys: "r" },
+]
+
+var listener = Listener()
+
+pub fn press(event: KeyEvent) {
+  is_dancing = game.current.is_under_way() or game.phase == :developing
+  offered = commands.filter(command => is_dancing or command.id == :start_over)
+  chosen = @listener.press(event, offered) else return
+  if event.repeat { return }
+  match chosen {
+    :reverse => game.reverse(event.time_stamp)
+    :pause => game.pause()
+    :start_over => game.begin()
+  }
+}

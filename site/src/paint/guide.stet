@@ -1,0 +1,35 @@
+// What the player follows: the faint target, and rings that close in on its corners.
+import ../rules/figure { Figure }
+import ./brush { Brush }
+import ./palette { Palette, color }
+import ./trail
+
+// A ring takes this many beats to close.
+const warning_beats = 2.0
+const corner_radius = 17.0
+
+pub fn draw_outline(brush: Brush, target: Figure, colors: Palette, width: F64, opacity: F64) {
+  for stroke in trail.strokes(target.poses, pose => pose.lead) {
+    brush.line(
+      stroke.points,
+      width,
+      color(colors.hue_of(stroke.spin), lightness: 80, opacity: opacity),
+    )
+  }
+}
+
+// Marks the corners that are still to come, each in the color of the spin that follows it.
+pub fn draw_cues(brush: Brush, target: Figure, colors: Palette, tick: Int) {
+  for place, cue in target.plan.cues().filter(later => later >= tick) {
+    lead = target.poses[cue].lead
+    (corner, hue) = (lead.light(), colors.hue_of(lead.spin))
+    brush.dot(corner, 4.5, color(hue, lightness: 85, opacity: 0.8))
+    if place == 0 { brush.ring(corner, corner_radius, 3.0, "white") }
+
+    share_left = F64(cue - tick) / F64(target.plan.form.ticks_per_beat()) / warning_beats
+    if share_left < 1.0 {
+      ink = color(hue, lightness: 80, opacity: 1.0 - share_left)
+      brush.ring(corner, corner_radius + 90.0 * share_left, 4.0, ink)
+    }
+  }
+}

@@ -1,0 +1,29 @@
+.stage {
+  position: relative;
+  flex: 1;
+  min-height: 0;
+  user-select: none;
+  -webkit-user-select: none;
+  -webkit-tap-highlight-color: transparent;
+}
+
+.stage.is-live { cursor: pointer; touch-action: none }
+
+canvas { position: absolute; inset: 0; width: 100%; height: 100%; object-fit: contain }
+
+.call {
+  position: absolute;
+  inset: 50% auto auto 50%;
+  translate: -50% -50%;
+  margin: 0;
+  padding: 0.4em 0.9em;
+  border-radius: 2em;
+  background: #07061299;
+  font: 2rem/1 var(--font-heading);
+}
+
+.count { padding: 0.25em 0; width: 1.5em; font-size: 3.5rem; text-align: center }
+
+@media (width < 700px), (orientation: portrait) {
+  .stage { flex: none; height: min(100vw, 60svh) }
+}

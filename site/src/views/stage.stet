@@ -1,0 +1,44 @@
+// The canvas that the show is drawn on, which is also the biggest button.
+import browser
+import ../game
+import ../paint/scene { Scene }
+
+// Any sharper than this would cost frames on a large, dense screen.
+const most_pixels = 1400
+
+fn sharp_pixels() -> Int {
+  (width, height) = Window.size()
+  (F64(min(width, height)) * window.device_pixel_ratio).to_int_clamped(300, most_pixels)
+}
+
+// A new scene is made whenever the window changes its size.
+fn animate(canvas: HTMLCanvasElement) {
+  loop {
+    pixels = sharp_pixels()
+    var drawing = Scene(canvas, pixels, game.current.dance.target.value)
+    while pixels == sharp_pixels() {
+      drawing.draw(game.current)
+      _ = await Window.next_frame()
+    }
+  }
+}
+
+fn press(event: PointerEvent) {
+  if event.button != 0 { return }
+  match game.phase {
+    :watching => game.begin()
+    :paused => game.resume()
+    else => game.reverse(event.time_stamp)
+  }
+}
+
+pub view Stage() {
+  <div class="stage" class.is-live={game.current.is_under_way()} on.pointerdown={press(event)}>
+    <canvas role="img" aria-label="The stage" on.mount={await animate(element)}></canvas>
+    if game.phase == :counting {
+      <p class="call count">"{game.current.beats_to_go.ceil().to_fixed(0)}"</p>
+    } else if game.phase == :paused {
+      <p class="call">"Paused"</p>
+    }
+  </div>
+}
