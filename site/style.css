@@ -15,6 +15,10 @@ button { touch-action: manipulation }
 .petals { --hue: var(--petals) }
 .partner { --hue: var(--partner) }
 
+.timing-exact { color: #9dffcf }
+.timing-early, .timing-late { color: #ffe08a }
+.timing-stray { color: #ff8585 }
+
 .theater {
   display: grid;
   grid-template: "house header" auto "house wings" minmax(0, 1fr) / minmax(0, 1fr) 24rem;

@@ -4,6 +4,7 @@ import ./keys
 import ./paint/palette
 import ./views/controls { Controls }
 import ./views/stage { Stage }
+import ./views/timeline { Timeline }
 
 view Page() {
   live colors = palette.of(game.plan.form)
@@ -16,7 +17,7 @@ view Page() {
     on.keydown={keys.press(event)}
   >
     <header><h1>"Petals " <i>"of"</i> " Light"</h1></header>
-    <div class="house"><Stage/></div>
+    <div class="house"><Stage/><Timeline/></div>
     <div class="wings"><Controls/></div>
   </main>
 }

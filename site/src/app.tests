@@ -1,5 +1,5 @@
 import test_tabs { css, wait }
-import ./playing { dance_lotus, is_lit, open_game, stage_color }
+import ./playing { dance_lotus, is_lit, open_game, stage_color, verdict }
 
 with test_tabs
 
@@ -50,4 +50,40 @@ test "a pause, or a look at another tab, holds the dance until it's counted in a
   tab.press("space")
   wait(7s)
   expect is_lit(tab, 191.0, -396.0)
+}
+
+test "each way of pressing reverses once, and a held key doesn't repeat" {
+  tab = open_game()
+  tab.click(css(".stage"))
+  tab.press("space")
+  wait(3s)
+  expect tab.count(css(".press")) == 0
+  tab.click("Reverse")
+  expect tab.count(css(".press")) == 1
+  tab.press("enter")
+  expect tab.count(css(".press")) == 2
+  for key in ["space", "enter"] {
+    tab.key_down(key)
+    tab.key_repeat(key)
+    tab.key_up(key)
+  }
+
+  expect tab.count(css(".press")) == 4
+  tab.tap(css(".stage"))
+  tab.tap("Reverse")
+  expect tab.count(css(".press")) == 6
+  tab.click("Start over")
+  expect tab.count(css(".press")) == 0
+}
+
+test "the timeline shows the routine, and where a press fell at a slow tempo" {
+  tab = open_game()
+  expect tab.count(css(".beat.loops")) == 5 and tab.count(css(".beat.petals")) == 7
+  expect tab.attribute(css(".cue"), "style") == "left: 41.67%;"
+  tab.click("Slow")
+  tab.click("Begin")
+  wait(1250ms * 6)
+  tab.press("space")
+  expect tab.attribute(css(".press"), "style") == "left: 25%;"
+  expect tab.texts(css(".remark")) == ["stray"]
 }

@@ -1,5 +1,6 @@
 // The page's state, and the clock that moves it.
 import ./rules/repertoire { Piece }
+import ./rules/score
 import ./rules/show { Show, Tempo }
 
 // After a stall, the dance carries on from about where it was, and doesn't leap ahead.
@@ -12,6 +13,8 @@ var clock_ms = 0.0
 
 pub live phase = @current.phase
 pub live plan = @current.plan()
+pub live presses = score.judge_presses(@current.dance)
+pub live earned = score.of(@current.dance)
 
 task keep_time {
   loop { catch_up(await Window.next_frame()) }

@@ -1,8 +1,11 @@
 // Steps and questions that the page's tests share.
-import test_tabs { BrowserTab, TestColor, css, open_tab, wait }
+import test_tabs { BrowserTab, TestColor, css, open_blank_tab, wait }
 
+// A phone's screen and a low frame rate keep the tests quick.
 pub fn open_game(address: Str = "/") -> BrowserTab {
-  tab = open_tab(address)
+  tab = open_blank_tab()
+  tab.resize(390, 800)
+  tab.visit(address)
   tab.set_frame_rate(10)
   tab
 }
@@ -26,3 +29,5 @@ pub fn stage_color(tab: BrowserTab, x: F64, y: F64) -> TestColor {
 }
 
 pub fn is_lit(tab: BrowserTab, x: F64, y: F64) -> Bool { stage_color(tab, x, y).a > 240 }
+
+pub fn verdict(tab: BrowserTab) -> List<Text> { tab.texts(css(".verdict strong, .reason")) }

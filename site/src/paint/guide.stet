@@ -1,5 +1,8 @@
 // What the player follows: the faint target, and rings that close in on its corners.
+import browser
+import ../rules/circle { Point }
 import ../rules/figure { Figure }
+import ../rules/pose { Pose }
 import ./brush { Brush }
 import ./palette { Palette, color }
 import ./trail
@@ -7,6 +10,7 @@ import ./trail
 // A ring takes this many beats to close.
 const warning_beats = 2.0
 const corner_radius = 17.0
+const alarm_hue = 0
 
 pub fn draw_outline(brush: Brush, target: Figure, colors: Palette, width: F64, opacity: F64) {
   for stroke in trail.strokes(target.poses, pose => pose.lead) {
@@ -31,5 +35,26 @@ pub fn draw_cues(brush: Brush, target: Figure, colors: Palette, tick: Int) {
       ink = color(hue, lightness: 80, opacity: 1.0 - share_left)
       brush.ring(corner, corner_radius + 90.0 * share_left, 4.0, ink)
     }
+  }
+}
+
+// Shows where a dance went wrong: the cords that caught, or the two ends that didn't meet.
+pub fn draw_flaw(brush: Brush, poses: [Pose]) {
+  (first, last) = (poses[0], poses[poses.size - 1])
+  if last.is_tangled() {
+    for poi in [last.lead, last.partner] { mark(brush, poi.hand(), poi.light()) }
+  } else if not last.closes(first) {
+    brush.pen.set_line_dash([2.0, 16.0])
+    mark(brush, first.lead.light(), last.lead.light())
+    brush.pen.set_line_dash(List<F64>())
+  }
+}
+
+fn mark(brush: Brush, from: Point, to: Point) {
+  brush.line([from, to], 13.0, color(alarm_hue))
+  brush.line([from, to], 5.0, "white")
+  for end in [from, to] {
+    brush.glow(end, 60.0, alarm_hue, 1.0)
+    brush.dot(end, 10.0, "white")
   }
 }

@@ -51,6 +51,8 @@ pub fn Scene.draw(edit self, current: Show) {
     guide.draw_cues(@brush, current.dance.target.value, @colors, tick)
     performer.draw_poi(@brush, poses[tick], @colors)
   })
+
+  if current.dance.ending() is not none { guide.draw_flaw(@brush, poses) }
 }
 
 fn Scene.draw_tail(self, poses: [Pose]) {

@@ -25,6 +25,8 @@ pub fn steps_between(a: Step, b: Step) -> Int {
   min(apart, steps_per_turn - apart)
 }
 
+pub fn degrees(steps: Int) -> F64 { F64(steps) * 360.0 / F64(steps_per_turn) }
+
 pub fn point_at(step: Step, radius: Int) -> Point {
   angle = F64(step) * tau / F64(steps_per_turn)
   Point { x: angle.sin(), y: -angle.cos() } * F64(radius)

@@ -22,6 +22,9 @@ pub fn Form.beats(self) -> Int { @repeats * @phrase_beats }
 pub fn Form.ticks(self) -> Int { @laps * steps_per_turn }
 pub fn Form.ticks_per_beat(self) -> Int { @ticks() / @beats() }
 
+// The beat that ends with this tick or has it, counting from 1 as a person does.
+pub fn Form.beat_number(self, tick: Int) -> Int { max(tick.ceil_div(@ticks_per_beat()), 1) }
+
 claim every form: Form { form.ticks_per_beat() * form.beats() == form.ticks() }
 
 // Where the lead poi points as its arm first passes the bottom of the circle.

@@ -73,21 +73,10 @@ pub fn Show.reverse(edit self) {
 
 pub fn Show.elapse(edit self, ms: F64, tempo: Tempo) {
   beats = ms * tempo.speed / beat_ms(@plan())
-  ticks = beats * F64(@plan().form.ticks_per_beat())
   match @phase {
-    :watching => {
-      round = F64(@plan().form.ticks()) * (1.0 + demonstration_rest)
-      @clock = (@clock + ticks).floor_mod(round)
-    }
-    :counting => {
-      @beats_to_go = max(@beats_to_go - beats, 0.0)
-      if @beats_to_go == 0.0 { @phase = :playing }
-    }
-    :playing => {
-      @clock += ticks
-      @dance.advance_to(@clock.to_int_clamped())
-      if @dance.ending() is not none { @phase = :developing }
-    }
+    :watching => @demonstrate(beats)
+    :counting => @count(beats)
+    :playing => @play(beats)
     :developing => {
       @developed = min(@developed + ms / developing_ms, 1.0)
       if @developed == 1.0 { @phase = :shown }
@@ -95,6 +84,27 @@ pub fn Show.elapse(edit self, ms: F64, tempo: Tempo) {
     :paused | :shown => return
   }
 }
+
+fn Show.demonstrate(edit self, beats: F64) {
+  round = F64(@plan().form.ticks()) * (1.0 + demonstration_rest)
+  @clock = (@clock + @ticks_in(beats)).floor_mod(round)
+}
+
+// The dance gets what's left of the count's last frame, so that the beat stays even.
+fn Show.count(edit self, beats: F64) {
+  @beats_to_go -= beats
+  if @beats_to_go > 0.0 { return }
+  @phase = :playing
+  @play(-@beats_to_go)
+}
+
+fn Show.play(edit self, beats: F64) {
+  @clock += @ticks_in(beats)
+  @dance.advance_to(@clock.round().to_int_clamped())
+  if @dance.ending() is not none { @phase = :developing }
+}
+
+fn Show.ticks_in(self, beats: F64) -> F64 { beats * F64(@plan().form.ticks_per_beat()) }
 
 // At a steady tempo a poi takes a second and a half to go round, unless that would rush the beats.
 pub fn beat_ms(plan: Routine) -> F64 {

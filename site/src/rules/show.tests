@@ -12,7 +12,7 @@ test "the dance keeps time at each tempo, however the frames fall" {
   (tempo, ticks) = each((Tempo.slow, 240), (Tempo.steady, 400), (Tempo.swift, 600))
   frames = each(1, 30, 144)
   var show = lotus_under_way()
-  for _ in 0..frames { show.elapse(1001.0 / F64(frames), tempo) }
+  for _ in 0..frames { show.elapse(1000.0 / F64(frames), tempo) }
   expect show.dance.tick() == ticks
 }
 
@@ -45,4 +45,11 @@ test "the demonstration rests on the whole figure, and then starts over" {
   expect show.poses().size == 3601
   show.elapse(2250.0, :steady)
   expect show.poses().size == 301
+}
+
+test "a frame that runs past the count-in loses none of the dance" {
+  var show = Show(Piece.lotus.figure())
+  show.begin()
+  show.elapse(2300.0, :steady)
+  expect show.dance.tick() == 20
 }

@@ -2,50 +2,45 @@
 import icons { Icon }
 import ../game
 import ../rules/show { Tempo }
+import ./verdict { Verdict }
 
 pub view Controls() {
+  live reversals = game.plan.cues().size.with_noun("reversal", "reversals")
+
   <section class="controls">
     <hgroup>
       <h2>{game.piece.title}</h2>
-      <p>
-        "{game.plan.cues().size.with_noun("reversal", "reversals")} in {game.plan.form.beats()} beats"
-      </p>
+      <p>"{@reversals} in {game.plan.form.beats()} beats"</p>
     </hgroup>
+    <div class="advice" role="status"><Advice/></div>
     match game.phase {
-      :counting | :playing | :paused => <Dancing/>
-      else => <Invitation/>
+      :watching => <button id="begin" class="primary grand" autofocus on.click={game.begin()}>
+        <Icon name={icons.play}/>"Begin"
+      </button>
+      :counting | :playing | :paused => <DancingButtons/>
+      :developing => <button class="grand" disabled>"Developing…"</button>
+      :shown => <PictureButtons/>
     }
   </section>
-  <div class="tempo">
-    <span id="tempo">"Tempo"</span>
-    <div class="segmented" role="group" aria-labelledby="tempo">
-      for choice in Tempo.all {
-        <button aria-pressed={game.tempo == choice} on.click={game.set_tempo(choice)}>
-          {choice.label}
-        </button>
-      }
-    </div>
-  </div>
+  <TempoChoice/>
 }
 
-view Invitation() {
-  <p class="advice">
-    "Each press reverses the bright poi, turning "
-    <b class="loops">"loops"</b>
-    " into "
-    <b class="petals">"petals"</b>
-    " and back. Press on the figure's corners, and keep clear of its "
+view Advice() {
+  if game.earned is some(earned) {
+    <Verdict earned={earned}/>
+  } else if game.phase == :watching {
+    "Each press reverses the outer light, turning "
+    <b class="loops">"loops"</b> " into " <b class="petals">"petals"</b>
+    " and back. Follow the faint figure, and don't tangle with its "
     <b class="partner">"partner"</b> "."
-  </p>
-  <button id="begin" class="primary grand" autofocus on.click={game.begin()}>
-    <Icon name={icons.play}/>"Begin"
-  </button>
+  } else {
+    "Tap the stage or press "
+    <kbd>"Space"</kbd>
+    " at the moment that the light reaches the white ring."
+  }
 }
 
-view Dancing() {
-  <p class="advice">
-    "Tap the stage or press " <kbd>"Space"</kbd> " just as a ring closes on the light."
-  </p>
+view DancingButtons() {
   if game.phase == :paused {
     <button class="primary grand" autofocus on.click={game.resume()}>"Resume"</button>
   } else {
@@ -64,5 +59,22 @@ view Dancing() {
       <Icon name={icons.pause}/>"Pause"
     </button>
     <button on.click={game.begin()}><Icon name={icons.rotate_ccw}/>"Start over"</button>
+  </div>
+}
+
+view PictureButtons() {
+  <button class="primary grand" autofocus on.click={game.begin()}>"Try again"</button>
+}
+
+view TempoChoice() {
+  <div class="tempo">
+    <span id="tempo">"Tempo"</span>
+    <div class="segmented" role="group" aria-labelledby="tempo">
+      for choice in Tempo.all {
+        <button aria-pressed={game.tempo == choice} on.click={game.set_tempo(choice)}>
+          {choice.label}
+        </button>
+      }
+    </div>
   </div>
 }

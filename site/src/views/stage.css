@@ -24,6 +24,17 @@ canvas { position: absolute; inset: 0; width: 100%; height: 100%; object-fit: co
 
 .count { padding: 0.25em 0; width: 1.5em; font-size: 3.5rem; text-align: center }
 
+.remark {
+  position: absolute;
+  inset: 0.5rem 0 auto;
+  margin: 0;
+  font: italic 1.7rem/1 var(--font-heading);
+  text-align: center;
+  animation: fade 1.1s ease-in forwards;
+}
+
+@keyframes fade { to { opacity: 0 } }
+
 @media (width < 700px), (orientation: portrait) {
   .stage { flex: none; height: min(100vw, 60svh) }
 }

@@ -16,8 +16,11 @@ fn animate(canvas: HTMLCanvasElement) {
   loop {
     pixels = sharp_pixels()
     var drawing = Scene(canvas, pixels, game.current.dance.target.value)
+    var was_still = false
     while pixels == sharp_pixels() {
-      drawing.draw(game.current)
+      is_still = game.phase is :paused | :shown
+      if not (is_still and was_still) { drawing.draw(game.current) }
+      was_still = is_still
       _ = await Window.next_frame()
     }
   }
@@ -39,6 +42,8 @@ pub view Stage() {
       <p class="call count">"{game.current.beats_to_go.ceil().to_fixed(0)}"</p>
     } else if game.phase == :paused {
       <p class="call">"Paused"</p>
+    } else if game.phase == :playing and game.presses.last() is some(latest) {
+      <p class="remark timing-{latest.timing.name}" key={game.presses.size}>{latest.timing.name}</p>
     }
   </div>
 }

@@ -1,0 +1,23 @@
+// The routine's beats in a row, with its cues on them and the player's presses below.
+import ../game
+
+fn percent_at(tick: Int) -> F64 {
+  (100.0 * F64(tick) / F64(game.plan.form.ticks())).round_to(2)
+}
+
+pub view Timeline() {
+  <div class="timeline" aria-hidden="true">
+    for beat in 0..game.plan.form.beats() {
+      <span
+        class="beat"
+        class.loops={game.plan.spin_in(beat) == :loops}
+        class.petals={game.plan.spin_in(beat) == :petals}
+      ></span>
+    }
+    for cue in game.plan.cues() { <span class="cue" style.left="{percent_at(cue)}%"></span> }
+    for i, press in game.presses key i {
+      <span class="press timing-{press.timing.name}" style.left="{percent_at(press.tick)}%"></span>
+    }
+    <span class="playhead" style.left="{percent_at(game.current.poses().size - 1)}%"></span>
+  </div>
+}

@@ -1,0 +1,44 @@
+// What the page says of a finished dance.
+import ../game
+import ../rules/circle { steps_between }
+import ../rules/performance { Ending, Performance }
+import ../rules/score { Score }
+
+table headline(ending: Ending) -> Str {
+  :closed  => "Closed"
+  :open    => "Left open"
+  :tangled => "Tangled"
+}
+
+pub view Verdict(earned: Score) {
+  <p class="verdict">
+    <strong>"{headline(earned.ending)} · {earned.percent_traced}% traced"</strong>
+    <Stars count={earned.stars()}/>
+  </p>
+  <p class="reason">"{misses(game.current.dance)}{reason(earned, game.current.dance)}"</p>
+}
+
+pub view Stars(count: Int) {
+  <span class="stars" role="img" aria-label="{count} of 3 stars">
+    for star in 1..=3 { <span class.is-won={star <= count}>"★"</span> }
+  </span>
+}
+
+fn misses(dance: Performance) -> Text {
+  missed = score.missed_cues(dance)
+  if missed == 0 { "" } else { "You missed {missed.with_noun("ring", "rings")}. " }
+}
+
+fn reason(earned: Score, dance: Performance) -> Text {
+  match earned.ending {
+    :tangled => "The cords met in beat {dance.target.plan.form.beat_number(dance.tick())}."
+    :open => {
+      short = steps_between(dance.now().lead.step, dance.poses[0].lead.step)
+      "The arm came home, but the poi ended {circle.degrees(short)}° from its start."
+    }
+    :closed => match score.percent_for_star.get(earned.stars()) {
+      some(needed) => "The next star is at {needed}%."
+      none => "Beautifully done."
+    }
+  }
+}

@@ -1,0 +1,47 @@
+import test_tabs { css, wait }
+import ../playing { dance_lotus, open_game, verdict }
+
+with test_tabs
+
+test "an exact press earns three stars" {
+  tab = open_game()
+  dance_lotus(tab)
+  expect verdict(tab) == ["Closed · 100% traced", "Beautifully done."]
+  expect tab.count(css(".verdict .is-won")) == 3
+}
+
+test "a press that's a quarter of a second late earns two" {
+  tab = open_game()
+  dance_lotus(tab, late: 250ms)
+  expect verdict(tab) == ["Closed · 92% traced", "The next star is at 98%."]
+  expect tab.count(css(".verdict .is-won")) == 2
+}
+
+test "a last, late press doesn't dismiss the picture, but a later one tries again" {
+  tab = open_game()
+  tab.click("Begin")
+  wait(11500ms)
+  tab.press("space")
+  wait(2s)
+  tab.click(css(".stage"))
+
+  // The light is on the figure for the 1500 ticks before the cue, and a ninth of the other 2100.
+  expect verdict(tab) == ["Closed · 48% traced", "You missed 1 ring. The next star is at 70%."]
+  tab.click("Try again")
+  expect verdict(tab).is_empty()
+}
+
+test "a reversal in the last moments leaves the figure open" {
+  tab = open_game()
+  tab.click("Begin")
+  wait(6s)
+  tab.press("space")
+
+  // For its last 40 ticks the poi goes back by one step each, where it should go on by six.
+  wait(5150ms)
+  tab.press("space")
+  wait(2s)
+  expect verdict(tab)
+    == ["Left open · 99% traced", "The arm came home, but the poi ended 28° from its start."]
+  expect tab.count(css(".verdict .is-won")) == 0
+}
