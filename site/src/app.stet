@@ -3,6 +3,7 @@ import ./game
 import ./keys
 import ./paint/palette
 import ./views/controls { Controls }
+import ./views/gallery { Gallery }
 import ./views/stage { Stage }
 import ./views/timeline { Timeline }
 
@@ -17,7 +18,7 @@ view Page() {
     on.keydown={keys.press(event)}
   >
     <header><h1>"Petals " <i>"of"</i> " Light"</h1></header>
-    <div class="house"><Stage/><Timeline/></div>
-    <div class="wings"><Controls/></div>
+    <div class="house"><Stage key={game.show_number}/><Timeline/></div>
+    <div class="wings"><Controls/><Gallery/></div>
   </main>
 }

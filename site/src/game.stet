@@ -1,4 +1,6 @@
 // The page's state, and the clock that moves it.
+import storage
+import ./rules/album { Album }
 import ./rules/repertoire { Piece }
 import ./rules/score
 import ./rules/show { Show, Tempo }
@@ -11,6 +13,11 @@ pub var current = Show(Piece.lotus.figure())
 pub var tempo = Tempo.steady
 var clock_ms = 0.0
 
+// Counts the shows that have been put on, so that each gets a clean stage.
+pub var show_number = 0
+
+live saved = storage.slot("album", Album {})
+pub live best_takes = @saved.value
 pub live phase = @current.phase
 pub live plan = @current.plan()
 pub live presses = score.judge_presses(@current.dance)
@@ -30,8 +37,23 @@ task pause_when_away {
 // An event can be stamped earlier than the latest frame. Going back to it would make a light jump.
 fn catch_up(now_ms: F64) {
   if now_ms <= @clock_ms { return }
+  was_under_way = @current.is_under_way()
   @current.elapse(min(now_ms - @clock_ms, longest_frame_ms), @tempo)
   @clock_ms = now_ms
+  if was_under_way and not @current.is_under_way() { finish() }
+}
+
+fn finish() {
+  (danced, dance) = (@piece, @current.dance)
+  @saved.change(it => it.offer(danced, dance))
+}
+
+pub fn choose(chosen: Piece) {
+  @piece = chosen
+  @current = Show(chosen.figure())
+  @show_number += 1
+  Window.focus("begin")
+  Window.scroll("html", 0, 0)
 }
 
 // A press counts from when it was made, which is usually between two frames.

@@ -19,6 +19,12 @@ pub fn Film.new(canvas: HTMLCanvasElement, pixels: Int, colors: Palette) -> Film
   Film { brush: Brush(canvas, pixels), colors }
 }
 
+// Paints a whole dance at once.
+pub fn develop(canvas: HTMLCanvasElement, pixels: Int, colors: Palette, poses: [Pose]) {
+  var exposure = Film(canvas, pixels, colors)
+  exposure.expose(poses)
+}
+
 pub fn Film.canvas(self) -> HTMLCanvasElement { @brush.pen.canvas }
 
 // Takes all the poses of a dance so far. If there are fewer than before, it has begun again.

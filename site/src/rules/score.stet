@@ -7,19 +7,23 @@ const tolerance_steps = 200
 
 pub const percent_for_star = [70, 90, 98]
 
-pub data Score { ending: Ending, percent_traced: Int }
+pub data Score { ending: Ending, percent_traced: Int, missed_cues: Int = 0 }
 
 // None until the dance has ended.
 pub fn of(dance: Performance) -> Score? {
   claim result?.ending == dance.ending()
 
-  Score { ending: try dance.ending(), percent_traced: percent_traced(dance) }
+  Score {
+    ending: try dance.ending(),
+    percent_traced: percent_traced(dance),
+    missed_cues: missed_cues(dance),
+  }
 }
 
 pub fn Score.stars(self) -> Int {
-  claim (result > 0) == (@ending == :closed and @percent_traced >= 70)
+  claim (result > 0) == (@ending == :closed and @missed_cues == 0 and @percent_traced >= 70)
 
-  if @ending != :closed { return 0 }
+  if @ending != :closed or @missed_cues != 0 { return 0 }
   percent_for_star.count(needed => @percent_traced >= needed)
 }
 
@@ -64,7 +68,7 @@ fn timing_of(ticks_late: Int, turns: Int) -> Timing {
 }
 
 // Counts the cues that went by with no press.
-pub fn missed_cues(dance: Performance) -> Int {
+fn missed_cues(dance: Performance) -> Int {
   passed = dance.target.plan.cues().filter(cue => cue < dance.nearest_beat_tick(dance.tick()))
   passed.count(cue => not dance.presses.any(tick => dance.nearest_beat_tick(tick) == cue))
 }

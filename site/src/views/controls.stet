@@ -63,7 +63,21 @@ view DancingButtons() {
 }
 
 view PictureButtons() {
-  <button class="primary grand" autofocus on.click={game.begin()}>"Try again"</button>
+  live has_star = (game.earned?.stars() else 0) > 0
+  live upcoming = if @has_star { game.piece.next() } else { none }
+
+  if @upcoming is some(next) {
+    <button class="primary grand" autofocus on.click={game.choose(next)}>
+      "Next: {next.title}"
+    </button>
+  } else {
+    <button class="primary grand" autofocus on.click={game.begin()}>"Try again"</button>
+  }
+  <div class="pair">
+    if @upcoming is not none {
+      <button on.click={game.begin()}><Icon name={icons.rotate_ccw}/>"Try again"</button>
+    }
+  </div>
 }
 
 view TempoChoice() {

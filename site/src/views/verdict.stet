@@ -15,7 +15,7 @@ pub view Verdict(earned: Score) {
     <strong>"{headline(earned.ending)} · {earned.percent_traced}% traced"</strong>
     <Stars count={earned.stars()}/>
   </p>
-  <p class="reason">"{misses(game.current.dance)}{reason(earned, game.current.dance)}"</p>
+  <p class="reason">"{misses(earned.missed_cues)}{reason(earned, game.current.dance)}"</p>
 }
 
 pub view Stars(count: Int) {
@@ -24,8 +24,7 @@ pub view Stars(count: Int) {
   </span>
 }
 
-fn misses(dance: Performance) -> Text {
-  missed = score.missed_cues(dance)
+fn misses(missed: Int) -> Text {
   if missed == 0 { "" } else { "You missed {missed.with_noun("ring", "rings")}. " }
 }
 
@@ -36,6 +35,7 @@ fn reason(earned: Score, dance: Performance) -> Text {
       short = steps_between(dance.now().lead.step, dance.poses[0].lead.step)
       "The arm came home, but the poi ended {circle.degrees(short)}° from its start."
     }
+    :closed if earned.missed_cues > 0 => "A star needs a press for every ring."
     :closed => match score.percent_for_star.get(earned.stars()) {
       some(needed) => "The next star is at {needed}%."
       none => "Beautifully done."

@@ -1,0 +1,22 @@
+// The player's best take of each piece. Only its presses are saved, since its picture and its score
+// both follow from those.
+import json { Json }
+import ./performance { Performance, replay }
+import ./repertoire { Piece }
+import ./score
+
+pub data Album { presses_by_piece: Map<Text, List<Int>> = Map() }
+pub Album is Json
+
+pub fn Album.presses(self, piece: Piece) -> List<Int>? { @presses_by_piece.get(piece.name) }
+
+// Keeps a dance that earned a star, unless there's one already that's as good.
+pub fn Album.offer(edit self, piece: Piece, dance: Performance) {
+  to_beat = @presses(piece).map(kept => merit(replay(dance.target, kept))) else 0
+  if merit(dance) > to_beat { @presses_by_piece[piece.name] = dance.presses }
+}
+
+fn merit(dance: Performance) -> Int {
+  earned = score.of(dance) else return 0
+  if earned.stars() > 0 { earned.percent_traced } else { 0 }
+}

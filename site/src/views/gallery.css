@@ -1,0 +1,17 @@
+nav { display: grid; grid-template-columns: repeat(4, minmax(0, 1fr)); gap: 0.25rem; margin: 0 -0.4rem }
+
+button {
+  display: grid;
+  gap: 0;
+  justify-items: center;
+  padding: 0.2rem 0.1rem 0.3rem;
+  border-radius: var(--radius);
+  color: var(--muted-foreground);
+  font-size: 0.78rem;
+  line-height: 1.3;
+}
+
+button:hover { background: #ffffff0d }
+button[aria-current="true"] { background: #ffffff12; color: var(--foreground); box-shadow: inset 0 0 0 1px #ffffff2b }
+
+canvas { width: 100%; aspect-ratio: 1 }

@@ -1,0 +1,51 @@
+// The repertoire. Each piece is an outline until the player lights it with a take of their own.
+import browser
+import ../game
+import ../paint/brush { Brush }
+import ../paint/film
+import ../paint/guide
+import ../paint/palette
+import ../rules/performance { Performance, replay }
+import ../rules/repertoire { Piece }
+import ../rules/score
+import ./verdict { Stars }
+
+const thumbnail_pixels = 240
+
+pub view Gallery() {
+  <nav aria-label="Figures">
+    for piece in Piece.all { <Tile piece={piece}/> }
+  </nav>
+}
+
+view Tile(piece: Piece) {
+  live presses = game.best_takes.presses(piece)
+  live best = @presses.map(ticks => replay(piece.figure(), ticks))
+  live stars = stars_for(@best)
+
+  <button
+    class="plain"
+    id="piece-{piece.name}"
+    aria-current={game.piece == piece}
+    on.click={game.choose(piece)}
+  >
+    <canvas aria-hidden="true" key={@presses} on.mount={paint(element, piece, @best)}></canvas>
+    {piece.title}
+    <Stars count={@stars}/>
+  </button>
+}
+
+fn stars_for(best: Performance?) -> Int {
+  dance = best else return 0
+  score.of(dance)?.stars() else 0
+}
+
+fn paint(canvas: HTMLCanvasElement, piece: Piece, best: Performance?) {
+  target = piece.figure()
+  colors = palette.of(target.plan.form)
+  if best is some(dance) {
+    film.develop(canvas, thumbnail_pixels, colors, dance.poses)
+  } else {
+    guide.draw_outline(Brush(canvas, thumbnail_pixels), target.value, colors, 14.0, 0.5)
+  }
+}

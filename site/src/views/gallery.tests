@@ -1,0 +1,43 @@
+import test_tabs { becomes_true, css, wait }
+import ../playing { dance_lotus, open_game, stage_color, verdict }
+
+with test_tabs
+
+test "a starred take lights its tile, and outlasts a worse one and a reload" {
+  tab = open_game()
+  tile = css("#piece-lotus canvas")
+  middle = tab.bounding_box(tile).width / 2.0
+  expect tab.color_at(tile, middle, middle).a == 0
+  dance_lotus(tab)
+  expect tab.color_at(tile, middle, middle).a > 50
+  dance_lotus(tab, late: 250ms)
+  tab.reload()
+  expect tab.count(css("#piece-lotus .is-won")) == 3 and tab.count(css(".is-won")) == 3
+}
+
+test "a starred take leads on to the next figure" {
+  tab = open_game()
+  dance_lotus(tab)
+  tab.click("Next: Water Lily")
+  expect tab.texts(css("hgroup")) == ["Water Lily 2 reversals in 12 beats"]
+  expect tab.is_focused("Begin")
+}
+
+test "choosing a figure in the middle of a dance abandons it, and its trail" {
+  tab = open_game()
+  tab.click("Begin")
+  wait(9500ms)
+  expect stage_color(tab, 0.0, -440.0).a > 50
+  tab.click(css("#piece-lotus"))
+  wait(200ms)
+  expect tab.is_focused("Begin") and stage_color(tab, 0.0, -440.0).a == 0
+}
+
+test "standing by in the Dahlia tangles the cords, and earns nothing" {
+  tab = open_game()
+  tab.click(css("#piece-dahlia"))
+  tab.click("Begin")
+  expect becomes_true(30s, () => tab.is_visible("Try again"))
+  expect verdict(tab) == ["Tangled · 5% traced", "You missed 1 ring. The cords met in beat 3."]
+  expect tab.count(css(".is-won")) == 0
+}
