@@ -59,11 +59,11 @@ pub fn Routine.cues(self) -> List<Int> {
   cues
 }
 
-// The arm starts so that it passes the bottom halfway to the first cue, and the partner so that it
-// has a petal at the top. That stands both flowers upright.
+// The lead starts so that the middle of its first run of beats is at the bottom, and the partner so
+// that it has a petal at the top. That stands both flowers upright.
 pub fn Routine.opening(self) -> Pose {
   spin = @spin_in(0)
-  ticks_to_bottom = (@cues().first() else @form.ticks()) / 2
+  ticks_to_bottom = @middle_of_first_run()
   step_at_bottom = if @facing == :inward { 0 } else { half_turn }
   arm_step = wrap(half_turn - ticks_to_bottom)
   step = wrap(step_at_bottom - spin.sign * @turns * ticks_to_bottom)
@@ -71,6 +71,14 @@ pub fn Routine.opening(self) -> Pose {
     lead: Poi { reach: lead_reach, cord: @cord, turns: @turns, arm_step, step, spin },
     partner: @partner_at(wrap(arm_step + @partner_ahead * steps_per_turn / 12)),
   }
+}
+
+// A routine that ends in the spin that it began with has begun partway through a run.
+fn Routine.middle_of_first_run(self) -> Int {
+  other = @spin_in(0).opposite()
+  beats_after = @phrase.find(other) else 0
+  beats_before = @phrase.reversed().find(other) else 0
+  (beats_after - beats_before) * @form.ticks_per_beat() / 2
 }
 
 fn Routine.partner_at(self, arm_step: circle.Step) -> Poi {

@@ -14,3 +14,8 @@ test "the opening pose is worked back from the bottom of the circle" {
   expect (opening.lead.arm_step, opening.lead.step) == (1050, 2700)
   expect (opening.partner.arm_step, opening.partner.step) == (2850, 3000)
 }
+
+test "a routine that begins in the middle of a run begins at the bottom" {
+  lead = written("single.LLLPPPPPPLLL.4.190.inward.5.3").opening().lead
+  expect (lead.arm_step, lead.step) == (1800, 0)
+}
