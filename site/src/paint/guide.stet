@@ -10,6 +10,7 @@ import ./trail
 // A ring takes this many beats to close.
 const warning_beats = 2.0
 const corner_radius = 17.0
+const steps_per_dot = 70
 const alarm_hue = 0
 
 pub fn draw_outline(brush: Brush, target: Figure, colors: Palette, width: F64, opacity: F64) {
@@ -19,6 +20,16 @@ pub fn draw_outline(brush: Brush, target: Figure, colors: Palette, width: F64, o
       width,
       color(colors.hue_of(stroke.spin), lightness: 80, opacity: opacity),
     )
+  }
+}
+
+// Dots the next beat of the target, since a busy figure crosses itself many times.
+pub fn draw_way_ahead(brush: Brush, target: Figure, tick: Int) {
+  span = target.plan.form.ticks_per_beat()
+  for ahead in tick..min(tick + span, target.poses.size) {
+    if ahead % (steps_per_dot / target.plan.turns) != 0 { continue }
+    nearness = 1.0 - F64(ahead - tick) / F64(span)
+    brush.dot(target.poses[ahead].lead.light(), 3.2, "rgb(255 255 255 / {nearness})")
   }
 }
 

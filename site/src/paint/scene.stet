@@ -8,14 +8,15 @@ import ./film { Film }
 import ./guide
 import ./palette { Palette, color }
 import ./performer
+import ./trail
 
 // The exposure is kept dim during a dance, so that the cords and the target can be seen through it.
-const dancing_exposure = 0.42
+const dancing_exposure = 0.55
 const demonstration_exposure = 0.8
 
 // The newest part of a trail is bright, for as far as the poi turns in this many steps.
 const tail_steps = 1000
-const ticks_per_tail_piece = 4
+const tail_coats = 10
 
 pub type Scene { brush: Brush, outline: HTMLCanvasElement, exposure: Film, colors: Palette }
 
@@ -48,6 +49,7 @@ pub fn Scene.draw(edit self, current: Show) {
   )
   @brush.layer(:source_over, presence, () => {
     @draw_tail(poses)
+    guide.draw_way_ahead(@brush, current.dance.target.value, tick)
     guide.draw_cues(@brush, current.dance.target.value, @colors, tick)
     performer.draw_poi(@brush, poses[tick], @colors)
   })
@@ -55,13 +57,13 @@ pub fn Scene.draw(edit self, current: Show) {
   if current.dance.ending() is not none { guide.draw_flaw(@brush, poses) }
 }
 
+// Each coat is shorter and wider than the last, which tapers the tail.
 fn Scene.draw_tail(self, poses: [Pose]) {
-  length = tail_steps / poses[0].lead.turns
-  for age in 0..min(length, poses.size - ticks_per_tail_piece) by ticks_per_tail_piece {
-    newer = poses[poses.size - 1 - age].lead
-    older = poses[poses.size - 1 - age - ticks_per_tail_piece].lead
-    freshness = 1.0 - F64(age) / F64(length)
-    ink = color(@colors.hue_of(older.spin), lightness: 76, opacity: freshness)
-    @brush.line([older.light(), newer.light()], 3.0 + 9.0 * freshness, ink)
+  for coat in 0..tail_coats {
+    ticks = tail_steps / poses[0].lead.turns * (tail_coats - coat) / tail_coats
+    for stroke in trail.strokes(poses[max(poses.size - ticks, 0)..], pose => pose.lead) {
+      ink = color(@colors.hue_of(stroke.spin), lightness: 76, opacity: 0.25)
+      @brush.line(stroke.points, 4.0 + F64(coat), ink)
+    }
   }
 }
