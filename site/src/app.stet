@@ -1,4 +1,5 @@
 // Petals of Light. The rules are in rules/, the drawing is in paint/, and the markup is in views/.
+import widgets/toasts
 import ./game
 import ./keys
 import ./paint/palette
@@ -20,5 +21,6 @@ view Page() {
     <header><h1>"Petals " <i>"of"</i> " Light"</h1></header>
     <div class="house"><Stage key={game.show_number}/><Timeline/></div>
     <div class="wings"><Controls/><Gallery/></div>
+    <toasts.ToastList/>
   </main>
 }

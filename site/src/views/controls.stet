@@ -2,6 +2,7 @@
 import icons { Icon }
 import ../game
 import ../rules/show { Tempo }
+import ./saving { SaveButton }
 import ./verdict { Verdict }
 
 pub view Controls() {
@@ -77,6 +78,7 @@ view PictureButtons() {
     if @upcoming is not none {
       <button on.click={game.begin()}><Icon name={icons.rotate_ccw}/>"Try again"</button>
     }
+    <SaveButton/>
   </div>
 }
 
