@@ -3,10 +3,14 @@ import widgets/toasts
 import ./game
 import ./keys
 import ./paint/palette
+import ./sound/speaker { Speaker, WebAudio }
 import ./views/controls { Controls }
 import ./views/gallery { Gallery }
+import ./views/masthead { Masthead }
 import ./views/stage { Stage }
 import ./views/timeline { Timeline }
+
+with Speaker = WebAudio {}
 
 view Page() {
   live colors = palette.of(game.plan.form)
@@ -18,7 +22,7 @@ view Page() {
     style.--partner={@colors.partner}
     on.keydown={keys.press(event)}
   >
-    <header><h1>"Petals " <i>"of"</i> " Light"</h1></header>
+    <Masthead/>
     <div class="house"><Stage key={game.show_number}/><Timeline/></div>
     <div class="wings"><Controls/><Gallery/></div>
     <toasts.ToastList/>

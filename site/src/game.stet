@@ -4,6 +4,8 @@ import ./rules/album { Album }
 import ./rules/repertoire { Piece }
 import ./rules/score
 import ./rules/show { Show, Tempo }
+import ./sound/music { Note }
+import ./sound/speaker { Speaker }
 
 // After a stall, the dance carries on from about where it was, and doesn't leap ahead.
 const longest_frame_ms = 120.0
@@ -18,6 +20,9 @@ pub var show_number = 0
 
 live saved = storage.slot("album", Album {})
 pub live best_takes = @saved.value
+
+live muting = storage.slot("muted", false)
+pub live is_muted = @muting.value
 pub live phase = @current.phase
 pub live plan = @current.plan()
 pub live presses = score.judge_presses(@current.dance)
@@ -37,13 +42,15 @@ task pause_when_away {
 // An event can be stamped earlier than the latest frame. Going back to it would make a light jump.
 fn catch_up(now_ms: F64) {
   if now_ms <= @clock_ms { return }
-  was_under_way = @current.is_under_way()
+  beat_before = @current.beat()
   @current.elapse(min(now_ms - @clock_ms, longest_frame_ms), @tempo)
   @clock_ms = now_ms
-  if was_under_way and not @current.is_under_way() { finish() }
+  if @current.beat() == beat_before { return }
+  if @earned is some(earned) { finish(earned) } else { play(music.for_beat(@current)) }
 }
 
-fn finish() {
+fn finish(result: score.Score) {
+  play(music.for_ending(result))
   (danced, dance) = (@piece, @current.dance)
   @saved.change(it => it.offer(danced, dance))
 }
@@ -60,9 +67,24 @@ pub fn choose(chosen: Piece) {
 pub fn reverse(pressed_ms: F64) {
   catch_up(pressed_ms)
   @current.reverse()
+  if @phase == :playing and @presses.last() is some(press) { play(music.for_press(press.timing)) }
 }
 
-pub fn begin() { @current.begin() }
+pub fn begin() {
+  @current.begin()
+  play(music.for_beat(@current))
+}
+
+pub fn resume() {
+  @current.resume()
+  play(music.for_beat(@current))
+}
+
 pub fn pause() { @current.pause() }
-pub fn resume() { @current.resume() }
 pub fn set_tempo(chosen: Tempo) { @tempo = chosen }
+pub fn toggle_sound() { @muting.set(not @is_muted) }
+
+fn play(notes: [Note]) {
+  if @is_muted { return }
+  for note in notes { Speaker.play(note) }
+}

@@ -2,24 +2,26 @@
 import widgets/shortcuts { Command, Listener }
 import ./game
 
-pub type Action = reverse | pause | start_over
+pub type Action = reverse | pause | start_over | toggle_sound
 
 pub const commands: List<Command<Action>> = [
   Command { id: Action.reverse, label: "Reverse the poi", keys: "space" },
   Command { id: Action.pause, label: "Pause", keys: "escape" },
   Command { id: Action.start_over, label: "Start over", keys: "r" },
+  Command { id: Action.toggle_sound, label: "Sound on or off", keys: "m" },
 ]
 
 var listener = Listener()
 
 pub fn press(event: KeyEvent) {
   is_dancing = game.current.is_under_way() or game.phase == :developing
-  offered = commands.filter(command => is_dancing or command.id == :start_over)
+  offered = commands.filter(command => is_dancing or command.id is :start_over | :toggle_sound)
   chosen = @listener.press(event, offered) else return
   if event.repeat { return }
   match chosen {
     :reverse => game.reverse(event.time_stamp)
     :pause => game.pause()
     :start_over => game.begin()
+    :toggle_sound => game.toggle_sound()
   }
 }

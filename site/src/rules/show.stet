@@ -40,6 +40,15 @@ pub fn Show.new(target: Frozen<Figure>) -> Show {
 pub fn Show.plan(self) -> read Routine { @dance.target.plan }
 pub fn Show.is_under_way(self) -> Bool { @phase is :counting | :playing }
 
+// The beat that's going by, which is negative in a count-in, and none unless a dance is under way.
+pub fn Show.beat(self) -> Int? {
+  match @phase {
+    :counting => (-@beats_to_go).floor().to_int()
+    :playing => @dance.tick() / @plan().form.ticks_per_beat()
+    else => none
+  }
+}
+
 // The poses that the stage has shown so far, of which the last is the present.
 pub fn Show.poses(self) -> [Pose] {
   if @phase != :watching { return @dance.poses }
