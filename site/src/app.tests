@@ -87,3 +87,11 @@ test "the timeline shows the routine, and where a press fell at a slow tempo" {
   expect tab.attribute(css(".press"), "style") == "left: 25%;"
   expect tab.texts(css(".remark")) == ["stray"]
 }
+
+test "scrolling over the stage doesn't begin a dance" {
+  tab = open_game()
+  tab.finger_down(css(".stage"), 200.0, 300.0)
+  tab.finger_move(css(".stage"), 200.0, 150.0)
+  tab.finger_up()
+  expect tab.is_visible("Begin")
+}

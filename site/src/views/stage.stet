@@ -26,17 +26,17 @@ fn animate(canvas: HTMLCanvasElement) {
   }
 }
 
-fn press(event: PointerEvent) {
-  if event.button != 0 { return }
+// This waits for a whole click, so that a finger that's scrolling the page starts nothing.
+fn start() {
   match game.phase {
     :watching => game.begin()
     :paused => game.resume()
-    else => game.reverse(event.time_stamp)
+    else => return
   }
 }
 
 pub view Stage() {
-  <div class="stage" class.is-live={game.current.is_under_way()} on.pointerdown={press(event)}>
+  <div class="stage" class.is-live={game.current.is_under_way()} on.click={start()} on.pointerdown={if event.button == 0 { game.reverse(event.time_stamp) }}>
     <canvas role="img" aria-label="The stage" on.mount={await animate(element)}></canvas>
     if game.phase == :counting {
       <p class="call count">"{game.current.beats_to_go.ceil().to_fixed(0)}"</p>
