@@ -1,0 +1,72 @@
+// Helps with writing a routine. These only propose, and Figure.check decides.
+import random { Rng }
+import ./circle { wrap }
+import ./figure { Figure }
+import ./poi { Spin, Turns }
+import ./routine { Facing, Form, Routine }
+
+// Stretches or squeezes the phrase to fit, and gives the partner a flower of the same symmetry.
+pub fn in_form(plan: Routine, form: Form) -> Routine {
+  beats = form.phrase_beats
+  phrase = List.filled_by(beats, beat => plan.phrase[beat * plan.phrase.size / beats])
+  Routine { ..plan, form, phrase, partner_petals: matching_petals(form) }
+}
+
+fn matching_petals(form: Form) -> Int {
+  if form.repeats < 3 { 6 } else { form.repeats }
+}
+
+pub fn with_beat_flipped(plan: Routine, beat: Int) -> Routine {
+  var phrase = plan.phrase
+  phrase[beat] = phrase[beat].opposite()
+  Routine { ..plan, phrase }
+}
+
+// The speeds at which this routine's phrase would bring the poi back to its start.
+pub fn closing_turns(plan: Routine) -> List<Turns> {
+  var found = List<Turns>()
+  for turns in 2..=10 {
+    if wrap(turns * net_ticks(plan) * plan.form.repeats) == 0 { found.push(turns) }
+  }
+
+  found
+}
+
+// How many more ticks of a phrase are spent in loops than in petals.
+fn net_ticks(plan: Routine) -> Int {
+  plan.phrase.sum(spin => spin.sign) * plan.form.ticks_per_beat()
+}
+
+// Every phrase draws the same shape if it turns the poi as far round as it turns the arm.
+fn is_symmetric(plan: Routine) -> Bool {
+  wrap(plan.turns * net_ticks(plan)) == wrap(plan.form.ticks() / plan.form.repeats)
+}
+
+// Tries routines at random until one is symmetric and passes the check.
+pub fn invent(seed: Int) -> Figure {
+  var rng = random.new(seed)
+  form = Form.all[rng.below(Form.all.size)]
+  loop {
+    plan = propose(edit rng, form)
+    if plan.cues().is_empty() or not is_symmetric(plan) { continue }
+    return Figure.check(plan) catch _ { continue }
+  }
+}
+
+fn propose(edit rng: Rng, form: Form) -> Routine {
+  var phrase = List<Spin>(), spin = Spin.all[rng.below(2)]
+  for _ in 0..form.phrase_beats {
+    phrase.push(spin)
+    if rng.chance(0.2) { spin = spin.opposite() }
+  }
+
+  Routine {
+    form,
+    phrase,
+    turns: 4 + rng.below(7),
+    cord: 150 + 10 * rng.below(6),
+    facing: Facing.all[rng.below(2)],
+    partner_petals: matching_petals(form),
+    partner_ahead: 2 + rng.below(3),
+  }
+}

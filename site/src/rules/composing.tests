@@ -1,0 +1,26 @@
+import ./repertoire { Piece }
+
+test "the speeds that are said to close a phrase are those that do when it's danced" {
+  form = Form.all[each(0..6)]
+  var rng = random.new(each(0..4))
+  plan = propose(edit rng, form)
+  for turns in 2..=10 {
+    poses = Routine { ..plan, turns }.rehearse()
+    expect closing_turns(plan).has(turns) == poses[poses.size - 1].closes(poses[0])
+  }
+}
+
+test "a figure can be invented in every form, and always has something to press for" {
+  var forms = Set<Form>()
+  for seed in 0..40 {
+    plan = invent(seed).plan
+    expect not plan.cues().is_empty()
+    forms.add(plan.form)
+  }
+
+  expect forms.size == Form.all.size
+}
+
+test "a phrase keeps its shape in another form" {
+  expect in_form(Piece.lily.figure().plan, :sixfold).phrase == [:loops, :petals, :petals, :loops]
+}
