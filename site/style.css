@@ -14,6 +14,7 @@ button { touch-action: manipulation }
 .loops { --hue: var(--loops) }
 .petals { --hue: var(--petals) }
 .partner { --hue: var(--partner) }
+b:is(.loops, .petals, .partner) { color: hsl(var(--hue) 100% 74%) }
 
 .timing-exact { color: #9dffcf }
 .timing-early, .timing-late { color: #ffe08a }
@@ -47,6 +48,9 @@ h1 {
 }
 
 h2 { font-family: var(--font-heading); font-weight: 400 }
+
+dialog { background: #0c0a1a }
+dialog h2 { margin: 0; font-size: 1.7rem }
 
 .house {
   grid-area: house;

@@ -1,6 +1,7 @@
 // The page's state, and the clock that moves it.
 import storage
 import ./rules/album { Album }
+import ./rules/figure { Figure }
 import ./rules/repertoire { Piece }
 import ./rules/score
 import ./rules/show { Show, Tempo }
@@ -10,7 +11,8 @@ import ./sound/speaker { Speaker }
 // After a stall, the dance carries on from about where it was, and doesn't leap ahead.
 const longest_frame_ms = 120.0
 
-pub var piece = Piece.lotus
+// This is none for a figure that someone has composed.
+pub var piece: Piece? = Piece.lotus
 pub var current = Show(Piece.lotus.figure())
 pub var tempo = Tempo.steady
 var clock_ms = 0.0
@@ -23,6 +25,7 @@ pub live best_takes = @saved.value
 
 live muting = storage.slot("muted", false)
 pub live is_muted = @muting.value
+pub live title = @piece?.title else "Wildflower"
 pub live phase = @current.phase
 pub live plan = @current.plan()
 pub live presses = score.judge_presses(@current.dance)
@@ -51,13 +54,23 @@ fn catch_up(now_ms: F64) {
 
 fn finish(result: score.Score) {
   play(music.for_ending(result))
-  (danced, dance) = (@piece, @current.dance)
+  danced = @piece else return
+  dance = @current.dance
   @saved.change(it => it.offer(danced, dance))
 }
 
 pub fn choose(chosen: Piece) {
   @piece = chosen
-  @current = Show(chosen.figure())
+  put_on(chosen.figure())
+}
+
+pub fn choose_own(target: Figure) {
+  @piece = none
+  put_on(Frozen.of(target))
+}
+
+fn put_on(target: Frozen<Figure>) {
+  @current = Show(target)
   @show_number += 1
   Window.focus("begin")
   Window.scroll("html", 0, 0)

@@ -19,10 +19,11 @@ pub fn Film.new(canvas: HTMLCanvasElement, pixels: Int, colors: Palette) -> Film
   Film { brush: Brush(canvas, pixels), colors }
 }
 
-// Paints a whole dance at once.
-pub fn develop(canvas: HTMLCanvasElement, pixels: Int, colors: Palette, poses: [Pose]) {
+// Paints a whole dance at once, and returns the brush for drawing over it.
+pub fn develop(canvas: HTMLCanvasElement, pixels: Int, colors: Palette, poses: [Pose]) -> ignorable Brush {
   var exposure = Film(canvas, pixels, colors)
   exposure.expose(poses)
+  exposure.brush
 }
 
 pub fn Film.canvas(self) -> HTMLCanvasElement { @brush.pen.canvas }

@@ -2,8 +2,13 @@
 import random { Rng }
 import ./circle { wrap }
 import ./figure { Figure }
+import ./notation
 import ./poi { Spin, Turns }
 import ./routine { Facing, Form, Routine }
+
+pub fn first_draft() -> Routine {
+  notation.parse("threefold.LLLLLLPP.5.190.outward.3.5") else panic("the notation is damaged")
+}
 
 // Stretches or squeezes the phrase to fit, and gives the partner a flower of the same symmetry.
 pub fn in_form(plan: Routine, form: Form) -> Routine {

@@ -2,6 +2,7 @@
 import icons { Icon }
 import ../game
 import ../rules/show { Tempo }
+import ./composer { ComposeButton }
 import ./saving { SaveButton }
 import ./verdict { Verdict }
 
@@ -10,7 +11,7 @@ pub view Controls() {
 
   <section class="controls">
     <hgroup>
-      <h2>{game.piece.title}</h2>
+      <h2>{game.title}</h2>
       <p>"{@reversals} in {game.plan.form.beats()} beats"</p>
     </hgroup>
     <div class="advice" role="status"><Advice/></div>
@@ -23,7 +24,7 @@ pub view Controls() {
       :shown => <PictureButtons/>
     }
   </section>
-  <TempoChoice/>
+  <div class="options"><TempoChoice/><ComposeButton/></div>
 }
 
 view Advice() {
@@ -65,7 +66,7 @@ view DancingButtons() {
 
 view PictureButtons() {
   live has_star = (game.earned?.stars() else 0) > 0
-  live upcoming = if @has_star { game.piece.next() } else { none }
+  live upcoming = if @has_star { game.piece?.next() } else { none }
 
   if @upcoming is some(next) {
     <button class="primary grand" autofocus on.click={game.choose(next)}>
@@ -83,14 +84,9 @@ view PictureButtons() {
 }
 
 view TempoChoice() {
-  <div class="tempo">
-    <span id="tempo">"Tempo"</span>
-    <div class="segmented" role="group" aria-labelledby="tempo">
-      for choice in Tempo.all {
-        <button aria-pressed={game.tempo == choice} on.click={game.set_tempo(choice)}>
-          {choice.label}
-        </button>
-      }
-    </div>
+  <div class="segmented" role="group" aria-label="Tempo">
+    for choice in Tempo.all {
+      <button aria-pressed={game.tempo == choice} on.click={game.set_tempo(choice)}>{choice.label}</button>
+    }
   </div>
 }

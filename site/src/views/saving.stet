@@ -6,7 +6,7 @@ import ../game
 import ../paint/print
 
 fn save_picture() {
-  title = game.piece.title
+  title = game.title
   if await print.make(game.current.dance, title).blob("image/png") is some(png) {
     Files.download(File([png], "{title}.png", type: "image/png"))
   } else {

@@ -1,0 +1,99 @@
+// A dialog for writing a routine of one's own. It can't be performed until it passes the check.
+import browser
+import icons { Icon }
+import widgets/dialog
+import ../game
+import ../paint/film
+import ../paint/guide
+import ../paint/palette
+import ../rules/circle
+import ../rules/composing
+import ../rules/figure { Figure, Flaw }
+import ../rules/notation
+import ../rules/routine { Routine }
+import ./routine_fields { RoutineFields }
+
+const preview_pixels = 720
+
+type Review = sound(Figure) | flawed(Flaw)
+
+fn review(plan: Routine) -> Review {
+  :sound(Figure.check(plan) catch flaw { return :flawed(flaw) })
+}
+
+// The draft lives here, so that closing the dialog doesn't lose it.
+pub view ComposeButton() {
+  var is_open = false
+  var draft = composing.first_draft()
+
+  <button
+    on.click={
+      game.pause()
+      @is_open = true
+    }
+  >
+    <Icon name={icons.flower}/>"Compose"
+  </button>
+  if @is_open {
+    <Composer draft={edit @draft} on.close={@is_open = false}/>
+  }
+}
+
+view Composer(edit draft: Routine, on.close) {
+  live outcome = review(@draft)
+  live colors = palette.of(@draft.form)
+
+  fn perform() {
+    :sound(target) = @outcome else return
+    game.choose_own(target)
+    on.close()
+  }
+
+  <dialog.Dialog class="composer" aria-label="Compose a figure" on.close={on.close()}>
+    <div class="desk" style.--loops={@colors.loops} style.--petals={@colors.petals}>
+      <h2>"Compose a figure"</h2>
+      <div class="proof">
+        <canvas
+          role="img"
+          aria-label="Your figure"
+          key={notation.write(@draft)}
+          on.mount={paint(element, @draft, @outcome)}
+        ></canvas>
+        <p role="status" class.is-flawed={@outcome is :flawed(_)}>{describe(@draft, @outcome)}</p>
+      </div>
+      <RoutineFields draft={edit @draft}/>
+      <footer>
+        <button on.click={@draft = composing.invent(Random.below(1_000_000_000)).plan}>
+          <Icon name={icons.dices}/>"Surprise me"
+        </button>
+        <button class="ghost" on.click={on.close()}>"Close"</button>
+        <button class="primary grand" disabled={@outcome is :flawed(_)} on.click={perform()}>
+          "Perform it"
+        </button>
+      </footer>
+    </div>
+  </dialog.Dialog>
+}
+
+fn paint(canvas: HTMLCanvasElement, plan: Routine, outcome: Review) {
+  var poses = plan.rehearse()
+  if outcome is :flawed(:tangled(tick)) { poses.truncate(tick + 1) }
+  guide.draw_flaw(film.develop(canvas, preview_pixels, palette.of(plan.form), poses), poses)
+}
+
+fn describe(plan: Routine, outcome: Review) -> Text {
+  match outcome {
+    :sound(_) => "It closes, and the cords never meet."
+    :flawed(:tangled(tick)) =>
+      "It tangles in beat {plan.form.beat_number(tick)}. Set the arms nearer to 180° apart."
+    :flawed(:open(steps)) =>
+      "The poi ends {circle.degrees(steps)}° from its start. {way_to_close(plan)}"
+  }
+}
+
+fn way_to_close(plan: Routine) -> Text {
+  var speeds = composing.closing_turns(plan).map(turns => "{turns}")
+  fastest = speeds.pop() else return "Try flipping another beat."
+  others = if speeds.is_empty() { "" } else { "{speeds.join(", ")} or " }
+  "It would close at {others}{fastest} turns a lap."
+}

@@ -1,0 +1,57 @@
+import test_tabs { BrowserTab, css, wait }
+import ../playing { open_game }
+
+with test_tabs
+
+fn open_composer() -> BrowserTab {
+  tab = open_game()
+  tab.click("Compose")
+  tab
+}
+
+fn report(tab: BrowserTab) -> Text { tab.texts(css(".proof p")).join("") }
+
+test "an open routine can't be performed until its advice is taken" {
+  tab = open_composer()
+  expect report(tab) == "It closes, and the cords never meet."
+
+  // Three phrases then have two more beats of petals than loops, each of 300 ticks of 5 steps.
+  for beat in 4..=6 { tab.click("Beat {beat}: loops") }
+  expect report(tab)
+    == "The poi ends 180° from its start. It would close at 2, 4, 6, 8 or 10 turns a lap."
+  expect tab.is_disabled("Perform it")
+  tab.type("Turns a lap", "6")
+  tab.click("Perform it")
+  expect tab.texts(css("hgroup")) == ["Wildflower 5 reversals in 24 beats"]
+  expect tab.count(css(".beat.loops")) == 9 and tab.is_focused("Begin")
+}
+
+test "a tangled routine can't be performed either" {
+  tab = open_composer()
+  tab.type("Arms apart", "1")
+  expect report(tab).starts_with("It tangles in beat ") and tab.is_disabled("Perform it")
+  tab.type("Arms apart", "6")
+  expect tab.is_enabled("Perform it")
+}
+
+test "composing pauses a dance, and closing keeps the draft" {
+  tab = open_game()
+  tab.click("Begin")
+  tab.click("Compose")
+  tab.type("Form", "Sixfold")
+  tab.press_in("Close", "r")
+  tab.press("escape")
+  wait(1s)
+  expect tab.is_visible("Paused")
+  tab.click("Compose")
+  expect tab.count(css(".phrase button")) == 4
+}
+
+test "a surprise is always ready to perform" {
+  tab = open_composer()
+  for _ in 0..3 {
+    tab.type("Arms apart", "1")
+    tab.click("Surprise me")
+    expect tab.is_enabled("Perform it")
+  }
+}
