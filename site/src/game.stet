@@ -1,7 +1,9 @@
 // The page's state, and the clock that moves it.
+import router
 import storage
 import ./rules/album { Album }
 import ./rules/figure { Figure }
+import ./rules/notation
 import ./rules/repertoire { Piece }
 import ./rules/score
 import ./rules/show { Show, Tempo }
@@ -61,11 +63,13 @@ fn finish(result: score.Score) {
 
 pub fn choose(chosen: Piece) {
   @piece = chosen
+  router.replace("?figure={chosen.name}")
   put_on(chosen.figure())
 }
 
 pub fn choose_own(target: Figure) {
   @piece = none
+  router.replace("?figure={notation.write(target.plan)}")
   put_on(Frozen.of(target))
 }
 

@@ -20,7 +20,12 @@ pub fn Film.new(canvas: HTMLCanvasElement, pixels: Int, colors: Palette) -> Film
 }
 
 // Paints a whole dance at once, and returns the brush for drawing over it.
-pub fn develop(canvas: HTMLCanvasElement, pixels: Int, colors: Palette, poses: [Pose]) -> ignorable Brush {
+pub fn develop(
+  canvas: HTMLCanvasElement,
+  pixels: Int,
+  colors: Palette,
+  poses: [Pose],
+) -> ignorable Brush {
   var exposure = Film(canvas, pixels, colors)
   exposure.expose(poses)
   exposure.brush

@@ -4,6 +4,7 @@ import ../game
 import ../rules/show { Tempo }
 import ./composer { ComposeButton }
 import ./saving { SaveButton }
+import ./sharing { ShareButton }
 import ./verdict { Verdict }
 
 pub view Controls() {
@@ -16,9 +17,7 @@ pub view Controls() {
     </hgroup>
     <div class="advice" role="status"><Advice/></div>
     match game.phase {
-      :watching => <button id="begin" class="primary grand" autofocus on.click={game.begin()}>
-        <Icon name={icons.play}/>"Begin"
-      </button>
+      :watching => <OpeningButtons/>
       :counting | :playing | :paused => <DancingButtons/>
       :developing => <button class="grand" disabled>"Developing…"</button>
       :shown => <PictureButtons/>
@@ -40,6 +39,13 @@ view Advice() {
     <kbd>"Space"</kbd>
     " at the moment that the light reaches the white ring."
   }
+}
+
+view OpeningButtons() {
+  <button id="begin" class="primary grand" autofocus on.click={game.begin()}>
+    <Icon name={icons.play}/>"Begin"
+  </button>
+  <div class="pair"><ShareButton/></div>
 }
 
 view DancingButtons() {
@@ -86,7 +92,9 @@ view PictureButtons() {
 view TempoChoice() {
   <div class="segmented" role="group" aria-label="Tempo">
     for choice in Tempo.all {
-      <button aria-pressed={game.tempo == choice} on.click={game.set_tempo(choice)}>{choice.label}</button>
+      <button aria-pressed={game.tempo == choice} on.click={game.set_tempo(choice)}>
+        {choice.label}
+      </button>
     }
   </div>
 }

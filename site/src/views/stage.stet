@@ -36,7 +36,13 @@ fn start() {
 }
 
 pub view Stage() {
-  <div class="stage" role="presentation" class.is-live={game.current.is_under_way()} on.click={start()} on.pointerdown={if event.button == 0 { game.reverse(event.time_stamp) }}>
+  <div
+    class="stage"
+    role="presentation"
+    class.is-live={game.current.is_under_way()}
+    on.click={start()}
+    on.pointerdown={if event.button == 0 { game.reverse(event.time_stamp) }}
+  >
     <canvas role="img" aria-label="The stage" on.mount={await animate(element)}></canvas>
     if game.phase == :counting {
       <p class="call count">"{game.current.beats_to_go.ceil().to_fixed(0)}"</p>

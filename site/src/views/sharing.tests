@@ -1,0 +1,36 @@
+import test_tabs { css }
+import ../playing { dance_lotus, open_game, verdict }
+
+with test_tabs
+
+test "a copied link opens the same composed figure" {
+  tab = open_game()
+  tab.click("Compose")
+  tab.click("Perform it")
+  tab.click("Copy link")
+  (_, query) = (tab.copied() else "").cut('?')
+  expect query == "figure=threefold.LLLLLLPP.5.190.outward.3.5"
+  tab.visit("/?{query else ""}")
+  expect tab.texts(css("hgroup")) == ["Wildflower 5 reversals in 24 beats"]
+}
+
+test "a reload keeps the chosen piece" {
+  tab = open_game()
+  tab.click(css("#piece-frost"))
+  tab.reload()
+  expect tab.texts(css("hgroup")) == ["Frost 11 reversals in 24 beats"]
+}
+
+test "a link to a routine that tangles, stays open or makes no sense is refused" {
+  written =
+    each("single.LLLLLPPPPPPP.6.170.inward.5.1", "single.LLLLLPPPPPPP.5.170.inward.5.6", "x")
+  tab = open_game("/?figure={written}")
+  expect tab.is_visible("That link's figure can't be danced, so here is the Lotus.")
+  expect tab.texts(css("h2")) == ["Lotus"]
+}
+
+test "a composed figure is scored, but lights no piece of the repertoire" {
+  tab = open_game("/?figure=single.LLLLLPPPPPPP.6.120.inward.5.6")
+  dance_lotus(tab)
+  expect verdict(tab)[0] == "Closed · 100% traced" and tab.count(css("nav .is-won")) == 0
+}
