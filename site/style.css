@@ -50,7 +50,7 @@ h1 {
 h2 { font-family: var(--font-heading); font-weight: 400 }
 
 dialog { background: #0c0a1a }
-dialog h2 { margin: 0; font-size: 1.7rem }
+dialog h2 { margin: 0; font-size: 1.7rem; outline: none }
 
 .house {
   grid-area: house;

@@ -95,3 +95,12 @@ test "scrolling over the stage doesn't begin a dance" {
   tab.finger_up()
   expect tab.is_visible("Begin")
 }
+
+test "the help lists the keys, and closing it begins nothing" {
+  tab = open_game()
+  tab.click("How to play")
+  expect tab.texts(css("dialog dt"))
+    == ["Reverse the poi", "Pause", "Start over", "Sound on or off"]
+  tab.press_in("Close", "space")
+  expect tab.count(css("dialog")) == 0 and tab.is_visible("Begin")
+}

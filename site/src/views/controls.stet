@@ -3,6 +3,7 @@ import icons { Icon }
 import ../game
 import ../rules/show { Tempo }
 import ./composer { ComposeButton }
+import ./help { HelpButton }
 import ./saving { SaveButton }
 import ./sharing { ShareButton }
 import ./verdict { Verdict }
@@ -45,7 +46,7 @@ view OpeningButtons() {
   <button id="begin" class="primary grand" autofocus on.click={game.begin()}>
     <Icon name={icons.play}/>"Begin"
   </button>
-  <div class="pair"><ShareButton/></div>
+  <div class="pair"><HelpButton/><ShareButton/></div>
 }
 
 view DancingButtons() {
