@@ -104,3 +104,11 @@ test "the help lists the keys, and closing it begins nothing" {
   tab.press_in("Close", "space")
   expect tab.count(css("dialog")) == 0 and tab.is_visible("Begin")
 }
+
+test "the demonstration holds still for someone who wants less motion" {
+  tab = open_game()
+  is_reduced = each(true, false)
+  tab.set_reduced_motion(is_reduced)
+  wait(2s)
+  expect (stage_color(tab, 191.0, -396.0).a < 100) == is_reduced
+}

@@ -34,7 +34,13 @@ pub live presses = score.judge_presses(@current.dance)
 pub live earned = score.of(@current.dance)
 
 task keep_time {
-  loop { catch_up(await Window.next_frame()) }
+  loop {
+    now_ms = await Window.next_frame()
+
+    // Someone who has asked for less motion gets none until they begin.
+    is_held = @phase == :watching and Window.matches_media("(prefers-reduced-motion: reduce)")
+    if is_held { @clock_ms = now_ms } else { catch_up(now_ms) }
+  }
 }
 
 task pause_when_away {
