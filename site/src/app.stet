@@ -24,7 +24,7 @@ view Page() {
   >
     <Masthead/>
     <div class="house"><Stage key={game.show_number}/><Timeline/></div>
-    <div class="wings"><Controls/><Gallery/></div>
+    <div id="wings" class="wings"><Controls/><Gallery/></div>
     <toasts.ToastList/>
   </main>
 }

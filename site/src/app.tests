@@ -112,3 +112,12 @@ test "the demonstration holds still for someone who wants less motion" {
   wait(2s)
   expect (stage_color(tab, 191.0, -396.0).a < 100) == is_reduced
 }
+
+test "on a phone, choosing a figure brings its name and the stage back into view" {
+  tab = open_game()
+  (width, height) = each((320, 640), (844, 390))
+  tab.resize(width, height)
+  tab.click(css("#piece-dahlia"))
+  expect tab.bounding_box(css(".stage")).y >= 0.0 and tab.bounding_box(css("h2")).y > 50.0
+  expect not tab.overflows_horizontally(css("html"))
+}

@@ -83,7 +83,10 @@ fn put_on(target: Frozen<Figure>) {
   @current = Show(target)
   @show_number += 1
   Window.focus("begin")
+
+  // On a small screen, the gallery is far below the stage and its buttons.
   Window.scroll("html", 0, 0)
+  Window.scroll("wings", 0, 0)
 }
 
 // A press counts from when it was made, which is usually between two frames.

@@ -48,7 +48,8 @@ pub view Stage() {
       <p class="call count">"{game.current.beats_to_go.ceil().to_fixed(0)}"</p>
     } else if game.phase == :paused {
       <p class="call">"Paused"</p>
-    } else if game.phase == :playing and game.presses.last() is some(latest) {
+    }
+    if game.presses.last() is some(latest) {
       <p class="remark timing-{latest.timing.name}" key={game.presses.size}>{latest.timing.name}</p>
     }
   </div>
