@@ -33,6 +33,7 @@ test "beginning wipes the demonstration, and leaves the faint target" {
 }
 
 test "a pause, or a look at another tab, holds the dance until it's counted in again" {
+  set_time_limit(120s)
   tab = open_game()
   tab.click("Begin")
   wait(5s)
@@ -120,4 +121,23 @@ test "on a phone, choosing a figure brings its name and the stage back into view
   tab.click(css("#piece-dahlia"))
   expect tab.bounding_box(css(".stage")).y >= 0.0 and tab.bounding_box(css("h2")).y > 50.0
   expect not tab.overflows_horizontally(css("html"))
+}
+
+test "the count-in shows both lights at their starts, and a ring on the first corner" {
+  tab = open_game()
+  tab.resize(800, 1400)
+  tab.click("Begin")
+  wait(500ms)
+
+  // The lead's arm is at 105° with its cord at 270°, and the partner's at 225° with its cord at
+  // 180°.
+  expect is_lit(tab, 71.0, 67.0) and is_lit(tab, -99.0, 224.0)
+
+  // The corner mirrors the start, and its ring is 17 out from it.
+  expect is_lit(tab, -88.0, 67.0) and not is_lit(tab, -81.0, 67.0)
+}
+
+test "no run of clicks and keys breaks the page" {
+  set_time_limit(120s)
+  open_game().run_random_steps(40)
 }

@@ -39,7 +39,9 @@ pub fn draw_cues(brush: Brush, target: Figure, colors: Palette, tick: Int) {
     lead = target.poses[cue].lead
     (corner, hue) = (lead.light(), colors.hue_of(lead.spin))
     brush.dot(corner, 4.5, color(hue, lightness: 85, opacity: 0.8))
-    if place == 0 { brush.ring(corner, corner_radius, 3.0, "white") }
+    if place == 0 and is_next_visit(target, tick, cue) {
+      brush.ring(corner, corner_radius, 3.0, "white")
+    }
 
     share_left = F64(cue - tick) / F64(target.plan.form.ticks_per_beat()) / warning_beats
     if share_left < 1.0 {
@@ -47,6 +49,17 @@ pub fn draw_cues(brush: Brush, target: Figure, colors: Palette, tick: Int) {
       brush.ring(corner, corner_radius + 90.0 * share_left, 4.0, ink)
     }
   }
+}
+
+// A figure may run through a corner's place before it turns there. The white ring waits until
+// that's over, so that reaching it always means "press".
+fn is_next_visit(target: Figure, tick: Int, cue: Int) -> Bool {
+  corner = target.poses[cue].lead.light()
+  for before in tick..cue - target.plan.form.ticks_per_beat() / 2 {
+    if (target.poses[before].lead.light() - corner).length() < 1.4 * corner_radius { return false }
+  }
+
+  true
 }
 
 // Shows where a dance went wrong: the cords that caught, or the two ends that didn't meet.

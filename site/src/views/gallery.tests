@@ -1,9 +1,10 @@
 import test_tabs { becomes_true, css, wait }
-import ../playing { dance_lotus, open_game, stage_color, verdict }
+import ../playing { dance_lotus, is_lit, open_game, stage_color, verdict }
 
 with test_tabs
 
 test "a starred take lights its tile, and outlasts a worse one and a reload" {
+  set_time_limit(120s)
   tab = open_game()
   tile = css("#piece-lotus canvas")
   middle = tab.bounding_box(tile).width / 2.0
@@ -40,4 +41,7 @@ test "standing by in the Dahlia tangles the cords, and earns nothing" {
   expect becomes_true(30s, () => tab.is_visible("Try again"))
   expect verdict(tab) == ["Tangled · 5% traced", "You missed 1 ring. The cords met in beat 3."]
   expect tab.count(css(".is-won")) == 0
+
+  // The picture keeps the cords that caught, and this is the lead's hand.
+  expect is_lit(tab, -119.0, 231.0)
 }

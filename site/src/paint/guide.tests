@@ -1,0 +1,24 @@
+import ../rules/repertoire { Piece }
+
+test "the light is only ever inside the white ring when a press would count for its cue" {
+  var rings_held_back = 0
+  for piece in Piece.all {
+    target = piece.figure()
+    var since = 0
+    for cue in target.plan.cues() {
+      for tick in since..cue - target.plan.form.ticks_per_beat() / 2 {
+        if (target.poses[tick].lead.light() - target.poses[cue].lead.light()).length()
+            < corner_radius {
+          expect not is_next_visit(target.value, tick, cue)
+          rings_held_back += 1
+        }
+      }
+
+      // Even so, each ring is up a whole beat ahead.
+      expect is_next_visit(target.value, cue - target.plan.form.ticks_per_beat(), cue)
+      since = cue
+    }
+  }
+
+  expect rings_held_back > 0
+}
