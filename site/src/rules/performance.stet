@@ -40,6 +40,11 @@ pub fn Performance.ending(self) -> Ending? {
 
 // Stops early if the dance ends. A tick that has passed changes nothing.
 pub fn Performance.advance_to(edit self, tick: Int) {
+  claim @tick() >= tick or @ending() is not none
+
+  // Only a press changes the spin.
+  claim @now().lead.spin == old @now().lead.spin
+
   while @tick() < tick and @ending() is none { @poses.push(@now().advanced()) }
 }
 
