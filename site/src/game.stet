@@ -27,6 +27,7 @@ pub live best_takes = @saved.value
 
 live muting = storage.slot("muted", false)
 pub live is_muted = @muting.value
+
 pub live title = @piece?.title else "Wildflower"
 pub live phase = @current.phase
 pub live plan = @current.plan()

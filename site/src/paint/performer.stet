@@ -13,7 +13,10 @@ const shoulder_x = 40.0
 const arm_length = 280.0
 
 // These are SVG paths.
-const dress = "M-12-62 L-13-36 C-24-22-50-24-54-2 C-56 40-36 80-34 122 C-60 200-84 340-112 450 Q0 478 112 450 C84 340 60 200 34 122 C36 80 56 40 54-2 C50-24 24-22 13-36 L12-62Z"
+const dress = """
+  M-12-62 L-13-36 C-24-22-50-24-54-2 C-56 40-36 80-34 122 C-60 200-84 340-112 450
+  Q0 478 112 450 C84 340 60 200 34 122 C36 80 56 40 54-2 C50-24 24-22 13-36 L12-62Z
+  """
 const feet = "M-44 450 L-42 474-66 486-24 486-22 450Z M44 450 L42 474 66 486 24 486 22 450Z"
 const head = "M0-50 C-38-56-46-130 0-132 C46-130 38-56 0-50Z"
 const topknot = "M0-128 C-26-130-22-162 0-162 C22-162 26-130 0-128Z"

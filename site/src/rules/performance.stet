@@ -6,7 +6,7 @@ pub type Ending = closed | open | tangled
 
 pub type Performance {
   pub readonly target: Frozen<Figure>,
-  // These are by tick, so the last is the present. The stage draws nothing but these.
+  // These are by tick, so the last is the present.
   pub readonly poses: List<Pose>,
   pub readonly presses: List<Int> = [],
 }

@@ -3,7 +3,14 @@
 .desk { display: grid; grid-template-columns: repeat(2, minmax(0, 1fr)); gap: 0.75rem 2rem }
 h2, footer { grid-column: 1 / -1 }
 
-canvas { display: block; width: 100%; aspect-ratio: 1; border-radius: var(--radius); background: #06050f; object-fit: contain }
+canvas {
+  display: block;
+  width: 100%;
+  aspect-ratio: 1;
+  border-radius: var(--radius);
+  background: #06050f;
+  object-fit: contain;
+}
 
 .proof p { min-height: 3em; margin: 0.6rem 0 0; color: #9dffcf }
 .proof .is-flawed { color: #ff9d9d }

@@ -1,4 +1,9 @@
-nav { display: grid; grid-template-columns: repeat(4, minmax(0, 1fr)); gap: 0.25rem; margin: 0 -0.4rem }
+nav {
+  display: grid;
+  grid-template-columns: repeat(4, minmax(0, 1fr));
+  gap: 0.25rem;
+  margin: 0 -0.4rem;
+}
 
 button {
   display: grid;
@@ -12,6 +17,11 @@ button {
 }
 
 button:hover { background: #ffffff0d }
-button[aria-current="true"] { background: #ffffff12; color: var(--foreground); box-shadow: inset 0 0 0 1px #ffffff2b }
+
+button[aria-current="true"] {
+  background: #ffffff12;
+  color: var(--foreground);
+  box-shadow: inset 0 0 0 1px #ffffff2b;
+}
 
 canvas { width: 100%; aspect-ratio: 1 }

@@ -1,4 +1,10 @@
-.fields { display: grid; grid-template-columns: repeat(2, minmax(0, 1fr)); align-content: start; gap: 1.6rem 1.25rem }
+.fields {
+  display: grid;
+  grid-template-columns: repeat(2, minmax(0, 1fr));
+  align-content: start;
+  gap: 1.6rem 1.25rem;
+}
+
 .fields > * { margin: 0 }
 .amount { float: right; color: var(--muted-foreground) }
 input, select { width: 100% }
@@ -21,5 +27,17 @@ input, select { width: 100% }
 .phrase button:hover { background: hsl(var(--hue) 90% 60% / 0.3) }
 
 /* A ring and a petal, so that the two don't differ by color alone. */
-.phrase button::before { content: ""; width: 14px; height: 14px; border: 2px solid; border-radius: 50% }
-.phrase button.petals::before { border-radius: 100% 0; background: currentColor; rotate: -45deg; scale: 1.2 }
+.phrase button::before {
+  content: "";
+  width: 14px;
+  height: 14px;
+  border: 2px solid;
+  border-radius: 50%;
+}
+
+.phrase button.petals::before {
+  border-radius: 100% 0;
+  background: currentColor;
+  rotate: -45deg;
+  scale: 1.2;
+}

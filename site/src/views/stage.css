@@ -22,7 +22,13 @@ canvas { position: absolute; inset: 0; width: 100%; height: 100%; object-fit: co
   font: 2rem/1 var(--font-heading);
 }
 
-.count { top: 0.8em; padding: 0.25em 0; width: 1.5em; font-size: min(3.5rem, 9vmin); text-align: center }
+.count {
+  top: 0.8em;
+  padding: 0.25em 0;
+  width: 1.5em;
+  font-size: min(3.5rem, 9vmin);
+  text-align: center;
+}
 
 .remark {
   position: absolute;

@@ -5,7 +5,13 @@
   margin: 1rem auto 1.75rem;
 }
 
-.beat { flex: 1; height: 5px; margin: 0 1px; border-radius: 3px; background: hsl(var(--hue) 90% 62% / 0.6) }
+.beat {
+  flex: 1;
+  height: 5px;
+  margin: 0 1px;
+  border-radius: 3px;
+  background: hsl(var(--hue) 90% 62% / 0.6);
+}
 
 .cue, .press, .playhead { position: absolute; top: 50%; translate: -50% -50%; border-radius: 50% }
 .cue { width: 16px; height: 16px; border: 2px solid #fff; background: #06050f }
