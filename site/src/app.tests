@@ -141,3 +141,11 @@ test "no run of clicks and keys breaks the page" {
   set_time_limit(120s)
   open_game().run_random_steps(40)
 }
+
+test "the partner leaves a blue flower, with a petal at the top" {
+  tab = open_game()
+  tab.resize(800, 1400)
+  wait(200ms)
+  tip = stage_color(tab, 0.0, -265.0)
+  expect tip.a > 200 and tip.b > tip.r
+}

@@ -18,14 +18,14 @@ pub fn dance_lotus(tab: BrowserTab, late: Duration = 0s) {
   wait(7s)
 }
 
-// The color at a place on the stage, which is a square in the middle of its canvas.
+// The color at a place on the stage, in any canvas that draws the whole of it.
+pub fn color_in(tab: BrowserTab, canvas: Str, x: F64, y: F64) -> TestColor {
+  box = tab.bounding_box(canvas)
+  tab.color_at(canvas, box.width * (0.5 + x / 1040.0), box.height * (0.5 + y / 1040.0))
+}
+
 pub fn stage_color(tab: BrowserTab, x: F64, y: F64) -> TestColor {
-  box = tab.bounding_box(css(".stage canvas"))
-  tab.color_at(
-    css(".stage canvas"),
-    box.width * (0.5 + x / 1040.0),
-    box.height * (0.5 + y / 1040.0),
-  )
+  color_in(tab, css(".stage canvas"), x, y)
 }
 
 pub fn is_lit(tab: BrowserTab, x: F64, y: F64) -> Bool { stage_color(tab, x, y).a > 240 }

@@ -1,5 +1,5 @@
 import test_tabs { BrowserTab, css, wait }
-import ../playing { open_game }
+import ../playing { color_in, open_game }
 
 with test_tabs
 
@@ -54,4 +54,15 @@ test "a surprise is always ready to perform" {
     tab.click("Surprise me")
     expect tab.is_enabled("Perform it")
   }
+}
+
+test "the preview follows the draft" {
+  tab = open_composer()
+  tab.resize(900, 800)
+  preview = css(".proof canvas")
+
+  // The draft faces outward, so its lowest point is an arm and a cord below the chest.
+  expect color_in(tab, preview, 0.0, 450.0).a > 240
+  tab.type("Cord length", "120")
+  expect color_in(tab, preview, 0.0, 450.0).a == 0 and color_in(tab, preview, 0.0, 380.0).a > 240
 }

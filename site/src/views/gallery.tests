@@ -1,5 +1,5 @@
 import test_tabs { becomes_true, css, wait }
-import ../playing { dance_lotus, is_lit, open_game, stage_color, verdict }
+import ../playing { color_in, dance_lotus, is_lit, open_game, stage_color, verdict }
 
 with test_tabs
 
@@ -44,4 +44,13 @@ test "standing by in the Dahlia tangles the cords, and earns nothing" {
 
   // The picture keeps the cords that caught, and this is the lead's hand.
   expect is_lit(tab, -119.0, 231.0)
+}
+
+test "a tile draws the take that was saved, even by another tab" {
+  tab = open_game()
+  tab.store(:local, "album", `{"presses_by_piece":{"lotus":[]}}`)
+  wait(200ms)
+
+  // With no press there's a loop across the top, where the target has nothing.
+  expect color_in(tab, css("#piece-lotus canvas"), 0.0, -440.0).a > 200
 }

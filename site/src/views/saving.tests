@@ -13,3 +13,15 @@ test "a finished dance is saved as a PNG that's 1600 pixels square" with test_ta
   // An empty sky would pack into a tenth of this.
   expect file.body.size > 700_000
 }
+
+test "the picture is of the player's own dance, slips and all" with test_tabs {
+  set_time_limit(120s)
+  tab = open_game()
+  for i, late in [0s, 250ms] {
+    dance_lotus(tab, late: late)
+    tab.click("Save picture")
+    expect becomes_true(10s, () => tab.downloads().size == i + 1)
+  }
+
+  expect tab.downloads()[0].body != tab.downloads()[1].body
+}
