@@ -25,7 +25,12 @@ pub fn Pose.closes(self, start: Pose) -> Bool {
   @lead.arm_step == start.lead.arm_step and @lead.step == start.lead.step
 }
 
-pub fn Pose.is_tangled(self) -> Bool { @cord_gap() < clearance }
+pub fn Pose.is_tangled(self) -> Bool {
+  // The number is written out, since any other would change which links and saved takes are good.
+  claim result == (@cord_gap() < 22.0)
+
+  @cord_gap() < clearance
+}
 
 // The shortest distance between the two cords.
 pub fn Pose.cord_gap(self) -> F64 {

@@ -25,6 +25,15 @@ test "cords that point at each other from opposite sides stop short" {
   expect facing.cord_gap().is_near(75.0, 1e-6) and not facing.is_tangled()
 }
 
+test "cords tangle when they're 21 apart, and not when they're 23" {
+  // The lead hangs from 260 above the chest. The partner stands up from 40 below it, to 85 above.
+  (cord, gap) = each((154, 21.0), (152, 23.0))
+  var facing = pose_at(0, 1800, 1800, 0)
+  facing.lead.cord = cord
+  facing.partner.reach = 40
+  expect facing.cord_gap().is_near(gap, 1e-6) and facing.is_tangled() == (gap == 21.0)
+}
+
 fn beads_on(poi: Poi) -> List<Point> {
   List.filled_by(51, i => poi.hand() + (poi.light() - poi.hand()) * (F64(i) / 50.0))
 }
