@@ -27,10 +27,12 @@ pub fn steps_between(a: Step, b: Step) -> Int {
 
 pub fn degrees(steps: Int) -> F64 { F64(steps) * 360.0 / F64(steps_per_turn) }
 
-pub fn point_at(step: Step, radius: Int) -> Point {
+pub fn direction(step: Step) -> Point {
   angle = F64(step) * tau / F64(steps_per_turn)
-  Point { x: angle.sin(), y: -angle.cos() } * F64(radius)
+  Point { x: angle.sin(), y: -angle.cos() }
 }
+
+pub fn point_at(step: Step, radius: Int) -> Point { direction(step) * F64(radius) }
 
 expect wrap(-1) == 3599 and wrap(3600) == 0
 expect steps_between(10, 3590) == 20

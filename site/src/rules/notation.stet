@@ -1,8 +1,8 @@
 // A routine as a line of text, for the repertoire and for links. In
 // "fivefold.LLLLLPPP.4.170.outward.5.2" the parts are a Routine's fields in order, and the phrase
 // has an L for each beat of loops and a P for each beat of petals.
-import ./poi { Spin, Turns }
-import ./routine { CordLength, Facing, Form, Hours, PetalCount, Routine }
+import ./poi { CordLength, Spin, Turns }
+import ./routine { Facing, Form, Hours, PetalCount, Routine }
 
 pub fn write(plan: Routine) -> Text {
   phrase = plan.phrase.map(spin => if spin == :loops { "L" } else { "P" }).join("")

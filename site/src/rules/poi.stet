@@ -14,9 +14,13 @@ pub fn Spin.opposite(self) -> Spin {
 // How many times a poi goes round its hand while the arm goes round once.
 pub type Turns = Int where 2 <= it <= 10
 
+// These limit how far anything can move in a tick: see geometry.stet.
+pub type Reach = Int where 0 <= it <= 260
+pub type CordLength = Int where 120 <= it <= 200
+
 pub data Poi {
-  reach: Int,
-  cord: Int,
+  reach: Reach,
+  cord: CordLength,
   turns: Turns,
   arm_step: Step,
   step: Step,

@@ -1,7 +1,7 @@
 // A routine is the written plan for a dance. Nothing here says that it's a safe one: see
 // figure.stet.
 import ./circle { half_turn, steps_per_turn, wrap }
-import ./poi { Poi, Spin, Turns }
+import ./poi { CordLength, Poi, Spin, Turns }
 import ./pose { Pose }
 
 const lead_reach = 260
@@ -30,7 +30,6 @@ claim every form: Form { form.ticks_per_beat() * form.beats() == form.ticks() }
 // Where the lead poi points as its arm first passes the bottom of the circle.
 pub type Facing = inward | outward
 
-pub type CordLength = Int where 120 <= it <= 200
 pub type PetalCount = Int where 3 <= it <= 8
 
 // How far the partner's arm is ahead of the lead's, as on a clock. At 6 they're furthest apart.
