@@ -2,9 +2,9 @@
 import ./circle { Point }
 import ./poi { Poi }
 
-// Cords this near catch on each other. It's the width of a light, and more than two cords can close
-// in on each other in a tick, so they can't pass through each other unseen.
-const clearance = 22.0
+// Cords this near catch on each other. It's the width of a light, and enough that they can't pass
+// through each other unseen: see `cords_cannot_pass` in geometry.stet.
+pub const clearance = 22.0
 
 // The player reverses the lead poi. Its partner keeps to one spin.
 pub data Pose { lead: Poi, partner: Poi }

@@ -59,3 +59,24 @@ test "a light that's back in place by other steps closes nothing" {
   expect not pose_at(1, 900, 1800, 1800).closes(start)
   expect start.closes(start)
 }
+
+test "the fastest and longest cords are caught as tangled before they ever touch" {
+  var crossings = 0
+  for partner_arm in 0..circle.steps_per_turn by 300 {
+    var pose = pose_at(0, 0, partner_arm, 0)
+
+    // With this much to make up, the lead takes 19 steps in every tick.
+    pose.lead.owed = 1_000_000
+    for _ in 0..circle.steps_per_turn {
+      next = pose.advanced()
+      if next.cord_gap() == 0.0 and pose.cord_gap() > 0.0 {
+        expect pose.is_tangled()
+        crossings += 1
+      }
+
+      pose = copy next
+    }
+  }
+
+  expect crossings > 20
+}

@@ -103,7 +103,30 @@ proof fn moves_little(before: Shape, after: Shape, reach: F64, along: F64) {
 
   spec (hand, next_hand) = (before.arm * reach, after.arm * reach)
   claim is_within(stride, hand, next_hand)
-  claim is_within(stride, hand + before.cord * along, next_hand + after.cord * along)
+  claim is_a_stride(hand + before.cord * along, next_hand + after.cord * along)
+}
+
+fn is_on_stage(place: Point) -> Bool { place.x.abs() <= 500.0 and place.y.abs() <= 500.0 }
+
+fn is_a_stride(from: Point, to: Point) -> Bool {
+  is_on_stage(from) and is_on_stage(to) and is_within(stride, from, to)
+}
+
+proof fn bead_moves_little(before: Poi, after: Poi, along: F64) {
+  require glides(before, after) and 0.0 <= along <= F64(before.cord)
+
+  claim is_a_stride(bead(before, along), bead(after, along))
+
+  shape_changes_little(before, after)
+  moves_little(shape_of(before), shape_of(after), F64(before.reach), along)
+}
+
+proof fn gap_outlasts_two_strides(a: Point, next_a: Point, b: Point, next_b: Point) {
+  require is_a_stride(a, next_a) and is_a_stride(b, next_b) and (a - b).length() >= clearance
+
+  claim is_same_side(a - b, next_a - next_b)
+
+  prove (a.x - b.x).abs() > 15.5 or (a.y - b.y).abs() > 15.5
 }
 
 proof fn keeps_length(shape: Shape, reach: F64, length: F64) {
