@@ -1,11 +1,12 @@
 // A Figure is a routine that has been checked. It's the only thing that can be a target, and
 // `Figure.check` is the only way to make one.
 import ./circle { steps_between }
-import ./pose { Pose }
+import ./pose { Pose, follows }
 import ./routine { Routine }
 
 pub type Figure { pub readonly plan: Routine, pub readonly poses: List<Pose> }
   claim routine.is_rehearsal(@poses, @plan)
+  claim every tick in 1..@poses.size { follows(@poses[tick - 1], @poses[tick]) }
   claim every moment in @poses { not moment.is_tangled() }
   claim @poses[@poses.size - 1].closes(@poses[0])
 

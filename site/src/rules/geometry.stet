@@ -46,6 +46,7 @@ fn is_same_side(first: Point, second: Point) -> Bool {
 // that's clear of a place on the other is still on the same side of it a tick later.
 pub proof fn cords_cannot_pass(before: Pose, after: Pose, on_lead: F64, on_partner: F64) {
   spec apart = bead(before.lead, on_lead) - bead(before.partner, on_partner)
+
   require 0.0 <= on_lead <= F64(before.lead.cord) and 0.0 <= on_partner <= F64(before.partner.cord)
   require follows(before, after) and apart.length() >= clearance
 

@@ -17,7 +17,7 @@ pub type Performance {
   claim every tick in 0..@poses.size - 1 { not @poses[tick].is_tangled() }
 
 pub fn Performance.new(target: Frozen<Figure>) -> Performance {
-  claim result.poses == [target.poses[0]]
+  claim result.target == target and result.poses == [target.poses[0]] and result.presses.is_empty()
 
   Performance { target, poses: [target.poses[0]] }
 }
@@ -38,9 +38,19 @@ pub fn Performance.ending(self) -> Ending? {
   if @now().closes(@poses[0]) { :closed } else { :open }
 }
 
+// Time only adds to a dance. Its target, its presses and all of its trail so far stay as they were.
+pub spec fn carries_on(before: Performance, after: Performance) -> Bool {
+  after.target == before.target
+    and after.presses == before.presses
+    and after.poses.size >= before.poses.size
+    and every tick in 0..before.poses.size { after.poses[tick] == before.poses[tick] }
+}
+
 // Stops early if the dance ends. A tick that has passed changes nothing.
 pub fn Performance.advance_to(edit self, tick: Int) {
+  claim carries_on(old self, self)
   claim @tick() >= tick or @ending() is not none
+  claim @tick() <= max(tick, old @tick())
 
   // Only a press changes the spin.
   claim @now().lead.spin == old @now().lead.spin
@@ -49,7 +59,8 @@ pub fn Performance.advance_to(edit self, tick: Int) {
 }
 
 pub fn Performance.reverse(edit self) {
-  claim @poses.size == old @poses.size
+  claim @target == old @target and @poses.size == old @poses.size
+  claim @ending() == old @ending()
   claim (@now().lead.spin != old @now().lead.spin) == (old @ending() is none)
   claim identical(@now().lead.light(), old @now().lead.light())
   claim @now().lead.cord == old @now().lead.cord and @now().partner == old @now().partner

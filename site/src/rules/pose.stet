@@ -13,6 +13,11 @@ pub spec fn follows(before: Pose, after: Pose) -> Bool {
   poi.glides(before.lead, after.lead) and poi.glides(before.partner, after.partner)
 }
 
+// Only the lead's spin, and what its wrist has to make up, may differ.
+pub spec fn is_in_same_place(a: Pose, b: Pose) -> Bool {
+  a.partner == b.partner and a.lead == Poi { ..b.lead, spin: a.lead.spin, owed: a.lead.owed }
+}
+
 pub fn Pose.advanced(self) -> Pose {
   claim follows(self, result)
 

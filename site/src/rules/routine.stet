@@ -88,6 +88,8 @@ fn Routine.partner_at(self, arm_step: circle.Step) -> Poi {
 
 // The pose at `tick` of a perfect dance, given the one before it.
 pub fn Routine.pose_after(self, before: Pose, tick: Int) -> Pose {
+  claim pose.follows(before, result)
+
   next = before.advanced()
   is_cue = tick < @form.ticks() and next.lead.spin != @spin_in(tick / @form.ticks_per_beat())
   if not is_cue { return next }

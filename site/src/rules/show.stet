@@ -1,8 +1,8 @@
 // The course of a show: a demonstration, a count-in, the player's dance, and then its picture.
 // This turns milliseconds into ticks, and knows nothing of the page.
 import ./figure { Figure }
-import ./performance { Performance }
-import ./pose { Pose }
+import ./performance { Performance, carries_on }
+import ./pose { Pose, follows }
 import ./routine { Routine }
 
 const count_in_beats = 3.0
@@ -32,6 +32,8 @@ pub type Show {
   // The time in ticks, with the fraction that a frame leaves over.
   clock: F64,
 }
+  // There's a picture exactly when the dance has ended.
+  claim (@phase is :developing | :shown) == (@dance.ending() is not none)
 
 pub fn Show.new(target: Frozen<Figure>) -> Show {
   Show { dance: Performance(target), clock: demonstration_start * F64(target.plan.form.ticks()) }
@@ -51,11 +53,22 @@ pub fn Show.beat(self) -> Int? {
 
 // The poses that the stage has shown so far, of which the last is the present.
 pub fn Show.poses(self) -> [Pose] {
+  claim result.size >= 1
+  claim every tick in 1..result.size { follows(result[tick - 1], result[tick]) }
+  claim if @phase == :watching {
+    result == @dance.target.poses[..result.size]
+  } else {
+    result == @dance.poses
+  }
+
   if @phase != :watching { return @dance.poses }
   @dance.target.poses[..=@clock.to_int_clamped(0, @plan().form.ticks())]
 }
 
 pub fn Show.begin(edit self) {
+  claim @dance.target == old @dance.target and @phase == :counting
+  claim @poses() == [@plan().opening()] and @dance.presses.is_empty()
+
   self = Show {
     dance: Performance(@dance.target),
     phase: :counting,
@@ -65,10 +78,14 @@ pub fn Show.begin(edit self) {
 }
 
 pub fn Show.pause(edit self) {
+  claim @dance == old @dance and @poses() == old @poses() and not @is_under_way()
+
   if @is_under_way() { @phase = :paused }
 }
 
 pub fn Show.resume(edit self) {
+  claim @dance == old @dance and @poses() == old @poses() and @phase != :paused
+
   if @phase != :paused { return }
   @phase = :counting
   @beats_to_go = count_in_beats
@@ -76,11 +93,24 @@ pub fn Show.resume(edit self) {
 
 pub fn Show.reverse(edit self) {
   claim if old @phase != :playing { identical(self, old self) }
+  claim (@dance.now().lead.spin != old @dance.now().lead.spin) == (old @phase == :playing)
+  claim @phase == old @phase and @dance.target == old @dance.target
+
+  // Nothing on the stage moves, in the present or in the trail.
+  claim @poses().size == old @poses().size
+  claim every tick, moment in @poses() { pose.is_in_same_place(moment, (old @poses())[tick]) }
 
   if @phase == :playing { @dance.reverse() }
 }
 
 pub fn Show.elapse(edit self, ms: F64, tempo: Tempo) {
+  claim carries_on(old @dance, @dance)
+  claim if not old @is_under_way() { @dance.tick() == old @dance.tick() }
+
+  // Only the demonstration starts over. A dance never goes back, whatever time it's given.
+  claim (@phase == :watching) == (old @phase == :watching)
+  claim if @phase != :watching { @poses()[..old @poses().size] == old @poses() }
+
   beats = ms * tempo.speed / beat_ms(@plan())
   match @phase {
     :watching => @demonstrate(beats)
@@ -101,6 +131,8 @@ fn Show.demonstrate(edit self, beats: F64) {
 
 // The dance gets what's left of the count's last frame, so that the beat stays even.
 fn Show.count(edit self, beats: F64) {
+  proved require @phase == :counting
+
   @beats_to_go -= beats
   if @beats_to_go > 0.0 { return }
   @phase = :playing
@@ -108,6 +140,8 @@ fn Show.count(edit self, beats: F64) {
 }
 
 fn Show.play(edit self, beats: F64) {
+  proved require @phase == :playing
+
   @clock += @ticks_in(beats)
   @dance.advance_to(@clock.round().to_int_clamped())
   if @dance.ending() is not none { @phase = :developing }

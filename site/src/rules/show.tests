@@ -53,3 +53,10 @@ test "a frame that runs past the count-in loses none of the dance" {
   show.elapse(2300.0, :steady)
   expect show.dance.tick() == 20
 }
+
+test "time that runs backward takes nothing from the dance" {
+  var show = lotus_under_way()
+  show.elapse(750.0, :steady)
+  show.elapse(each(-1.0, -5000.0, F64.nan()), :steady)
+  expect show.poses() == show.dance.target.poses[..=300]
+}
