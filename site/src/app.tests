@@ -1,5 +1,5 @@
 import test_tabs { css, wait }
-import ./playing { dance_lotus, is_lit, open_game, stage_color, verdict }
+import ./playing { dance_lotus, is_lit, open_game, stage_color, tick_shown, verdict }
 
 with test_tabs
 
@@ -51,6 +51,19 @@ test "a pause, or a look at another tab, holds the dance until it's counted in a
   tab.press("space")
   wait(7s)
   expect is_lit(tab, 191.0, -396.0)
+}
+
+test "after a stall, the dance carries on from about where it was" {
+  tab = open_game()
+  tab.click("Begin")
+  wait(3s)
+  tab.set_frame_rate(1)
+  wait(1s)
+  before = tick_shown(tab)
+  wait(3s)
+
+  // Each of the three frames counts as 120 ms, which is 48 ticks.
+  expect tick_shown(tab) == before + 3 * 48
 }
 
 test "each way of pressing reverses once, and a held key doesn't repeat" {

@@ -7,17 +7,15 @@ import ./rules/notation
 import ./rules/repertoire { Piece }
 import ./rules/score
 import ./rules/show { Show, Tempo }
+import ./rules/stopwatch { Stopwatch }
 import ./sound/music { Note }
 import ./sound/speaker { Speaker }
-
-// After a stall, the dance carries on from about where it was, and doesn't leap ahead.
-const longest_frame_ms = 120.0
 
 // This is none for a figure that someone has composed.
 pub var piece: Piece? = Piece.lotus
 pub var current = Show(Piece.lotus.figure())
 pub var tempo = Tempo.steady
-var clock_ms = 0.0
+var watch = Stopwatch()
 
 // Counts the shows that have been put on, so that each gets a clean stage.
 pub var show_number = 0
@@ -40,7 +38,7 @@ task keep_time {
 
     // Someone who has asked for less motion gets none until they begin.
     is_held = @phase == :watching and Window.matches_media("(prefers-reduced-motion: reduce)")
-    if is_held { @clock_ms = now_ms } else { catch_up(now_ms) }
+    if is_held { _ = @watch.lap(now_ms) } else { catch_up(now_ms) }
   }
 }
 
@@ -51,12 +49,9 @@ task pause_when_away {
   }
 }
 
-// An event can be stamped earlier than the latest frame. Going back to it would make a light jump.
 fn catch_up(now_ms: F64) {
-  if now_ms <= @clock_ms { return }
   beat_before = @current.beat()
-  @current.elapse(min(now_ms - @clock_ms, longest_frame_ms), @tempo)
-  @clock_ms = now_ms
+  @current.catch_up(edit @watch, now_ms, @tempo)
   if @current.beat() == beat_before { return }
   if @earned is some(earned) { finish(earned) } else { play(music.for_beat(@current)) }
 }

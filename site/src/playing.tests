@@ -31,3 +31,11 @@ pub fn stage_color(tab: BrowserTab, x: F64, y: F64) -> TestColor {
 pub fn is_lit(tab: BrowserTab, x: F64, y: F64) -> Bool { stage_color(tab, x, y).a > 240 }
 
 pub fn verdict(tab: BrowserTab) -> List<Text> { tab.texts(css(".verdict strong, .reason")) }
+
+// Reads the timeline's playhead, for a figure of one lap.
+pub fn tick_shown(tab: BrowserTab) -> Int {
+  style = tab.attribute(css(".playhead"), "style") else panic("there's no playhead")
+  percent =
+    style.trim_chars(ascii_set("left: %;")).to_float() else panic("the playhead has no place")
+  (percent * 36.0).round().to_int_clamped()
+}

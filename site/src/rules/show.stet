@@ -4,6 +4,9 @@ import ./figure { Figure }
 import ./performance { Performance, carries_on }
 import ./pose { Pose, follows }
 import ./routine { Routine }
+import ./stopwatch { Stopwatch }
+
+part proofs/show
 
 const count_in_beats = 3.0
 
@@ -34,6 +37,9 @@ pub type Show {
 }
   // There's a picture exactly when the dance has ended.
   claim (@phase is :developing | :shown) == (@dance.ending() is not none)
+  // A dance keeps up with its clock, so there's never time left over to leap through.
+  claim if @phase is :counting | :playing | :paused { 0.0 <= @clock <= F64(@dance.tick()) + 1.0 }
+  claim if @phase == :counting { 0.0 < @beats_to_go <= count_in_beats }
 
 pub fn Show.new(target: Frozen<Figure>) -> Show {
   Show { dance: Performance(target), clock: demonstration_start * F64(target.plan.form.ticks()) }
@@ -103,15 +109,28 @@ pub fn Show.reverse(edit self) {
   if @phase == :playing { @dance.reverse() }
 }
 
-pub fn Show.elapse(edit self, ms: F64, tempo: Tempo) {
+// This is the only way for the page to move a show on, for a frame or for a press.
+pub fn Show.catch_up(edit self, edit watch: Stopwatch, now_ms: F64, tempo: Tempo) {
   claim carries_on(old @dance, @dance)
   claim if not old @is_under_way() { @dance.tick() == old @dance.tick() }
+
+  // However long the page has stalled, the arms go on by no more than 11°.
+  claim @dance.tick() <= old @dance.tick() + 110
 
   // Only the demonstration starts over. A dance never goes back, whatever time it's given.
   claim (@phase == :watching) == (old @phase == :watching)
   claim if @phase != :watching { @poses()[..old @poses().size] == old @poses() }
 
+  @elapse(watch.lap(now_ms), tempo)
+}
+
+fn Show.elapse(edit self, ms: F64, tempo: Tempo) {
+  proved require 0.0 <= ms <= 60_000.0
+
+  claim if ms <= 120.0 { @dance.tick() <= old @dance.tick() + 110 }
+
   beats = ms * tempo.speed / beat_ms(@plan())
+  proof beats_are_bounded(ms, tempo.speed, beat_ms(@plan()))
   match @phase {
     :watching => @demonstrate(beats)
     :counting => @count(beats)
@@ -125,14 +144,19 @@ pub fn Show.elapse(edit self, ms: F64, tempo: Tempo) {
 }
 
 fn Show.demonstrate(edit self, beats: F64) {
+  proved require @phase == :watching
+
   round = F64(@plan().form.ticks()) * (1.0 + demonstration_rest)
   @clock = (@clock + @ticks_in(beats)).floor_mod(round)
 }
 
 // The dance gets what's left of the count's last frame, so that the beat stays even.
 fn Show.count(edit self, beats: F64) {
-  proved require @phase == :counting
+  proved require @phase == :counting and 0.0 <= beats <= beats_in_a_minute
 
+  claim if beats <= beats_in_a_frame { @dance.tick() <= old @dance.tick() + 110 }
+
+  proof leftover_is_less(@beats_to_go, beats)
   @beats_to_go -= beats
   if @beats_to_go > 0.0 { return }
   @phase = :playing
@@ -140,16 +164,23 @@ fn Show.count(edit self, beats: F64) {
 }
 
 fn Show.play(edit self, beats: F64) {
-  proved require @phase == :playing
+  proved require @phase == :playing and 0.0 <= beats <= beats_in_a_minute + rounding
 
+  claim if beats <= beats_in_a_frame + rounding { @dance.tick() <= old @dance.tick() + 110 }
+
+  proof frame_is_short(@clock, @dance.tick(), beats, @plan().form.ticks_per_beat())
   @clock += @ticks_in(beats)
-  @dance.advance_to(@clock.round().to_int_clamped())
+  @dance.advance_to(nearest_tick(@clock))
+  proof keeps_up(@clock, @dance.tick())
   if @dance.ending() is not none { @phase = :developing }
 }
 
 fn Show.ticks_in(self, beats: F64) -> F64 { beats * F64(@plan().form.ticks_per_beat()) }
+fn nearest_tick(clock: F64) -> Int { clock.round().to_int_clamped() }
 
 // At a steady tempo a poi takes a second and a half to go round, unless that would rush the beats.
 pub fn beat_ms(plan: Routine) -> F64 {
+  claim 500.0 <= result <= 3000.0
+
   max(1500.0 * F64(plan.turns * plan.form.laps) / F64(plan.form.beats()), 500.0)
 }

@@ -57,6 +57,8 @@ test "a frame that runs past the count-in loses none of the dance" {
 test "time that runs backward takes nothing from the dance" {
   var show = lotus_under_way()
   show.elapse(750.0, :steady)
-  show.elapse(each(-1.0, -5000.0, F64.nan()), :steady)
-  expect show.poses() == show.dance.target.poses[..=300]
+  var watch = Stopwatch()
+  show.catch_up(edit watch, 100.0, :steady)
+  show.catch_up(edit watch, 100.0 + each(-1.0, -5000.0, F64.nan()), :steady)
+  expect show.poses() == show.dance.target.poses[..=340]
 }
