@@ -1,3 +1,6 @@
+import ./show { Show, Tempo }
+import ./stopwatch { Stopwatch }
+
 test "the album keeps the best take that earned a star" {
   var album = Album {}, kept = List<List<Int>?>()
   for tick in [300, 1600, 1510, 1620] {
@@ -11,4 +14,50 @@ test "the album keeps the best take that earned a star" {
 
 test "any presses that were saved by hand still replay to an ending" (presses: List<Int>) {
   expect replay(Piece.lily.figure(), presses).ending() is not none
+}
+
+type Move = frames(count: u8, ms: u8) | press | pause | resume | change_tempo(Tempo)
+type Moves = List<Move> where it.size <= 24
+
+// Counts a dance in, makes these moves, and lets it run to its end.
+fn played(piece: Piece, moves: [Move]) -> Performance {
+  var current = Show(piece.figure()), watch = Stopwatch(), now_ms = 0.0, tempo = Tempo.swift
+  var script: List<Move> = [:frames(15, 100)]
+  script.extend(moves)
+  script.extend([:resume, :change_tempo(:swift), :frames(255, 120)])
+  current.begin()
+  for move in script {
+    match move {
+      :frames(count, ms) => for _ in 0..count {
+        now_ms += F64(ms)
+        current.catch_up(edit watch, now_ms, tempo)
+      }
+      :press => current.reverse()
+      :pause => current.pause()
+      :resume => current.resume()
+      :change_tempo(chosen) => tempo = chosen
+    }
+  }
+
+  current.dance
+}
+
+fn saved_and_replayed(piece: Piece, dance: Performance) -> Performance {
+  var album = Album {}
+  album.presses_by_piece[piece.name] = dance.presses
+  presses = json.decode<Album>(json.encode(album)).presses(piece) else panic("the take was lost")
+  replay(piece.figure(), presses)
+}
+
+test "a saved take replays to the dance that was played" (piece: Piece, moves: Moves) {
+  dance = played(piece, moves)
+  expect saved_and_replayed(piece, dance) == dance
+}
+
+test "a take replays with presses on its first tick, twice in one tick, and after a pause" {
+  dance = played(:lotus, [
+    :press, :frames(3, 50), :press, :press, :pause, :press, :resume, :frames(16, 100), :press,
+  ])
+  expect dance.presses == [0, 90, 90, 150]
+  expect saved_and_replayed(:lotus, dance) == dance
 }

@@ -2,6 +2,8 @@
 import ./figure { Figure }
 import ./pose { Pose, follows }
 
+part proofs/performance
+
 pub type Ending = closed | open | tangled
 
 pub type Performance {
@@ -15,6 +17,39 @@ pub type Performance {
   claim every tick in 1..@poses.size { follows(@poses[tick - 1], @poses[tick]) }
   // A dance never carries on through a tangle.
   claim every tick in 0..@poses.size - 1 { not @poses[tick].is_tangled() }
+  // The presses are in order, and none was made once the dance had ended.
+  claim is_in_order(@presses)
+  claim every tick in @presses {
+    0 <= tick < @poses.size and tick < @target.poses.size - 1 and not @poses[tick].is_tangled()
+  }
+  // Nothing but the presses shapes a dance.
+  claim every tick in 0..@poses.size { obeys_presses(@target.value, @presses, @poses, tick) }
+
+spec fn is_in_order(ticks: [Int]) -> Bool {
+  every later in 0..ticks.size {
+    every earlier in 0..later { ticks[earlier] <= ticks[later] }
+  }
+}
+
+// Two presses in the same tick undo each other.
+spec fn reverses_at(presses: [Int], tick: Int) -> Bool {
+  presses.count(press => press == tick) % 2 == 1
+}
+
+spec fn obeys_presses(target: Figure, presses: [Int], poses: [Pose], tick: Int) -> Bool {
+  require 0 <= tick < poses.size <= target.poses.size
+
+  arrived = if tick == 0 { target.poses[0] } else { poses[tick - 1].advanced() }
+  if not reverses_at(presses, tick) { return poses[tick] == arrived }
+  is_reversal(arrived, poses[tick], tick - target.plan.form.nearest_beat_tick(tick))
+}
+
+spec fn is_reversal(before: Pose, after: Pose, ticks_late: Int) -> Bool {
+  pose.is_in_same_place(before, after)
+    and after.lead.spin != before.lead.spin
+    and after.lead.owed
+      == before.lead.owed + 2 * after.lead.spin.sign * before.lead.turns * ticks_late
+}
 
 pub fn Performance.new(target: Frozen<Figure>) -> Performance {
   claim result.target == target and result.poses == [target.poses[0]] and result.presses.is_empty()
@@ -61,6 +96,7 @@ pub fn Performance.advance_to(edit self, tick: Int) {
 pub fn Performance.reverse(edit self) {
   claim @target == old @target and @poses.size == old @poses.size
   claim @ending() == old @ending()
+  claim @presses == if @ending() is none { old @presses + [@tick()] } else { old @presses }
   claim (@now().lead.spin != old @now().lead.spin) == (old @ending() is none)
   claim identical(@now().lead.light(), old @now().lead.light())
   claim @now().lead.cord == old @now().lead.cord and @now().partner == old @now().partner
@@ -72,21 +108,53 @@ pub fn Performance.reverse(edit self) {
   tick = @tick()
   @poses[tick].lead = @now().lead.reversed(tick - @nearest_beat_tick(tick))
   @presses.push(tick)
+  prove every at in 0..@poses.size { obeys_presses(@target.value, @presses, @poses, at) } by {
+    press_is_obeyed(@target.value, old @presses, old @poses, @poses, at)
+  }
 }
 
 pub fn Performance.nearest_beat_tick(self, tick: Int) -> Int {
-  beat = @target.plan.form.ticks_per_beat()
-  (tick + beat / 2) / beat * beat
+  @target.plan.form.nearest_beat_tick(tick)
 }
 
 // Dances to the end, with a press at each of these ticks.
 pub fn replay(target: Frozen<Figure>, presses: [Int]) -> Performance {
+  claim result.target == target and result.ending() is not none
+  claim if is_take(presses) { is_cut_off(presses, result.presses, result.tick()) }
+
   var dance = Performance(target)
-  for tick in presses {
+  for done, tick in presses {
+    invariant dance.target == target
+    invariant if is_take(presses) {
+      is_cut_off(presses, dance.presses, dance.tick())
+        and (dance.presses.size == done or dance.ending() is not none)
+    }
+
     dance.advance_to(tick)
     dance.reverse()
   }
 
   dance.advance_to(target.plan.form.ticks())
   dance
+}
+
+spec fn is_take(presses: [Int]) -> Bool {
+  is_in_order(presses) and every tick in presses { tick >= 0 }
+}
+
+// These are the first of the presses, and none of the others comes before `tick`.
+spec fn is_cut_off(presses: [Int], made: [Int], tick: Int) -> Bool {
+  made.size <= presses.size
+    and made == presses[..made.size]
+    and every i in made.size..presses.size { presses[i] >= tick }
+}
+
+// A saved take is only its presses. They give back the dance, however its frames and pauses fell.
+pub proof fn presses_replay_the_dance(dance: Performance) {
+  require dance.ending() is not none
+
+  claim replay(dance.target, dance.presses) == dance
+
+  again = replay(dance.target, dance.presses)
+  end_alike(dance, again)
 }

@@ -25,6 +25,16 @@ pub fn Form.ticks_per_beat(self) -> Int { @ticks() / @beats() }
 // The beat that ends with this tick or has it, counting from 1 as a person does.
 pub fn Form.beat_number(self, tick: Int) -> Int { max(tick.ceil_div(@ticks_per_beat()), 1) }
 
+// A tick that's halfway between two beats goes to the later one.
+pub fn Form.nearest_beat_tick(self, tick: Size) -> Int {
+  claim never panics
+  claim result % @ticks_per_beat() == 0
+  claim -@ticks_per_beat() < 2 * (result - tick) <= @ticks_per_beat()
+
+  beat = @ticks_per_beat()
+  (tick + beat / 2) / beat * beat
+}
+
 claim every form: Form { form.ticks_per_beat() * form.beats() == form.ticks() }
 
 // Where the lead poi points as its arm first passes the bottom of the circle.

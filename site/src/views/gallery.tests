@@ -12,6 +12,7 @@ test "a starred take lights its tile, and outlasts a worse one and a reload" {
   dance_lotus(tab)
   expect tab.color_at(tile, middle, middle).a > 50
   dance_lotus(tab, late: 250ms)
+  expect tab.stored(:local, "album") == `{"presses_by_piece":{"lotus":[1500]}}`
   tab.reload()
   expect tab.count(css("#piece-lotus .is-won")) == 3 and tab.count(css(".is-won")) == 3
 }

@@ -1,0 +1,83 @@
+part of performance
+
+proof fn press_is_obeyed(target: Figure, presses: [Int], before: [Pose], after: [Pose], tick: Int) {
+  spec now = before.size - 1
+
+  require 0 <= tick < before.size <= target.poses.size and after.size == before.size
+  require obeys_presses(target, presses, before, tick)
+  require every earlier in 0..now { after[earlier] == before[earlier] }
+
+  spec late = now - target.plan.form.nearest_beat_tick(now)
+
+  require is_reversal(before[now], after[now], late)
+
+  claim obeys_presses(target, presses + [now], after, tick)
+
+  prove if tick > 0 { after[tick - 1] == before[tick - 1] }
+  if tick < now {
+    prove reverses_at(presses + [now], tick) == reverses_at(presses, tick)
+  } else if reverses_at(presses, tick) {
+    prove not reverses_at(presses + [now], tick)
+    arrived = if now == 0 { target.poses[0] } else { before[now - 1].advanced() }
+    reversals_cancel(arrived, before[now], after[now], late)
+  } else {
+    prove reverses_at(presses + [now], tick)
+  }
+}
+
+proof fn reversals_cancel(first: Pose, second: Pose, third: Pose, ticks_late: Int) {
+  require is_reversal(first, second, ticks_late) and is_reversal(second, third, ticks_late)
+
+  claim third == first
+
+  prove third.lead.spin == first.lead.spin and third.lead.owed == first.lead.owed by {
+    cases first.lead.spin
+  }
+}
+
+proof fn cut_off_agrees(presses: [Int], made: [Int], end: Int, tick: Int) {
+  require is_cut_off(presses, made, end) and tick < end
+
+  claim reverses_at(made, tick) == reverses_at(presses, tick)
+
+  prove presses == made + presses[made.size..]
+  prove presses[made.size..].count(press => press == tick) == 0
+}
+
+proof fn agree_at(dance: Performance, again: Performance, tick: Int) {
+  require again.target == dance.target and is_cut_off(dance.presses, again.presses, again.tick())
+  require 0 <= tick <= dance.tick() and tick <= again.tick()
+
+  claim pose.is_in_same_place(again.poses[tick], dance.poses[tick])
+  claim if tick < again.tick() or again.presses == dance.presses {
+    again.poses[tick] == dance.poses[tick]
+  }
+
+  if tick > 0 { agree_at(dance, again, tick - 1) }
+  if tick < again.tick() {
+    cut_off_agrees(dance.presses, again.presses, again.tick(), tick)
+  }
+
+  prove obeys_presses(dance.target.value, dance.presses, dance.poses, tick)
+  prove obeys_presses(again.target.value, again.presses, again.poses, tick)
+}
+
+proof fn end_alike(dance: Performance, again: Performance) {
+  require again.target == dance.target and is_cut_off(dance.presses, again.presses, again.tick())
+  require dance.ending() is not none and again.ending() is not none
+
+  claim again == dance
+
+  end = min(dance.tick(), again.tick())
+  agree_at(dance, again, end)
+  prove again.poses[end].is_tangled() == dance.poses[end].is_tangled()
+  prove again.tick() == dance.tick()
+  prove every press in dance.presses { press < end }
+  prove again.presses.size == dance.presses.size
+  prove again.presses == dance.presses
+  prove every tick in 0..=end { again.poses[tick] == dance.poses[tick] } by {
+    agree_at(dance, again, tick)
+  }
+
+  prove again.poses == dance.poses
+}
