@@ -10,6 +10,13 @@ pub type Figure { pub readonly plan: Routine, pub readonly poses: List<Pose> }
   claim every moment in @poses { not moment.is_tangled() }
   claim @poses[@poses.size - 1].closes(@poses[0])
 
+// A target spins as its phrase says, at every tick.
+pub proof fn keeps_to_its_phrase(target: Figure, tick: Int) {
+  require 0 <= tick < target.plan.form.ticks()
+
+  claim target.poses[tick].lead.spin == target.plan.spin_at(tick)
+}
+
 pub type Flaw = tangled(tick: Int) | open(steps_short: Int)
 
 pub fn Figure.check(plan: Routine) -> Figure {

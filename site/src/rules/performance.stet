@@ -1,6 +1,7 @@
 // One attempt at a figure: every pose so far, and the ticks at which the player pressed.
 import ./figure { Figure }
 import ./pose { Pose, follows }
+import ./routine
 
 part proofs/performance
 
@@ -157,4 +158,13 @@ pub proof fn presses_replay_the_dance(dance: Performance) {
 
   again = replay(dance.target, dance.presses)
   end_alike(dance, again)
+}
+
+// Any figure can be danced perfectly, whether it's from the repertoire, the composer or a link.
+pub proof fn cues_dance_the_target(target: Frozen<Figure>) {
+  spec dance = replay(target, target.plan.cues())
+  claim dance.poses == target.poses and dance.ending() == :closed
+  claim dance.presses == target.plan.cues()
+
+  ends_on_target(dance)
 }

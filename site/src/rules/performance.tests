@@ -1,3 +1,5 @@
+import ./composing
+import ./notation
 import ./repertoire { Piece }
 
 test "pressing on every cue dances the target, pose for pose" {
@@ -6,6 +8,20 @@ test "pressing on every cue dances the target, pose for pose" {
     dance = replay(target, target.plan.cues())
     expect dance.poses == target.poses and dance.ending() == :closed
   }
+}
+
+test "pressing on every cue dances an invented figure too" (seed: u32) {
+  target = Frozen.of(composing.invent(seed))
+  dance = replay(target, target.plan.cues())
+  expect dance.poses == target.poses and dance.ending() == :closed
+}
+
+test "a linked figure can be danced with a cue on every beat, or with none" {
+  (written, cues) =
+    each(("fivefold.LPLPLPLP.10.120.inward.8.6", 39), ("sixfold.PPPP.2.120.outward.3.6", 0))
+  target = Frozen.of(Figure.check(notation.parse(written) else panic("bad notation")))
+  dance = replay(target, target.plan.cues())
+  expect dance.presses.size == cues and dance.poses == target.poses and dance.ending() == :closed
 }
 
 test "every piece still closes with each press a quarter of a beat out" {

@@ -58,14 +58,52 @@ pub data Routine {
 
 pub fn Routine.spin_in(self, beat: Int) -> Spin { @phrase[beat.floor_mod(@phrase.size)] }
 
+// The spin that the phrase asks for, from this tick to the next.
+pub fn Routine.spin_at(self, tick: Int) -> Spin { @spin_in(tick / @form.ticks_per_beat()) }
+
+pub spec fn is_cue(plan: Routine, tick: Int) -> Bool {
+  0 < tick < plan.form.ticks() and plan.spin_at(tick) != plan.spin_at(tick - 1)
+}
+
 // The ticks at which the lead poi has to be reversed.
 pub fn Routine.cues(self) -> List<Int> {
+  claim every tick in result { is_cue(self, tick) }
+  claim every tick in 0..@form.ticks() {
+    if is_cue(self, tick) { result.has(tick) }
+  }
+
+  claim every later in 0..result.size {
+    every earlier in 0..later { result[earlier] < result[later] }
+  }
+
   var cues = List<Int>()
+  proof only_a_beat_can_be_a_cue(self, 0)
   for beat in 1..@form.beats() {
+    invariant every tick in cues { is_cue(self, tick) and tick < beat * @form.ticks_per_beat() }
+    invariant every tick in 0..beat * @form.ticks_per_beat() {
+      if is_cue(self, tick) { cues.has(tick) }
+    }
+
+    proof only_a_beat_can_be_a_cue(self, beat)
     if @spin_in(beat) != @spin_in(beat - 1) { cues.push(beat * @form.ticks_per_beat()) }
   }
 
   cues
+}
+
+proof fn only_a_beat_can_be_a_cue(plan: Routine, beat: Int) {
+  require 0 <= beat < plan.form.beats()
+
+  spec length = plan.form.ticks_per_beat()
+  claim is_cue(plan, beat * length) == (beat > 0 and plan.spin_in(beat) != plan.spin_in(beat - 1))
+  claim every tick in beat * length + 1..(beat + 1) * length { not is_cue(plan, tick) }
+
+  prove every tick in beat * length..(beat + 1) * length { tick / length == beat } by {
+    cases plan.form
+  }
+
+  prove beat * length / length == beat and beat * length < plan.form.ticks() by { cases plan.form }
+  prove if beat > 0 { (beat * length - 1) / length == beat - 1 } by { cases plan.form }
 }
 
 // The lead starts so that the middle of its first run of beats is at the bottom, and the partner so
@@ -101,8 +139,7 @@ pub fn Routine.pose_after(self, before: Pose, tick: Int) -> Pose {
   claim pose.follows(before, result)
 
   next = before.advanced()
-  is_cue = tick < @form.ticks() and next.lead.spin != @spin_in(tick / @form.ticks_per_beat())
-  if not is_cue { return next }
+  if tick >= @form.ticks() or next.lead.spin == @spin_at(tick) { return next }
   Pose { ..next, lead: next.lead.reversed(0) }
 }
 

@@ -81,3 +81,65 @@ proof fn end_alike(dance: Performance, again: Performance) {
 
   prove again.poses == dance.poses
 }
+
+proof fn counted_once(ticks: [Int], tick: Int) {
+  require every later in 0..ticks.size {
+    every earlier in 0..later { ticks[earlier] < ticks[later] }
+  }
+
+  claim ticks.count(press => press == tick) == if ticks.has(tick) { 1 } else { 0 }
+
+  if ticks.size > 0 { counted_once(ticks[..ticks.size - 1], tick) }
+}
+
+proof fn is_on_target_at(dance: Performance, tick: Int) {
+  spec (target, cues) = (dance.target.value, dance.target.plan.cues())
+
+  require is_cut_off(cues, dance.presses, dance.tick()) and 0 <= tick <= dance.tick()
+
+  claim pose.is_in_same_place(dance.poses[tick], target.poses[tick])
+  claim if tick < dance.tick() or dance.presses == cues { dance.poses[tick] == target.poses[tick] }
+
+  counted_once(cues, tick)
+  prove reverses_at(cues, tick) == routine.is_cue(target.plan, tick)
+  if tick < dance.tick() { cut_off_agrees(cues, dance.presses, dance.tick(), tick) }
+  if tick > 0 { is_on_target_at(dance, tick - 1) }
+  target_obeys_cues(target, cues, tick)
+  prove obeys_presses(target, dance.presses, dance.poses, tick)
+}
+
+proof fn target_obeys_cues(target: Figure, cues: [Int], tick: Int) {
+  require 0 <= tick < target.poses.size
+  require reverses_at(cues, tick) == routine.is_cue(target.plan, tick)
+
+  claim obeys_presses(target, cues, target.poses, tick)
+
+  if tick == 0 { return }
+  prove target.poses[tick] == target.plan.pose_after(target.poses[tick - 1], tick)
+  figure.keeps_to_its_phrase(target, tick - 1)
+  if routine.is_cue(target.plan, tick) {
+    form = target.plan.form
+    prove tick / form.ticks_per_beat() != (tick - 1) / form.ticks_per_beat()
+    prove form.nearest_beat_tick(tick) == tick by { cases form }
+  }
+}
+
+proof fn ends_on_target(dance: Performance) {
+  spec (target, cues) = (dance.target.value, dance.target.plan.cues())
+
+  require is_cut_off(cues, dance.presses, dance.tick()) and dance.ending() is not none
+
+  claim dance.poses == target.poses and dance.presses == cues and dance.ending() == :closed
+
+  end = dance.tick()
+  is_on_target_at(dance, end)
+  prove dance.poses[end].is_tangled() == target.poses[end].is_tangled()
+  prove end == target.plan.form.ticks()
+  prove dance.presses.size == cues.size
+  prove dance.presses == cues
+  prove every tick in 0..=end { dance.poses[tick] == target.poses[tick] } by {
+    is_on_target_at(dance, tick)
+  }
+
+  prove dance.poses == target.poses
+}
