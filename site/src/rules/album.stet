@@ -12,11 +12,28 @@ pub fn Album.presses(self, piece: Piece) -> List<Int>? { @presses_by_piece.get(p
 
 // Keeps a dance that earned a star, unless there's one already that's as good.
 pub fn Album.offer(edit self, piece: Piece, dance: Performance) {
+  claim every other: Piece {
+    other == piece or @presses(other) == (old self).presses(other)
+  }
+
+  // A take is only ever replaced by a better one, which has a star.
+  claim identical(self, old self)
+    or (@presses(piece) == dance.presses and merit(dance) >= 70 and dance.ending() == :closed)
+  claim if (old self).presses(piece) is some(kept)
+      and merit(replay(dance.target, kept)) >= merit(dance) {
+    identical(self, old self)
+  } else if merit(dance) > 0 {
+    @presses(piece) == dance.presses
+  }
+
   to_beat = @presses(piece).map(kept => merit(replay(dance.target, kept))) else 0
   if merit(dance) > to_beat { @presses_by_piece[piece.name] = dance.presses }
 }
 
 fn merit(dance: Performance) -> Int {
+  claim result >= 0 and (result > 0) == (score.of(dance) is some(earned) and earned.stars() > 0)
+  claim if result > 0 { result == score.of(dance)?.percent_traced }
+
   earned = score.of(dance) else return 0
   if earned.stars() > 0 { earned.percent_traced } else { 0 }
 }

@@ -12,6 +12,14 @@ test "the album keeps the best take that earned a star" {
   expect album.presses(:lily) is none
 }
 
+test "an equal take doesn't replace the first, and one piece's take leaves another's alone" {
+  var album = Album {}
+  album.offer(:lotus, replay(Piece.lotus.figure(), [1510]))
+  album.offer(:lily, replay(Piece.lily.figure(), [900, 2700]))
+  album.offer(:lotus, replay(Piece.lotus.figure(), [1500]))
+  expect album.presses(:lotus) == [1510] and album.presses(:lily) == [900, 2700]
+}
+
 test "any presses that were saved by hand still replay to an ending" (presses: List<Int>) {
   expect replay(Piece.lily.figure(), presses).ending() is not none
 }

@@ -47,6 +47,11 @@ pub fn Poi.advanced(self) -> Poi {
   // Making up steps never stops the poi, or turns it against its spin.
   claim 0 < ((result.step - @step) * @spin.sign).floor_mod(circle.steps_per_turn) < 2 * @turns
 
+  // What's owed shrinks to nothing, and every step of it is made.
+  claim result.owed.abs() == max(@owed.abs() - (@turns - 1), 0)
+  claim (result.step + result.owed - @step - @owed - @spin.sign * @turns) % circle.steps_per_turn
+    == 0
+
   made_up = @owed.clamp(1 - @turns, @turns - 1)
   Poi {
     ..self,

@@ -12,6 +12,9 @@ pub data Score { ending: Ending, percent_traced: Int, missed_cues: Int = 0 }
 // None until the dance has ended.
 pub fn of(dance: Performance) -> Score? {
   claim result?.ending == dance.ending()
+  claim if result is some(earned) {
+    earned.percent_traced == percent_traced(dance) and earned.missed_cues == missed_cues(dance)
+  }
 
   Score {
     ending: try dance.ending(),
@@ -22,6 +25,9 @@ pub fn of(dance: Performance) -> Score? {
 
 pub fn Score.stars(self) -> Int {
   claim (result > 0) == (@ending == :closed and @missed_cues == 0 and @percent_traced >= 70)
+  claim if result > 0 {
+    (result >= 2) == (@percent_traced >= 90) and (result == 3) == (@percent_traced >= 98)
+  }
 
   if @ending != :closed or @missed_cues != 0 { return 0 }
   percent_for_star.count(needed => @percent_traced >= needed)
@@ -29,13 +35,29 @@ pub fn Score.stars(self) -> Int {
 
 // Rounds down, so 100 means that the light never left the figure.
 fn percent_traced(dance: Performance) -> Int {
+  claim 0 <= result <= 100
+  claim (result == 100)
+    == (dance.poses.size == dance.target.poses.size
+      and every tick in 1..dance.poses.size { is_within_20_degrees(dance, tick) })
+
   var traced = 0
   for tick in 1..dance.poses.size {
+    invariant 0 <= traced < tick
+    invariant (traced == tick - 1)
+      == every earlier in 1..tick { is_within_20_degrees(dance, earlier) }
+
     apart = steps_between(dance.poses[tick].lead.step, dance.target.poses[tick].lead.step)
     if apart <= tolerance_steps { traced += 1 }
   }
 
   traced * 100 / dance.target.plan.form.ticks()
+}
+
+spec fn is_within_20_degrees(dance: Performance, tick: Int) -> Bool {
+  require 0 <= tick < dance.poses.size
+
+  apart = steps_between(dance.poses[tick].lead.step, dance.target.poses[tick].lead.step)
+  apart * 360 <= 20 * circle.steps_per_turn
 }
 
 // A stray press is one that no cue asked for.
@@ -69,6 +91,14 @@ fn timing_of(ticks_late: Int, turns: Int) -> Timing {
 
 // Counts the cues that went by with no press.
 fn missed_cues(dance: Performance) -> Int {
+  spec form = dance.target.plan.form
+  claim if dance.ending() == :closed {
+    (result == 0) == every cue in dance.target.plan.cues() {
+      any tick in dance.presses { form.nearest_beat_tick(tick) == cue }
+    }
+  }
+
+  prove form.nearest_beat_tick(form.ticks()) == form.ticks() by { cases form }
   passed = dance.target.plan.cues().filter(cue => cue < dance.nearest_beat_tick(dance.tick()))
   passed.count(cue => not dance.presses.any(tick => dance.nearest_beat_tick(tick) == cue))
 }
