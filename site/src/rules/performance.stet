@@ -114,7 +114,7 @@ pub fn Performance.reverse(edit self) {
   }
 }
 
-pub fn Performance.nearest_beat_tick(self, tick: Int) -> Int {
+pub fn Performance.nearest_beat_tick(self, tick: Size) -> Int {
   @target.plan.form.nearest_beat_tick(tick)
 }
 
@@ -125,7 +125,6 @@ pub fn replay(target: Frozen<Figure>, presses: [Int]) -> Performance {
 
   var dance = Performance(target)
   for done, tick in presses {
-    invariant dance.target == target
     invariant if is_take(presses) {
       is_cut_off(presses, dance.presses, dance.tick())
         and (dance.presses.size == done or dance.ending() is not none)

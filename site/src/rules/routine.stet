@@ -77,33 +77,16 @@ pub fn Routine.cues(self) -> List<Int> {
   }
 
   var cues = List<Int>()
-  proof only_a_beat_can_be_a_cue(self, 0)
   for beat in 1..@form.beats() {
     invariant every tick in cues { is_cue(self, tick) and tick < beat * @form.ticks_per_beat() }
     invariant every tick in 0..beat * @form.ticks_per_beat() {
       if is_cue(self, tick) { cues.has(tick) }
     }
 
-    proof only_a_beat_can_be_a_cue(self, beat)
     if @spin_in(beat) != @spin_in(beat - 1) { cues.push(beat * @form.ticks_per_beat()) }
   }
 
   cues
-}
-
-proof fn only_a_beat_can_be_a_cue(plan: Routine, beat: Int) {
-  require 0 <= beat < plan.form.beats()
-
-  spec length = plan.form.ticks_per_beat()
-  claim is_cue(plan, beat * length) == (beat > 0 and plan.spin_in(beat) != plan.spin_in(beat - 1))
-  claim every tick in beat * length + 1..(beat + 1) * length { not is_cue(plan, tick) }
-
-  prove every tick in beat * length..(beat + 1) * length { tick / length == beat } by {
-    cases plan.form
-  }
-
-  prove beat * length / length == beat and beat * length < plan.form.ticks() by { cases plan.form }
-  prove if beat > 0 { (beat * length - 1) / length == beat - 1 } by { cases plan.form }
 }
 
 // The lead starts so that the middle of its first run of beats is at the bottom, and the partner so

@@ -42,7 +42,6 @@ fn percent_traced(dance: Performance) -> Int {
 
   var traced = 0
   for tick in 1..dance.poses.size {
-    invariant 0 <= traced < tick
     invariant (traced == tick - 1)
       == every earlier in 1..tick { is_within_20_degrees(dance, earlier) }
 
@@ -91,14 +90,15 @@ fn timing_of(ticks_late: Int, turns: Int) -> Timing {
 
 // Counts the cues that went by with no press.
 fn missed_cues(dance: Performance) -> Int {
-  spec form = dance.target.plan.form
   claim if dance.ending() == :closed {
     (result == 0) == every cue in dance.target.plan.cues() {
-      any tick in dance.presses { form.nearest_beat_tick(tick) == cue }
+      any tick in dance.presses { dance.nearest_beat_tick(tick) == cue }
     }
   }
 
+  spec form = dance.target.plan.form
   prove form.nearest_beat_tick(form.ticks()) == form.ticks() by { cases form }
   passed = dance.target.plan.cues().filter(cue => cue < dance.nearest_beat_tick(dance.tick()))
+  prove passed == dance.target.plan.cues() or dance.ending() != :closed
   passed.count(cue => not dance.presses.any(tick => dance.nearest_beat_tick(tick) == cue))
 }

@@ -72,7 +72,6 @@ proof fn turns_little(from: Step, to: Step, most: Step) {
 
   steps = steps_between(from, to)
   (first, second) = if wrap(from + steps) == to { (from, to) } else { (to, from) }
-  prove wrap(first + steps) == second
   chord_is_short(first, steps)
   holds_either_way(direction(first), direction(second), steps, most)
 }

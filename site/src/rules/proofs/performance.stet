@@ -1,3 +1,5 @@
+// Two dances that obey the same presses agree at each tick, by induction, and so end together.
+// A target is such a dance, whose presses are its cues.
 part of performance
 
 proof fn press_is_obeyed(target: Figure, presses: [Int], before: [Pose], after: [Pose], tick: Int) {
@@ -13,15 +15,9 @@ proof fn press_is_obeyed(target: Figure, presses: [Int], before: [Pose], after: 
 
   claim obeys_presses(target, presses + [now], after, tick)
 
-  prove if tick > 0 { after[tick - 1] == before[tick - 1] }
-  if tick < now {
-    prove reverses_at(presses + [now], tick) == reverses_at(presses, tick)
-  } else if reverses_at(presses, tick) {
-    prove not reverses_at(presses + [now], tick)
+  if tick == now and reverses_at(presses, tick) {
     arrived = if now == 0 { target.poses[0] } else { before[now - 1].advanced() }
     reversals_cancel(arrived, before[now], after[now], late)
-  } else {
-    prove reverses_at(presses + [now], tick)
   }
 }
 
@@ -29,19 +25,12 @@ proof fn reversals_cancel(first: Pose, second: Pose, third: Pose, ticks_late: In
   require is_reversal(first, second, ticks_late) and is_reversal(second, third, ticks_late)
 
   claim third == first
-
-  prove third.lead.spin == first.lead.spin and third.lead.owed == first.lead.owed by {
-    cases first.lead.spin
-  }
 }
 
 proof fn cut_off_agrees(presses: [Int], made: [Int], end: Int, tick: Int) {
   require is_cut_off(presses, made, end) and tick < end
 
   claim reverses_at(made, tick) == reverses_at(presses, tick)
-
-  prove presses == made + presses[made.size..]
-  prove presses[made.size..].count(press => press == tick) == 0
 }
 
 proof fn agree_at(dance: Performance, again: Performance, tick: Int) {
@@ -74,22 +63,9 @@ proof fn end_alike(dance: Performance, again: Performance) {
   prove again.tick() == dance.tick()
   prove every press in dance.presses { press < end }
   prove again.presses.size == dance.presses.size
-  prove again.presses == dance.presses
   prove every tick in 0..=end { again.poses[tick] == dance.poses[tick] } by {
     agree_at(dance, again, tick)
   }
-
-  prove again.poses == dance.poses
-}
-
-proof fn counted_once(ticks: [Int], tick: Int) {
-  require every later in 0..ticks.size {
-    every earlier in 0..later { ticks[earlier] < ticks[later] }
-  }
-
-  claim ticks.count(press => press == tick) == if ticks.has(tick) { 1 } else { 0 }
-
-  if ticks.size > 0 { counted_once(ticks[..ticks.size - 1], tick) }
 }
 
 proof fn is_on_target_at(dance: Performance, tick: Int) {
@@ -100,8 +76,6 @@ proof fn is_on_target_at(dance: Performance, tick: Int) {
   claim pose.is_in_same_place(dance.poses[tick], target.poses[tick])
   claim if tick < dance.tick() or dance.presses == cues { dance.poses[tick] == target.poses[tick] }
 
-  counted_once(cues, tick)
-  prove reverses_at(cues, tick) == routine.is_cue(target.plan, tick)
   if tick < dance.tick() { cut_off_agrees(cues, dance.presses, dance.tick(), tick) }
   if tick > 0 { is_on_target_at(dance, tick - 1) }
   target_obeys_cues(target, cues, tick)
@@ -119,8 +93,7 @@ proof fn target_obeys_cues(target: Figure, cues: [Int], tick: Int) {
   figure.keeps_to_its_phrase(target, tick - 1)
   if routine.is_cue(target.plan, tick) {
     form = target.plan.form
-    prove tick / form.ticks_per_beat() != (tick - 1) / form.ticks_per_beat()
-    prove form.nearest_beat_tick(tick) == tick by { cases form }
+    prove form.nearest_beat_tick(tick) == tick
   }
 }
 

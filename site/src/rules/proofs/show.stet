@@ -31,15 +31,12 @@ proof fn frame_is_short(clock: F64, tick: Int, beats: F64, ticks_per_beat: Int) 
   claim if beats <= beats_in_a_frame + rounding { nearest_tick(later) <= tick + 110 }
 
   rounds_to_nearest(later)
-  prove if beats <= beats_in_a_frame + rounding { F64(nearest_tick(later)) <= F64(tick) + 110.0 }
 }
 
 proof fn keeps_up(clock: F64, tick: Int) {
   require 0.0 <= clock <= 1e6 and tick <= 7200
 
   claim if tick >= nearest_tick(clock) { clock <= F64(tick) + 1.0 }
-
-  rounds_to_nearest(clock)
 }
 
 proof fn rounds_to_nearest(clock: F64) {
