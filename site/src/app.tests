@@ -1,5 +1,6 @@
-import test_tabs { css, wait }
+import test_tabs { BrowserTab, TestColor, css, wait }
 import ./playing { dance_lotus, is_lit, open_game, stage_color, tick_shown, verdict }
+import ./rules/repertoire { Piece }
 
 with test_tabs
 
@@ -64,6 +65,50 @@ test "after a stall, the dance carries on from about where it was" {
 
   // Each of the three frames counts as 120 ms, which is 48 ticks.
   expect tick_shown(tab) == before + 3 * 48
+}
+
+// At tick 600 the Lotus's arm is at 165° with its cord at 270°. At tick 750 the arm is at 180°, and
+// the cord has gone back to 180°, where the target's has gone on to 0°.
+test "the stage shows the player's own light and cord, before a stray press and after it" {
+  tab = open_game()
+  tab.resize(800, 1400)
+  tab.click("Begin")
+  wait(3750ms)
+  tab.press("space")
+  tab.press("escape")
+  wait(200ms)
+  expect tick_shown(tab) == 600 and has_light_at(tab, -112.7, 251.1)
+  tab.click("Resume")
+  wait(2625ms)
+  tab.press("escape")
+  wait(200ms)
+  expect tick_shown(tab) == 750 and has_light_at(tab, 0.0, 440.0)
+  expect not has_light_at(tab, 0.0, 80.0) and not has_light_at(tab, -112.7, 251.1)
+
+  // The cord runs up from the light to the hand, which is at 260, and no further.
+  expect stage_color(tab, 0.0, 290.0).r > 180 and stage_color(tab, 0.0, 230.0).r < 120
+}
+
+// A light's white core is wider than any trail.
+fn has_light_at(tab: BrowserTab, x: F64, y: F64) -> Bool {
+  [(-7.0, 0.0), (7.0, 0.0), (0.0, -7.0), (0.0, 7.0)].all(
+    ((across, down)) => stage_color(tab, x + across, y + down)
+      == TestColor { r: 255, g: 255, b: 255, a: 255 }
+  )
+}
+
+test "the picture's trail has no gap at a reversal, or between frames" {
+  set_time_limit(120s)
+  tab = open_game()
+  tab.resize(800, 1400)
+  dance_lotus(tab)
+
+  // The haze would fill a short gap with color, but only the trail's core is this pale.
+  for pose in Piece.lotus.figure().poses[1495..1550] {
+    light = pose.lead.light()
+    seen = stage_color(tab, light.x, light.y)
+    expect min(seen.g, seen.b) > 160
+  }
 }
 
 test "each way of pressing reverses once, and a held key doesn't repeat" {
