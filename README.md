@@ -23,30 +23,62 @@ It's written in Stet, whose pages are experimental, and has only been tried in C
     stet release        # writes the site to site/dist
 
 In site/src, rules/ has the rules and no vars or views, game.stet has the state, paint/ draws on the
-canvas, sound/ plays the notes and views/ has the markup.
+canvas, sound/ plays the notes and views/ has the markup. The longer proofs are in rules/proofs/.
 
 ## The rules that it keeps
 
-A circle has 3,600 steps. Each arm takes one step a tick, and its poi a few.
+A circle has 3,600 steps. Each arm takes one step a tick, and its poi a few. The stage is 1,040 units
+wide. The proofs are about calls that return, so that nothing panics or hangs is only tested.
 
-**A reversal never makes the light jump or changes its cord's length.** It's proved that a press
-flips the spin, and leaves the light, the cord, the partner and the trail so far as they were. It's
-also proved that, whenever the presses come, in each tick both arms take exactly one step, each poi
-turns at under twice its usual speed, and both cords keep their lengths. Turning steps into places
-on the screen is only tested.
+**A reversal never makes the light jump or changes its cord's length.**
 
-**A figure counts as closed only when both arm and poi return to their starting steps.** It's proved
-that a dance ends as closed exactly when it has run its whole length with no tangle, and the player's
-arm and poi are at those steps. It's also proved that no other ending earns a star.
+- Proved: a press during a dance flips the spin, and moves neither poi nor the trail so far.
+- Proved: whenever the presses come, in each tick both arms take exactly one step, and each poi turns
+  at under twice its usual speed. On the stage, no hand or light then moves more than 7.2 units across
+  or up and down, and each light is its cord's length from its hand, to a millionth of a unit. That
+  holds in the demonstration too. It rests on the sines of all 3,600 steps, as the build works them out.
+- Proved: a dance only goes forward, and keeps its trail, until the player starts over or chooses
+  another figure. A pause holds it. Whatever time a frame or a press is stamped with, it moves the dance
+  on by at most 110 ticks, which is 11° of an arm.
+- Only tested: that a dance keeps its tempo, that the page hands its frames and presses to these
+  rules, and that the canvas draws the lights, cords and trails where they say.
+
+**A figure counts as closed only when both arm and poi return to their starting steps.**
+
+- Proved: a dance ends as closed exactly when it has run its whole length with no tangle, and the
+  player's arm and poi are at those steps.
+- Proved: it earns a star exactly when it's closed, has a press within half a beat of every cue, and is
+  at least 70% traced. The other two come at 90% and 98%. It's 100% traced exactly when it ran its whole
+  length within 20° of the target.
+- Only tested: the percentages below 100, and the verdict that the page shows.
 
 **Every target comes from a routine checked to be free of tangles.** A target has to be a `Figure`,
-whether it comes from the repertoire, the composer or a link. It's proved that every Figure is its
-routine's dance, is tangled at no tick, and closes, and that every such routine is accepted. Cords are
-tangled when they're nearer than about a light's width. Measuring that distance is only tested.
+whether it comes from the repertoire, the composer or a link, and the check runs each time that one is
+made. Cords are tangled when the gap between them is under 22 units, which is about a light's width.
 
-The rest is only tested: that pressing on the cues dances each of the twelve figures, the percentages
-and the words for each press, the saved takes, the composer's advice, links, the controls, and what
-the page draws and which notes it asks for. Nobody has listened to the sound.
+- Proved: every Figure is its routine's dance, spins as its phrase says, is tangled at no tick, and
+  closes. Every such routine is accepted.
+- Proved: cords can't pass through each other between ticks. If a place on one is 22 units or more from
+  a place on the other, it's still on the same side of it a tick later.
+- Only tested: measuring the gap, and so that all such places are that far apart when no tangle is found.
+
+**Every target can be danced.**
+
+- Proved: pressing on the cues of any Figure dances it pose for pose, and closes it.
+- Only tested: that the rings and the timeline show those cues. The rings are tried for the twelve
+  figures alone.
+
+**A saved take is the dance that was played.** Only its presses are saved.
+
+- Proved: replaying the presses of any finished dance gives that very dance.
+- Proved: a dance is kept if it has a star and beats the figure's saved take. Nothing else that's offered
+  to the album changes it, and no other figure's take is touched.
+- Only tested: that the page offers each dance under its own figure's name, and the trip through the
+  browser's storage.
+
+The rest is only tested: the words for each press, the composer's advice, links, the controls, and
+which notes the page asks for. The page's tests don't reach the timing of a press that falls between two
+frames, or the pause when the window loses the focus but stays in view. Nobody has listened to the sound.
 
 ## Where the brief was silent
 
@@ -54,6 +86,7 @@ the page draws and which notes it asks for. Nobody has listened to the sound.
   so after a reversal the poi runs a little fast or slow until it's where a reversal on the nearest
   beat would have put it. Closing can then be exact and still be possible, and the slip stays in the
   picture and the score.
+- A stall isn't made up afterward. The next frame, and each press made meanwhile, counts as 120 ms at most.
 - A tangle ends the dance, and the picture marks the cords that caught.
 - "Traced" is the share of ticks in which the cord is within 20° of the target's.
 - Stars count at any tempo, and no figure is locked. A composed figure lives only in its link.
