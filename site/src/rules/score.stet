@@ -91,14 +91,19 @@ fn timing_of(ticks_late: Int, turns: Int) -> Timing {
 // Counts the cues that went by with no press.
 fn missed_cues(dance: Performance) -> Int {
   claim if dance.ending() == :closed {
-    (result == 0) == every cue in dance.target.plan.cues() {
-      any tick in dance.presses { dance.nearest_beat_tick(tick) == cue }
-    }
+    (result == 0) == every cue in dance.target.plan.cues() { is_answered(dance, cue) }
   }
 
   spec form = dance.target.plan.form
   prove form.nearest_beat_tick(form.ticks()) == form.ticks() by { cases form }
   passed = dance.target.plan.cues().filter(cue => cue < dance.nearest_beat_tick(dance.tick()))
   prove passed == dance.target.plan.cues() or dance.ending() != :closed
-  passed.count(cue => not dance.presses.any(tick => dance.nearest_beat_tick(tick) == cue))
+  passed.count(cue => not is_answered(dance, cue))
+}
+
+fn is_answered(dance: Performance, cue: Int) -> Bool {
+  claim result
+    == any tick in dance.presses { dance.target.plan.form.nearest_beat_tick(tick) == cue }
+
+  dance.presses.any(tick => dance.nearest_beat_tick(tick) == cue)
 }
