@@ -18,7 +18,7 @@ light show, and not a picture of the traditional dance.
 It's written in Stet, whose pages are experimental, and has only been tried in Chromium.
 
     stet run --watch    # serves the page, and needs Node 22.15 or later
-    stet test           # the page's tests need Chromium
+    stet test --scripts # the page's tests need Chromium, and those in site/test Python 3 too
     stet prove
     stet release        # writes the site to site/dist
 
@@ -77,8 +77,7 @@ made. Cords are tangled when the gap between them is under 22 units, which is ab
   browser's storage.
 
 The rest is only tested: the words for each press, the composer's advice, links, the controls, and
-which notes the page asks for. The page's tests don't reach the timing of a press that falls between two
-frames, or the pause when the window loses the focus but stays in view. Nobody has listened to the sound.
+which notes the page asks for. Nobody has listened to the sound.
 
 ## Where the brief was silent
 

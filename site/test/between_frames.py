@@ -1,0 +1,64 @@
+#!/usr/bin/env python3
+"""Tries what a page test can't, since that draws a frame after every step and keeps the focus."""
+import os
+import pathlib
+import signal
+import sys
+import unittest
+
+sys.dont_write_bytecode = True
+import chromium
+
+# The Lotus is 3,600 ticks long, and takes 2.5 ms for each after a count-in of 2,250 ms.
+TICKS = 3600
+
+
+def setUpModule():
+    global tab
+    tab = chromium.Chromium(os.environ["SITE"])
+    unittest.addModuleCleanup(tab.close)
+
+
+def ticks_of(marks):
+    places = tab.run(f"[...document.querySelectorAll('{marks}')].map(mark => mark.style.left)")
+    return [round(float(place.rstrip("%")) * TICKS / 100) for place in places]
+
+
+def tick_shown():
+    return ticks_of(".playhead")[0]
+
+
+class Dancing(unittest.TestCase):
+    # Each test starts at tick 60, with the latest frame at 3,400 ms.
+    def setUp(self):
+        tab.open_game()
+        tab.frames(1000)
+        tab.press("r", 1000)
+        tab.frames(*range(1120, 3401, 120))
+        self.assertEqual(tick_shown(), 60)
+
+    def test_a_press_between_two_frames_counts_from_when_it_was_made(self):
+        tab.press(" ", 3425)
+        tab.press(" ", 3475)
+        tab.frames(3500)
+        self.assertEqual((ticks_of(".press"), tick_shown()), ([70, 90], 100))
+
+    def test_a_press_stamped_before_the_latest_frame_counts_from_that_frame(self):
+        tab.press(" ", 3350)
+        tab.frames(3500)
+        self.assertEqual((ticks_of(".press"), tick_shown()), ([60], 100))
+
+    def test_losing_the_focus_pauses_the_dance(self):
+        tab.run("dispatchEvent(new Event('blur')); settle()")
+        tab.frames(3500)
+        self.assertEqual(tab.run("document.querySelector('.stage').innerText"), "Paused")
+        self.assertEqual(tick_shown(), 60)
+
+
+if not chromium.find():
+    pathlib.Path(os.environ["SKIP_FILE"]).write_text("This needs Chromium.")
+    sys.exit()
+
+# A page that hangs ends the script, and so Chromium too.
+signal.alarm(300)
+unittest.main()

@@ -1,0 +1,130 @@
+"""Opens the built site in Chromium, where frames and times come only when a test says."""
+import fcntl
+import functools
+import http.server
+import json
+import os
+import shutil
+import subprocess
+import tempfile
+import threading
+
+FLAGS = ["--headless", "--remote-debugging-pipe", "--disable-background-networking",
+         "--window-size=800,400"]
+
+# Chromium's sandbox won't start for root.
+if os.geteuid() == 0 or os.environ.get("STET_NO_BROWSER_SANDBOX"):
+    FLAGS.append("--no-sandbox")
+
+# This runs before the page does.
+CONTROLS = """
+const waiting = new Map();
+let requests = 0;
+requestAnimationFrame = run => (waiting.set(++requests, run), requests);
+cancelAnimationFrame = request => waiting.delete(request);
+
+const settle = () => new Promise(done => setTimeout(done));
+
+async function frames(times) {
+  for (const ms of times) {
+    const due = [...waiting.values()];
+    waiting.clear();
+    for (const run of due) run(ms);
+    await settle();
+  }
+}
+
+async function press(key, ms) {
+  const event = new KeyboardEvent("keydown", { key, bubbles: true, cancelable: true });
+  Object.defineProperty(event, "timeStamp", { value: ms });
+  document.querySelector("main").dispatchEvent(event);
+  await settle();
+}
+
+async function loaded() {
+  while (!document.querySelector("#begin") || waiting.size == 0) await settle();
+}
+"""
+
+
+def find():
+    named = os.environ.get("CHROME") or os.environ.get("CHROME_PATH")
+    names = ["chromium", "chromium-browser", "google-chrome", "chrome-headless-shell"]
+    return named or next(filter(None, map(shutil.which, names)), None)
+
+
+class QuietHandler(http.server.SimpleHTTPRequestHandler):
+    def log_message(self, *_):
+        pass
+
+
+class Chromium:
+    def __init__(self, site):
+        handler = functools.partial(QuietHandler, directory=site)
+        self.server = http.server.ThreadingHTTPServer(("127.0.0.1", 0), handler)
+        self.profile = tempfile.mkdtemp()
+
+        # Chromium reads commands from descriptor 3, and replies on 4. It quits when they close.
+        (its_input, commands), (replies, its_output) = os.pipe(), os.pipe()
+        ends = [fcntl.fcntl(end, fcntl.F_DUPFD_CLOEXEC, 5) for end in (its_input, its_output)]
+        self.process = subprocess.Popen(
+            [find(), *FLAGS, f"--user-data-dir={self.profile}"],
+            preexec_fn=lambda: (os.dup2(ends[0], 3), os.dup2(ends[1], 4)),
+            close_fds=False, stdout=subprocess.DEVNULL, stderr=subprocess.DEVNULL)
+        for end in [its_input, its_output, *ends]:
+            os.close(end)
+
+        self.commands, self.replies, self.unread, self.sent = commands, replies, b"", 0
+        self.session, self.loads = None, set()
+        threading.Thread(target=self.server.serve_forever, daemon=True).start()
+        tab = self.call("Target.createTarget", url="about:blank")["targetId"]
+        self.session = self.call("Target.attachToTarget", targetId=tab, flatten=True)["sessionId"]
+        self.call("Page.enable")
+        self.call("Page.setLifecycleEventsEnabled", enabled=True)
+        self.call("Page.addScriptToEvaluateOnNewDocument", source=CONTROLS)
+
+    def call(self, method, **params):
+        self.sent += 1
+        command = {"id": self.sent, "method": method, "params": params}
+        if self.session:
+            command["sessionId"] = self.session
+        os.write(self.commands, json.dumps(command).encode() + b"\0")
+        while (reply := self.next_reply()).get("id") != self.sent:
+            pass
+        assert "result" in reply, reply
+        return reply["result"]
+
+    def next_reply(self):
+        while b"\0" not in self.unread:
+            more = os.read(self.replies, 1 << 16)
+            assert more, "Chromium has quit"
+            self.unread += more
+        text, self.unread = self.unread.split(b"\0", 1)
+        reply = json.loads(text)
+        if reply.get("method") == "Page.lifecycleEvent" and reply["params"]["name"] == "load":
+            self.loads.add(reply["params"]["loaderId"])
+        return reply
+
+    def run(self, script):
+        reply = self.call(
+            "Runtime.evaluate", expression=script, awaitPromise=True, returnByValue=True)
+        assert "exceptionDetails" not in reply, reply
+        return reply["result"].get("value")
+
+    def open_game(self):
+        load = self.call("Page.navigate", url=f"http://127.0.0.1:{self.server.server_port}/")
+        while load["loaderId"] not in self.loads:
+            self.next_reply()
+        self.run("loaded()")
+
+    def frames(self, *times_ms):
+        self.run(f"frames({list(times_ms)})")
+
+    def press(self, key, at_ms):
+        self.run(f"press({json.dumps(key)}, {at_ms})")
+
+    def close(self):
+        self.process.terminate()
+        self.process.wait()
+        self.server.shutdown()
+        shutil.rmtree(self.profile, ignore_errors=True)
