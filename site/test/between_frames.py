@@ -48,6 +48,14 @@ class Dancing(unittest.TestCase):
         tab.frames(3500)
         self.assertEqual((ticks_of(".press"), tick_shown()), ([60], 100))
 
+    def test_presses_in_a_stall_dont_make_the_light_leap(self):
+        for at_ms in [3600, 3800, 4000]:
+            tab.press(" ", at_ms)
+        tab.frames(4400)
+
+        # The whole stall counts as 120 ms.
+        self.assertEqual((ticks_of(".press"), tick_shown()), ([108, 108, 108], 108))
+
     def test_losing_the_focus_pauses_the_dance(self):
         tab.run("dispatchEvent(new Event('blur')); settle()")
         tab.frames(3500)
