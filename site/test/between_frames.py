@@ -2,6 +2,7 @@
 """Tries what a page test can't, since that draws a frame after every step and keeps the focus."""
 import os
 import pathlib
+import random
 import signal
 import sys
 import unittest
@@ -10,6 +11,8 @@ sys.dont_write_bytecode = True
 import chromium
 
 # The Lotus is 3,600 ticks long, and takes 2.5 ms for each after a count-in of 2,250 ms.
+# Its partner is moved out of reach here, so that no press can end the dance.
+FIGURE = "single.LLLLLPPPPPPP.6.180.inward.5.6"
 TICKS = 3600
 
 
@@ -31,7 +34,7 @@ def tick_shown():
 class Dancing(unittest.TestCase):
     # Each test starts at tick 60, with the latest frame at 3,400 ms.
     def setUp(self):
-        tab.open_game()
+        tab.open_game(FIGURE)
         tab.frames(1000)
         tab.press("r", 1000)
         tab.frames(*range(1120, 3401, 120))
@@ -55,6 +58,18 @@ class Dancing(unittest.TestCase):
 
         # The whole stall counts as 120 ms.
         self.assertEqual((ticks_of(".press"), tick_shown()), ([108, 108, 108], 108))
+
+    def test_whatever_the_presses_a_frame_shows_the_tick_that_it_would_without_them(self):
+        draw, frame_ms, tick = random.Random(1), 3400, 60
+        while tick < TICKS - 48:
+            gap_ms = draw.choice([5, 15, 100, 115, 120, 125, 250, 5000])
+            stamps = sorted(draw.randint(-20, gap_ms) for _ in range(draw.randint(0, 4)))
+            for stamp in stamps:
+                tab.press(" ", frame_ms + stamp)
+            frame_ms += gap_ms
+            tab.frames(frame_ms)
+            tick += min(gap_ms, 120) * 2 // 5
+            self.assertEqual(tick_shown(), tick, f"presses at {stamps} in a gap of {gap_ms} ms")
 
     def test_losing_the_focus_pauses_the_dance(self):
         tab.run("dispatchEvent(new Event('blur')); settle()")

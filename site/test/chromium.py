@@ -111,8 +111,9 @@ class Chromium:
         assert "exceptionDetails" not in reply, reply
         return reply["result"].get("value")
 
-    def open_game(self):
-        load = self.call("Page.navigate", url=f"http://127.0.0.1:{self.server.server_port}/")
+    def open_game(self, figure):
+        address = f"http://127.0.0.1:{self.server.server_port}/?figure={figure}"
+        load = self.call("Page.navigate", url=address)
         while load["loaderId"] not in self.loads:
             self.next_reply()
         self.run("loaded()")
