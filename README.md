@@ -39,9 +39,11 @@ wide. The proofs are about calls that return, so that nothing panics or hangs is
   holds in the demonstration too. It rests on the sines of all 3,600 steps, as the build works them out.
 - Proved: a dance only goes forward, and keeps its trail, until the player starts over or chooses
   another figure. A pause holds it. Whatever time a frame or a press is stamped with, it moves the dance
-  on by at most 110 ticks, which is 11° of an arm.
-- Only tested: that a dance keeps its tempo, that the page hands its frames and presses to these
-  rules, and that the canvas draws the lights, cords and trails where they say.
+  on by at most 110 ticks, which is 11° of an arm. The stopwatch hands out at most 120 ms from one frame
+  to the next, however many presses share it.
+- Only tested: that a dance keeps its tempo, that presses don't change the tick that the next frame
+  shows, that the page hands its frames and presses to these rules, and that the canvas draws the lights,
+  cords and trails where they say.
 
 **A figure counts as closed only when both arm and poi return to their starting steps.**
 
@@ -85,7 +87,8 @@ which notes the page asks for. Nobody has listened to the sound.
   so after a reversal the poi runs a little fast or slow until it's where a reversal on the nearest
   beat would have put it. Closing can then be exact and still be possible, and the slip stays in the
   picture and the score.
-- A stall isn't made up afterward. The next frame, and each press made meanwhile, counts as 120 ms at most.
+- A stall isn't made up afterward. It counts as 120 ms, and a press made later in it falls at the end
+  of those.
 - A tangle ends the dance, and the picture marks the cords that caught.
 - "Traced" is the share of ticks in which the cord is within 20° of the target's.
 - Stars count at any tempo, and no figure is locked. A composed figure lives only in its link.

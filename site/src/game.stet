@@ -38,7 +38,8 @@ task keep_time {
 
     // Someone who has asked for less motion gets none until they begin.
     is_held = @phase == :watching and Window.matches_media("(prefers-reduced-motion: reduce)")
-    if is_held { _ = @watch.lap(now_ms) } else { catch_up(now_ms) }
+    if not is_held { catch_up(now_ms) }
+    @watch.mark_frame(now_ms)
   }
 }
 

@@ -39,6 +39,7 @@ fn played(piece: Piece, moves: [Move]) -> Performance {
       :frames(count, ms) => for _ in 0..count {
         now_ms += F64(ms)
         current.catch_up(edit watch, now_ms, tempo)
+        watch.mark_frame(now_ms)
       }
       :press => current.reverse()
       :pause => current.pause()
