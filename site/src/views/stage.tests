@@ -1,4 +1,4 @@
-import test_tabs { BrowserTab, css, wait }
+import test_tabs { BrowserTab, becomes_true, css, wait }
 import ../playing { open_game }
 
 with test_tabs
@@ -15,4 +15,30 @@ test "on a small phone, beginning a dance doesn't scroll the stage away" {
   tab.click(css(".stage"))
   wait(200ms)
   expect tab.is_focused("Reverse") and is_in_view(tab, 553)
+}
+
+test "in any window, the whole stage is in view whenever there's something new on it" {
+  set_time_limit(120s)
+  (width, height) = each((320, 480), (390, 800), (667, 375), (844, 390), (600, 600), (768, 1024))
+  tab = open_game()
+  tab.resize(width, height)
+
+  // With no press, the Dahlia tangles in its third beat.
+  tab.visit("/?figure=dahlia")
+  tab.set_frame_rate(9)
+  wait(200ms)
+  expect is_in_view(tab, height)
+  for control in ["Begin", "Pause", "Resume", "Start over"] {
+    tab.focus(css("#piece-dahlia"))
+    tab.click(control)
+    wait(200ms)
+    expect (control, is_in_view(tab, height)) == (control, true)
+  }
+
+  expect becomes_true(10s, () => tab.is_visible("Try again"))
+  expect is_in_view(tab, height)
+  tab.focus(css("#piece-dahlia"))
+  tab.press("r")
+  wait(200ms)
+  expect is_in_view(tab, height)
 }
