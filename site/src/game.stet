@@ -50,6 +50,13 @@ task pause_when_away {
   }
 }
 
+// Each phase gives a button the focus, and on a small screen the browser scrolls down to it.
+task keep_stage_in_view {
+  restart on @phase
+
+  Window.scroll_into_view("stage")
+}
+
 fn catch_up(now_ms: F64) {
   beat_before = @current.beat()
   @current.catch_up(edit @watch, now_ms, @tempo)
@@ -95,6 +102,7 @@ pub fn reverse(pressed_ms: F64) {
 
 pub fn begin() {
   @current.begin()
+  Window.scroll_into_view("stage")
   play(music.for_beat(@current))
 }
 

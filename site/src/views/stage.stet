@@ -37,6 +37,7 @@ fn start() {
 
 pub view Stage() {
   <div
+    id="stage"
     class="stage"
     role="presentation"
     class.is-live={game.current.is_under_way()}
