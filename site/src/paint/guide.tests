@@ -22,3 +22,14 @@ test "the light is only ever inside the white ring when a press would count for 
 
   expect rings_held_back > 0
 }
+
+// A light is drawn out to 14 from its middle, and a ring to 18.5.
+fn touches_ring(target: Figure, tick: Int, cue: Int) -> Bool {
+  (target.poses[tick].lead.light() - target.poses[cue].lead.light()).length() <= 32.5
+}
+
+test "the Lotus has no white ring up as its light brushes past the corner, long before the cue" {
+  target = Piece.lotus.figure()
+  expect touches_ring(target.value, 710, 1500)
+  expect not is_next_visit(target.value, 710, 1500)
+}
