@@ -67,8 +67,8 @@ made. Cords are tangled when the gap between them is under 22 units, which is ab
 **Every target can be danced.**
 
 - Proved: pressing on the cues of any Figure dances it pose for pose, and closes it.
-- Only tested: that the rings and the timeline show those cues. The rings are tried for the twelve
-  figures alone.
+- Only tested: that the rings and the timeline show those cues, and that a light on the figure touches
+  a white ring only when a press would count.
 
 **A saved take is the dance that was played.** Only its presses are saved.
 

@@ -181,7 +181,7 @@ test "on a phone, choosing a figure brings its name and the stage back into view
   expect not tab.overflows_horizontally(css("html"))
 }
 
-test "the count-in shows both lights at their starts, and a ring on the first corner" {
+test "the count-in shows both lights at their starts, and a ring then comes on the first corner" {
   tab = open_game()
   tab.resize(800, 1400)
   tab.click("Begin")
@@ -191,7 +191,10 @@ test "the count-in shows both lights at their starts, and a ring on the first co
   // 180°.
   expect is_lit(tab, 71.0, 67.0) and is_lit(tab, -99.0, 224.0)
 
-  // The corner mirrors the start, and its ring is 17 out from it.
+  // The corner mirrors the start, and its ring is 17 out from it. That waits until the light has
+  // brushed past, at tick 710.
+  expect not is_lit(tab, -88.0, 67.0)
+  wait(4s)
   expect is_lit(tab, -88.0, 67.0) and not is_lit(tab, -81.0, 67.0)
 }
 

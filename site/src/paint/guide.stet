@@ -5,11 +5,13 @@ import ../rules/figure { Figure }
 import ../rules/pose { Pose }
 import ./brush { Brush }
 import ./palette { Palette, color }
+import ./performer { light_radius }
 import ./trail
 
 // A ring takes this many beats to close.
 const warning_beats = 2.0
 const corner_radius = 17.0
+const ring_width = 3.0
 const steps_per_dot = 70
 const alarm_hue = 0
 
@@ -40,7 +42,7 @@ pub fn draw_cues(brush: Brush, target: Figure, colors: Palette, tick: Int) {
     (corner, hue) = (lead.light(), colors.hue_of(lead.spin))
     brush.dot(corner, 4.5, color(hue, lightness: 85, opacity: 0.8))
     if place == 0 and is_next_visit(target, tick, cue) {
-      brush.ring(corner, corner_radius, 3.0, "white")
+      brush.ring(corner, corner_radius, ring_width, "white")
     }
 
     share_left = F64(cue - tick) / F64(target.plan.form.ticks_per_beat()) / warning_beats
@@ -51,12 +53,13 @@ pub fn draw_cues(brush: Brush, target: Figure, colors: Palette, tick: Int) {
   }
 }
 
-// A figure may run through a corner's place before it turns there. The white ring waits until
-// that's over, so that reaching it always means "press".
+// A light may run through a corner's place, or brush past it, before it turns there. The white ring
+// waits until that's over, so that touching it always means "press".
 fn is_next_visit(target: Figure, tick: Int, cue: Int) -> Bool {
   corner = target.poses[cue].lead.light()
+  touching = corner_radius + ring_width + light_radius
   for before in tick..cue - target.plan.form.ticks_per_beat() / 2 {
-    if (target.poses[before].lead.light() - corner).length() < 1.4 * corner_radius { return false }
+    if (target.poses[before].lead.light() - corner).length() < touching { return false }
   }
 
   true

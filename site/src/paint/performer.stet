@@ -6,6 +6,8 @@ import ../rules/pose { Pose }
 import ./brush { Brush }
 import ./palette { Palette, color }
 
+pub const light_radius = 14.0
+
 const cloth = "#262147"
 const rim = "#5d559b"
 const floor_y = 486.0
@@ -78,6 +80,6 @@ fn draw_light(brush: Brush, poi: Poi, hue: Int, size: F64) {
   brush.line([poi.hand(), light], 3.0, color(hue, lightness: 80, opacity: 0.8))
   brush.glow(light, 60.0 * size, hue, 1.0)
   brush.blend(:source_over)
-  brush.dot(light, 14.0 * size, color(hue, lightness: 75))
+  brush.dot(light, light_radius * size, color(hue, lightness: 75))
   brush.dot(light, 10.0 * size, "white")
 }
