@@ -1,4 +1,4 @@
-import test_tabs { css }
+import test_tabs { BrowserTab, css }
 import ../playing { dance_lotus, open_game, verdict }
 
 with test_tabs
@@ -33,4 +33,15 @@ test "a composed figure is scored, but lights no piece of the repertoire" {
   tab = open_game("/?figure=single.LLLLLPPPPPPP.6.120.inward.5.6")
   dance_lotus(tab)
   expect verdict(tab)[0] == "Closed · 100% traced" and tab.count(css("nav .is-won")) == 0
+}
+
+test "after a link is refused, Copy link gives the Lotus, and doesn't pass the bad one on" {
+  tab = open_game("/?figure=x")
+  tab.click("Copy link")
+  expect copied_query(tab) == "figure=lotus"
+}
+
+fn copied_query(tab: BrowserTab) -> Text {
+  (_, query) = (tab.copied() else panic("nothing was copied")).cut('?')
+  query else ""
 }
