@@ -1,16 +1,17 @@
-import test_tabs { BrowserTab, css }
+import test_tabs { BrowserTab, css, open_blank_tab }
 import ../playing { dance_lotus, open_game, verdict }
 
 with test_tabs
+
+const refusal = "That link's figure can't be danced, so here is the Lotus."
 
 test "a copied link opens the same composed figure" {
   tab = open_game()
   tab.click("Compose")
   tab.click("Perform it")
   tab.click("Copy link")
-  (_, query) = (tab.copied() else "").cut('?')
-  expect query == "figure=threefold.LLLLLLPP.5.190.outward.3.5"
-  tab.visit("/?{query else ""}")
+  expect copied_query(tab) == "figure=threefold.LLLLLLPP.5.190.outward.3.5"
+  tab.visit("/?{copied_query(tab)}")
   expect tab.texts(css("hgroup")) == ["Wildflower 5 reversals in 24 beats"]
 }
 
@@ -25,7 +26,7 @@ test "a link to a routine that tangles, stays open or makes no sense is refused"
   written =
     each("single.LLLLLPPPPPPP.6.170.inward.5.1", "single.LLLLLPPPPPPP.5.170.inward.5.6", "x")
   tab = open_game("/?figure={written}")
-  expect tab.is_visible("That link's figure can't be danced, so here is the Lotus.")
+  expect tab.is_visible(refusal)
   expect tab.texts(css("h2")) == ["Lotus"]
 }
 
@@ -44,4 +45,27 @@ test "after a link is refused, Copy link gives the Lotus, and doesn't pass the b
 fn copied_query(tab: BrowserTab) -> Text {
   (_, query) = (tab.copied() else panic("nothing was copied")).cut('?')
   query else ""
+}
+
+test "however a figure came to the stage, its link opens it for a friend with no warning" {
+  set_time_limit(120s)
+  tab = open_game(
+    each(
+      "/",
+      "/?figure=",
+      "/?figure=frost&from=mail",
+      "/?figure=single.LLLLLPPPPPPP.6.170.inward.5.1",
+      "/?figure=single.LLLLLPPPPPPP.6.170.inward.5.6",
+    )
+  )
+  friend = open_blank_tab(browser: "friend")
+  for controls in [List<Text>(), ["Compose", "Perform it"], [css("#piece-iris")]] {
+    for control in controls { tab.press_in(control, "enter") }
+
+    // Toasts pile up over the buttons, so this uses the keyboard.
+    tab.press_in("Copy link", "enter")
+    friend.visit("/?{copied_query(tab)}")
+    expect friend.texts(css("hgroup")) == tab.texts(css("hgroup"))
+    expect not friend.is_visible(refusal)
+  }
 }
