@@ -15,6 +15,7 @@ task follow_link {
   } else if checked(linked) is some(target) {
     game.choose_own(target)
   } else {
+    game.choose(:lotus)
     toasts.show("That link's figure can't be danced, so here is the Lotus.", kind: :warning)
   }
 }
