@@ -69,3 +69,10 @@ test "however a figure came to the stage, its link opens it for a friend with no
     expect not friend.is_visible(refusal)
   }
 }
+
+test "Back returns to a composed figure after a click on the gallery" {
+  tab = open_game("/?figure=threefold.LLLLLLPP.5.190.outward.3.5")
+  tab.click(css("#piece-frost"))
+  tab.back()
+  expect tab.texts(css("hgroup")) == ["Wildflower 5 reversals in 24 beats"]
+}
