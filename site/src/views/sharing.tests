@@ -76,3 +76,27 @@ test "Back returns to a composed figure after a click on the gallery" {
   tab.back()
   expect tab.texts(css("hgroup")) == ["Wildflower 5 reversals in 24 beats"]
 }
+
+test "whatever takes its place, each composed figure can be got back from the history" {
+  set_time_limit(120s)
+  tab = open_game("/?figure=single.LLLLLPPPPPPP.6.120.inward.5.6")
+  for figure in each(["own", "iris", "frost"], ["iris", "frost", "own", "own", "frost"]) {
+    if figure == "own" {
+      tab.click("Compose")
+      tab.click("Perform it")
+    } else {
+      tab.click(css("#piece-{figure}"))
+    }
+  }
+
+  if each(false, true) { tab.reload() }
+
+  // The pieces can be had from the gallery, so they add no steps of their own.
+  tab.back()
+  expect tab.texts(css("hgroup")) == ["Wildflower 5 reversals in 24 beats"]
+  tab.back()
+  expect tab.texts(css("hgroup")) == ["Wildflower 1 reversal in 12 beats"]
+  tab.forward()
+  tab.forward()
+  expect tab.texts(css("hgroup")) == ["Frost 11 reversals in 24 beats"]
+}
