@@ -92,6 +92,7 @@ which notes the page asks for. Nobody has listened to the sound.
 - A tangle ends the dance, and the picture marks the cords that caught.
 - "Traced" is the share of ticks in which the cord is within 20° of the target's.
 - In a small window, the stage is scrolled into view in preference to its buttons.
-- Stars count at any tempo, and no figure is locked. A composed figure lives only in its link.
+- Stars count at any tempo, and no figure is locked. A composed figure lives only in its link, and Back
+  returns to it after another is chosen.
 - The page uses Stet's look, icons, dialog, toasts, tooltips and shortcuts. It leaves widgets/tabs out
   of the gallery, since its arrow keys select as they move, which would abandon a dance.

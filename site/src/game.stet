@@ -27,6 +27,7 @@ live muting = storage.slot("muted", false)
 pub live is_muted = @muting.value
 
 pub live title = @piece?.title else "Wildflower"
+pub live link_name = @piece.map(chosen => Text(chosen.name)) else notation.write(@plan)
 pub live phase = @current.phase
 pub live plan = @current.plan()
 pub live presses = score.judge_presses(@current.dance)
@@ -71,20 +72,21 @@ fn finish(result: score.Score) {
   @saved.change(it => it.offer(danced, dance))
 }
 
-pub fn choose(chosen: Piece) {
+pub fn choose(chosen: Piece) { put_on(chosen, chosen.figure()) }
+pub fn choose_own(target: Figure) { put_on(none, Frozen.of(target)) }
+
+fn put_on(chosen: Piece?, target: Frozen<Figure>) {
+  was_composed = @piece is none
   @piece = chosen
-  router.replace("?figure={chosen.name}")
-  put_on(chosen.figure())
-}
-
-pub fn choose_own(target: Figure) {
-  @piece = none
-  router.replace("?figure={notation.write(target.plan)}")
-  put_on(Frozen.of(target))
-}
-
-fn put_on(target: Frozen<Figure>) {
   @current = Show(target)
+
+  // A composed figure lives only in its address, so that stays in the history.
+  if was_composed and router.query("figure") != @link_name {
+    router.push("?figure={@link_name}")
+  } else {
+    router.replace("?figure={@link_name}")
+  }
+
   @show_number += 1
   Window.focus("begin")
 

@@ -9,7 +9,10 @@ import ../rules/notation
 import ../rules/repertoire { Piece }
 
 task follow_link {
+  restart on router.url
+
   linked = router.query("figure") else return
+  if linked == game.link_name { return }
   if Piece.from_name(linked) is some(piece) {
     game.choose(piece)
   } else if checked(linked) is some(target) {
