@@ -66,3 +66,11 @@ test "the preview follows the draft" {
   tab.type("Cord length", "120")
   expect color_in(tab, preview, 0.0, 450.0).a == 0 and color_in(tab, preview, 0.0, 380.0).a > 240
 }
+
+test "a draft outlasts a reload" {
+  tab = open_composer()
+  tab.type("Cord length", "150")
+  tab.reload()
+  tab.click("Compose")
+  expect tab.value("Cord length") == "150"
+}
