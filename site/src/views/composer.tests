@@ -74,3 +74,35 @@ test "a draft outlasts a reload" {
   tab.click("Compose")
   expect tab.value("Cord length") == "150"
 }
+
+test "no change to a draft is lost, with its tab or to another tab that's behind" {
+  set_time_limit(120s)
+  (first, second) = (open_composer(), open_game())
+  match each("form", "fields", "surprise") {
+    "form" => first.type("Form", "Sixfold")
+    "fields" => {
+      first.click("Beat 1: loops")
+      first.type("Facing", "Inward")
+      first.type("Turns a lap", "7")
+      first.type("Partner's petals", "8")
+      first.type("Arms apart", "1")
+    }
+    else => first.click("Surprise me")
+  }
+
+  written = draft_in(first)
+  first.close()
+  second.click("Compose")
+  expect draft_in(second) == written
+  second.close()
+  expect draft_in(open_composer()) == written
+}
+
+fn draft_in(tab: BrowserTab) -> List<Text> {
+  fields = ["Form", "Facing", "Turns a lap", "Cord length", "Partner's petals", "Arms apart"]
+  beats = List.filled_by(
+    tab.count(css(".phrase button")),
+    beat => tab.name_of(css(".phrase button:nth-of-type({beat + 1})")),
+  )
+  fields.map(field => tab.value(field)) + beats
+}
