@@ -13,7 +13,8 @@ light show, and not a picture of the traditional dance.
   **Esc** pauses, **R** starts over, and **M** turns the sound off or on.
 - There are twelve figures and three tempos. Close a figure with no ring missed, and you get stars
   for tracing 70%, 90% and 98% of it. Your best take lights its tile, and is kept in your browser.
-- **Compose** lets you write a figure of your own, or invents one. **Copy link** shares it.
+- **Compose** lets you write a figure of your own, or invents one. Your latest draft is kept in your
+  browser too. **Copy link** shares the figure that's on the stage.
 
 It's written in Stet, whose pages are experimental, and has only been tried in Chromium.
 

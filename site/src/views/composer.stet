@@ -1,6 +1,7 @@
 // A dialog for writing a routine of one's own. It can't be performed until it passes the check.
 import browser
 import icons { Icon }
+import storage
 import widgets/dialog
 import ../game
 import ../paint/film
@@ -21,10 +22,24 @@ fn review(plan: Routine) -> Review {
   :sound(Figure.check(plan) catch flaw { return :flawed(flaw) })
 }
 
-// The draft lives here, so that closing the dialog doesn't lose it.
+// The draft lives here, so that closing the dialog doesn't lose it. Every tab has the same one.
 pub view ComposeButton() {
   var is_open = false
-  var draft = composing.first_draft()
+  live saved = storage.slot("draft", "")
+  live saved_draft = notation.parse(@saved.value) else composing.first_draft()
+  var draft = @saved_draft
+
+  task save_draft {
+    restart on @draft
+
+    if @draft != @saved_draft { @saved.set(notation.write(@draft)) }
+  }
+
+  task follow_other_tabs {
+    restart on @saved_draft
+
+    @draft = @saved_draft
+  }
 
   <button
     on.click={
