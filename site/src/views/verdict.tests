@@ -46,3 +46,14 @@ test "a reversal in the last moments leaves the figure open" {
     == ["Left open · 99% traced", "The arm came home, but the poi ended 28° from its start."]
   expect tab.count(css(".verdict .is-won")) == 0
 }
+
+test "letting go of Space, held since the dance, doesn't dismiss the picture" {
+  tab = open_game()
+  tab.click("Begin")
+  wait(11s)
+  tab.key_down("space")
+  wait(2s)
+  tab.key_repeat("space")
+  tab.key_up("space")
+  expect tab.is_visible("Save picture")
+}
