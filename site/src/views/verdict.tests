@@ -1,4 +1,4 @@
-import test_tabs { css, wait }
+import test_tabs { becomes_true, css, wait }
 import ../playing { dance_lotus, open_game, verdict }
 
 with test_tabs
@@ -56,4 +56,25 @@ test "letting go of Space, held since the dance, doesn't dismiss the picture" {
   tab.key_repeat("space")
   tab.key_up("space")
   expect tab.is_visible("Save picture")
+}
+
+test "a key that's held from a dance presses nothing after it, until it's pressed afresh" {
+  set_time_limit(120s)
+  (key, is_pausing) = (each("space", "enter"), each(true, false))
+
+  // With one early press, the Dahlia tangles within a few beats.
+  tab = open_game("/?figure=dahlia")
+  tab.click("Begin")
+  wait(2s)
+  tab.key_down(key)
+  if is_pausing { tab.press("escape") }
+  next = if is_pausing { "Resume" } else { "Try again" }
+  expect becomes_true(30s, () => tab.is_visible(next))
+  tab.key_repeat(key)
+  tab.key_up(key)
+  expect tab.is_visible(next)
+  tab.key_down(key)
+  tab.key_repeat(key)
+  tab.key_up(key)
+  expect tab.is_visible("Reverse")
 }
