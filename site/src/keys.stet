@@ -14,6 +14,9 @@ pub const commands: List<Command<Action>> = [
 var listener = Listener()
 
 pub fn press(event: KeyEvent) {
+  // A Space that's still held from a dance would press whichever button has the focus next.
+  if event.repeat and event.key == " " { event.prevent_default() }
+
   is_dancing = game.current.is_under_way() or game.phase == :developing
   offered = commands.filter(command => is_dancing or command.id is :start_over | :toggle_sound)
   chosen = @listener.press(event, offered) else return
