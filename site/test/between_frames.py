@@ -31,6 +31,10 @@ def tick_shown():
     return ticks_of(".playhead")[0]
 
 
+def paint(canvases):
+    return tab.run(f"paint('{canvases}')")
+
+
 class Dancing(unittest.TestCase):
     # Each test starts at tick 60, with the latest frame at 3,400 ms.
     def setUp(self):
@@ -76,6 +80,32 @@ class Dancing(unittest.TestCase):
         tab.frames(3500)
         self.assertEqual(tab.run("document.querySelector('.stage').innerText"), "Paused")
         self.assertEqual(tick_shown(), 60)
+
+    def test_starting_over_and_pausing_within_a_frame_shows_the_opening(self):
+        tab.press("r", 3400)
+        tab.frames(3410, 3420)
+        opening = paint(".stage canvas")
+        tab.frames(*range(3540, 8000, 120))
+        tab.press("Escape", 8000)
+        tab.frames(8010, 8020)
+        tab.press("r", 8025)
+        tab.press("Escape", 8026)
+        tab.frames(8030, 8040)
+        self.assert_alike(paint(".stage canvas"), opening)
+
+    # A trail that's painted all at once differs a little from one painted frame by frame.
+    def assert_alike(self, squares, expected):
+        self.assertGreater(max(expected), 20)
+        self.assertEqual(len(squares), len(expected))
+        self.assertLess(max(abs(a - b) for a, b in zip(squares, expected)), 5)
+
+    def test_a_paused_stage_is_painted_again_after_the_browser_loses_it(self):
+        tab.press("Escape", 3400)
+        tab.frames(3410, 3420)
+        before = paint(".stage canvas")
+        tab.run("loseCanvases()")
+        tab.frames(3430, 3440)
+        self.assert_alike(paint(".stage canvas"), before)
 
 
 if not chromium.find():

@@ -41,6 +41,36 @@ async function press(key, ms) {
   await settle();
 }
 
+const pens = new Set(), { getContext } = HTMLCanvasElement.prototype;
+HTMLCanvasElement.prototype.getContext = function (...options) {
+  const pen = getContext.apply(this, options);
+  pens.add(pen);
+  return pen;
+};
+
+// This is what the browser does to every canvas when the GPU is reset, or its memory is taken.
+async function loseCanvases() {
+  for (const pen of [...pens]) {
+    pen.canvas.dispatchEvent(new Event("contextlost"));
+    pen.reset();
+    pen.canvas.dispatchEvent(new Event("contextrestored"));
+  }
+  await settle();
+}
+
+// How much paint there is in each of 64 squares of each canvas, from 0 to 255.
+function paint(selector) {
+  return [...document.querySelectorAll(selector)].flatMap(canvas => {
+    const size = canvas.width, squares = Array(64).fill(0);
+    const { data } = canvas.getContext("2d").getImageData(0, 0, size, size);
+    for (let at = 0; at < size * size; at++) {
+      const [row, column] = [at / size, at % size].map(place => Math.floor(place * 8 / size));
+      squares[row * 8 + column] += data[at * 4 + 3] * 64 / size / size;
+    }
+    return squares;
+  });
+}
+
 async function loaded() {
   while (!document.querySelector("#begin") || waiting.size == 0) await settle();
 }
