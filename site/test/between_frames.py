@@ -107,6 +107,33 @@ class Dancing(unittest.TestCase):
         tab.frames(3430, 3440)
         self.assert_alike(paint(".stage canvas"), before)
 
+    def test_in_any_phase_every_canvas_shows_what_it_would_if_painted_afresh(self):
+        now_ms = 3400
+
+        def start_over_and_pause():
+            tab.press("r", now_ms)
+            tab.press("Escape", now_ms)
+
+        turns = [
+            ("playing", lambda: None, 5),
+            ("paused", lambda: tab.press("Escape", now_ms), 2),
+            ("paused anew", start_over_and_pause, 2),
+            ("counting", lambda: tab.press("r", now_ms), 2),
+            ("developing", lambda: None, 95),
+            ("shown", lambda: None, 15),
+            ("paused from the picture", start_over_and_pause, 2),
+            ("watching", lambda: tab.click("#piece-frost"), 2),
+            ("composing", lambda: tab.click(".options > button"), 2),
+        ]
+        for phase, take_turn, frames in turns:
+            with self.subTest(phase):
+                take_turn()
+                tab.frames(*[now_ms := now_ms + 120 for _ in range(frames)], now_ms)
+                before = paint("canvas")
+                tab.run("loseCanvases()")
+                tab.frames(now_ms, now_ms)
+                self.assert_alike(paint("canvas"), before)
+
 
 if not chromium.find():
     pathlib.Path(os.environ["SKIP_FILE"]).write_text("This needs Chromium.")

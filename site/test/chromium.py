@@ -154,6 +154,9 @@ class Chromium:
     def press(self, key, at_ms):
         self.run(f"press({json.dumps(key)}, {at_ms})")
 
+    def click(self, selector):
+        self.run(f"document.querySelector('{selector}').click(); settle()")
+
     def close(self):
         self.process.terminate()
         self.process.wait()
