@@ -4,6 +4,7 @@ import ./game
 import ./keys
 import ./paint/palette
 import ./sound/speaker { Speaker, WebAudio }
+import ./views/canvases
 import ./views/controls { Controls }
 import ./views/gallery { Gallery }
 import ./views/masthead { Masthead }
@@ -20,6 +21,7 @@ view Page() {
     style.--loops={@colors.loops}
     style.--petals={@colors.petals}
     style.--partner={@colors.partner}
+    on.mount={canvases.count_losses()}
     on.keydown={keys.press(event)}
   >
     <Masthead/>

@@ -12,6 +12,7 @@ import ../rules/composing
 import ../rules/figure { Figure, Flaw }
 import ../rules/notation
 import ../rules/routine { Routine }
+import ./canvases
 import ./routine_fields { RoutineFields }
 
 const preview_pixels = 720
@@ -71,7 +72,7 @@ view Composer(edit draft: Routine, on.close) {
         <canvas
           role="img"
           aria-label="Your figure"
-          key={notation.write(@draft)}
+          key={(notation.write(@draft), canvases.losses)}
           on.mount={paint(element, @draft, @outcome)}
         ></canvas>
         <p role="status" class.is-flawed={@outcome is :flawed(_)}>{describe(@draft, @outcome)}</p>

@@ -8,6 +8,7 @@ import ../paint/palette
 import ../rules/performance { Performance, replay }
 import ../rules/repertoire { Piece }
 import ../rules/score
+import ./canvases
 import ./verdict { Stars }
 
 const thumbnail_pixels = 240
@@ -29,7 +30,11 @@ view Tile(piece: Piece) {
     aria-current={game.piece == piece}
     on.click={game.choose(piece)}
   >
-    <canvas aria-hidden="true" key={@presses} on.mount={paint(element, piece, @best)}></canvas>
+    <canvas
+      aria-hidden="true"
+      key={(@presses, canvases.losses)}
+      on.mount={paint(element, piece, @best)}
+    ></canvas>
     {piece.title}
     <Stars count={@stars}/>
   </button>

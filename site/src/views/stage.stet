@@ -2,6 +2,7 @@
 import browser
 import ../game
 import ../paint/scene { Scene }
+import ./canvases
 
 // Any sharper than this would cost frames on a large, dense screen.
 const most_pixels = 1400
@@ -44,7 +45,12 @@ pub view Stage() {
     on.click={start()}
     on.pointerdown={if event.button == 0 { game.reverse(event.time_stamp) }}
   >
-    <canvas role="img" aria-label="The stage" on.mount={await animate(element)}></canvas>
+    <canvas
+      role="img"
+      aria-label="The stage"
+      key={canvases.losses}
+      on.mount={await animate(element)}
+    ></canvas>
     if game.phase == :counting {
       <p class="call count">"{game.current.beats_to_go.ceil().to_fixed(0)}"</p>
     } else if game.phase == :paused {
