@@ -2,6 +2,7 @@
 import browser
 import ../game
 import ../paint/scene { Scene }
+import ../rules/show { Phase }
 import ./canvases
 
 // Any sharper than this would cost frames on a large, dense screen.
@@ -17,11 +18,12 @@ fn animate(canvas: HTMLCanvasElement) {
   loop {
     pixels = sharp_pixels()
     var drawing = Scene(canvas, pixels, game.current.dance.target.value)
-    var was_still = false
+    var drawn: (Phase, Int)? = none
     while pixels == sharp_pixels() {
       is_still = game.phase is :paused | :shown
-      if not (is_still and was_still) { drawing.draw(game.current) }
-      was_still = is_still
+      moment = (game.phase, game.current.dance.tick())
+      if not (is_still and drawn == moment) { drawing.draw(game.current) }
+      drawn = moment
       _ = await Window.next_frame()
     }
   }
