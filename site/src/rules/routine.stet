@@ -92,6 +92,11 @@ pub fn Routine.cues(self) -> List<Int> {
 // The lead starts so that the middle of its first run of beats is at the bottom, and the partner so
 // that it has a petal at the top. That stands both flowers upright.
 pub fn Routine.opening(self) -> Pose {
+  claim result.lead.cord == @cord and result.lead.turns == @turns and result.lead.owed == 0
+  claim result.partner.turns + 1 == @partner_petals and result.partner.spin == :petals
+  claim (result.partner.arm_step - result.lead.arm_step).floor_mod(steps_per_turn) * 12
+    == @partner_ahead * steps_per_turn
+
   spin = @spin_in(0)
   ticks_to_bottom = @middle_of_first_run()
   step_at_bottom = if @facing == :inward { 0 } else { half_turn }
