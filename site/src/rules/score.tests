@@ -11,6 +11,19 @@ test "a perfect dance earns three stars, and standing by earns none" {
   }
 }
 
+test "a piece earns three stars whenever every press is called exact" (
+  piece: Piece,
+  slips: [i8; 12],
+) {
+  target = piece.figure()
+  var presses = target.plan.cues()
+
+  // A tick more than the largest of these slips would be early or late.
+  for i, edit tick in presses { tick += Int(slips[i]) * (100 / target.plan.turns) / 127 }
+  dance = replay(target, presses)
+  expect judge_presses(dance).all(press => press.timing == :exact) and of(dance)?.stars() == 3
+}
+
 test "stars come at 70, 90 and 98 percent" {
   stars = [69, 70, 89, 90, 97, 98, 100].map(
     percent_traced => Score { ending: :closed, percent_traced }.stars()
