@@ -59,6 +59,7 @@ test "however a figure came to the stage, its link opens it for a friend with no
     )
   )
   friend = open_blank_tab(browser: "friend")
+  friend.resize(320, 480)
   for controls in [List<Text>(), ["Compose", "Perform it"], [css("#piece-iris")]] {
     for control in controls { tab.press_in(control, "enter") }
 
