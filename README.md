@@ -7,6 +7,17 @@ figure without tangling the cords, and the dance ends as a long exposure that yo
 Poi are weights swung on cords, an art that comes from the Māori of New Zealand. This is a modern
 light show, and not a picture of the traditional dance.
 
+## Open questions
+
+- **Should a composed figure have to allow for a slip?** Today it only has to work with perfect presses,
+  so a few can fail with every press called "exact". `fourfold.PPPLPL.9.170.outward.4.3`, which
+  Surprise me can give, tangles if each is 11 ms late. `sixfold.PPPL.2.175.inward.5.5` is left open
+  if each is 103 ms late. A stricter check would refuse some links that work now.
+- **Should the composer have Undo?** Surprise me replaces the draft, and a change of form rewrites its
+  phrase and the partner's petals. A figure from a link can't be opened in the composer.
+- **Should a picture be kept until it's saved?** It goes at the next dance, and a best take can be seen
+  again only as a tile. A saved picture doesn't mark a tangle or an open end, as the stage does.
+
 ## Playing
 
 - **Begin,** and then tap the stage or press **Space** as the light reaches each white ring.
@@ -59,15 +70,17 @@ wide. The proofs are about calls that return, so that nothing panics or hangs is
 whether it comes from the repertoire, the composer or a link, and the check runs each time that one is
 made. Cords are tangled when the gap between them is under 22 units, which is about a light's width.
 
-- Proved: every Figure is its routine's dance, spins as its phrase says, is tangled at no tick, and
-  closes. Every such routine is accepted.
+- Proved: every Figure has its routine's cord, speed and partner, spins as its phrase says, is tangled at
+  no tick, and closes. Every such routine is accepted.
 - Proved: cords can't pass through each other between ticks. If a place on one is 22 units or more from
   a place on the other, it's still on the same side of it a tick later.
-- Only tested: measuring the gap, and so that all such places are that far apart when no tangle is found.
+- Only tested: where a figure starts and which way it faces. So is measuring the gap, and with it that all
+  such places are that far apart when no tangle is found.
 
 **Every target can be danced.**
 
-- Proved: pressing on the cues of any Figure dances it pose for pose, and closes it.
+- Proved: pressing on the very ticks of any Figure's cues dances it pose for pose, and closes it.
+- Only tested, and for the twelve figures alone: that a slip is forgiven.
 - Only tested: that the rings and the timeline show those cues, and that a light on the figure touches
   a white ring only when a press would count.
 
@@ -79,8 +92,8 @@ made. Cords are tangled when the gap between them is under 22 units, which is ab
 - Only tested: that the page offers each dance under its own figure's name, and the trip through the
   browser's storage.
 
-The rest is only tested: the words for each press, the composer's advice, links, the controls, and
-which notes the page asks for. Nobody has listened to the sound.
+The rest is only tested: the words for each press, the composer's advice and its saved draft, links and
+the history, the controls, and which notes the page asks for. Nobody has listened to the sound.
 
 ## Where the brief was silent
 
@@ -90,7 +103,7 @@ which notes the page asks for. Nobody has listened to the sound.
   picture and the score.
 - A stall isn't made up afterward. It counts as 120 ms, and a press made later in it falls at the end
   of those.
-- A tangle ends the dance, and the picture marks the cords that caught.
+- A tangle ends the dance, and the picture on the stage marks the cords that caught.
 - "Traced" is the share of ticks in which the cord is within 20° of the target's.
 - In a small window, the stage is scrolled into view in preference to its buttons.
 - Stars count at any tempo, and no figure is locked. A composed figure lives only in its link, and Back
