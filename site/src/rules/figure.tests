@@ -1,4 +1,6 @@
 import ./notation
+import ./performance { Ending, replay }
+import ./score
 
 fn checked(text: Str) -> Figure {
   Figure.check(notation.parse(text) else panic("bad notation"))
@@ -21,4 +23,23 @@ test "a near miss is refused, though the cords never cross" {
 test "a routine that leaves the poi short of its start is refused" {
   // There are two more beats of petals than of loops, each of 300 ticks of 5 steps.
   expect checked("single.LLLLLPPPPPPP.5.170.inward.5.6") fails Flaw.open(600)
+}
+
+// Dances with one press for each cue, each this many ticks late.
+fn ending_with(target: Figure, slips: [Int]) -> Ending? {
+  var presses = target.plan.cues()
+  for i, edit tick in presses { tick += slips[i] }
+  dance = replay(Frozen.of(target), presses)
+  expect score.judge_presses(dance).all(press => press.timing == :exact)
+  dance.ending()
+}
+
+test "a routine that exact presses would tangle or leave open isn't a figure" {
+  (written, slips) = each(
+    ("fourfold.PPPLPL.9.170.outward.4.3", List.filled(15, 3)),
+    ("sixfold.PPPL.2.175.inward.5.5", List.filled(11, 31)),
+    ("twofold.PLLLLLLPLPLL.2.120.outward.5.8", List.filled(7, 0) + [50, -50, 50, -50]),
+  )
+  ending = ending_with(checked(written), slips) catch _ { none }
+  expect ending is not (some(:tangled) | some(:open))
 }
