@@ -1,5 +1,9 @@
+import random { Rng }
+import ./composing
 import ./notation
 import ./performance { Ending, replay }
+import ./poi { Spin }
+import ./routine { Facing, Form }
 import ./score
 
 fn checked(text: Str) -> Figure {
@@ -42,4 +46,38 @@ test "a routine that exact presses would tangle or leave open isn't a figure" {
   )
   ending = ending_with(checked(written), slips) catch _ { none }
   expect ending is not (some(:tangled) | some(:open))
+}
+
+// Any routine that the composer or a link can give, so long as perfect presses would close it.
+fn drawn_routine(edit rng: Rng) -> Routine {
+  loop {
+    form = Form.all[rng.below(Form.all.size)]
+    plan = Routine {
+      form,
+      phrase: List.filled_by(form.phrase_beats, _ => Spin.all[rng.below(2)]),
+      turns: 2 + rng.below(9),
+      cord: 120 + rng.below(81),
+      facing: Facing.all[rng.below(2)],
+      partner_petals: 3 + rng.below(6),
+      partner_ahead: 1 + rng.below(11),
+    }
+
+    if composing.closing_turns(plan).has(plan.turns) { return plan }
+  }
+}
+
+test "on any figure, one exact press for each cue closes it" (seed: u32) {
+  set_time_limit(120s)
+  var rng = random.new(seed)
+  for _ in 0..10 {
+    plan = drawn_routine(edit rng)
+    target = Figure.check(plan) catch _ { continue }
+    most = 100 / plan.turns
+    for _ in 0..4 {
+      // Most of these slips are as large as an exact press allows.
+      slips = plan.cues().map(_ => (rng.below(6 * most + 1) - 3 * most).clamp(-most, most))
+      written = notation.write(plan)
+      expect (written, ending_with(target, slips)) == (written, some(Ending.closed))
+    }
+  }
 }
