@@ -9,10 +9,6 @@ light show, and not a picture of the traditional dance.
 
 ## Open questions
 
-- **Should a composed figure have to allow for a slip?** Today it only has to work with perfect presses,
-  so a few can fail with every press called "exact". `fourfold.PPPLPL.9.170.outward.4.3`, which
-  Surprise me can give, tangles if each is 11 ms late. `sixfold.PPPL.2.175.inward.5.5` is left open
-  if each is 103 ms late. A stricter check would refuse some links that work now.
 - **Should the composer have Undo?** Surprise me replaces the draft, and a change of form rewrites its
   phrase and the partner's petals. A figure from a link can't be opened in the composer.
 - **Should a picture be kept until it's saved?** It goes at the next dance, and a best take can be seen
@@ -71,7 +67,7 @@ whether it comes from the repertoire, the composer or a link, and the check runs
 made. Cords are tangled when the gap between them is under 22 units, which is about a light's width.
 
 - Proved: every Figure has its routine's cord, speed and partner, spins as its phrase says, is tangled at
-  no tick, and closes. Every such routine is accepted.
+  no tick, and closes. Every such routine is accepted, unless the check for slips refuses it.
 - Proved: cords can't pass through each other between ticks. If a place on one is 22 units or more from
   a place on the other, it's still on the same side of it a tick later.
 - Only tested: where a figure starts and which way it faces. So is measuring the gap, and with it that all
@@ -80,9 +76,18 @@ made. Cords are tangled when the gap between them is under 22 units, which is ab
 **Every target can be danced.**
 
 - Proved: pressing on the very ticks of any Figure's cues dances it pose for pose, and closes it.
-- Only tested, and for the twelve figures alone: that a slip is forgiven.
 - Only tested: that the rings and the timeline show those cues, and that a light on the figure touches
   a white ring only when a press would count.
+
+**One "exact" press for each ring, and no other, closes any figure with no tangle.** Two such dances
+stray furthest: the one that takes every turn into loops as early as "exact" allows and every turn into
+petals as late, and its opposite. A routine is refused if either is left open, or if at some tick the
+cords would tangle at any angle between the two.
+
+- That counts a few angles in between that no presses give, since trying each pose that they do give
+  (up to ten million) is too slow for a slider. So it could refuse a safe routine, though it refused
+  none among 600,000 that were drawn.
+- Only tested: that such presses close every figure that's accepted.
 
 **A saved take is the dance that was played.** Only its presses are saved.
 

@@ -3,12 +3,19 @@
 import ./circle { steps_between }
 import ./pose { Pose, follows }
 import ./routine { Routine }
+import ./slip { Drift }
 
 pub type Figure { pub readonly plan: Routine, pub readonly poses: List<Pose> }
   claim routine.is_rehearsal(@poses, @plan)
   claim every tick in 1..@poses.size { follows(@poses[tick - 1], @poses[tick]) }
   claim every moment in @poses { not moment.is_tangled() }
   claim @poses[@poses.size - 1].closes(@poses[0])
+  claim allows_for_slips(@poses, slip.drifts(@plan, @poses))
+
+// No slip lasts to the end, and no tangle is found as far as one can go.
+spec fn allows_for_slips(poses: [Pose], drifts: [Drift]) -> Bool {
+  drifts.last() == Drift {} and every tick, drift in drifts { not could_tangle(poses[tick], drift) }
+}
 
 // A target spins as its phrase says, at every tick.
 pub proof fn keeps_to_its_phrase(target: Figure, tick: Int) {
@@ -17,13 +24,19 @@ pub proof fn keeps_to_its_phrase(target: Figure, tick: Int) {
   claim target.poses[tick].lead.spin == target.plan.spin_at(tick)
 }
 
-pub type Flaw = tangled(tick: Int) | open(steps_short: Int)
+// The first two happen with perfect presses, and the others with some that are called exact.
+pub type Flaw =
+  | tangled(tick: Int)
+  | open(steps_short: Int)
+  | could_tangle(tick: Int)
+  | could_be_open
 
 pub fn Figure.check(plan: Routine) -> Figure {
   spec danced = plan.rehearse()
   claim succeeds
     == (danced[danced.size - 1].closes(danced[0])
-      and every moment in danced { not moment.is_tangled() })
+      and every moment in danced { not moment.is_tangled() }
+      and allows_for_slips(danced, slip.drifts(plan, danced)))
   claim if succeeds { result.plan == plan }
 
   poses = plan.rehearse()
@@ -33,5 +46,16 @@ pub fn Figure.check(plan: Routine) -> Figure {
     fail Flaw.open(steps_between(first.lead.step, last.lead.step))
   }
 
+  drifts = slip.drifts(plan, poses)
+  for tick, drift in drifts {
+    if could_tangle(poses[tick], drift) { fail Flaw.could_tangle(tick) }
+  }
+
+  if drifts[drifts.size - 1] != Drift {} { fail Flaw.could_be_open }
   Figure { plan, poses }
+}
+
+// With no drift there's only the perfect pose, which has been checked already.
+fn could_tangle(perfect: Pose, drift: Drift) -> Bool {
+  drift != Drift {} and perfect.tangles_within(drift.low, drift.high)
 }

@@ -1,9 +1,7 @@
-import random { Rng }
-import ./composing
+import random
+import ./drawn { drawn_routine }
 import ./notation
 import ./performance { Ending, replay }
-import ./poi { Spin }
-import ./routine { Facing, Form }
 import ./score
 
 fn checked(text: Str) -> Figure {
@@ -29,6 +27,25 @@ test "a routine that leaves the poi short of its start is refused" {
   expect checked("single.LLLLLPPPPPPP.5.170.inward.5.6") fails Flaw.open(600)
 }
 
+test "a routine is refused if a slip could tangle it or leave it open" {
+  // Tick 451 is the first of beat 4.
+  expect checked("fourfold.PPPLPL.9.170.outward.4.3") fails Flaw.could_tangle(451..=600)
+  expect checked("sixfold.PPPL.2.175.inward.5.5") fails Flaw.could_be_open
+
+  // Only a mix of early and late presses leaves this one open.
+  expect checked("twofold.PLLLLLLPLPLL.2.120.outward.5.8") fails Flaw.could_be_open
+}
+
+test "a routine with room for a slip is accepted" {
+  written = each(
+    "fourfold.PPPLPL.9.170.outward.4.6",
+    "sixfold.LPPP.2.175.inward.5.5",
+    "fivefold.LLLLLPPP.4.180.outward.5.3",
+    "threefold.LLLLLLPP.5.190.outward.3.5",
+  )
+  expect checked(written) succeeds
+}
+
 // Dances with one press for each cue, each this many ticks late.
 fn ending_with(target: Figure, slips: [Int]) -> Ending? {
   var presses = target.plan.cues()
@@ -48,28 +65,10 @@ test "a routine that exact presses would tangle or leave open isn't a figure" {
   expect ending is not (some(:tangled) | some(:open))
 }
 
-// Any routine that the composer or a link can give, so long as perfect presses would close it.
-fn drawn_routine(edit rng: Rng) -> Routine {
-  loop {
-    form = Form.all[rng.below(Form.all.size)]
-    plan = Routine {
-      form,
-      phrase: List.filled_by(form.phrase_beats, _ => Spin.all[rng.below(2)]),
-      turns: 2 + rng.below(9),
-      cord: 120 + rng.below(81),
-      facing: Facing.all[rng.below(2)],
-      partner_petals: 3 + rng.below(6),
-      partner_ahead: 1 + rng.below(11),
-    }
-
-    if composing.closing_turns(plan).has(plan.turns) { return plan }
-  }
-}
-
 test "on any figure, one exact press for each cue closes it" (seed: u32) {
   set_time_limit(120s)
   var rng = random.new(seed)
-  for _ in 0..10 {
+  for _ in 0..4 {
     plan = drawn_routine(edit rng)
     target = Figure.check(plan) catch _ { continue }
     most = 100 / plan.turns

@@ -1,5 +1,5 @@
 // Both poi at one moment, and what it takes for them to tangle or to close a figure.
-import ./circle { Point }
+import ./circle { Point, wrap }
 import ./poi { Poi }
 
 // Cords this near catch on each other. It's the width of a light, and enough that they can't pass
@@ -35,6 +35,27 @@ pub fn Pose.is_tangled(self) -> Bool {
   claim result == (@cord_gap() < 22.0)
 
   @cord_gap() < clearance
+}
+
+// A step is just under this many radians.
+const step_radians = 0.00175
+
+// Whether the cords would tangle with the lead turned by any of these steps, from `low` to `high`.
+pub fn Pose.tangles_within(self, low: Int, high: Int) -> Bool {
+  var steps = low
+  while steps <= high {
+    spare = @turned(steps).cord_gap() - clearance
+    if spare < 0.0 { return true }
+
+    // No part of a cord moves further than its light, so it takes this many steps to close the gap.
+    steps += 1 + (spare / (F64(@lead.cord) * step_radians)).floor().to_int_clamped()
+  }
+
+  false
+}
+
+pub fn Pose.turned(self, steps: Int) -> Pose {
+  Pose { ..self, lead: Poi { ..@lead, step: wrap(@lead.step + steps) } }
 }
 
 // The shortest distance between the two cords.

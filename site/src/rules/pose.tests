@@ -1,3 +1,4 @@
+import random
 import ./circle { Step }
 
 fn pose_at(lead_arm: Step, lead: Step, partner_arm: Step, partner: Step) -> Pose {
@@ -79,4 +80,41 @@ test "the fastest and longest cords are caught as tangled before they ever touch
   }
 
   expect crossings > 20
+}
+
+test "searching a range of steps finds a tangle just when trying each one does" (seed: u32) {
+  var rng = random.new(seed)
+  for _ in 0..20 {
+    arm = rng.below(3600)
+    var pose = pose_at(arm, rng.below(3600), wrap(arm + rng.below(1801) - 900), rng.below(3600))
+    pose.lead.cord = 120 + rng.below(81)
+    low = -rng.below(1800)
+
+    // A range that stops a step short of the first tangle is clear, and one step more isn't.
+    var clear_until = low
+    while clear_until < low + 3600 and not pose.turned(clear_until).is_tangled() {
+      clear_until += 1
+    }
+
+    expect not pose.tangles_within(low, clear_until - 1)
+    expect pose.tangles_within(low, clear_until) == (clear_until < low + 3600)
+  }
+}
+
+// When cords are in line, rounding decides which side of one the other's ends are on. If they
+// seemed to cross, a search would step over that lone tangle. These are all such poses of any
+// routine.
+test "cords that are in line, on opposite sides of the chest, never seem to cross" {
+  petals = each(3..9)
+  for arm in 0..circle.steps_per_turn {
+    partner = wrap((1 - petals) * arm)
+    if (partner - arm) % 1800 != 0 { continue }
+    for lead in [arm, wrap(arm + 1800)] {
+      var pose = pose_at(wrap(arm + 1800), lead, arm, partner)
+      for cord in 120..=200 {
+        pose.lead.cord = cord
+        expect not pose.is_tangled()
+      }
+    }
+  }
 }

@@ -11,6 +11,7 @@ import ../rules/circle
 import ../rules/composing
 import ../rules/figure { Figure, Flaw }
 import ../rules/notation
+import ../rules/poi { Turns }
 import ../rules/routine { Routine }
 import ./canvases
 import ./routine_fields { RoutineFields }
@@ -97,19 +98,37 @@ fn paint(canvas: HTMLCanvasElement, plan: Routine, outcome: Review) {
   guide.draw_flaw(film.develop(canvas, preview_pixels, palette.of(plan.form), poses), poses)
 }
 
+const no_room = "It leaves no room for a slip."
+const spread_arms = "Set the arms nearer to 180° apart."
+
 fn describe(plan: Routine, outcome: Review) -> Text {
   match outcome {
     :sound(_) => "It closes, and the cords never meet."
-    :flawed(:tangled(tick)) =>
-      "It tangles in beat {plan.form.beat_number(tick)}. Set the arms nearer to 180° apart."
+    :flawed(:tangled(tick)) => "It tangles in beat {plan.form.beat_number(tick)}. {spread_arms}"
     :flawed(:open(steps)) =>
       "The poi ends {circle.degrees(steps)}° from its start. {way_to_close(plan)}"
+    :flawed(:could_tangle(tick)) => {
+      beat = plan.form.beat_number(tick)
+      "{no_room} A slip could make the cords meet in beat {beat}. {spread_arms}"
+    }
+    :flawed(:could_be_open) => "{no_room} A slip could leave it open. {way_to_settle(plan)}"
   }
 }
 
 fn way_to_close(plan: Routine) -> Text {
-  var speeds = composing.closing_turns(plan).map(turns => "{turns}")
-  fastest = speeds.pop() else return "Try flipping another beat."
-  others = if speeds.is_empty() { "" } else { "{speeds.join(", ")} or " }
-  "It would close at {others}{fastest} turns a lap."
+  speeds = listed(composing.closing_turns(plan)) else return "Try flipping another beat."
+  "It would close at {speeds} turns a lap."
+}
+
+// A faster poi's wrist makes up a slip sooner.
+fn way_to_settle(plan: Routine) -> Text {
+  faster = composing.closing_turns(plan).filter(turns => turns > plan.turns)
+  speeds = listed(faster) else return "Try flipping another beat."
+  "Try {speeds} turns a lap."
+}
+
+fn listed(speeds: [Turns]) -> Text? {
+  var words = speeds.map(turns => "{turns}")
+  fastest = try words.pop()
+  if words.is_empty() { fastest } else { "{words.join(", ")} or {fastest}" }
 }

@@ -106,3 +106,31 @@ fn draft_in(tab: BrowserTab) -> List<Text> {
   )
   fields.map(field => tab.value(field)) + beats
 }
+
+fn open_saved(written: Str) -> BrowserTab {
+  tab = open_game()
+  tab.store(:local, "draft", "\"{written}\"")
+  tab.reload()
+  tab.click("Compose")
+  tab
+}
+
+test "a saved draft that a slip could tangle opens, and can be performed once it's mended" {
+  tab = open_saved("fourfold.PPPLPL.9.170.outward.4.3")
+  expect report(tab)
+    == "It leaves no room for a slip. A slip could make the cords meet in beat 4. "
+      + "Set the arms nearer to 180° apart."
+  expect tab.is_disabled("Perform it")
+  tab.type("Arms apart", "6")
+  tab.click("Perform it")
+  expect tab.address().ends_with("?figure=fourfold.PPPLPL.9.170.outward.4.6")
+}
+
+test "so does one that a slip could leave open" {
+  tab = open_saved("sixfold.PPPL.2.175.inward.5.5")
+  expect report(tab)
+    == "It leaves no room for a slip. A slip could leave it open. Try 4, 6, 8 or 10 turns a lap."
+  expect tab.is_disabled("Perform it")
+  tab.type("Turns a lap", "4")
+  expect tab.is_enabled("Perform it")
+}

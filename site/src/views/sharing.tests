@@ -30,6 +30,14 @@ test "a link to a routine that tangles, stays open or makes no sense is refused"
   expect tab.texts(css("h2")) == ["Lotus"]
 }
 
+test "so is a link to a routine that leaves no room for a slip" {
+  tab = open_game(
+    "/?figure={each("fourfold.PPPLPL.9.170.outward.4.3", "sixfold.PPPL.2.175.inward.5.5")}"
+  )
+  expect tab.is_visible(refusal)
+  expect tab.texts(css("h2")) == ["Lotus"]
+}
+
 test "a composed figure is scored, but lights no piece of the repertoire" {
   tab = open_game("/?figure=single.LLLLLPPPPPPP.6.120.inward.5.6")
   dance_lotus(tab)

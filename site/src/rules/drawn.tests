@@ -1,0 +1,23 @@
+// Inputs that several of the rules' tests share.
+import random { Rng }
+import ./composing
+import ./poi { Spin }
+import ./routine { Facing, Form, Routine }
+
+// Any routine that the composer or a link can give, so long as perfect presses would close it.
+pub fn drawn_routine(edit rng: Rng) -> Routine {
+  loop {
+    form = Form.all[rng.below(Form.all.size)]
+    plan = Routine {
+      form,
+      phrase: List.filled_by(form.phrase_beats, _ => Spin.all[rng.below(2)]),
+      turns: 2 + rng.below(9),
+      cord: 120 + rng.below(81),
+      facing: Facing.all[rng.below(2)],
+      partner_petals: 3 + rng.below(6),
+      partner_ahead: 1 + rng.below(11),
+    }
+
+    if composing.closing_turns(plan).has(plan.turns) { return plan }
+  }
+}
