@@ -11,8 +11,6 @@ light show, and not a picture of the traditional dance.
 
 - **Should the composer have Undo?** Surprise me replaces the draft, and a change of form rewrites its
   phrase and the partner's petals. A figure from a link can't be opened in the composer.
-- **Should a picture be kept until it's saved?** It goes at the next dance, and a best take can be seen
-  again only as a tile. A saved picture doesn't mark a tangle or an open end, as the stage does.
 
 ## Playing
 
@@ -21,7 +19,7 @@ light show, and not a picture of the traditional dance.
 - There are twelve figures and three tempos. Close a figure with no ring missed, and you get stars
   for tracing 70%, 90% and 98% of it. Your best take lights its tile, and is kept in your browser.
 - **Compose** lets you write a figure of your own, or invents one. Your latest draft is kept in your
-  browser too. **Copy link** shares the figure that's on the stage.
+  browser too. **Copy link** shares the figure that's on the stage, before a dance or with its picture.
 
 It's written in Stet, whose pages are experimental, and has only been tried in Chromium.
 
@@ -108,7 +106,8 @@ the history, the controls, and which notes the page asks for. Nobody has listene
   picture and the score.
 - A stall isn't made up afterward. It counts as 120 ms, and a press made later in it falls at the end
   of those.
-- A tangle ends the dance, and the picture on the stage marks the cords that caught.
+- A tangle ends the dance, and the picture on the stage marks the cords that caught. A saved picture is
+  a photograph, and marks neither a tangle nor an open end. An unsaved one goes at the next dance.
 - "Traced" is the share of ticks in which the cord is within 20° of the target's.
 - In a small window, the stage is scrolled into view in preference to its buttons.
 - Stars count at any tempo, and no figure is locked. A composed figure lives only in its link, and Back

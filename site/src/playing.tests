@@ -39,3 +39,12 @@ pub fn tick_shown(tab: BrowserTab) -> Int {
     style.trim_chars(ascii_set("left: %;")).to_float() else panic("the playhead has no place")
   (percent * 36.0).round().to_int_clamped()
 }
+
+// Chromium packs a picture in real time, while the page's clock races ahead. So this wait can only
+// be bounded by the test's time limit, and not by that clock.
+pub fn save(tab: BrowserTab) {
+  before = tab.downloads().size
+  tab.click("Save picture")
+  while tab.downloads().size == before { wait(100ms) }
+  expect tab.downloads().size == before + 1
+}

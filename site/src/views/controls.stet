@@ -88,6 +88,7 @@ view PictureButtons() {
     }
     <SaveButton/>
   </div>
+  <div class="pair"><HelpButton/><ShareButton/></div>
 }
 
 view TempoChoice() {

@@ -1,14 +1,5 @@
-import test_tabs { BrowserTab, wait }
-import ../playing { dance_lotus, open_game }
-
-// Chromium packs a picture in real time, while the page's clock races ahead. So this wait can only
-// be bounded by the test's time limit, and not by that clock.
-fn save(tab: BrowserTab) {
-  before = tab.downloads().size
-  tab.click("Save picture")
-  while tab.downloads().size == before { wait(100ms) }
-  expect tab.downloads().size == before + 1
-}
+import test_tabs
+import ../playing { dance_lotus, open_game, save }
 
 test "a finished dance is saved as a PNG that's 1600 pixels square" with test_tabs {
   set_time_limit(120s)

@@ -1,5 +1,5 @@
-import test_tabs { BrowserTab, css, open_blank_tab }
-import ../playing { dance_lotus, open_game, verdict }
+import test_tabs { BrowserTab, TestColor, css, open_blank_tab, wait }
+import ../playing { dance_lotus, open_game, save, stage_color, verdict }
 
 with test_tabs
 
@@ -108,4 +108,43 @@ test "whatever takes its place, each composed figure can be got back from the hi
   tab.forward()
   tab.forward()
   expect tab.texts(css("hgroup")) == ["Frost 11 reversals in 24 beats"]
+}
+
+test "Copy link and How to play come with the picture, and leave it and its verdict alone" {
+  set_time_limit(120s)
+  written = "fourfold.PPPLPL.9.170.outward.4.6"
+  tab = open_game("/?figure={written}")
+
+  // A beat is 562.5 ms, and the count-in has three.
+  tab.click("Begin")
+  wait(1688ms)
+  for beat in 1..=24 {
+    wait(if beat % 2 == 0 { 562ms } else { 563ms })
+    if beat < 24 and beat % 6 is 0 | 3 | 4 | 5 { tab.press("space") }
+  }
+
+  wait(2s)
+  expect verdict(tab) == ["Closed · 100% traced", "Beautifully done."]
+  picture = colors_across(tab)
+  expect picture.any(color => color.a > 240)
+
+  tab.click("Copy link")
+  expect copied_query(tab) == "figure={written}"
+  tab.click("How to play")
+  tab.press("r")
+  expect tab.count(css("dialog")) == 1
+  if each(true, false) { tab.press_in("Close", "space") } else { tab.press("escape") }
+  wait(1s)
+  expect tab.count(css("dialog")) == 0 and colors_across(tab) == picture
+  expect verdict(tab) == ["Closed · 100% traced", "Beautifully done."]
+  save(tab)
+
+  friend = open_blank_tab(browser: "friend")
+  friend.resize(320, 480)
+  friend.visit("/?{copied_query(tab)}")
+  expect friend.texts(css("hgroup")) == ["Wildflower 15 reversals in 24 beats"]
+}
+
+fn colors_across(tab: BrowserTab) -> List<TestColor> {
+  List.filled_by(20, i => stage_color(tab, 0.0, F64(i) * 20.0 + 50.0))
 }
