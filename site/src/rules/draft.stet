@@ -1,0 +1,34 @@
+// The routine that's being composed, and the changes to it that can be taken back.
+import extra/undo { History }
+import ./routine { Routine }
+
+pub type Draft {
+  pub readonly plan: Routine,
+  // The plan as the last finished change left it. It only differs partway through a drag.
+  settled: Routine,
+  history: History<Routine> = History.new(),
+}
+
+pub fn Draft.new(plan: Routine) -> Draft { Draft { plan, settled: plan } }
+
+pub fn Draft.can_undo(self) -> Bool { @plan != @settled or @history.can_undo() }
+
+pub fn Draft.change(edit self, plan: Routine) {
+  @settle()
+  @plan = plan
+  @settle()
+}
+
+// All the moves of a slider are one change, until it's settled.
+pub fn Draft.drag_to(edit self, plan: Routine) { @plan = plan }
+
+// Finishes a change. One that ends where it began leaves nothing to take back.
+pub fn Draft.settle(edit self) {
+  if @plan != @settled { @history.record(replace(edit @settled, @plan)) }
+}
+
+pub fn Draft.undo(edit self) {
+  @settle()
+  @history.undo(edit @plan)
+  @settled = @plan
+}
