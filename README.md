@@ -7,11 +7,6 @@ figure without tangling the cords, and the dance ends as a long exposure that yo
 Poi are weights swung on cords, an art that comes from the Māori of New Zealand. This is a modern
 light show, and not a picture of the traditional dance.
 
-## Open questions
-
-- **Should the composer have Undo?** Surprise me replaces the draft, and a change of form rewrites its
-  phrase and the partner's petals. A figure from a link can't be opened in the composer.
-
 ## Playing
 
 - **Begin,** and then tap the stage or press **Space** as the light reaches each white ring.
@@ -19,7 +14,9 @@ light show, and not a picture of the traditional dance.
 - There are twelve figures and three tempos. Close a figure with no ring missed, and you get stars
   for tracing 70%, 90% and 98% of it. Your best take lights its tile, and is kept in your browser.
 - **Compose** lets you write a figure of your own, or invents one. Your latest draft is kept in your
-  browser too. **Copy link** shares the figure that's on the stage, before a dance or with its picture.
+  browser too, and every tab has the same one. **Undo** takes back up to 1,000 changes to it, until a
+  reload. A drag of a slider is one change, though a drag in another tab comes back a notch at a time.
+- **Copy link** shares the figure that's on the stage, before a dance or with its picture.
 
 It's written in Stet, whose pages are experimental, and has only been tried in Chromium.
 
@@ -95,8 +92,8 @@ cords would tangle at any angle between the two.
 - Only tested: that the page offers each dance under its own figure's name, and the trip through the
   browser's storage.
 
-The rest is only tested: the words for each press, the composer's advice and its saved draft, links and
-the history, the controls, and which notes the page asks for. Nobody has listened to the sound.
+The rest is only tested: the words for each press, the composer's advice, its saved draft and Undo,
+links and the history, the controls, and which notes the page asks for. Nobody has listened to the sound.
 
 ## Where the brief was silent
 
@@ -112,5 +109,5 @@ the history, the controls, and which notes the page asks for. Nobody has listene
 - In a small window, the stage is scrolled into view in preference to its buttons.
 - Stars count at any tempo, and no figure is locked. A composed figure lives only in its link, and Back
   returns to it after another is chosen.
-- The page uses Stet's look, icons, dialog, toasts, tooltips and shortcuts. It leaves widgets/tabs out
-  of the gallery, since its arrow keys select as they move, which would abandon a dance.
+- The page uses Stet's look, icons, dialog, toasts, tooltips, shortcuts and undo. It leaves widgets/tabs
+  out of the gallery, since its arrow keys select as they move, which would abandon a dance.

@@ -21,8 +21,11 @@ footer .grand { padding-inline: 2rem }
 
 @media (width < 700px) {
   .desk { grid-template-columns: minmax(0, 1fr) }
-  canvas { height: 26svh }
+  canvas { height: 23svh }
   footer .grand { width: 100% }
+
+  /* This has room for the longest advice, so that the fields stay put under a finger. */
+  .proof p { min-height: 4.5em }
 
   /* The figure stays in sight while its fields scroll. */
   .proof { position: sticky; top: -1.5rem; z-index: 1; background: #0c0a1a }

@@ -9,6 +9,7 @@ import ../paint/guide
 import ../paint/palette
 import ../rules/circle
 import ../rules/composing
+import ../rules/draft { Draft }
 import ../rules/figure { Figure, Flaw }
 import ../rules/notation
 import ../rules/poi { Turns }
@@ -24,23 +25,24 @@ fn review(plan: Routine) -> Review {
   :sound(Figure.check(plan) catch flaw { return :flawed(flaw) })
 }
 
-// The draft lives here, so that closing the dialog doesn't lose it. Every tab has the same one.
+// The draft lives here, so that closing the dialog doesn't lose it or its changes. Every tab has
+// the same plan, and Undo takes back another tab's change like any other.
 pub view ComposeButton() {
   var is_open = false
   live saved = storage.slot("draft", "")
   live saved_draft = notation.parse(@saved.value) else composing.first_draft()
-  var draft = @saved_draft
+  var draft = Draft(@saved_draft)
 
   task save_draft {
-    restart on @draft
+    restart on @draft.plan
 
-    if @draft != @saved_draft { @saved.set(notation.write(@draft)) }
+    if @draft.plan != @saved_draft { @saved.set(notation.write(@draft.plan)) }
   }
 
   task follow_other_tabs {
     restart on @saved_draft
 
-    @draft = @saved_draft
+    if @draft.plan != @saved_draft { @draft.change(@saved_draft) }
   }
 
   <button
@@ -56,9 +58,10 @@ pub view ComposeButton() {
   }
 }
 
-view Composer(edit draft: Routine, on.close) {
-  live outcome = review(@draft)
-  live colors = palette.of(@draft.form)
+view Composer(edit draft: Draft, on.close) {
+  live plan = @draft.plan
+  live outcome = review(@plan)
+  live colors = palette.of(@plan.form)
 
   fn perform() {
     :sound(target) = @outcome else return
@@ -73,15 +76,18 @@ view Composer(edit draft: Routine, on.close) {
         <canvas
           role="img"
           aria-label="Your figure"
-          key={(notation.write(@draft), canvases.losses)}
-          on.mount={paint(element, @draft, @outcome)}
+          key={(notation.write(@plan), canvases.losses)}
+          on.mount={paint(element, @plan, @outcome)}
         ></canvas>
-        <p role="status" class.is-flawed={@outcome is :flawed(_)}>{describe(@draft, @outcome)}</p>
+        <p role="status" class.is-flawed={@outcome is :flawed(_)}>{describe(@plan, @outcome)}</p>
       </div>
       <RoutineFields draft={edit @draft}/>
       <footer>
-        <button on.click={@draft = composing.invent(Random.below(1_000_000_000)).plan}>
+        <button on.click={@draft.change(composing.invent(Random.below(1_000_000_000)).plan)}>
           <Icon name={icons.dices}/>"Surprise me"
+        </button>
+        <button disabled={not @draft.can_undo()} on.click={@draft.undo()}>
+          <Icon name={icons.undo_2}/>"Undo"
         </button>
         <button class="ghost" on.click={on.close()}>"Close"</button>
         <button class="primary grand" disabled={@outcome is :flawed(_)} on.click={perform()}>

@@ -134,3 +134,139 @@ test "so does one that a slip could leave open" {
   tab.type("Turns a lap", "4")
   expect tab.is_enabled("Perform it")
 }
+
+const first_draft = "threefold.LLLLLLPP.5.190.outward.3.5"
+
+// Reads the fields back as notation.
+fn written_in(tab: BrowserTab) -> Text {
+  [form, facing, turns, cord, petals, ahead, ..] = draft_in(tab) else panic("a field is missing")
+  phrase = draft_in(tab)[6..].map(beat => if beat.ends_with("loops") { "L" } else { "P" }).join("")
+  [form, phrase, turns, cord, facing, petals, ahead].join(".")
+}
+
+test "Undo takes back a surprise, a change of form and a flip, and the result is saved" {
+  set_time_limit(120s)
+  tab = open_composer()
+  expect tab.is_disabled("Undo")
+  tab.click("Beat 1: loops")
+  tab.type("Form", "Sixfold")
+  tab.click("Surprise me")
+  for written in [
+    "sixfold.PLLP.5.190.outward.6.5",
+    "threefold.PLLLLLPP.5.190.outward.3.5",
+    first_draft,
+  ] {
+    tab.click("Undo")
+    expect written_in(tab) == written
+  }
+
+  expect tab.is_disabled("Undo")
+  tab.reload()
+  tab.click("Compose")
+  expect written_in(tab) == first_draft
+}
+
+test "each field's change is taken back by itself, even after the figure is performed" {
+  set_time_limit(120s)
+  tab = open_composer()
+  var drafts = List<Text>()
+  for (field, value) in [
+    ("Facing", "Inward"), ("Turns a lap", "7"), ("Turns a lap", "8"), ("Cord length", "150"),
+    ("Partner's petals", "8"), ("Arms apart", "6"),
+  ] {
+    drafts.push(written_in(tab))
+    tab.type(field, value)
+  }
+
+  expect written_in(tab) == "threefold.LLLLLLPP.8.150.inward.8.6"
+  tab.click("Perform it")
+  tab.click("Compose")
+  for written in reverse drafts {
+    tab.click("Undo")
+    expect written_in(tab) == written
+  }
+
+  expect tab.is_disabled("Undo")
+}
+
+// Holds Cord length down, and moves it through these lengths.
+fn drag_cord(tab: BrowserTab, lengths: [Int]) {
+  slider = css("input[max='200']")
+  box = tab.bounding_box(slider)
+  for i, length in lengths {
+    tab.point_at(slider, 8.0 + (box.width - 16.0) * F64(length - 120) / 80.0, box.height / 2.0)
+    if i == 0 { tab.pointer_down() }
+    expect tab.value("Cord length") == "{length}"
+  }
+}
+
+test "one drag of a slider is one change, and closing the dialog keeps it" {
+  set_time_limit(120s)
+  tab = open_composer()
+  drag_cord(tab, [190, 180, 165, 150])
+  if each(true, false) {
+    tab.pointer_up()
+    tab.click("Close")
+  } else {
+    tab.press("escape")
+    tab.pointer_up()
+  }
+
+  tab.click("Compose")
+  drag_cord(tab, [150, 140, 130])
+  tab.pointer_up()
+  for cord in ["150", "190"] {
+    tab.click("Undo")
+    expect tab.value("Cord length") == cord
+  }
+
+  expect tab.is_disabled("Undo")
+}
+
+test "a drag that ends where it began leaves nothing to take back" {
+  set_time_limit(120s)
+  tab = open_composer()
+  drag_cord(tab, [190, 170, 190])
+  tab.pointer_up()
+  expect tab.is_disabled("Undo")
+}
+
+test "a key pressed after a drag is a change of its own" {
+  set_time_limit(120s)
+  tab = open_composer()
+  drag_cord(tab, [190, 170, 150])
+  tab.pointer_up()
+  tab.press("left")
+  expect tab.value("Cord length") == "145"
+  tab.click("Undo")
+  expect tab.value("Cord length") == "150"
+}
+
+test "Undo takes back only the latest change, whichever tab made it" {
+  set_time_limit(120s)
+  (first, second) = (open_composer(), open_composer())
+  first.type("Cord length", "150")
+  second.type("Arms apart", "6")
+  second.type("Facing", "Inward")
+  first.click("Undo")
+  for tab in [first, second] {
+    expect written_in(tab) == "threefold.LLLLLLPP.5.150.outward.3.6"
+  }
+}
+
+test "after the last Undo, the keys still stay in the dialog" {
+  tab = open_composer()
+  tab.click("Beat 1: loops")
+  tab.press_in("Undo", "enter")
+  wait(500ms)
+  tab.press("r")
+  tab.press("escape")
+  expect tab.count(css("dialog")) == 0 and tab.is_visible("Begin")
+}
+
+test "on a phone, Undo stays put when the advice changes" {
+  tab = open_saved("fourfold.PPPLPL.9.170.outward.4.3")
+  refused = tab.bounding_box("Undo").y
+  tab.type("Arms apart", "6")
+  expect tab.is_enabled("Perform it") and tab.bounding_box("Undo").y == refused
+}

@@ -1,57 +1,86 @@
 // The composer's controls, one for each part of a routine.
 import ../rules/composing
+import ../rules/draft { Draft }
 import ../rules/routine { Facing, Form, Routine }
 
-pub view RoutineFields(edit draft: Routine) {
+pub view RoutineFields(edit draft: Draft) {
+  live plan = @draft.plan
+
   <div class="fields">
     <label>
       "Form"
-      <select value={@draft.form} on.change={@draft = composing.in_form(@draft, value)}>
+      <select value={@plan.form} on.change={@draft.change(composing.in_form(@plan, value))}>
         for form in Form.all { <option value={form.name}>{form.label}</option> }
       </select>
     </label>
     <label>
       "Facing"
-      <select value={edit @draft.facing}>
+      <select value={@plan.facing} on.change={@draft.change(Routine { ..@plan, facing: value })}>
         <option value={Facing.inward.name}>"Inward"</option>
         <option value={Facing.outward.name}>"Outward"</option>
       </select>
     </label>
     <Phrase draft={edit @draft}/>
-    <Slider name="Turns a lap" shown="{@draft.turns}">
-      <input type="range" min="2" max="10" value={edit @draft.turns}/>
+    <Slider name="Turns a lap" shown="{@plan.turns}" on.settle={@draft.settle()}>
+      <input
+        type="range"
+        min="2"
+        max="10"
+        value={@plan.turns}
+        on.input={@draft.drag_to(Routine { ..@plan, turns: value })}
+      />
     </Slider>
-    <Slider name="Cord length" shown="{@draft.cord}">
-      <input type="range" min="120" max="200" step="5" value={edit @draft.cord}/>
+    <Slider name="Cord length" shown="{@plan.cord}" on.settle={@draft.settle()}>
+      <input
+        type="range"
+        min="120"
+        max="200"
+        step="5"
+        value={@plan.cord}
+        on.input={@draft.drag_to(Routine { ..@plan, cord: value })}
+      />
     </Slider>
-    <Slider name="Partner's petals" shown="{@draft.partner_petals}">
-      <input type="range" min="3" max="8" value={edit @draft.partner_petals}/>
+    <Slider name="Partner's petals" shown="{@plan.partner_petals}" on.settle={@draft.settle()}>
+      <input
+        type="range"
+        min="3"
+        max="8"
+        value={@plan.partner_petals}
+        on.input={@draft.drag_to(Routine { ..@plan, partner_petals: value })}
+      />
     </Slider>
-    <Slider name="Arms apart" shown="{@draft.partner_ahead * 30}°">
-      <input type="range" min="1" max="11" value={edit @draft.partner_ahead}/>
+    <Slider name="Arms apart" shown="{@plan.partner_ahead * 30}°" on.settle={@draft.settle()}>
+      <input
+        type="range"
+        min="1"
+        max="11"
+        value={@plan.partner_ahead}
+        on.input={@draft.drag_to(Routine { ..@plan, partner_ahead: value })}
+      />
     </Slider>
   </div>
 }
 
-view Phrase(edit draft: Routine) {
+view Phrase(edit draft: Draft) {
   <div class="phrase" role="group" aria-labelledby="phrase">
     <p id="phrase">
       "Flip each beat between " <b class="loops">"loops"</b> " and " <b class="petals">"petals"</b>
     </p>
-    for beat, spin in @draft.phrase key beat {
+    for beat, spin in @draft.plan.phrase key beat {
       <button
         class="plain"
         class.loops={spin == :loops}
         class.petals={spin == :petals}
         aria-label="Beat {beat + 1}: {spin.name}"
-        on.click={@draft = composing.with_beat_flipped(@draft, beat)}
+        on.click={@draft.change(composing.with_beat_flipped(@draft.plan, beat))}
       ></button>
     }
   </div>
 }
 
-view Slider(name: Str, shown: Str, children: view()) {
-  <label>
+// A drag ends with a change event. One that's cut short may not, so the next begins by settling it.
+view Slider(name: Str, shown: Str, children: view(), on.settle) {
+  <label on.change={on.settle()} on.pointerdown={on.settle()}>
     <span>{name}<span class="amount" aria-hidden="true">{shown}</span></span>
     children()
   </label>
