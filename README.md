@@ -82,7 +82,18 @@ cords would tangle at any angle between the two.
 - That counts a few angles in between that no presses give, since trying each pose that they do give
   (up to ten million) is too slow for a slider. So it could refuse a safe routine, though it refused
   none among 600,000 that were drawn.
-- Only tested: that such presses close every figure that's accepted.
+- Proved: on any Figure, such presses never leave it open, in any mix of early and late. They keep the
+  cord within the angles that the check searched, and the page calls no other press "exact".
+- Proved, if that search misses no tangle: they close it. The search skips angles where the gap is wide,
+  and that it misses nothing is only tested, against trying every angle.
+- Only tested: that the check refuses no more than this, and the beat that the composer names.
+
+**Undo gives back exactly the draft that I had.**
+
+- Proved: whatever came before, an Undo straight after a change, or after a drag of two moves, restores
+  the whole routine.
+- Only tested: going further back, longer drags, when the button is disabled, and that the composer hands
+  over every change and saves what comes back.
 
 **A saved take is the dance that was played.** Only its presses are saved.
 
@@ -92,8 +103,8 @@ cords would tangle at any angle between the two.
 - Only tested: that the page offers each dance under its own figure's name, and the trip through the
   browser's storage.
 
-The rest is only tested: the words for each press, the composer's advice, its saved draft and Undo,
-links and the history, the controls, and which notes the page asks for. Nobody has listened to the sound.
+The rest is only tested: the words for each press, the composer's advice and its saved draft, links and
+the history, the controls, and which notes the page asks for. Nobody has listened to the sound.
 
 ## Where the brief was silent
 

@@ -8,6 +8,7 @@ pub type Draft {
   settled: Routine,
   history: History<Routine> = History.new(),
 }
+  claim @history.max_steps >= 20
 
 pub fn Draft.new(plan: Routine) -> Draft { Draft { plan, settled: plan } }
 
@@ -31,4 +32,31 @@ pub fn Draft.undo(edit self) {
   @settle()
   @history.undo(edit @plan)
   @settled = @plan
+}
+
+// Whatever came before, Undo gives back the plan from before a change, or from before a drag.
+pub proof fn undo_restores_the_plan(before: Draft, halfway: Routine, plan: Routine) {
+  require plan != before.plan
+
+  claim undone(changed(before, plan)).plan == before.plan
+  claim undone(dragged(before, halfway, plan)).plan == before.plan
+}
+
+// These are only for that claim, which can't call a method that edits.
+fn changed(take draft: Draft, plan: Routine) -> Draft {
+  draft.change(plan)
+  draft
+}
+
+fn dragged(take draft: Draft, halfway: Routine, plan: Routine) -> Draft {
+  draft.settle()
+  draft.drag_to(halfway)
+  draft.drag_to(plan)
+  draft.settle()
+  draft
+}
+
+fn undone(take draft: Draft) -> Draft {
+  draft.undo()
+  draft
 }

@@ -17,6 +17,14 @@ spec fn allows_for_slips(poses: [Pose], drifts: [Drift]) -> Bool {
   drifts.last() == Drift {} and every tick, drift in drifts { not could_tangle(poses[tick], drift) }
 }
 
+// Says that the search for tangles stepped over none. That rests on measuring the gap, so it's only
+// tested.
+pub spec fn is_searched_fully(target: Figure) -> Bool {
+  every tick, drift in slip.drifts(target.plan, target.poses) {
+    slip.is_searched_fully(target.poses[tick], drift)
+  }
+}
+
 // A target spins as its phrase says, at every tick.
 pub proof fn keeps_to_its_phrase(target: Figure, tick: Int) {
   require 0 <= tick < target.plan.form.ticks()

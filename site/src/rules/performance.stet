@@ -2,6 +2,7 @@
 import ./figure { Figure }
 import ./pose { Pose, follows }
 import ./routine
+import ./slip
 
 part proofs/performance
 
@@ -166,4 +167,18 @@ pub proof fn cues_dance_the_target(target: Frozen<Figure>) {
   claim dance.presses == target.plan.cues()
 
   ends_on_target(dance)
+}
+
+// A player who does all that the game asks doesn't lose, whichever way each press slips.
+pub proof fn exact_presses_close_the_target(target: Frozen<Figure>, presses: [Size]) {
+  require slip.is_faultless(target.plan, presses)
+
+  claim if replay(target, presses) returns dance {
+    dance.ending() == :closed
+      or (dance.ending() == :tangled and not figure.is_searched_fully(target.value))
+  }
+
+  prove is_in_order(presses) by { faultless_is_in_order(target.plan, presses) }
+
+  if replay(target, presses) returns dance { ends_closed(dance, presses) }
 }

@@ -55,7 +55,7 @@ pub fn Pose.tangles_within(self, low: Int, high: Int) -> Bool {
 }
 
 pub fn Pose.turned(self, steps: Int) -> Pose {
-  Pose { ..self, lead: Poi { ..@lead, step: wrap(@lead.step + steps) } }
+  Pose { ..self, lead: Poi { ..@lead, step: wrap(@lead.step + wrap(steps)) } }
 }
 
 // The shortest distance between the two cords.

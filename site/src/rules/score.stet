@@ -1,6 +1,8 @@
 // How well a performance followed its target.
 import ./circle { steps_between }
 import ./performance { Ending, Performance }
+import ./poi { Turns }
+import ./slip
 
 // The light is on the figure while its cord is within 20° of the target's.
 const tolerance_steps = 200
@@ -66,6 +68,11 @@ pub data Press { tick: Int, timing: Timing }
 
 // Each cue is answered by the first press that's nearer to it than to any other beat.
 pub fn judge_presses(dance: Performance) -> List<Press> {
+  claim result.map(press => press.tick) == dance.presses
+  claim every press in result {
+    if press.timing == :exact { slip.is_exact(dance.target.plan, press.tick) }
+  }
+
   var waiting = Set.of(dance.target.plan.cues()), judged = List<Press>()
   for tick in dance.presses {
     beat_tick = dance.nearest_beat_tick(tick)
@@ -83,7 +90,10 @@ pub fn judge_presses(dance: Performance) -> List<Press> {
 }
 
 // A press is exact if it's too near its cue to take the light off the figure.
-fn timing_of(ticks_late: Int, turns: Int) -> Timing {
+fn timing_of(ticks_late: Int, turns: Turns) -> Timing {
+  // The check for slips allows for just these presses.
+  claim (result == :exact) == (ticks_late.abs() <= slip.most_ticks(turns))
+
   if 2 * turns * ticks_late.abs() <= tolerance_steps { return :exact }
   if ticks_late < 0 { :early } else { :late }
 }

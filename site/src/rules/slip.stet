@@ -3,32 +3,81 @@
 // Loops turn the poi clockwise. So the dance that's furthest clockwise, at every tick, is the one
 // that goes into loops as early as it may and leaves them as late. The one that favors petals is
 // furthest the other way, and all the rest lie between those two.
+import ./circle { steps_per_turn }
 import ./poi { Poi, Spin, Turns }
 import ./pose { Pose }
-import ./routine { Routine }
+import ./routine { Routine, is_cue, is_rehearsal }
+
+part proofs/slip
 
 // How early or late a press can be, and still be called exact.
 pub fn most_ticks(turns: Turns) -> Int { 100 / turns }
+
+// These are one press for each cue, in order, and each is near enough to be called exact.
+pub spec fn is_faultless(plan: Routine, presses: [Size]) -> Bool {
+  (every tick in presses { is_exact(plan, tick) })
+    and (every cue in plan.cues() {
+      any tick in presses { plan.form.nearest_beat_tick(tick) == cue }
+    })
+    and every later in 0..presses.size {
+      every earlier in 0..later {
+        plan.form.nearest_beat_tick(presses[earlier]) < plan.form.nearest_beat_tick(presses[later])
+      }
+    }
+}
+
+pub spec fn is_exact(plan: Routine, tick: Size) -> Bool {
+  is_cue(plan, plan.form.nearest_beat_tick(tick))
+    and ticks_late(plan, tick).abs() <= most_ticks(plan.turns)
+}
 
 // The lead is from `low` to `high` steps clockwise of where perfect presses would have it.
 pub data Drift { low: Int = 0, high: Int = 0 }
 
 // How far the lead can drift at each tick. These are the poses of the routine's perfect dance.
 pub fn drifts(plan: Routine, poses: [Pose]) -> List<Drift> {
+  require poses.size == plan.form.ticks() + 1
+
+  claim result.size == poses.size
+  claim spans(
+    result,
+    plan,
+    poses,
+    rehearse_favoring(:petals, plan),
+    rehearse_favoring(:loops, plan),
+  )
+
   (behind, ahead) = (rehearse_favoring(:petals, plan), rehearse_favoring(:loops, plan))
-  List.filled_by(poses.size, tick => Drift {
-    low: steps_past(poses[tick].lead, behind[tick], ticks_late(plan, tick)),
-    high: steps_past(poses[tick].lead, ahead[tick], ticks_late(plan, tick)),
-  })
+  var found = List<Drift>()
+  for tick, perfect in poses {
+    late = ticks_late(plan, tick)
+    found.push(Drift {
+      low: steps_past(perfect.lead, behind[tick], late),
+      high: steps_past(perfect.lead, ahead[tick], late),
+    })
+  }
+
+  found
 }
 
 fn rehearse_favoring(favored: Spin, plan: Routine) -> List<Poi> {
+  claim never panics
+  claim favors(favored, plan, result)
+
   var leads: List<Poi> = [plan.opening().lead]
-  for tick in 1..=plan.form.ticks() { leads.push(lead_after(favored, plan, leads[tick - 1], tick)) }
+  for tick in 1..=plan.form.ticks() {
+    invariant leads.size == tick and leads[tick - 1].owed.abs() <= 3000 * tick
+
+    leads.push(lead_after(favored, plan, leads[tick - 1], tick))
+  }
+
   leads
 }
 
 fn lead_after(favored: Spin, plan: Routine, before: Poi, tick: Size) -> Poi {
+  claim result.spin == spin_favoring(favored, plan, tick)
+  claim is_wrist_move(before, result, ticks_late(plan, tick))
+
   next = before.advanced()
   if next.spin == spin_favoring(favored, plan, tick) { return next }
   next.reversed(ticks_late(plan, tick))
@@ -45,5 +94,7 @@ fn ticks_late(plan: Routine, tick: Size) -> Int { tick - plan.form.nearest_beat_
 
 // Once it spins the right way, a poi is off the figure by just what its wrist owes.
 fn steps_past(perfect: Poi, lead: Poi, late: Int) -> Int {
+  claim result == drift_of(perfect, lead, late)
+
   if lead.spin == perfect.spin { -lead.owed } else { -lead.reversed(late).owed }
 }
