@@ -156,8 +156,6 @@ proof fn ends_within_drifts(dance: Performance, presses: [Size]) {
   }
 
   prove not presses.has(0) by { slip.faultless_spin_obeys_presses(target.plan, presses, 0) }
-  prove not reverses_at(dance.presses, 0)
-  prove obeys_presses(target, dance.presses, dance.poses, 0)
   prove every tick in 1..dance.poses.size {
     slip.is_next(target.plan, dance.poses[tick - 1], dance.poses[tick], tick)
   } by {
@@ -177,12 +175,6 @@ proof fn faultless_is_in_order(plan: routine.Routine, presses: [Size]) {
   require slip.is_faultless(plan, presses)
 
   claim is_in_order(presses)
-
-  prove every later in 0..presses.size {
-    every earlier in 0..later { presses[earlier] <= presses[later] }
-  } by {
-    slip.faultless_presses_are_in_order(plan, presses, earlier, later)
-  }
 }
 
 proof fn ends_closed(dance: Performance, presses: [Size]) {

@@ -103,14 +103,6 @@ pub proof fn has_a_choice_only_near_a_cue(plan: Routine, favored: Spin, tick: Si
     == if is_cue(plan, beat) and -most <= tick - beat < most { favored } else { plan.spin_at(tick) }
 
   prove 10 <= most <= 50
-  prove spin_favoring(favored, plan, tick)
-      == if is_cue(plan, beat) and -most <= tick - beat < most {
-        favored
-      } else {
-        plan.spin_at(tick)
-      } by {
-    cases plan.form
-  }
 }
 
 // A lead only spins against the perfect one well within a beat, and that only turns on one.
@@ -121,8 +113,6 @@ proof fn keeps_to_the_beat(plan: Routine, perfect: [Pose], spin: Spin, tick: Siz
   claim spin == perfect[tick].lead.spin or ticks_late(plan, tick + 1) == ticks_late(plan, tick) + 1
   claim perfect[tick + 1].lead.spin == perfect[tick].lead.spin or ticks_late(plan, tick + 1) == 0
 
-  has_a_choice_only_near_a_cue(plan, :loops, tick)
-  has_a_choice_only_near_a_cue(plan, :petals, tick)
   prove perfect[tick].lead.spin == plan.spin_at(tick)
   prove perfect[tick + 1] == plan.pose_after(perfect[tick], tick + 1)
 }
@@ -136,7 +126,6 @@ proof fn follows_its_favorite(favored: Spin, plan: Routine, leads: [Poi], tick: 
   if tick > 0 { return }
   has_a_choice_only_near_a_cue(plan, favored, 0)
   prove plan.form.nearest_beat_tick(0) == 0
-  prove plan.opening().lead.spin == plan.spin_at(0)
 }
 
 proof fn owes_nothing(plan: Routine, perfect: [Pose], tick: Size) {
@@ -189,17 +178,17 @@ proof fn lies_between(
   has_a_choice_only_near_a_cue(plan, :petals, last)
   follows_its_favorite(:petals, plan, behind, last)
   follows_its_favorite(:loops, plan, ahead, last)
-  prove is_next(plan, poses[last], poses[tick], tick)
   keeps_to_the_beat(plan, perfect, behind[last].spin, last)
   keeps_to_the_beat(plan, perfect, ahead[last].spin, last)
   keeps_to_the_beat(plan, perfect, poses[last].lead.spin, last)
+
+  // All three drifts move by their gains, and that keeps the dance between the other two.
   drift_moves(was, lead, behind[last], behind[tick], was_late, late)
   drift_moves(was, lead, ahead[last], ahead[tick], was_late, late)
   drift_moves(was, lead, poses[last].lead, poses[tick].lead, was_late, late)
   keeps_order(was, behind[last], poses[last].lead, was_late)
   keeps_order(was, poses[last].lead, ahead[last], was_late)
   stays_turned(perfect[last], poses[last], drift_of(was, poses[last].lead, was_late))
-  prove perfect[tick] == plan.pose_after(perfect[last], tick)
   ignores_reversals(
     poses[last].advanced(),
     poses[tick],
@@ -225,9 +214,6 @@ pub proof fn stays_within_drifts(
 
   (behind, ahead) = (rehearse_favoring(:petals, plan), rehearse_favoring(:loops, plan))
   lies_between(plan, perfect, behind, ahead, poses, tick)
-  steps = drift_of(perfect[tick].lead, poses[tick].lead, ticks_late(plan, tick))
-  prove found[tick].low <= steps <= found[tick].high
-    and is_turned(poses[tick], perfect[tick], steps)
 }
 
 // The tick of the press that answers this beat, or the beat's own if it needs none.
@@ -250,18 +236,6 @@ proof fn is_answered_once(plan: Routine, presses: [Size], tick: Size) {
   claim (pressed - beat).abs() <= most_ticks(plan.turns) and (is_cue(plan, beat) or pressed == beat)
   claim presses.count(press => press == tick)
     == if is_cue(plan, beat) and pressed == tick { 1 } else { 0 }
-
-  if is_cue(plan, beat) { prove plan.cues().has(beat) }
-  prove every later in 0..presses.size {
-    every earlier in 0..later { presses[earlier] != presses[later] }
-  }
-
-  prove every press in presses {
-    plan.form.nearest_beat_tick(press) != beat or press == pressed
-  }
-
-  prove presses.has(tick) == (is_cue(plan, beat) and pressed == tick)
-  prove presses.count(press => press == tick) <= 1
 }
 
 pub proof fn faultless_spin_is_allowed(plan: Routine, presses: [Size], tick: Size) {
@@ -271,7 +245,6 @@ pub proof fn faultless_spin_is_allowed(plan: Routine, presses: [Size], tick: Siz
 
   is_answered_once(plan, presses, tick)
   has_a_choice_only_near_a_cue(plan, :loops, tick)
-  has_a_choice_only_near_a_cue(plan, :petals, tick)
 }
 
 pub proof fn faultless_spin_obeys_presses(plan: Routine, presses: [Size], tick: Size) {
@@ -287,10 +260,7 @@ pub proof fn faultless_spin_obeys_presses(plan: Routine, presses: [Size], tick: 
     == (presses.count(press => press == tick) % 2 == 1)
 
   is_answered_once(plan, presses, tick)
-  if tick == 0 {
-    prove plan.form.nearest_beat_tick(0) == 0
-    prove plan.opening().lead.spin == plan.spin_at(0)
-  } else {
+  if tick > 0 {
     is_answered_once(plan, presses, tick - 1)
     beats_are_far_apart(plan, tick)
   }
@@ -303,27 +273,6 @@ proof fn beats_are_far_apart(plan: Routine, tick: Size) {
   claim late == was_late + 1 or (was_late > 51 and late < -51)
   claim late == 0 or plan.spin_at(tick) == plan.spin_at(tick - 1)
   claim 0 < most_ticks(plan.turns) <= 50
-
-  prove late == was_late + 1 or (was_late > 51 and late < -51) by { cases plan.form }
-  prove late == 0
-      or tick / plan.form.ticks_per_beat() == (tick - 1) / plan.form.ticks_per_beat() by {
-    cases plan.form
-  }
-}
-
-pub proof fn faultless_presses_are_in_order(
-  plan: Routine,
-  presses: [Size],
-  earlier: Int,
-  later: Int,
-) {
-  require is_faultless(plan, presses) and 0 <= earlier < later < presses.size
-
-  claim presses[earlier] <= presses[later]
-
-  (first, second) = (presses[earlier], presses[later])
-  prove plan.form.nearest_beat_tick(first) < plan.form.nearest_beat_tick(second)
-  prove first <= second by { cases plan.form }
 }
 
 pub spec fn is_searched_fully(perfect: Pose, drift: Drift) -> Bool {
@@ -337,11 +286,5 @@ pub proof fn is_clear_within(moment: Pose, perfect: Pose, drift: Drift) {
   claim if drift == Drift {} { moment.is_tangled() == perfect.is_tangled() }
   claim if is_searched_fully(perfect, drift) and moment.is_tangled() {
     perfect.tangles_within(drift.low, drift.high)
-  }
-
-  prove every steps in drift.low..=drift.high {
-    if is_turned(moment, perfect, steps) {
-      moment.is_tangled() == perfect.turned(steps).is_tangled()
-    }
   }
 }
