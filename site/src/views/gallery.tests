@@ -55,3 +55,11 @@ test "a tile draws the take that was saved, even by another tab" {
   // With no press there's a loop across the top, where the target has nothing.
   expect color_in(tab, css("#piece-lotus canvas"), 0.0, -440.0).a > 200
 }
+
+test "takes that were saved before figures allowed for slips keep their stars" {
+  tab = open_game()
+  rose = "[905,1440,2330,2880,3780,4325,5220,5760,6660]"
+  tab.store(:local, "album", `{"presses_by_piece":{"lotus":[1600],"rose":` + rose + "}}")
+  tab.reload()
+  expect tab.count(css("#piece-lotus .is-won")) == 2 and tab.count(css("#piece-rose .is-won")) == 3
+}

@@ -148,3 +148,12 @@ test "Copy link and How to play come with the picture, and leave it and its verd
 fn colors_across(tab: BrowserTab) -> List<TestColor> {
   List.filled_by(20, i => stage_color(tab, 0.0, F64(i) * 20.0 + 50.0))
 }
+
+test "the Wild Rose written out, and the first draft, are still good links" {
+  (written, heading) = each(
+    ("fivefold.LLLLLPPP.4.180.outward.5.3", "Wildflower 9 reversals in 40 beats"),
+    ("threefold.LLLLLLPP.5.190.outward.3.5", "Wildflower 5 reversals in 24 beats"),
+  )
+  tab = open_game("/?figure={written}")
+  expect tab.texts(css("hgroup")) == [heading] and not tab.is_visible(refusal)
+}
