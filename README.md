@@ -80,8 +80,8 @@ petals as late, and its opposite. A routine is refused if either is left open, o
 cords would tangle at any angle between the two.
 
 - That counts a few angles in between that no presses give, since trying each pose that they do give
-  (up to ten million) is too slow for a slider. So it could refuse a safe routine, though it refused
-  none among 600,000 that were drawn.
+  (up to ten million) is too slow for a slider. So the rule could refuse a safe routine, though a
+  trial of 600,000 found none.
 - Proved: on any Figure, such presses never leave it open, in any mix of early and late. They keep the
   cord within the angles that the check searched, and the page calls no other press "exact".
 - Proved, if that search misses no tangle: they close it. The search skips angles where the gap is wide,
@@ -119,6 +119,6 @@ the history, the controls, and which notes the page asks for. Nobody has listene
 - "Traced" is the share of ticks in which the cord is within 20° of the target's.
 - In a small window, the stage is scrolled into view in preference to its buttons.
 - Stars count at any tempo, and no figure is locked. A composed figure lives only in its link, and Back
-  returns to it after another is chosen.
+  returns to it after another is chosen. A linked figure doesn't open in the composer.
 - The page uses Stet's look, icons, dialog, toasts, tooltips, shortcuts and undo. It leaves widgets/tabs
   out of the gallery, since its arrow keys select as they move, which would abandon a dance.

@@ -31,6 +31,17 @@ pub spec fn is_exact(plan: Routine, tick: Size) -> Bool {
     and ticks_late(plan, tick).abs() <= most_ticks(plan.turns)
 }
 
+// Every routine has such presses, so a claim about them always says something.
+pub proof fn cues_are_faultless(plan: Routine, presses: [Size]) {
+  require presses == plan.cues()
+
+  claim is_faultless(plan, presses)
+
+  prove every cue in presses { plan.form.nearest_beat_tick(cue) == cue } by {
+    beats_are_far_apart(plan, cue)
+  }
+}
+
 // The lead is from `low` to `high` steps clockwise of where perfect presses would have it.
 pub data Drift { low: Int = 0, high: Int = 0 }
 
