@@ -18,6 +18,29 @@ light show, and not a picture of the traditional dance.
   reload. A drag of a slider is one change, though a drag in another tab comes back a notch at a time.
 - **Copy link** shares the figure that's on the stage, before a dance or with its picture.
 
+## Duets
+
+The partner has a phrase too. If that's all petals, the figure is a solo, and otherwise it's a duet, in
+which you reverse both poi. Six duets follow the twelve solos.
+
+- **F** or the stage's left half reverses the partner, and **Space** or the right half the outer poi.
+  Each has a button, a faint figure, rings and a row on the timeline. In a solo, F does nothing.
+- A press answers only its own poi's rings, and is judged at that poi's speed. A beat lasts as long as
+  the faster poi needs.
+- A duet is closed when both arms and both poi are back at their starting steps. A tick is traced if
+  both cords are within 20° of their targets, and a star needs a press for every ring of both.
+- A duet is a target only if it closes, never tangles, and leaves room for slips in both hands at once.
+- The composer has a row of beats for each poi, and Surprise me gives a duet if the draft is one. A
+  duet's link has the partner's phrase as an eighth part.
+
+These must always hold:
+
+- A press never changes the other poi's path, and never makes either light jump or changes a cord's length.
+- One "exact" press for each ring of each poi, and no other, closes any duet with no tangle.
+- Every solo, link and saved take plays and scores as it did before there were duets.
+
+## Working on it
+
 It's written in Stet, whose pages are experimental, and has only been tried in Chromium.
 
     stet run --watch    # serves the page, and needs Node 22.15 or later
