@@ -74,8 +74,13 @@ fn Cord.gap_to(self, other: Cord) -> F64 {
   min(@distance_to_ends_of(other), other.distance_to_ends_of(self))
 }
 
+// Rounding puts a point that's on a cord's line to one side of it, by far less than this.
+const in_line = 1e-6
+
+// An end that's in line is on neither side. If the cords do meet, its distance will show that.
 fn Cord.parts_ends_of(self, other: Cord) -> Bool {
-  @side_of(other.hand) * @side_of(other.light) < 0.0
+  (hand, light) = (@side_of(other.hand), @side_of(other.light))
+  min(hand, light) < -in_line and max(hand, light) > in_line
 }
 
 // Positive on one side of the cord's line, and negative on the other.

@@ -101,20 +101,29 @@ test "searching a range of steps finds a tangle just when trying each one does" 
   }
 }
 
-// When cords are in line, rounding decides which side of one the other's ends are on. If they
-// seemed to cross, a search would step over that lone tangle. These are all such poses of any
-// routine.
+// When cords are in line, only rounding puts the ends of one on either side of the other. A partner
+// that can be reversed may point either way along the line, wherever its arm is.
 test "cords that are in line, on opposite sides of the chest, never seem to cross" {
-  petals = each(3..9)
+  set_time_limit(120s)
+  (is_lead_inward, is_partner_inward) = (each(true, false), each(true, false))
   for arm in 0..circle.steps_per_turn {
-    partner = wrap((1 - petals) * arm)
-    if (partner - arm) % 1800 != 0 { continue }
-    for lead in [arm, wrap(arm + 1800)] {
-      var pose = pose_at(wrap(arm + 1800), lead, arm, partner)
-      for cord in 120..=200 {
-        pose.lead.cord = cord
-        expect not pose.is_tangled()
-      }
+    opposite = wrap(arm + 1800)
+    lead = if is_lead_inward { arm } else { opposite }
+    var pose = pose_at(opposite, lead, arm, if is_partner_inward { opposite } else { arm })
+    for cord in 120..=200 {
+      pose.lead.cord = cord
+      gap = 400
+        - (if is_lead_inward { cord } else { 0 })
+        - (if is_partner_inward { 125 } else { 0 })
+      expect pose.cord_gap().is_near(F64(gap), 1e-6) and not pose.is_tangled()
     }
+  }
+}
+
+test "cords that are in line and overlap are tangled, and so is one that ends on the other" {
+  for arm in 0..circle.steps_per_turn {
+    inward = wrap(arm + 1800)
+    expect pose_at(arm, inward, arm, arm).cord_gap() < 1e-6
+    expect pose_at(arm, inward, arm, wrap(arm + 900)).cord_gap() < 1e-6
   }
 }
