@@ -37,7 +37,7 @@ pub fn draw_way_ahead(brush: Brush, target: Figure, tick: Int) {
 
 // Marks the corners that are still to come, each in the color of the spin that follows it.
 pub fn draw_cues(brush: Brush, target: Figure, colors: Palette, tick: Int) {
-  for place, cue in target.plan.cues().filter(later => later >= tick) {
+  for place, cue in target.plan.cues(:lead).filter(later => later >= tick) {
     lead = target.poses[cue].lead
     (corner, hue) = (lead.light(), colors.hue_of(lead.spin))
     brush.dot(corner, 4.5, color(hue, lightness: 85, opacity: 0.8))

@@ -8,7 +8,7 @@ test "the light is only ever inside the white ring when a press would count for 
   for piece in Piece.all {
     target = piece.figure()
     var since = 0
-    for cue in target.plan.cues() {
+    for cue in target.plan.cues(:lead) {
       for tick in since..cue - target.plan.form.ticks_per_beat() / 2 {
         if (target.poses[tick].lead.light() - target.poses[cue].lead.light()).length()
             < corner_radius {
@@ -39,7 +39,7 @@ test "the Lotus has no white ring up as its light brushes past the corner, long 
 
 fn expect_honest_rings(target: Figure) {
   var since = 0
-  for cue in target.plan.cues() {
+  for cue in target.plan.cues(:lead) {
     for tick in since..=cue {
       if target.plan.form.nearest_beat_tick(tick) == cue {
         expect is_next_visit(target, tick, cue)
@@ -60,7 +60,17 @@ test "so is a composed figure's" (form: Form, spins: [Spin; 12], cord: CordLengt
   phrase = List.filled_by(form.phrase_beats, beat => spins[beat])
 
   // The partner doesn't change the rings, and opposite the lead it can't tangle.
-  plan = Routine { form, phrase, turns: 2, cord, facing, partner_petals: 3, partner_ahead: 6 }
+  plan = Routine {
+    form,
+    phrase,
+    turns: 2,
+    cord,
+    facing,
+    partner_petals: 3,
+    partner_ahead: 6,
+    partner_phrase: form.all_petals(),
+  }
+
   for turns in composing.closing_turns(plan) {
     target = Figure.check(Routine { ..plan, turns }) catch :could_be_open { continue }
     expect_honest_rings(target)

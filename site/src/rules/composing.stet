@@ -10,11 +10,19 @@ pub fn first_draft() -> Routine {
   notation.parse("threefold.LLLLLLPP.5.190.outward.3.5") else panic("the notation is damaged")
 }
 
-// Stretches or squeezes the phrase to fit, and gives the partner a flower of the same symmetry.
+// Stretches or squeezes both phrases to fit, and gives the partner a flower of the same symmetry.
 pub fn in_form(plan: Routine, form: Form) -> Routine {
-  beats = form.phrase_beats
-  phrase = List.filled_by(beats, beat => plan.phrase[beat * plan.phrase.size / beats])
-  Routine { ..plan, form, phrase, partner_petals: matching_petals(form) }
+  Routine {
+    ..plan,
+    form,
+    phrase: fitted(plan.phrase, form.phrase_beats),
+    partner_petals: matching_petals(form),
+    partner_phrase: fitted(plan.partner_phrase, form.phrase_beats),
+  }
+}
+
+fn fitted(phrase: [Spin], beats: Int) -> List<Spin> {
+  List.filled_by(beats, beat => phrase[beat * phrase.size / beats])
 }
 
 fn matching_petals(form: Form) -> Int {
@@ -53,7 +61,7 @@ pub fn invent(seed: Int) -> Figure {
   form = Form.all[rng.below(Form.all.size)]
   loop {
     plan = propose(edit rng, form)
-    if plan.cues().is_empty() or not is_symmetric(plan) { continue }
+    if plan.cues(:lead).is_empty() or not is_symmetric(plan) { continue }
     return Figure.check(plan) catch _ { continue }
   }
 }
@@ -73,5 +81,6 @@ fn propose(edit rng: Rng, form: Form) -> Routine {
     facing: Facing.all[rng.below(2)],
     partner_petals: matching_petals(form),
     partner_ahead: 2 + rng.below(3),
+    partner_phrase: form.all_petals(),
   }
 }

@@ -14,7 +14,7 @@ test "a figure can be invented in every form, and always has something to press 
   var forms = Set<Form>()
   for seed in 0..40 {
     plan = invent(seed).plan
-    expect not plan.cues().is_empty()
+    expect not plan.cues(:lead).is_empty()
     forms.add(plan.form)
   }
 
@@ -23,4 +23,9 @@ test "a figure can be invented in every form, and always has something to press 
 
 test "a phrase keeps its shape in another form" {
   expect in_form(Piece.lily.figure().plan, :sixfold).phrase == [:loops, :petals, :petals, :loops]
+}
+
+test "so does the partner's" {
+  duet = notation.parse("single.LLLPPPPPPLLL.4.190.inward.5.7.PPLLLLLLPPPP") else panic("damaged")
+  expect notation.write(in_form(duet, :fourfold)) == "fourfold.LLPPPL.4.190.inward.4.7.PLLLPP"
 }

@@ -16,6 +16,7 @@ pub fn drawn_routine(edit rng: Rng) -> Routine {
       facing: Facing.all[rng.below(2)],
       partner_petals: 3 + rng.below(6),
       partner_ahead: 1 + rng.below(11),
+      partner_phrase: form.all_petals(),
     }
 
     if composing.closing_turns(plan).has(plan.turns) { return plan }

@@ -1,7 +1,6 @@
 // A Figure is a routine that has been checked. It's the only thing that can be a target, and
 // `Figure.check` is the only way to make one.
-import ./circle { steps_between }
-import ./pose { Pose, follows }
+import ./pose { Hand, OpenEnd, Pose, follows }
 import ./routine { Routine }
 import ./slip { Drift }
 
@@ -25,19 +24,15 @@ pub spec fn is_searched_fully(target: Figure) -> Bool {
   }
 }
 
-// A target spins as its phrase says, at every tick.
-pub proof fn keeps_to_its_phrase(target: Figure, tick: Int) {
+// A target spins as its phrases say, at every tick.
+pub proof fn keeps_to_its_phrase(target: Figure, hand: Hand, tick: Int) {
   require 0 <= tick < target.plan.form.ticks()
 
-  claim target.poses[tick].lead.spin == target.plan.spin_at(tick)
+  claim target.poses[tick].poi(hand).spin == target.plan.spin_at(hand, tick)
 }
 
 // The first two happen with perfect presses, and the others with some that are called exact.
-pub type Flaw =
-  | tangled(tick: Int)
-  | open(steps_short: Int)
-  | could_tangle(tick: Int)
-  | could_be_open
+pub type Flaw = tangled(tick: Int) | open(List<OpenEnd>) | could_tangle(tick: Int) | could_be_open
 
 pub fn Figure.check(plan: Routine) -> Figure {
   spec danced = plan.rehearse()
@@ -49,10 +44,8 @@ pub fn Figure.check(plan: Routine) -> Figure {
 
   poses = plan.rehearse()
   if poses.find_where(moment => moment.is_tangled()) is some(tick) { fail Flaw.tangled(tick) }
-  (first, last) = (poses[0], poses[poses.size - 1])
-  if not last.closes(first) {
-    fail Flaw.open(steps_between(first.lead.step, last.lead.step))
-  }
+  open_ends = poses[poses.size - 1].open_ends(poses[0])
+  if not open_ends.is_empty() { fail Flaw.open(open_ends) }
 
   drifts = slip.drifts(plan, poses)
   for tick, drift in drifts {

@@ -24,7 +24,22 @@ test "a near miss is refused, though the cords never cross" {
 
 test "a routine that leaves the poi short of its start is refused" {
   // There are two more beats of petals than of loops, each of 300 ticks of 5 steps.
-  expect checked("single.LLLLLPPPPPPP.5.170.inward.5.6") fails Flaw.open(600)
+  expect checked("single.LLLLLPPPPPPP.5.170.inward.5.6") fails Flaw.open([
+    OpenEnd { hand: :lead, steps: 600 },
+  ])
+}
+
+test "a duet is refused if its partner is left open, whether or not the lead is" {
+  expect checked("single.LLLPPPPPPLLL.4.190.inward.5.7.PPLLLLLLPPPP") succeeds
+
+  // The partner has two more beats of petals than of loops, each of 300 ticks of 4 steps.
+  expect checked("single.LLLPPPPPPLLL.4.190.inward.5.6.PPLLLLLPPPPP") fails Flaw.open([
+    OpenEnd { hand: :partner, steps: 1200 },
+  ])
+  expect checked("single.LLLLLPPPPPPP.5.170.inward.5.6.PPLLLLLPPPPP") fails Flaw.open([
+    OpenEnd { hand: :lead, steps: 600 },
+    OpenEnd { hand: :partner, steps: 1200 },
+  ])
 }
 
 test "a routine is refused if a slip could tangle it or leave it open" {
@@ -48,7 +63,7 @@ test "a routine with room for a slip is accepted" {
 
 // Dances with one press for each cue, each this many ticks late.
 fn ending_with(target: Figure, slips: [Int]) -> Ending? {
-  var presses = target.plan.cues()
+  var presses = target.plan.cues(:lead)
   for i, edit tick in presses { tick += slips[i] }
   dance = replay(Frozen.of(target), presses)
   expect score.judge_presses(dance).all(press => press.timing == :exact)
@@ -74,7 +89,7 @@ test "on any figure, one exact press for each cue closes it" (seed: u32) {
     most = 100 / plan.turns
     for _ in 0..4 {
       // Most of these slips are as large as an exact press allows.
-      slips = plan.cues().map(_ => (rng.below(6 * most + 1) - 3 * most).clamp(-most, most))
+      slips = plan.cues(:lead).map(_ => (rng.below(6 * most + 1) - 3 * most).clamp(-most, most))
       written = notation.write(plan)
       expect (written, ending_with(target, slips)) == (written, some(Ending.closed))
     }

@@ -1,32 +1,44 @@
 // A routine as a line of text, for the repertoire and for links. In
 // "fivefold.LLLLLPPP.4.170.outward.5.2" the parts are a Routine's fields in order, and the phrase
-// has an L for each beat of loops and a P for each beat of petals.
+// has an L for each beat of loops and a P for each beat of petals. Only a duet is written with an
+// eighth part, which is the partner's phrase.
 import ./poi { CordLength, Spin, Turns }
 import ./routine { Facing, Form, Hours, PetalCount, Routine }
 
 pub fn write(plan: Routine) -> Text {
-  phrase = plan.phrase.map(spin => if spin == :loops { "L" } else { "P" }).join("")
-  lead = "{plan.form.name}.{phrase}.{plan.turns}.{plan.cord}.{plan.facing.name}"
-  "{lead}.{plan.partner_petals}.{plan.partner_ahead}"
+  lead = "{plan.form.name}.{write_phrase(plan.phrase)}.{plan.turns}.{plan.cord}.{plan.facing.name}"
+  solo = "{lead}.{plan.partner_petals}.{plan.partner_ahead}"
+  if plan.is_duet() { "{solo}.{write_phrase(plan.partner_phrase)}" } else { solo }
+}
+
+fn write_phrase(phrase: [Spin]) -> Text {
+  phrase.map(spin => if spin == :loops { "L" } else { "P" }).join("")
 }
 
 pub fn parse(text: Str) -> Routine? {
-  [form_name, letters, turns, cord, facing, petals, ahead] = text.split('.').list() else return none
+  parts = text.split('.').list()
+  [form_name, letters, turns, cord, facing, petals, ahead, ..] = parts else return none
   form = try Form.from_name(form_name)
-  phrase = try parse_phrase(letters)
-  if phrase.size != form.phrase_beats { return none }
+  partner_phrase = match parts[7..] {
+    [] => form.all_petals()
+    [partner_letters] => try parse_phrase(partner_letters, form)
+    else => return none
+  }
+
   Routine {
     form,
-    phrase,
+    phrase: try parse_phrase(letters, form),
     turns: try Turns.of(try turns.to_int()),
     cord: try CordLength.of(try cord.to_int()),
     facing: try Facing.from_name(facing),
     partner_petals: try PetalCount.of(try petals.to_int()),
     partner_ahead: try Hours.of(try ahead.to_int()),
+    partner_phrase,
   }
 }
 
-fn parse_phrase(letters: Str) -> List<Spin>? {
+fn parse_phrase(letters: Str, form: Form) -> List<Spin>? {
+  if letters.size != form.phrase_beats { return none }
   var phrase = List<Spin>()
   for letter in letters.bytes {
     match letter {

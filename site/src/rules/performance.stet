@@ -162,9 +162,9 @@ pub proof fn presses_replay_the_dance(dance: Performance) {
 
 // Any figure can be danced perfectly, whether it's from the repertoire, the composer or a link.
 pub proof fn cues_dance_the_target(target: Frozen<Figure>) {
-  spec dance = replay(target, target.plan.cues())
+  spec dance = replay(target, target.plan.cues(:lead))
   claim dance.poses == target.poses and dance.ending() == :closed
-  claim dance.presses == target.plan.cues()
+  claim dance.presses == target.plan.cues(:lead)
 
   ends_on_target(dance)
 }

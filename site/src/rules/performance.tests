@@ -5,14 +5,14 @@ import ./repertoire { Piece }
 test "pressing on every cue dances the target, pose for pose" {
   for piece in Piece.all {
     target = piece.figure()
-    dance = replay(target, target.plan.cues())
+    dance = replay(target, target.plan.cues(:lead))
     expect dance.poses == target.poses and dance.ending() == :closed
   }
 }
 
 test "pressing on every cue dances an invented figure too" (seed: u32) {
   target = Frozen.of(composing.invent(seed))
-  dance = replay(target, target.plan.cues())
+  dance = replay(target, target.plan.cues(:lead))
   expect dance.poses == target.poses and dance.ending() == :closed
 }
 
@@ -20,7 +20,7 @@ test "a linked figure can be danced with a cue on every beat, or with none" {
   (written, cues) =
     each(("fivefold.LPLPLPLP.10.120.inward.8.6", 39), ("sixfold.PPPP.2.120.outward.3.6", 0))
   target = Frozen.of(Figure.check(notation.parse(written) else panic("bad notation")))
-  dance = replay(target, target.plan.cues())
+  dance = replay(target, target.plan.cues(:lead))
   expect dance.presses.size == cues and dance.poses == target.poses and dance.ending() == :closed
 }
 
@@ -29,7 +29,7 @@ test "every piece still closes with each press a quarter of a beat out" {
   for piece in Piece.all {
     target = piece.figure()
     slip = target.plan.form.ticks_per_beat() / 4
-    var presses = target.plan.cues()
+    var presses = target.plan.cues(:lead)
     for i, edit tick in presses {
       tick += slip * (if i % 2 == 0 { even_side } else { odd_side })
     }

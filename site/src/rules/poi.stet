@@ -32,6 +32,12 @@ pub data Poi {
 pub fn Poi.hand(self) -> Point { point_at(@arm_step, @reach) }
 pub fn Poi.light(self) -> Point { @hand() + point_at(@step, @cord) }
 
+// It isn't enough for the light to be in its starting place, which it can reach with the arm and
+// the poi both at other steps.
+pub fn Poi.is_back_at(self, start: Poi) -> Bool {
+  @arm_step == start.arm_step and @step == start.step
+}
+
 // Says what it means not to jump from one tick to the next. The arm takes exactly one step, the poi
 // turns at under twice its usual speed, and neither changes its length.
 pub spec fn glides(before: Poi, after: Poi) -> Bool {

@@ -1,13 +1,22 @@
 // Both poi at one moment, and what it takes for them to tangle or to close a figure.
-import ./circle { Point, wrap }
+import ./circle { Point, steps_between, wrap }
 import ./poi { Poi }
 
 // Cords this near catch on each other. It's the width of a light, and enough that they can't pass
 // through each other unseen: see `cords_cannot_pass` in geometry.stet.
 pub const clearance = 22.0
 
-// The player reverses the lead poi. Its partner keeps to one spin.
+// The performer has a poi in each hand. The lead is the outer one.
+pub table Hand | noun: Str {
+  lead         | "outer poi"
+  partner      | "partner"
+}
+
 pub data Pose { lead: Poi, partner: Poi }
+
+pub fn Pose.poi(self, hand: Hand) -> Poi {
+  if hand == :lead { @lead } else { @partner }
+}
 
 pub spec fn follows(before: Pose, after: Pose) -> Bool {
   poi.glides(before.lead, after.lead) and poi.glides(before.partner, after.partner)
@@ -24,10 +33,32 @@ pub fn Pose.advanced(self) -> Pose {
   Pose { lead: @lead.advanced(), partner: @partner.advanced() }
 }
 
-// It isn't enough for the light to be in its starting place, which it can reach with the arm and
-// the poi both at other steps.
 pub fn Pose.closes(self, start: Pose) -> Bool {
-  @lead.arm_step == start.lead.arm_step and @lead.step == start.lead.step
+  @lead.is_back_at(start.lead) and @partner.is_back_at(start.partner)
+}
+
+// A poi that isn't back where it began, and how many steps its cord is from there.
+pub data OpenEnd { hand: Hand, steps: Int }
+
+pub fn Pose.open_ends(self, start: Pose) -> List<OpenEnd> {
+  claim result.is_empty() == @closes(start)
+  claim every hand: Hand {
+    result.any(end => end.hand == hand) != @poi(hand).is_back_at(start.poi(hand))
+  }
+
+  claim every end in result {
+    end.steps == steps_between(@poi(end.hand).step, start.poi(end.hand).step)
+  }
+
+  var ends = List<OpenEnd>()
+  for hand in Hand.all {
+    (now, first) = (@poi(hand), start.poi(hand))
+    if not now.is_back_at(first) {
+      ends.push(OpenEnd { hand, steps: steps_between(now.step, first.step) })
+    }
+  }
+
+  ends
 }
 
 pub fn Pose.is_tangled(self) -> Bool {

@@ -58,6 +58,8 @@ test "a light that's back in place by other steps closes nothing" {
   expect not mirrored.closes(start)
   expect not pose_at(0, 901, 1800, 1800).closes(start)
   expect not pose_at(1, 900, 1800, 1800).closes(start)
+  expect not pose_at(0, 900, 1801, 1800).closes(start)
+  expect not pose_at(0, 900, 1800, 1801).closes(start)
   expect start.closes(start)
 }
 

@@ -2,7 +2,7 @@
 // figure.stet.
 import ./circle { half_turn, steps_per_turn, wrap }
 import ./poi { CordLength, Poi, Spin, Turns }
-import ./pose { Pose }
+import ./pose { Hand, Pose }
 
 const lead_reach = 260
 const partner_reach = 140
@@ -54,22 +54,45 @@ pub data Routine {
   facing: Facing,
   partner_petals: PetalCount,
   partner_ahead: Hours,
-} where phrase.size == form.phrase_beats
+  // In a solo, this is all petals.
+  partner_phrase: List<Spin>,
+} where phrase.size == form.phrase_beats and partner_phrase.size == form.phrase_beats
 
-pub fn Routine.spin_in(self, beat: Int) -> Spin { @phrase[beat.floor_mod(@phrase.size)] }
+pub fn Form.all_petals(self) -> List<Spin> { List.filled(@phrase_beats, Spin.petals) }
 
-// The spin that the phrase asks for, from this tick to the next.
-pub fn Routine.spin_at(self, tick: Int) -> Spin { @spin_in(tick / @form.ticks_per_beat()) }
+pub fn Routine.is_duet(self) -> Bool { @partner_phrase.has(:loops) }
 
-pub spec fn is_cue(plan: Routine, tick: Int) -> Bool {
-  0 < tick < plan.form.ticks() and plan.spin_at(tick) != plan.spin_at(tick - 1)
+// The hands whose poi the player reverses.
+pub fn Routine.hands(self) -> List<Hand> {
+  if @is_duet() { [:lead, :partner] } else { [:lead] }
 }
 
-// The ticks at which the lead poi has to be reversed.
-pub fn Routine.cues(self) -> List<Int> {
-  claim every tick in result { is_cue(self, tick) }
+pub fn Routine.phrase_of(self, hand: Hand) -> [Spin] {
+  if hand == :lead { @phrase } else { @partner_phrase }
+}
+
+pub fn Routine.turns_of(self, hand: Hand) -> Turns {
+  if hand == :lead { @turns } else { @partner_petals - 1 }
+}
+
+pub fn Routine.spin_in(self, hand: Hand, beat: Int) -> Spin {
+  @phrase_of(hand)[beat.floor_mod(@form.phrase_beats)]
+}
+
+// The spin that the phrase asks for, from this tick to the next.
+pub fn Routine.spin_at(self, hand: Hand, tick: Int) -> Spin {
+  @spin_in(hand, tick / @form.ticks_per_beat())
+}
+
+pub spec fn is_cue(plan: Routine, hand: Hand, tick: Int) -> Bool {
+  0 < tick < plan.form.ticks() and plan.spin_at(hand, tick) != plan.spin_at(hand, tick - 1)
+}
+
+// The ticks at which this poi has to be reversed.
+pub fn Routine.cues(self, hand: Hand) -> List<Int> {
+  claim every tick in result { is_cue(self, hand, tick) }
   claim every tick in 0..@form.ticks() {
-    if is_cue(self, tick) { result.has(tick) }
+    if is_cue(self, hand, tick) { result.has(tick) }
   }
 
   claim every later in 0..result.size {
@@ -78,26 +101,30 @@ pub fn Routine.cues(self) -> List<Int> {
 
   var cues = List<Int>()
   for beat in 1..@form.beats() {
-    invariant every tick in cues { is_cue(self, tick) and tick < beat * @form.ticks_per_beat() }
-    invariant every tick in 0..beat * @form.ticks_per_beat() {
-      if is_cue(self, tick) { cues.has(tick) }
+    invariant every tick in cues {
+      is_cue(self, hand, tick) and tick < beat * @form.ticks_per_beat()
     }
 
-    if @spin_in(beat) != @spin_in(beat - 1) { cues.push(beat * @form.ticks_per_beat()) }
+    invariant every tick in 0..beat * @form.ticks_per_beat() {
+      if is_cue(self, hand, tick) { cues.has(tick) }
+    }
+
+    if @spin_in(hand, beat) != @spin_in(hand, beat - 1) { cues.push(beat * @form.ticks_per_beat()) }
   }
 
   cues
 }
 
 // The lead starts so that the middle of its first run of beats is at the bottom, and the partner so
-// that it has a petal at the top. That stands both flowers upright.
+// that, in a solo, it has a petal at the top. That stands both flowers upright.
 pub fn Routine.opening(self) -> Pose {
   claim result.lead.cord == @cord and result.lead.turns == @turns and result.lead.owed == 0
-  claim result.partner.turns + 1 == @partner_petals and result.partner.spin == :petals
+  claim result.partner.turns + 1 == @partner_petals and result.partner.owed == 0
+  claim result.lead.spin == @phrase[0] and result.partner.spin == @partner_phrase[0]
   claim (result.partner.arm_step - result.lead.arm_step).floor_mod(steps_per_turn) * 12
     == @partner_ahead * steps_per_turn
 
-  spin = @spin_in(0)
+  spin = @spin_in(:lead, 0)
   ticks_to_bottom = @middle_of_first_run()
   step_at_bottom = if @facing == :inward { 0 } else { half_turn }
   arm_step = wrap(half_turn - ticks_to_bottom)
@@ -110,25 +137,32 @@ pub fn Routine.opening(self) -> Pose {
 
 // A routine that ends in the spin that it began with has begun partway through a run.
 fn Routine.middle_of_first_run(self) -> Int {
-  other = @spin_in(0).opposite()
+  other = @spin_in(:lead, 0).opposite()
   beats_after = @phrase.find(other) else 0
   beats_before = @phrase.reversed().find(other) else 0
   (beats_after - beats_before) * @form.ticks_per_beat() / 2
 }
 
 fn Routine.partner_at(self, arm_step: circle.Step) -> Poi {
-  turns = @partner_petals - 1
+  (turns, spin) = (@turns_of(:partner), @spin_in(:partner, 0))
   step = wrap(-turns * arm_step)
-  Poi { reach: partner_reach, cord: partner_cord, turns, arm_step, step, spin: :petals }
+  Poi { reach: partner_reach, cord: partner_cord, turns, arm_step, step, spin }
 }
 
 // The pose at `tick` of a perfect dance, given the one before it.
 pub fn Routine.pose_after(self, before: Pose, tick: Int) -> Pose {
   claim pose.follows(before, result)
 
+  Pose {
+    lead: @poi_after(:lead, before.lead, tick),
+    partner: @poi_after(:partner, before.partner, tick),
+  }
+}
+
+fn Routine.poi_after(self, hand: Hand, before: Poi, tick: Int) -> Poi {
   next = before.advanced()
-  if tick >= @form.ticks() or next.lead.spin == @spin_at(tick) { return next }
-  Pose { ..next, lead: next.lead.reversed(0) }
+  if tick >= @form.ticks() or next.spin == @spin_at(hand, tick) { return next }
+  next.reversed(0)
 }
 
 pub spec fn is_rehearsal(poses: [Pose], plan: Routine) -> Bool {

@@ -3,9 +3,9 @@ import ./notation
 fn written(text: Str) -> Routine { notation.parse(text) else panic("bad notation") }
 
 test "there's a cue wherever the spin changes, between phrases too" {
-  expect written("twofold.LLLLLLLPPPPP.6.170.outward.6.3").cues() == [1050, 1800, 2850]
-  expect written("twofold.LLLPPPPPPLLL.6.170.outward.6.3").cues() == [450, 1350, 2250, 3150]
-  expect written("sixfold.PPPP.6.170.outward.6.3").cues().is_empty()
+  expect written("twofold.LLLLLLLPPPPP.6.170.outward.6.3").cues(:lead) == [1050, 1800, 2850]
+  expect written("twofold.LLLPPPPPPLLL.6.170.outward.6.3").cues(:lead) == [450, 1350, 2250, 3150]
+  expect written("sixfold.PPPP.6.170.outward.6.3").cues(:lead).is_empty()
 }
 
 test "the opening pose is worked back from the bottom of the circle" {
@@ -18,4 +18,17 @@ test "the opening pose is worked back from the bottom of the circle" {
 test "a routine that begins in the middle of a run begins at the bottom" {
   lead = written("single.LLLPPPPPPLLL.4.190.inward.5.3").opening().lead
   expect (lead.arm_step, lead.step) == (1800, 0)
+}
+
+test "a duet's partner starts where a solo's does, and then spins as its own phrase says" {
+  solo = written("single.LLLPPPPPPLLL.4.190.inward.5.7")
+  duet = written("single.LLLPPPPPPLLL.4.190.inward.5.7.LLPPPPPPLLLL")
+  expect duet.is_duet() and not solo.is_duet()
+  expect duet.cues(:partner) == [600, 2400] and solo.cues(:partner).is_empty()
+  expect duet.opening().partner == Poi { ..solo.opening().partner, spin: :loops }
+
+  // It starts at step 2400, goes on by 4 steps a tick until its first cue, and then goes back.
+  poses = duet.rehearse()
+  expect [0, 600, 700].map(tick => Int(poses[tick].partner.step)) == [2400, 1200, 800]
+  expect poses.map(moment => moment.lead) == solo.rehearse().map(moment => moment.lead)
 }

@@ -73,7 +73,7 @@ pub fn judge_presses(dance: Performance) -> List<Press> {
     if press.timing == :exact { slip.is_exact(dance.target.plan, press.tick) }
   }
 
-  var waiting = Set.of(dance.target.plan.cues()), judged = List<Press>()
+  var waiting = Set.of(dance.target.plan.cues(:lead)), judged = List<Press>()
   for tick in dance.presses {
     beat_tick = dance.nearest_beat_tick(tick)
     timing = if waiting.has(beat_tick) {
@@ -101,13 +101,13 @@ fn timing_of(ticks_late: Int, turns: Turns) -> Timing {
 // Counts the cues that went by with no press.
 fn missed_cues(dance: Performance) -> Int {
   claim if dance.ending() == :closed {
-    (result == 0) == every cue in dance.target.plan.cues() { is_answered(dance, cue) }
+    (result == 0) == every cue in dance.target.plan.cues(:lead) { is_answered(dance, cue) }
   }
 
   spec form = dance.target.plan.form
   prove form.nearest_beat_tick(form.ticks()) == form.ticks() by { cases form }
-  passed = dance.target.plan.cues().filter(cue => cue < dance.nearest_beat_tick(dance.tick()))
-  prove passed == dance.target.plan.cues() or dance.ending() != :closed
+  passed = dance.target.plan.cues(:lead).filter(cue => cue < dance.nearest_beat_tick(dance.tick()))
+  prove passed == dance.target.plan.cues(:lead) or dance.ending() != :closed
   passed.count(cue => not is_answered(dance, cue))
 }
 

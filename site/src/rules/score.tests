@@ -6,7 +6,8 @@ import ./repertoire { Piece }
 test "a perfect dance earns three stars, and standing by earns none" {
   for piece in Piece.all {
     target = piece.figure()
-    expect of(replay(target, target.plan.cues())) == Score { ending: :closed, percent_traced: 100 }
+    expect of(replay(target, target.plan.cues(:lead)))
+      == Score { ending: :closed, percent_traced: 100 }
     expect of(replay(target, []))?.stars() == 0
   }
 }
@@ -16,7 +17,7 @@ test "a piece earns three stars whenever every press is called exact" (
   slips: [i8; 12],
 ) {
   target = piece.figure()
-  var presses = target.plan.cues()
+  var presses = target.plan.cues(:lead)
 
   // A tick more than the largest of these slips would be early or late.
   for i, edit tick in presses { tick += Int(slips[i]) * (100 / target.plan.turns) / 127 }
@@ -41,7 +42,7 @@ test "each press is judged against its cue, and a cue is answered only once" {
   // The partner is out of reach here, so the stray presses can't end the dance.
   plan = notation.parse("threefold.LLPPPPPP.7.180.inward.6.6") else panic("bad notation")
   dance = replay(Frozen.of(Figure.check(plan)), [614, 2385, 3015, 3020, 3900])
-  expect dance.target.plan.cues() == [600, 2400, 3000, 4800, 5400]
+  expect dance.target.plan.cues(:lead) == [600, 2400, 3000, 4800, 5400]
   expect judge_presses(dance).map(press => press.timing) == [:exact, :early, :late, :stray, :stray]
   expect missed_cues(dance) == 2
 }

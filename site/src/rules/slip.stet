@@ -16,7 +16,7 @@ pub fn most_ticks(turns: Turns) -> Int { 100 / turns }
 // These are one press for each cue, in order, and each is near enough to be called exact.
 pub spec fn is_faultless(plan: Routine, presses: [Size]) -> Bool {
   (every tick in presses { is_exact(plan, tick) })
-    and (every cue in plan.cues() {
+    and (every cue in plan.cues(:lead) {
       any tick in presses { plan.form.nearest_beat_tick(tick) == cue }
     })
     and every later in 0..presses.size {
@@ -27,13 +27,13 @@ pub spec fn is_faultless(plan: Routine, presses: [Size]) -> Bool {
 }
 
 pub spec fn is_exact(plan: Routine, tick: Size) -> Bool {
-  is_cue(plan, plan.form.nearest_beat_tick(tick))
+  is_cue(plan, :lead, plan.form.nearest_beat_tick(tick))
     and ticks_late(plan, tick).abs() <= most_ticks(plan.turns)
 }
 
 // Every routine has such presses, so a claim about them always says something.
 pub proof fn cues_are_faultless(plan: Routine, presses: [Size]) {
-  require presses == plan.cues()
+  require presses == plan.cues(:lead)
 
   claim is_faultless(plan, presses)
 
@@ -96,8 +96,8 @@ fn lead_after(favored: Spin, plan: Routine, before: Poi, tick: Size) -> Poi {
 
 // Near a cue, an exact press leaves a choice of spins.
 fn spin_favoring(favored: Spin, plan: Routine, tick: Size) -> Spin {
-  earlier = plan.spin_at(max(tick - most_ticks(plan.turns), 0))
-  later = plan.spin_at(min(tick + most_ticks(plan.turns), plan.form.ticks() - 1))
+  earlier = plan.spin_at(:lead, max(tick - most_ticks(plan.turns), 0))
+  later = plan.spin_at(:lead, min(tick + most_ticks(plan.turns), plan.form.ticks() - 1))
   if earlier == later { earlier } else { favored }
 }
 

@@ -27,7 +27,7 @@ fn dancers_at(tick: Int, before: Set<Dancer>, cues: [Int]) -> Set<Dancer> {
 
 // Also expects that the drift at each tick is exactly that of the furthest two dancers.
 fn modeled_flaw(plan: Routine) -> Flaw? {
-  (poses, cues) = (plan.rehearse(), plan.cues())
+  (poses, cues) = (plan.rehearse(), plan.cues(:lead))
   found = drifts(plan, poses)
   var dancers = Set.of([Dancer { lead: poses[0].lead }])
   for tick in 1..poses.size {

@@ -19,7 +19,7 @@ fn digest(text: Str) -> Int {
 fn loose_take(edit rng: random.Rng, target: Figure) -> List<Int> {
   most = [10, 40, 150][rng.below(3)]
   var presses = List<Int>()
-  for cue in target.plan.cues() {
+  for cue in target.plan.cues(:lead) {
     if not rng.chance(0.05) { presses.push(cue + rng.below(2 * most + 1) - most) }
   }
 
@@ -40,7 +40,7 @@ fn checked_and_danced(edit rng: random.Rng, plan: Routine) -> Text {
   target = Figure.check(plan) catch flaw {
     return match flaw {
       :tangled(tick) => "tangled {tick}"
-      :open(steps) => "open {steps}"
+      :open(ends) => "open {ends.map(end => "{end.steps}").join(" ")}"
       :could_tangle(tick) => "could tangle {tick}"
       :could_be_open => "could be open"
     }

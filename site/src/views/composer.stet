@@ -111,8 +111,8 @@ fn describe(plan: Routine, outcome: Review) -> Text {
   match outcome {
     :sound(_) => "It closes, and the cords never meet."
     :flawed(:tangled(tick)) => "It tangles in beat {plan.form.beat_number(tick)}. {spread_arms}"
-    :flawed(:open(steps)) =>
-      "The poi ends {circle.degrees(steps)}° from its start. {way_to_close(plan)}"
+    :flawed(:open(ends)) =>
+      "The poi ends {circle.degrees(ends[0].steps)}° from its start. {way_to_close(plan)}"
     :flawed(:could_tangle(tick)) => {
       beat = plan.form.beat_number(tick)
       "{no_room} A slip could make the cords meet in beat {beat}. {spread_arms}"

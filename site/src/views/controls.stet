@@ -9,7 +9,7 @@ import ./sharing { ShareButton }
 import ./verdict { Verdict }
 
 pub view Controls() {
-  live reversals = game.plan.cues().size.with_noun("reversal", "reversals")
+  live reversals = game.plan.cues(:lead).size.with_noun("reversal", "reversals")
 
   <section class="controls">
     <hgroup>

@@ -10,11 +10,11 @@ pub view Timeline() {
     for beat in 0..game.plan.form.beats() {
       <span
         class="beat"
-        class.loops={game.plan.spin_in(beat) == :loops}
-        class.petals={game.plan.spin_in(beat) == :petals}
+        class.loops={game.plan.spin_in(:lead, beat) == :loops}
+        class.petals={game.plan.spin_in(:lead, beat) == :petals}
       ></span>
     }
-    for cue in game.plan.cues() { <span class="cue" style.left="{percent_at(cue)}%"></span> }
+    for cue in game.plan.cues(:lead) { <span class="cue" style.left="{percent_at(cue)}%"></span> }
     for i, press in game.presses key i {
       <span class="press timing-{press.timing.name}" style.left="{percent_at(press.tick)}%"></span>
     }

@@ -69,7 +69,7 @@ proof fn end_alike(dance: Performance, again: Performance) {
 }
 
 proof fn is_on_target_at(dance: Performance, tick: Int) {
-  spec (target, cues) = (dance.target.value, dance.target.plan.cues())
+  spec (target, cues) = (dance.target.value, dance.target.plan.cues(:lead))
 
   require is_cut_off(cues, dance.presses, dance.tick()) and 0 <= tick <= dance.tick()
 
@@ -84,21 +84,21 @@ proof fn is_on_target_at(dance: Performance, tick: Int) {
 
 proof fn target_obeys_cues(target: Figure, cues: [Int], tick: Int) {
   require 0 <= tick < target.poses.size
-  require reverses_at(cues, tick) == routine.is_cue(target.plan, tick)
+  require reverses_at(cues, tick) == routine.is_cue(target.plan, :lead, tick)
 
   claim obeys_presses(target, cues, target.poses, tick)
 
   if tick == 0 { return }
   prove target.poses[tick] == target.plan.pose_after(target.poses[tick - 1], tick)
-  figure.keeps_to_its_phrase(target, tick - 1)
-  if routine.is_cue(target.plan, tick) {
+  figure.keeps_to_its_phrase(target, :lead, tick - 1)
+  if routine.is_cue(target.plan, :lead, tick) {
     form = target.plan.form
     prove form.nearest_beat_tick(tick) == tick
   }
 }
 
 proof fn ends_on_target(dance: Performance) {
-  spec (target, cues) = (dance.target.value, dance.target.plan.cues())
+  spec (target, cues) = (dance.target.value, dance.target.plan.cues(:lead))
 
   require is_cut_off(cues, dance.presses, dance.tick()) and dance.ending() is not none
 

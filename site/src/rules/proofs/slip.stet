@@ -100,7 +100,11 @@ pub proof fn has_a_choice_only_near_a_cue(plan: Routine, favored: Spin, tick: Si
   require tick < plan.form.ticks()
 
   claim spin_favoring(favored, plan, tick)
-    == if is_cue(plan, beat) and -most <= tick - beat < most { favored } else { plan.spin_at(tick) }
+    == if is_cue(plan, :lead, beat) and -most <= tick - beat < most {
+      favored
+    } else {
+      plan.spin_at(:lead, tick)
+    }
 
   prove 10 <= most <= 50
 }
@@ -113,7 +117,7 @@ proof fn keeps_to_the_beat(plan: Routine, perfect: [Pose], spin: Spin, tick: Siz
   claim spin == perfect[tick].lead.spin or ticks_late(plan, tick + 1) == ticks_late(plan, tick) + 1
   claim perfect[tick + 1].lead.spin == perfect[tick].lead.spin or ticks_late(plan, tick + 1) == 0
 
-  prove perfect[tick].lead.spin == plan.spin_at(tick)
+  prove perfect[tick].lead.spin == plan.spin_at(:lead, tick)
   prove perfect[tick + 1] == plan.pose_after(perfect[tick], tick + 1)
 }
 
@@ -225,7 +229,7 @@ spec fn answer(plan: Routine, presses: [Size], beat: Int) -> Int {
 pub spec fn faultless_spin(plan: Routine, presses: [Size], tick: Size) -> Spin {
   beat = plan.form.nearest_beat_tick(tick)
   is_between = (tick < beat) != (tick < answer(plan, presses, beat))
-  if is_between { plan.spin_at(tick).opposite() } else { plan.spin_at(tick) }
+  if is_between { plan.spin_at(:lead, tick).opposite() } else { plan.spin_at(:lead, tick) }
 }
 
 proof fn is_answered_once(plan: Routine, presses: [Size], tick: Size) {
@@ -233,9 +237,10 @@ proof fn is_answered_once(plan: Routine, presses: [Size], tick: Size) {
 
   spec beat = plan.form.nearest_beat_tick(tick)
   spec pressed = answer(plan, presses, beat)
-  claim (pressed - beat).abs() <= most_ticks(plan.turns) and (is_cue(plan, beat) or pressed == beat)
+  claim (pressed - beat).abs() <= most_ticks(plan.turns)
+    and (is_cue(plan, :lead, beat) or pressed == beat)
   claim presses.count(press => press == tick)
-    == if is_cue(plan, beat) and pressed == tick { 1 } else { 0 }
+    == if is_cue(plan, :lead, beat) and pressed == tick { 1 } else { 0 }
 }
 
 pub proof fn faultless_spin_is_allowed(plan: Routine, presses: [Size], tick: Size) {
@@ -271,7 +276,7 @@ proof fn beats_are_far_apart(plan: Routine, tick: Size) {
 
   spec (late, was_late) = (ticks_late(plan, tick), ticks_late(plan, tick - 1))
   claim late == was_late + 1 or (was_late > 51 and late < -51)
-  claim late == 0 or plan.spin_at(tick) == plan.spin_at(tick - 1)
+  claim late == 0 or plan.spin_at(:lead, tick) == plan.spin_at(:lead, tick - 1)
   claim 0 < most_ticks(plan.turns) <= 50
 }
 
