@@ -71,8 +71,8 @@ test "so is a composed figure's" (form: Form, spins: [Spin; 12], cord: CordLengt
     partner_phrase: form.all_petals(),
   }
 
-  for turns in composing.closing_turns(plan) {
-    target = Figure.check(Routine { ..plan, turns }) catch :could_be_open { continue }
+  for turns in composing.closing_turns(plan, :lead) {
+    target = Figure.check(Routine { ..plan, turns }) catch :could_be_open(_) { continue }
     expect_honest_rings(target)
   }
 }

@@ -4,6 +4,7 @@ import ./circle { wrap }
 import ./figure { Figure }
 import ./notation
 import ./poi { Spin, Turns }
+import ./pose { Hand }
 import ./routine { Facing, Form, Routine }
 
 pub fn first_draft() -> Routine {
@@ -35,24 +36,26 @@ pub fn with_beat_flipped(plan: Routine, beat: Int) -> Routine {
   Routine { ..plan, phrase }
 }
 
-// The speeds at which this routine's phrase would bring the poi back to its start.
-pub fn closing_turns(plan: Routine) -> List<Turns> {
+// The speeds at which this poi's phrase would bring it back to its start.
+pub fn closing_turns(plan: Routine, hand: Hand) -> List<Turns> {
+  // The partner draws one more petal than it makes turns, and has eight at most.
+  fastest = if hand == :lead { 10 } else { 7 }
   var found = List<Turns>()
-  for turns in 2..=10 {
-    if wrap(turns * net_ticks(plan) * plan.form.repeats) == 0 { found.push(turns) }
+  for turns in 2..=fastest {
+    if wrap(turns * net_ticks(plan, hand) * plan.form.repeats) == 0 { found.push(turns) }
   }
 
   found
 }
 
 // How many more ticks of a phrase are spent in loops than in petals.
-fn net_ticks(plan: Routine) -> Int {
-  plan.phrase.sum(spin => spin.sign) * plan.form.ticks_per_beat()
+fn net_ticks(plan: Routine, hand: Hand) -> Int {
+  plan.phrase_of(hand).sum(spin => spin.sign) * plan.form.ticks_per_beat()
 }
 
 // Every phrase draws the same shape if it turns the poi as far round as it turns the arm.
 fn is_symmetric(plan: Routine) -> Bool {
-  wrap(plan.turns * net_ticks(plan)) == wrap(plan.form.ticks() / plan.form.repeats)
+  wrap(plan.turns * net_ticks(plan, :lead)) == wrap(plan.form.ticks() / plan.form.repeats)
 }
 
 // Tries routines at random until one is symmetric and passes the check.

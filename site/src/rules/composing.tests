@@ -1,3 +1,4 @@
+import ./drawn { drawn_duet }
 import ./repertoire { Piece }
 
 test "the speeds that are said to close a phrase are those that do when it's danced" {
@@ -6,8 +7,20 @@ test "the speeds that are said to close a phrase are those that do when it's dan
   plan = propose(edit rng, form)
   for turns in 2..=10 {
     poses = Routine { ..plan, turns }.rehearse()
-    expect closing_turns(plan).has(turns) == poses[poses.size - 1].closes(poses[0])
+    expect closing_turns(plan, :lead).has(turns) == poses[poses.size - 1].closes(poses[0])
   }
+}
+
+test "so are the partner's, and they're all that its slider can give" {
+  var rng = random.new(each(0..12))
+  plan = drawn_duet(edit rng)
+  var closing = List<Turns>()
+  for partner_petals in 3..=8 {
+    poses = Routine { ..plan, partner_petals }.rehearse()
+    if poses[poses.size - 1].closes(poses[0]) { closing.push(partner_petals - 1) }
+  }
+
+  expect closing_turns(plan, :partner) == closing
 }
 
 test "a figure can be invented in every form, and always has something to press for" {

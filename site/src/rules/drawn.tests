@@ -4,7 +4,7 @@ import ./composing
 import ./poi { Spin }
 import ./routine { Facing, Form, Routine }
 
-// Any routine that the composer or a link can give, so long as perfect presses would close it.
+// Any solo that the composer or a link can give, so long as perfect presses would close it.
 pub fn drawn_routine(edit rng: Rng) -> Routine {
   loop {
     form = Form.all[rng.below(Form.all.size)]
@@ -19,6 +19,21 @@ pub fn drawn_routine(edit rng: Rng) -> Routine {
       partner_phrase: form.all_petals(),
     }
 
-    if composing.closing_turns(plan).has(plan.turns) { return plan }
+    if composing.closing_turns(plan, :lead).has(plan.turns) { return plan }
+  }
+}
+
+// The same for a duet.
+pub fn drawn_duet(edit rng: Rng) -> Routine {
+  solo = drawn_routine(edit rng)
+  loop {
+    plan = Routine {
+      ..solo,
+      partner_petals: 3 + rng.below(6),
+      partner_phrase: List.filled_by(solo.form.phrase_beats, _ => Spin.all[rng.below(2)]),
+    }
+
+    closes = composing.closing_turns(plan, :partner).has(plan.turns_of(:partner))
+    if plan.is_duet() and closes { return plan }
   }
 }

@@ -45,10 +45,18 @@ test "a duet is refused if its partner is left open, whether or not the lead is"
 test "a routine is refused if a slip could tangle it or leave it open" {
   // Tick 451 is the first of beat 4.
   expect checked("fourfold.PPPLPL.9.170.outward.4.3") fails Flaw.could_tangle(451..=600)
-  expect checked("sixfold.PPPL.2.175.inward.5.5") fails Flaw.could_be_open
+  expect checked("sixfold.PPPL.2.175.inward.5.5") fails Flaw.could_be_open([:lead])
 
   // Only a mix of early and late presses leaves this one open.
-  expect checked("twofold.PLLLLLLPLPLL.2.120.outward.5.8") fails Flaw.could_be_open
+  expect checked("twofold.PLLLLLLPLPLL.2.120.outward.5.8") fails Flaw.could_be_open([:lead])
+}
+
+test "a duet needs room for slips in both hands at once" {
+  // Beat 19 has the ticks from 2701 to 2850.
+  expect checked("fourfold.PLLLLL.3.200.inward.4.3.PPPPPL") fails Flaw.could_tangle(2701..=2850)
+  expect checked("fourfold.PLLLLL.3.200.inward.4.6.PPPPPL") succeeds
+  expect checked("sixfold.LLPP.4.160.outward.3.3.LPPL") fails Flaw.could_be_open([:partner])
+  expect checked("sixfold.LPPL.2.160.outward.3.6.LPPL") fails Flaw.could_be_open([:lead, :partner])
 }
 
 test "a routine with room for a slip is accepted" {

@@ -171,7 +171,7 @@ pub proof fn cues_dance_the_target(target: Frozen<Figure>) {
 
 // A player who does all that the game asks doesn't lose, whichever way each press slips.
 pub proof fn exact_presses_close_the_target(target: Frozen<Figure>, presses: [Size]) {
-  require slip.is_faultless(target.plan, presses)
+  require slip.is_faultless(target.plan, :lead, presses)
 
   claim if replay(target, presses) returns dance {
     dance.ending() == :closed

@@ -46,6 +46,13 @@ pub spec fn glides(before: Poi, after: Poi) -> Bool {
     and (after.reach, after.cord, after.turns) == (before.reach, before.cord, before.turns)
 }
 
+// Only the spin, and what the wrist has to make up, may differ.
+pub spec fn is_in_same_place(a: Poi, b: Poi) -> Bool {
+  a == Poi { ..b, spin: a.spin, owed: a.owed }
+}
+
+pub fn Poi.turned(self, steps: Int) -> Poi { Poi { ..self, step: wrap(@step + wrap(steps)) } }
+
 // The poi one tick later.
 pub fn Poi.advanced(self) -> Poi {
   claim glides(self, result) and result.spin == @spin

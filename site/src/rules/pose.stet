@@ -22,9 +22,8 @@ pub spec fn follows(before: Pose, after: Pose) -> Bool {
   poi.glides(before.lead, after.lead) and poi.glides(before.partner, after.partner)
 }
 
-// Only the lead's spin, and what its wrist has to make up, may differ.
 pub spec fn is_in_same_place(a: Pose, b: Pose) -> Bool {
-  a.partner == b.partner and a.lead == Poi { ..b.lead, spin: a.lead.spin, owed: a.lead.owed }
+  poi.is_in_same_place(a.lead, b.lead) and poi.is_in_same_place(a.partner, b.partner)
 }
 
 pub fn Pose.advanced(self) -> Pose {
@@ -68,25 +67,39 @@ pub fn Pose.is_tangled(self) -> Bool {
   @cord_gap() < clearance
 }
 
+// A poi is from `low` to `high` steps clockwise of where a pose has it.
+pub data Drift { low: Int = 0, high: Int = 0 }
+
+fn Drift.middle(self) -> Int { (@low + @high).floor_div(2) }
+
+fn Drift.halves(self) -> [Drift; 2] {
+  [Drift { ..self, high: @middle() }, Drift { ..self, low: @middle() + 1 }]
+}
+
 // A step is just under this many radians.
 const step_radians = 0.00175
 
-// Whether the cords would tangle with the lead turned by any of these steps, from `low` to `high`.
-pub fn Pose.tangles_within(self, low: Int, high: Int) -> Bool {
-  var steps = low
-  while steps <= high {
-    spare = @turned(steps).cord_gap() - clearance
-    if spare < 0.0 { return true }
+// How far a cord can be from where it is in the middle of the drift. Its light moves the furthest.
+fn Drift.sweep(self, swung: Poi) -> F64 { F64((@high - @middle()) * swung.cord) * step_radians }
 
-    // No part of a cord moves further than its light, so it takes this many steps to close the gap.
-    steps += 1 + (spare / (F64(@lead.cord) * step_radians)).floor().to_int_clamped()
+// Whether the cords would tangle with each poi at any step of its drift.
+pub fn Pose.tangles_within(self, lead: Drift, partner: Drift) -> Bool {
+  if lead.low > lead.high or partner.low > partner.high { return false }
+  spare = @turned(lead.middle(), partner.middle()).cord_gap() - clearance
+  if spare < 0.0 { return true }
+
+  // If the two cords can't close the gap between them, there's no need to look any closer.
+  (lead_sweep, partner_sweep) = (lead.sweep(@lead), partner.sweep(@partner))
+  if lead_sweep + partner_sweep <= spare { return false }
+  if lead_sweep > partner_sweep {
+    return lead.halves().any(half => @tangles_within(half, partner))
   }
 
-  false
+  partner.halves().any(half => @tangles_within(lead, half))
 }
 
-pub fn Pose.turned(self, steps: Int) -> Pose {
-  Pose { ..self, lead: Poi { ..@lead, step: wrap(@lead.step + wrap(steps)) } }
+pub fn Pose.turned(self, lead_steps: Int, partner_steps: Int) -> Pose {
+  Pose { lead: @lead.turned(lead_steps), partner: @partner.turned(partner_steps) }
 }
 
 // The shortest distance between the two cords.

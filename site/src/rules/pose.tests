@@ -94,12 +94,45 @@ test "searching a range of steps finds a tangle just when trying each one does" 
 
     // A range that stops a step short of the first tangle is clear, and one step more isn't.
     var clear_until = low
-    while clear_until < low + 3600 and not pose.turned(clear_until).is_tangled() {
+    while clear_until < low + 3600 and not pose.turned(clear_until, 0).is_tangled() {
       clear_until += 1
     }
 
-    expect not pose.tangles_within(low, clear_until - 1)
-    expect pose.tangles_within(low, clear_until) == (clear_until < low + 3600)
+    expect not pose.tangles_within(Drift { low, high: clear_until - 1 }, Drift {})
+    expect pose.tangles_within(Drift { low, high: clear_until }, Drift {})
+      == (clear_until < low + 3600)
+  }
+}
+
+test "so does searching a range for each poi" (seed: u32) {
+  set_time_limit(120s)
+  var rng = random.new(seed)
+  for _ in 0..10 {
+    arm = rng.below(3600)
+    var pose = pose_at(arm, rng.below(3600), wrap(arm + rng.below(1201) - 600), rng.below(3600))
+    pose.lead.cord = 120 + rng.below(81)
+
+    // Turning the lead until it nearly catches leaves the answer to the ends of the ranges.
+    for _ in 0..360 {
+      if 22.0 < pose.cord_gap() < 36.0 { break }
+      pose = pose.turned(10, 0)
+    }
+
+    // One range is fixed, and the other grows by a step at a time until it takes in a tangle.
+    (fixed, way) = (Drift { low: -rng.below(20), high: rng.below(20) }, 2 * rng.below(2) - 1)
+    is_lead_fixed = rng.chance(0.5)
+    for size in 0..80 {
+      grown = Drift { low: min(way * size, 0), high: max(way * size, 0) }
+      var has_tangle = false
+      for steps in fixed.low..=fixed.high {
+        (a, b) = if is_lead_fixed { (steps, way * size) } else { (way * size, steps) }
+        if pose.turned(a, b).is_tangled() { has_tangle = true }
+      }
+
+      (lead, partner) = if is_lead_fixed { (fixed, grown) } else { (grown, fixed) }
+      expect pose.tangles_within(lead, partner) == has_tangle
+      if has_tangle { break }
+    }
   }
 }
 

@@ -70,7 +70,7 @@ pub data Press { tick: Int, timing: Timing }
 pub fn judge_presses(dance: Performance) -> List<Press> {
   claim result.map(press => press.tick) == dance.presses
   claim every press in result {
-    if press.timing == :exact { slip.is_exact(dance.target.plan, press.tick) }
+    if press.timing == :exact { slip.is_exact(dance.target.plan, :lead, press.tick) }
   }
 
   var waiting = Set.of(dance.target.plan.cues(:lead)), judged = List<Press>()

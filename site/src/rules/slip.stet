@@ -2,10 +2,11 @@
 //
 // Loops turn the poi clockwise. So the dance that's furthest clockwise, at every tick, is the one
 // that goes into loops as early as it may and leaves them as late. The one that favors petals is
-// furthest the other way, and all the rest lie between those two.
+// furthest the other way, and all the rest lie between those two. A press only moves its own poi,
+// so each hand is followed by itself.
 import ./circle { steps_per_turn }
 import ./poi { Poi, Spin, Turns }
-import ./pose { Pose }
+import ./pose { Drift, Hand, Pose }
 import ./routine { Routine, is_cue, is_rehearsal }
 
 part proofs/slip
@@ -13,10 +14,11 @@ part proofs/slip
 // How early or late a press can be, and still be called exact.
 pub fn most_ticks(turns: Turns) -> Int { 100 / turns }
 
-// These are one press for each cue, in order, and each is near enough to be called exact.
-pub spec fn is_faultless(plan: Routine, presses: [Size]) -> Bool {
-  (every tick in presses { is_exact(plan, tick) })
-    and (every cue in plan.cues(:lead) {
+// These are one press for each of a hand's cues, in order, and each is near enough to be called
+// exact.
+pub spec fn is_faultless(plan: Routine, hand: Hand, presses: [Size]) -> Bool {
+  (every tick in presses { is_exact(plan, hand, tick) })
+    and (every cue in plan.cues(hand) {
       any tick in presses { plan.form.nearest_beat_tick(tick) == cue }
     })
     and every later in 0..presses.size {
@@ -26,86 +28,84 @@ pub spec fn is_faultless(plan: Routine, presses: [Size]) -> Bool {
     }
 }
 
-pub spec fn is_exact(plan: Routine, tick: Size) -> Bool {
-  is_cue(plan, :lead, plan.form.nearest_beat_tick(tick))
-    and ticks_late(plan, tick).abs() <= most_ticks(plan.turns)
+pub spec fn is_exact(plan: Routine, hand: Hand, tick: Size) -> Bool {
+  is_cue(plan, hand, plan.form.nearest_beat_tick(tick))
+    and ticks_late(plan, tick).abs() <= most_ticks(plan.turns_of(hand))
 }
 
 // Every routine has such presses, so a claim about them always says something.
-pub proof fn cues_are_faultless(plan: Routine, presses: [Size]) {
-  require presses == plan.cues(:lead)
+pub proof fn cues_are_faultless(plan: Routine, hand: Hand, presses: [Size]) {
+  require presses == plan.cues(hand)
 
-  claim is_faultless(plan, presses)
+  claim is_faultless(plan, hand, presses)
 
   prove every cue in presses { plan.form.nearest_beat_tick(cue) == cue } by {
-    beats_are_far_apart(plan, cue)
+    beats_are_far_apart(plan, hand, cue)
   }
 }
 
-// The lead is from `low` to `high` steps clockwise of where perfect presses would have it.
-pub data Drift { low: Int = 0, high: Int = 0 }
-
-// How far the lead can drift at each tick. These are the poses of the routine's perfect dance.
-pub fn drifts(plan: Routine, poses: [Pose]) -> List<Drift> {
+// How far this poi can drift at each tick. These are the poses of the routine's perfect dance.
+pub fn drifts(plan: Routine, hand: Hand, poses: [Pose]) -> List<Drift> {
   require poses.size == plan.form.ticks() + 1
 
   claim result.size == poses.size
   claim spans(
     result,
     plan,
+    hand,
     poses,
-    rehearse_favoring(:petals, plan),
-    rehearse_favoring(:loops, plan),
+    rehearse_favoring(:petals, plan, hand),
+    rehearse_favoring(:loops, plan, hand),
   )
 
-  (behind, ahead) = (rehearse_favoring(:petals, plan), rehearse_favoring(:loops, plan))
+  (behind, ahead) = (rehearse_favoring(:petals, plan, hand), rehearse_favoring(:loops, plan, hand))
   var found = List<Drift>()
   for tick, perfect in poses {
     late = ticks_late(plan, tick)
     found.push(Drift {
-      low: steps_past(perfect.lead, behind[tick], late),
-      high: steps_past(perfect.lead, ahead[tick], late),
+      low: steps_past(perfect.poi(hand), behind[tick], late),
+      high: steps_past(perfect.poi(hand), ahead[tick], late),
     })
   }
 
   found
 }
 
-fn rehearse_favoring(favored: Spin, plan: Routine) -> List<Poi> {
+fn rehearse_favoring(favored: Spin, plan: Routine, hand: Hand) -> List<Poi> {
   claim never panics
-  claim favors(favored, plan, result)
+  claim favors(favored, plan, hand, result)
 
-  var leads: List<Poi> = [plan.opening().lead]
+  var path: List<Poi> = [plan.opening().poi(hand)]
   for tick in 1..=plan.form.ticks() {
-    invariant leads.size == tick and leads[tick - 1].owed.abs() <= 3000 * tick
+    invariant path.size == tick and path[tick - 1].owed.abs() <= 3000 * tick
 
-    leads.push(lead_after(favored, plan, leads[tick - 1], tick))
+    path.push(poi_after(favored, plan, hand, path[tick - 1], tick))
   }
 
-  leads
+  path
 }
 
-fn lead_after(favored: Spin, plan: Routine, before: Poi, tick: Size) -> Poi {
-  claim result.spin == spin_favoring(favored, plan, tick)
+fn poi_after(favored: Spin, plan: Routine, hand: Hand, before: Poi, tick: Size) -> Poi {
+  claim result.spin == spin_favoring(favored, plan, hand, tick)
   claim is_wrist_move(before, result, ticks_late(plan, tick))
 
   next = before.advanced()
-  if next.spin == spin_favoring(favored, plan, tick) { return next }
+  if next.spin == spin_favoring(favored, plan, hand, tick) { return next }
   next.reversed(ticks_late(plan, tick))
 }
 
 // Near a cue, an exact press leaves a choice of spins.
-fn spin_favoring(favored: Spin, plan: Routine, tick: Size) -> Spin {
-  earlier = plan.spin_at(:lead, max(tick - most_ticks(plan.turns), 0))
-  later = plan.spin_at(:lead, min(tick + most_ticks(plan.turns), plan.form.ticks() - 1))
+fn spin_favoring(favored: Spin, plan: Routine, hand: Hand, tick: Size) -> Spin {
+  earlier = plan.spin_at(hand, max(tick - most_ticks(plan.turns_of(hand)), 0))
+  later = plan.spin_at(hand, min(tick + most_ticks(plan.turns_of(hand)), plan.form.ticks() - 1))
   if earlier == later { earlier } else { favored }
 }
 
 fn ticks_late(plan: Routine, tick: Size) -> Int { tick - plan.form.nearest_beat_tick(tick) }
 
 // Once it spins the right way, a poi is off the figure by just what its wrist owes.
-fn steps_past(perfect: Poi, lead: Poi, late: Int) -> Int {
-  claim result == drift_of(perfect, lead, late)
+fn steps_past(perfect: Poi, swung: Poi, late: Int) -> Int {
+  claim result == drift_of(perfect, swung, late)
 
-  if lead.spin == perfect.spin { -lead.owed } else { -lead.reversed(late).owed }
+  if swung.spin == perfect.spin { -swung.owed } else { -swung.reversed(late).owed }
 }

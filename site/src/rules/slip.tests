@@ -1,53 +1,75 @@
 import random
 import ./circle { wrap }
 import ./composing
-import ./drawn { drawn_routine }
+import ./drawn { drawn_duet, drawn_routine }
 import ./figure { Figure, Flaw }
 import ./notation
 
 // The slow model follows every dance that has one exact press for each cue, and no other.
-data Dancer { lead: Poi, presses: Int = 0 }
+data Dancer { swung: Poi, presses: Int = 0 }
 
 fn dancers_at(tick: Int, before: Set<Dancer>, cues: [Int]) -> Set<Dancer> {
   var after = Set<Dancer>()
   for dancer in before {
-    lead = dancer.lead.advanced()
+    swung = dancer.swung.advanced()
     cue = cues.get(dancer.presses) else 1_000_000
-    is_exact = 2 * lead.turns * (tick - cue).abs() <= 200
-    can_wait = 2 * lead.turns * (tick + 1 - cue) <= 200
+    is_exact = 2 * swung.turns * (tick - cue).abs() <= 200
+    can_wait = 2 * swung.turns * (tick + 1 - cue) <= 200
     if is_exact {
-      after.add(Dancer { lead: lead.reversed(tick - cue), presses: dancer.presses + 1 })
+      after.add(Dancer { swung: swung.reversed(tick - cue), presses: dancer.presses + 1 })
     }
 
-    if can_wait { after.add(Dancer { ..dancer, lead }) }
+    if can_wait { after.add(Dancer { ..dancer, swung }) }
   }
 
   after
 }
 
-// Also expects that the drift at each tick is exactly that of the furthest two dancers.
-fn modeled_flaw(plan: Routine) -> Flaw? {
-  (poses, cues) = (plan.rehearse(), plan.cues(:lead))
-  found = drifts(plan, poses)
-  var dancers = Set.of([Dancer { lead: poses[0].lead }])
+// By tick, the steps from the perfect pose at which those dances have this poi. It also expects
+// that the drift is exactly that of the furthest two.
+fn modeled_steps(plan: Routine, hand: Hand, poses: [Pose]) -> List<List<Int>> {
+  (found, cues) = (drifts(plan, hand, poses), plan.cues(hand))
+  var dancers = Set.of([Dancer { swung: poses[0].poi(hand) }]), by_tick: List<List<Int>> = [[0]]
   for tick in 1..poses.size {
     dancers = dancers_at(tick, dancers, cues)
-    var low = 0, high = 0
+    var reached = Set<Int>(), low = 0, high = 0
     for dancer in dancers {
-      if Pose { ..poses[tick], lead: dancer.lead }.is_tangled() { return Flaw.could_tangle(tick) }
-      steps = wrap(dancer.lead.step - poses[tick].lead.step + 1800) - 1800
+      steps = wrap(dancer.swung.step - poses[tick].poi(hand).step + 1800) - 1800
+      reached.add(steps)
       low = min(low, steps)
       high = max(high, steps)
     }
 
     expect found[tick] == Drift { low, high }
+    by_tick.push(reached.keys())
   }
 
-  for dancer in dancers {
-    if dancer.lead.step != poses[0].lead.step { return Flaw.could_be_open }
+  by_tick
+}
+
+// Tries every pose of one hand with every pose of the other, unless the partner can't get near. A
+// step moves its light by under a quarter of a unit.
+fn any_tangle(perfect: Pose, lead: [Int], partner: [Int]) -> Bool {
+  reach = 0.25 * F64(partner.map(steps => steps.abs()).max() else panic("nobody is dancing"))
+  lead.any(a => {
+    perfect.turned(a, 0).cord_gap() < 22.0 + reach
+      and partner.any(b => perfect.turned(a, b).is_tangled())
+  })
+}
+
+fn modeled_flaw(plan: Routine) -> Flaw? {
+  poses = plan.rehearse()
+  (lead, partner) = (modeled_steps(plan, :lead, poses), modeled_steps(plan, :partner, poses))
+  for tick, perfect in poses {
+    if any_tangle(perfect, lead[tick], partner[tick]) { return Flaw.could_tangle(tick) }
   }
 
-  none
+  match (lead[poses.size - 1] == [0], partner[poses.size - 1] == [0]) {
+    (true, true) => none
+    (false, true) => Flaw.could_be_open([:lead])
+    (true, false) => Flaw.could_be_open([:partner])
+    (false, false) => Flaw.could_be_open([:lead, :partner])
+  }
 }
 
 fn flaw_in(plan: Routine) -> Flaw? {
@@ -68,8 +90,35 @@ test "the check refuses what a slip can spoil, at the first tick that it can, an
     flaws.push(flaw)
   }
 
-  expect flaws.has(none) and flaws.has(Flaw.could_be_open)
+  expect flaws.has(none) and flaws.has(Flaw.could_be_open([:lead]))
   expect flaws.any(flaw => flaw is some(:could_tangle(_)))
+}
+
+test "so it does in a duet" {
+  set_time_limit(120s)
+  var rng = random.new(1), flaws = List<Flaw?>()
+  while flaws.size < 40 {
+    plan = Routine { ..drawn_duet(edit rng), partner_ahead: [2, 3, 4, 8, 9, 10][rng.below(6)] }
+    flaw = flaw_in(plan)
+    if flaw is some(:tangled(_)) { continue }
+    expect (notation.write(plan), flaw) == (notation.write(plan), modeled_flaw(plan))
+    flaws.push(flaw)
+  }
+
+  expect flaws.has(none) and flaws.has(Flaw.could_be_open([:partner]))
+  expect flaws.any(flaw => flaw is some(:could_tangle(_)))
+}
+
+test "a duet is refused though neither hand's slips could tangle it alone" {
+  set_time_limit(120s)
+  plan = notation.parse("fourfold.PLLLLL.3.200.inward.4.3.PPPPPL") else panic("bad notation")
+  poses = plan.rehearse()
+  (lead, partner) = (modeled_steps(plan, :lead, poses), modeled_steps(plan, :partner, poses))
+  for tick, perfect in poses {
+    expect not any_tangle(perfect, lead[tick], [0]) and not any_tangle(perfect, [0], partner[tick])
+  }
+
+  expect flaw_in(plan) is some(:could_tangle(_)) and flaw_in(plan) == modeled_flaw(plan)
 }
 
 test "it agrees with the model when slips pile up from cue to cue, and when there's no cue" {
@@ -80,6 +129,8 @@ test "it agrees with the model when slips pile up from cue to cue, and when ther
     "sixfold.LPLP.3.120.inward.4.3",
     "fourfold.PPPLPL.9.170.outward.4.3",
     "sixfold.PPPP.2.120.outward.3.6",
+    "sixfold.LPLP.3.120.inward.3.6.PLPL",
+    "sixfold.PPPP.2.120.outward.3.6.LLLL",
   )
   plan = notation.parse(written) else panic("bad notation")
   expect flaw_in(plan) == modeled_flaw(plan)
@@ -90,10 +141,10 @@ test "the composer's advice always makes room for a slip" (seed: u32) {
   drawn = drawn_routine(edit rng)
 
   // The slowest poi is the likeliest to be left open.
-  plan = Routine { ..drawn, turns: composing.closing_turns(drawn)[0], partner_ahead: 6 }
-  expect flaw_in(plan) is none | some(:could_be_open)
-  if flaw_in(plan) != Flaw.could_be_open { return }
-  faster = composing.closing_turns(plan).filter(turns => turns > plan.turns)
+  plan = Routine { ..drawn, turns: composing.closing_turns(drawn, :lead)[0], partner_ahead: 6 }
+  expect flaw_in(plan) is none | some(:could_be_open([:lead]))
+  if flaw_in(plan) != Flaw.could_be_open([:lead]) { return }
+  faster = composing.closing_turns(plan, :lead).filter(turns => turns > plan.turns)
   expect not faster.is_empty()
   for turns in faster { expect flaw_in(Routine { ..plan, turns }) is none }
 }

@@ -42,7 +42,8 @@ fn checked_and_danced(edit rng: random.Rng, plan: Routine) -> Text {
       :tangled(tick) => "tangled {tick}"
       :open(ends) => "open {ends.map(end => "{end.steps}").join(" ")}"
       :could_tangle(tick) => "could tangle {tick}"
-      :could_be_open => "could be open"
+      :could_be_open([:lead]) => "could be open"
+      else => panic("a solo's partner can't slip")
     }
   }
 

@@ -117,18 +117,18 @@ fn describe(plan: Routine, outcome: Review) -> Text {
       beat = plan.form.beat_number(tick)
       "{no_room} A slip could make the cords meet in beat {beat}. {spread_arms}"
     }
-    :flawed(:could_be_open) => "{no_room} A slip could leave it open. {way_to_settle(plan)}"
+    :flawed(:could_be_open(_)) => "{no_room} A slip could leave it open. {way_to_settle(plan)}"
   }
 }
 
 fn way_to_close(plan: Routine) -> Text {
-  speeds = listed(composing.closing_turns(plan)) else return "Try flipping another beat."
+  speeds = listed(composing.closing_turns(plan, :lead)) else return "Try flipping another beat."
   "It would close at {speeds} turns a lap."
 }
 
 // A faster poi's wrist makes up a slip sooner.
 fn way_to_settle(plan: Routine) -> Text {
-  faster = composing.closing_turns(plan).filter(turns => turns > plan.turns)
+  faster = composing.closing_turns(plan, :lead).filter(turns => turns > plan.turns)
   speeds = listed(faster) else return "Try flipping another beat."
   "Try {speeds} turns a lap."
 }

@@ -120,59 +120,65 @@ proof fn ends_on_target(dance: Performance) {
 proof fn spins_faultlessly(dance: Performance, presses: [Size], tick: Size) {
   spec plan = dance.target.plan
 
-  require slip.is_faultless(plan, presses) and is_cut_off(presses, dance.presses, dance.tick())
+  require slip.is_faultless(plan, :lead, presses)
+    and is_cut_off(presses, dance.presses, dance.tick())
   require tick < dance.tick()
 
-  claim dance.poses[tick].lead.spin == slip.faultless_spin(plan, presses, tick)
+  claim dance.poses[tick].lead.spin == slip.faultless_spin(plan, :lead, presses, tick)
 
   if tick > 0 { spins_faultlessly(dance, presses, tick - 1) }
   cut_off_agrees(presses, dance.presses, dance.tick(), tick)
-  slip.faultless_spin_obeys_presses(plan, presses, tick)
+  slip.faultless_spin_obeys_presses(plan, :lead, presses, tick)
   prove obeys_presses(dance.target.value, dance.presses, dance.poses, tick)
 }
 
 proof fn keeps_time_at(dance: Performance, presses: [Size], tick: Size) {
   spec plan = dance.target.plan
 
-  require slip.is_faultless(plan, presses) and is_cut_off(presses, dance.presses, dance.tick())
+  require slip.is_faultless(plan, :lead, presses)
+    and is_cut_off(presses, dance.presses, dance.tick())
   require 0 < tick <= dance.tick()
 
-  claim slip.is_next(plan, dance.poses[tick - 1], dance.poses[tick], tick)
+  claim slip.is_next(plan, :lead, dance.poses[tick - 1].lead, dance.poses[tick].lead, tick)
 
   spins_faultlessly(dance, presses, tick - 1)
-  slip.faultless_spin_is_allowed(plan, presses, tick - 1)
+  slip.faultless_spin_is_allowed(plan, :lead, presses, tick - 1)
   prove obeys_presses(dance.target.value, dance.presses, dance.poses, tick)
 }
 
 proof fn ends_within_drifts(dance: Performance, presses: [Size]) {
   spec (target, end) = (dance.target.value, dance.tick())
 
-  require slip.is_faultless(target.plan, presses) and is_cut_off(presses, dance.presses, end)
+  require slip.is_faultless(target.plan, :lead, presses) and is_cut_off(presses, dance.presses, end)
 
-  spec drift = slip.drifts(target.plan, target.poses)[end]
+  spec drift = slip.drifts(target.plan, :lead, target.poses)[end]
   claim dance.poses[0] == target.poses[0]
   claim any steps in drift.low..=drift.high {
-    slip.is_turned(dance.now(), target.poses[end], steps)
+    slip.is_turned(dance.now().lead, target.poses[end].lead, steps)
   }
 
-  prove not presses.has(0) by { slip.faultless_spin_obeys_presses(target.plan, presses, 0) }
+  prove not presses.has(0) by {
+    slip.faultless_spin_obeys_presses(target.plan, :lead, presses, 0)
+  }
+
   prove every tick in 1..dance.poses.size {
-    slip.is_next(target.plan, dance.poses[tick - 1], dance.poses[tick], tick)
+    slip.is_next(target.plan, :lead, dance.poses[tick - 1].lead, dance.poses[tick].lead, tick)
   } by {
     keeps_time_at(dance, presses, tick)
   }
 
   slip.stays_within_drifts(
     target.plan,
+    :lead,
     target.poses,
-    slip.drifts(target.plan, target.poses),
+    slip.drifts(target.plan, :lead, target.poses),
     dance.poses,
     end,
   )
 }
 
 proof fn faultless_is_in_order(plan: routine.Routine, presses: [Size]) {
-  require slip.is_faultless(plan, presses)
+  require slip.is_faultless(plan, :lead, presses)
 
   claim is_in_order(presses)
 }
@@ -180,12 +186,17 @@ proof fn faultless_is_in_order(plan: routine.Routine, presses: [Size]) {
 proof fn ends_closed(dance: Performance, presses: [Size]) {
   spec (target, end) = (dance.target.value, dance.tick())
 
-  require slip.is_faultless(target.plan, presses) and is_cut_off(presses, dance.presses, end)
+  require slip.is_faultless(target.plan, :lead, presses) and is_cut_off(presses, dance.presses, end)
   require dance.ending() is not none
 
   claim dance.ending() != :open
   claim if figure.is_searched_fully(target) { dance.ending() == :closed }
 
   ends_within_drifts(dance, presses)
-  slip.is_clear_within(dance.now(), target.poses[end], slip.drifts(target.plan, target.poses)[end])
+  slip.is_clear_within(
+    dance.now(),
+    target.poses[end],
+    slip.drifts(target.plan, :lead, target.poses)[end],
+    slip.drifts(target.plan, :partner, target.poses)[end],
+  )
 }
