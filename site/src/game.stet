@@ -30,7 +30,7 @@ pub live title = @piece?.title else "Wildflower"
 pub live link_name = @piece.map(chosen => Text(chosen.name)) else notation.write(@plan)
 pub live phase = @current.phase
 pub live plan = @current.plan()
-pub live presses = score.judge_presses(@current.dance)
+pub live presses = score.judge_presses(@current.dance, :lead)
 pub live earned = score.of(@current.dance)
 
 task keep_time {
@@ -98,7 +98,7 @@ fn put_on(chosen: Piece?, target: Frozen<Figure>) {
 // A press counts from when it was made, which is usually between two frames.
 pub fn reverse(pressed_ms: F64) {
   catch_up(pressed_ms)
-  @current.reverse()
+  @current.reverse(:lead)
   if @phase == :playing and @presses.last() is some(press) { play(music.for_press(press.timing)) }
 }
 

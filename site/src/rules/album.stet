@@ -1,14 +1,33 @@
 // The player's best take of each piece. Only its presses are saved, since its picture and its score
 // both follow from those.
 import json { Json }
-import ./performance { Performance, replay }
+import ./performance { Performance, Presses, replay }
 import ./repertoire { Piece }
 import ./score
 
-pub data Album { presses_by_piece: Map<Text, List<Int>> = Map() }
-pub Album is Json
+pub data Album {
+  // These are the lead's, which are all that a solo has.
+  presses_by_piece: Map<Text, List<Int>> = Map(),
+  partner_presses_by_piece: Map<Text, List<Int>> = Map(),
+}
 
-pub fn Album.presses(self, piece: Piece) -> List<Int>? { @presses_by_piece.get(piece.name) }
+pub Album is Json { omits_defaults = true }
+
+pub fn Album.presses(self, piece: Piece) -> Presses? {
+  Presses {
+    lead: try @presses_by_piece.get(piece.name),
+    partner: @partner_presses_by_piece.get(piece.name) else [],
+  }
+}
+
+fn Album.keep(edit self, piece: Piece, presses: Presses) {
+  @presses_by_piece[piece.name] = presses.lead
+  if presses.partner.is_empty() {
+    _ = @partner_presses_by_piece.swap_remove(piece.name)
+  } else {
+    @partner_presses_by_piece[piece.name] = presses.partner
+  }
+}
 
 // Keeps a dance that earned a star, unless there's one already that's as good.
 pub fn Album.offer(edit self, piece: Piece, dance: Performance) {
@@ -27,7 +46,7 @@ pub fn Album.offer(edit self, piece: Piece, dance: Performance) {
   }
 
   to_beat = @presses(piece).map(kept => merit(replay(dance.target, kept))) else 0
-  if merit(dance) > to_beat { @presses_by_piece[piece.name] = dance.presses }
+  if merit(dance) > to_beat { @keep(piece, dance.presses) }
 }
 
 fn merit(dance: Performance) -> Int {

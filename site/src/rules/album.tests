@@ -1,11 +1,12 @@
+import ./drawn { linked }
 import ./show { Show, Tempo }
 import ./stopwatch { Stopwatch }
 
 test "the album keeps the best take that earned a star" {
   var album = Album {}, kept = List<List<Int>?>()
   for tick in [300, 1600, 1510, 1620] {
-    album.offer(:lotus, replay(Piece.lotus.figure(), [tick]))
-    kept.push(album.presses(:lotus))
+    album.offer(:lotus, replay(Piece.lotus.figure(), Presses { lead: [tick] }))
+    kept.push(album.presses(:lotus)?.lead)
   }
 
   expect kept == [none, some([1600]), some([1510]), some([1510])]
@@ -14,13 +15,14 @@ test "the album keeps the best take that earned a star" {
 
 test "an equal take doesn't replace the first, and one piece's take leaves another's alone" {
   var album = Album {}
-  album.offer(:lotus, replay(Piece.lotus.figure(), [1510]))
-  album.offer(:lily, replay(Piece.lily.figure(), [900, 2700]))
-  album.offer(:lotus, replay(Piece.lotus.figure(), [1500]))
-  expect album.presses(:lotus) == [1510] and album.presses(:lily) == [900, 2700]
+  album.offer(:lotus, replay(Piece.lotus.figure(), Presses { lead: [1510] }))
+  album.offer(:lily, replay(Piece.lily.figure(), Presses { lead: [900, 2700] }))
+  album.offer(:lotus, replay(Piece.lotus.figure(), Presses { lead: [1500] }))
+  expect album.presses(:lotus) == Presses { lead: [1510] }
+  expect album.presses(:lily) == Presses { lead: [900, 2700] }
 }
 
-test "any presses that were saved by hand still replay to an ending" (presses: List<Int>) {
+test "any presses that were saved by hand still replay to an ending" (presses: Presses) {
   expect replay(Piece.lily.figure(), presses).ending() is not none
 }
 
@@ -41,7 +43,7 @@ fn played(piece: Piece, moves: [Move]) -> Performance {
         current.catch_up(edit watch, now_ms, tempo)
         watch.mark_frame(now_ms)
       }
-      :press => current.reverse()
+      :press => current.reverse(:lead)
       :pause => current.pause()
       :resume => current.resume()
       :change_tempo(chosen) => tempo = chosen
@@ -53,7 +55,7 @@ fn played(piece: Piece, moves: [Move]) -> Performance {
 
 fn saved_and_replayed(piece: Piece, dance: Performance) -> Performance {
   var album = Album {}
-  album.presses_by_piece[piece.name] = dance.presses
+  album.keep(piece, dance.presses)
   presses = json.decode<Album>(json.encode(album)).presses(piece) else panic("the take was lost")
   replay(piece.figure(), presses)
 }
@@ -67,6 +69,14 @@ test "a take replays with presses on its first tick, twice in one tick, and afte
   dance = played(:lotus, [
     :press, :frames(3, 50), :press, :press, :pause, :press, :resume, :frames(16, 100), :press,
   ])
-  expect dance.presses == [0, 90, 90, 150]
+  expect dance.presses.lead == [0, 90, 90, 150]
   expect saved_and_replayed(:lotus, dance) == dance
+}
+
+test "a duet's take keeps both hands' presses, beside a solo's that was saved before duets" {
+  var album = json.decode<Album>(`{"presses_by_piece":{"lotus":[1600]}}`)
+  presses = Presses { lead: [900, 2700], partner: [605, 2400] }
+  album.offer(:lily, replay(linked("single.LLLPPPPPPLLL.4.190.inward.5.7.PPLLLLLLPPPP"), presses))
+  reread = json.decode<Album>(json.encode(album))
+  expect reread.presses(:lily) == presses and reread.presses(:lotus) == Presses { lead: [1600] }
 }

@@ -1,8 +1,14 @@
 // Inputs that several of the rules' tests share.
 import random { Rng }
 import ./composing
+import ./figure { Figure }
+import ./notation
 import ./poi { Spin }
 import ./routine { Facing, Form, Routine }
+
+pub fn linked(written: Str) -> Frozen<Figure> {
+  Frozen.of(Figure.check(notation.parse(written) else panic("bad notation")))
+}
 
 // Any solo that the composer or a link can give, so long as perfect presses would close it.
 pub fn drawn_routine(edit rng: Rng) -> Routine {

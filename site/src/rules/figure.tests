@@ -1,7 +1,7 @@
 import random
-import ./drawn { drawn_routine }
+import ./drawn { drawn_duet, drawn_routine }
 import ./notation
-import ./performance { Ending, replay }
+import ./performance { Ending, Presses, replay }
 import ./score
 
 fn checked(text: Str) -> Figure {
@@ -73,8 +73,8 @@ test "a routine with room for a slip is accepted" {
 fn ending_with(target: Figure, slips: [Int]) -> Ending? {
   var presses = target.plan.cues(:lead)
   for i, edit tick in presses { tick += slips[i] }
-  dance = replay(Frozen.of(target), presses)
-  expect score.judge_presses(dance).all(press => press.timing == :exact)
+  dance = replay(Frozen.of(target), Presses { lead: presses })
+  expect score.judge_presses(dance, :lead).all(press => press.timing == :exact)
   dance.ending()
 }
 
@@ -102,4 +102,29 @@ test "on any figure, one exact press for each cue closes it" (seed: u32) {
       expect (written, ending_with(target, slips)) == (written, some(Ending.closed))
     }
   }
+}
+
+test "on any duet, one exact press for each cue of each hand closes it" (seed: u32) {
+  set_time_limit(120s)
+  var rng = random.new(seed)
+  for _ in 0..3 {
+    plan = drawn_duet(edit rng)
+    target = Frozen.of(Figure.check(plan) catch _ { continue })
+    for _ in 0..3 {
+      lead = exact_presses(edit rng, plan, :lead)
+      dance = replay(target, Presses { lead, partner: exact_presses(edit rng, plan, :partner) })
+      for hand in Hand.all {
+        expect score.judge_presses(dance, hand).all(press => press.timing == :exact)
+      }
+
+      written = notation.write(plan)
+      expect (written, dance.ending()) == (written, some(Ending.closed))
+    }
+  }
+}
+
+// Most of these slip as far as an exact press can.
+fn exact_presses(edit rng: random.Rng, plan: Routine, hand: Hand) -> List<Int> {
+  most = 100 / plan.turns_of(hand)
+  plan.cues(hand).map(cue => cue + (rng.below(6 * most + 1) - 3 * most).clamp(-most, most))
 }

@@ -1,18 +1,30 @@
 // One attempt at a figure: every pose so far, and the ticks at which the player pressed.
 import ./figure { Figure }
-import ./pose { Pose, follows }
-import ./routine
+import ./poi { Poi }
+import ./pose { Hand, Pose, follows }
+import ./routine { Routine }
 import ./slip
 
 part proofs/performance
 
 pub type Ending = closed | open | tangled
 
+// The ticks at which each poi is reversed. Within a tick, it doesn't matter which comes first.
+pub data Presses { lead: List<Int> = [], partner: List<Int> = [] }
+
+pub fn Presses.ticks(self, hand: Hand) -> [Int] {
+  if hand == :lead { @lead } else { @partner }
+}
+
+pub fn on_cue(plan: Routine) -> Presses {
+  Presses { lead: plan.cues(:lead), partner: plan.cues(:partner) }
+}
+
 pub type Performance {
   pub readonly target: Frozen<Figure>,
   // These are by tick, so the last is the present.
   pub readonly poses: List<Pose>,
-  pub readonly presses: List<Int> = [],
+  pub readonly presses: Presses = Presses {},
 }
   claim 1 <= @poses.size <= @target.poses.size
   // Whenever the player presses, no light jumps, no arm falters and no cord changes its length.
@@ -20,16 +32,28 @@ pub type Performance {
   // A dance never carries on through a tangle.
   claim every tick in 0..@poses.size - 1 { not @poses[tick].is_tangled() }
   // The presses are in order, and none was made once the dance had ended.
-  claim is_in_order(@presses)
-  claim every tick in @presses {
-    0 <= tick < @poses.size and tick < @target.poses.size - 1 and not @poses[tick].is_tangled()
-  }
-  // Nothing but the presses shapes a dance.
-  claim every tick in 0..@poses.size { obeys_presses(@target.value, @presses, @poses, tick) }
+  claim is_take(@target.plan, @presses)
+  claim were_in_time(@target.value, @presses.lead, @poses)
+  claim were_in_time(@target.value, @presses.partner, @poses)
+  // Nothing but its own presses shapes a poi's path.
+  claim is_shaped_by(@target.value, :lead, @presses.lead, @poses)
+  claim is_shaped_by(@target.value, :partner, @presses.partner, @poses)
+
+spec fn is_take(plan: Routine, presses: Presses) -> Bool {
+  is_in_order(presses.lead)
+    and is_in_order(presses.partner)
+    and (plan.is_duet() or presses.partner.is_empty())
+}
 
 spec fn is_in_order(ticks: [Int]) -> Bool {
-  every later in 0..ticks.size {
+  (every tick in ticks { tick >= 0 }) and every later in 0..ticks.size {
     every earlier in 0..later { ticks[earlier] <= ticks[later] }
+  }
+}
+
+spec fn were_in_time(target: Figure, presses: [Int], poses: [Pose]) -> Bool {
+  every tick in presses {
+    0 <= tick < poses.size and tick < target.poses.size - 1 and not poses[tick].is_tangled()
   }
 }
 
@@ -38,23 +62,36 @@ spec fn reverses_at(presses: [Int], tick: Int) -> Bool {
   presses.count(press => press == tick) % 2 == 1
 }
 
-spec fn obeys_presses(target: Figure, presses: [Int], poses: [Pose], tick: Int) -> Bool {
-  require 0 <= tick < poses.size <= target.poses.size
+spec fn is_shaped_by(target: Figure, hand: Hand, presses: [Int], poses: [Pose]) -> Bool {
+  require poses.size <= target.poses.size
 
-  arrived = if tick == 0 { target.poses[0] } else { poses[tick - 1].advanced() }
-  if not reverses_at(presses, tick) { return poses[tick] == arrived }
-  is_reversal(arrived, poses[tick], tick - target.plan.form.nearest_beat_tick(tick))
+  every tick in 0..poses.size { obeys_presses(target, hand, presses, poses, tick) }
 }
 
-spec fn is_reversal(before: Pose, after: Pose, ticks_late: Int) -> Bool {
-  pose.is_in_same_place(before, after)
-    and after.lead.spin != before.lead.spin
-    and after.lead.owed
-      == before.lead.owed + 2 * after.lead.spin.sign * before.lead.turns * ticks_late
+spec fn obeys_presses(
+  target: Figure,
+  hand: Hand,
+  presses: [Int],
+  poses: [Pose],
+  tick: Int,
+) -> Bool {
+  require 0 <= tick < poses.size <= target.poses.size
+
+  arrived = if tick == 0 { target.poses[0].poi(hand) } else { poses[tick - 1].poi(hand).advanced() }
+  if not reverses_at(presses, tick) { return poses[tick].poi(hand) == arrived }
+  is_reversal(arrived, poses[tick].poi(hand), tick - target.plan.form.nearest_beat_tick(tick))
+}
+
+spec fn is_reversal(before: Poi, after: Poi, ticks_late: Int) -> Bool {
+  poi.is_in_same_place(before, after)
+    and after.spin != before.spin
+    and after.owed == before.owed + 2 * after.spin.sign * before.turns * ticks_late
 }
 
 pub fn Performance.new(target: Frozen<Figure>) -> Performance {
-  claim result.target == target and result.poses == [target.poses[0]] and result.presses.is_empty()
+  claim result.target == target
+    and result.poses == [target.poses[0]]
+    and result.presses == Presses {}
 
   Performance { target, poses: [target.poses[0]] }
 }
@@ -64,8 +101,11 @@ pub fn Performance.now(self) -> Pose { @poses[@tick()] }
 
 // None while the dance is still going.
 pub fn Performance.ending(self) -> Ending? {
-  spec is_home =
-    @now().lead.arm_step == @poses[0].lead.arm_step and @now().lead.step == @poses[0].lead.step
+  spec is_home = every hand: Hand {
+    @now().poi(hand).arm_step == @poses[0].poi(hand).arm_step
+      and @now().poi(hand).step == @poses[0].poi(hand).step
+  }
+
   spec has_tangled = any moment in @poses { moment.is_tangled() }
   claim (result == :tangled) == has_tangled
   claim (result == :closed) == (@poses.size == @target.poses.size and is_home and not has_tangled)
@@ -89,30 +129,38 @@ pub fn Performance.advance_to(edit self, tick: Int) {
   claim @tick() >= tick or @ending() is not none
   claim @tick() <= max(tick, old @tick())
 
-  // Only a press changes the spin.
-  claim @now().lead.spin == old @now().lead.spin
+  // Only a press changes a spin.
+  claim @now().lead.spin == old @now().lead.spin and @now().partner.spin == old @now().partner.spin
 
   while @tick() < tick and @ending() is none { @poses.push(@now().advanced()) }
 }
 
-pub fn Performance.reverse(edit self) {
+// In a solo, a press for the partner does nothing.
+pub fn Performance.reverse(edit self, hand: Hand) {
+  spec counts = old @ending() is none and (old @target).plan.is_played(hand)
   claim @target == old @target and @poses.size == old @poses.size
   claim @ending() == old @ending()
-  claim @presses == if @ending() is none { old @presses + [@tick()] } else { old @presses }
-  claim (@now().lead.spin != old @now().lead.spin) == (old @ending() is none)
-  claim identical(@now().lead.light(), old @now().lead.light())
-  claim @now().lead.cord == old @now().lead.cord and @now().partner == old @now().partner
+  claim if counts {
+    @presses.ticks(hand) == (old @presses).ticks(hand) + [@tick()]
+  } else {
+    identical(self, old self)
+  }
 
-  // What has been drawn stays as it was.
+  claim (@now().poi(hand).spin != (old @now()).poi(hand).spin) == counts
+  claim identical(@now().poi(hand).light(), (old @now()).poi(hand).light())
+  claim pose.is_in_same_place(@now(), old @now())
+
+  // The other poi and what has been drawn stay as they were.
+  claim @now().poi(hand.other()) == (old @now()).poi(hand.other())
+  claim @presses.ticks(hand.other()) == (old @presses).ticks(hand.other())
   claim every tick in 0..@tick() { @poses[tick] == (old @poses)[tick] }
 
-  if @ending() is not none { return }
+  if @ending() is not none or not @target.plan.is_played(hand) { return }
   tick = @tick()
-  @poses[tick].lead = @now().lead.reversed(tick - @nearest_beat_tick(tick))
-  @presses.push(tick)
-  prove every at in 0..@poses.size { obeys_presses(@target.value, @presses, @poses, at) } by {
-    press_is_obeyed(@target.value, old @presses, old @poses, @poses, at)
-  }
+  @poses[tick] = @now().reversed(hand, tick - @nearest_beat_tick(tick))
+  if hand == :lead { @presses.lead.push(tick) } else { @presses.partner.push(tick) }
+  proof press_is_obeyed(@target.value, hand, (old @presses).ticks(hand), old @poses, @poses)
+  proof path_is_kept(@target.value, hand.other(), @presses.ticks(hand.other()), old @poses, @poses)
 }
 
 pub fn Performance.nearest_beat_tick(self, tick: Size) -> Int {
@@ -120,27 +168,43 @@ pub fn Performance.nearest_beat_tick(self, tick: Size) -> Int {
 }
 
 // Dances to the end, with a press at each of these ticks.
-pub fn replay(target: Frozen<Figure>, presses: [Int]) -> Performance {
+pub fn replay(target: Frozen<Figure>, presses: Presses) -> Performance {
   claim result.target == target and result.ending() is not none
-  claim if is_take(presses) { is_cut_off(presses, result.presses, result.tick()) }
+  claim if is_take(target.plan, presses) { has_made(result, presses) }
 
-  var dance = Performance(target)
-  for done, tick in presses {
-    invariant if is_take(presses) {
-      is_cut_off(presses, dance.presses, dance.tick())
-        and (dance.presses.size == done or dance.ending() is not none)
+  (lead, partner) = (presses.lead, presses.partner)
+  var dance = Performance(target), leads_done = 0, partners_done = 0
+  while leads_done < lead.size or partners_done < partner.size {
+    invariant 0 <= leads_done <= lead.size and 0 <= partners_done <= partner.size
+    invariant dance.target == target
+    invariant if is_take(target.plan, presses) {
+      has_made(dance, presses)
+        and (dance.ending() is not none
+          or (dance.presses.lead.size == leads_done
+            and dance.presses.partner.size == partners_done))
     }
 
-    dance.advance_to(tick)
-    dance.reverse()
+    is_lead_next = partners_done == partner.size
+      or (leads_done < lead.size and lead[leads_done] <= partner[partners_done])
+    if is_lead_next {
+      dance.advance_to(lead[leads_done])
+      dance.reverse(:lead)
+      leads_done += 1
+    } else {
+      dance.advance_to(partner[partners_done])
+      dance.reverse(:partner)
+      partners_done += 1
+    }
   }
 
   dance.advance_to(target.plan.form.ticks())
   dance
 }
 
-spec fn is_take(presses: [Int]) -> Bool {
-  is_in_order(presses) and every tick in presses { tick >= 0 }
+// The dance has all of these presses that come before its present, and no others.
+spec fn has_made(dance: Performance, presses: Presses) -> Bool {
+  is_cut_off(presses.lead, dance.presses.lead, dance.tick())
+    and is_cut_off(presses.partner, dance.presses.partner, dance.tick())
 }
 
 // These are the first of the presses, and none of the others comes before `tick`.
@@ -160,25 +224,51 @@ pub proof fn presses_replay_the_dance(dance: Performance) {
   end_alike(dance, again)
 }
 
+// Whatever is done with the other hand, the same presses give a poi the same path.
+pub proof fn hands_are_independent(dance: Performance, other: Performance, hand: Hand, tick: Size) {
+  require other.target == dance.target and other.presses.ticks(hand) == dance.presses.ticks(hand)
+  require tick <= dance.tick() and tick <= other.tick()
+
+  claim other.poses[tick].poi(hand) == dance.poses[tick].poi(hand)
+
+  agree_at(dance, other, hand, tick)
+}
+
+// So a solo's partner never costs the player a traced tick, a ring or the close.
+pub proof fn partner_dances_a_solo_alone(dance: Performance, tick: Size) {
+  require not dance.target.plan.is_duet() and tick <= dance.tick()
+
+  claim dance.poses[tick].partner == dance.target.poses[tick].partner
+  claim dance.target.plan.cues(:partner).is_empty()
+
+  cues_are_a_take(dance.target.plan)
+  is_on_target_at(dance, :partner, tick)
+}
+
 // Any figure can be danced perfectly, whether it's from the repertoire, the composer or a link.
 pub proof fn cues_dance_the_target(target: Frozen<Figure>) {
-  spec dance = replay(target, target.plan.cues(:lead))
+  spec dance = replay(target, on_cue(target.plan))
   claim dance.poses == target.poses and dance.ending() == :closed
-  claim dance.presses == target.plan.cues(:lead)
+  claim dance.presses == on_cue(target.plan)
 
+  cues_are_a_take(target.plan)
   ends_on_target(dance)
 }
 
 // A player who does all that the game asks doesn't lose, whichever way each press slips.
-pub proof fn exact_presses_close_the_target(target: Frozen<Figure>, presses: [Size]) {
-  require slip.is_faultless(target.plan, :lead, presses)
+pub proof fn exact_presses_close_the_target(target: Frozen<Figure>, presses: Presses) {
+  require is_faultless(target.plan, presses)
 
   claim if replay(target, presses) returns dance {
     dance.ending() == :closed
       or (dance.ending() == :tangled and not figure.is_searched_fully(target.value))
   }
 
-  prove is_in_order(presses) by { faultless_is_in_order(target.plan, presses) }
-
+  faultless_is_a_take(target.plan, presses)
   if replay(target, presses) returns dance { ends_closed(dance, presses) }
+}
+
+spec fn is_faultless(plan: Routine, presses: Presses) -> Bool {
+  slip.is_faultless(plan, :lead, presses.lead)
+    and slip.is_faultless(plan, :partner, presses.partner)
 }

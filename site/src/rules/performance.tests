@@ -1,18 +1,19 @@
 import ./composing
+import ./drawn { linked }
 import ./notation
 import ./repertoire { Piece }
 
 test "pressing on every cue dances the target, pose for pose" {
   for piece in Piece.all {
     target = piece.figure()
-    dance = replay(target, target.plan.cues(:lead))
+    dance = replay(target, on_cue(target.plan))
     expect dance.poses == target.poses and dance.ending() == :closed
   }
 }
 
 test "pressing on every cue dances an invented figure too" (seed: u32) {
   target = Frozen.of(composing.invent(seed))
-  dance = replay(target, target.plan.cues(:lead))
+  dance = replay(target, on_cue(target.plan))
   expect dance.poses == target.poses and dance.ending() == :closed
 }
 
@@ -20,8 +21,10 @@ test "a linked figure can be danced with a cue on every beat, or with none" {
   (written, cues) =
     each(("fivefold.LPLPLPLP.10.120.inward.8.6", 39), ("sixfold.PPPP.2.120.outward.3.6", 0))
   target = Frozen.of(Figure.check(notation.parse(written) else panic("bad notation")))
-  dance = replay(target, target.plan.cues(:lead))
-  expect dance.presses.size == cues and dance.poses == target.poses and dance.ending() == :closed
+  dance = replay(target, on_cue(target.plan))
+  expect dance.presses.lead.size == cues
+    and dance.poses == target.poses
+    and dance.ending() == :closed
 }
 
 test "every piece still closes with each press a quarter of a beat out" {
@@ -34,18 +37,19 @@ test "every piece still closes with each press a quarter of a beat out" {
       tick += slip * (if i % 2 == 0 { even_side } else { odd_side })
     }
 
-    expect (piece, replay(target, presses).ending()) == (piece, some(Ending.closed))
+    expect (piece, replay(target, Presses { lead: presses }).ending())
+      == (piece, some(Ending.closed))
   }
 }
 
 test "a press on the wrong beat can leave the figure open" {
   // One beat of loops and 23 of petals leave the poi a quarter turn from its start.
-  expect replay(Piece.dogwood.figure(), [150]).ending() == :open
+  expect replay(Piece.dogwood.figure(), Presses { lead: [150] }).ending() == :open
 }
 
 test "a tangle stops the dance, and later presses do nothing" {
-  dance = replay(Piece.dahlia.figure(), [7000, 7100])
-  expect dance.ending() == :tangled and dance.tick() < 7000 and dance.presses.is_empty()
+  dance = replay(Piece.dahlia.figure(), Presses { lead: [7000, 7100] })
+  expect dance.ending() == :tangled and dance.tick() < 7000 and dance.presses.lead.is_empty()
 }
 
 test "however the player presses, a light moves under 8 units a tick on a taut cord" (
@@ -54,7 +58,7 @@ test "however the player presses, a light moves under 8 units a tick on a taut c
   var dance = Performance(Piece.frost.figure())
   for gap in gaps {
     dance.advance_to(dance.tick() + gap)
-    dance.reverse()
+    dance.reverse(:lead)
   }
 
   for tick in 1..dance.poses.size {
@@ -62,4 +66,41 @@ test "however the player presses, a light moves under 8 units a tick on a taut c
     expect (lead.light() - dance.poses[tick - 1].lead.light()).length() < 8.0
     expect (lead.light() - lead.hand()).length().is_near(180.0, 1e-9)
   }
+}
+
+// The arms are opposite each other, so no press can tangle it.
+const open_duet = "threefold.LLLLLPPP.4.190.outward.3.6.PPPPPLLL"
+
+test "pressing on both hands' cues dances a duet, even if they fall on the same ticks" {
+  target = linked(each(open_duet, "single.LLLPPPPPPLLL.4.190.inward.5.7.PPLLLLLLPPPP"))
+  dance = replay(target, on_cue(target.plan))
+  expect dance.poses == target.poses and dance.ending() == :closed
+}
+
+test "in a duet, each poi goes just where it would with only its own presses" (
+  moves: List<(u8, Hand)>,
+) {
+  target = linked(open_duet)
+  var dance = Performance(target)
+  for (gap, hand) in moves {
+    dance.advance_to(dance.tick() + gap / 2 * 4)
+    dance.reverse(hand)
+  }
+
+  dance.advance_to(7200)
+  expect replay(target, dance.presses) == dance
+  lead_alone = replay(target, Presses { lead: dance.presses.lead })
+  partner_alone = replay(target, Presses { partner: dance.presses.partner })
+  for tick in 1..=7200 {
+    (before, now) = (dance.poses[tick - 1].partner, dance.poses[tick].partner)
+    expect dance.poses[tick].lead == lead_alone.poses[tick].lead
+    expect now == partner_alone.poses[tick].partner
+    expect (now.light() - before.light()).length() < 1.0 and now.cord == 125
+  }
+}
+
+test "in a solo, a press for the partner does nothing" {
+  target = Piece.lotus.figure()
+  expect replay(target, Presses { lead: [1500], partner: [0, 700, 1500] })
+    == replay(target, Presses { lead: [1500] })
 }

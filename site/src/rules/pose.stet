@@ -12,6 +12,10 @@ pub table Hand | noun: Str {
   partner      | "partner"
 }
 
+pub fn Hand.other(self) -> Hand {
+  if self == :lead { :partner } else { :lead }
+}
+
 pub data Pose { lead: Poi, partner: Poi }
 
 pub fn Pose.poi(self, hand: Hand) -> Poi {
@@ -30,6 +34,13 @@ pub fn Pose.advanced(self) -> Pose {
   claim follows(self, result)
 
   Pose { lead: @lead.advanced(), partner: @partner.advanced() }
+}
+
+pub fn Pose.reversed(self, hand: Hand, ticks_late: Int) -> Pose {
+  match hand {
+    :lead => Pose { ..self, lead: @lead.reversed(ticks_late) }
+    :partner => Pose { ..self, partner: @partner.reversed(ticks_late) }
+  }
 }
 
 pub fn Pose.closes(self, start: Pose) -> Bool {

@@ -62,10 +62,14 @@ pub fn Form.all_petals(self) -> List<Spin> { List.filled(@phrase_beats, Spin.pet
 
 pub fn Routine.is_duet(self) -> Bool { @partner_phrase.has(:loops) }
 
-// The hands whose poi the player reverses.
-pub fn Routine.hands(self) -> List<Hand> {
-  if @is_duet() { [:lead, :partner] } else { [:lead] }
+// Whether the player reverses this poi.
+pub fn Routine.is_played(self, hand: Hand) -> Bool {
+  claim result == (hand == :lead or any spin in @partner_phrase { spin != :petals })
+
+  hand == :lead or @is_duet()
 }
+
+pub fn Routine.played_hands(self) -> List<Hand> { Hand.all.filter(hand => @is_played(hand)) }
 
 pub fn Routine.phrase_of(self, hand: Hand) -> [Spin] {
   if hand == :lead { @phrase } else { @partner_phrase }

@@ -2,9 +2,10 @@
 import ./circle { steps_between }
 import ./performance { Ending, Performance }
 import ./poi { Turns }
+import ./pose { Hand }
 import ./slip
 
-// The light is on the figure while its cord is within 20° of the target's.
+// A light is on the figure while its cord is within 20° of the target's.
 const tolerance_steps = 200
 
 pub const percent_for_star = [70, 90, 98]
@@ -35,7 +36,7 @@ pub fn Score.stars(self) -> Int {
   percent_for_star.count(needed => @percent_traced >= needed)
 }
 
-// Rounds down, so 100 means that the light never left the figure.
+// Rounds down, so 100 means that neither light ever left its figure.
 fn percent_traced(dance: Performance) -> Int {
   claim 0 <= result <= 100
   claim (result == 100)
@@ -47,8 +48,10 @@ fn percent_traced(dance: Performance) -> Int {
     invariant (traced == tick - 1)
       == every earlier in 1..tick { is_within_20_degrees(dance, earlier) }
 
-    apart = steps_between(dance.poses[tick].lead.step, dance.target.poses[tick].lead.step)
-    if apart <= tolerance_steps { traced += 1 }
+    (moment, target) = (dance.poses[tick], dance.target.poses[tick])
+    lead_apart = steps_between(moment.lead.step, target.lead.step)
+    partner_apart = steps_between(moment.partner.step, target.partner.step)
+    if max(lead_apart, partner_apart) <= tolerance_steps { traced += 1 }
   }
 
   traced * 100 / dance.target.plan.form.ticks()
@@ -57,8 +60,10 @@ fn percent_traced(dance: Performance) -> Int {
 spec fn is_within_20_degrees(dance: Performance, tick: Int) -> Bool {
   require 0 <= tick < dance.poses.size
 
-  apart = steps_between(dance.poses[tick].lead.step, dance.target.poses[tick].lead.step)
-  apart * 360 <= 20 * circle.steps_per_turn
+  every hand: Hand {
+    steps_between(dance.poses[tick].poi(hand).step, dance.target.poses[tick].poi(hand).step) * 360
+      <= 20 * circle.steps_per_turn
+  }
 }
 
 // A stray press is one that no cue asked for.
@@ -66,18 +71,18 @@ pub type Timing = exact | early | late | stray
 
 pub data Press { tick: Int, timing: Timing }
 
-// Each cue is answered by the first press that's nearer to it than to any other beat.
-pub fn judge_presses(dance: Performance) -> List<Press> {
-  claim result.map(press => press.tick) == dance.presses
+// Each cue is answered by its own hand's first press that's nearer to it than to any other beat.
+pub fn judge_presses(dance: Performance, hand: Hand) -> List<Press> {
+  claim result.map(press => press.tick) == dance.presses.ticks(hand)
   claim every press in result {
-    if press.timing == :exact { slip.is_exact(dance.target.plan, :lead, press.tick) }
+    if press.timing == :exact { slip.is_exact(dance.target.plan, hand, press.tick) }
   }
 
-  var waiting = Set.of(dance.target.plan.cues(:lead)), judged = List<Press>()
-  for tick in dance.presses {
+  var waiting = Set.of(dance.target.plan.cues(hand)), judged = List<Press>()
+  for tick in dance.presses.ticks(hand) {
     beat_tick = dance.nearest_beat_tick(tick)
     timing = if waiting.has(beat_tick) {
-      timing_of(tick - beat_tick, dance.target.plan.turns)
+      timing_of(tick - beat_tick, dance.target.plan.turns_of(hand))
     } else {
       :stray
     }
@@ -101,19 +106,31 @@ fn timing_of(ticks_late: Int, turns: Turns) -> Timing {
 // Counts the cues that went by with no press.
 fn missed_cues(dance: Performance) -> Int {
   claim if dance.ending() == :closed {
-    (result == 0) == every cue in dance.target.plan.cues(:lead) { is_answered(dance, cue) }
+    (result == 0) == every hand: Hand {
+      every cue in dance.target.plan.cues(hand) { is_answered(dance, hand, cue) }
+    }
+  }
+
+  missed_by(dance, :lead) + missed_by(dance, :partner)
+}
+
+fn missed_by(dance: Performance, hand: Hand) -> Int {
+  claim result >= 0
+  claim if dance.ending() == :closed {
+    (result == 0) == every cue in dance.target.plan.cues(hand) { is_answered(dance, hand, cue) }
   }
 
   spec form = dance.target.plan.form
   prove form.nearest_beat_tick(form.ticks()) == form.ticks() by { cases form }
-  passed = dance.target.plan.cues(:lead).filter(cue => cue < dance.nearest_beat_tick(dance.tick()))
-  prove passed == dance.target.plan.cues(:lead) or dance.ending() != :closed
-  passed.count(cue => not is_answered(dance, cue))
+  passed = dance.target.plan.cues(hand).filter(cue => cue < dance.nearest_beat_tick(dance.tick()))
+  prove passed == dance.target.plan.cues(hand) or dance.ending() != :closed
+  passed.count(cue => not is_answered(dance, hand, cue))
 }
 
-fn is_answered(dance: Performance, cue: Int) -> Bool {
-  claim result
-    == any tick in dance.presses { dance.target.plan.form.nearest_beat_tick(tick) == cue }
+fn is_answered(dance: Performance, hand: Hand, cue: Int) -> Bool {
+  claim result == any tick in dance.presses.ticks(hand) {
+    dance.target.plan.form.nearest_beat_tick(tick) == cue
+  }
 
-  dance.presses.any(tick => dance.nearest_beat_tick(tick) == cue)
+  dance.presses.ticks(hand).any(tick => dance.nearest_beat_tick(tick) == cue)
 }

@@ -1,8 +1,8 @@
 // The course of a show: a demonstration, a count-in, the player's dance, and then its picture.
 // This turns milliseconds into ticks, and knows nothing of the page.
 import ./figure { Figure }
-import ./performance { Performance, carries_on }
-import ./pose { Pose, follows }
+import ./performance { Performance, Presses, carries_on }
+import ./pose { Hand, Pose, follows }
 import ./routine { Routine }
 import ./stopwatch { Stopwatch }
 
@@ -73,7 +73,7 @@ pub fn Show.poses(self) -> [Pose] {
 
 pub fn Show.begin(edit self) {
   claim @dance.target == old @dance.target and @phase == :counting
-  claim @poses() == [@plan().opening()] and @dance.presses.is_empty()
+  claim @poses() == [@plan().opening()] and @dance.presses == Presses {}
 
   self = Show {
     dance: Performance(@dance.target),
@@ -97,16 +97,18 @@ pub fn Show.resume(edit self) {
   @beats_to_go = count_in_beats
 }
 
-pub fn Show.reverse(edit self) {
-  claim if old @phase != :playing { identical(self, old self) }
-  claim (@dance.now().lead.spin != old @dance.now().lead.spin) == (old @phase == :playing)
+pub fn Show.reverse(edit self, hand: Hand) {
+  spec counts = old @phase == :playing and (old @plan()).is_played(hand)
+  claim if not counts { identical(self, old self) }
+  claim (@dance.now().poi(hand).spin != (old @dance.now()).poi(hand).spin) == counts
+  claim @dance.now().poi(hand.other()) == (old @dance.now()).poi(hand.other())
   claim @phase == old @phase and @dance.target == old @dance.target
 
   // Nothing on the stage moves, in the present or in the trail.
   claim @poses().size == old @poses().size
   claim every tick, moment in @poses() { pose.is_in_same_place(moment, (old @poses())[tick]) }
 
-  if @phase == :playing { @dance.reverse() }
+  if @phase == :playing { @dance.reverse(hand) }
 }
 
 // This is the only way for the page to move a show on, for a frame or for a press.
@@ -179,8 +181,10 @@ fn Show.ticks_in(self, beats: F64) -> F64 { beats * F64(@plan().form.ticks_per_b
 fn nearest_tick(clock: F64) -> Int { clock.round().to_int_clamped() }
 
 // At a steady tempo a poi takes a second and a half to go round, unless that would rush the beats.
+// In a duet, that's the faster poi.
 pub fn beat_ms(plan: Routine) -> F64 {
   claim 500.0 <= result <= 3000.0
 
-  max(1500.0 * F64(plan.turns * plan.form.laps) / F64(plan.form.beats()), 500.0)
+  turns = if plan.is_duet() { max(plan.turns, plan.turns_of(:partner)) } else { plan.turns }
+  max(1500.0 * F64(turns * plan.form.laps) / F64(plan.form.beats()), 500.0)
 }

@@ -1,3 +1,4 @@
+import ./drawn { linked }
 import ./repertoire { Piece }
 
 // A beat of the Lotus is 750 ms and 300 ticks.
@@ -20,12 +21,12 @@ test "nothing moves or reverses in a pause, or in the count-in after it" {
   var show = lotus_under_way()
   show.elapse(750.0, :steady)
   show.pause()
-  show.reverse()
+  show.reverse(:lead)
   show.elapse(5000.0, :steady)
   show.resume()
-  show.reverse()
+  show.reverse(:lead)
   show.elapse(2250.0, :steady)
-  expect show.phase == :playing and show.dance.tick() == 300 and show.dance.presses.is_empty()
+  expect show.phase == :playing and show.dance.tick() == 300 and show.dance.presses.lead.is_empty()
 }
 
 test "a dance ends in its picture, and beginning again clears it" {
@@ -61,4 +62,13 @@ test "time that runs backward takes nothing from the dance" {
   show.catch_up(edit watch, 100.0, :steady)
   show.catch_up(edit watch, 100.0 + each(-1.0, -5000.0, F64.nan()), :steady)
   expect show.poses() == show.dance.target.poses[..=340]
+}
+
+test "a duet's beat is as long as its faster poi needs, and a solo's ignores the partner" {
+  (written, ms) = each(
+    ("single.LLLPPPPPPLLL.4.190.inward.7.5.PPPPPPLLPPPP", 750.0),
+    ("single.LLLPPPPPPLLL.4.190.inward.7.5.PPPPPPPPPPPP", 500.0),
+    ("single.LLLPPPPPPLLL.8.190.inward.7.6.PPPPPPLLPPPP", 1000.0),
+  )
+  expect beat_ms(linked(written).plan) == ms
 }

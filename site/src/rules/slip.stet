@@ -16,8 +16,8 @@ pub fn most_ticks(turns: Turns) -> Int { 100 / turns }
 
 // These are one press for each of a hand's cues, in order, and each is near enough to be called
 // exact.
-pub spec fn is_faultless(plan: Routine, hand: Hand, presses: [Size]) -> Bool {
-  (every tick in presses { is_exact(plan, hand, tick) })
+pub spec fn is_faultless(plan: Routine, hand: Hand, presses: [Int]) -> Bool {
+  (every tick in presses { tick >= 0 and is_exact(plan, hand, tick) })
     and (every cue in plan.cues(hand) {
       any tick in presses { plan.form.nearest_beat_tick(tick) == cue }
     })
@@ -34,7 +34,7 @@ pub spec fn is_exact(plan: Routine, hand: Hand, tick: Size) -> Bool {
 }
 
 // Every routine has such presses, so a claim about them always says something.
-pub proof fn cues_are_faultless(plan: Routine, hand: Hand, presses: [Size]) {
+pub proof fn cues_are_faultless(plan: Routine, hand: Hand, presses: [Int]) {
   require presses == plan.cues(hand)
 
   claim is_faultless(plan, hand, presses)

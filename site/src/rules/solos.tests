@@ -3,7 +3,7 @@ import random
 import ./drawn { drawn_routine }
 import ./figure { Figure }
 import ./notation
-import ./performance { replay }
+import ./performance { Presses, replay }
 import ./repertoire { Piece }
 import ./routine { Routine }
 import ./score
@@ -28,9 +28,9 @@ fn loose_take(edit rng: random.Rng, target: Figure) -> List<Int> {
 }
 
 fn account_of(target: Frozen<Figure>, presses: [Int]) -> Text {
-  dance = replay(target, presses)
+  dance = replay(target, Presses { lead: presses })
   earned = score.of(dance) else panic("a replay always ends")
-  words = score.judge_presses(dance).map(press => press.timing.name).join(" ")
+  words = score.judge_presses(dance, :lead).map(press => press.timing.name).join(" ")
   path = dance.poses.sum(moment => moment.lead.step + 7 * moment.partner.step)
   "{show.beat_ms(target.plan)} {words} {path} {earned.ending.name} {earned.percent_traced} "
     + "{earned.missed_cues} {earned.stars()}\n"

@@ -21,7 +21,7 @@ pub view Gallery() {
 
 view Tile(piece: Piece) {
   live presses = game.best_takes.presses(piece)
-  live best = @presses.map(ticks => replay(piece.figure(), ticks))
+  live best = @presses.map(kept => replay(piece.figure(), kept))
   live stars = stars_for(@best)
 
   <button

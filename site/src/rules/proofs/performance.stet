@@ -1,27 +1,57 @@
-// Two dances that obey the same presses agree at each tick, by induction, and so end together.
-// A target is such a dance, whose presses are its cues.
+// A poi that obeys the same presses in two dances agrees at each tick, by induction. If both poi
+// do, the dances end together. A target is such a dance, whose presses are its cues.
 part of performance
 
-proof fn press_is_obeyed(target: Figure, presses: [Int], before: [Pose], after: [Pose], tick: Int) {
+proof fn press_is_obeyed(
+  target: Figure,
+  hand: Hand,
+  presses: [Int],
+  before: [Pose],
+  after: [Pose],
+) {
   spec now = before.size - 1
 
-  require 0 <= tick < before.size <= target.poses.size and after.size == before.size
-  require obeys_presses(target, presses, before, tick)
+  require 0 < before.size <= target.poses.size and after.size == before.size
+  require is_shaped_by(target, hand, presses, before)
   require every earlier in 0..now { after[earlier] == before[earlier] }
 
   spec late = now - target.plan.form.nearest_beat_tick(now)
 
-  require is_reversal(before[now], after[now], late)
+  require is_reversal(before[now].poi(hand), after[now].poi(hand), late)
 
-  claim obeys_presses(target, presses + [now], after, tick)
+  claim is_shaped_by(target, hand, presses + [now], after)
 
-  if tick == now and reverses_at(presses, tick) {
-    arrived = if now == 0 { target.poses[0] } else { before[now - 1].advanced() }
-    reversals_cancel(arrived, before[now], after[now], late)
+  prove every tick in 0..now { obeys_presses(target, hand, presses + [now], after, tick) } by {
+    prove obeys_presses(target, hand, presses, before, tick)
+  }
+
+  prove obeys_presses(target, hand, presses, before, now)
+  if reverses_at(presses, now) {
+    arrived = if now == 0 {
+      target.poses[0].poi(hand)
+    } else {
+      before[now - 1].poi(hand).advanced()
+    }
+
+    reversals_cancel(arrived, before[now].poi(hand), after[now].poi(hand), late)
+  }
+
+  prove obeys_presses(target, hand, presses + [now], after, now)
+}
+
+proof fn path_is_kept(target: Figure, hand: Hand, presses: [Int], before: [Pose], after: [Pose]) {
+  require before.size <= target.poses.size and after.size == before.size
+  require is_shaped_by(target, hand, presses, before)
+  require every tick in 0..before.size { after[tick].poi(hand) == before[tick].poi(hand) }
+
+  claim is_shaped_by(target, hand, presses, after)
+
+  prove every tick in 0..after.size { obeys_presses(target, hand, presses, after, tick) } by {
+    prove obeys_presses(target, hand, presses, before, tick)
   }
 }
 
-proof fn reversals_cancel(first: Pose, second: Pose, third: Pose, ticks_late: Int) {
+proof fn reversals_cancel(first: Poi, second: Poi, third: Poi, ticks_late: Int) {
   require is_reversal(first, second, ticks_late) and is_reversal(second, third, ticks_late)
 
   claim third == first
@@ -33,166 +63,198 @@ proof fn cut_off_agrees(presses: [Int], made: [Int], end: Int, tick: Int) {
   claim reverses_at(made, tick) == reverses_at(presses, tick)
 }
 
-proof fn agree_at(dance: Performance, again: Performance, tick: Int) {
-  require again.target == dance.target and is_cut_off(dance.presses, again.presses, again.tick())
+proof fn obeys_at(dance: Performance, hand: Hand, tick: Int) {
+  require 0 <= tick <= dance.tick()
+
+  claim obeys_presses(dance.target.value, hand, dance.presses.ticks(hand), dance.poses, tick)
+}
+
+proof fn agree_at(dance: Performance, again: Performance, hand: Hand, tick: Int) {
+  spec (presses, made) = (dance.presses.ticks(hand), again.presses.ticks(hand))
+
+  require again.target == dance.target and is_cut_off(presses, made, again.tick())
   require 0 <= tick <= dance.tick() and tick <= again.tick()
 
-  claim pose.is_in_same_place(again.poses[tick], dance.poses[tick])
-  claim if tick < again.tick() or again.presses == dance.presses {
-    again.poses[tick] == dance.poses[tick]
+  claim poi.is_in_same_place(again.poses[tick].poi(hand), dance.poses[tick].poi(hand))
+  claim if tick < again.tick() or made == presses {
+    again.poses[tick].poi(hand) == dance.poses[tick].poi(hand)
   }
 
-  if tick > 0 { agree_at(dance, again, tick - 1) }
-  if tick < again.tick() {
-    cut_off_agrees(dance.presses, again.presses, again.tick(), tick)
-  }
-
-  prove obeys_presses(dance.target.value, dance.presses, dance.poses, tick)
-  prove obeys_presses(again.target.value, again.presses, again.poses, tick)
+  if tick > 0 { agree_at(dance, again, hand, tick - 1) }
+  if tick < again.tick() { cut_off_agrees(presses, made, again.tick(), tick) }
+  obeys_at(dance, hand, tick)
+  obeys_at(again, hand, tick)
 }
 
 proof fn end_alike(dance: Performance, again: Performance) {
-  require again.target == dance.target and is_cut_off(dance.presses, again.presses, again.tick())
+  require again.target == dance.target and has_made(again, dance.presses)
   require dance.ending() is not none and again.ending() is not none
 
   claim again == dance
 
   end = min(dance.tick(), again.tick())
-  agree_at(dance, again, end)
+  agree_at(dance, again, :lead, end)
+  agree_at(dance, again, :partner, end)
   prove again.poses[end].is_tangled() == dance.poses[end].is_tangled()
   prove again.tick() == dance.tick()
-  prove every press in dance.presses { press < end }
-  prove again.presses.size == dance.presses.size
+  prove every press in dance.presses.lead { press < end }
+  prove every press in dance.presses.partner { press < end }
+  prove again.presses.lead.size == dance.presses.lead.size
+  prove again.presses.partner.size == dance.presses.partner.size
   prove every tick in 0..=end { again.poses[tick] == dance.poses[tick] } by {
-    agree_at(dance, again, tick)
+    agree_at(dance, again, :lead, tick)
+    agree_at(dance, again, :partner, tick)
   }
 }
 
-proof fn is_on_target_at(dance: Performance, tick: Int) {
-  spec (target, cues) = (dance.target.value, dance.target.plan.cues(:lead))
+proof fn is_on_target_at(dance: Performance, hand: Hand, tick: Int) {
+  spec (target, cues) = (dance.target.value, dance.target.plan.cues(hand))
+  spec made = dance.presses.ticks(hand)
 
-  require is_cut_off(cues, dance.presses, dance.tick()) and 0 <= tick <= dance.tick()
+  require is_cut_off(cues, made, dance.tick()) and 0 <= tick <= dance.tick()
 
-  claim pose.is_in_same_place(dance.poses[tick], target.poses[tick])
-  claim if tick < dance.tick() or dance.presses == cues { dance.poses[tick] == target.poses[tick] }
+  claim poi.is_in_same_place(dance.poses[tick].poi(hand), target.poses[tick].poi(hand))
+  claim if tick < dance.tick() or made == cues {
+    dance.poses[tick].poi(hand) == target.poses[tick].poi(hand)
+  }
 
-  if tick < dance.tick() { cut_off_agrees(cues, dance.presses, dance.tick(), tick) }
-  if tick > 0 { is_on_target_at(dance, tick - 1) }
-  target_obeys_cues(target, cues, tick)
-  prove obeys_presses(target, dance.presses, dance.poses, tick)
+  if tick < dance.tick() { cut_off_agrees(cues, made, dance.tick(), tick) }
+  if tick > 0 { is_on_target_at(dance, hand, tick - 1) }
+  target_obeys_cues(target, hand, cues, tick)
+  obeys_at(dance, hand, tick)
 }
 
-proof fn target_obeys_cues(target: Figure, cues: [Int], tick: Int) {
+proof fn target_obeys_cues(target: Figure, hand: Hand, cues: [Int], tick: Int) {
   require 0 <= tick < target.poses.size
-  require reverses_at(cues, tick) == routine.is_cue(target.plan, :lead, tick)
+  require reverses_at(cues, tick) == routine.is_cue(target.plan, hand, tick)
 
-  claim obeys_presses(target, cues, target.poses, tick)
+  claim obeys_presses(target, hand, cues, target.poses, tick)
 
   if tick == 0 { return }
   prove target.poses[tick] == target.plan.pose_after(target.poses[tick - 1], tick)
-  figure.keeps_to_its_phrase(target, :lead, tick - 1)
-  if routine.is_cue(target.plan, :lead, tick) {
+  figure.keeps_to_its_phrase(target, hand, tick - 1)
+  if routine.is_cue(target.plan, hand, tick) {
     form = target.plan.form
     prove form.nearest_beat_tick(tick) == tick
   }
 }
 
-proof fn ends_on_target(dance: Performance) {
-  spec (target, cues) = (dance.target.value, dance.target.plan.cues(:lead))
+proof fn only_a_duet_cues_the_partner(plan: Routine, tick: Int) {
+  claim if routine.is_cue(plan, :partner, tick) { plan.is_duet() }
+}
 
-  require is_cut_off(cues, dance.presses, dance.tick()) and dance.ending() is not none
+proof fn cues_are_a_take(plan: Routine) {
+  claim is_take(plan, on_cue(plan))
+
+  if plan.cues(:partner).first() is some(cue) { only_a_duet_cues_the_partner(plan, cue) }
+}
+
+proof fn ends_on_target(dance: Performance) {
+  spec (target, cues) = (dance.target.value, on_cue(dance.target.plan))
+
+  require has_made(dance, cues) and dance.ending() is not none
 
   claim dance.poses == target.poses and dance.presses == cues and dance.ending() == :closed
 
   end = dance.tick()
-  is_on_target_at(dance, end)
+  is_on_target_at(dance, :lead, end)
+  is_on_target_at(dance, :partner, end)
   prove dance.poses[end].is_tangled() == target.poses[end].is_tangled()
   prove end == target.plan.form.ticks()
-  prove dance.presses.size == cues.size
+  prove dance.presses.lead.size == cues.lead.size
+  prove dance.presses.partner.size == cues.partner.size
   prove dance.presses == cues
   prove every tick in 0..=end { dance.poses[tick] == target.poses[tick] } by {
-    is_on_target_at(dance, tick)
+    is_on_target_at(dance, :lead, tick)
+    is_on_target_at(dance, :partner, tick)
   }
 
   prove dance.poses == target.poses
 }
 
-proof fn spins_faultlessly(dance: Performance, presses: [Size], tick: Size) {
-  spec plan = dance.target.plan
-
-  require slip.is_faultless(plan, :lead, presses)
-    and is_cut_off(presses, dance.presses, dance.tick())
-  require tick < dance.tick()
-
-  claim dance.poses[tick].lead.spin == slip.faultless_spin(plan, :lead, presses, tick)
-
-  if tick > 0 { spins_faultlessly(dance, presses, tick - 1) }
-  cut_off_agrees(presses, dance.presses, dance.tick(), tick)
-  slip.faultless_spin_obeys_presses(plan, :lead, presses, tick)
-  prove obeys_presses(dance.target.value, dance.presses, dance.poses, tick)
+// So far, this hand has made the presses of a faultless dance.
+spec fn is_faultless_so_far(dance: Performance, hand: Hand, presses: [Int]) -> Bool {
+  slip.is_faultless(dance.target.plan, hand, presses)
+    and is_cut_off(presses, dance.presses.ticks(hand), dance.tick())
 }
 
-proof fn keeps_time_at(dance: Performance, presses: [Size], tick: Size) {
+proof fn spins_faultlessly(dance: Performance, hand: Hand, presses: [Int], tick: Size) {
   spec plan = dance.target.plan
 
-  require slip.is_faultless(plan, :lead, presses)
-    and is_cut_off(presses, dance.presses, dance.tick())
-  require 0 < tick <= dance.tick()
+  require is_faultless_so_far(dance, hand, presses) and tick < dance.tick()
 
-  claim slip.is_next(plan, :lead, dance.poses[tick - 1].lead, dance.poses[tick].lead, tick)
+  claim dance.poses[tick].poi(hand).spin == slip.faultless_spin(plan, hand, presses, tick)
 
-  spins_faultlessly(dance, presses, tick - 1)
-  slip.faultless_spin_is_allowed(plan, :lead, presses, tick - 1)
-  prove obeys_presses(dance.target.value, dance.presses, dance.poses, tick)
+  if tick > 0 { spins_faultlessly(dance, hand, presses, tick - 1) }
+  cut_off_agrees(presses, dance.presses.ticks(hand), dance.tick(), tick)
+  slip.faultless_spin_obeys_presses(plan, hand, presses, tick)
+  obeys_at(dance, hand, tick)
 }
 
-proof fn ends_within_drifts(dance: Performance, presses: [Size]) {
-  spec (target, end) = (dance.target.value, dance.tick())
+proof fn keeps_time_at(dance: Performance, hand: Hand, presses: [Int], tick: Size) {
+  spec (plan, poses) = (dance.target.plan, dance.poses)
 
-  require slip.is_faultless(target.plan, :lead, presses) and is_cut_off(presses, dance.presses, end)
+  require is_faultless_so_far(dance, hand, presses) and 0 < tick <= dance.tick()
 
-  spec drift = slip.drifts(target.plan, :lead, target.poses)[end]
-  claim dance.poses[0] == target.poses[0]
-  claim any steps in drift.low..=drift.high {
-    slip.is_turned(dance.now().lead, target.poses[end].lead, steps)
-  }
+  claim slip.is_next(plan, hand, poses[tick - 1].poi(hand), poses[tick].poi(hand), tick)
+
+  spins_faultlessly(dance, hand, presses, tick - 1)
+  slip.faultless_spin_is_allowed(plan, hand, presses, tick - 1)
+  obeys_at(dance, hand, tick)
+}
+
+proof fn ends_within_drifts(dance: Performance, hand: Hand, presses: [Int]) {
+  spec (target, poses, end) = (dance.target.value, dance.poses, dance.tick())
+
+  require is_faultless_so_far(dance, hand, presses)
+
+  spec drifts = slip.drifts(target.plan, hand, target.poses)
+  claim poses[0].poi(hand) == target.poses[0].poi(hand)
+  claim slip.is_within(dance.now().poi(hand), target.poses[end].poi(hand), drifts[end])
 
   prove not presses.has(0) by {
-    slip.faultless_spin_obeys_presses(target.plan, :lead, presses, 0)
+    slip.faultless_spin_obeys_presses(target.plan, hand, presses, 0)
   }
 
-  prove every tick in 1..dance.poses.size {
-    slip.is_next(target.plan, :lead, dance.poses[tick - 1].lead, dance.poses[tick].lead, tick)
+  obeys_at(dance, hand, 0)
+  prove every tick in 1..poses.size {
+    slip.is_next(target.plan, hand, poses[tick - 1].poi(hand), poses[tick].poi(hand), tick)
   } by {
-    keeps_time_at(dance, presses, tick)
+    keeps_time_at(dance, hand, presses, tick)
   }
 
-  slip.stays_within_drifts(
-    target.plan,
-    :lead,
-    target.poses,
-    slip.drifts(target.plan, :lead, target.poses),
-    dance.poses,
-    end,
-  )
+  slip.stays_within_drifts(target.plan, hand, target.poses, drifts, poses, end)
 }
 
-proof fn faultless_is_in_order(plan: routine.Routine, presses: [Size]) {
-  require slip.is_faultless(plan, :lead, presses)
+proof fn faultless_is_in_order(plan: Routine, hand: Hand, presses: [Int]) {
+  require slip.is_faultless(plan, hand, presses)
 
   claim is_in_order(presses)
 }
 
-proof fn ends_closed(dance: Performance, presses: [Size]) {
+proof fn faultless_is_a_take(plan: Routine, presses: Presses) {
+  require is_faultless(plan, presses)
+
+  claim is_take(plan, presses)
+
+  faultless_is_in_order(plan, :lead, presses.lead)
+  faultless_is_in_order(plan, :partner, presses.partner)
+  if presses.partner.first() is some(tick) {
+    only_a_duet_cues_the_partner(plan, plan.form.nearest_beat_tick(tick))
+  }
+}
+
+proof fn ends_closed(dance: Performance, presses: Presses) {
   spec (target, end) = (dance.target.value, dance.tick())
 
-  require slip.is_faultless(target.plan, :lead, presses) and is_cut_off(presses, dance.presses, end)
+  require is_faultless(target.plan, presses) and has_made(dance, presses)
   require dance.ending() is not none
 
   claim dance.ending() != :open
   claim if figure.is_searched_fully(target) { dance.ending() == :closed }
 
-  ends_within_drifts(dance, presses)
+  ends_within_drifts(dance, :lead, presses.lead)
+  ends_within_drifts(dance, :partner, presses.partner)
   slip.is_clear_within(
     dance.now(),
     target.poses[end],

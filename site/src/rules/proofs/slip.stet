@@ -230,18 +230,18 @@ pub proof fn stays_within_drifts(
 }
 
 // The tick of the press that answers this beat, or the beat's own if it needs none.
-spec fn answer(plan: Routine, presses: [Size], beat: Int) -> Int {
+spec fn answer(plan: Routine, presses: [Int], beat: Int) -> Int {
   presses.first_where(tick => plan.form.nearest_beat_tick(tick) == beat) else beat
 }
 
 // A faultless dance spins against its phrase between a cue and its press, whichever comes first.
-pub spec fn faultless_spin(plan: Routine, hand: Hand, presses: [Size], tick: Size) -> Spin {
+pub spec fn faultless_spin(plan: Routine, hand: Hand, presses: [Int], tick: Size) -> Spin {
   beat = plan.form.nearest_beat_tick(tick)
   is_between = (tick < beat) != (tick < answer(plan, presses, beat))
   if is_between { plan.spin_at(hand, tick).opposite() } else { plan.spin_at(hand, tick) }
 }
 
-proof fn is_answered_once(plan: Routine, hand: Hand, presses: [Size], tick: Size) {
+proof fn is_answered_once(plan: Routine, hand: Hand, presses: [Int], tick: Size) {
   require is_faultless(plan, hand, presses)
 
   spec beat = plan.form.nearest_beat_tick(tick)
@@ -252,7 +252,7 @@ proof fn is_answered_once(plan: Routine, hand: Hand, presses: [Size], tick: Size
     == if is_cue(plan, hand, beat) and pressed == tick { 1 } else { 0 }
 }
 
-pub proof fn faultless_spin_is_allowed(plan: Routine, hand: Hand, presses: [Size], tick: Size) {
+pub proof fn faultless_spin_is_allowed(plan: Routine, hand: Hand, presses: [Int], tick: Size) {
   require is_faultless(plan, hand, presses) and tick < plan.form.ticks()
 
   claim is_allowed(plan, hand, faultless_spin(plan, hand, presses, tick), tick)
@@ -261,7 +261,7 @@ pub proof fn faultless_spin_is_allowed(plan: Routine, hand: Hand, presses: [Size
   has_a_choice_only_near_a_cue(plan, hand, :loops, tick)
 }
 
-pub proof fn faultless_spin_obeys_presses(plan: Routine, hand: Hand, presses: [Size], tick: Size) {
+pub proof fn faultless_spin_obeys_presses(plan: Routine, hand: Hand, presses: [Int], tick: Size) {
   require is_faultless(plan, hand, presses) and tick < plan.form.ticks()
 
   spec before = if tick == 0 {
