@@ -21,6 +21,7 @@ view Page() {
     style.--loops={@colors.loops}
     style.--petals={@colors.petals}
     style.--partner={@colors.partner}
+    style.--partner-loops={@colors.partner_loops}
     on.mount={canvases.count_losses()}
     on.keydown={keys.press(event)}
   >

@@ -158,8 +158,15 @@ test "scrolling over the stage doesn't begin a dance" {
 test "the help lists the keys, and closing it begins nothing" {
   tab = open_game()
   tab.click("How to play")
-  expect tab.texts(css("dialog dt"))
-    == ["Reverse the poi", "Pause", "Start over", "Sound on or off"]
+  expect tab.texts(css("dialog dt")) == [
+    "Reverse the poi",
+    "Reverse its partner, in a duet",
+    "Pause",
+    "Start over",
+    "Sound on or off",
+  ]
+  expect tab.texts(css("dialog p"))
+    .any(text => text.starts_with("In a duet you reverse the partner"))
   tab.press_in("Close", "space")
   expect tab.count(css("dialog")) == 0 and tab.is_visible("Begin")
 }

@@ -4,6 +4,7 @@ import storage
 import ./rules/album { Album }
 import ./rules/figure { Figure }
 import ./rules/notation
+import ./rules/pose { Hand }
 import ./rules/repertoire { Piece }
 import ./rules/score
 import ./rules/show { Show, Tempo }
@@ -30,7 +31,6 @@ pub live title = @piece?.title else "Wildflower"
 pub live link_name = @piece.map(chosen => Text(chosen.name)) else notation.write(@plan)
 pub live phase = @current.phase
 pub live plan = @current.plan()
-pub live presses = score.judge_presses(@current.dance, :lead)
 pub live earned = score.of(@current.dance)
 
 task keep_time {
@@ -96,11 +96,16 @@ fn put_on(chosen: Piece?, target: Frozen<Figure>) {
 }
 
 // A press counts from when it was made, which is usually between two frames.
-pub fn reverse(pressed_ms: F64) {
+pub fn reverse(hand: Hand, pressed_ms: F64) {
+  if not @plan.is_played(hand) { return }
   catch_up(pressed_ms)
-  @current.reverse(:lead)
-  if @phase == :playing and @presses.last() is some(press) { play(music.for_press(press.timing)) }
+  @current.reverse(hand)
+  if @phase == :playing and presses(hand).last() is some(press) {
+    play(music.for_press(hand, press.timing))
+  }
 }
+
+pub fn presses(hand: Hand) -> List<score.Press> { score.judge_presses(@current.dance, hand) }
 
 pub fn begin() {
   @current.begin()

@@ -2,10 +2,11 @@
 import widgets/shortcuts { Command, Listener }
 import ./game
 
-pub type Action = reverse | pause | start_over | toggle_sound
+pub type Action = reverse | reverse_partner | pause | start_over | toggle_sound
 
 pub const commands: List<Command<Action>> = [
   Command { id: Action.reverse, label: "Reverse the poi", keys: "space" },
+  Command { id: Action.reverse_partner, label: "Reverse its partner, in a duet", keys: "f" },
   Command { id: Action.pause, label: "Pause", keys: "escape" },
   Command { id: Action.start_over, label: "Start over", keys: "r" },
   Command { id: Action.toggle_sound, label: "Sound on or off", keys: "m" },
@@ -22,7 +23,8 @@ pub fn press(event: KeyEvent) {
   chosen = @listener.press(event, offered) else return
   if event.repeat { return }
   match chosen {
-    :reverse => game.reverse(event.time_stamp)
+    :reverse => game.reverse(:lead, event.time_stamp)
+    :reverse_partner => game.reverse(:partner, event.time_stamp)
     :pause => game.pause()
     :start_over => game.begin()
     :toggle_sound => game.toggle_sound()

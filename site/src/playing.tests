@@ -18,6 +18,17 @@ pub fn dance_lotus(tab: BrowserTab, late: Duration = 0s) {
   wait(7s)
 }
 
+// Begins a dance, and presses each key at its time from then.
+pub fn dance_keys(tab: BrowserTab, keys: [(Duration, Str)]) {
+  tab.press("r")
+  var now = 0s
+  for (time, key) in keys {
+    wait(time - now)
+    now = time
+    tab.press(key)
+  }
+}
+
 // The color at a place on the stage, in any canvas that draws the whole of it.
 pub fn color_in(tab: BrowserTab, canvas: Str, x: F64, y: F64) -> TestColor {
   box = tab.bounding_box(canvas)

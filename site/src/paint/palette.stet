@@ -1,17 +1,18 @@
-// The colors of the lights. Loops are always golden, and each form has its own for the rest.
+// The colors of the lights. The lead's loops are always golden, and each form has its own for the
+// rest.
 import ../rules/poi { Spin }
 import ../rules/routine { Form }
 
-// These are hues, in degrees.
-pub data Palette { loops: Int, petals: Int, partner: Int }
+// These are hues, in degrees. The partner only draws loops in a duet.
+pub data Palette { loops: Int, petals: Int, partner: Int, partner_loops: Int }
 
 pub table of(form: Form) -> Palette {
-  :single    => Palette { loops: 40, petals: 330, partner: 185 }
-  :twofold   => Palette { loops: 44, petals: 165, partner: 255 }
-  :threefold => Palette { loops: 38, petals: 280, partner: 160 }
-  :fourfold  => Palette { loops: 46, petals: 355, partner: 205 }
-  :fivefold  => Palette { loops: 34, petals: 320, partner: 200 }
-  :sixfold   => Palette { loops: 44, petals: 200, partner: 285 }
+  :single    => Palette { loops: 40, petals: 330, partner: 185, partner_loops: 235 }
+  :twofold   => Palette { loops: 44, petals: 165, partner: 255, partner_loops: 310 }
+  :threefold => Palette { loops: 38, petals: 280, partner: 160, partner_loops: 210 }
+  :fourfold  => Palette { loops: 46, petals: 355, partner: 205, partner_loops: 150 }
+  :fivefold  => Palette { loops: 34, petals: 320, partner: 200, partner_loops: 145 }
+  :sixfold   => Palette { loops: 44, petals: 200, partner: 285, partner_loops: 335 }
 }
 
 pub fn Palette.hue_of(self, spin: Spin) -> Int {

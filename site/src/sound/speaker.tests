@@ -1,10 +1,13 @@
 import test_tabs { wait }
-import ../playing { dance_lotus, open_game }
+import ../playing { dance_keys, dance_lotus, open_game }
 
-type Listener { pitches: List<Int> = [] }
+type Listener { pitches: List<Int> = [], voices: List<Voice> = [] }
 
 Listener is Speaker {
-  fn play(edit self, note: Note) { @pitches.push(note.pitch) }
+  fn play(edit self, note: Note) {
+    @pitches.push(note.pitch)
+    @voices.push(note.voice)
+  }
 }
 
 test "a dance has a count, a note on each beat, a chime and a chord"
@@ -26,4 +29,18 @@ test "once the sound is off it stays off, even after a reload"
   tab.press("m")
   wait(1s)
   expect Speaker.pitches == [19]
+}
+
+test "the partner's press is lower than the outer poi's, and in another voice"
+    with test_tabs, Speaker = Listener {} {
+  tab = open_game("/?figure=threefold.LLLLLPPP.4.190.outward.3.8.PPPPPLLL")
+  dance_keys(tab, [(4010ms, "space"), (4010ms, "f")])
+  last_four = Speaker.pitches.size - 4
+  expect Speaker.pitches[last_four..] == [24, 31, 19, 26]
+  expect Speaker.voices[last_four..] == [:chime, :chime, :reed, :reed]
+}
+
+test "in a solo, F makes no sound" with test_tabs, Speaker = Listener {} {
+  dance_keys(open_game(), [(2400ms, "space"), (2400ms, "f")])
+  expect Speaker.pitches.size == 3 + 1 + 1
 }

@@ -8,3 +8,6 @@ h2 { margin: 0; font-size: 2rem }
 .advice { min-height: 4.9rem; margin: 0; font-size: 1rem; line-height: 1.5 }
 
 .options { display: flex; align-items: center; justify-content: space-between }
+
+/* Two thumbs at once aren't a pinch. */
+.hands button { min-width: 0; padding-inline: 0.25rem; font-size: 0.95rem; touch-action: none }

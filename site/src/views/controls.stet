@@ -1,6 +1,7 @@
 // The figure's name, and the buttons for performing it.
 import icons { Icon }
 import ../game
+import ../rules/pose { Hand }
 import ../rules/show { Tempo }
 import ./composer { ComposeButton }
 import ./help { HelpButton }
@@ -9,7 +10,7 @@ import ./sharing { ShareButton }
 import ./verdict { Verdict }
 
 pub view Controls() {
-  live reversals = game.plan.cues(:lead).size.with_noun("reversal", "reversals")
+  live reversals = Hand.all.sum(hand => game.plan.cues(hand).size).with_noun("reversal", "reversals")
 
   <section class="controls">
     <hgroup>
@@ -30,6 +31,10 @@ pub view Controls() {
 view Advice() {
   if game.earned is some(earned) {
     <Verdict earned={earned}/>
+  } else if game.plan.is_duet() {
+    <kbd>"F"</kbd> " or the stage's left half reverses the " <b class="partner">"partner"</b>
+    ", at each diamond. " <kbd>"Space"</kbd> " or the right half reverses the "
+    <b class="petals">"outer poi"</b> ", at each circle."
   } else if game.phase == :watching {
     "Each press reverses the outer light, turning "
     <b class="loops">"loops"</b> " into " <b class="petals">"petals"</b>
@@ -52,16 +57,13 @@ view OpeningButtons() {
 view DancingButtons() {
   if game.phase == :paused {
     <button class="primary grand" autofocus on.click={game.resume()}>"Resume"</button>
+  } else if game.plan.is_duet() {
+    <div class="pair hands">
+      <ReverseButton hand={Hand.partner} label="Reverse partner"/>
+      <ReverseButton hand={Hand.lead} label="Reverse outer"/>
+    </div>
   } else {
-    // A click comes too late for a pointer, but it's all that Enter or a screen reader sends.
-    <button
-      class="primary grand"
-      autofocus
-      on.pointerdown={if event.button == 0 { game.reverse(event.time_stamp) }}
-      on.click={if event.click_count == 0 { game.reverse(event.time_stamp) }}
-    >
-      "Reverse"
-    </button>
+    <ReverseButton hand={Hand.lead} label="Reverse"/>
   }
   <div class="pair">
     <button disabled={game.phase == :paused} on.click={game.pause()}>
@@ -69,6 +71,19 @@ view DancingButtons() {
     </button>
     <button on.click={game.begin()}><Icon name={icons.rotate_ccw}/>"Start over"</button>
   </div>
+}
+
+// A click comes too late for a pointer, but it's all that Enter or a screen reader sends.
+view ReverseButton(hand: Hand, label: Str) {
+  <button
+    class="primary grand hand-{hand.name}"
+    autofocus={hand == :lead}
+    on.pointerdown={if event.button == 0 { game.reverse(hand, event.time_stamp) }}
+    on.click={if event.click_count == 0 { game.reverse(hand, event.time_stamp) }}
+  >
+    if game.plan.is_duet() { <span class="emblem"></span> }
+    {label}
+  </button>
 }
 
 view PictureButtons() {

@@ -31,6 +31,12 @@ view Help(on.close) {
         "ring missed, and you get a star for tracing {percent_for_star[0]}% of it, two for "
         "{percent_for_star[1]}% and three for {percent_for_star[2]}%, at any tempo."
       </p>
+      <p>
+        "In a " <b>"duet"</b> " you reverse the partner too, and its rings are diamonds. Press "
+        <kbd>"F"</kbd> " or tap the stage's left half for the partner, and " <kbd>"Space"</kbd>
+        " or the right half for the outer poi. If both have a ring on one beat, press both at once. "
+        "Both have to follow their figures and come home, with no ring missed."
+      </p>
       <shortcuts.Sheet commands={keys.commands}/>
       <p class="muted">
         "Poi are weights swung on cords, an art that comes from the Māori of New Zealand. These "

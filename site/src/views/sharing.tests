@@ -38,6 +38,26 @@ test "so is a link to a routine that leaves no room for a slip" {
   expect tab.texts(css("h2")) == ["Lotus"]
 }
 
+test "so is a duet's, if its eighth part is malformed or a slip could spoil it" {
+  written = each(
+    "single.LLLPPPPPPLLL.4.190.inward.7.5.PPLL",
+    "single.LLLPPPPPPLLL.4.190.inward.7.5.",
+    "fourfold.PLLLLL.3.200.inward.4.3.PPPPPL",
+    "sixfold.LLPP.4.160.outward.3.3.LPPL",
+  )
+  tab = open_game("/?figure={written}")
+  expect tab.is_visible(refusal)
+  expect tab.texts(css("h2")) == ["Lotus"]
+}
+
+test "a duet's link has eight parts" {
+  query = "figure=fourfold.PLLLLL.3.200.inward.4.6.PPPPPL"
+  tab = open_game("/?{query}")
+  tab.click("Copy link")
+  expect copied_query(tab) == query
+  expect tab.texts(css("hgroup")) == ["Wildflower 14 reversals in 24 beats"]
+}
+
 test "a composed figure is scored, but lights no piece of the repertoire" {
   tab = open_game("/?figure=single.LLLLLPPPPPPP.6.120.inward.5.6")
   dance_lotus(tab)

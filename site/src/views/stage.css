@@ -39,6 +39,28 @@ canvas { position: absolute; inset: 0; width: 100%; height: 100%; object-fit: co
   animation: fade 1.1s ease-in forwards;
 }
 
+/* In a duet, each half of the stage belongs to a hand. */
+.is-duet .hand-partner { right: 50% }
+.is-duet .hand-lead { left: 50% }
+
+.half {
+  position: absolute;
+  inset: 0;
+  display: flex;
+  align-items: center;
+  align-content: end;
+  flex-wrap: wrap;
+  gap: 0.4rem;
+  margin: 0;
+  padding: 0.25rem 1rem;
+  color: hsl(var(--petals) 100% 80%);
+  font-size: 0.9rem;
+}
+
+.half.hand-partner { border-right: 1px dashed #ffffff24 }
+.half.hand-lead { justify-content: end }
+.is-live .half { background: linear-gradient(transparent 70%, hsl(var(--petals) 100% 60% / 0.1)) }
+
 @keyframes fade { to { opacity: 0 } }
 
 @media (width < 700px), (orientation: portrait) {

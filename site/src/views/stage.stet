@@ -2,6 +2,7 @@
 import browser
 import ../game
 import ../paint/scene { Scene }
+import ../rules/pose { Hand }
 import ../rules/show { Phase }
 import ./canvases
 
@@ -38,14 +39,19 @@ fn start() {
   }
 }
 
+fn hand_under(event: PointerEvent) -> Hand {
+  if game.plan.is_duet() and event.x < event.width / 2.0 { :partner } else { :lead }
+}
+
 pub view Stage() {
   <div
     id="stage"
     class="stage"
     role="presentation"
+    class.is-duet={game.plan.is_duet()}
     class.is-live={game.current.is_under_way()}
     on.click={start()}
-    on.pointerdown={if event.button == 0 { game.reverse(event.time_stamp) }}
+    on.pointerdown={if event.button == 0 { game.reverse(hand_under(event), event.time_stamp) }}
   >
     <canvas
       role="img"
@@ -53,13 +59,26 @@ pub view Stage() {
       key={canvases.losses}
       on.mount={await animate(element)}
     ></canvas>
+    if game.plan.is_duet() and game.earned is none {
+      <p class="half hand-partner"><span class="emblem"></span>"Partner" <kbd>"F"</kbd></p>
+      <p class="half hand-lead"><span class="emblem"></span>"Outer" <kbd>"Space"</kbd></p>
+    }
     if game.phase == :counting {
       <p class="call count">"{game.current.beats_to_go.ceil().to_fixed(0)}"</p>
     } else if game.phase == :paused {
       <p class="call">"Paused"</p>
     }
-    if game.presses.last() is some(latest) {
-      <p class="remark timing-{latest.timing.name}" key={game.presses.size}>{latest.timing.name}</p>
-    }
+    for hand in Hand.all { <Remark hand={hand}/> }
   </div>
+}
+
+// The word for a hand's latest press.
+view Remark(hand: Hand) {
+  live presses = game.presses(hand)
+
+  if @presses.last() is some(latest) {
+    <p class="remark hand-{hand.name} timing-{latest.timing.name}" key={@presses.size}>
+      {latest.timing.name}
+    </p>
+  }
 }

@@ -25,3 +25,6 @@
   background: currentColor;
   clip-path: polygon(50% 0, 100% 100%, 0 100%);
 }
+
+.hand-partner { margin-top: 0.5rem }
+.hand-partner :is(.cue, .playhead) { border-radius: 1px; rotate: 45deg; scale: 0.85 }

@@ -1,7 +1,8 @@
 // What the page says of a finished dance.
 import ../game
-import ../rules/circle { steps_between }
+import ../rules/circle
 import ../rules/performance { Ending, Performance }
+import ../rules/pose { OpenEnd }
 import ../rules/score { Score }
 
 table headline(ending: Ending) -> Str {
@@ -31,14 +32,20 @@ fn misses(missed: Int) -> Text {
 fn reason(earned: Score, dance: Performance) -> Text {
   match earned.ending {
     :tangled => "The cords met in beat {dance.target.plan.form.beat_number(dance.tick())}."
-    :open => {
-      short = steps_between(dance.now().lead.step, dance.poses[0].lead.step)
-      "The arm came home, but the poi ended {circle.degrees(short)}° from its start."
-    }
+    :open => what_stayed_open(dance.now().open_ends(dance.poses[0]), dance.target.plan.is_duet())
     :closed if earned.missed_cues > 0 => "A star needs a press for every ring."
     :closed => match score.percent_for_star.get(earned.stars()) {
       some(needed) => "The next star is at {needed}%."
       none => "Beautifully done."
     }
   }
+}
+
+fn what_stayed_open(ends: [OpenEnd], is_duet: Bool) -> Text {
+  strayed = "ended {circle.degrees(ends[0].steps)}° from its start"
+  if not is_duet { return "The arm came home, but the poi {strayed}." }
+  hand = ends[0].hand
+  other =
+    ends.get(1) else return "The {hand.other().noun} came home, but the {hand.noun} {strayed}."
+  "The {hand.noun} {strayed}, and the {other.hand.noun} {circle.degrees(other.steps)}°."
 }

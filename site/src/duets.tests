@@ -1,0 +1,140 @@
+import test_tabs { BrowserTab, becomes_true, css, wait }
+import ./playing { dance_keys, open_game, verdict }
+
+with test_tabs
+
+const in_turn = "/?figure=single.LLLPPPPPPLLL.4.190.inward.5.7.PPLLLLLLPPPP"
+const together = "/?figure=threefold.LLLLLPPP.4.190.outward.3.8.PPPPPLLL"
+const faster_partner = "/?figure=single.LLLPPPPPPLLL.4.190.inward.7.5"
+
+fn final_verdict(tab: BrowserTab) -> List<Text> {
+  expect becomes_true(10s, () => not verdict(tab).is_empty())
+  verdict(tab)
+}
+
+// Counts the partner's presses on the timeline, and then the outer poi's.
+fn presses_shown(tab: BrowserTab) -> (Int, Int) {
+  (tab.count(css(".hand-partner .press")), tab.count(css(".hand-lead .press")))
+}
+
+test "F and Space, each at its own rings, earn a duet's three stars" {
+  tab = open_game(in_turn)
+  expect tab.texts(css("hgroup")) == ["Wildflower 4 reversals in 12 beats"]
+  dance_keys(tab, [(2500ms, "f"), (3s, "space"), (5500ms, "f"), (6s, "space")])
+  expect final_verdict(tab) == ["Closed · 100% traced", "Beautifully done."]
+  expect tab.count(css(".verdict .is-won")) == 3
+}
+
+test "the verdict names the partner when it's left open" {
+  tab = open_game(in_turn)
+  dance_keys(tab, [(2500ms, "f"), (3s, "space"), (6s, "space")])
+  expect final_verdict(tab) == [
+    "Left open · 70% traced",
+    "You missed 1 ring. The outer poi came home, but the partner ended 120° from its start.",
+  ]
+}
+
+test "Space answers none of the partner's rings" {
+  tab = open_game(in_turn)
+  dance_keys(tab, [(2500ms, "space"), (3s, "space"), (5500ms, "space"), (6s, "space")])
+  expect final_verdict(tab)[0].starts_with("Left open · ")
+  expect verdict(tab)[1]
+    == "You missed 2 rings. The partner came home, but the outer poi ended 120° from its start."
+}
+
+test "the verdict names both poi when both are left open" {
+  // The partner has four beats too many of loops, and the outer poi turns back a beat early.
+  tab = open_game("/?figure=single.LLLPPPPPPLLL.5.190.inward.5.6.PPLLLLLLPPPP")
+  dance_keys(tab, [(3125ms, "f"), (3750ms, "space"), (6875ms, "space")])
+  expect final_verdict(tab)[1]
+    == "You missed 2 rings. The outer poi ended 60° from its start, and the partner 120°."
+}
+
+fn touch_both(tab: BrowserTab, left: Str, right: Str) {
+  tab.finger_down(left, 20.0, 20.0, finger: 1)
+  tab.finger_down(right, tab.bounding_box(right).width - 20.0, 20.0, finger: 2)
+  tab.finger_up(finger: 1)
+  tab.finger_up(finger: 2)
+}
+
+test "two fingers or two keys at once both count" {
+  set_time_limit(120s)
+  way = each("stage", "buttons", "f first", "space first")
+  tab = open_game(together)
+  tab.click("Begin")
+  for gap in [4s, 1500ms, 2500ms, 1500ms, 2500ms] {
+    wait(gap)
+    match way {
+      "stage" => touch_both(tab, css(".stage"), css(".stage"))
+      "buttons" => touch_both(tab, "Reverse partner", "Reverse outer")
+      else => {
+        keys = if way == "f first" { ["f", "space"] } else { ["space", "f"] }
+        for key in keys { tab.key_down(key) }
+        for key in keys { tab.key_up(key) }
+      }
+    }
+  }
+
+  expect final_verdict(tab)[0] == "Closed · 100% traced" and presses_shown(tab) == (5, 5)
+}
+
+fn tap_stage(tab: BrowserTab, x: F64) {
+  tab.finger_down(css(".stage"), x, 100.0)
+  tab.finger_up()
+}
+
+test "each half of the stage, each button and each key reverses its own poi, once" {
+  tab = open_game(in_turn)
+  expect tab.texts(css(".half")) == ["Partner F", "Outer Space"]
+  tab.click("Begin")
+  tab.press("f")
+  wait(1600ms)
+  tap_stage(tab, 192.0)
+  expect presses_shown(tab) == (1, 0)
+  tap_stage(tab, 198.0)
+  expect presses_shown(tab) == (1, 1)
+  tab.click("Reverse outer")
+  tab.click("Reverse partner")
+  expect presses_shown(tab) == (2, 2) and tab.is_focused("Reverse partner")
+
+  // Space is the outer poi's, even with the partner's button in focus.
+  tab.press("space")
+  expect presses_shown(tab) == (2, 3)
+  tab.press("enter")
+  tab.key_down("f")
+  tab.key_repeat("f")
+  tab.key_up("f")
+  expect presses_shown(tab) == (4, 3)
+  tab.press("escape")
+  tab.press("f")
+  expect tab.is_visible("Paused") and presses_shown(tab) == (4, 3)
+}
+
+test "each poi has its own row on the timeline" {
+  tab = open_game(in_turn)
+  expect tab.attribute(css(".hand-lead .cue:nth-child(13)"), "style") == "left: 25%;"
+  expect tab.attribute(css(".hand-partner .cue:nth-child(13)"), "style") == "left: 16.67%;"
+  expect tab.count(css(".hand-lead .beat.loops:nth-child(-n+3)")) == 3
+  expect tab.count(css(".hand-partner .beat.loops:nth-child(-n+3)")) == 1
+}
+
+test "50 ms late is exact for the outer poi, and late for a faster partner" {
+  // A beat is 750 ms, and the first rings are on beats 3 and 6.
+  tab = open_game("{faster_partner}.PPPPPPLLPPPP")
+  dance_keys(tab, [(4550ms, "space"), (6800ms, "f")])
+  expect tab.texts(css(".remark.hand-lead")) == ["exact"]
+  expect tab.texts(css(".remark.hand-partner")) == ["late"]
+}
+
+test "with an eighth part that's all petals it's a solo, where F does nothing" {
+  tab = open_game("{faster_partner}.PPPPPPPPPPPP")
+  tab.click("Copy link")
+  expect (tab.copied() else "").ends_with(faster_partner)
+  expect tab.count(css(".timeline")) == 1 and tab.count(css(".half")) == 0
+
+  // A beat is 500 ms.
+  dance_keys(tab, [(3s, "f")])
+  expect presses_shown(tab) == (0, 0)
+  tap_stage(tab, 20.0)
+  expect presses_shown(tab) == (0, 1) and tab.texts(css(".remark")) == ["exact"]
+}
