@@ -1,5 +1,5 @@
 import test_tabs { BrowserTab, becomes_true, css, wait }
-import ./playing { dance_keys, open_game, verdict }
+import ./playing { dance_keys, is_lit, open_game, stage_color, verdict }
 
 with test_tabs
 
@@ -137,4 +137,34 @@ test "with an eighth part that's all petals it's a solo, where F does nothing" {
   expect presses_shown(tab) == (0, 0)
   tap_stage(tab, 20.0)
   expect presses_shown(tab) == (0, 1) and tab.texts(css(".remark")) == ["exact"]
+}
+
+// The partner first turns at (140, -125), and the outer poi at (-260, -190).
+test "each poi has a faint figure, and the partner's ring is a diamond where the other's is round" {
+  tab = open_game(in_turn)
+  tab.resize(800, 1400)
+  tab.click("Begin")
+  wait(500ms)
+  expect 30 < stage_color(tab, -150.0, 207.5).a < 100
+    and 30 < stage_color(tab, -98.2, -277.3).a < 100
+  expect is_lit(tab, 161.0, -125.0) and is_lit(tab, 150.5, -135.5)
+  expect not is_lit(tab, 155.0, -140.0) and not is_lit(tab, 155.0, -125.0)
+  expect is_lit(tab, -277.0, -190.0) and is_lit(tab, -272.0, -202.0)
+}
+
+test "the picture has the partner as it was danced, and marks the end that it left open" {
+  set_time_limit(120s)
+  is_closed = each(true, false)
+  tab = open_game(in_turn)
+  tab.resize(800, 1400)
+  last_key = if is_closed { "f" } else { "x" }
+  dance_keys(tab, [(2500ms, "f"), (3s, "space"), (5500ms, last_key), (6s, "space")])
+  wait(3s)
+
+  // The target passes here at tick 2550, after the partner's second cue.
+  expect is_lit(tab, -243.5, -98.7) == is_closed
+
+  // The partner starts here, and a mark's glow is red.
+  by_start = stage_color(tab, -38.3, -75.0)
+  expect (by_start.r > by_start.b) == not is_closed
 }

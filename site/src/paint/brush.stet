@@ -51,6 +51,17 @@ pub fn Brush.ring(self, center: Point, radius: F64, width: F64, ink: Str) {
   @stroke(width, ink)
 }
 
+// A square that stands on a corner, which is `radius` from its center.
+pub fn Brush.diamond(self, center: Point, radius: F64, width: F64, ink: Str) {
+  @pen.begin_path()
+  for (x, y) in [(0.0, -radius), (radius, 0.0), (0.0, radius), (-radius, 0.0)] {
+    @pen.line_to(center.x + x, center.y + y)
+  }
+
+  @pen.close_path()
+  @stroke(width, ink)
+}
+
 pub fn Brush.dot(self, center: Point, radius: F64, ink: Str) {
   @trace_circle(center, radius)
   @pen.fill_style = ink

@@ -2,6 +2,7 @@
 import browser
 import ../rules/poi { Poi }
 import ../rules/pose { Pose }
+import ../rules/routine { Routine }
 import ./brush { Brush }
 import ./palette { Palette, color }
 import ./trail { Stroke }
@@ -10,23 +11,22 @@ import ./trail { Stroke }
 const steps_per_ray = 30
 const rays_per_glow = 2
 
-// The partner is dimmer, so that the eye stays on the lead.
-const partner_brightness = 0.5
+pub type Film { brush: Brush, colors: Palette, partner_brightness: F64, exposed_to: Int = 0 }
 
-pub type Film { brush: Brush, colors: Palette, exposed_to: Int = 0 }
-
-pub fn Film.new(canvas: HTMLCanvasElement, pixels: Int, colors: Palette) -> Film {
-  Film { brush: Brush(canvas, pixels), colors }
+pub fn Film.new(canvas: HTMLCanvasElement, pixels: Int, plan: Routine) -> Film {
+  // A solo's partner is much dimmer, so that the eye stays on the lead.
+  partner_brightness = if plan.is_duet() { 0.8 } else { 0.5 }
+  Film { brush: Brush(canvas, pixels), colors: palette.of(plan.form), partner_brightness }
 }
 
 // Paints a whole dance at once, and returns the brush for drawing over it.
 pub fn develop(
   canvas: HTMLCanvasElement,
   pixels: Int,
-  colors: Palette,
+  plan: Routine,
   poses: [Pose],
 ) -> ignorable Brush {
-  var exposure = Film(canvas, pixels, colors)
+  var exposure = Film(canvas, pixels, plan)
   exposure.expose(poses)
   exposure.brush
 }
@@ -42,20 +42,20 @@ pub fn Film.expose(edit self, poses: [Pose]) {
 
   @brush.blend(:lighter)
   for tick in @exposed_to + 1..poses.size {
-    pose = poses[tick]
-    @add_haze(pose.lead, tick, @colors.hue_of(pose.lead.spin), 1.0)
-    @add_haze(pose.partner, tick, @colors.partner, partner_brightness)
+    (lead, partner) = (poses[tick].lead, poses[tick].partner)
+    @add_haze(lead, tick, @colors.hue_of(:lead, lead.spin), 1.0)
+    @add_haze(partner, tick, @colors.hue_of(:partner, partner.spin), @partner_brightness)
   }
 
   // Keeping the lighter color, where adding would double it, hides the joins between frames.
   @brush.blend(:lighten)
   fresh = poses[@exposed_to..]
-  for stroke in trail.strokes(fresh, pose => pose.partner) {
-    @add_line(stroke, @colors.partner, partner_brightness)
+  for stroke in trail.strokes(fresh, :partner) {
+    @add_line(stroke, @colors.hue_of(:partner, stroke.spin), @partner_brightness)
   }
 
-  for stroke in trail.strokes(fresh, pose => pose.lead) {
-    @add_line(stroke, @colors.hue_of(stroke.spin), 1.0)
+  for stroke in trail.strokes(fresh, :lead) {
+    @add_line(stroke, @colors.hue_of(:lead, stroke.spin), 1.0)
   }
 
   @exposed_to = poses.size - 1

@@ -2,7 +2,7 @@
 import browser
 import ../rules/circle { Point }
 import ../rules/figure { Figure }
-import ../rules/pose { Pose }
+import ../rules/pose { Hand, Pose }
 import ./brush { Brush }
 import ./palette { Palette, color }
 import ./performer { light_radius }
@@ -10,69 +10,84 @@ import ./trail
 
 // A ring takes this many beats to close.
 const warning_beats = 2.0
+
+// The lead's rings are circles, and the partner's are diamonds, which reach further at their tips.
 const corner_radius = 17.0
+const diamond_tip = 4.0
 const ring_width = 3.0
 const steps_per_dot = 70
 const alarm_hue = 0
 
 pub fn draw_outline(brush: Brush, target: Figure, colors: Palette, width: F64, opacity: F64) {
-  for stroke in trail.strokes(target.poses, pose => pose.lead) {
-    brush.line(
-      stroke.points,
-      width,
-      color(colors.hue_of(stroke.spin), lightness: 80, opacity: opacity),
-    )
+  for hand in target.plan.played_hands() {
+    for stroke in trail.strokes(target.poses, hand) {
+      ink = color(colors.hue_of(hand, stroke.spin), lightness: 80, opacity: opacity)
+      brush.line(stroke.points, width, ink)
+    }
   }
 }
 
 // Dots the next beat of the target, since a busy figure crosses itself many times.
-pub fn draw_way_ahead(brush: Brush, target: Figure, tick: Int) {
+pub fn draw_way_ahead(brush: Brush, target: Figure, hand: Hand, tick: Int) {
   span = target.plan.form.ticks_per_beat()
   for ahead in tick..min(tick + span, target.poses.size) {
-    if ahead % (steps_per_dot / target.plan.turns) != 0 { continue }
+    if ahead % (steps_per_dot / target.plan.turns_of(hand)) != 0 { continue }
     nearness = 1.0 - F64(ahead - tick) / F64(span)
-    brush.dot(target.poses[ahead].lead.light(), 3.2, "rgb(255 255 255 / {nearness})")
+    brush.dot(target.poses[ahead].poi(hand).light(), 3.2, "rgb(255 255 255 / {nearness})")
   }
 }
 
 // Marks the corners that are still to come, each in the color of the spin that follows it.
-pub fn draw_cues(brush: Brush, target: Figure, colors: Palette, tick: Int) {
-  for place, cue in target.plan.cues(:lead).filter(later => later >= tick) {
-    lead = target.poses[cue].lead
-    (corner, hue) = (lead.light(), colors.hue_of(lead.spin))
+pub fn draw_cues(brush: Brush, target: Figure, hand: Hand, colors: Palette, tick: Int) {
+  for place, cue in target.plan.cues(hand).filter(later => later >= tick) {
+    turning = target.poses[cue].poi(hand)
+    (corner, hue) = (turning.light(), colors.hue_of(hand, turning.spin))
     brush.dot(corner, 4.5, color(hue, lightness: 85, opacity: 0.8))
-    if place == 0 and is_next_visit(target, tick, cue) {
-      brush.ring(corner, corner_radius, ring_width, "white")
+    if place == 0 and is_next_visit(target, hand, tick, cue) {
+      draw_ring(brush, hand, corner, corner_radius, ring_width, "white")
     }
 
     share_left = F64(cue - tick) / F64(target.plan.form.ticks_per_beat()) / warning_beats
     if share_left < 1.0 {
       ink = color(hue, lightness: 80, opacity: 1.0 - share_left)
-      brush.ring(corner, corner_radius + 90.0 * share_left, 4.0, ink)
+      draw_ring(brush, hand, corner, corner_radius + 90.0 * share_left, 4.0, ink)
     }
+  }
+}
+
+fn draw_ring(brush: Brush, hand: Hand, corner: Point, radius: F64, width: F64, ink: Str) {
+  match hand {
+    :lead => brush.ring(corner, radius, width, ink)
+    :partner => brush.diamond(corner, radius + diamond_tip, width, ink)
   }
 }
 
 // A light may run through a corner's place, or brush past it, before it turns there. The white ring
 // waits until that's over, so that touching it always means "press".
-fn is_next_visit(target: Figure, tick: Int, cue: Int) -> Bool {
-  corner = target.poses[cue].lead.light()
-  touching = corner_radius + ring_width + light_radius
+fn is_next_visit(target: Figure, hand: Hand, tick: Int, cue: Int) -> Bool {
+  corner = target.poses[cue].poi(hand).light()
+  touching = corner_radius
+    + ring_width
+    + light_radius
+    + if hand == :lead { 0.0 } else { diamond_tip }
   for before in tick..cue - target.plan.form.ticks_per_beat() / 2 {
-    if (target.poses[before].lead.light() - corner).length() < touching { return false }
+    if (target.poses[before].poi(hand).light() - corner).length() < touching { return false }
   }
 
   true
 }
 
-// Shows where a dance went wrong: the cords that caught, or the two ends that didn't meet.
+// Shows where a dance went wrong: the cords that caught, or the ends that didn't meet.
 pub fn draw_flaw(brush: Brush, poses: [Pose]) {
   (first, last) = (poses[0], poses[poses.size - 1])
   if last.is_tangled() {
     for poi in [last.lead, last.partner] { mark(brush, poi.hand(), poi.light()) }
-  } else if not last.closes(first) {
+  } else {
     brush.pen.set_line_dash([2.0, 16.0])
-    mark(brush, first.lead.light(), last.lead.light())
+    for end in last.open_ends(first) {
+      mark(brush, first.poi(end.hand).light(), last.poi(end.hand).light())
+    }
+
     brush.pen.set_line_dash(List<F64>())
   }
 }

@@ -1,50 +1,63 @@
+import random
 import ../rules/composing
+import ../rules/drawn { drawn_duet }
 import ../rules/poi { CordLength, Spin }
 import ../rules/repertoire { Piece }
 import ../rules/routine { Facing, Form, Routine }
 
+// Returns the ticks at which the light is inside a ring's place too soon.
+fn expect_timely_rings(target: Figure, hand: Hand) -> Int {
+  var since = 0, held_back = 0
+  for cue in target.plan.cues(hand) {
+    for tick in since..cue - target.plan.form.ticks_per_beat() / 2 {
+      if distance_to_corner(target, hand, tick, cue) < corner_radius {
+        expect not is_next_visit(target, hand, tick, cue)
+        held_back += 1
+      }
+    }
+
+    // Even so, each ring is up a whole beat ahead.
+    expect is_next_visit(target, hand, cue - target.plan.form.ticks_per_beat(), cue)
+    since = cue
+  }
+
+  held_back
+}
+
 test "the light is only ever inside the white ring when a press would count for its cue" {
   var rings_held_back = 0
   for piece in Piece.all {
-    target = piece.figure()
-    var since = 0
-    for cue in target.plan.cues(:lead) {
-      for tick in since..cue - target.plan.form.ticks_per_beat() / 2 {
-        if (target.poses[tick].lead.light() - target.poses[cue].lead.light()).length()
-            < corner_radius {
-          expect not is_next_visit(target.value, tick, cue)
-          rings_held_back += 1
-        }
-      }
-
-      // Even so, each ring is up a whole beat ahead.
-      expect is_next_visit(target.value, cue - target.plan.form.ticks_per_beat(), cue)
-      since = cue
+    for hand in Hand.all {
+      rings_held_back += expect_timely_rings(piece.figure().value, hand)
     }
   }
 
   expect rings_held_back > 0
 }
 
-// A light is drawn out to 14 from its middle, and a ring to 18.5.
-fn touches_ring(target: Figure, tick: Int, cue: Int) -> Bool {
-  (target.poses[tick].lead.light() - target.poses[cue].lead.light()).length() <= 32.5
+fn distance_to_corner(target: Figure, hand: Hand, tick: Int, cue: Int) -> F64 {
+  (target.poses[tick].poi(hand).light() - target.poses[cue].poi(hand).light()).length()
+}
+
+// A light is drawn out to 14 from its middle, a circle to 18.5 and a diamond to 22.5.
+fn touches_ring(target: Figure, hand: Hand, tick: Int, cue: Int) -> Bool {
+  distance_to_corner(target, hand, tick, cue) <= if hand == :lead { 32.5 } else { 36.5 }
 }
 
 test "the Lotus has no white ring up as its light brushes past the corner, long before the cue" {
   target = Piece.lotus.figure()
-  expect touches_ring(target.value, 710, 1500)
-  expect not is_next_visit(target.value, 710, 1500)
+  expect touches_ring(target.value, :lead, 710, 1500)
+  expect not is_next_visit(target.value, :lead, 710, 1500)
 }
 
-fn expect_honest_rings(target: Figure) {
+fn expect_honest_rings(target: Figure, hand: Hand) {
   var since = 0
-  for cue in target.plan.cues(:lead) {
+  for cue in target.plan.cues(hand) {
     for tick in since..=cue {
       if target.plan.form.nearest_beat_tick(tick) == cue {
-        expect is_next_visit(target, tick, cue)
-      } else if touches_ring(target, tick, cue) {
-        expect not is_next_visit(target, tick, cue)
+        expect is_next_visit(target, hand, tick, cue)
+      } else if touches_ring(target, hand, tick, cue) {
+        expect not is_next_visit(target, hand, tick, cue)
       }
     }
 
@@ -53,7 +66,9 @@ fn expect_honest_rings(target: Figure) {
 }
 
 test "a piece's ring is up while a press would count, and the light never touches it sooner" {
-  for piece in Piece.all { expect_honest_rings(piece.figure().value) }
+  for piece in Piece.all {
+    for hand in Hand.all { expect_honest_rings(piece.figure().value, hand) }
+  }
 }
 
 test "so is a composed figure's" (form: Form, spins: [Spin; 12], cord: CordLength, facing: Facing) {
@@ -73,6 +88,13 @@ test "so is a composed figure's" (form: Form, spins: [Spin; 12], cord: CordLengt
 
   for turns in composing.closing_turns(plan, :lead) {
     target = Figure.check(Routine { ..plan, turns }) catch :could_be_open(_) { continue }
-    expect_honest_rings(target)
+    expect_honest_rings(target, :lead)
   }
+}
+
+test "so is the partner's in any duet" (seed: u32) {
+  var rng = random.new(seed)
+  plan = Routine { ..drawn_duet(edit rng), partner_ahead: 6 }
+  target = Figure.check(plan) catch :could_be_open(_) { return }
+  expect_honest_rings(target, :partner)
 }

@@ -1,6 +1,7 @@
 // The colors of the lights. The lead's loops are always golden, and each form has its own for the
 // rest.
 import ../rules/poi { Spin }
+import ../rules/pose { Hand }
 import ../rules/routine { Form }
 
 // These are hues, in degrees. The partner only draws loops in a duet.
@@ -15,8 +16,9 @@ pub table of(form: Form) -> Palette {
   :sixfold   => Palette { loops: 44, petals: 200, partner: 285, partner_loops: 335 }
 }
 
-pub fn Palette.hue_of(self, spin: Spin) -> Int {
-  if spin == :loops { @loops } else { @petals }
+pub fn Palette.hue_of(self, hand: Hand, spin: Spin) -> Int {
+  (loops, petals) = if hand == :lead { (@loops, @petals) } else { (@partner_loops, @partner) }
+  if spin == :loops { loops } else { petals }
 }
 
 pub fn color(hue: Int, lightness: Int = 60, opacity: F64 = 1.0) -> Text {

@@ -2,7 +2,7 @@
 import browser
 import ../rules/circle { Point }
 import ../rules/poi { Poi }
-import ../rules/pose { Pose }
+import ../rules/pose { Hand, Pose }
 import ./brush { Brush }
 import ./palette { Palette, color }
 
@@ -24,8 +24,9 @@ const head = "M0-50 C-38-56-46-130 0-132 C46-130 38-56 0-50Z"
 const topknot = "M0-128 C-26-130-22-162 0-162 C22-162 26-130 0-128Z"
 
 pub fn draw_body(brush: Brush, pose: Pose, colors: Palette) {
-  draw_floor_glow(brush, pose.lead, colors.hue_of(pose.lead.spin))
-  draw_floor_glow(brush, pose.partner, colors.partner)
+  for hand in Hand.all {
+    draw_floor_glow(brush, pose.poi(hand), colors.hue_of(hand, pose.poi(hand).spin))
+  }
 
   // A slightly larger shape behind the first gives it one unbroken edge.
   draw_silhouette(brush, pose, 5.0, rim)
@@ -69,9 +70,16 @@ fn draw_floor_glow(brush: Brush, poi: Poi, hue: Int) {
   brush.pen.restore()
 }
 
-pub fn draw_poi(brush: Brush, pose: Pose, colors: Palette) {
-  draw_light(brush, pose.partner, colors.partner, 0.7)
-  draw_light(brush, pose.lead, colors.hue_of(pose.lead.spin), 1.0)
+pub fn draw_poi(brush: Brush, pose: Pose, colors: Palette, is_duet: Bool) {
+  partner_hue = colors.hue_of(:partner, pose.partner.spin)
+  draw_light(brush, pose.partner, partner_hue, 0.7)
+
+  // In a duet, the partner's light has the shape of its rings.
+  if is_duet {
+    brush.diamond(pose.partner.light(), light_radius - 2.0, 4.0, color(partner_hue, lightness: 85))
+  }
+
+  draw_light(brush, pose.lead, colors.hue_of(:lead, pose.lead.spin), 1.0)
 }
 
 fn draw_light(brush: Brush, poi: Poi, hue: Int, size: F64) {

@@ -3,13 +3,12 @@ import browser
 import ../rules/performance { Performance }
 import ./brush { Brush, stage_width }
 import ./film
-import ./palette
 
 const pixels = 1600
 
 pub fn make(dance: Performance, title: Str) -> HTMLCanvasElement {
   exposure = document.create_element("canvas")
-  film.develop(exposure, pixels, palette.of(dance.target.plan.form), dance.poses)
+  film.develop(exposure, pixels, dance.target.plan, dance.poses)
 
   paper = document.create_element("canvas")
   printer = Brush(paper, pixels)

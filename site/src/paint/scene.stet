@@ -1,7 +1,7 @@
 // Puts together each frame of one show.
 import browser
 import ../rules/figure { Figure }
-import ../rules/pose { Pose }
+import ../rules/pose { Hand, Pose }
 import ../rules/show { Show }
 import ./brush { Brush }
 import ./film { Film }
@@ -24,7 +24,7 @@ pub fn Scene.new(canvas: HTMLCanvasElement, pixels: Int, target: Figure) -> Scen
   colors = palette.of(target.plan.form)
   outline = document.create_element("canvas")
   guide.draw_outline(Brush(outline, pixels), target, colors, 3.0, 0.36)
-  exposure = Film(document.create_element("canvas"), pixels, colors)
+  exposure = Film(document.create_element("canvas"), pixels, target.plan)
   Scene { brush: Brush(canvas, pixels), outline, exposure, colors }
 }
 
@@ -48,21 +48,26 @@ pub fn Scene.draw(edit self, current: Show) {
     () => @brush.cover_with(@exposure.canvas()),
   )
   @brush.layer(:source_over, presence, () => {
-    @draw_tail(poses)
-    guide.draw_way_ahead(@brush, current.dance.target.value, tick)
-    guide.draw_cues(@brush, current.dance.target.value, @colors, tick)
-    performer.draw_poi(@brush, poses[tick], @colors)
+    target = current.dance.target.value
+    hands = target.plan.played_hands()
+    for hand in hands { @draw_tail(poses, hand) }
+    for hand in hands {
+      guide.draw_way_ahead(@brush, target, hand, tick)
+      guide.draw_cues(@brush, target, hand, @colors, tick)
+    }
+
+    performer.draw_poi(@brush, poses[tick], @colors, target.plan.is_duet())
   })
 
   if current.dance.ending() is not none { guide.draw_flaw(@brush, poses) }
 }
 
 // Each coat is shorter and wider than the last, which tapers the tail.
-fn Scene.draw_tail(self, poses: [Pose]) {
+fn Scene.draw_tail(self, poses: [Pose], hand: Hand) {
   for coat in 0..tail_coats {
-    ticks = tail_steps / poses[0].lead.turns * (tail_coats - coat) / tail_coats
-    for stroke in trail.strokes(poses[max(poses.size - ticks, 0)..], pose => pose.lead) {
-      ink = color(@colors.hue_of(stroke.spin), lightness: 76, opacity: 0.25)
+    ticks = tail_steps / poses[0].poi(hand).turns * (tail_coats - coat) / tail_coats
+    for stroke in trail.strokes(poses[max(poses.size - ticks, 0)..], hand) {
+      ink = color(@colors.hue_of(hand, stroke.spin), lightness: 76, opacity: 0.25)
       @brush.line(stroke.points, 4.0 + F64(coat), ink)
     }
   }

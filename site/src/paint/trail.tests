@@ -3,7 +3,7 @@ import ../rules/repertoire { Piece }
 
 test "a trail changes from loops to petals just where the player pressed, with no gap" {
   poses = replay(Piece.lotus.figure(), Presses { lead: [1523] }).poses
-  [loops, petals] = strokes(poses, pose => pose.lead) else panic("expected two strokes")
+  [loops, petals] = strokes(poses, :lead) else panic("expected two strokes")
   expect loops.spin == :loops and petals.spin == :petals
   expect loops.points.first() == poses[0].lead.light()
   expect loops.points.last() == poses[1523].lead.light()

@@ -101,7 +101,7 @@ view Composer(edit draft: Draft, on.close) {
 fn paint(canvas: HTMLCanvasElement, plan: Routine, outcome: Review) {
   var poses = plan.rehearse()
   if outcome is :flawed(:tangled(tick)) { poses.truncate(tick + 1) }
-  guide.draw_flaw(film.develop(canvas, preview_pixels, palette.of(plan.form), poses), poses)
+  guide.draw_flaw(film.develop(canvas, preview_pixels, plan, poses), poses)
 }
 
 const no_room = "It leaves no room for a slip."

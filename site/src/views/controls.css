@@ -9,5 +9,13 @@ h2 { margin: 0; font-size: 2rem }
 
 .options { display: flex; align-items: center; justify-content: space-between }
 
-/* Two thumbs at once aren't a pinch. */
-.hands button { min-width: 0; padding-inline: 0.25rem; font-size: 0.95rem; touch-action: none }
+.hands button {
+  min-width: 0;
+  padding: 0 0.25rem;
+  font-size: 0.95rem;
+  line-height: 1.1;
+  white-space: normal;
+
+  /* Two thumbs at once aren't a pinch. */
+  touch-action: none;
+}

@@ -47,10 +47,10 @@ fn stars_for(best: Performance?) -> Int {
 
 fn paint(canvas: HTMLCanvasElement, piece: Piece, best: Performance?) {
   target = piece.figure()
-  colors = palette.of(target.plan.form)
   if best is some(dance) {
-    film.develop(canvas, thumbnail_pixels, colors, dance.poses)
+    film.develop(canvas, thumbnail_pixels, target.plan, dance.poses)
   } else {
+    colors = palette.of(target.plan.form)
     guide.draw_outline(Brush(canvas, thumbnail_pixels), target.value, colors, 14.0, 0.5)
   }
 }
