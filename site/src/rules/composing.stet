@@ -30,10 +30,14 @@ fn matching_petals(form: Form) -> Int {
   if form.repeats < 3 { 6 } else { form.repeats }
 }
 
-pub fn with_beat_flipped(plan: Routine, beat: Int) -> Routine {
-  var phrase = plan.phrase
+pub fn with_beat_flipped(plan: Routine, hand: Hand, beat: Int) -> Routine {
+  var phrase: List<Spin> = plan.phrase_of(hand)
   phrase[beat] = phrase[beat].opposite()
-  Routine { ..plan, phrase }
+  if hand == :lead {
+    Routine { ..plan, phrase }
+  } else {
+    Routine { ..plan, partner_phrase: phrase }
+  }
 }
 
 // The speeds at which this poi's phrase would bring it back to its start.
@@ -54,31 +58,49 @@ fn net_ticks(plan: Routine, hand: Hand) -> Int {
 }
 
 // Every phrase draws the same shape if it turns the poi as far round as it turns the arm.
-fn is_symmetric(plan: Routine) -> Bool {
-  wrap(plan.turns * net_ticks(plan, :lead)) == wrap(plan.form.ticks() / plan.form.repeats)
+fn is_symmetric(plan: Routine, hand: Hand) -> Bool {
+  wrap(plan.turns_of(hand) * net_ticks(plan, hand)) == wrap(plan.form.ticks() / plan.form.repeats)
+}
+
+fn is_worth_dancing(plan: Routine, hand: Hand) -> Bool {
+  is_symmetric(plan, hand) and not plan.cues(hand).is_empty()
 }
 
 // Tries routines at random until one is symmetric and passes the check.
-pub fn invent(seed: Int) -> Figure {
+pub fn invent(seed: Int, is_duet: Bool = false) -> Figure {
   var rng = random.new(seed)
   form = Form.all[rng.below(Form.all.size)]
   loop {
-    plan = propose(edit rng, form)
-    if plan.cues(:lead).is_empty() or not is_symmetric(plan) { continue }
+    solo = propose(edit rng, form)
+    if not is_worth_dancing(solo, :lead) { continue }
+    plan = if is_duet { propose_partner(edit rng, solo) } else { solo }
     return Figure.check(plan) catch _ { continue }
   }
 }
 
-fn propose(edit rng: Rng, form: Form) -> Routine {
+// In every form, some speed and phrase give the partner a symmetric flower with cues.
+fn propose_partner(edit rng: Rng, solo: Routine) -> Routine {
+  loop {
+    partner_phrase = propose_phrase(edit rng, solo.form)
+    plan = Routine { ..solo, partner_phrase, partner_petals: 3 + rng.below(6) }
+    if is_worth_dancing(plan, :partner) { return plan }
+  }
+}
+
+fn propose_phrase(edit rng: Rng, form: Form) -> List<Spin> {
   var phrase = List<Spin>(), spin = Spin.all[rng.below(2)]
   for _ in 0..form.phrase_beats {
     phrase.push(spin)
     if rng.chance(0.2) { spin = spin.opposite() }
   }
 
+  phrase
+}
+
+fn propose(edit rng: Rng, form: Form) -> Routine {
   Routine {
     form,
-    phrase,
+    phrase: propose_phrase(edit rng, form),
     turns: 4 + rng.below(7),
     cord: 150 + 10 * rng.below(6),
     facing: Facing.all[rng.below(2)],

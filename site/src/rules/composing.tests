@@ -27,7 +27,19 @@ test "a figure can be invented in every form, and always has something to press 
   var forms = Set<Form>()
   for seed in 0..40 {
     plan = invent(seed).plan
-    expect not plan.cues(:lead).is_empty()
+    expect not plan.cues(:lead).is_empty() and not plan.is_duet()
+    forms.add(plan.form)
+  }
+
+  expect forms.size == Form.all.size
+}
+
+test "so can a duet, with something to press for in each hand" {
+  set_time_limit(120s)
+  var forms = Set<Form>()
+  for seed in 0..40 {
+    plan = invent(seed, is_duet: true).plan
+    expect plan.is_duet() and Hand.all.all(hand => not plan.cues(hand).is_empty())
     forms.add(plan.form)
   }
 

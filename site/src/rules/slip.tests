@@ -148,3 +148,17 @@ test "the composer's advice always makes room for a slip" (seed: u32) {
   expect not faster.is_empty()
   for turns in faster { expect flaw_in(Routine { ..plan, turns }) is none }
 }
+
+test "so does its advice for the partner" (seed: u32) {
+  var rng = random.new(seed)
+  drawn = Routine { ..drawn_duet(edit rng), turns: 6, partner_ahead: 6 }
+  [slowest, ..] = composing.closing_turns(drawn, :partner) else panic("six turns close any phrase")
+  plan = Routine { ..drawn, partner_petals: slowest + 1 }
+  if flaw_in(plan) is none { return }
+  expect flaw_in(plan) == Flaw.could_be_open([:partner])
+  faster = composing.closing_turns(plan, :partner).filter(turns => turns > slowest)
+  expect not faster.is_empty()
+  for turns in faster {
+    expect flaw_in(Routine { ..plan, partner_petals: turns + 1 }) is none
+  }
+}

@@ -12,7 +12,8 @@ canvas {
   object-fit: contain;
 }
 
-.proof p { min-height: 3em; margin: 0.6rem 0 0; color: #9dffcf }
+/* This has room for the longest advice, so that the fields and buttons stay put. */
+.proof p { min-height: 4.5em; margin: 0.6rem 0 0; color: #9dffcf }
 .proof .is-flawed { color: #ff9d9d }
 
 footer { display: flex; flex-wrap: wrap; align-items: center; gap: 0.6rem; margin: 0 }
@@ -23,9 +24,6 @@ footer .grand { padding-inline: 2rem }
   .desk { grid-template-columns: minmax(0, 1fr) }
   canvas { height: 23svh }
   footer .grand { width: 100% }
-
-  /* This has room for the longest advice, so that the fields stay put under a finger. */
-  .proof p { min-height: 4.5em }
 
   /* The figure stays in sight while its fields scroll. */
   .proof { position: sticky; top: -1.5rem; z-index: 1; background: #0c0a1a }

@@ -13,6 +13,7 @@ import ../rules/draft { Draft }
 import ../rules/figure { Figure, Flaw }
 import ../rules/notation
 import ../rules/poi { Turns }
+import ../rules/pose { Hand, OpenEnd }
 import ../rules/routine { Routine }
 import ./canvases
 import ./routine_fields { RoutineFields }
@@ -63,6 +64,10 @@ view Composer(edit draft: Draft, on.close) {
   live outcome = review(@plan)
   live colors = palette.of(@plan.form)
 
+  fn surprise() {
+    @draft.change(composing.invent(Random.below(1_000_000_000), is_duet: @plan.is_duet()).plan)
+  }
+
   fn perform() {
     :sound(target) = @outcome else return
     game.choose_own(target)
@@ -70,7 +75,13 @@ view Composer(edit draft: Draft, on.close) {
   }
 
   <dialog.Dialog class="composer" aria-label="Compose a figure" on.close={on.close()}>
-    <div class="desk" style.--loops={@colors.loops} style.--petals={@colors.petals}>
+    <div
+      class="desk"
+      style.--loops={@colors.loops}
+      style.--petals={@colors.petals}
+      style.--partner={@colors.partner}
+      style.--partner-loops={@colors.partner_loops}
+    >
       <h2>"Compose a figure"</h2>
       <div class="proof">
         <canvas
@@ -83,7 +94,7 @@ view Composer(edit draft: Draft, on.close) {
       </div>
       <RoutineFields draft={edit @draft}/>
       <footer>
-        <button on.click={@draft.change(composing.invent(Random.below(1_000_000_000)).plan)}>
+        <button on.click={surprise()}>
           <Icon name={icons.dices}/>"Surprise me"
         </button>
         <button disabled={not @draft.can_undo()} on.click={@draft.undo()}>
@@ -111,30 +122,60 @@ fn describe(plan: Routine, outcome: Review) -> Text {
   match outcome {
     :sound(_) => "It closes, and the cords never meet."
     :flawed(:tangled(tick)) => "It tangles in beat {plan.form.beat_number(tick)}. {spread_arms}"
-    :flawed(:open(ends)) =>
-      "The poi ends {circle.degrees(ends[0].steps)}° from its start. {way_to_close(plan)}"
+    :flawed(:open(ends)) => "{what_is_open(plan, ends)} {way_to_close(plan, ends)}"
     :flawed(:could_tangle(tick)) => {
       beat = plan.form.beat_number(tick)
       "{no_room} A slip could make the cords meet in beat {beat}. {spread_arms}"
     }
-    :flawed(:could_be_open(_)) => "{no_room} A slip could leave it open. {way_to_settle(plan)}"
+    :flawed(:could_be_open(hands)) =>
+      "{no_room} A slip could leave {named(plan, hands)} open. {way_to_settle(plan, hands)}"
   }
 }
 
-fn way_to_close(plan: Routine) -> Text {
-  speeds = listed(composing.closing_turns(plan, :lead)) else return "Try flipping another beat."
-  "It would close at {speeds} turns a lap."
+fn what_is_open(plan: Routine, ends: [OpenEnd]) -> Text {
+  noun = if plan.is_duet() { ends[0].hand.noun } else { "poi" }
+  first = "The {noun} ends {circle.degrees(ends[0].steps)}° from its start"
+  other = ends.get(1) else return "{first}."
+  "{first}, and the {other.hand.noun} {circle.degrees(other.steps)}°."
+}
+
+fn named(plan: Routine, hands: [Hand]) -> Text {
+  if not plan.is_duet() { return "it" }
+  if hands is [hand] { "the {hand.noun}" } else { "both poi" }
+}
+
+const flip_a_beat = "Try flipping another beat."
+
+fn way_to_close(plan: Routine, ends: [OpenEnd]) -> Text {
+  hands = ends.map(end => end.hand)
+  speeds = settings(hands, hand => composing.closing_turns(plan, hand)) else return flip_a_beat
+  if plan.is_duet() { "Try {speeds}." } else { "It would close at {speeds}." }
 }
 
 // A faster poi's wrist makes up a slip sooner.
-fn way_to_settle(plan: Routine) -> Text {
-  faster = composing.closing_turns(plan, :lead).filter(turns => turns > plan.turns)
-  speeds = listed(faster) else return "Try flipping another beat."
-  "Try {speeds} turns a lap."
+fn way_to_settle(plan: Routine, hands: [Hand]) -> Text {
+  speeds = settings(
+    hands,
+    hand => composing.closing_turns(plan, hand).filter(turns => turns > plan.turns_of(hand)),
+  ) else return flip_a_beat
+  "Try {speeds}."
 }
 
-fn listed(speeds: [Turns]) -> Text? {
-  var words = speeds.map(turns => "{turns}")
-  fastest = try words.pop()
-  if words.is_empty() { fastest } else { "{words.join(", ")} or {fastest}" }
+// Gives each hand's speeds in the words of its slider.
+fn settings(hands: [Hand], speeds_of: fn(Hand) -> List<Turns>) -> Text? {
+  var parts = List<Text>()
+  for hand in hands {
+    parts.push(match hand {
+      :lead => "{try listed(speeds_of(hand).map(turns => Int(turns)))} turns a lap"
+      :partner => "{try listed(speeds_of(hand).map(turns => Int(turns) + 1))} petals"
+    })
+  }
+
+  parts.join(", and ")
+}
+
+fn listed(numbers: [Int]) -> Text? {
+  var words = numbers.map(number => "{number}")
+  last = try words.pop()
+  if words.is_empty() { last } else { "{words.join(", ")} or {last}" }
 }

@@ -44,7 +44,7 @@ test "composing pauses a dance, and closing keeps the draft" {
   wait(1s)
   expect tab.is_visible("Paused")
   tab.click("Compose")
-  expect tab.count(css(".phrase button")) == 4
+  expect phrase_in(tab, "lead").size == 4 and phrase_in(tab, "partner") == "PPPP"
 }
 
 test "a surprise is always ready to perform" {
@@ -52,7 +52,7 @@ test "a surprise is always ready to perform" {
   for _ in 0..3 {
     tab.type("Arms apart", "1")
     tab.click("Surprise me")
-    expect tab.is_enabled("Perform it")
+    expect tab.is_enabled("Perform it") and not phrase_in(tab, "partner").has('L')
   }
 }
 
@@ -82,6 +82,7 @@ test "no change to a draft is lost, with its tab or to another tab that's behind
     "form" => first.type("Form", "Sixfold")
     "fields" => {
       first.click("Beat 1: loops")
+      first.click("Partner's beat 2: petals")
       first.type("Facing", "Inward")
       first.type("Turns a lap", "7")
       first.type("Partner's petals", "8")
@@ -100,11 +101,16 @@ test "no change to a draft is lost, with its tab or to another tab that's behind
 
 fn draft_in(tab: BrowserTab) -> List<Text> {
   fields = ["Form", "Facing", "Turns a lap", "Cord length", "Partner's petals", "Arms apart"]
-  beats = List.filled_by(
-    tab.count(css(".phrase button")),
-    beat => tab.name_of(css(".phrase button:nth-of-type({beat + 1})")),
-  )
-  fields.map(field => tab.value(field)) + beats
+  fields.map(field => tab.value(field)) + [phrase_in(tab, "lead"), phrase_in(tab, "partner")]
+}
+
+fn phrase_in(tab: BrowserTab, hand: Str) -> Text {
+  beats = ".phrase.hand-{hand} button"
+  List
+    .filled_by(tab.count(css(beats)), beat => {
+      if tab.name_of(css("{beats}:nth-of-type({beat + 1})")).ends_with("loops") { "L" } else { "P" }
+    })
+    .join("")
 }
 
 fn open_saved(written: Str) -> BrowserTab {
@@ -139,9 +145,10 @@ const first_draft = "threefold.LLLLLLPP.5.190.outward.3.5"
 
 // Reads the fields back as notation.
 fn written_in(tab: BrowserTab) -> Text {
-  [form, facing, turns, cord, petals, ahead, ..] = draft_in(tab) else panic("a field is missing")
-  phrase = draft_in(tab)[6..].map(beat => if beat.ends_with("loops") { "L" } else { "P" }).join("")
-  [form, phrase, turns, cord, facing, petals, ahead].join(".")
+  [form, facing, turns, cord, petals, ahead, phrase, partner] =
+    draft_in(tab) else panic("a field is missing")
+  solo = [form, phrase, turns, cord, facing, petals, ahead].join(".")
+  if partner.has('L') { "{solo}.{partner}" } else { solo }
 }
 
 test "Undo takes back a surprise, a change of form and a flip, and the result is saved" {
@@ -269,4 +276,88 @@ test "on a phone, Undo stays put when the advice changes" {
   refused = tab.bounding_box("Undo").y
   tab.type("Arms apart", "6")
   expect tab.is_enabled("Perform it") and tab.bounding_box("Undo").y == refused
+}
+
+test "flipping a beat of the partner's makes a duet, which a surprise keeps and Undo takes back" {
+  set_time_limit(120s)
+  tab = open_composer()
+  tab.click("Partner's beat 1: petals")
+  expect written_in(tab) == "{first_draft}.LPPPPPPP" and tab.is_enabled("Perform it")
+  tab.type("Partner's petals", "4")
+  expect report(tab) == "The partner ends 180° from its start. Try 3, 5 or 7 petals."
+  expect tab.is_disabled("Perform it")
+  tab.click("Surprise me")
+  expect phrase_in(tab, "partner").has('L') and tab.is_enabled("Perform it")
+  for _ in 0..3 { tab.click("Undo") }
+  expect written_in(tab) == first_draft and tab.is_disabled("Undo")
+}
+
+test "a duet's draft is fitted to a new form, outlasts a reload, and can be performed" {
+  set_time_limit(120s)
+  tab = open_saved("single.LLLPPPPPPLLL.4.190.inward.5.6.PPLLLLLLPPPP")
+  tab.type("Form", "Sixfold")
+  tab.reload()
+  tab.click("Compose")
+  tab.click("Perform it")
+  expect tab.address().ends_with("?figure=sixfold.LPPL.4.190.inward.6.6.PLLP")
+}
+
+test "a duet's advice says which poi is or could be left open, and fits its room on a phone" {
+  set_time_limit(120s)
+  slip = "It leaves no room for a slip. A slip could"
+  (written, advice, petals, turns) = each(
+    (
+      "threefold.LLLPPPPP.5.190.outward.3.6.LPPPPPPP",
+      "The outer poi ends 180° from its start. Try 2, 4, 6, 8 or 10 turns a lap.",
+      "3",
+      "4",
+    ),
+    (
+      "threefold.LLLPPPPP.5.190.outward.4.6.LPPPPPPP",
+      "The outer poi ends 180° from its start, and the partner 180°. "
+        + "Try 2, 4, 6, 8 or 10 turns a lap, and 3, 5 or 7 petals.",
+      "5",
+      "6",
+    ),
+    (
+      "sixfold.LLPP.4.160.outward.3.6.LPPL",
+      "{slip} leave the partner open. Try 4, 5, 6, 7 or 8 petals.",
+      "4",
+      "4",
+    ),
+    (
+      "sixfold.PPPL.2.160.outward.3.6.LLPP",
+      "{slip} leave the outer poi open. Try 4, 6, 8 or 10 turns a lap.",
+      "3",
+      "4",
+    ),
+    (
+      "sixfold.LPPL.2.160.outward.3.6.LPPL",
+      "{slip} leave both poi open. "
+        + "Try 3, 4, 5, 6, 7, 8, 9 or 10 turns a lap, and 4, 5, 6, 7 or 8 petals.",
+      "4",
+      "3",
+    ),
+  )
+  tab = open_saved(written)
+  expect report(tab) == advice and tab.is_disabled("Perform it")
+  refused = tab.bounding_box("Undo").y
+  tab.type("Partner's petals", petals)
+  tab.type("Turns a lap", turns)
+  expect tab.is_enabled("Perform it") and tab.bounding_box("Undo").y == refused
+}
+
+test "a duet that two slips could tangle is refused with its beat" {
+  tab = open_saved("fourfold.PLLLLL.3.200.inward.4.3.PPPPPL")
+  expect report(tab).contains("A slip could make the cords meet in beat 19.")
+  tab.type("Arms apart", "6")
+  expect tab.is_enabled("Perform it")
+}
+
+test "both rows of twelve beats and every button fit a phone" {
+  tab = open_saved("single.LLLPPPPPPLLL.4.190.inward.5.7.PPLLLLLLPPPP")
+  (dialog, perform) = (tab.bounding_box(css("dialog")), tab.bounding_box("Perform it"))
+  expect perform.y + perform.height <= dialog.y + dialog.height <= 800.0
+  tab.resize(320, 568)
+  expect not tab.overflows_horizontally(css("dialog"))
 }

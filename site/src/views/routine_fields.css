@@ -2,7 +2,7 @@
   display: grid;
   grid-template-columns: repeat(2, minmax(0, 1fr));
   align-content: start;
-  gap: 1.6rem 1.25rem;
+  gap: 1rem 1.25rem;
 }
 
 .fields > * { margin: 0 }
@@ -17,7 +17,7 @@ input, select { width: 100% }
   flex: 1;
   place-content: center;
   min-width: 0;
-  height: 3.25rem;
+  height: 2.75rem;
   padding: 0;
   border-radius: 0.4rem;
   background: hsl(var(--hue) 90% 60% / 0.16);
@@ -40,4 +40,10 @@ input, select { width: 100% }
   background: currentColor;
   rotate: -45deg;
   scale: 1.2;
+}
+
+@media (width < 700px) {
+  .fields { row-gap: 0.5rem }
+  .phrase p { margin: 0 }
+  .phrase button { height: 2.5rem }
 }

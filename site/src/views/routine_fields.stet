@@ -1,6 +1,7 @@
 // The composer's controls, one for each part of a routine.
 import ../rules/composing
 import ../rules/draft { Draft }
+import ../rules/pose { Hand }
 import ../rules/routine { Facing, Form, Routine }
 
 pub view RoutineFields(edit draft: Draft) {
@@ -20,7 +21,8 @@ pub view RoutineFields(edit draft: Draft) {
         <option value={Facing.outward.name}>"Outward"</option>
       </select>
     </label>
-    <Phrase draft={edit @draft}/>
+    <Phrase draft={edit @draft} hand={Hand.lead} title="Outer poi" beat_name="Beat"/>
+    <Phrase draft={edit @draft} hand={Hand.partner} title="Partner" beat_name="Partner's beat"/>
     <Slider name="Turns a lap" shown="{@plan.turns}" on.settle={@draft.settle()}>
       <input
         type="range"
@@ -61,18 +63,19 @@ pub view RoutineFields(edit draft: Draft) {
   </div>
 }
 
-view Phrase(edit draft: Draft) {
-  <div class="phrase" role="group" aria-labelledby="phrase">
-    <p id="phrase">
-      "Flip each beat between " <b class="loops">"loops"</b> " and " <b class="petals">"petals"</b>
+view Phrase(edit draft: Draft, hand: Hand, title: Str, beat_name: Str) {
+  <div class="phrase hand-{hand.name}" role="group" aria-labelledby="phrase-{hand.name}">
+    <p id="phrase-{hand.name}">
+      "{title}: flip beats between "
+      <b class="loops">"loops"</b> " and " <b class="petals">"petals"</b>
     </p>
-    for beat, spin in @draft.plan.phrase key beat {
+    for beat, spin in @draft.plan.phrase_of(hand) key beat {
       <button
         class="plain"
         class.loops={spin == :loops}
         class.petals={spin == :petals}
-        aria-label="Beat {beat + 1}: {spin.name}"
-        on.click={@draft.change(composing.with_beat_flipped(@draft.plan, beat))}
+        aria-label="{beat_name} {beat + 1}: {spin.name}"
+        on.click={@draft.change(composing.with_beat_flipped(@draft.plan, hand, beat))}
       ></button>
     }
   </div>
