@@ -11,12 +11,16 @@ import ./trail { Stroke }
 const steps_per_ray = 30
 const rays_per_glow = 2
 
-pub type Film { brush: Brush, colors: Palette, partner_brightness: F64, exposed_to: Int = 0 }
+// The partner is dimmer, so that the eye stays on the lead. A duet gives it a stronger line, but no
+// more haze, which would burn out the middle of the flower.
+const partner_brightness = 0.5
+const duet_line = 0.8
+
+pub type Film { brush: Brush, colors: Palette, partner_line: F64, exposed_to: Int = 0 }
 
 pub fn Film.new(canvas: HTMLCanvasElement, pixels: Int, plan: Routine) -> Film {
-  // A solo's partner is much dimmer, so that the eye stays on the lead.
-  partner_brightness = if plan.is_duet() { 0.8 } else { 0.5 }
-  Film { brush: Brush(canvas, pixels), colors: palette.of(plan.form), partner_brightness }
+  partner_line = if plan.is_duet() { duet_line } else { partner_brightness }
+  Film { brush: Brush(canvas, pixels), colors: palette.of(plan.form), partner_line }
 }
 
 // Paints a whole dance at once, and returns the brush for drawing over it.
@@ -44,14 +48,14 @@ pub fn Film.expose(edit self, poses: [Pose]) {
   for tick in @exposed_to + 1..poses.size {
     (lead, partner) = (poses[tick].lead, poses[tick].partner)
     @add_haze(lead, tick, @colors.hue_of(:lead, lead.spin), 1.0)
-    @add_haze(partner, tick, @colors.hue_of(:partner, partner.spin), @partner_brightness)
+    @add_haze(partner, tick, @colors.hue_of(:partner, partner.spin), partner_brightness)
   }
 
   // Keeping the lighter color, where adding would double it, hides the joins between frames.
   @brush.blend(:lighten)
   fresh = poses[@exposed_to..]
   for stroke in trail.strokes(fresh, :partner) {
-    @add_line(stroke, @colors.hue_of(:partner, stroke.spin), @partner_brightness)
+    @add_line(stroke, @colors.hue_of(:partner, stroke.spin), @partner_line)
   }
 
   for stroke in trail.strokes(fresh, :lead) {
