@@ -1,4 +1,4 @@
-import ./drawn { linked }
+import ./pose { Hand }
 import ./show { Show, Tempo }
 import ./stopwatch { Stopwatch }
 
@@ -26,7 +26,7 @@ test "any presses that were saved by hand still replay to an ending" (presses: P
   expect replay(Piece.lily.figure(), presses).ending() is not none
 }
 
-type Move = frames(count: u8, ms: u8) | press | pause | resume | change_tempo(Tempo)
+type Move = frames(count: u8, ms: u8) | press(Hand) | pause | resume | change_tempo(Tempo)
 type Moves = List<Move> where it.size <= 24
 
 // Counts a dance in, makes these moves, and lets it run to its end.
@@ -43,7 +43,7 @@ fn played(piece: Piece, moves: [Move]) -> Performance {
         current.catch_up(edit watch, now_ms, tempo)
         watch.mark_frame(now_ms)
       }
-      :press => current.reverse(:lead)
+      :press(hand) => current.reverse(hand)
       :pause => current.pause()
       :resume => current.resume()
       :change_tempo(chosen) => tempo = chosen
@@ -67,7 +67,8 @@ test "a saved take replays to the dance that was played" (piece: Piece, moves: M
 
 test "a take replays with presses on its first tick, twice in one tick, and after a pause" {
   dance = played(:lotus, [
-    :press, :frames(3, 50), :press, :press, :pause, :press, :resume, :frames(16, 100), :press,
+    :press(:lead), :frames(3, 50), :press(:lead), :press(:lead), :pause, :press(:lead), :resume,
+    :frames(16, 100), :press(:lead),
   ])
   expect dance.presses.lead == [0, 90, 90, 150]
   expect saved_and_replayed(:lotus, dance) == dance
@@ -75,8 +76,8 @@ test "a take replays with presses on its first tick, twice in one tick, and afte
 
 test "a duet's take keeps both hands' presses, beside a solo's that was saved before duets" {
   var album = json.decode<Album>(`{"presses_by_piece":{"lotus":[1600]}}`)
-  presses = Presses { lead: [900, 2700], partner: [605, 2400] }
-  album.offer(:lily, replay(linked("single.LLLPPPPPPLLL.4.190.inward.5.7.PPLLLLLLPPPP"), presses))
+  presses = Presses { lead: [900], partner: [1805, 2700] }
+  album.offer(:orchid, replay(Piece.orchid.figure(), presses))
   reread = json.decode<Album>(json.encode(album))
-  expect reread.presses(:lily) == presses and reread.presses(:lotus) == Presses { lead: [1600] }
+  expect reread.presses(:orchid) == presses and reread.presses(:lotus) == Presses { lead: [1600] }
 }

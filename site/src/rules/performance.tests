@@ -28,17 +28,21 @@ test "a linked figure can be danced with a cue on every beat, or with none" {
 }
 
 test "every piece still closes with each press a quarter of a beat out" {
-  (even_side, odd_side) = (each(-1, 1), each(-1, 1))
+  set_time_limit(120s)
+  (even_side, odd_side, partner_side) = (each(-1, 1), each(-1, 1), each(-1, 1))
   for piece in Piece.all {
     target = piece.figure()
     slip = target.plan.form.ticks_per_beat() / 4
-    var presses = target.plan.cues(:lead)
-    for i, edit tick in presses {
+    var presses = on_cue(target.plan)
+    for i, edit tick in presses.lead {
       tick += slip * (if i % 2 == 0 { even_side } else { odd_side })
     }
 
-    expect (piece, replay(target, Presses { lead: presses }).ending())
-      == (piece, some(Ending.closed))
+    for i, edit tick in presses.partner {
+      tick += slip * partner_side * (if i % 2 == 0 { even_side } else { odd_side })
+    }
+
+    expect (piece, replay(target, presses).ending()) == (piece, some(Ending.closed))
   }
 }
 

@@ -1,6 +1,8 @@
-// The figures that the page asks for, from the easiest to the hardest.
+// The figures that the page asks for: twelve solos and then six duets, each from the easiest to the
+// hardest.
 import ./figure { Figure }
 import ./notation
+import ./routine { Routine }
 
 pub table Piece | title: Str   | written: Str {
   lotus         | "Lotus"      | "single.LLLLLPPPPPPP.6.180.inward.5.4"
@@ -15,12 +17,21 @@ pub table Piece | title: Str   | written: Str {
   camellia      | "Camellia"   | "fivefold.LLLPPPPP.6.180.outward.5.3"
   frost         | "Frost"      | "sixfold.LPPP.10.180.inward.6.4"
   dahlia        | "Dahlia"     | "fivefold.LLPPPPPP.8.180.outward.5.9"
+  orchid        | "Orchid"     | "single.LLLPPPPPPPPP.4.190.inward.5.6.PPPPPPLLLPPP"
+  magnolia      | "Magnolia"   | "twofold.LLLLLPPPPPPP.6.180.outward.7.5.PPPPPPPPPLLL"
+  trillium      | "Trillium"   | "threefold.LLPPPPPP.4.190.inward.5.4.LLPPPPPP"
+  poppy         | "Poppy"      | "fourfold.LLPPPP.9.180.outward.4.8.LLPPLL"
+  jasmine       | "Jasmine"    | "fivefold.LLPPPPPP.3.195.inward.4.6.PPPPLLPP"
+  columbine     | "Columbine"  | "fivefold.LLLPPPPP.6.180.inward.5.3.LLLLLPPP"
+}
+
+pub fn Piece.plan(self) -> Routine {
+  notation.parse(@written) else panic("a piece's notation is damaged")
 }
 
 // These get the same check as anyone else's routine.
 pub fn Piece.figure(self) -> Frozen<Figure> {
-  plan = notation.parse(@written) else panic("a piece's notation is damaged")
-  Frozen.of(Figure.check(plan) catch _ { panic("a piece tangles or doesn't close") })
+  Frozen.of(Figure.check(@plan()) catch _ { panic("a piece tangles or doesn't close") })
 }
 
 pub fn Piece.next(self) -> Piece? { Piece.all.get(Int(self) + 1) }

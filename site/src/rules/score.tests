@@ -15,15 +15,31 @@ test "a perfect dance earns three stars, and standing by earns none" {
 test "a piece earns three stars whenever every press is called exact" (
   piece: Piece,
   slips: [i8; 12],
+  partner_slips: [i8; 12],
 ) {
   target = piece.figure()
-  var presses = target.plan.cues(:lead)
+  var presses = on_cue(target.plan)
 
   // A tick more than the largest of these slips would be early or late.
-  for i, edit tick in presses { tick += Int(slips[i]) * (100 / target.plan.turns) / 127 }
-  dance = replay(target, Presses { lead: presses })
-  expect judge_presses(dance, :lead).all(press => press.timing == :exact)
-    and of(dance)?.stars() == 3
+  for i, edit tick in presses.lead { tick += Int(slips[i]) * (100 / target.plan.turns) / 127 }
+  for i, edit tick in presses.partner {
+    tick += Int(partner_slips[i]) * (100 / (target.plan.partner_petals - 1)) / 127
+  }
+
+  dance = replay(target, presses)
+  for hand in Hand.all {
+    expect judge_presses(dance, hand).all(press => press.timing == :exact)
+  }
+
+  expect of(dance)?.stars() == 3
+}
+
+test "a duet earns no star from one hand alone" {
+  for piece in Piece.all[12..] {
+    (target, cues) = (piece.figure(), on_cue(piece.plan()))
+    expect of(replay(target, Presses { lead: cues.lead }))?.stars() == 0
+    expect of(replay(target, Presses { partner: cues.partner }))?.stars() == 0
+  }
 }
 
 test "stars come at 70, 90 and 98 percent" {

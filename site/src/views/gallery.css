@@ -5,6 +5,12 @@ nav {
   margin: 0 -0.4rem;
 }
 
+h3 {
+  grid-column: 1 / -1;
+  margin: 0.75rem 0.4rem 0.1rem;
+  font: 400 1.3rem var(--font-heading);
+}
+
 button {
   display: grid;
   gap: 0;

@@ -15,7 +15,9 @@ const thumbnail_pixels = 240
 
 pub view Gallery() {
   <nav aria-label="Figures">
-    for piece in Piece.all { <Tile piece={piece}/> }
+    for piece in Piece.all.filter(listed => not listed.plan().is_duet()) { <Tile piece={piece}/> }
+    <h3>"Duets"</h3>
+    for piece in Piece.all.filter(listed => listed.plan().is_duet()) { <Tile piece={piece}/> }
   </nav>
 }
 

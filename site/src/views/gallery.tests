@@ -1,5 +1,5 @@
 import test_tabs { becomes_true, css, wait }
-import ../playing { color_in, dance_lotus, is_lit, open_game, stage_color, verdict }
+import ../playing { color_in, dance_keys, dance_lotus, is_lit, open_game, stage_color, verdict }
 
 with test_tabs
 
@@ -62,4 +62,59 @@ test "takes that were saved before figures allowed for slips keep their stars" {
   tab.store(:local, "album", `{"presses_by_piece":{"lotus":[1600],"rose":` + rose + "}}")
   tab.reload()
   expect tab.count(css("#piece-lotus .is-won")) == 2 and tab.count(css("#piece-rose .is-won")) == 3
+}
+
+test "the duets follow the Dahlia under their own heading, and a tile outlines both flowers" {
+  tab = open_game()
+  expect tab.texts(css("#piece-dahlia + h3")) == ["Duets"]
+  expect tab.count(css("nav h3 ~ button")) == 6 and tab.count(css("h3 + #piece-orchid")) == 1
+
+  // These are the tips of the Orchid's two top petals, and of a solo's partner's.
+  tile = css("#piece-orchid canvas")
+  expect color_in(tab, tile, 0.0, -450.0).a > 40 and color_in(tab, tile, 0.0, -265.0).a > 40
+  expect color_in(tab, css("#piece-lily canvas"), 0.0, -265.0).a == 0
+}
+
+test "the Dahlia leads on to the first duet, whose take is kept beside what was saved before" {
+  set_time_limit(240s)
+  tab = open_game()
+  draft = `"fourfold.PPPLPL.9.170.outward.4.6"`
+  tab.store(:local, "album", `{"presses_by_piece":{"lotus":[1600]}}`)
+  tab.store(:local, "draft", draft)
+  tab.visit("/?figure=dahlia")
+  tab.set_frame_rate(9)
+
+  // A beat of the Dahlia is 600 ms, and the count-in has three.
+  beats = [2, 8, 10, 16, 18, 24, 26, 32, 34]
+  dance_keys(tab, beats.map(beat => (600ms * (beat + 3), "space")))
+  wait(5s)
+  tab.click("Next: Orchid")
+  expect tab.texts(css("hgroup")) == ["Orchid 3 reversals in 12 beats"]
+  dance_keys(tab, [(3s, "space"), (4520ms, "f"), (6s, "f")])
+  wait(3s)
+  tab.reload()
+  expect tab.count(css("#piece-orchid .is-won")) == 3
+    and tab.count(css("#piece-lotus .is-won")) == 2
+  album = tab.stored(:local, "album") else ""
+  expect album.starts_with(`{"presses_by_piece":{"lotus":[1600],"dahlia":[360,`)
+  expect album.ends_with(`"orchid":[900]},"partner_presses_by_piece":{"orchid":[1812,2700]}}`)
+  expect tab.stored(:local, "draft") == draft
+  tile = css("#piece-orchid canvas")
+  expect color_in(tab, tile, 0.0, -450.0).a > 130 and color_in(tab, tile, 0.0, -265.0).a > 130
+}
+
+test "a duet's tile draws the partner as it was danced" {
+  tab = open_game()
+  tile = css("#piece-orchid canvas")
+  var seen = List<Bool>()
+  for partner in ["[1800,2700]", "[]"] {
+    lead = `{"presses_by_piece":{"orchid":[900]},`
+    tab.store(:local, "album", lead + `"partner_presses_by_piece":{"orchid":` + partner + "}}")
+    wait(200ms)
+
+    // With no press, the partner has a petal here, where the target has nothing.
+    seen.push(color_in(tab, tile, -155.8, 214.4).a > 130)
+  }
+
+  expect seen == [false, true]
 }
