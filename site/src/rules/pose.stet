@@ -95,18 +95,22 @@ fn Drift.sweep(self, swung: Poi) -> F64 { F64((@high - @middle()) * swung.cord) 
 
 // Whether the cords would tangle with each poi at any step of its drift.
 pub fn Pose.tangles_within(self, lead: Drift, partner: Drift) -> Bool {
-  if lead.low > lead.high or partner.low > partner.high { return false }
+  // With the hands far enough apart, it doesn't matter where the cords point.
+  least_gap = (@lead.hand() - @partner.hand()).length() - F64(@lead.cord + @partner.cord)
+  if least_gap >= clearance or lead.low > lead.high or partner.low > partner.high { return false }
+  @search(lead, partner)
+}
+
+fn Pose.search(self, lead: Drift, partner: Drift) -> Bool {
   spare = @turned(lead.middle(), partner.middle()).cord_gap() - clearance
   if spare < 0.0 { return true }
 
   // If the two cords can't close the gap between them, there's no need to look any closer.
   (lead_sweep, partner_sweep) = (lead.sweep(@lead), partner.sweep(@partner))
   if lead_sweep + partner_sweep <= spare { return false }
-  if lead_sweep > partner_sweep {
-    return lead.halves().any(half => @tangles_within(half, partner))
-  }
+  if lead_sweep > partner_sweep { return lead.halves().any(half => @search(half, partner)) }
 
-  partner.halves().any(half => @tangles_within(lead, half))
+  partner.halves().any(half => @search(lead, half))
 }
 
 pub fn Pose.turned(self, lead_steps: Int, partner_steps: Int) -> Pose {

@@ -58,6 +58,9 @@ pub fn drifts(plan: Routine, hand: Hand, poses: [Pose]) -> List<Drift> {
     rehearse_favoring(:loops, plan, hand),
   )
 
+  // Nobody presses for a solo's partner, so there's nothing to rehearse.
+  if not plan.is_played(hand) { return List.filled(poses.size, Drift {}) }
+
   (behind, ahead) = (rehearse_favoring(:petals, plan, hand), rehearse_favoring(:loops, plan, hand))
   var found = List<Drift>()
   for tick, perfect in poses {
