@@ -138,6 +138,7 @@ pub fn Performance.advance_to(edit self, tick: Int) {
 // In a solo, a press for the partner does nothing.
 pub fn Performance.reverse(edit self, hand: Hand) {
   spec counts = old @ending() is none and (old @target).plan.is_played(hand)
+  claim never panics
   claim @target == old @target and @poses.size == old @poses.size
   claim @ending() == old @ending()
   claim if counts {
@@ -157,7 +158,8 @@ pub fn Performance.reverse(edit self, hand: Hand) {
 
   if @ending() is not none or not @target.plan.is_played(hand) { return }
   tick = @tick()
-  @poses[tick] = @now().reversed(hand, tick - @nearest_beat_tick(tick))
+  proof owes_little(self, hand, tick)
+  @poses[tick] = @now().holding(hand, @now().poi(hand).reversed(tick - @nearest_beat_tick(tick)))
   if hand == :lead { @presses.lead.push(tick) } else { @presses.partner.push(tick) }
   proof press_is_obeyed(@target.value, hand, (old @presses).ticks(hand), old @poses, @poses)
   proof path_is_kept(@target.value, hand.other(), @presses.ticks(hand.other()), old @poses, @poses)
@@ -169,12 +171,14 @@ pub fn Performance.nearest_beat_tick(self, tick: Size) -> Int {
 
 // Dances to the end, with a press at each of these ticks.
 pub fn replay(target: Frozen<Figure>, presses: Presses) -> Performance {
+  claim never panics
   claim result.target == target and result.ending() is not none
   claim if is_take(target.plan, presses) { has_made(result, presses) }
 
   (lead, partner) = (presses.lead, presses.partner)
   var dance = Performance(target), leads_done = 0, partners_done = 0
-  while leads_done < lead.size or partners_done < partner.size {
+  for done in 0..lead.size + partner.size {
+    invariant leads_done + partners_done == done
     invariant 0 <= leads_done <= lead.size and 0 <= partners_done <= partner.size
     invariant dance.target == target
     invariant if is_take(target.plan, presses) {

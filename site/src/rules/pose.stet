@@ -36,11 +36,8 @@ pub fn Pose.advanced(self) -> Pose {
   Pose { lead: @lead.advanced(), partner: @partner.advanced() }
 }
 
-pub fn Pose.reversed(self, hand: Hand, ticks_late: Int) -> Pose {
-  match hand {
-    :lead => Pose { ..self, lead: @lead.reversed(ticks_late) }
-    :partner => Pose { ..self, partner: @partner.reversed(ticks_late) }
-  }
+pub fn Pose.holding(self, hand: Hand, swung: Poi) -> Pose {
+  if hand == :lead { Pose { ..self, lead: swung } } else { Pose { ..self, partner: swung } }
 }
 
 pub fn Pose.closes(self, start: Pose) -> Bool {
@@ -79,19 +76,24 @@ pub fn Pose.is_tangled(self) -> Bool {
 }
 
 // A poi is from `low` to `high` steps clockwise of where a pose has it.
-pub data Drift { low: Int = 0, high: Int = 0 }
+pub data Drift { low: i32 = 0, high: i32 = 0 }
 
-fn Drift.middle(self) -> Int { (@low + @high).floor_div(2) }
+fn Drift.middle(self) -> i32 { i32((Int(@low) + @high).floor_div(2)) }
 
-fn Drift.halves(self) -> [Drift; 2] {
-  [Drift { ..self, high: @middle() }, Drift { ..self, low: @middle() + 1 }]
+fn Drift.lower_half(self) -> Drift { Drift { ..self, high: @middle() } }
+
+fn Drift.upper_half(self) -> Drift {
+  proved require @low < @high
+
+  Drift { ..self, low: @middle() + 1 }
 }
 
 // A step is just under this many radians.
 const step_radians = 0.00175
 
-// How far a cord can be from where it is in the middle of the drift. Its light moves the furthest.
-fn Drift.sweep(self, swung: Poi) -> F64 { F64((@high - @middle()) * swung.cord) * step_radians }
+// Times `step_radians`, this is how far a cord can be from where it is in the middle of the drift.
+// Its light moves the furthest.
+fn Drift.sweep(self, swung: Poi) -> Int { (Int(@high) - @middle()) * swung.cord }
 
 // Whether the cords would tangle with each poi at any step of its drift.
 pub fn Pose.tangles_within(self, lead: Drift, partner: Drift) -> Bool {
@@ -102,15 +104,24 @@ pub fn Pose.tangles_within(self, lead: Drift, partner: Drift) -> Bool {
 }
 
 fn Pose.search(self, lead: Drift, partner: Drift) -> Bool {
+  proved require lead.low <= lead.high and partner.low <= partner.high
+
+  claim terminates
+
+  decreases Int(lead.high) - lead.low + partner.high - partner.low
+
   spare = @turned(lead.middle(), partner.middle()).cord_gap() - clearance
   if spare < 0.0 { return true }
 
   // If the two cords can't close the gap between them, there's no need to look any closer.
   (lead_sweep, partner_sweep) = (lead.sweep(@lead), partner.sweep(@partner))
-  if lead_sweep + partner_sweep <= spare { return false }
-  if lead_sweep > partner_sweep { return lead.halves().any(half => @search(half, partner)) }
-
-  partner.halves().any(half => @search(lead, half))
+  sweep = lead_sweep + partner_sweep
+  if sweep == 0 or F64(sweep) * step_radians <= spare { return false }
+  if lead_sweep > partner_sweep {
+    @search(lead.lower_half(), partner) or @search(lead.upper_half(), partner)
+  } else {
+    @search(lead, partner.lower_half()) or @search(lead, partner.upper_half())
+  }
 }
 
 pub fn Pose.turned(self, lead_steps: Int, partner_steps: Int) -> Pose {

@@ -84,6 +84,8 @@ test "the fastest and longest cords are caught as tangled before they ever touch
   expect crossings > 20
 }
 
+fn drift(low: Int, high: Int) -> Drift { Drift { low: i32(low), high: i32(high) } }
+
 test "searching a range of steps finds a tangle just when trying each one does" (seed: u32) {
   var rng = random.new(seed)
   for _ in 0..20 {
@@ -98,9 +100,8 @@ test "searching a range of steps finds a tangle just when trying each one does" 
       clear_until += 1
     }
 
-    expect not pose.tangles_within(Drift { low, high: clear_until - 1 }, Drift {})
-    expect pose.tangles_within(Drift { low, high: clear_until }, Drift {})
-      == (clear_until < low + 3600)
+    expect not pose.tangles_within(drift(low, clear_until - 1), Drift {})
+    expect pose.tangles_within(drift(low, clear_until), Drift {}) == (clear_until < low + 3600)
   }
 }
 
@@ -119,10 +120,10 @@ test "so does searching a range for each poi" (seed: u32) {
     }
 
     // One range is fixed, and the other grows by a step at a time until it takes in a tangle.
-    (fixed, way) = (Drift { low: -rng.below(20), high: rng.below(20) }, 2 * rng.below(2) - 1)
+    (fixed, way) = (drift(-rng.below(20), rng.below(20)), 2 * rng.below(2) - 1)
     is_lead_fixed = rng.chance(0.5)
     for size in 0..80 {
-      grown = Drift { low: min(way * size, 0), high: max(way * size, 0) }
+      grown = drift(min(way * size, 0), max(way * size, 0))
       var has_tangle = false
       for steps in fixed.low..=fixed.high {
         (a, b) = if is_lead_fixed { (steps, way * size) } else { (way * size, steps) }

@@ -3,6 +3,7 @@ import ./circle { steps_between }
 import ./performance { Ending, Performance }
 import ./poi { Turns }
 import ./pose { Hand }
+import ./routine
 import ./slip
 
 // A light is on the figure while its cord is within 20° of the target's.
@@ -79,7 +80,14 @@ pub fn judge_presses(dance: Performance, hand: Hand) -> List<Press> {
   }
 
   var waiting = Set.of(dance.target.plan.cues(hand)), judged = List<Press>()
-  for tick in dance.presses.ticks(hand) {
+  presses = dance.presses.ticks(hand)
+  for done, tick in presses {
+    invariant judged.map(press => press.tick) == presses[..done]
+    invariant every cue in waiting { routine.is_cue(dance.target.plan, hand, cue) }
+    invariant every press in judged {
+      if press.timing == :exact { slip.is_exact(dance.target.plan, hand, press.tick) }
+    }
+
     beat_tick = dance.nearest_beat_tick(tick)
     timing = if waiting.has(beat_tick) {
       timing_of(tick - beat_tick, dance.target.plan.turns_of(hand))

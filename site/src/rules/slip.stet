@@ -46,7 +46,7 @@ pub proof fn cues_are_faultless(plan: Routine, hand: Hand, presses: [Int]) {
 
 // How far this poi can drift at each tick. These are the poses of the routine's perfect dance.
 pub fn drifts(plan: Routine, hand: Hand, poses: [Pose]) -> List<Drift> {
-  require poses.size == plan.form.ticks() + 1
+  proved require is_rehearsal(poses, plan)
 
   claim result.size == poses.size
   claim spans(
@@ -59,15 +59,19 @@ pub fn drifts(plan: Routine, hand: Hand, poses: [Pose]) -> List<Drift> {
   )
 
   // Nobody presses for a solo's partner, so there's nothing to rehearse.
-  if not plan.is_played(hand) { return List.filled(poses.size, Drift {}) }
+  if not plan.is_played(hand) {
+    proof unplayed_never_drifts(plan, hand, poses, rehearse_favoring(:petals, plan, hand), :petals)
+    proof unplayed_never_drifts(plan, hand, poses, rehearse_favoring(:loops, plan, hand), :loops)
+    return List.filled(poses.size, Drift {})
+  }
 
   (behind, ahead) = (rehearse_favoring(:petals, plan, hand), rehearse_favoring(:loops, plan, hand))
   var found = List<Drift>()
   for tick, perfect in poses {
     late = ticks_late(plan, tick)
     found.push(Drift {
-      low: steps_past(perfect.poi(hand), behind[tick], late),
-      high: steps_past(perfect.poi(hand), ahead[tick], late),
+      low: i32(steps_past(perfect.poi(hand), behind[tick], late)),
+      high: i32(steps_past(perfect.poi(hand), ahead[tick], late)),
     })
   }
 

@@ -40,7 +40,7 @@ fn modeled_steps(plan: Routine, hand: Hand, poses: [Pose]) -> List<List<Int>> {
       high = max(high, steps)
     }
 
-    expect found[tick] == Drift { low, high }
+    expect found[tick] == Drift { low: i32(low), high: i32(high) }
     by_tick.push(reached.keys())
   }
 

@@ -7,7 +7,13 @@ import ../rules/show { Show }
 pub type Voice = chime | reed
 
 // A pitch is in semitones above middle C.
-pub data Note { pitch: Int, volume: F64 = 0.14, seconds: F64 = 1.4, delay: F64 = 0.0, voice: Voice = :chime }
+pub data Note {
+  pitch: Int,
+  volume: F64 = 0.14,
+  seconds: F64 = 1.4,
+  delay: F64 = 0.0,
+  voice: Voice = :chime,
+}
 
 const pentatonic = [-5, -3, 0, 2, 4, 7, 9, 12, 14, 16]
 const height_per_note = 92.0

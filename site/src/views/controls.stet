@@ -10,7 +10,8 @@ import ./sharing { ShareButton }
 import ./verdict { Verdict }
 
 pub view Controls() {
-  live reversals = Hand.all.sum(hand => game.plan.cues(hand).size).with_noun("reversal", "reversals")
+  live reversals =
+    Hand.all.sum(hand => game.plan.cues(hand).size).with_noun("reversal", "reversals")
 
   <section class="controls">
     <hgroup>

@@ -69,6 +69,16 @@ proof fn obeys_at(dance: Performance, hand: Hand, tick: Int) {
   claim obeys_presses(dance.target.value, hand, dance.presses.ticks(hand), dance.poses, tick)
 }
 
+// However many presses there are, what the wrist owes can't overflow.
+proof fn owes_little(dance: Performance, hand: Hand, tick: Int) {
+  require 0 <= tick <= dance.tick()
+
+  claim dance.poses[tick].poi(hand).owed.abs() <= 3000 * (tick + 1)
+
+  if tick > 0 { owes_little(dance, hand, tick - 1) }
+  obeys_at(dance, hand, tick)
+}
+
 proof fn agree_at(dance: Performance, again: Performance, hand: Hand, tick: Int) {
   spec (presses, made) = (dance.presses.ticks(hand), again.presses.ticks(hand))
 
@@ -216,7 +226,9 @@ proof fn ends_within_drifts(dance: Performance, hand: Hand, presses: [Int]) {
     slip.faultless_spin_obeys_presses(target.plan, hand, presses, 0)
   }
 
+  prove not reverses_at(dance.presses.ticks(hand), 0)
   obeys_at(dance, hand, 0)
+  prove poses[0].poi(hand) == target.poses[0].poi(hand)
   prove every tick in 1..poses.size {
     slip.is_next(target.plan, hand, poses[tick - 1].poi(hand), poses[tick].poi(hand), tick)
   } by {

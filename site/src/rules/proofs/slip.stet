@@ -152,6 +152,43 @@ proof fn owes_nothing(plan: Routine, hand: Hand, perfect: [Pose], tick: Size) {
   prove perfect[tick] == plan.pose_after(perfect[tick - 1], tick)
 }
 
+proof fn unplayed_keeps_to_petals(
+  plan: Routine,
+  hand: Hand,
+  perfect: [Pose],
+  path: [Poi],
+  favored: Spin,
+  tick: Size,
+) {
+  require is_rehearsal(perfect, plan) and favors(favored, plan, hand, path)
+  require not plan.is_played(hand) and tick < path.size
+
+  claim perfect[tick].poi(hand).spin == :petals
+    and path[tick].spin == :petals
+    and path[tick].owed == 0
+
+  if tick == 0 { return }
+  unplayed_keeps_to_petals(plan, hand, perfect, path, favored, tick - 1)
+  prove perfect[tick] == plan.pose_after(perfect[tick - 1], tick)
+}
+
+proof fn unplayed_never_drifts(
+  plan: Routine,
+  hand: Hand,
+  perfect: [Pose],
+  path: [Poi],
+  favored: Spin,
+) {
+  require is_rehearsal(perfect, plan) and favors(favored, plan, hand, path)
+  require not plan.is_played(hand)
+
+  claim every tick in 0..path.size {
+    drift_of(perfect[tick].poi(hand), path[tick], ticks_late(plan, tick)) == 0
+  } by {
+    unplayed_keeps_to_petals(plan, hand, perfect, path, favored, tick)
+  }
+}
+
 proof fn ignores_reversals(
   moment: Poi,
   reversed: Poi,
