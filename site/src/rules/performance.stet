@@ -180,7 +180,6 @@ pub fn replay(target: Frozen<Figure>, presses: Presses) -> Performance {
   for done in 0..lead.size + partner.size {
     invariant leads_done + partners_done == done
     invariant 0 <= leads_done <= lead.size and 0 <= partners_done <= partner.size
-    invariant dance.target == target
     invariant if is_take(target.plan, presses) {
       has_made(dance, presses)
         and (dance.ending() is not none

@@ -84,9 +84,6 @@ pub fn judge_presses(dance: Performance, hand: Hand) -> List<Press> {
   for done, tick in presses {
     invariant judged.map(press => press.tick) == presses[..done]
     invariant every cue in waiting { routine.is_cue(dance.target.plan, hand, cue) }
-    invariant every press in judged {
-      if press.timing == :exact { slip.is_exact(dance.target.plan, hand, press.tick) }
-    }
 
     beat_tick = dance.nearest_beat_tick(tick)
     timing = if waiting.has(beat_tick) {

@@ -39,9 +39,7 @@ pub proof fn cues_are_faultless(plan: Routine, hand: Hand, presses: [Int]) {
 
   claim is_faultless(plan, hand, presses)
 
-  prove every cue in presses { plan.form.nearest_beat_tick(cue) == cue } by {
-    beats_are_far_apart(plan, hand, cue)
-  }
+  prove every cue in presses { plan.form.nearest_beat_tick(cue) == cue }
 }
 
 // How far this poi can drift at each tick. These are the poses of the routine's perfect dance.

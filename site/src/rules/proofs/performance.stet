@@ -21,11 +21,8 @@ proof fn press_is_obeyed(
 
   claim is_shaped_by(target, hand, presses + [now], after)
 
-  prove every tick in 0..now { obeys_presses(target, hand, presses + [now], after, tick) } by {
-    prove obeys_presses(target, hand, presses, before, tick)
-  }
+  prove every tick in 0..now { obeys_presses(target, hand, presses + [now], after, tick) }
 
-  prove obeys_presses(target, hand, presses, before, now)
   if reverses_at(presses, now) {
     arrived = if now == 0 {
       target.poses[0].poi(hand)
@@ -35,8 +32,6 @@ proof fn press_is_obeyed(
 
     reversals_cancel(arrived, before[now].poi(hand), after[now].poi(hand), late)
   }
-
-  prove obeys_presses(target, hand, presses + [now], after, now)
 }
 
 proof fn path_is_kept(target: Figure, hand: Hand, presses: [Int], before: [Pose], after: [Pose]) {
@@ -45,10 +40,6 @@ proof fn path_is_kept(target: Figure, hand: Hand, presses: [Int], before: [Pose]
   require every tick in 0..before.size { after[tick].poi(hand) == before[tick].poi(hand) }
 
   claim is_shaped_by(target, hand, presses, after)
-
-  prove every tick in 0..after.size { obeys_presses(target, hand, presses, after, tick) } by {
-    prove obeys_presses(target, hand, presses, before, tick)
-  }
 }
 
 proof fn reversals_cancel(first: Poi, second: Poi, third: Poi, ticks_late: Int) {
@@ -149,15 +140,7 @@ proof fn target_obeys_cues(target: Figure, hand: Hand, cues: [Int], tick: Int) {
   }
 }
 
-proof fn only_a_duet_cues_the_partner(plan: Routine, tick: Int) {
-  claim if routine.is_cue(plan, :partner, tick) { plan.is_duet() }
-}
-
-proof fn cues_are_a_take(plan: Routine) {
-  claim is_take(plan, on_cue(plan))
-
-  if plan.cues(:partner).first() is some(cue) { only_a_duet_cues_the_partner(plan, cue) }
-}
+proof fn cues_are_a_take(plan: Routine) { claim is_take(plan, on_cue(plan)) }
 
 proof fn ends_on_target(dance: Performance) {
   spec (target, cues) = (dance.target.value, on_cue(dance.target.plan))
@@ -222,13 +205,9 @@ proof fn ends_within_drifts(dance: Performance, hand: Hand, presses: [Int]) {
   claim poses[0].poi(hand) == target.poses[0].poi(hand)
   claim slip.is_within(dance.now().poi(hand), target.poses[end].poi(hand), drifts[end])
 
-  prove not presses.has(0) by {
-    slip.faultless_spin_obeys_presses(target.plan, hand, presses, 0)
-  }
+  prove not presses.has(0)
 
   prove not reverses_at(dance.presses.ticks(hand), 0)
-  obeys_at(dance, hand, 0)
-  prove poses[0].poi(hand) == target.poses[0].poi(hand)
   prove every tick in 1..poses.size {
     slip.is_next(target.plan, hand, poses[tick - 1].poi(hand), poses[tick].poi(hand), tick)
   } by {
@@ -249,11 +228,9 @@ proof fn faultless_is_a_take(plan: Routine, presses: Presses) {
 
   claim is_take(plan, presses)
 
+  // A solo's partner has no cues, and so no presses. Each hand's are in the order of its cues.
   faultless_is_in_order(plan, :lead, presses.lead)
   faultless_is_in_order(plan, :partner, presses.partner)
-  if presses.partner.first() is some(tick) {
-    only_a_duet_cues_the_partner(plan, plan.form.nearest_beat_tick(tick))
-  }
 }
 
 proof fn ends_closed(dance: Performance, presses: Presses) {

@@ -225,6 +225,8 @@ proof fn lies_between(
   lies_between(plan, hand, perfect, behind, ahead, poses, last)
   owes_nothing(plan, hand, perfect, last)
   (was, was_late) = (perfect[last].poi(hand), ticks_late(plan, last))
+
+  // The dance behind favors petals, and the one ahead loops. All three keep to the beat.
   has_a_choice_only_near_a_cue(plan, hand, :loops, last)
   has_a_choice_only_near_a_cue(plan, hand, :petals, last)
   follows_its_favorite(:petals, plan, hand, behind, last)
