@@ -1,5 +1,6 @@
 import test_tabs { BrowserTab, becomes_true, css, wait }
 import ./playing { dance_keys, is_lit, open_game, stage_color, verdict }
+import ./rules/repertoire { Piece }
 
 with test_tabs
 
@@ -124,6 +125,11 @@ test "50 ms late is exact for the outer poi, and late for a faster partner" {
   dance_keys(tab, [(4550ms, "space"), (6800ms, "f")])
   expect tab.texts(css(".remark.hand-lead")) == ["exact"]
   expect tab.texts(css(".remark.hand-partner")) == ["late"]
+
+  // Each word is over its own half of the stage.
+  (left, right) =
+    (tab.bounding_box(css(".remark.hand-partner")), tab.bounding_box(css(".remark.hand-lead")))
+  expect left.x + left.width == 195.0 and right.x == 195.0
 }
 
 test "with an eighth part that's all petals it's a solo, where F does nothing" {
@@ -147,9 +153,28 @@ test "each poi has a faint figure, and the partner's ring is a diamond where the
   wait(500ms)
   expect 30 < stage_color(tab, -150.0, 207.5).a < 100
     and 30 < stage_color(tab, -98.2, -277.3).a < 100
-  expect is_lit(tab, 161.0, -125.0) and is_lit(tab, 150.5, -135.5)
-  expect not is_lit(tab, 155.0, -140.0) and not is_lit(tab, 155.0, -125.0)
-  expect is_lit(tab, -277.0, -190.0) and is_lit(tab, -272.0, -202.0)
+  expect is_white(tab, 161.0, -125.0) and is_white(tab, 150.5, -135.5)
+  expect not is_white(tab, 155.0, -140.0) and not is_white(tab, 155.0, -125.0)
+  expect is_white(tab, -277.0, -190.0) and is_white(tab, -272.0, -202.0)
+}
+
+fn is_white(tab: BrowserTab, x: F64, y: F64) -> Bool {
+  seen = stage_color(tab, x, y)
+  min(min(seen.r, seen.g), seen.b) > 200 and seen.a > 240
+}
+
+test "a diamond stands out from the brightest part of a duet" {
+  tab = open_game("/?figure=jasmine")
+  tab.resize(800, 1400)
+  wait(300ms)
+
+  // This is the demonstration's next cue for the partner, near the chest.
+  corner = Piece.jasmine.figure().poses[5400].partner.light()
+  expect is_white(tab, corner.x + 21.0, corner.y)
+  for (across, down) in [(26.0, 0.0), (-26.0, 0.0), (0.0, 26.0), (0.0, -26.0)] {
+    seen = stage_color(tab, corner.x + across, corner.y + down)
+    expect max(max(seen.r, seen.g), seen.b) < 140
+  }
 }
 
 test "the picture has the partner as it was danced, and marks the end that it left open" {

@@ -4,7 +4,7 @@ import ../rules/circle { Point }
 import ../rules/figure { Figure }
 import ../rules/pose { Hand, Pose }
 import ./brush { Brush }
-import ./palette { Palette, color }
+import ./palette { Palette, color, shade }
 import ./performer { light_radius }
 import ./trail
 
@@ -44,6 +44,7 @@ pub fn draw_cues(brush: Brush, target: Figure, hand: Hand, colors: Palette, tick
     (corner, hue) = (turning.light(), colors.hue_of(hand, turning.spin))
     brush.dot(corner, 4.5, color(hue, lightness: 85, opacity: 0.8))
     if place == 0 and is_next_visit(target, hand, tick, cue) {
+      if target.plan.is_duet() { draw_ring(brush, hand, corner, corner_radius, 13.0, shade) }
       draw_ring(brush, hand, corner, corner_radius, ring_width, "white")
     }
 

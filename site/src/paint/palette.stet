@@ -21,6 +21,9 @@ pub fn Palette.hue_of(self, hand: Hand, spin: Spin) -> Int {
   if spin == :loops { loops } else { petals }
 }
 
+// Two trails can burn the middle of a duet white, so a ring or a light there needs a dark edge.
+pub const shade = "rgb(6 5 15 / 0.8)"
+
 pub fn color(hue: Int, lightness: Int = 60, opacity: F64 = 1.0) -> Text {
   "hsl({hue} 100% {lightness}% / {opacity})"
 }

@@ -4,7 +4,7 @@ import ../rules/circle { Point }
 import ../rules/poi { Poi }
 import ../rules/pose { Hand, Pose }
 import ./brush { Brush }
-import ./palette { Palette, color }
+import ./palette { Palette, color, shade }
 
 pub const light_radius = 14.0
 
@@ -76,6 +76,7 @@ pub fn draw_poi(brush: Brush, pose: Pose, colors: Palette, is_duet: Bool) {
 
   // In a duet, the partner's light has the shape of its rings.
   if is_duet {
+    brush.diamond(pose.partner.light(), light_radius + 3.0, 5.0, shade)
     brush.diamond(pose.partner.light(), light_radius - 2.0, 4.0, color(partner_hue, lightness: 85))
   }
 

@@ -14,6 +14,9 @@ import ./trail
 const dancing_exposure = 0.55
 const demonstration_exposure = 0.8
 
+// A duet has twice as much to see through it.
+const duet_dimming = 0.7
+
 // The newest part of a trail is bright, for as far as the poi turns in this many steps.
 const tail_steps = 1000
 const tail_coats = 10
@@ -33,7 +36,8 @@ pub fn Scene.draw(edit self, current: Show) {
   poses = current.poses()
   tick = poses.size - 1
   presence = 1.0 - current.developed
-  dimmed = if current.phase == :watching { demonstration_exposure } else { dancing_exposure }
+  var dimmed = if current.phase == :watching { demonstration_exposure } else { dancing_exposure }
+  if current.plan().is_duet() { dimmed *= duet_dimming }
   @exposure.expose(poses)
 
   @brush.wipe()
