@@ -1,6 +1,6 @@
 # Petals of Light
 
-A game of one button. A performer's arms circle steadily while two glowing poi trace flowers. Each
+A game of one button, or two in a duet. A performer's arms circle steadily while two glowing poi trace flowers. Each
 press reverses the outer poi, turning inward loops into outward petals and back. Follow the faint
 figure without tangling the cords, and the dance ends as a long exposure that you can save.
 
@@ -11,7 +11,7 @@ light show, and not a picture of the traditional dance.
 
 - **Begin,** and then tap the stage or press **Space** as the light reaches each white ring.
   **Esc** pauses, **R** starts over, and **M** turns the sound off or on.
-- There are twelve figures and three tempos. Close a figure with no ring missed, and you get stars
+- There are twelve solos, six duets and three tempos. Close a figure with no ring missed, and you get stars
   for tracing 70%, 90% and 98% of it. Your best take lights its tile, and is kept in your browser.
 - **Compose** lets you write a figure of your own, or invents one. Your latest draft is kept in your
   browser too, and every tab has the same one. **Undo** takes back up to 1,000 changes to it, until a
@@ -24,7 +24,8 @@ The partner has a phrase too. If that's all petals, the figure is a solo, and ot
 which you reverse both poi. Six duets follow the twelve solos.
 
 - **F** or the stage's left half reverses the partner, and **Space** or the right half the outer poi.
-  Each has a button, a faint figure, rings and a row on the timeline. In a solo, F does nothing.
+  Each has a button, a faint figure, rings, a sound and a row on the timeline. The partner's rings are
+  diamonds, and the outer poi's are circles. In a solo, F does nothing.
 - A press answers only its own poi's rings, and is judged at that poi's speed. A beat lasts as long as
   the faster poi needs.
 - A duet is closed when both arms and both poi are back at their starting steps. A tick is traced if
@@ -49,7 +50,8 @@ It's written in Stet, whose pages are experimental, and has only been tried in C
     stet release        # writes the site to site/dist
 
 In site/src, rules/ has the rules and no vars or views, game.stet has the state, paint/ draws on the
-canvas, sound/ plays the notes and views/ has the markup. The longer proofs are in rules/proofs/.
+canvas, sound/ plays the notes and views/ has the markup. The longer proofs are in rules/proofs/. The code
+calls the outer poi the lead.
 
 ## The rules that it keeps
 
@@ -58,7 +60,8 @@ wide. The proofs are about calls that return, so that nothing panics or hangs is
 
 **A reversal never makes the light jump or changes its cord's length.**
 
-- Proved: a press during a dance flips the spin, and moves neither poi nor the trail so far.
+- Proved: a press during a dance flips its own poi's spin, and moves neither poi nor the trail so far.
+  In a solo, a press for the partner changes nothing.
 - Proved: whenever the presses come, in each tick both arms take exactly one step, and each poi turns
   at under twice its usual speed. On the stage, no hand or light then moves more than 7.2 units across
   or up and down, and each light is its cord's length from its hand, to a millionth of a unit. That
@@ -71,25 +74,32 @@ wide. The proofs are about calls that return, so that nothing panics or hangs is
   shows, that the page hands its frames and presses to these rules, and that the canvas draws the lights,
   cords and trails where they say.
 
+**A press never changes the other poi's path.**
+
+- Proved: in any two dances of a figure, a poi that gets the same presses is in the same pose at every
+  tick that both reach. A tangle still ends the dance for both poi.
+- Only tested: which poi each key, button and half of the stage reverses, and that two at once both count.
+
 **A figure counts as closed only when both arm and poi return to their starting steps.**
 
-- Proved: a dance ends as closed exactly when it has run its whole length with no tangle, and the
-  player's arm and poi are at those steps.
-- Proved: it earns a star exactly when it's closed, has a press within half a beat of every cue, and is
-  at least 70% traced. The other two come at 90% and 98%. It's 100% traced exactly when it ran its whole
-  length within 20° of the target.
+- Proved: a dance ends as closed exactly when it has run its whole length with no tangle, and both
+  arms and both poi are at those steps.
+- Proved: it earns a star exactly when it's closed, every cue has a press of its own poi within half a
+  beat, and it's at least 70% traced. The other two come at 90% and 98%. It's 100% traced exactly when it
+  ran its whole length with both cords within 20° of their targets.
 - Only tested: the percentages below 100, and the verdict that the page shows.
 
 **Every target comes from a routine checked to be free of tangles.** A target has to be a `Figure`,
 whether it comes from the repertoire, the composer or a link, and the check runs each time that one is
 made. Cords are tangled when the gap between them is under 22 units, which is about a light's width.
 
-- Proved: every Figure has its routine's cord, speed and partner, spins as its phrase says, is tangled at
-  no tick, and closes. Every such routine is accepted, unless the check for slips refuses it.
+- Proved: every Figure has its routine's cord, speed and partner, spins each poi as its phrase says, is
+  tangled at no tick, and closes. Every such routine is accepted, unless the check for slips refuses it.
 - Proved: cords can't pass through each other between ticks. If a place on one is 22 units or more from
   a place on the other, it's still on the same side of it a tick later.
 - Only tested: where a figure starts and which way it faces. So is measuring the gap, and with it that all
-  such places are that far apart when no tangle is found.
+  such places are that far apart when no tangle is found. Cords that are in line but apart are tried at
+  every step of the arms, with every length of cord.
 
 **Every target can be danced.**
 
@@ -97,28 +107,29 @@ made. Cords are tangled when the gap between them is under 22 units, which is ab
 - Only tested: that the rings and the timeline show those cues, and that a light on the figure touches
   a white ring only when a press would count.
 
-**One "exact" press for each ring, and no other, closes any figure with no tangle.** Two such dances
-stray furthest: the one that takes every turn into loops as early as "exact" allows and every turn into
-petals as late, and its opposite. A routine is refused if either is left open, or if at some tick the
-cords would tangle at any angle between the two.
+**One "exact" press for each ring of each poi, and no other, closes any figure with no tangle.** For
+each poi, two such dances stray furthest: the one that takes every turn into loops as early as "exact"
+allows and every turn into petals as late, and its opposite. A routine is refused if any of them is left
+open, or if at some tick the cords would tangle with each at any angle between its two.
 
 - That counts a few angles in between that no presses give, since trying each pose that they do give
-  (up to ten million) is too slow for a slider. So the rule could refuse a safe routine, though a
-  trial of 600,000 found none.
-- Proved: on any Figure, such presses never leave it open, in any mix of early and late. They keep the
-  cord within the angles that the check searched, and the page calls no other press "exact".
+  (up to ten million for one poi) is too slow for a slider. So the rule could refuse a safe routine,
+  though a trial of 600,000 solos found none, and nor do the tests' few dozen duets.
+- Proved: on any Figure, such presses never leave it open, in any mix of early and late. They keep
+  each cord within the angles that the check searched, and the page calls no other press "exact".
 - Proved, if that search misses no tangle: they close it. The search skips angles where the gap is wide,
-  and that it misses nothing is only tested, against trying every angle.
-- Only tested: that the check refuses no more than this, and the beat that the composer names.
+  and that it misses nothing is only tested, against trying every pair of angles.
+- Only tested: that the check refuses no more than this, and the beat and the poi that the composer
+  names.
 
 **Undo gives back exactly the draft that I had.**
 
 - Proved: whatever came before, an Undo straight after a change, or after a drag of two moves, restores
-  the whole routine.
+  the whole routine, with both its phrases.
 - Only tested: going further back, longer drags, when the button is disabled, and that the composer hands
   over every change and saves what comes back.
 
-**A saved take is the dance that was played.** Only its presses are saved.
+**A saved take is the dance that was played.** Only its presses are saved, for each hand.
 
 - Proved: replaying the presses of any finished dance gives that very dance.
 - Proved: a dance is kept if it has a star and beats the figure's saved take. Nothing else that's offered
@@ -126,8 +137,15 @@ cords would tangle at any angle between the two.
 - Only tested: that the page offers each dance under its own figure's name, and the trip through the
   browser's storage.
 
-The rest is only tested: the words for each press, the composer's advice and its saved draft, links and
-the history, the controls, and which notes the page asks for. Nobody has listened to the sound.
+**Every solo, link and saved take plays and scores as it did before there were duets.**
+
+- Proved: whatever is pressed in a solo, its partner has no cues and is always exactly on its target.
+- Only tested: the rest, against answers that were recorded before duets for the twelve solos and 300
+  other routines.
+
+The rest is only tested: the length of a beat, the words for each press, the composer's advice and its
+saved draft, links and the history, the controls, the duets' symmetry, and which notes the page asks for.
+Nobody has listened to the sound.
 
 ## Where the brief was silent
 
@@ -139,7 +157,12 @@ the history, the controls, and which notes the page asks for. Nobody has listene
   of those.
 - A tangle ends the dance, and the picture on the stage marks the cords that caught. A saved picture is
   a photograph, and marks neither a tangle nor an open end. An unsaved one goes at the next dance.
-- "Traced" is the share of ticks in which the cord is within 20° of the target's.
+- "Traced" is the share of ticks in which each cord is within 20° of its target's.
+- A solo's verdict and advice still say "the poi", since only the outer one can be left open. The
+  composer names one kind of flaw at a time, so if one poi is open and a slip could leave the other so,
+  it names the second once the first is mended.
+- A partner's phrase that's all loops makes a duet, though the partner has no rings. A change of form
+  can squeeze out the partner's only loops, which leaves a solo, and Undo brings them back.
 - In a small window, the stage is scrolled into view in preference to its buttons.
 - Stars count at any tempo, and no figure is locked. A composed figure lives only in its link, and Back
   returns to it after another is chosen. A linked figure doesn't open in the composer.
