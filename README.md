@@ -40,6 +40,25 @@ These must always hold:
 - One "exact" press for each ring of each poi, and no other, closes any duet with no tangle.
 - Every solo, link and saved take plays and scores as it did before there were duets.
 
+## Short, usual or long cord
+
+Beside the tempo is a choice of cord for the outer poi. **Short** is 120 units, **Long** is 200 and **Usual**
+is the figure's own length. The demonstration, the faint figure, the rings, the dance and its picture use it.
+
+- Choosing another cord puts the figure on the stage afresh, and abandons any dance. The choice stays from
+  figure to figure. It's Usual when the page loads and after Perform it, and it's never in a link.
+- **A figure that could tangle on the chosen cord keeps its usual one,** and the page says so. The ticket
+  makes no such exception, but every target has to be free of tangles, and on Long even a perfect dance
+  tangles the Dragonfly, the Iris, the Dogwood and the Columbine. A composed figure can be refused either
+  cord. The choice stays on for the next figure.
+- Stars count on any cord. A figure has one best take, which its tile shows on the cord that it was danced with.
+
+These must always hold:
+
+- On Usual, every figure and link plays and scores as it did before there was a choice. So does every take
+  that was already saved, whichever cord is chosen.
+- The choice never changes a figure's beats, or the times of its rings.
+
 ## Working on it
 
 It's written in Stet, whose pages are experimental, and has only been tried in Chromium.
