@@ -49,8 +49,8 @@ is the figure's own length. The demonstration, the faint figure, the rings, the 
   figure to figure. It's Usual when the page loads and after Perform it, and it's never in a link.
 - **A figure that could tangle on the chosen cord keeps its usual one,** and the page says so. The ticket
   makes no such exception, but every target has to be free of tangles, and on Long even a perfect dance
-  tangles the Dragonfly, the Iris, the Dogwood and the Columbine. A composed figure can be refused either
-  cord. The choice stays on for the next figure.
+  tangles the Dragonfly, the Iris, the Dogwood and the Columbine. Composed figures get the same check, with
+  its room for slips. The choice stays on for the next figure.
 - Stars count on any cord. A figure has one best take, which its tile shows on the cord that it was danced with.
 
 These must always hold:

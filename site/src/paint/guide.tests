@@ -1,5 +1,6 @@
 import random
 import ../rules/composing
+import ../rules/cords { Cord }
 import ../rules/drawn { drawn_duet }
 import ../rules/poi { CordLength, Spin }
 import ../rules/repertoire { Piece }
@@ -69,6 +70,22 @@ test "a piece's ring is up while a press would count, and the light never touche
   for piece in Piece.all {
     for hand in Hand.all { expect_honest_rings(piece.figure().value, hand) }
   }
+}
+
+test "so is a piece's on a short or a long cord" {
+  set_time_limit(120s)
+  (choice, piece) = (each(Cord.short, Cord.long), each(Piece.all))
+  target = choice.fitted_to(piece.figure())
+  expect_honest_rings(target.value, :lead)
+  if (choice, piece) != (Cord.short, Piece.jasmine) {
+    _ = expect_timely_rings(target.value, :lead)
+    return
+  }
+
+  // This light creeps up on its first corner, so the ring has to wait until half a beat before.
+  expect touches_ring(target.value, :lead, 269, 360)
+  expect not is_next_visit(target.value, :lead, 269, 360)
+  expect is_next_visit(target.value, :lead, 270, 360)
 }
 
 test "so is a composed figure's" (form: Form, spins: [Spin; 12], cord: CordLength, facing: Facing) {
