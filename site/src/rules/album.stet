@@ -1,7 +1,9 @@
-// The player's best take of each piece. Only its presses are saved, since its picture and its score
-// both follow from those.
+// The player's best take of each piece. Only its presses and its cord are saved, since its picture
+// and its score both follow from those.
 import json { Json }
+import ./cords { Cord, restrung }
 import ./performance { Performance, Presses, replay }
+import ./poi { CordLength }
 import ./repertoire { Piece }
 import ./score
 
@@ -9,44 +11,76 @@ pub data Album {
   // These are the lead's, which are all that a solo has.
   presses_by_piece: Map<Text, List<Int>> = Map(),
   partner_presses_by_piece: Map<Text, List<Int>> = Map(),
+  // A take that isn't here was danced on its piece's own cord.
+  cords_by_piece: Map<Text, CordLength> = Map(),
 }
 
 pub Album is Json { omits_defaults = true }
 
-pub fn Album.presses(self, piece: Piece) -> Presses? {
+pub data Take { presses: Presses, cord: CordLength }
+
+fn Take.of(dance: Performance) -> Take {
+  Take { presses: dance.presses, cord: dance.target.plan.cord }
+}
+
+pub fn Take.replayed(self, piece: Piece) -> Performance {
+  replay(restrung(piece.figure(), @cord), @presses)
+}
+
+// A take gives back its dance on any choice of cord, even one that the piece was refused.
+pub proof fn take_replays_the_dance(piece: Piece, choice: Cord, dance: Performance) {
+  require dance.target == choice.fitted_to(piece.figure()) and dance.ending() is not none
+
+  claim Take.of(dance).replayed(piece) == dance
+
+  performance.presses_replay_the_dance(dance)
+}
+
+pub fn Album.best(self, piece: Piece) -> Take? {
+  Take {
+    presses: try @presses(piece),
+    cord: @cords_by_piece.get(piece.name) else piece.plan().cord,
+  }
+}
+
+fn Album.presses(self, piece: Piece) -> Presses? {
   Presses {
     lead: try @presses_by_piece.get(piece.name),
     partner: @partner_presses_by_piece.get(piece.name) else [],
   }
 }
 
-fn Album.keep(edit self, piece: Piece, presses: Presses) {
+fn Album.keep(edit self, piece: Piece, kept: Take) {
+  presses = kept.presses
   @presses_by_piece[piece.name] = presses.lead
   if presses.partner.is_empty() {
     _ = @partner_presses_by_piece.swap_remove(piece.name)
   } else {
     @partner_presses_by_piece[piece.name] = presses.partner
   }
+
+  if kept.cord == piece.plan().cord {
+    _ = @cords_by_piece.swap_remove(piece.name)
+  } else {
+    @cords_by_piece[piece.name] = kept.cord
+  }
 }
 
-// Keeps a dance that earned a star, unless there's one already that's as good.
+// Keeps a dance that earned a star, unless there's one already that's as good, on any cord.
 pub fn Album.offer(edit self, piece: Piece, dance: Performance) {
-  claim every other: Piece {
-    other == piece or @presses(other) == (old self).presses(other)
-  }
+  claim every other: Piece { other == piece or @best(other) == (old self).best(other) }
 
   // A take is only ever replaced by a better one, which has a star.
   claim identical(self, old self)
-    or (@presses(piece) == dance.presses and merit(dance) >= 70 and dance.ending() == :closed)
-  claim if (old self).presses(piece) is some(kept)
-      and merit(replay(dance.target, kept)) >= merit(dance) {
+    or (@best(piece) == Take.of(dance) and merit(dance) >= 70 and dance.ending() == :closed)
+  claim if (old self).best(piece) is some(kept) and merit(kept.replayed(piece)) >= merit(dance) {
     identical(self, old self)
   } else if merit(dance) > 0 {
-    @presses(piece) == dance.presses
+    @best(piece) == Take.of(dance)
   }
 
-  to_beat = @presses(piece).map(kept => merit(replay(dance.target, kept))) else 0
-  if merit(dance) > to_beat { @keep(piece, dance.presses) }
+  to_beat = @best(piece).map(kept => merit(kept.replayed(piece))) else 0
+  if merit(dance) > to_beat { @keep(piece, Take.of(dance)) }
 }
 
 fn merit(dance: Performance) -> Int {

@@ -30,8 +30,11 @@ type Move = frames(count: u8, ms: u8) | press(Hand) | pause | resume | change_te
 type Moves = List<Move> where it.size <= 24
 
 // Counts a dance in, makes these moves, and lets it run to its end.
-fn played(piece: Piece, moves: [Move]) -> Performance {
-  var current = Show(piece.figure()), watch = Stopwatch(), now_ms = 0.0, tempo = Tempo.swift
+fn played(piece: Piece, moves: [Move], cord: Cord = :usual) -> Performance {
+  var current = Show(cord.fitted_to(piece.figure()))
+  var watch = Stopwatch()
+  var now_ms = 0.0
+  var tempo = Tempo.swift
   var script: List<Move> = [:frames(15, 100)]
   script.extend(moves)
   script.extend([:resume, :change_tempo(:swift), :frames(255, 120)])
@@ -55,13 +58,13 @@ fn played(piece: Piece, moves: [Move]) -> Performance {
 
 fn saved_and_replayed(piece: Piece, dance: Performance) -> Performance {
   var album = Album {}
-  album.keep(piece, dance.presses)
-  presses = json.decode<Album>(json.encode(album)).presses(piece) else panic("the take was lost")
-  replay(piece.figure(), presses)
+  album.keep(piece, Take.of(dance))
+  kept = json.decode<Album>(json.encode(album)).best(piece) else panic("the take was lost")
+  kept.replayed(piece)
 }
 
-test "a saved take replays to the dance that was played" (piece: Piece, moves: Moves) {
-  dance = played(piece, moves)
+test "a saved take replays to the dance that was played" (piece: Piece, cord: Cord, moves: Moves) {
+  dance = played(piece, moves, cord: cord)
   expect saved_and_replayed(piece, dance) == dance
 }
 
@@ -80,4 +83,44 @@ test "a duet's take keeps both hands' presses, beside a solo's that was saved be
   album.offer(:orchid, replay(Piece.orchid.figure(), presses))
   reread = json.decode<Album>(json.encode(album))
   expect reread.presses(:orchid) == presses and reread.presses(:lotus) == Presses { lead: [1600] }
+}
+
+fn danced_late(piece: Piece, cord: Cord, ticks: Int) -> Performance {
+  presses = Presses { lead: piece.plan().cues(:lead).map(cue => cue + ticks) }
+  replay(cord.fitted_to(piece.figure()), presses)
+}
+
+test "a take is judged on its own cord, though it would tangle on the next dance's" {
+  (first, next) = (danced_late(:camellia, :short, 60), danced_late(:camellia, :usual, -90))
+  expect merit(first) == 81 and merit(next) == 81
+  expect replay(next.target, first.presses).ending() == :tangled
+
+  var album = Album {}
+  album.offer(:camellia, first)
+  album.offer(:camellia, next)
+  expect album.best(:camellia) == Take { presses: first.presses, cord: 120 }
+}
+
+test "a better take brings its own cord, and an equal one on another cord changes nothing" {
+  var album = Album {}, kept = List<Text>()
+  for (cord, ticks) in [(Cord.short, 120), (:long, 100), (:usual, 0), (:long, 0), (:short, 0)] {
+    album.offer(:lotus, danced_late(:lotus, cord, ticks))
+    kept.push(json.encode(album))
+  }
+
+  expect kept[0] == `{"presses_by_piece":{"lotus":[1620]},"cords_by_piece":{"lotus":120}}`
+  expect kept[1] == `{"presses_by_piece":{"lotus":[1600]},"cords_by_piece":{"lotus":200}}`
+  expect kept[2..].all(text => text == `{"presses_by_piece":{"lotus":[1500]}}`)
+}
+
+test "a take that was saved before there was a choice of cord is on its piece's own" {
+  var album = json.decode<Album>(`{"presses_by_piece":{"lotus":[1600]}}`)
+  album.offer(:camellia, danced_late(:camellia, :short, 0))
+  expect album.best(:lotus)?.replayed(:lotus)
+    == replay(Piece.lotus.figure(), Presses { lead: [1600] })
+}
+
+test "a cord that was saved by hand can't put a piece on one that tangles it" {
+  album = json.decode<Album>(`{"presses_by_piece":{"iris":[]},"cords_by_piece":{"iris":200}}`)
+  expect album.best(:iris)?.replayed(:iris).target == Piece.iris.figure()
 }

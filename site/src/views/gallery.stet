@@ -5,7 +5,7 @@ import ../paint/brush { Brush }
 import ../paint/film
 import ../paint/guide
 import ../paint/palette
-import ../rules/performance { Performance, replay }
+import ../rules/performance { Performance }
 import ../rules/repertoire { Piece }
 import ../rules/score
 import ./canvases
@@ -22,8 +22,8 @@ pub view Gallery() {
 }
 
 view Tile(piece: Piece) {
-  live presses = game.best_takes.presses(piece)
-  live best = @presses.map(kept => replay(piece.figure(), kept))
+  live saved = game.best_takes.best(piece)
+  live best = @saved.map(kept => kept.replayed(piece))
   live stars = stars_for(@best)
 
   <button
@@ -34,7 +34,7 @@ view Tile(piece: Piece) {
   >
     <canvas
       aria-hidden="true"
-      key={(@presses, canvases.losses)}
+      key={(@saved, canvases.losses)}
       on.mount={paint(element, piece, @best)}
     ></canvas>
     {piece.title}
@@ -48,10 +48,10 @@ fn stars_for(best: Performance?) -> Int {
 }
 
 fn paint(canvas: HTMLCanvasElement, piece: Piece, best: Performance?) {
-  target = piece.figure()
   if best is some(dance) {
-    film.develop(canvas, thumbnail_pixels, target.plan, dance.poses)
+    film.develop(canvas, thumbnail_pixels, dance.target.plan, dance.poses)
   } else {
+    target = piece.figure()
     colors = palette.of(target.plan.form)
     guide.draw_outline(Brush(canvas, thumbnail_pixels), target.value, colors, 14.0, 0.5)
   }

@@ -118,3 +118,22 @@ test "a duet's tile draws the partner as it was danced" {
 
   expect seen == [false, true]
 }
+
+test "a tile draws a take on the cord that was saved with it" {
+  tab = open_game()
+  tile = css("#piece-lotus canvas")
+  var seen = List<List<Bool>>()
+  for cords in [`{"lotus":120}`, `{}`] {
+    tab.store(
+      :local,
+      "album",
+      `{"presses_by_piece":{"lotus":[1500]},"cords_by_piece":` + cords + "}",
+    )
+    wait(200ms)
+
+    // These are the tip of one petal, on a cord of 120 and of 180.
+    seen.push([(165.0, -342.0), (191.0, -396.0)].map(((x, y)) => color_in(tab, tile, x, y).a > 200))
+  }
+
+  expect seen == [[true, false], [false, true]]
+}
