@@ -1,5 +1,5 @@
-import test_tabs { BrowserTab, TestColor, css, wait }
-import ./playing { dance_lotus, is_lit, open_game, stage_color, tick_shown, verdict }
+import test_tabs { css, wait }
+import ./playing { dance_lotus, has_light_at, is_lit, open_game, stage_color, tick_shown, verdict }
 import ./rules/repertoire { Piece }
 
 with test_tabs
@@ -87,14 +87,6 @@ test "the stage shows the player's own light and cord, before a stray press and 
 
   // The cord runs up from the light to the hand, which is at 260, and no further.
   expect stage_color(tab, 0.0, 290.0).r > 180 and stage_color(tab, 0.0, 230.0).r < 120
-}
-
-// A light's white core is wider than any trail.
-fn has_light_at(tab: BrowserTab, x: F64, y: F64) -> Bool {
-  [(-7.0, 0.0), (7.0, 0.0), (0.0, -7.0), (0.0, 7.0)].all(
-    ((across, down)) => stage_color(tab, x + across, y + down)
-      == TestColor { r: 255, g: 255, b: 255, a: 255 }
-  )
 }
 
 test "the picture's trail has no gap at a reversal, or between frames" {

@@ -2,6 +2,7 @@
 import router
 import storage
 import ./rules/album { Album }
+import ./rules/cords { Cord }
 import ./rules/figure { Figure }
 import ./rules/notation
 import ./rules/pose { Hand }
@@ -14,8 +15,12 @@ import ./sound/speaker { Speaker }
 
 // This is none for a figure that someone has composed.
 pub var piece: Piece? = Piece.lotus
-pub var current = Show(Piece.lotus.figure())
+
+// The figure on its own cord, which is the one that a link gives.
+var usual = Piece.lotus.figure()
+pub var current = Show(@usual)
 pub var tempo = Tempo.steady
+pub var cord = Cord.usual
 var watch = Stopwatch()
 
 // Counts the shows that have been put on, so that each gets a clean stage.
@@ -28,9 +33,10 @@ live muting = storage.slot("muted", false)
 pub live is_muted = @muting.value
 
 pub live title = @piece?.title else "Wildflower"
-pub live link_name = @piece.map(chosen => Text(chosen.name)) else notation.write(@plan)
+pub live link_name = @piece.map(chosen => Text(chosen.name)) else notation.write(@usual.plan)
 pub live phase = @current.phase
 pub live plan = @current.plan()
+pub live is_cord_refused = @plan.cord != @cord.length_for(@usual.plan)
 pub live earned = score.of(@current.dance)
 
 task keep_time {
@@ -75,10 +81,21 @@ fn finish(result: score.Score) {
 pub fn choose(chosen: Piece) { put_on(chosen, chosen.figure()) }
 pub fn choose_own(target: Figure) { put_on(none, Frozen.of(target)) }
 
+pub fn perform(composed: Figure) {
+  @cord = :usual
+  choose_own(composed)
+}
+
+pub fn choose_cord(chosen: Cord) {
+  if chosen == @cord { return }
+  @cord = chosen
+  set_stage()
+}
+
 fn put_on(chosen: Piece?, target: Frozen<Figure>) {
   was_composed = @piece is none
   @piece = chosen
-  @current = Show(target)
+  @usual = target
 
   // A composed figure lives only in its address, so that stays in the history.
   if was_composed and router.query("figure") != @link_name {
@@ -87,6 +104,11 @@ fn put_on(chosen: Piece?, target: Frozen<Figure>) {
     router.replace("?figure={@link_name}")
   }
 
+  set_stage()
+}
+
+fn set_stage() {
+  @current = Show(@cord.fitted_to(@usual))
   @show_number += 1
   Window.focus("begin")
 

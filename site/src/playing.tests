@@ -41,6 +41,14 @@ pub fn stage_color(tab: BrowserTab, x: F64, y: F64) -> TestColor {
 
 pub fn is_lit(tab: BrowserTab, x: F64, y: F64) -> Bool { stage_color(tab, x, y).a > 240 }
 
+// A light's white core is wider than any trail.
+pub fn has_light_at(tab: BrowserTab, x: F64, y: F64) -> Bool {
+  [(-7.0, 0.0), (7.0, 0.0), (0.0, -7.0), (0.0, 7.0)].all(
+    ((across, down)) => stage_color(tab, x + across, y + down)
+      == TestColor { r: 255, g: 255, b: 255, a: 255 }
+  )
+}
+
 pub fn verdict(tab: BrowserTab) -> List<Text> { tab.texts(css(".verdict strong, .reason")) }
 
 // Reads the timeline's playhead, for a figure of one lap.

@@ -70,7 +70,7 @@ view Composer(edit draft: Draft, on.close) {
 
   fn perform() {
     :sound(target) = @outcome else return
-    game.choose_own(target)
+    game.perform(target)
     on.close()
   }
 

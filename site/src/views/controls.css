@@ -7,7 +7,13 @@ h2 { margin: 0; font-size: 2rem }
 /* This has room for the longest advice, so that the buttons stay put from phase to phase. */
 .advice { min-height: 4.9rem; margin: 0; font-size: 1rem; line-height: 1.5 }
 
-.options { display: flex; align-items: center; justify-content: space-between }
+.refusal { margin: 0 0 0.4rem; font-size: 0.92rem }
+
+.options { display: grid; gap: 0.6rem }
+.options .pair { flex-wrap: wrap }
+.choice { display: grid; gap: 0.2rem }
+.choice > span { font-size: 0.8rem }
+.choice button { flex: 1; padding-inline: 0.3rem }
 
 .hands button {
   min-width: 0;

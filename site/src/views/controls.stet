@@ -1,6 +1,7 @@
 // The figure's name, and the buttons for performing it.
 import icons { Icon }
 import ../game
+import ../rules/cords { Cord }
 import ../rules/pose { Hand }
 import ../rules/show { Tempo }
 import ./composer { ComposeButton }
@@ -18,7 +19,14 @@ pub view Controls() {
       <h2>{game.title}</h2>
       <p>"{@reversals} in {game.plan.form.beats()} beats"</p>
     </hgroup>
-    <div class="advice" role="status"><Advice/></div>
+    <div role="status">
+      if game.is_cord_refused {
+        <p class="refusal warning">
+          "This figure could tangle on a {game.cord.name} cord, so it keeps its usual one."
+        </p>
+      }
+      <div class="advice"><Advice/></div>
+    </div>
     match game.phase {
       :watching => <OpeningButtons/>
       :counting | :playing | :paused => <DancingButtons/>
@@ -26,7 +34,10 @@ pub view Controls() {
       :shown => <PictureButtons/>
     }
   </section>
-  <div class="options"><TempoChoice/><ComposeButton/></div>
+  <div class="options">
+    <div class="pair"><TempoChoice/><CordChoice/></div>
+    <ComposeButton/>
+  </div>
 }
 
 view Advice() {
@@ -108,11 +119,28 @@ view PictureButtons() {
 }
 
 view TempoChoice() {
-  <div class="segmented" role="group" aria-label="Tempo">
+  <Choice name="Tempo">
     for choice in Tempo.all {
       <button aria-pressed={game.tempo == choice} on.click={game.set_tempo(choice)}>
         {choice.label}
       </button>
     }
+  </Choice>
+}
+
+view CordChoice() {
+  <Choice name="Cord">
+    for choice in Cord.all {
+      <button aria-pressed={game.cord == choice} on.click={game.choose_cord(choice)}>
+        {choice.label}
+      </button>
+    }
+  </Choice>
+}
+
+view Choice(name: Str, children: view()) {
+  <div class="choice">
+    <span class="muted" aria-hidden="true">{name}</span>
+    <div class="segmented" role="group" aria-label={name}>children()</div>
   </div>
 }

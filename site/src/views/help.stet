@@ -37,6 +37,11 @@ view Help(on.close) {
         " or the right half for the outer poi. If both have a ring on one beat, press both at once. "
         "Both have to follow their figures and come home, with no ring missed."
       </p>
+      <p>
+        "A " <b>"short"</b> " or " <b>"long"</b> " cord makes the outer flower smaller or bigger, "
+        "with its rings at the same times and the same stars to earn. A figure that could tangle "
+        "on a long cord keeps its usual one."
+      </p>
       <shortcuts.Sheet commands={keys.commands}/>
       <p class="muted">
         "Poi are weights swung on cords, an art that comes from the Māori of New Zealand. These "
