@@ -152,3 +152,67 @@ test "the tempo and the cord are named, and fit side by side on a phone" {
   tab.click("How to play")
   expect tab.texts(css("dialog p")).any(text => text.starts_with("A short or long cord makes"))
 }
+
+fn dance_camellia(tab: BrowserTab, late: Duration) {
+  rings = [3s, 5500ms, 7s, 9500ms, 11s, 13500ms, 15s, 17500ms, 19s]
+  dance_keys(tab, rings.map(ring => (ring + late, "space")))
+  expect becomes_true(5s, () => not verdict(tab).is_empty())
+}
+
+// The lengths of cord on which the Camellia's tile has the last of its furthest petals.
+fn camellia_cords(tab: BrowserTab) -> List<Int> {
+  tile = css("#piece-camellia canvas")
+  tips = Piece.camellia.figure().poses.filter(moment => moment.lead.step == moment.lead.arm_step)
+  tip = tips[tips.size - 1].lead.arm_step
+  cords: List<Int> = [120, 180, 200]
+  cords.filter(length => {
+    place = point_at(tip, 260 + length)
+    color_in(tab, tile, place.x, place.y).a > 200
+  })
+}
+
+test "a late press tangles the Camellia on its usual cord" {
+  tab = open_game("/?figure=camellia")
+  dance_keys(tab, [(3200ms, "space")])
+  wait(1s)
+  expect verdict(tab) == ["Tangled · 7% traced", "The cords met in beat 4."]
+}
+
+test "the Camellia's tile shows its best take, on the cord that it was danced with" {
+  set_time_limit(240s)
+  tab = open_game("/?figure=camellia")
+  stars = css("#piece-camellia .is-won")
+  tab.click("Short")
+  dance_camellia(tab, 200ms)
+  expect verdict(tab)[0] == "Closed · 76% traced" and tab.count(css(".verdict .is-won")) == 1
+  tab.reload()
+  expect chosen(tab) == ["Usual"] and tab.count(stars) == 1 and camellia_cords(tab) == [120]
+
+  dance_camellia(tab, 0s)
+  expect tab.count(stars) == 3 and camellia_cords(tab) == [180]
+  album = tab.stored(:local, "album")
+  tab.click("Long")
+  dance_camellia(tab, 0s)
+  expect verdict(tab)[0] == "Closed · 100% traced" and tab.stored(:local, "album") == album
+  expect tab.count(stars) == 3 and camellia_cords(tab) == [180]
+}
+
+test "whichever cord is chosen, an older take and a tile with none stay on their usual cords" {
+  tab = open_game()
+  tab.click(each("Short", "Long"))
+  tab.store(:local, "album", `{"presses_by_piece":{"lotus":[1500]}}`)
+  wait(200ms)
+  expect tab.count(css("#piece-lotus .is-won")) == 3
+  expect color_in(tab, css("#piece-lotus canvas"), 191.0, -396.0).a > 200
+  expect color_in(tab, css("#piece-orchid canvas"), 0.0, -445.0).a > 40
+}
+
+test "a dance on a refused cord is kept on the one that it had" {
+  set_time_limit(120s)
+  tab = open_game("/?figure=dragonfly")
+  tab.click("Long")
+  dance_keys(tab, [(5s, "space"), (7500ms, "space"), (11s, "space")])
+  wait(3s)
+  expect tab.count(css("#piece-dragonfly .is-won")) == 3
+  expect tab.stored(:local, "album") == `{"presses_by_piece":{"dragonfly":[1050,1800,2850]}}`
+}
