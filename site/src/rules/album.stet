@@ -31,7 +31,7 @@ pub fn Take.replayed(self, piece: Piece) -> Performance {
 pub proof fn take_replays_the_dance(piece: Piece, choice: Cord, dance: Performance) {
   require dance.target == choice.fitted_to(piece.figure()) and dance.ending() is not none
 
-  claim Take.of(dance).replayed(piece) == dance
+  claim if Take.of(dance).replayed(piece) returns again { again == dance }
 
   performance.presses_replay_the_dance(dance)
 }

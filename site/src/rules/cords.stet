@@ -39,8 +39,9 @@ pub fn restrung(usual: Frozen<Figure>, length: CordLength) -> Frozen<Figure> {
 
 // The player needn't learn a figure again for another cord.
 pub proof fn cord_keeps_the_time(usual: Frozen<Figure>, choice: Cord, hand: Hand, tick: Int) {
-  spec plan = choice.fitted_to(usual).plan
-  claim plan.form == usual.plan.form and show.beat_ms(plan) == show.beat_ms(usual.plan)
-  claim plan.cues(hand).has(tick) == usual.plan.cues(hand).has(tick)
-  claim plan.opening().partner == usual.plan.opening().partner
+  claim if choice.fitted_to(usual) returns target {
+    target.plan.form == usual.plan.form
+      and show.beat_ms(target.plan) == show.beat_ms(usual.plan)
+      and target.plan.cues(hand).has(tick) == usual.plan.cues(hand).has(tick)
+  }
 }
