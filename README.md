@@ -11,8 +11,9 @@ light show, and not a picture of the traditional dance.
 
 - **Begin,** and then tap the stage or press **Space** as the light reaches each white ring.
   **Esc** pauses, **R** starts over, and **M** turns the sound off or on.
-- There are twelve solos, six duets and three tempos. Close a figure with no ring missed, and you get stars
-  for tracing 70%, 90% and 98% of it. Your best take lights its tile, and is kept in your browser.
+- There are twelve solos, six duets, three tempos and three cords. Close a figure with no ring missed, and
+  you get stars for tracing 70%, 90% and 98% of it. Your best take lights its tile, and is kept in your
+  browser.
 - **Compose** lets you write a figure of your own, or invents one. Your latest draft is kept in your
   browser too, and every tab has the same one. **Undo** takes back up to 1,000 changes to it, until a
   reload. A drag of a slider is one change, though a drag in another tab comes back a notch at a time.
@@ -86,7 +87,7 @@ wide. The proofs are about calls that return, so that nothing panics or hangs is
   or up and down, and each light is its cord's length from its hand, to a millionth of a unit. That
   holds in the demonstration too. It rests on the sines of all 3,600 steps, as the build works them out.
 - Proved: a dance only goes forward, and keeps its trail, until the player starts over or chooses
-  another figure. A pause holds it. Whatever time a frame or a press is stamped with, it moves the dance
+  another figure or cord. A pause holds it. Whatever time a frame or a press is stamped with, it moves the dance
   on by at most 110 ticks, which is 11° of an arm. The stopwatch hands out at most 120 ms from one frame
   to the next, however many presses share it.
 - Only tested: that a dance keeps its tempo, that presses don't change the tick that the next frame
@@ -109,8 +110,9 @@ wide. The proofs are about calls that return, so that nothing panics or hangs is
 - Only tested: the percentages below 100, and the verdict that the page shows.
 
 **Every target comes from a routine checked to be free of tangles.** A target has to be a `Figure`,
-whether it comes from the repertoire, the composer or a link, and the check runs each time that one is
-made. Cords are tangled when the gap between them is under 22 units, which is about a light's width.
+whether it comes from the repertoire, the composer, a link or a choice of cord, and the check runs each
+time that one is made. Cords are tangled when the gap between them is under 22 units, which is about a
+light's width.
 
 - Proved: every Figure has its routine's cord, speed and partner, spins each poi as its phrase says, is
   tangled at no tick, and closes. Every such routine is accepted, unless the check for slips refuses it.
@@ -148,11 +150,14 @@ open, or if at some tick the cords would tangle with each at any angle between i
 - Only tested: going further back, longer drags, when the button is disabled, and that the composer hands
   over every change and saves what comes back.
 
-**A saved take is the dance that was played.** Only its presses are saved, for each hand.
+**A saved take is the dance that was played.** Only its presses are saved, for each hand, and its cord if
+that isn't the figure's own.
 
-- Proved: replaying the presses of any finished dance gives that very dance.
-- Proved: a dance is kept if it has a star and beats the figure's saved take. Nothing else that's offered
-  to the album changes it, and no other figure's take is touched.
+- Proved: replaying the presses of any finished dance gives that very dance. So does replaying a piece's
+  take, whichever cord was chosen for it.
+- Proved: a dance is kept, with its cord, if it has a star and beats the figure's saved take, which is
+  judged on the cord that it was saved with. Nothing else that's offered to the album changes it, and no
+  other figure's take is touched.
 - Only tested: that the page offers each dance under its own figure's name, and the trip through the
   browser's storage.
 
@@ -161,6 +166,15 @@ open, or if at some tick the cords would tangle with each at any angle between i
 - Proved: whatever is pressed in a solo, its partner has no cues and is always exactly on its target.
 - Only tested: the rest, against answers that were recorded before duets for the twelve solos and 300
   other routines.
+
+**A choice of cord changes nothing but that cord.**
+
+- Proved: Usual gives the very figure that was there. Short and Long give its routine with a cord of 120
+  or 200 and nothing else changed, if that passes the check, and otherwise the figure as it was.
+- Proved: on any cord, a figure has the same beats, of the same length, and each poi's cues are on the
+  same ticks.
+- Only tested: which pieces are refused Long, that no figure is refused Short, and that older takes are
+  read as on their own cords. So is all that the page does with the choice, including the address.
 
 The rest is only tested: the length of a beat, the words for each press, the composer's advice and its
 saved draft, links and the history, the controls, the duets' symmetry, and which notes the page asks for.
@@ -182,6 +196,8 @@ Nobody has listened to the sound.
   it names the second once the first is mended.
 - A partner's phrase that's all loops makes a duet, though the partner has no rings. A change of form
   can squeeze out the partner's only loops, which leaves a solo, and Undo brings them back.
+- A white ring waits while touching it would mislead, so how soon it appears can depend on the cord, though
+  its moment never does. The Jasmine on Short gets only half a beat of white ring for some of its cues.
 - In a small window, the stage is scrolled into view in preference to its buttons.
 - Stars count at any tempo, and no figure is locked. A composed figure lives only in its link, and Back
   returns to it after another is chosen. A linked figure doesn't open in the composer.
