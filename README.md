@@ -71,77 +71,76 @@ It's written in Stet, whose pages are experimental, and has only been tried in C
 
 In site/src, rules/ has the rules and no vars or views, game.stet has the state, paint/ draws on the
 canvas, sound/ plays the notes and views/ has the markup. The longer proofs are in rules/proofs/. The code
-calls the outer poi the lead.
+calls the outer poi the lead, a ring's tick a cue, and a figure in the gallery a piece.
 
 ## The rules that it keeps
 
-A circle has 3,600 steps. Each arm takes one step a tick, and its poi a few. The stage is 1,040 units
-wide. The proofs are about calls that return, so that nothing panics or hangs is only tested.
+A circle has 3,600 steps, and time passes in ticks. In each tick an arm takes one step, and its poi a few.
+The stage is 1,040 units wide. A routine is a dance's written plan, and a figure is a routine that has
+passed the check for tangles.
+
+The proofs cover the rules, and not the page. It's only tested that the page hands them its frames and
+presses, that it shows and draws what they answer, and that nothing crashes or hangs.
 
 **A reversal never makes the light jump or changes its cord's length.**
 
 - Proved: a press during a dance flips its own poi's spin, and moves neither poi nor the trail so far.
-  In a solo, a press for the partner changes nothing.
+  A press in a pause or a count-in does nothing, and nor does one for the partner in a solo.
 - Proved: whenever the presses come, in each tick both arms take exactly one step, and each poi turns
-  at under twice its usual speed. On the stage, no hand or light then moves more than 7.2 units across
-  or up and down, and each light is its cord's length from its hand, to a millionth of a unit. That
-  holds in the demonstration too. It rests on the sines of all 3,600 steps, as the build works them out.
+  at under twice its usual speed. No hand or light then moves more than 7.2 units across or up and down,
+  and each light is its cord's length from its hand, to a millionth of a unit. That holds in the
+  demonstration too.
 - Proved: a dance only goes forward, and keeps its trail, until the player starts over or chooses
-  another figure or cord. A pause holds it. Whatever time a frame or a press is stamped with, it moves the dance
-  on by at most 110 ticks, which is 11° of an arm. The stopwatch hands out at most 120 ms from one frame
-  to the next, however many presses share it.
-- Only tested: that a dance keeps its tempo, that presses don't change the tick that the next frame
-  shows, that the page hands its frames and presses to these rules, and that the canvas draws the lights,
-  cords and trails where they say.
+  another figure or cord. A pause holds it. However long the page stalls, a frame or a press moves the
+  arms on by at most 11°, and at most 120 ms is counted from one frame to the next.
+- Only tested: that a dance keeps its tempo, and that presses don't speed it up or slow it down.
 
 **A press never changes the other poi's path.**
 
-- Proved: in any two dances of a figure, a poi that gets the same presses is in the same pose at every
-  tick that both reach. A tangle still ends the dance for both poi.
+- Proved: in any two dances of a figure, a poi that gets the same presses takes the same path, for as
+  long as both last. A tangle still ends the dance for both poi.
 - Only tested: which poi each key, button and half of the stage reverses, and that two at once both count.
 
 **A figure counts as closed only when both arm and poi return to their starting steps.**
 
 - Proved: a dance ends as closed exactly when it has run its whole length with no tangle, and both
   arms and both poi are at those steps.
-- Proved: it earns a star exactly when it's closed, every cue has a press of its own poi within half a
+- Proved: it earns a star exactly when it's closed, every ring has a press of its own poi within half a
   beat, and it's at least 70% traced. The other two come at 90% and 98%. It's 100% traced exactly when it
   ran its whole length with both cords within 20° of their targets.
-- Only tested: the percentages below 100, and the verdict that the page shows.
+- Only tested: how a percentage below 100 is worked out.
 
-**Every target comes from a routine checked to be free of tangles.** A target has to be a `Figure`,
-whether it comes from the repertoire, the composer, a link or a choice of cord, and the check runs each
-time that one is made. Cords are tangled when the gap between them is under 22 units, which is about a
-light's width.
+**Every target comes from a routine checked to be free of tangles.** That's so whether it comes from the
+gallery, the composer, a link or a choice of cord. Cords are tangled when the gap between them is under 22
+units, which is about a light's width.
 
-- Proved: every Figure has its routine's cord, speed and partner, spins each poi as its phrase says, is
-  tangled at no tick, and closes. Every such routine is accepted, unless the check for slips refuses it.
-- Proved: cords can't pass through each other between ticks. If a place on one is 22 units or more from
-  a place on the other, it's still on the same side of it a tick later.
-- Only tested: where a figure starts and which way it faces. So is measuring the gap, and with it that all
-  such places are that far apart when no tangle is found. Cords that are in line but apart are tried at
-  every step of the arms, with every length of cord.
+- Proved: every figure follows its routine, is tangled at no tick, and closes. Every routine that does
+  so is accepted, unless it leaves no room for a slip (see below).
+- Proved: cords that are 22 units apart can't pass through each other before the next tick.
+- Only tested: measuring the gap, which everything that's proved about tangles relies on. So are where a
+  figure starts and which way it faces.
 
 **Every target can be danced.**
 
-- Proved: pressing on the very ticks of any Figure's cues dances it pose for pose, and closes it.
-- Only tested: that the rings and the timeline show those cues, and that a light on the figure touches
-  a white ring only when a press would count.
+- Proved: pressing on the very tick of each ring dances any figure perfectly, and closes it.
+- Only tested: that the rings and the timeline are drawn for those ticks. So is that, while a dance is
+  running, a light on the figure touches a white ring only when a press would count.
 
-**One "exact" press for each ring of each poi, and no other, closes any figure with no tangle.** For
-each poi, two such dances stray furthest: the one that takes every turn into loops as early as "exact"
-allows and every turn into petals as late, and its opposite. A routine is refused if any of them is left
-open, or if at some tick the cords would tangle with each at any angle between its two.
+**One "exact" press for each ring of each poi, and no other, closes any figure with no tangle.** A press
+is "exact" if it's so near its ring's moment that the slip is worth at most 20° of the poi's swing. The
+check for slips follows the two such dances that stray furthest, one each way, for each poi. It refuses a
+routine if any of them is left open, or if the cords could tangle at any angles in between.
 
-- That counts a few angles in between that no presses give, since trying each pose that they do give
-  (up to ten million for one poi) is too slow for a slider. So the rule could refuse a safe routine,
-  though a trial of 600,000 solos found none, and nor do the tests' few dozen duets.
-- Proved: on any Figure, such presses never leave it open, in any mix of early and late. They keep
-  each cord within the angles that the check searched, and the page calls no other press "exact".
-- Proved, if that search misses no tangle: they close it. The search skips angles where the gap is wide,
-  and that it misses nothing is only tested, against trying every pair of angles.
-- Only tested: that the check refuses no more than this, and the beat and the poi that the composer
-  names.
+- Proved: such presses never leave a figure open, in any mix of early and late. A press that's further
+  from a ring is never judged "exact".
+- Proved, if the check's search for tangles misses none: such presses never tangle a figure either. The
+  search skips angles where the gap is wide, and that it misses nothing is only tested.
+- Only tested: that only a ring's first press is judged "exact", and the beat and the poi that the
+  composer names when it refuses a routine.
+- Only tested: that safe routines aren't refused. A few could be, since the check counts some angles that
+  no presses give. A trial of 600,000 solos found none, and nor do the tests' few dozen duets.
+- Closing doesn't promise a star. That "exact" presses earn all three is only tested, for the gallery's
+  figures. On a composed one, slips can add up until there's no star at all.
 
 **Undo gives back exactly the draft that I had.**
 
@@ -153,28 +152,29 @@ open, or if at some tick the cords would tangle with each at any angle between i
 **A saved take is the dance that was played.** Only its presses are saved, for each hand, and its cord if
 that isn't the figure's own.
 
-- Proved: replaying the presses of any finished dance gives that very dance. So does replaying a piece's
-  take, whichever cord was chosen for it.
-- Proved: a dance is kept, with its cord, if it has a star and beats the figure's saved take, which is
-  judged on the cord that it was saved with. Nothing else that's offered to the album changes it, and no
+- Proved: replaying the presses of any finished dance gives that very dance. So does replaying a take
+  of a gallery figure, whichever cord was chosen for it.
+- Proved: a dance is kept, with its cord, if it has a star and traced more than any starred take that's
+  saved for its figure. That take is judged on its own cord. No other dance changes what's saved, and no
   other figure's take is touched.
-- Only tested: that the page offers each dance under its own figure's name, and the trip through the
+- Only tested: that the page saves each dance under its own figure's name, and the trip through the
   browser's storage.
 
 **Every solo, link and saved take plays and scores as it did before there were duets.**
 
-- Proved: whatever is pressed in a solo, its partner has no cues and is always exactly on its target.
+- Proved: whatever is pressed in a solo, its partner has no rings and is always exactly on its target.
 - Only tested: the rest, against answers that were recorded before duets for the twelve solos and 300
   other routines.
 
 **A choice of cord changes nothing but that cord.**
 
-- Proved: Usual gives the very figure that was there. Short and Long give its routine with a cord of 120
-  or 200 and nothing else changed, if that passes the check, and otherwise the figure as it was.
-- Proved: on any cord, a figure has the same beats, of the same length, and each poi's cues are on the
-  same ticks.
-- Only tested: which pieces are refused Long, that no figure is refused Short, and that older takes are
-  read as on their own cords. So is all that the page does with the choice, including the address.
+- Proved: Usual gives the very figure that was there. Short and Long give the same routine with an outer
+  cord of 120 or 200, if that passes the check, and otherwise the figure as it was.
+- Proved: on any cord, a figure has the same beats, of the same length, and its rings come at the same
+  times.
+- Only tested: that the partner's cord and path stay as they were, which figures are refused Long, that
+  none is refused Short, and that older takes are read as on their own cords. So is all that the page does
+  with the choice, including the address.
 
 The rest is only tested: the length of a beat, the words for each press, the composer's advice and its
 saved draft, links and the history, the controls, the duets' symmetry, and which notes the page asks for.
