@@ -1,9 +1,7 @@
 #!/usr/bin/env python3
 """Tries what a page test can't, since that draws a frame after every step and keeps the focus."""
 import os
-import pathlib
 import random
-import signal
 import sys
 import unittest
 
@@ -135,10 +133,4 @@ class Dancing(unittest.TestCase):
                 self.assert_alike(paint("canvas"), before)
 
 
-if not chromium.find():
-    pathlib.Path(os.environ["SKIP_FILE"]).write_text("This needs Chromium.")
-    sys.exit()
-
-# A page that hangs ends the script, and so Chromium too.
-signal.alarm(300)
-unittest.main()
+chromium.run_tests()

@@ -4,10 +4,14 @@ import functools
 import http.server
 import json
 import os
+import pathlib
 import shutil
+import signal
 import subprocess
+import sys
 import tempfile
 import threading
+import unittest
 
 FLAGS = ["--headless", "--remote-debugging-pipe", "--disable-background-networking",
          "--window-size=800,400"]
@@ -83,6 +87,16 @@ def find():
     return named or next(filter(None, map(shutil.which, names)), None)
 
 
+def run_tests():
+    if not find():
+        pathlib.Path(os.environ["SKIP_FILE"]).write_text("This needs Chromium.")
+        sys.exit()
+
+    # A page that hangs ends the script, and so Chromium too.
+    signal.alarm(300)
+    unittest.main()
+
+
 class QuietHandler(http.server.SimpleHTTPRequestHandler):
     def log_message(self, *_):
         pass
@@ -141,9 +155,11 @@ class Chromium:
         assert "exceptionDetails" not in reply, reply
         return reply["result"].get("value")
 
+    # Each visit is a first one.
     def open_game(self, figure):
-        address = f"http://127.0.0.1:{self.server.server_port}/?figure={figure}"
-        load = self.call("Page.navigate", url=address)
+        origin = f"http://127.0.0.1:{self.server.server_port}"
+        self.call("Storage.clearDataForOrigin", origin=origin, storageTypes="local_storage")
+        load = self.call("Page.navigate", url=f"{origin}/?figure={figure}")
         while load["loaderId"] not in self.loads:
             self.next_reply()
         self.run("loaded()")
@@ -153,6 +169,13 @@ class Chromium:
 
     def press(self, key, at_ms):
         self.run(f"press({json.dumps(key)}, {at_ms})")
+
+    # Plays on from one time to another, with no gap between frames that would count as a stall.
+    def play(self, from_ms, to_ms):
+        self.frames(*range(from_ms, to_ms, 120), to_ms)
+
+    def text(self, selector):
+        return self.run(f"document.querySelector('{selector}').innerText")
 
     def click(self, selector):
         self.run(f"document.querySelector('{selector}').click(); settle()")

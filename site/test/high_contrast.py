@@ -1,0 +1,120 @@
+#!/usr/bin/env python3
+"""Reads the screen's own pixels in high contrast, which a page test can't turn on."""
+import os
+import sys
+import unittest
+
+sys.dont_write_bytecode = True
+import chromium
+
+HIGH_CONTRAST = ["dark", "light"]
+
+# This runs in the page. A contrast is WCAG's ratio, from 1 to 21.
+SIGHT = """
+let picture;
+
+async function look(png) {
+  const image = await createImageBitmap(new Blob([Uint8Array.from(atob(png), c => c.charCodeAt())]));
+  const pen = new OffscreenCanvas(image.width, image.height).getContext("2d");
+  pen.drawImage(image, 0, 0);
+  picture = pen.getImageData(0, 0, image.width, image.height);
+}
+
+const linear = Array.from({ length: 256 }, (_, level) =>
+  level <= 10 ? level / 255 / 12.92 : ((level / 255 + 0.055) / 1.055) ** 2.4);
+
+function brightness(x, y) {
+  const at = (Math.floor(y) * picture.width + Math.floor(x)) * 4, { data } = picture;
+  return 0.05 + 0.2126 * linear[data[at]] + 0.7152 * linear[data[at + 1]]
+    + 0.0722 * linear[data[at + 2]];
+}
+
+const contrast = levels => Math.max(...levels) / Math.min(...levels);
+
+function pixelsIn({ x, y, width, height }) {
+  const places = [];
+  for (let down = 0; down < height; down++) {
+    for (let across = 0; across < width; across++) places.push([x + across, y + down]);
+  }
+  return places;
+}
+
+// A star looks won if it has a solid middle that stands out from what's behind it.
+function looksWon(star) {
+  const box = star.getBoundingClientRect(), behind = brightness(box.x, box.y + 1);
+  const isInk = ([x, y]) => contrast([brightness(x, y), behind]) >= 4.5;
+  return pixelsIn(box).some(([x, y]) => pixelsIn({ x, y, width: 3, height: 3 }).every(isInk));
+}
+
+const starsSeen = selector => [...document.querySelectorAll(`${selector} .stars`)]
+  .map(stars => [...stars.children].map(star => looksWon(star) ? "*" : "-").join(""));
+"""
+
+
+def setUpModule():
+    global tab
+    tab = chromium.Chromium(os.environ["SITE"])
+    unittest.addModuleCleanup(tab.close)
+    tab.call("Page.addScriptToEvaluateOnNewDocument", source=SIGHT)
+
+
+def resize(width, height):
+    tab.call("Emulation.setDeviceMetricsOverride",
+             width=width, height=height, deviceScaleFactor=1, mobile=False)
+
+
+# A dance is quicker to draw in a small window.
+def dance(figure, until_ms, presses=()):
+    resize(800, 300)
+    tab.open_game(figure)
+    tab.frames(0)
+    tab.press("r", 0)
+    now_ms = 0
+    for at_ms, key in presses:
+        tab.play(now_ms, now_ms := at_ms)
+        tab.press(key, at_ms)
+    tab.play(now_ms, until_ms)
+
+    # This has room for every tile.
+    resize(1200, 1180)
+    tab.frames(until_ms, until_ms)
+
+
+# With no theme, the page has its own colors.
+def look(theme):
+    tab.call("Emulation.setEmulatedMedia", features=[
+        {"name": "forced-colors", "value": "active" if theme else "none"},
+        {"name": "prefers-color-scheme", "value": theme or "dark"},
+    ])
+
+    # A word that fades is held at its start, and everything else is let settle.
+    tab.run("""for (const motion of document.getAnimations()) {
+      if (motion.effect.target.matches(".remark")) { motion.pause(); motion.currentTime = 0 }
+      else motion.finish();
+    }""")
+    tab.run(f"look('{tab.call('Page.captureScreenshot', optimizeForSpeed=True)['data']}')")
+
+
+class Stars(unittest.TestCase):
+    def assert_stars(self, verdict, tiles):
+        for theme in HIGH_CONTRAST:
+            with self.subTest(theme=theme):
+                look(theme)
+                self.assertEqual(tab.run("starsSeen('.verdict')"), verdict)
+                self.assertEqual(tab.run("starsSeen('nav')"), tiles + ["---"] * (18 - len(tiles)))
+
+    def test_a_tangle_on_a_first_visit_shows_no_star_won(self):
+        dance("dahlia", 6000)
+        self.assertEqual(tab.text(".verdict strong"), "Tangled · 5% traced")
+        self.assert_stars(verdict=["---"], tiles=[])
+
+    def test_two_stars_show_as_two_on_the_chosen_tile_and_after_next(self):
+        dance("lotus", 13000, [(6100, " ")])
+        self.assertEqual(tab.text(".verdict strong"), "Closed · 97% traced")
+        self.assert_stars(verdict=["**-"], tiles=["**-"])
+        tab.click(".controls .grand")
+        self.assertEqual(tab.text("h2"), "Water Lily")
+        self.assert_stars(verdict=[], tiles=["**-"])
+
+
+chromium.run_tests()
