@@ -80,6 +80,11 @@ def dance(figure, until_ms, presses=()):
     tab.frames(until_ms, until_ms)
 
 
+def hover(selector):
+    box = tab.run(f"document.querySelector('{selector}').getBoundingClientRect().toJSON()")
+    tab.call("Input.dispatchMouseEvent", type="mouseMoved", x=box["x"] + 20, y=box["y"] + 20)
+
+
 # With no theme, the page has its own colors.
 def look(theme):
     tab.call("Emulation.setEmulatedMedia", features=[
@@ -97,7 +102,7 @@ def look(theme):
 
 class Stars(unittest.TestCase):
     def assert_stars(self, verdict, tiles):
-        for theme in HIGH_CONTRAST:
+        for theme in [None, *HIGH_CONTRAST]:
             with self.subTest(theme=theme):
                 look(theme)
                 self.assertEqual(tab.run("starsSeen('.verdict')"), verdict)
@@ -115,6 +120,16 @@ class Stars(unittest.TestCase):
         tab.click(".controls .grand")
         self.assertEqual(tab.text("h2"), "Water Lily")
         self.assert_stars(verdict=[], tiles=["**-"])
+
+    def test_the_stars_seen_are_the_stars_earned_wherever_they_are_shown(self):
+        for earned, press_ms in [("---", 5000), ("*--", 6350), ("**-", 6250), ("***", 6000)]:
+            with self.subTest(earned=earned):
+                dance("lotus", 13000, [(press_ms, " ")])
+                self.assertEqual(tab.run("document.querySelectorAll('.stars').length"), 1 + 18)
+                hover("#piece-lotus")
+                self.assert_stars(verdict=[earned], tiles=[earned])
+                tab.click("#piece-orchid")
+                self.assert_stars(verdict=[], tiles=[earned])
 
 
 chromium.run_tests()
