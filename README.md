@@ -60,6 +60,12 @@ These must always hold:
   that was already saved, whichever cord is chosen.
 - The choice never changes a figure's beats, or the times of its rings.
 
+## High contrast
+
+In a high-contrast theme, dark or light, a star that's won is solid, and one that isn't is hollow.
+
+This must always hold: the stars that you see are the stars that you earned, in any theme.
+
 ## Working on it
 
 It's written in Stet, whose pages are experimental, and has only been tried in Chromium.

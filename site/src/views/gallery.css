@@ -31,3 +31,8 @@ button[aria-current="true"] {
 }
 
 canvas { width: 100%; aspect-ratio: 1 }
+
+/* Stet's look exempts the chosen tile from the theme, so it has to name the theme's colors. */
+@media (forced-colors: active) {
+  button[aria-current="true"] { background: Highlight; color: HighlightText; box-shadow: none }
+}

@@ -4,3 +4,10 @@ p { margin: 0 }
 
 .stars { color: #3a3556; letter-spacing: 0.1em }
 .is-won { color: #ffd76e; text-shadow: 0 0 0.5em #ffb83288 }
+
+/* High contrast gives every star the color of the text, so one that isn't won is hollow. */
+@media (forced-colors: active) {
+  .stars, .is-won { color: inherit; text-shadow: none }
+  .stars > :not(.is-won) { position: relative; visibility: hidden }
+  .stars > :not(.is-won)::before { content: "☆"; position: absolute; visibility: visible }
+}
