@@ -39,6 +39,30 @@ function pixelsIn({ x, y, width, height }) {
   return places;
 }
 
+const contrastIn = box => contrast(pixelsIn(box).map(([x, y]) => brightness(x, y)));
+
+// This takes in a pixel of what's above and below.
+function contrastOf(selector) {
+  const { x, y, width, height } = document.querySelector(selector).getBoundingClientRect();
+  return contrastIn({ x: x + width / 2 - 2, y: y - 1, width: 4, height: height + 2 });
+}
+
+function contrastOnStage(x, y) {
+  const box = document.querySelector(".stage canvas").getBoundingClientRect();
+  const scale = Math.min(box.width, box.height) / 1040;
+  const [left, top] = [box.x + box.width / 2 + x * scale, box.y + box.height / 2 + y * scale];
+  return contrastIn({ x: left - 4, y: top - 4, width: 9, height: 9 });
+}
+
+// The box round each run of an element's own words.
+const wordsIn = element => [...element.childNodes].filter(isWords).map(node => {
+  const words = document.createRange();
+  words.selectNode(node);
+  return words.getBoundingClientRect();
+});
+
+const isWords = node => node instanceof Text && node.data.trim();
+
 // A star looks won if it has a solid middle that stands out from what's behind it.
 function looksWon(star) {
   const box = star.getBoundingClientRect(), behind = brightness(box.x, box.y + 1);
@@ -130,6 +154,30 @@ class Stars(unittest.TestCase):
                 self.assert_stars(verdict=[earned], tiles=[earned])
                 tab.click("#piece-orchid")
                 self.assert_stars(verdict=[], tiles=[earned])
+
+
+class Sights(unittest.TestCase):
+    def assert_contrasts(self, sights):
+        for theme in HIGH_CONTRAST:
+            look(theme)
+            for sight, measure, least in sights:
+                with self.subTest(theme=theme, sight=sight):
+                    self.assertGreaterEqual(tab.run(measure), least)
+
+    def test_the_water_lily_shows_the_way_to_its_first_ring(self):
+        dance("lily", 2700)
+        name = "wordsIn(document.querySelector('#piece-lily'))[0]"
+        self.assert_contrasts([
+            ("the white ring", "contrastOnStage(-277, -190)", 7),
+            ("a dot that leads to it", "contrastOnStage(-406.5, -51)", 7),
+            ("the faint figure", "contrastOnStage(0, -450)", 2),
+            ("the chosen tile's name", f"contrastIn({name})", 4.5),
+            ("a beat of loops", "contrastOf('.beat.loops')", 3),
+            ("a beat of petals", "contrastOf('.beat.petals + .petals')", 3),
+            ("the playhead", "contrastOf('.playhead')", 7),
+        ])
+        tab.press(" ", 2700)
+        self.assert_contrasts([("the press's mark", "contrastOf('.press')", 7)])
 
 
 chromium.run_tests()
