@@ -14,7 +14,8 @@ SIGHT = """
 let picture;
 
 async function look(png) {
-  const image = await createImageBitmap(new Blob([Uint8Array.from(atob(png), c => c.charCodeAt())]));
+  const bytes = Uint8Array.from(atob(png), byte => byte.charCodeAt());
+  const image = await createImageBitmap(new Blob([bytes]));
   const pen = new OffscreenCanvas(image.width, image.height).getContext("2d");
   pen.drawImage(image, 0, 0);
   picture = pen.getImageData(0, 0, image.width, image.height);
@@ -62,6 +63,41 @@ const wordsIn = element => [...element.childNodes].filter(isWords).map(node => {
 });
 
 const isWords = node => node instanceof Text && node.data.trim();
+
+// A canvas is square, and centered in its box. A tile's is two pixels smaller in high contrast, so
+// a patch has to be big enough to hold the same lines.
+function patchesOf({ x, y, width, height }) {
+  const side = Math.min(width, height), count = Math.round(side / 40), patch = side / count;
+  return pixelsIn({ x: 0, y: 0, width: count, height: count }).map(([across, down]) => ({
+    x: x + (width - side) / 2 + across * patch + 3,
+    y: y + (height - side) / 2 + down * patch + 3,
+    width: patch - 6,
+    height: patch - 6,
+  }));
+}
+
+// The contrast of everything that's in view: words, shapes, the edges of buttons, and each patch
+// of a canvas. Hollow stars are left to their own tests.
+function sights() {
+  const found = {}, shown = document.querySelector("dialog") ?? document.querySelector("main");
+  for (const [place, element] of shown.querySelectorAll("*").entries()) {
+    const box = element.getBoundingClientRect(), { x, y, width, height } = box;
+    if (element.closest(":disabled, svg *, .stars > :not(.is-won)")) continue;
+    if (!width || y < 0 || box.bottom > innerHeight) continue;
+    const name = `${element.localName}.${element.classList[0] ?? ""} ${place}`;
+    const note = (part, area) => found[`${name} ${part}`] = contrastIn(area);
+
+    wordsIn(element).forEach((words, run) => note(`words ${run}`, words));
+    if (element.matches("button")) {
+      note("edge", { x: x + width / 2, y: y - 2, width: 1, height: 5 });
+    } else if (element.matches("canvas")) {
+      patchesOf(box).forEach((patch, number) => note(`patch ${number}`, patch));
+    } else if (element.matches("svg, span:empty")) {
+      note("shape", { x, y: y - 1, width, height: height + 2 });
+    }
+  }
+  return found;
+}
 
 // A star looks won if it has a solid middle that stands out from what's behind it.
 function looksWon(star) {
@@ -178,6 +214,48 @@ class Sights(unittest.TestCase):
         ])
         tab.press(" ", 2700)
         self.assert_contrasts([("the press's mark", "contrastOf('.press')", 7)])
+
+    # A contrast of 4.5 is enough for reading, and a fifth is allowed for rounding to pixels.
+    def assert_nothing_is_lost(self):
+        look(None)
+        usual = {sight: seen for sight, seen in tab.run("sights()").items() if seen >= 1.5}
+        self.assertGreater(len(usual), 10)
+        for theme in HIGH_CONTRAST:
+            with self.subTest(theme=theme):
+                look(theme)
+                seen = tab.run("sights()")
+                lost = [sight for sight in usual if seen[sight] < min(0.8 * usual[sight], 4.5)]
+                self.assertFalse(lost, f"{len(lost)} of {len(usual)} are lost")
+
+    def test_whatever_shows_in_the_pages_own_colors_shows_in_high_contrast(self):
+        for screen, figure, until_ms, presses, button in [
+            ("a count-in", "lotus", 500, [], None),
+            ("a duet", "orchid", 4400, [(3000, " "), (4300, "f"), (4350, "f")], None),
+            ("a pause", "lily", 2700, [(2700, "Escape")], None),
+            ("a starred picture", "lotus", 13000, [(6100, " ")], None),
+            ("a tangle", "dahlia", 6000, [], None),
+            ("a refused cord", "iris", 0, [], "[aria-label=Cord] :last-child"),
+            ("the help", "dahlia", 6000, [], ".controls .pair:last-child button"),
+            ("the composer", "lotus", 0, [], ".options > button"),
+        ]:
+            with self.subTest(screen=screen):
+                dance(figure, until_ms, presses)
+                if button:
+                    tab.click(button)
+                    tab.frames(until_ms, until_ms)
+                self.assert_nothing_is_lost()
+
+    def test_a_saved_picture_is_the_same_in_any_theme(self):
+        dance("dahlia", 6000)
+        tab.run("""const pictures = [];
+          HTMLCanvasElement.prototype.toBlob = function (done) {
+            pictures.push(this.toDataURL());
+            done(null);
+          }""")
+        for theme in [None, *HIGH_CONTRAST]:
+            look(theme)
+            tab.click(".controls .grand + .pair button")
+        self.assertEqual(tab.run("[pictures.length, new Set(pictures).size]"), [3, 1])
 
 
 chromium.run_tests()
