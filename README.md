@@ -62,7 +62,9 @@ These must always hold:
 
 ## High contrast
 
-In a high-contrast theme, dark or light, a star that's won is solid, and one that isn't is hollow.
+In a high-contrast theme, dark or light, the controls take the theme's colors. A star that's won is solid,
+and one that isn't is hollow. The stage, its timeline, the tiles' figures and the composer's picture keep
+their own colors on a night sky, since light doesn't show on white. A saved picture is the same in any theme.
 
 This must always hold: the stars that you see are the stars that you earned, in any theme.
 

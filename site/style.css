@@ -94,3 +94,10 @@ dialog h2 { margin: 0; font-size: 1.7rem; outline: none }
   .theater > header { padding-block: 0.6rem 0 }
   .wings { width: min(100%, 36rem); margin-inline: auto; overflow: visible }
 }
+
+/* High contrast replaces every color but a canvas's own, and light only shows in the dark. So the
+   stage, its timeline and every other picture keep their night sky. */
+@media (forced-colors: active) {
+  .house, canvas { forced-color-adjust: none; background: #06050f }
+  .grand { border: 2px solid }
+}

@@ -32,7 +32,9 @@ button[aria-current="true"] {
 
 canvas { width: 100%; aspect-ratio: 1 }
 
-/* Stet's look exempts the chosen tile from the theme, so it has to name the theme's colors. */
 @media (forced-colors: active) {
+  canvas { border-radius: 0.4rem }
+
+  /* Stet's look exempts the chosen tile from the theme, so it has to name the theme's colors. */
   button[aria-current="true"] { background: Highlight; color: HighlightText; box-shadow: none }
 }

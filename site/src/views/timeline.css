@@ -28,3 +28,8 @@
 
 .hand-partner { margin-top: 0.5rem }
 .hand-partner :is(.cue, .playhead) { border-radius: 1px; rotate: 45deg; scale: 0.85 }
+
+@media (forced-colors: active) {
+  .beat { background: hsl(var(--hue) 90% 62%) }
+  .playhead { box-shadow: 0 0 0 2px #06050f }
+}
