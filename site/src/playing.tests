@@ -21,6 +21,11 @@ pub fn dance_lotus(tab: BrowserTab, late: Duration = 0s) {
 // Begins a dance, and presses each key at its time from then.
 pub fn dance_keys(tab: BrowserTab, keys: [(Duration, Str)]) {
   tab.press("r")
+  press_keys(tab, keys)
+}
+
+// Presses each key at its time from now.
+pub fn press_keys(tab: BrowserTab, keys: [(Duration, Str)]) {
   var now = 0s
   for (time, key) in keys {
     wait(time - now)

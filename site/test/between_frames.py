@@ -53,6 +53,11 @@ class Dancing(unittest.TestCase):
         tab.frames(3500)
         self.assertEqual((ticks_of(".press"), tick_shown()), ([60], 100))
 
+    def test_a_pause_between_two_frames_holds_the_dance_where_it_was_then(self):
+        tab.press("Escape", 3450)
+        tab.frames(3500)
+        self.assertEqual(tick_shown(), 80)
+
     def test_presses_in_a_stall_dont_make_the_light_leap(self):
         for at_ms in [3600, 3800, 4000]:
             tab.press(" ", at_ms)

@@ -1,5 +1,5 @@
 import test_tabs { wait }
-import ../playing { dance_keys, dance_lotus, open_game }
+import ../playing { dance_keys, dance_lotus, open_game, press_keys }
 
 type Listener { pitches: List<Int> = [], voices: List<Voice> = [] }
 
@@ -43,4 +43,14 @@ test "the partner's press is lower than the outer poi's, and in another voice"
 test "in a solo, F makes no sound" with test_tabs, Speaker = Listener {} {
   dance_keys(open_game(), [(2400ms, "space"), (2400ms, "f")])
   expect Speaker.pitches.size == 3 + 1 + 1
+}
+
+test "a press in a count-in chimes if it counts, and only then"
+    with test_tabs, Speaker = Listener {} {
+  tab = open_game()
+  dance_keys(tab, [(5990ms, "escape")])
+  before = Speaker.pitches.size
+  tab.click("Resume")
+  press_keys(tab, [(1s, "space"), (2s, "space"), (2200ms, "space")])
+  expect Speaker.pitches[before..] == [19, 19, 19, 24, 31]
 }

@@ -1,0 +1,76 @@
+import test_tabs { BrowserTab, becomes_true, css, wait }
+import ./playing { dance_keys, open_game, press_keys, verdict }
+
+with test_tabs
+
+// The Lotus's ring comes 6 s after Begin, and its count-in lasts 2.25 s.
+fn resume_lotus(paused_at: Duration) -> BrowserTab {
+  tab = open_game()
+  dance_keys(tab, [(paused_at, "escape")])
+  tab.click("Resume")
+  tab
+}
+
+fn outcome(tab: BrowserTab) -> (Text, Int) {
+  expect becomes_true(15s, () => not verdict(tab).is_empty())
+  (verdict(tab)[0], tab.count(css(".verdict .is-won")))
+}
+
+test "a press at the end of the count-in answers the ring that the dance was paused at" {
+  tab = resume_lotus(5990ms)
+  press_keys(tab, [(2235ms, "space")])
+  expect tab.texts(css(".remark")) == ["exact"] and tab.texts(css(".count")) == ["1"]
+  expect outcome(tab) == ("Closed · 100% traced", 3)
+  expect tab.stored(:local, "album") == `{"presses_by_piece":{"lotus":[1496]}}`
+  tab.reload()
+  expect tab.count(css("#piece-lotus .is-won")) == 3
+}
+
+test "a second press in the count-in does nothing" {
+  tab = resume_lotus(5990ms)
+  press_keys(tab, [(2s, "space"), (2200ms, "space")])
+  expect outcome(tab) == ("Closed · 100% traced", 3) and tab.count(css(".press")) == 1
+}
+
+test "nor does one before its last half beat" {
+  tab = resume_lotus(5990ms)
+  press_keys(tab, [(1s, "space")])
+  expect outcome(tab) == ("Closed · 48% traced", 0) and tab.count(css(".press")) == 0
+}
+
+test "nor does one with no ring near" {
+  tab = resume_lotus(5s)
+  press_keys(tab, [(2200ms, "space"), (3250ms, "space")])
+  expect outcome(tab) == ("Closed · 100% traced", 3) and tab.count(css(".press")) == 1
+}
+
+test "a press in the count-in is late if the pause came after the ring" {
+  tab = resume_lotus(6100ms)
+  press_keys(tab, [(2200ms, "space")])
+  expect tab.texts(css(".remark")) == ["late"]
+  expect outcome(tab) == ("Closed · 97% traced", 2)
+}
+
+test "in a duet's count-in, only the poi whose ring is waiting is reversed" {
+  tab = open_game("/?figure=orchid")
+  dance_keys(tab, [(3s, "space"), (4490ms, "escape")])
+  tab.click("Resume")
+  press_keys(tab, [(1400ms, "space"), (1400ms, "f")])
+  expect tab.texts(css(".remark.hand-partner")) == ["exact"]
+  expect tab.count(css(".hand-lead .press")) == 1
+  press_keys(tab, [(3010ms - 1400ms, "f")])
+  expect outcome(tab) == ("Closed · 100% traced", 3)
+}
+
+test "the button and the stage count in a count-in just as the key does" {
+  set_time_limit(120s)
+  target = each("Reverse", css(".stage"))
+  tab = resume_lotus(5990ms)
+  for (gap, marks) in [(1800ms, 0), (200ms, 1), (200ms, 1)] {
+    wait(gap)
+    tab.tap(target)
+    expect tab.count(css(".press")) == marks
+  }
+
+  expect tab.texts(css(".remark")) == ["exact"] and tab.texts(css(".count")) == ["1"]
+}
