@@ -4,6 +4,7 @@ import ./figure { Figure }
 import ./performance { Performance, Presses, carries_on }
 import ./pose { Hand, Pose, follows }
 import ./routine { Routine }
+import ./score
 import ./stopwatch { Stopwatch }
 
 part proofs/show
@@ -97,12 +98,35 @@ pub fn Show.resume(edit self) {
   @beats_to_go = count_in_beats
 }
 
+// A ring of this poi's is within half a beat of the present, and has no press yet.
+spec fn has_ring_waiting(dance: Performance, hand: Hand) -> Bool {
+  any cue in dance.target.plan.cues(hand) {
+    dance.nearest_beat_tick(dance.tick()) == cue
+      and every tick in dance.presses.ticks(hand) { dance.nearest_beat_tick(tick) != cue }
+  }
+}
+
 pub fn Show.reverse(edit self, hand: Hand) {
-  spec counts = old @phase == :playing and (old @plan()).is_played(hand)
-  claim if not counts { identical(self, old self) }
+  spec counts = match old @phase {
+    :playing => (old @plan()).is_played(hand)
+    :counting => old @beats_to_go <= 0.5 and has_ring_waiting(old @dance, hand)
+    else => false
+  }
+
+  claim if counts {
+    @dance.presses.ticks(hand) == (old @dance).presses.ticks(hand) + [old @dance.tick()]
+  } else {
+    identical(self, old self)
+  }
+
   claim (@dance.now().poi(hand).spin != (old @dance.now()).poi(hand).spin) == counts
   claim @dance.now().poi(hand.other()) == (old @dance.now()).poi(hand.other())
-  claim @phase == old @phase and @dance.target == old @dance.target
+  claim identical(self, Show { ..old self, dance: @dance }) and @dance.target == old @dance.target
+
+  // A count-in never holds a press against the player, and the first one takes none.
+  claim if @phase == :counting and @dance != old @dance {
+    @dance.tick() > 0 and score.judge_presses(@dance, hand).last()?.timing != :stray
+  }
 
   // Nothing on the stage moves, in the present or in the trail.
   claim @poses().size == old @poses().size

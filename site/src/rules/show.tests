@@ -17,7 +17,7 @@ test "the dance keeps time at each tempo, however the frames fall" {
   expect show.dance.tick() == ticks
 }
 
-test "nothing moves or reverses in a pause, or in the count-in after it" {
+test "nothing moves or reverses in a pause, or as the count-in after it begins" {
   var show = lotus_under_way()
   show.elapse(750.0, :steady)
   show.pause()
@@ -27,6 +27,46 @@ test "nothing moves or reverses in a pause, or in the count-in after it" {
   show.reverse(:lead)
   show.elapse(2250.0, :steady)
   expect show.phase == :playing and show.dance.tick() == 300 and show.dance.presses.lead.is_empty()
+}
+
+// The judge of a press that's made with no pause says whether there was a ring for it.
+test "a press after a pause is the press that was due before it, or else is nothing" (
+  piece: Piece,
+  tempo: Tempo,
+  moves: [(u8, Hand, u8); 12],
+) {
+  var show = Show(piece.figure())
+  show.begin()
+  beat = beat_ms(show.plan()) / tempo.speed
+  for (wait, hand, share) in moves {
+    show.elapse(beat * F64(wait) / 200.0, tempo)
+    if not show.is_under_way() { return }
+    var due = copy show.dance
+    due.reverse(hand)
+    is_for_a_ring = due != show.dance and score.judge_presses(due, hand).last()?.timing != :stray
+
+    // Half of the presses fall in the last half beat.
+    to_go = if share < 128 { F64(share + 1) / 257.0 } else { F64(share) / 86.0 - 0.98 }
+    expected = if is_for_a_ring and share < 128 { due } else { show.dance }
+    show.pause()
+    show.reverse(hand)
+    show.resume()
+    show.elapse(beat * (3.0 - to_go), tempo)
+    show.reverse(hand)
+    expect show.phase == :counting and show.dance == expected
+    show.elapse(beat * to_go, tempo)
+  }
+}
+
+test "the last half beat of a count-in begins 375 ms before the Lotus goes on" {
+  (ms, presses) = each((1874.0, 0), (1875.0, 1), (2249.0, 1))
+  var show = lotus_under_way()
+  show.elapse(3740.0, :steady)
+  show.pause()
+  show.resume()
+  show.elapse(ms, :steady)
+  show.reverse(:lead)
+  expect show.dance.presses.lead == List.filled(presses, 1496)
 }
 
 test "a dance ends in its picture, and beginning again clears it" {
