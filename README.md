@@ -11,6 +11,10 @@ light show, and not a picture of the traditional dance.
 
 - **Begin,** and then tap the stage or press **Space** as the light reaches each white ring.
   **Esc** pauses, **R** starts over, and **M** turns the sound off or on.
+- **Resume** counts you in again. In the last half beat of that count-in, a press counts if, made at the
+  moment of the pause, it would have answered a ring of its own poi that has no press yet. It counts at
+  once, and is judged, shown, sounded and saved as a press at that moment. The count-in carries on. Any
+  other press in a pause or a count-in does nothing, whether it's by key, button or stage.
 - There are twelve solos, six duets, three tempos and three cords. Close a figure with no ring missed, and
   you get stars for tracing 70%, 90% and 98% of it. Your best take lights its tile, and is kept in your
   browser.
@@ -93,7 +97,11 @@ presses, that it shows and draws what they answer, and that nothing crashes or h
 **A reversal never makes the light jump or changes its cord's length.**
 
 - Proved: a press during a dance flips its own poi's spin, and moves neither poi nor the trail so far.
-  A press in a pause or a count-in does nothing, and nor does one for the partner in a solo.
+  A press in a pause does nothing, and nor does one for the partner in a solo.
+- Proved: a press in a count-in counts exactly when at most half a beat is left, and its own poi has a ring
+  with no press yet within half a beat of where the dance was paused. It's then a press at that tick, which
+  moves nothing, is never judged "stray", and leaves the count as it was. Any other does nothing, and so does
+  every press in the count-in that opens a dance.
 - Proved: whenever the presses come, in each tick both arms take exactly one step, and each poi turns
   at under twice its usual speed. No hand or light then moves more than 7.2 units across or up and down,
   and each light is its cord's length from its hand, to a millionth of a unit. That holds in the
@@ -101,7 +109,8 @@ presses, that it shows and draws what they answer, and that nothing crashes or h
 - Proved: a dance only goes forward, and keeps its trail, until the player starts over or chooses
   another figure or cord. A pause holds it. However long the page stalls, a frame or a press moves the
   arms on by at most 11°, and at most 120 ms is counted from one frame to the next.
-- Only tested: that a dance keeps its tempo, and that presses don't speed it up or slow it down.
+- Only tested: that a dance keeps its tempo, and that presses don't speed it up or slow it down. So is the
+  length of a count-in.
 
 **A press never changes the other poi's path.**
 
@@ -140,11 +149,10 @@ check for slips follows the two such dances that stray furthest, one each way, f
 routine if any of them is left open, or if the cords could tangle at any angles in between.
 
 - Proved: such presses never leave a figure open, in any mix of early and late. A press that's further
-  from a ring is never judged "exact".
+  from a ring is never judged "exact". A press is judged "stray" exactly when it isn't the first for a ring.
 - Proved, if the check's search for tangles misses none: such presses never tangle a figure either. The
   search skips angles where the gap is wide, and that it misses nothing is only tested.
-- Only tested: that only a ring's first press is judged "exact", and the beat and the poi that the
-  composer names when it refuses a routine.
+- Only tested: the beat and the poi that the composer names when it refuses a routine.
 - Only tested: that safe routines aren't refused. A few could be, since the check counts some angles that
   no presses give. A trial of 600,000 solos found none, and nor do the tests' few dozen duets.
 - Closing doesn't promise a star. That "exact" presses earn all three is only tested, for the gallery's
@@ -196,6 +204,8 @@ Nobody has listened to the sound.
   picture and the score.
 - A stall isn't made up afterward. It counts as 120 ms, and a press made later in it falls at the end
   of those.
+- Esc and Pause hold the dance at the moment that they're pressed. Leaving the window or opening Compose
+  holds it at the latest frame.
 - A tangle ends the dance, and the picture on the stage marks the cords that caught. A saved picture is
   a photograph, and marks neither a tangle nor an open end. An unsaved one goes at the next dance.
 - "Traced" is the share of ticks in which each cord is within 20° of its target's.

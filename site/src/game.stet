@@ -121,10 +121,9 @@ fn set_stage() {
 pub fn reverse(hand: Hand, pressed_ms: F64) {
   if not @plan.is_played(hand) { return }
   catch_up(pressed_ms)
+  if not @current.takes_press(hand) { return }
   @current.reverse(hand)
-  if @phase == :playing and presses(hand).last() is some(press) {
-    play(music.for_press(hand, press.timing))
-  }
+  if presses(hand).last() is some(press) { play(music.for_press(hand, press.timing)) }
 }
 
 pub fn presses(hand: Hand) -> List<score.Press> { score.judge_presses(@current.dance, hand) }
@@ -138,6 +137,12 @@ pub fn begin() {
 pub fn resume() {
   @current.resume()
   play(music.for_beat(@current))
+}
+
+// A press in the count-in is judged at the moment of the pause, so that's timed as a press is.
+pub fn pause_at(paused_ms: F64) {
+  catch_up(paused_ms)
+  pause()
 }
 
 pub fn pause() { @current.pause() }

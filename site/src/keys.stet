@@ -25,7 +25,7 @@ pub fn press(event: KeyEvent) {
   match chosen {
     :reverse => game.reverse(:lead, event.time_stamp)
     :reverse_partner => game.reverse(:partner, event.time_stamp)
-    :pause => game.pause()
+    :pause => game.pause_at(event.time_stamp)
     :start_over => game.begin()
     :toggle_sound => game.toggle_sound()
   }

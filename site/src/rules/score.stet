@@ -79,11 +79,17 @@ pub fn judge_presses(dance: Performance, hand: Hand) -> List<Press> {
     if press.timing == :exact { slip.is_exact(dance.target.plan, hand, press.tick) }
   }
 
+  claim every i, press in result {
+    (press.timing != :stray)
+      == is_waiting(dance, hand, dance.nearest_beat_tick(press.tick), i)
+  }
+
   var waiting = Set.of(dance.target.plan.cues(hand)), judged = List<Press>()
   presses = dance.presses.ticks(hand)
   for done, tick in presses {
     invariant judged.map(press => press.tick) == presses[..done]
     invariant every cue in waiting { routine.is_cue(dance.target.plan, hand, cue) }
+    invariant every cue: Int { waiting.has(cue) == is_waiting(dance, hand, cue, done) }
 
     beat_tick = dance.nearest_beat_tick(tick)
     timing = if waiting.has(beat_tick) {
@@ -97,6 +103,14 @@ pub fn judge_presses(dance: Performance, hand: Hand) -> List<Press> {
   }
 
   judged
+}
+
+// It's a cue, and none of the hand's first `made` presses was for it.
+spec fn is_waiting(dance: Performance, hand: Hand, cue: Int, made: Int) -> Bool {
+  require 0 <= made <= dance.presses.ticks(hand).size
+
+  dance.target.plan.cues(hand).has(cue)
+    and every i in 0..made { dance.nearest_beat_tick(dance.presses.ticks(hand)[i]) != cue }
 }
 
 // A press is exact if it's too near its cue to take the light off the figure.
@@ -130,6 +144,12 @@ fn missed_by(dance: Performance, hand: Hand) -> Int {
   passed = dance.target.plan.cues(hand).filter(cue => cue < dance.nearest_beat_tick(dance.tick()))
   prove passed == dance.target.plan.cues(hand) or dance.ending() != :closed
   passed.count(cue => not is_answered(dance, hand, cue))
+}
+
+// Whether a press of this hand's would answer a cue, if it were made now.
+pub fn would_answer(dance: Performance, hand: Hand) -> Bool {
+  beat_tick = dance.nearest_beat_tick(dance.tick())
+  dance.target.plan.cues(hand).has(beat_tick) and not is_answered(dance, hand, beat_tick)
 }
 
 fn is_answered(dance: Performance, hand: Hand, cue: Int) -> Bool {

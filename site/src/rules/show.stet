@@ -132,7 +132,16 @@ pub fn Show.reverse(edit self, hand: Hand) {
   claim @poses().size == old @poses().size
   claim every tick, moment in @poses() { pose.is_in_same_place(moment, (old @poses())[tick]) }
 
-  if @phase == :playing { @dance.reverse(hand) }
+  if @takes_press(hand) { @dance.reverse(hand) }
+}
+
+// A ring that's at the very moment of a pause needs the same room for an early press as any other.
+pub fn Show.takes_press(self, hand: Hand) -> Bool {
+  match @phase {
+    :playing => @plan().is_played(hand)
+    :counting => @beats_to_go <= 0.5 and score.would_answer(@dance, hand)
+    else => false
+  }
 }
 
 // This is the only way for the page to move a show on, for a frame or for a press.

@@ -78,7 +78,7 @@ view DancingButtons() {
     <ReverseButton hand={Hand.lead} label="Reverse"/>
   }
   <div class="pair">
-    <button disabled={game.phase == :paused} on.click={game.pause()}>
+    <button disabled={game.phase == :paused} on.click={game.pause_at(event.time_stamp)}>
       <Icon name={icons.pause}/>"Pause"
     </button>
     <button on.click={game.begin()}><Icon name={icons.rotate_ccw}/>"Start over"</button>
