@@ -38,11 +38,13 @@ async function frames(times) {
   }
 }
 
-async function press(key, ms) {
-  const event = new KeyboardEvent("keydown", { key, bubbles: true, cancelable: true });
+// Returns whether the page kept the key from the browser.
+async function press(key, ms, details) {
+  const event = new KeyboardEvent("keydown", { key, bubbles: true, cancelable: true, ...details });
   Object.defineProperty(event, "timeStamp", { value: ms });
   document.querySelector("main").dispatchEvent(event);
   await settle();
+  return event.defaultPrevented;
 }
 
 const pens = new Set(), { getContext } = HTMLCanvasElement.prototype;
@@ -167,8 +169,8 @@ class Chromium:
     def frames(self, *times_ms):
         self.run(f"frames({list(times_ms)})")
 
-    def press(self, key, at_ms):
-        self.run(f"press({json.dumps(key)}, {at_ms})")
+    def press(self, key, at_ms, **details):
+        return self.run(f"press({json.dumps(key)}, {at_ms}, {json.dumps(details)})")
 
     # Plays on from one time to another, with no gap between frames that would count as a stall.
     def play(self, from_ms, to_ms):
