@@ -11,6 +11,9 @@ light show, and not a picture of the traditional dance.
 
 - **Begin,** and then tap the stage or press **Space** as the light reaches each white ring.
   **Esc** pauses, **R** starts over, and **M** turns the sound off or on.
+- If the key in the place of F, R or M types a letter that isn't Latin, it acts as F, R or M. On a Latin
+  layout, it's the key that types the letter. Shift makes no difference to those or to Space, and with Ctrl,
+  Alt or Command they're left to the browser.
 - **Resume** counts you in again. In the last half beat of that count-in, a press counts if, made at the
   moment of the pause, it would have answered a ring of its own poi that has no press yet. It counts at
   once, and is judged, shown, sounded and saved as a press at that moment. The count-in carries on. Any
@@ -216,6 +219,8 @@ Nobody has listened to the sound.
   can squeeze out the partner's only loops, which leaves a solo, and Undo brings them back.
 - A white ring waits while touching it would mislead, so how soon it appears can depend on the cord, though
   its moment never does. The Jasmine on Short gets only half a beat of white ring for some of its cues.
+- On an Arabic or a Thai layout, M only works without Shift. With it, that key types a sign and no letter,
+  as it does on a French layout, where it mustn't act as M.
 - In a small window, the stage is scrolled into view in preference to its buttons.
 - Stars count at any tempo, and no figure is locked. A composed figure lives only in its link, and Back
   returns to it after another is chosen. A linked figure doesn't open in the composer.

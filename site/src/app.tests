@@ -127,6 +127,15 @@ test "each way of pressing reverses once, and a held key doesn't repeat" {
   expect tab.count(css(".press")) == 0
 }
 
+test "with Shift held, Space reverses once, and doesn't press the button in focus too" {
+  tab = open_game()
+  tab.key_down("shift")
+  tab.press("r")
+  wait(3s)
+  tab.press("space")
+  expect tab.is_focused("Reverse") and tab.count(css(".press")) == 1
+}
+
 test "the timeline shows the routine, and where a press fell at a slow tempo" {
   tab = open_game()
   expect tab.count(css(".beat.loops")) == 5 and tab.count(css(".beat.petals")) == 7

@@ -1,4 +1,5 @@
 // The keyboard. Space is only taken during a dance, so at other times it still presses buttons.
+import browser
 import widgets/shortcuts { Command, Listener }
 import ./game
 
@@ -20,7 +21,7 @@ pub fn press(event: KeyEvent) {
 
   is_dancing = game.current.is_under_way() or game.phase == :developing
   offered = commands.filter(command => is_dancing or command.id is :start_over | :toggle_sound)
-  chosen = @listener.press(event, offered) else return
+  chosen = @listener.press(as_listed(event), offered) else return
   if event.repeat { return }
   match chosen {
     :reverse => game.reverse(:lead, event.time_stamp)
@@ -29,4 +30,20 @@ pub fn press(event: KeyEvent) {
     :start_over => game.begin()
     :toggle_sound => game.toggle_sound()
   }
+}
+
+// Gives a key as `commands` lists it, whatever the layout. Shift+Esc is the browser's.
+fn as_listed(event: KeyEvent) -> KeyEvent {
+  if event.key == "Escape" { return event }
+  key = if goes_by_place(event) { event.code.strip_prefix("Key") else event.key } else { event.key }
+  KeyEvent { ..event, key, shift: false }
+}
+
+// Some alphabets write their vowels as marks. Unicode calls "µ" a letter, but of no one alphabet.
+const letter_of_another_alphabet = `(?![\p{Script=Latin}\p{Script=Common}])[\p{Letter}\p{Mark}]`
+
+fn goes_by_place(event: KeyEvent) -> Bool {
+  // Shift turns Arabic's letter in F's place into a bracket, which no Latin layout types there.
+  is_arabic_f = event.shift and event.code == "KeyF" and event.key == "["
+  is_arabic_f or RegExp(letter_of_another_alphabet, "u").test(event.key)
 }

@@ -80,8 +80,7 @@ pub fn judge_presses(dance: Performance, hand: Hand) -> List<Press> {
   }
 
   claim every i, press in result {
-    (press.timing != :stray)
-      == is_waiting(dance, hand, dance.nearest_beat_tick(press.tick), i)
+    (press.timing != :stray) == is_waiting(dance, hand, dance.nearest_beat_tick(press.tick), i)
   }
 
   var waiting = Set.of(dance.target.plan.cues(hand)), judged = List<Press>()
