@@ -249,6 +249,22 @@ test "a key pressed after a drag is a change of its own" {
   expect tab.value("Cord length") == "150"
 }
 
+test "so is one pressed after Esc has cut a drag short" {
+  set_time_limit(120s)
+  tab = open_composer()
+  drag_cord(tab, [190, 175, 160])
+  tab.press("escape")
+  tab.pointer_up()
+  tab.click("Compose")
+  tab.press_in("Arms apart", "right")
+  for (cord, hours) in [("160", "6"), ("160", "5")] {
+    expect (tab.value("Cord length"), tab.value("Arms apart")) == (cord, hours)
+    tab.click("Undo")
+  }
+
+  expect written_in(tab) == first_draft and tab.is_disabled("Undo")
+}
+
 test "Undo takes back only the latest change, whichever tab made it" {
   set_time_limit(120s)
   (first, second) = (open_composer(), open_composer())
