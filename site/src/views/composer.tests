@@ -196,12 +196,17 @@ test "each field's change is taken back by itself, even after the figure is perf
   expect tab.is_disabled("Undo")
 }
 
+// How far along Cord length its thumb is at this length.
+fn place_of(tab: BrowserTab, length: Int) -> F64 {
+  8.0 + (tab.bounding_box(cord_slider()).width - 16.0) * F64(length - 120) / 80.0
+}
+
+fn cord_slider() -> Text { css("input[max='200']") }
+
 // Holds Cord length down, and moves it through these lengths.
 fn drag_cord(tab: BrowserTab, lengths: [Int]) {
-  slider = css("input[max='200']")
-  box = tab.bounding_box(slider)
   for i, length in lengths {
-    tab.point_at(slider, 8.0 + (box.width - 16.0) * F64(length - 120) / 80.0, box.height / 2.0)
+    tab.point_at(cord_slider(), place_of(tab, length), 8.0)
     if i == 0 { tab.pointer_down() }
     expect tab.value("Cord length") == "{length}"
   }
@@ -263,6 +268,63 @@ test "so is one pressed after Esc has cut a drag short" {
   }
 
   expect written_in(tab) == first_draft and tab.is_disabled("Undo")
+}
+
+type DragEnd = let_go | let_go_elsewhere | escape | lifted | canceled | escape_in_touch | still_held
+type NextChange = key_on_it | key_on_another | drag | screen_reader | flip
+
+// Takes Cord length from 190 to 160. Pressing Shift on the way doesn't end a drag.
+fn drag_until(tab: BrowserTab, end: DragEnd) {
+  slider = cord_slider()
+  if end is :lifted | :canceled | :escape_in_touch {
+    tab.finger_down(slider, place_of(tab, 190), 8.0)
+    for length in [175, 160] { tab.finger_move(slider, place_of(tab, length), 8.0) }
+  } else {
+    drag_cord(tab, [190, 175])
+    tab.press("shift")
+    tab.point_at(slider, place_of(tab, 160), 8.0)
+  }
+
+  if end is :escape | :escape_in_touch { tab.press("escape") }
+  if end == :let_go_elsewhere { tab.point_at(slider, place_of(tab, 160), -60.0) }
+  match end {
+    :let_go | :let_go_elsewhere | :escape => tab.pointer_up()
+    :lifted | :escape_in_touch => tab.finger_up()
+    :canceled => tab.cancel_touch()
+    :still_held => return
+  }
+
+  if end is :escape | :escape_in_touch { tab.click("Compose") }
+}
+
+fn make(tab: BrowserTab, next: NextChange) {
+  match next {
+    :key_on_it => tab.press_in("Cord length", "home")
+    :key_on_another => tab.press_in("Arms apart", "right")
+    :drag => drag_cord(tab, [160, 150, 140])
+    :screen_reader => tab.type("Turns a lap", "7")
+    :flip => tab.press_in("Beat 1: loops", "enter")
+  }
+}
+
+test "however a drag ends, it's one change, and whatever comes next is another" {
+  set_time_limit(120s)
+  end = each(DragEnd.all)
+  tab = open_composer()
+  for next in NextChange.all {
+    // A mouse that's still held can't begin another drag.
+    if end == :still_held and next == :drag { continue }
+    drag_until(tab, end)
+    make(tab, next)
+    if end == :still_held or next == :drag { tab.pointer_up() }
+    for written in ["threefold.LLLLLLPP.5.160.outward.3.5", first_draft] {
+      expect written_in(tab) != written
+      tab.click("Undo")
+      expect (next, written_in(tab)) == (next, written)
+    }
+
+    expect tab.is_disabled("Undo")
+  }
 }
 
 test "Undo takes back only the latest change, whichever tab made it" {
