@@ -23,7 +23,8 @@ light show, and not a picture of the traditional dance.
   browser.
 - **Compose** lets you write a figure of your own, or invents one. Your latest draft is kept in your
   browser too, and every tab has the same one. **Undo** takes back up to 1,000 changes to it, until a
-  reload. A drag of a slider is one change, though a drag in another tab comes back a notch at a time.
+  reload. A drag of a slider is one change however it ends, and whatever you do next is another. A drag in
+  another tab comes back a notch at a time.
 - **Copy link** shares the figure that's on the stage, before a dance or with its picture.
 
 ## Duets
@@ -166,7 +167,7 @@ routine if any of them is left open, or if the cords could tangle at any angles 
 - Proved: whatever came before, an Undo straight after a change, or after a drag of two moves, restores
   the whole routine, with both its phrases.
 - Only tested: going further back, longer drags, when the button is disabled, and that the composer hands
-  over every change and saves what comes back.
+  over every change, tells where each drag ends, and saves what comes back.
 
 **A saved take is the dance that was played.** Only its presses are saved, for each hand, and its cord if
 that isn't the figure's own.
@@ -221,6 +222,7 @@ Nobody has listened to the sound.
   its moment never does. The Jasmine on Short gets only half a beat of white ring for some of its cues.
 - On an Arabic or a Thai layout, M only works without Shift. With it, that key types a sign and no letter,
   as it does on a French layout, where it mustn't act as M.
+- A key that moves a slider in the middle of a drag is a change of its own, between the drag's two parts.
 - In a small window, the stage is scrolled into view in preference to its buttons.
 - Stars count at any tempo, and no figure is locked. A composed figure lives only in its link, and Back
   returns to it after another is chosen. A linked figure doesn't open in the composer.

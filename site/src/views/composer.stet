@@ -46,6 +46,12 @@ pub view ComposeButton() {
     if @draft.plan != @saved_draft { @draft.change(@saved_draft) }
   }
 
+  // A slider that goes in the middle of a drag never says that the drag has ended.
+  fn close() {
+    @draft.settle()
+    @is_open = false
+  }
+
   <button
     on.click={
       game.pause()
@@ -55,7 +61,7 @@ pub view ComposeButton() {
     <Icon name={icons.flower}/>"Compose"
   </button>
   if @is_open {
-    <Composer draft={edit @draft} on.close={@is_open = false}/>
+    <Composer draft={edit @draft} on.close={close()}/>
   }
 }
 

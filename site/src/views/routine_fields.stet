@@ -81,9 +81,18 @@ view Phrase(edit draft: Draft, hand: Hand, title: Str, beat_name: Str) {
   </div>
 }
 
-// A drag ends with a change event. One that's cut short may not, so the next begins by settling it.
+const moving_keys =
+  ["ArrowLeft", "ArrowRight", "ArrowUp", "ArrowDown", "Home", "End", "PageUp", "PageDown"]
+
+// A drag usually ends with a change event, but not if it's canceled or is still being held. So a
+// pointer or a key that's about to move a slider begins by settling whatever came before.
 view Slider(name: Str, shown: Str, children: view(), on.settle) {
-  <label on.change={on.settle()} on.pointerdown={on.settle()}>
+  <label
+    on.change={on.settle()}
+    on.touchcancel={on.settle()}
+    on.pointerdown={on.settle()}
+    on.keydown={if moving_keys.has(event.key) { on.settle() }}
+  >
     <span>{name}<span class="amount" aria-hidden="true">{shown}</span></span>
     children()
   </label>
