@@ -56,10 +56,9 @@ is the figure's own length. The demonstration, the faint figure, the rings, the 
 
 - Choosing another cord puts the figure on the stage afresh, and abandons any dance. The choice stays from
   figure to figure. It's Usual when the page loads and after Perform it, and it's never in a link.
-- **A figure that could tangle on the chosen cord keeps its usual one,** and the page says so. The ticket
-  makes no such exception, but every target has to be free of tangles, and on Long even a perfect dance
-  tangles the Dragonfly, the Iris, the Dogwood and the Columbine. Composed figures get the same check, with
-  its room for slips. The choice stays on for the next figure.
+- **A figure that could tangle on the chosen cord keeps its usual one,** and the page says so. On Long even a
+  perfect dance tangles the Dragonfly, the Iris, the Dogwood and the Columbine. Composed figures get the same
+  check, with its room for slips. The choice stays on for the next figure.
 - Stars count on any cord. A figure has one best take, which its tile shows on the cord that it was danced with.
 
 These must always hold:
@@ -129,7 +128,8 @@ presses, that it shows and draws what they answer, and that nothing crashes or h
 - Proved: it earns a star exactly when it's closed, every ring has a press of its own poi within half a
   beat, and it's at least 70% traced. The other two come at 90% and 98%. It's 100% traced exactly when it
   ran its whole length with both cords within 20° of their targets.
-- Only tested: how a percentage below 100 is worked out.
+- Only tested: how a percentage below 100 is worked out, and that the stars on the screen are those that
+  were earned, in any theme.
 
 **Every target comes from a routine checked to be free of tangles.** That's so whether it comes from the
 gallery, the composer, a link or a choice of cord. Cords are tangled when the gap between them is under 22
@@ -172,8 +172,8 @@ routine if any of them is left open, or if the cords could tangle at any angles 
 **A saved take is the dance that was played.** Only its presses are saved, for each hand, and its cord if
 that isn't the figure's own.
 
-- Proved: replaying the presses of any finished dance gives that very dance. So does replaying a take
-  of a gallery figure, whichever cord was chosen for it.
+- Proved: replaying the presses of any finished dance gives that very dance, pauses or not. So does replaying
+  a take of a gallery figure, whichever cord was chosen for it.
 - Proved: a dance is kept, with its cord, if it has a star and traced more than any starred take that's
   saved for its figure. That take is judged on its own cord. No other dance changes what's saved, and no
   other figure's take is touched.
@@ -197,7 +197,8 @@ that isn't the figure's own.
   with the choice, including the address.
 
 The rest is only tested: the length of a beat, the words for each press, the composer's advice and its
-saved draft, links and the history, the controls, the duets' symmetry, and which notes the page asks for.
+saved draft, links and the history, the controls, the keys on other layouts, what shows in high contrast, the
+duets' symmetry, and which notes the page asks for. Layouts and high contrast are only emulated, in Chromium.
 Nobody has listened to the sound.
 
 ## Where the brief was silent
