@@ -149,6 +149,9 @@ pub fn Show.catch_up(edit self, edit watch: Stopwatch, now_ms: F64, tempo: Tempo
   claim carries_on(old @dance, @dance)
   claim if not old @is_under_way() { @dance.tick() == old @dance.tick() }
 
+  // A count-in holds the dance, so a press in it falls where the dance was paused.
+  claim if @phase == :counting { old @phase == :counting and @dance == old @dance }
+
   // However long the page has stalled, the arms go on by no more than 11°.
   claim @dance.tick() <= old @dance.tick() + 110
 

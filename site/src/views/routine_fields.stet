@@ -81,8 +81,9 @@ view Phrase(edit draft: Draft, hand: Hand, title: Str, beat_name: Str) {
   </div>
 }
 
-const moving_keys =
-  ["ArrowLeft", "ArrowRight", "ArrowUp", "ArrowDown", "Home", "End", "PageUp", "PageDown"]
+const moving_keys = [
+  "ArrowLeft", "ArrowRight", "ArrowUp", "ArrowDown", "Home", "End", "PageUp", "PageDown",
+]
 
 // A drag usually ends with a change event, but not if it's canceled or is still being held. So a
 // pointer or a key that's about to move a slider begins by settling whatever came before.
