@@ -1,12 +1,11 @@
-import test_tabs { BrowserTab, becomes_true, css, wait }
+import test_tabs { BrowserTab, css, wait }
 import ./playing {
-  color_in, dance_keys, dance_lotus, has_light_at, is_lit, open_game, stage_color, tick_shown,
-  verdict,
+  color_in, dance_keys, final_verdict, has_light_at, is_lit, open_game, stage_color, stars_earned,
+  tick_shown, verdict,
 }
 import ./rules/circle { point_at }
 import ./rules/composing
 import ./rules/notation
-import ./rules/pose { Hand }
 import ./rules/repertoire { Piece }
 import ./rules/routine { Routine }
 
@@ -47,7 +46,7 @@ test "the Lotus's ring and picture move with its cord, and Space at 6 s earns th
   wait(1500ms)
   tab.press("space")
   wait(7s)
-  expect verdict(tab)[0] == "Closed · 100% traced" and tab.count(css(".verdict .is-won")) == 3
+  expect verdict(tab)[0] == "Closed · 100% traced" and stars_earned(tab) == 3
   for y in [140.0, 80.0, 60.0] { expect is_lit(tab, 0.0, y) == (y == loop_y) }
 }
 
@@ -101,12 +100,10 @@ test "the choice stays for a tile and for Back, but not for a reload" {
   expect chosen(tab) == ["Short"] and starts_on(tab, Piece.frost.plan(), 120)
   tab.back()
   expect tab.address() == "/?figure={composed}"
-  expect chosen(tab) == ["Short"] and starts_on(tab, composed_plan(), 120)
+  expect chosen(tab) == ["Short"] and starts_on(tab, notation.must_parse(composed), 120)
   tab.reload()
-  expect chosen(tab) == ["Usual"] and starts_on(tab, composed_plan(), 190)
+  expect chosen(tab) == ["Usual"] and starts_on(tab, notation.must_parse(composed), 190)
 }
-
-fn composed_plan() -> Routine { notation.parse(composed) else panic("bad notation") }
 
 test "a link and the composer know nothing of the choice, and Perform it sets it to Usual" {
   set_time_limit(120s)
@@ -153,10 +150,9 @@ test "the tempo and the cord are named, and fit side by side on a phone" {
   expect tab.texts(css("dialog p")).any(text => text.starts_with("A short or long cord makes"))
 }
 
-fn dance_camellia(tab: BrowserTab, late: Duration) {
+fn camellia_keys(late: Duration) -> List<(Duration, Str)> {
   rings = [3s, 5500ms, 7s, 9500ms, 11s, 13500ms, 15s, 17500ms, 19s]
-  dance_keys(tab, rings.map(ring => (ring + late, "space")))
-  expect becomes_true(5s, () => not verdict(tab).is_empty())
+  rings.map(ring => (ring + late, "space"))
 }
 
 // The lengths of cord on which the Camellia's tile has the last of its furthest petals.
@@ -183,17 +179,18 @@ test "the Camellia's tile shows its best take, on the cord that it was danced wi
   tab = open_game("/?figure=camellia")
   stars = css("#piece-camellia .is-won")
   tab.click("Short")
-  dance_camellia(tab, 200ms)
-  expect verdict(tab)[0] == "Closed · 76% traced" and tab.count(css(".verdict .is-won")) == 1
+  dance_keys(tab, camellia_keys(200ms))
+  expect final_verdict(tab)[0] == "Closed · 76% traced" and stars_earned(tab) == 1
   tab.reload()
   expect chosen(tab) == ["Usual"] and tab.count(stars) == 1 and camellia_cords(tab) == [120]
 
-  dance_camellia(tab, 0s)
+  dance_keys(tab, camellia_keys(0s))
+  expect final_verdict(tab)[0] == "Closed · 100% traced"
   expect tab.count(stars) == 3 and camellia_cords(tab) == [180]
   album = tab.stored(:local, "album")
   tab.click("Long")
-  dance_camellia(tab, 0s)
-  expect verdict(tab)[0] == "Closed · 100% traced" and tab.stored(:local, "album") == album
+  dance_keys(tab, camellia_keys(0s))
+  expect final_verdict(tab)[0] == "Closed · 100% traced" and tab.stored(:local, "album") == album
   expect tab.count(stars) == 3 and camellia_cords(tab) == [180]
 }
 

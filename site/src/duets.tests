@@ -1,5 +1,7 @@
-import test_tabs { BrowserTab, becomes_true, css, wait }
-import ./playing { dance_keys, is_lit, open_game, stage_color, verdict }
+import test_tabs { BrowserTab, css, wait }
+import ./playing {
+  dance_keys, final_verdict, is_lit, open_game, stage_color, stars_earned, verdict,
+}
 import ./rules/repertoire { Piece }
 
 with test_tabs
@@ -7,11 +9,6 @@ with test_tabs
 const in_turn = "/?figure=single.LLLPPPPPPLLL.4.190.inward.5.7.PPLLLLLLPPPP"
 const together = "/?figure=threefold.LLLLLPPP.4.190.outward.3.8.PPPPPLLL"
 const faster_partner = "/?figure=single.LLLPPPPPPLLL.4.190.inward.7.5"
-
-fn final_verdict(tab: BrowserTab) -> List<Text> {
-  expect becomes_true(10s, () => not verdict(tab).is_empty())
-  verdict(tab)
-}
 
 // Counts the partner's presses on the timeline, and then the outer poi's.
 fn presses_shown(tab: BrowserTab) -> (Int, Int) {
@@ -23,7 +20,7 @@ test "F and Space, each at its own rings, earn a duet's three stars" {
   expect tab.texts(css("hgroup")) == ["Wildflower 4 reversals in 12 beats"]
   dance_keys(tab, [(2500ms, "f"), (3s, "space"), (5500ms, "f"), (6s, "space")])
   expect final_verdict(tab) == ["Closed · 100% traced", "Beautifully done."]
-  expect tab.count(css(".verdict .is-won")) == 3
+  expect stars_earned(tab) == 3
 }
 
 test "the verdict names the partner when it's left open" {

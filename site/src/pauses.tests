@@ -1,5 +1,5 @@
-import test_tabs { BrowserTab, becomes_true, css, wait }
-import ./playing { dance_keys, open_game, press_keys, verdict }
+import test_tabs { BrowserTab, css, wait }
+import ./playing { dance_keys, final_verdict, open_game, press_keys, stars_earned }
 
 with test_tabs
 
@@ -11,16 +11,11 @@ fn resume_lotus(paused_at: Duration) -> BrowserTab {
   tab
 }
 
-fn outcome(tab: BrowserTab) -> (Text, Int) {
-  expect becomes_true(15s, () => not verdict(tab).is_empty())
-  (verdict(tab)[0], tab.count(css(".verdict .is-won")))
-}
-
 test "a press at the end of the count-in answers the ring that the dance was paused at" {
   tab = resume_lotus(5990ms)
   press_keys(tab, [(2235ms, "space")])
   expect tab.texts(css(".remark")) == ["exact"] and tab.texts(css(".count")) == ["1"]
-  expect outcome(tab) == ("Closed · 100% traced", 3)
+  expect final_verdict(tab)[0] == "Closed · 100% traced" and stars_earned(tab) == 3
   expect tab.stored(:local, "album") == `{"presses_by_piece":{"lotus":[1496]}}`
   tab.reload()
   expect tab.count(css("#piece-lotus .is-won")) == 3
@@ -29,26 +24,29 @@ test "a press at the end of the count-in answers the ring that the dance was pau
 test "a second press in the count-in does nothing" {
   tab = resume_lotus(5990ms)
   press_keys(tab, [(2s, "space"), (2200ms, "space")])
-  expect outcome(tab) == ("Closed · 100% traced", 3) and tab.count(css(".press")) == 1
+  expect final_verdict(tab)[0] == "Closed · 100% traced" and stars_earned(tab) == 3
+  expect tab.count(css(".press")) == 1
 }
 
 test "nor does one before its last half beat" {
   tab = resume_lotus(5990ms)
   press_keys(tab, [(1s, "space")])
-  expect outcome(tab) == ("Closed · 48% traced", 0) and tab.count(css(".press")) == 0
+  expect final_verdict(tab)[0] == "Closed · 48% traced" and stars_earned(tab) == 0
+  expect tab.count(css(".press")) == 0
 }
 
 test "nor does one with no ring near" {
   tab = resume_lotus(5s)
   press_keys(tab, [(2200ms, "space"), (3250ms, "space")])
-  expect outcome(tab) == ("Closed · 100% traced", 3) and tab.count(css(".press")) == 1
+  expect final_verdict(tab)[0] == "Closed · 100% traced" and stars_earned(tab) == 3
+  expect tab.count(css(".press")) == 1
 }
 
 test "a press in the count-in is late if the pause came after the ring" {
   tab = resume_lotus(6100ms)
   press_keys(tab, [(2200ms, "space")])
   expect tab.texts(css(".remark")) == ["late"]
-  expect outcome(tab) == ("Closed · 97% traced", 2)
+  expect final_verdict(tab)[0] == "Closed · 97% traced" and stars_earned(tab) == 2
 }
 
 test "in a duet's count-in, only the poi whose ring is waiting is reversed" {
@@ -59,7 +57,7 @@ test "in a duet's count-in, only the poi whose ring is waiting is reversed" {
   expect tab.texts(css(".remark.hand-partner")) == ["exact"]
   expect tab.count(css(".hand-lead .press")) == 1
   press_keys(tab, [(3010ms - 1400ms, "f")])
-  expect outcome(tab) == ("Closed · 100% traced", 3)
+  expect final_verdict(tab)[0] == "Closed · 100% traced" and stars_earned(tab) == 3
 }
 
 test "the button and the stage count in a count-in just as the key does" {

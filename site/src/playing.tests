@@ -1,5 +1,5 @@
 // Steps and questions that the page's tests share.
-import test_tabs { BrowserTab, TestColor, css, open_blank_tab, wait }
+import test_tabs { BrowserTab, TestColor, becomes_true, css, open_blank_tab, wait }
 
 // A phone's screen and a low frame rate keep the tests quick.
 pub fn open_game(address: Str = "/") -> BrowserTab {
@@ -8,14 +8,6 @@ pub fn open_game(address: Str = "/") -> BrowserTab {
   tab.visit(address)
   tab.set_frame_rate(10)
   tab
-}
-
-// The Lotus has twelve beats of 750 ms after a count-in of three, and its one cue is on the fifth.
-pub fn dance_lotus(tab: BrowserTab, late: Duration = 0s) {
-  tab.press("r")
-  wait(6s + late)
-  tab.press("space")
-  wait(7s)
 }
 
 // Begins a dance, and presses each key at its time from then.
@@ -32,6 +24,13 @@ pub fn press_keys(tab: BrowserTab, keys: [(Duration, Str)]) {
     now = time
     tab.press(key)
   }
+}
+
+// The Lotus has twelve beats of 750 ms after a count-in of three, and its one cue is on the fifth.
+// This waits until its picture has come up.
+pub fn dance_lotus(tab: BrowserTab, late: Duration = 0s) {
+  dance_keys(tab, [(6s + late, "space")])
+  wait(7s)
 }
 
 // The color at a place on the stage, in any canvas that draws the whole of it.
@@ -55,6 +54,14 @@ pub fn has_light_at(tab: BrowserTab, x: F64, y: F64) -> Bool {
 }
 
 pub fn verdict(tab: BrowserTab) -> List<Text> { tab.texts(css(".verdict strong, .reason")) }
+
+// Waits for the dance to end.
+pub fn final_verdict(tab: BrowserTab) -> List<Text> {
+  expect becomes_true(10s, () => not verdict(tab).is_empty())
+  verdict(tab)
+}
+
+pub fn stars_earned(tab: BrowserTab) -> Int { tab.count(css(".verdict .is-won")) }
 
 // Reads the timeline's playhead, for a figure of one lap.
 pub fn tick_shown(tab: BrowserTab) -> Int {

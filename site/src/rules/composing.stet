@@ -7,9 +7,7 @@ import ./poi { Spin, Turns }
 import ./pose { Hand }
 import ./routine { Facing, Form, Routine }
 
-pub fn first_draft() -> Routine {
-  notation.parse("threefold.LLLLLLPP.5.190.outward.3.5") else panic("the notation is damaged")
-}
+pub fn first_draft() -> Routine { notation.must_parse("threefold.LLLLLLPP.5.190.outward.3.5") }
 
 // Stretches or squeezes both phrases to fit, and gives the partner a flower of the same symmetry.
 pub fn in_form(plan: Routine, form: Form) -> Routine {

@@ -51,6 +51,6 @@ test "a phrase keeps its shape in another form" {
 }
 
 test "so does the partner's" {
-  duet = notation.parse("single.LLLPPPPPPLLL.4.190.inward.5.7.PPLLLLLLPPPP") else panic("damaged")
+  duet = notation.must_parse("single.LLLPPPPPPLLL.4.190.inward.5.7.PPLLLLLLPPPP")
   expect notation.write(in_form(duet, :fourfold)) == "fourfold.LLPPPL.4.190.inward.4.7.PLLLPP"
 }

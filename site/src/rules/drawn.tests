@@ -6,8 +6,9 @@ import ./notation
 import ./poi { Spin }
 import ./routine { Facing, Form, Routine }
 
+// The figure that a link gives. It fails with the routine's flaw, if it has one.
 pub fn linked(written: Str) -> Frozen<Figure> {
-  Frozen.of(Figure.check(notation.parse(written) else panic("bad notation")))
+  Frozen.of(Figure.check(notation.must_parse(written)))
 }
 
 // Any solo that the composer or a link can give, so long as perfect presses would close it.

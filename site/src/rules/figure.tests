@@ -1,42 +1,38 @@
 import random
-import ./drawn { drawn_duet, drawn_routine }
+import ./drawn { drawn_duet, drawn_routine, linked }
 import ./notation
 import ./performance { Ending, Presses, replay }
 import ./score
 
-fn checked(text: Str) -> Figure {
-  Figure.check(notation.parse(text) else panic("bad notation"))
-}
-
 test "a routine that closes and keeps its cords apart is a figure" {
-  expect checked("single.LLLLLPPPPPPP.6.170.inward.5.6").poses.size == 3601
+  expect linked("single.LLLLLPPPPPPP.6.170.inward.5.6").poses.size == 3601
 }
 
 test "the same routine is refused with the partner an hour ahead" {
-  expect checked("single.LLLLLPPPPPPP.6.170.inward.5.1") fails Flaw.tangled(_)
+  expect linked("single.LLLLLPPPPPPP.6.170.inward.5.1") fails Flaw.tangled(_)
 }
 
 test "a near miss is refused, though the cords never cross" {
   // At their nearest the cords are 22.2 apart, and with the longer cord 21.2.
-  expect checked("single.LLLLLPPPPPPP.6.149.inward.5.3") succeeds
-  expect checked("single.LLLLLPPPPPPP.6.150.inward.5.3") fails Flaw.tangled(_)
+  expect linked("single.LLLLLPPPPPPP.6.149.inward.5.3") succeeds
+  expect linked("single.LLLLLPPPPPPP.6.150.inward.5.3") fails Flaw.tangled(_)
 }
 
 test "a routine that leaves the poi short of its start is refused" {
   // There are two more beats of petals than of loops, each of 300 ticks of 5 steps.
-  expect checked("single.LLLLLPPPPPPP.5.170.inward.5.6") fails Flaw.open([
+  expect linked("single.LLLLLPPPPPPP.5.170.inward.5.6") fails Flaw.open([
     OpenEnd { hand: :lead, steps: 600 },
   ])
 }
 
 test "a duet is refused if its partner is left open, whether or not the lead is" {
-  expect checked("single.LLLPPPPPPLLL.4.190.inward.5.7.PPLLLLLLPPPP") succeeds
+  expect linked("single.LLLPPPPPPLLL.4.190.inward.5.7.PPLLLLLLPPPP") succeeds
 
   // The partner has two more beats of petals than of loops, each of 300 ticks of 4 steps.
-  expect checked("single.LLLPPPPPPLLL.4.190.inward.5.6.PPLLLLLPPPPP") fails Flaw.open([
+  expect linked("single.LLLPPPPPPLLL.4.190.inward.5.6.PPLLLLLPPPPP") fails Flaw.open([
     OpenEnd { hand: :partner, steps: 1200 },
   ])
-  expect checked("single.LLLLLPPPPPPP.5.170.inward.5.6.PPLLLLLPPPPP") fails Flaw.open([
+  expect linked("single.LLLLLPPPPPPP.5.170.inward.5.6.PPLLLLLPPPPP") fails Flaw.open([
     OpenEnd { hand: :lead, steps: 600 },
     OpenEnd { hand: :partner, steps: 1200 },
   ])
@@ -44,19 +40,19 @@ test "a duet is refused if its partner is left open, whether or not the lead is"
 
 test "a routine is refused if a slip could tangle it or leave it open" {
   // Tick 451 is the first of beat 4.
-  expect checked("fourfold.PPPLPL.9.170.outward.4.3") fails Flaw.could_tangle(451..=600)
-  expect checked("sixfold.PPPL.2.175.inward.5.5") fails Flaw.could_be_open([:lead])
+  expect linked("fourfold.PPPLPL.9.170.outward.4.3") fails Flaw.could_tangle(451..=600)
+  expect linked("sixfold.PPPL.2.175.inward.5.5") fails Flaw.could_be_open([:lead])
 
   // Only a mix of early and late presses leaves this one open.
-  expect checked("twofold.PLLLLLLPLPLL.2.120.outward.5.8") fails Flaw.could_be_open([:lead])
+  expect linked("twofold.PLLLLLLPLPLL.2.120.outward.5.8") fails Flaw.could_be_open([:lead])
 }
 
 test "a duet needs room for slips in both hands at once" {
   // Beat 19 has the ticks from 2701 to 2850.
-  expect checked("fourfold.PLLLLL.3.200.inward.4.3.PPPPPL") fails Flaw.could_tangle(2701..=2850)
-  expect checked("fourfold.PLLLLL.3.200.inward.4.6.PPPPPL") succeeds
-  expect checked("sixfold.LLPP.4.160.outward.3.3.LPPL") fails Flaw.could_be_open([:partner])
-  expect checked("sixfold.LPPL.2.160.outward.3.6.LPPL") fails Flaw.could_be_open([:lead, :partner])
+  expect linked("fourfold.PLLLLL.3.200.inward.4.3.PPPPPL") fails Flaw.could_tangle(2701..=2850)
+  expect linked("fourfold.PLLLLL.3.200.inward.4.6.PPPPPL") succeeds
+  expect linked("sixfold.LLPP.4.160.outward.3.3.LPPL") fails Flaw.could_be_open([:partner])
+  expect linked("sixfold.LPPL.2.160.outward.3.6.LPPL") fails Flaw.could_be_open([:lead, :partner])
 }
 
 test "a routine with room for a slip is accepted" {
@@ -66,7 +62,7 @@ test "a routine with room for a slip is accepted" {
     "fivefold.LLLLLPPP.4.180.outward.5.3",
     "threefold.LLLLLLPP.5.190.outward.3.5",
   )
-  expect checked(written) succeeds
+  expect linked(written) succeeds
 }
 
 // Dances with one press for each cue, each this many ticks late.
@@ -84,7 +80,7 @@ test "a routine that exact presses would tangle or leave open isn't a figure" {
     ("sixfold.PPPL.2.175.inward.5.5", List.filled(11, 31)),
     ("twofold.PLLLLLLPLPLL.2.120.outward.5.8", List.filled(7, 0) + [50, -50, 50, -50]),
   )
-  ending = ending_with(checked(written), slips) catch _ { none }
+  ending = ending_with(linked(written).value, slips) catch _ { none }
   expect ending is not (some(:tangled) | some(:open))
 }
 

@@ -37,6 +37,9 @@ pub fn parse(text: Str) -> Routine? {
   }
 }
 
+// This is for a routine that's written in the source, where only a bug could damage it.
+pub fn must_parse(text: Str) -> Routine { parse(text) else panic("the notation is damaged") }
+
 fn parse_phrase(letters: Str, form: Form) -> List<Spin>? {
   if letters.size != form.phrase_beats { return none }
   var phrase = List<Spin>()

@@ -1,6 +1,5 @@
 import ./composing
 import ./drawn { linked }
-import ./notation
 import ./repertoire { Piece }
 
 test "pressing on every cue dances the target, pose for pose" {
@@ -20,7 +19,7 @@ test "pressing on every cue dances an invented figure too" (seed: u32) {
 test "a linked figure can be danced with a cue on every beat, or with none" {
   (written, cues) =
     each(("fivefold.LPLPLPLP.10.120.inward.8.6", 39), ("sixfold.PPPP.2.120.outward.3.6", 0))
-  target = Frozen.of(Figure.check(notation.parse(written) else panic("bad notation")))
+  target = linked(written)
   dance = replay(target, on_cue(target.plan))
   expect dance.presses.lead.size == cues
     and dance.poses == target.poses

@@ -25,9 +25,7 @@ pub table Piece | title: Str   | written: Str {
   columbine     | "Columbine"  | "fivefold.LLLPPPPP.6.180.inward.5.3.LLLLLPPP"
 }
 
-pub fn Piece.plan(self) -> Routine {
-  notation.parse(@written) else panic("a piece's notation is damaged")
-}
+pub fn Piece.plan(self) -> Routine { notation.must_parse(@written) }
 
 // These get the same check as anyone else's routine.
 pub fn Piece.figure(self) -> Frozen<Figure> {

@@ -1,28 +1,26 @@
-import ./notation
-
-fn written(text: Str) -> Routine { notation.parse(text) else panic("bad notation") }
+import ./notation { must_parse }
 
 test "there's a cue wherever the spin changes, between phrases too" {
-  expect written("twofold.LLLLLLLPPPPP.6.170.outward.6.3").cues(:lead) == [1050, 1800, 2850]
-  expect written("twofold.LLLPPPPPPLLL.6.170.outward.6.3").cues(:lead) == [450, 1350, 2250, 3150]
-  expect written("sixfold.PPPP.6.170.outward.6.3").cues(:lead).is_empty()
+  expect must_parse("twofold.LLLLLLLPPPPP.6.170.outward.6.3").cues(:lead) == [1050, 1800, 2850]
+  expect must_parse("twofold.LLLPPPPPPLLL.6.170.outward.6.3").cues(:lead) == [450, 1350, 2250, 3150]
+  expect must_parse("sixfold.PPPP.6.170.outward.6.3").cues(:lead).is_empty()
 }
 
 test "the opening pose is worked back from the bottom of the circle" {
   // The first cue is at tick 1500, so the bottom comes at 750, after 4500 steps of the poi.
-  opening = written("single.LLLLLPPPPPPP.6.170.inward.5.6").opening()
+  opening = must_parse("single.LLLLLPPPPPPP.6.170.inward.5.6").opening()
   expect (opening.lead.arm_step, opening.lead.step) == (1050, 2700)
   expect (opening.partner.arm_step, opening.partner.step) == (2850, 3000)
 }
 
 test "a routine that begins in the middle of a run begins at the bottom" {
-  lead = written("single.LLLPPPPPPLLL.4.190.inward.5.3").opening().lead
+  lead = must_parse("single.LLLPPPPPPLLL.4.190.inward.5.3").opening().lead
   expect (lead.arm_step, lead.step) == (1800, 0)
 }
 
 test "a duet's partner starts where a solo's does, and then spins as its own phrase says" {
-  solo = written("single.LLLPPPPPPLLL.4.190.inward.5.7")
-  duet = written("single.LLLPPPPPPLLL.4.190.inward.5.7.LLPPPPPPLLLL")
+  solo = must_parse("single.LLLPPPPPPLLL.4.190.inward.5.7")
+  duet = must_parse("single.LLLPPPPPPLLL.4.190.inward.5.7.LLPPPPPPLLLL")
   expect duet.is_duet() and not solo.is_duet()
   expect duet.cues(:partner) == [600, 2400] and solo.cues(:partner).is_empty()
   expect duet.opening().partner == Poi { ..solo.opening().partner, spin: :loops }

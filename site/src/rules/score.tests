@@ -1,6 +1,4 @@
 import ./drawn { linked }
-import ./figure { Figure }
-import ./notation
 import ./performance { Presses, on_cue, replay }
 import ./repertoire { Piece }
 
@@ -57,8 +55,8 @@ test "a late press costs the ticks for which the light is off the figure" {
 
 test "each press is judged against its cue, and a cue is answered only once" {
   // The partner is out of reach here, so the stray presses can't end the dance.
-  plan = notation.parse("threefold.LLPPPPPP.7.180.inward.6.6") else panic("bad notation")
-  dance = replay(Frozen.of(Figure.check(plan)), Presses { lead: [614, 2385, 3015, 3020, 3900] })
+  target = linked("threefold.LLPPPPPP.7.180.inward.6.6")
+  dance = replay(target, Presses { lead: [614, 2385, 3015, 3020, 3900] })
   expect dance.target.plan.cues(:lead) == [600, 2400, 3000, 4800, 5400]
   expect judge_presses(dance, :lead).map(press => press.timing)
     == [:exact, :early, :late, :stray, :stray]

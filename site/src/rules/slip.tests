@@ -111,7 +111,7 @@ test "so it does in a duet" {
 
 test "a duet is refused though neither hand's slips could tangle it alone" {
   set_time_limit(120s)
-  plan = notation.parse("fourfold.PLLLLL.3.200.inward.4.3.PPPPPL") else panic("bad notation")
+  plan = notation.must_parse("fourfold.PLLLLL.3.200.inward.4.3.PPPPPL")
   poses = plan.rehearse()
   (lead, partner) = (modeled_steps(plan, :lead, poses), modeled_steps(plan, :partner, poses))
   for tick, perfect in poses {
@@ -132,7 +132,7 @@ test "it agrees with the model when slips pile up from cue to cue, and when ther
     "sixfold.LPLP.3.120.inward.3.6.PLPL",
     "sixfold.PPPP.2.120.outward.3.6.LLLL",
   )
-  plan = notation.parse(written) else panic("bad notation")
+  plan = notation.must_parse(written)
   expect flaw_in(plan) == modeled_flaw(plan)
 }
 

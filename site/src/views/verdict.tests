@@ -1,5 +1,5 @@
 import test_tabs { becomes_true, css, wait }
-import ../playing { dance_lotus, open_game, verdict }
+import ../playing { dance_lotus, open_game, stars_earned, verdict }
 
 with test_tabs
 
@@ -7,14 +7,14 @@ test "an exact press earns three stars" {
   tab = open_game()
   dance_lotus(tab)
   expect verdict(tab) == ["Closed · 100% traced", "Beautifully done."]
-  expect tab.count(css(".verdict .is-won")) == 3
+  expect stars_earned(tab) == 3
 }
 
 test "a press that's a quarter of a second late earns two" {
   tab = open_game()
   dance_lotus(tab, late: 250ms)
   expect verdict(tab) == ["Closed · 92% traced", "The next star is at 98%."]
-  expect tab.count(css(".verdict .is-won")) == 2
+  expect stars_earned(tab) == 2
 }
 
 test "a last, late press doesn't dismiss the picture, but a later one tries again" {
@@ -44,7 +44,7 @@ test "a reversal in the last moments leaves the figure open" {
   wait(2s)
   expect verdict(tab)
     == ["Left open · 99% traced", "The arm came home, but the poi ended 28° from its start."]
-  expect tab.count(css(".verdict .is-won")) == 0
+  expect stars_earned(tab) == 0
 }
 
 test "letting go of Space, held since the dance, doesn't dismiss the picture" {
