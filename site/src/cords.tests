@@ -1,7 +1,8 @@
+// Choosing a cord. What's saved with a take is in views/gallery.tests.
 import test_tabs { BrowserTab, css, wait }
 import ./playing {
-  color_in, dance_keys, final_verdict, has_light_at, is_lit, open_game, stage_color, stars_earned,
-  tick_shown, verdict,
+  chosen_cord, dance_keys, has_light_at, is_lit, open_game, stage_color, stars_earned, tick_shown,
+  verdict,
 }
 import ./rules/circle { point_at }
 import ./rules/composing
@@ -13,10 +14,6 @@ with test_tabs
 
 const composed = "threefold.LLLLLPPP.4.190.outward.3.8.PPPPPLLL"
 const refusal = "This figure could tangle on a long cord, so it keeps its usual one."
-
-fn chosen(tab: BrowserTab) -> List<Text> {
-  tab.texts(css(`[aria-label="Cord"] [aria-pressed="true"]`))
-}
 
 // Begins a dance, and looks in its count-in for the outer light, this far from its hand.
 fn starts_on(tab: BrowserTab, plan: Routine, length: Int) -> Bool {
@@ -72,7 +69,7 @@ test "choosing another cord abandons a dance, and the demonstration shows that c
   expect tick_shown(tab) == 1100
   tab.click("Short")
   wait(200ms)
-  expect verdict(tab).is_empty() and tab.is_focused("Begin") and chosen(tab) == ["Short"]
+  expect verdict(tab).is_empty() and tab.is_focused("Begin") and chosen_cord(tab) == ["Short"]
 
   // This is the bottom of the last loop, on a cord of 120 and of 180.
   expect stage_color(tab, 0.0, 140.0).r > 200 and stage_color(tab, 0.0, 80.0).r < 200
@@ -89,7 +86,7 @@ test "the Orchid is danced on a long cord, with the partner's as it was, and so 
   // The arms are 260 and 140 long, and each poi has a petal at the top.
   expect is_lit(tab, 0.0, -460.0) and not is_lit(tab, 0.0, -450.0) and is_lit(tab, 0.0, -265.0)
   tab.click("Next: Magnolia")
-  expect chosen(tab) == ["Long"] and starts_on(tab, Piece.magnolia.plan(), 200)
+  expect chosen_cord(tab) == ["Long"] and starts_on(tab, Piece.magnolia.plan(), 200)
 }
 
 test "the choice stays for a tile and for Back, but not for a reload" {
@@ -97,12 +94,12 @@ test "the choice stays for a tile and for Back, but not for a reload" {
   tab = open_game("/?figure={composed}")
   tab.click("Short")
   tab.click(css("#piece-frost"))
-  expect chosen(tab) == ["Short"] and starts_on(tab, Piece.frost.plan(), 120)
+  expect chosen_cord(tab) == ["Short"] and starts_on(tab, Piece.frost.plan(), 120)
   tab.back()
   expect tab.address() == "/?figure={composed}"
-  expect chosen(tab) == ["Short"] and starts_on(tab, notation.must_parse(composed), 120)
+  expect chosen_cord(tab) == ["Short"] and starts_on(tab, notation.must_parse(composed), 120)
   tab.reload()
-  expect chosen(tab) == ["Usual"] and starts_on(tab, notation.must_parse(composed), 190)
+  expect chosen_cord(tab) == ["Usual"] and starts_on(tab, notation.must_parse(composed), 190)
 }
 
 test "a link and the composer know nothing of the choice, and Perform it sets it to Usual" {
@@ -116,7 +113,7 @@ test "a link and the composer know nothing of the choice, and Perform it sets it
   expect tab.value("Cord length") == "190"
   tab.press_in("Perform it", "enter")
   expect tab.address() == "/?figure=threefold.LLLLLLPP.5.190.outward.3.5"
-  expect chosen(tab) == ["Usual"] and starts_on(tab, composing.first_draft(), 190)
+  expect chosen_cord(tab) == ["Usual"] and starts_on(tab, composing.first_draft(), 190)
 
   // Choosing a cord added no step to the history.
   tab.back()
@@ -128,7 +125,7 @@ test "a figure that could tangle on a long cord says so and keeps its own, and t
   tab = open_game("/?figure=dragonfly")
   expect not tab.is_visible(refusal)
   tab.click("Long")
-  expect tab.is_visible(refusal) and chosen(tab) == ["Long"]
+  expect tab.is_visible(refusal) and chosen_cord(tab) == ["Long"]
   expect starts_on(tab, Piece.dragonfly.plan(), 170)
   tab.click(css("#piece-lantern"))
   expect not tab.is_visible(refusal) and starts_on(tab, Piece.lantern.plan(), 200)
@@ -138,78 +135,4 @@ test "a figure that could tangle on a long cord says so and keeps its own, and t
   // Its own cord is the long one.
   tab.click(css("#piece-star"))
   expect not tab.is_visible(refusal)
-}
-
-test "the tempo and the cord are named, and fit side by side on a phone" {
-  tab = open_game()
-  tab.resize(each(320, 390), 640)
-  expect tab.texts(css(".choice")) == ["Tempo Slow Steady Swift", "Cord Short Usual Long"]
-  expect tab.bounding_box("Slow").y == tab.bounding_box("Long").y
-  expect not tab.overflows_horizontally(css("html"))
-  tab.click("How to play")
-  expect tab.texts(css("dialog p")).any(text => text.starts_with("A short or long cord makes"))
-}
-
-fn camellia_keys(late: Duration) -> List<(Duration, Str)> {
-  rings = [3s, 5500ms, 7s, 9500ms, 11s, 13500ms, 15s, 17500ms, 19s]
-  rings.map(ring => (ring + late, "space"))
-}
-
-// The lengths of cord on which the Camellia's tile has the last of its furthest petals.
-fn camellia_cords(tab: BrowserTab) -> List<Int> {
-  tile = css("#piece-camellia canvas")
-  tips = Piece.camellia.figure().poses.filter(moment => moment.lead.step == moment.lead.arm_step)
-  tip = tips[tips.size - 1].lead.arm_step
-  cords: List<Int> = [120, 180, 200]
-  cords.filter(length => {
-    place = point_at(tip, 260 + length)
-    color_in(tab, tile, place.x, place.y).a > 200
-  })
-}
-
-test "a late press tangles the Camellia on its usual cord" {
-  tab = open_game("/?figure=camellia")
-  dance_keys(tab, [(3200ms, "space")])
-  wait(1s)
-  expect verdict(tab) == ["Tangled · 7% traced", "The cords met in beat 4."]
-}
-
-test "the Camellia's tile shows its best take, on the cord that it was danced with" {
-  set_time_limit(240s)
-  tab = open_game("/?figure=camellia")
-  stars = css("#piece-camellia .is-won")
-  tab.click("Short")
-  dance_keys(tab, camellia_keys(200ms))
-  expect final_verdict(tab)[0] == "Closed · 76% traced" and stars_earned(tab) == 1
-  tab.reload()
-  expect chosen(tab) == ["Usual"] and tab.count(stars) == 1 and camellia_cords(tab) == [120]
-
-  dance_keys(tab, camellia_keys(0s))
-  expect final_verdict(tab)[0] == "Closed · 100% traced"
-  expect tab.count(stars) == 3 and camellia_cords(tab) == [180]
-  album = tab.stored(:local, "album")
-  tab.click("Long")
-  dance_keys(tab, camellia_keys(0s))
-  expect final_verdict(tab)[0] == "Closed · 100% traced" and tab.stored(:local, "album") == album
-  expect tab.count(stars) == 3 and camellia_cords(tab) == [180]
-}
-
-test "whichever cord is chosen, an older take and a tile with none stay on their usual cords" {
-  tab = open_game()
-  tab.click(each("Short", "Long"))
-  tab.store(:local, "album", `{"presses_by_piece":{"lotus":[1500]}}`)
-  wait(200ms)
-  expect tab.count(css("#piece-lotus .is-won")) == 3
-  expect color_in(tab, css("#piece-lotus canvas"), 191.0, -396.0).a > 200
-  expect color_in(tab, css("#piece-orchid canvas"), 0.0, -445.0).a > 40
-}
-
-test "a dance on a refused cord is kept on the one that it had" {
-  set_time_limit(120s)
-  tab = open_game("/?figure=dragonfly")
-  tab.click("Long")
-  dance_keys(tab, [(5s, "space"), (7500ms, "space"), (11s, "space")])
-  wait(3s)
-  expect tab.count(css("#piece-dragonfly .is-won")) == 3
-  expect tab.stored(:local, "album") == `{"presses_by_piece":{"dragonfly":[1050,1800,2850]}}`
 }

@@ -1,7 +1,28 @@
 import test_tabs { BrowserTab, css, wait }
-import ./playing { dance_keys, final_verdict, open_game, press_keys, stars_earned }
+import ./playing { dance_keys, final_verdict, is_lit, open_game, press_keys, stars_earned }
 
 with test_tabs
+
+test "a pause, or a look at another tab, holds the dance until it's counted in again" {
+  set_time_limit(120s)
+  tab = open_game()
+  tab.click("Begin")
+  wait(5s)
+  if each(true, false) {
+    tab.press("escape")
+  } else {
+    tab.hide()
+    tab.show()
+  }
+
+  wait(3s)
+  expect tab.is_visible("Paused")
+  tab.click("Resume")
+  wait(3250ms)
+  tab.press("space")
+  wait(7s)
+  expect is_lit(tab, 191.0, -396.0)
+}
 
 // The Lotus's ring comes 6 s after Begin, and its count-in lasts 2.25 s.
 fn resume_lotus(paused_at: Duration) -> BrowserTab {

@@ -1,6 +1,12 @@
 // Steps and questions that the page's tests share.
 import test_tabs { BrowserTab, TestColor, becomes_true, css, open_blank_tab, wait }
 
+// Links to three figures, on which each poi has its rings in turn, both have them together, and the
+// partner is the faster. The last is a solo until it's given an eighth part.
+pub const in_turn = "/?figure=single.LLLPPPPPPLLL.4.190.inward.5.7.PPLLLLLLPPPP"
+pub const together = "/?figure=threefold.LLLLLPPP.4.190.outward.3.8.PPPPPLLL"
+pub const faster_partner = "/?figure=single.LLLPPPPPPLLL.4.190.inward.7.5"
+
 // A phone's screen and a low frame rate keep the tests quick.
 pub fn open_game(address: Str = "/") -> BrowserTab {
   tab = open_blank_tab()
@@ -62,6 +68,10 @@ pub fn final_verdict(tab: BrowserTab) -> List<Text> {
 }
 
 pub fn stars_earned(tab: BrowserTab) -> Int { tab.count(css(".verdict .is-won")) }
+
+pub fn chosen_cord(tab: BrowserTab) -> List<Text> {
+  tab.texts(css(`[aria-label="Cord"] [aria-pressed="true"]`))
+}
 
 // Reads the timeline's playhead, for a figure of one lap.
 pub fn tick_shown(tab: BrowserTab) -> Int {

@@ -1,5 +1,5 @@
 import test_tabs { wait }
-import ../playing { dance_keys, dance_lotus, open_game, press_keys }
+import ../playing { dance_keys, dance_lotus, open_game, press_keys, together }
 
 type Listener { pitches: List<Int> = [], voices: List<Voice> = [] }
 
@@ -33,7 +33,7 @@ test "once the sound is off it stays off, even after a reload"
 
 test "the partner's press is lower than the outer poi's, and in another voice"
     with test_tabs, Speaker = Listener {} {
-  tab = open_game("/?figure=threefold.LLLLLPPP.4.190.outward.3.8.PPPPPLLL")
+  tab = open_game(together)
   dance_keys(tab, [(4010ms, "space"), (4010ms, "f")])
   last_four = Speaker.pitches.size - 4
   expect Speaker.pitches[last_four..] == [24, 31, 19, 26]

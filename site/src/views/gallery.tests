@@ -1,5 +1,10 @@
-import test_tabs { becomes_true, css, wait }
-import ../playing { color_in, dance_keys, dance_lotus, is_lit, open_game, stage_color, verdict }
+import test_tabs { BrowserTab, css, wait }
+import ../playing {
+  chosen_cord, color_in, dance_keys, dance_lotus, final_verdict, open_game, stage_color,
+  stars_earned,
+}
+import ../rules/circle { point_at }
+import ../rules/repertoire { Piece }
 
 with test_tabs
 
@@ -33,18 +38,6 @@ test "choosing a figure in the middle of a dance abandons it, and its trail" {
   tab.click(css("#piece-lotus"))
   wait(200ms)
   expect tab.is_focused("Begin") and stage_color(tab, 0.0, -440.0).a == 0
-}
-
-test "standing by in the Dahlia tangles the cords, and earns nothing" {
-  tab = open_game()
-  tab.click(css("#piece-dahlia"))
-  tab.click("Begin")
-  expect becomes_true(30s, () => tab.is_visible("Try again"))
-  expect verdict(tab) == ["Tangled · 5% traced", "You missed 1 ring. The cords met in beat 3."]
-  expect tab.count(css(".is-won")) == 0
-
-  // The picture keeps the cords that caught, and this is the lead's hand.
-  expect is_lit(tab, -119.0, 231.0)
 }
 
 test "a tile draws the take that was saved, even by another tab" {
@@ -136,4 +129,61 @@ test "a tile draws a take on the cord that was saved with it" {
   }
 
   expect seen == [[true, false], [false, true]]
+}
+
+fn camellia_keys(late: Duration) -> List<(Duration, Str)> {
+  rings = [3s, 5500ms, 7s, 9500ms, 11s, 13500ms, 15s, 17500ms, 19s]
+  rings.map(ring => (ring + late, "space"))
+}
+
+// The lengths of cord on which the Camellia's tile has the last of its furthest petals.
+fn camellia_cords(tab: BrowserTab) -> List<Int> {
+  tile = css("#piece-camellia canvas")
+  tips = Piece.camellia.figure().poses.filter(moment => moment.lead.step == moment.lead.arm_step)
+  tip = tips[tips.size - 1].lead.arm_step
+  cords: List<Int> = [120, 180, 200]
+  cords.filter(length => {
+    place = point_at(tip, 260 + length)
+    color_in(tab, tile, place.x, place.y).a > 200
+  })
+}
+
+test "the Camellia's tile shows its best take, on the cord that it was danced with" {
+  set_time_limit(240s)
+  tab = open_game("/?figure=camellia")
+  stars = css("#piece-camellia .is-won")
+  tab.click("Short")
+  dance_keys(tab, camellia_keys(200ms))
+  expect final_verdict(tab)[0] == "Closed · 76% traced" and stars_earned(tab) == 1
+  tab.reload()
+  expect chosen_cord(tab) == ["Usual"] and tab.count(stars) == 1 and camellia_cords(tab) == [120]
+
+  dance_keys(tab, camellia_keys(0s))
+  expect final_verdict(tab)[0] == "Closed · 100% traced"
+  expect tab.count(stars) == 3 and camellia_cords(tab) == [180]
+  album = tab.stored(:local, "album")
+  tab.click("Long")
+  dance_keys(tab, camellia_keys(0s))
+  expect final_verdict(tab)[0] == "Closed · 100% traced" and tab.stored(:local, "album") == album
+  expect tab.count(stars) == 3 and camellia_cords(tab) == [180]
+}
+
+test "whichever cord is chosen, an older take and a tile with none stay on their usual cords" {
+  tab = open_game()
+  tab.click(each("Short", "Long"))
+  tab.store(:local, "album", `{"presses_by_piece":{"lotus":[1500]}}`)
+  wait(200ms)
+  expect tab.count(css("#piece-lotus .is-won")) == 3
+  expect color_in(tab, css("#piece-lotus canvas"), 191.0, -396.0).a > 200
+  expect color_in(tab, css("#piece-orchid canvas"), 0.0, -445.0).a > 40
+}
+
+test "a dance on a refused cord is kept on the one that it had" {
+  set_time_limit(120s)
+  tab = open_game("/?figure=dragonfly")
+  tab.click("Long")
+  dance_keys(tab, [(5s, "space"), (7500ms, "space"), (11s, "space")])
+  wait(3s)
+  expect tab.count(css("#piece-dragonfly .is-won")) == 3
+  expect tab.stored(:local, "album") == `{"presses_by_piece":{"dragonfly":[1050,1800,2850]}}`
 }

@@ -1,5 +1,5 @@
 import test_tabs { BrowserTab, becomes_true, css, wait }
-import ../playing { open_game }
+import ../playing { dance_keys, faster_partner, open_game }
 
 with test_tabs
 
@@ -41,4 +41,34 @@ test "in any window, the whole stage is in view whenever there's something new o
   tab.press("r")
   wait(200ms)
   expect is_in_view(tab, height)
+}
+
+test "on a phone, choosing a figure brings its name and the stage back into view" {
+  tab = open_game()
+  (width, height) = each((320, 640), (844, 390))
+  tab.resize(width, height)
+  tab.click(css("#piece-dahlia"))
+  expect tab.bounding_box(css(".stage")).y >= 0.0 and tab.bounding_box(css("h2")).y > 50.0
+  expect not tab.overflows_horizontally(css("html"))
+}
+
+test "scrolling over the stage doesn't begin a dance" {
+  tab = open_game()
+  tab.finger_down(css(".stage"), 200.0, 300.0)
+  tab.finger_move(css(".stage"), 200.0, 150.0)
+  tab.finger_up()
+  expect tab.is_visible("Begin")
+}
+
+test "50 ms late is exact for the outer poi, and late for a faster partner" {
+  // A beat is 750 ms, and the first rings are on beats 3 and 6.
+  tab = open_game("{faster_partner}.PPPPPPLLPPPP")
+  dance_keys(tab, [(4550ms, "space"), (6800ms, "f")])
+  expect tab.texts(css(".remark.hand-lead")) == ["exact"]
+  expect tab.texts(css(".remark.hand-partner")) == ["late"]
+
+  // Each word is over its own half of the stage.
+  (left, right) =
+    (tab.bounding_box(css(".remark.hand-partner")), tab.bounding_box(css(".remark.hand-lead")))
+  expect left.x + left.width == 195.0 and right.x == 195.0
 }

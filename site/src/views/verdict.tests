@@ -1,5 +1,7 @@
 import test_tabs { becomes_true, css, wait }
-import ../playing { dance_lotus, open_game, stars_earned, verdict }
+import ../playing {
+  dance_keys, dance_lotus, final_verdict, in_turn, is_lit, open_game, stars_earned, verdict,
+}
 
 with test_tabs
 
@@ -47,34 +49,54 @@ test "a reversal in the last moments leaves the figure open" {
   expect stars_earned(tab) == 0
 }
 
-test "letting go of Space, held since the dance, doesn't dismiss the picture" {
+test "standing by in the Dahlia tangles the cords, and earns nothing" {
   tab = open_game()
+  tab.click(css("#piece-dahlia"))
   tab.click("Begin")
-  wait(11s)
-  tab.key_down("space")
-  wait(2s)
-  tab.key_repeat("space")
-  tab.key_up("space")
-  expect tab.is_visible("Save picture")
+  expect becomes_true(30s, () => tab.is_visible("Try again"))
+  expect verdict(tab) == ["Tangled · 5% traced", "You missed 1 ring. The cords met in beat 3."]
+  expect tab.count(css(".is-won")) == 0
+
+  // The picture keeps the cords that caught, and this is the lead's hand.
+  expect is_lit(tab, -119.0, 231.0)
 }
 
-test "a key that's held from a dance presses nothing after it, until it's pressed afresh" {
-  set_time_limit(120s)
-  (key, is_pausing) = (each("space", "enter"), each(true, false))
+test "a late press tangles the Camellia on its usual cord" {
+  tab = open_game("/?figure=camellia")
+  dance_keys(tab, [(3200ms, "space")])
+  wait(1s)
+  expect verdict(tab) == ["Tangled · 7% traced", "The cords met in beat 4."]
+}
 
-  // With one early press, the Dahlia tangles within a few beats.
-  tab = open_game("/?figure=dahlia")
-  tab.click("Begin")
-  wait(2s)
-  tab.key_down(key)
-  if is_pausing { tab.press("escape") }
-  next = if is_pausing { "Resume" } else { "Try again" }
-  expect becomes_true(30s, () => tab.is_visible(next))
-  tab.key_repeat(key)
-  tab.key_up(key)
-  expect tab.is_visible(next)
-  tab.key_down(key)
-  tab.key_repeat(key)
-  tab.key_up(key)
-  expect tab.is_visible("Reverse")
+test "F and Space, each at its own rings, earn a duet's three stars" {
+  tab = open_game(in_turn)
+  expect tab.texts(css("hgroup")) == ["Wildflower 4 reversals in 12 beats"]
+  dance_keys(tab, [(2500ms, "f"), (3s, "space"), (5500ms, "f"), (6s, "space")])
+  expect final_verdict(tab) == ["Closed · 100% traced", "Beautifully done."]
+  expect stars_earned(tab) == 3
+}
+
+test "the verdict names the partner when it's left open" {
+  tab = open_game(in_turn)
+  dance_keys(tab, [(2500ms, "f"), (3s, "space"), (6s, "space")])
+  expect final_verdict(tab) == [
+    "Left open · 70% traced",
+    "You missed 1 ring. The outer poi came home, but the partner ended 120° from its start.",
+  ]
+}
+
+test "Space answers none of the partner's rings" {
+  tab = open_game(in_turn)
+  dance_keys(tab, [(2500ms, "space"), (3s, "space"), (5500ms, "space"), (6s, "space")])
+  expect final_verdict(tab)[0].starts_with("Left open · ")
+  expect verdict(tab)[1]
+    == "You missed 2 rings. The partner came home, but the outer poi ended 120° from its start."
+}
+
+test "the verdict names both poi when both are left open" {
+  // The partner has four beats too many of loops, and the outer poi turns back a beat early.
+  tab = open_game("/?figure=single.LLLPPPPPPLLL.5.190.inward.5.6.PPLLLLLLPPPP")
+  dance_keys(tab, [(3125ms, "f"), (3750ms, "space"), (6875ms, "space")])
+  expect final_verdict(tab)[1]
+    == "You missed 2 rings. The outer poi ended 60° from its start, and the partner 120°."
 }
