@@ -49,14 +49,14 @@ test "a second press in the count-in does nothing" {
   expect tab.count(css(".press")) == 1
 }
 
-test "nor does one before its last half beat" {
+test "a press before the count-in's last half beat does nothing" {
   tab = resume_lotus(5990ms)
   press_keys(tab, [(1s, "space")])
   expect final_verdict(tab)[0] == "Closed · 48% traced" and stars_earned(tab) == 0
   expect tab.count(css(".press")) == 0
 }
 
-test "nor does one with no ring near" {
+test "a press in the count-in does nothing if no ring is near" {
   tab = resume_lotus(5s)
   press_keys(tab, [(2200ms, "space"), (3250ms, "space")])
   expect final_verdict(tab)[0] == "Closed · 100% traced" and stars_earned(tab) == 3

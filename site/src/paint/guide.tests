@@ -72,7 +72,7 @@ test "a piece's ring is up while a press would count, and the light never touche
   }
 }
 
-test "so is a piece's on a short or a long cord" {
+test "on a short or a long cord, a piece's light only touches its ring when a press would count" {
   set_time_limit(120s)
   (choice, piece) = (each(Cord.short, Cord.long), each(Piece.all))
   target = choice.fitted_to(piece.figure())
@@ -88,7 +88,12 @@ test "so is a piece's on a short or a long cord" {
   expect is_next_visit(target.value, :lead, 270, 360)
 }
 
-test "so is a composed figure's" (form: Form, spins: [Spin; 12], cord: CordLength, facing: Facing) {
+test "a composed figure's light only touches its ring when a press would count" (
+  form: Form,
+  spins: [Spin; 12],
+  cord: CordLength,
+  facing: Facing,
+) {
   phrase = List.filled_by(form.phrase_beats, beat => spins[beat])
 
   // The partner doesn't change the rings, and opposite the lead it can't tangle.
@@ -109,7 +114,7 @@ test "so is a composed figure's" (form: Form, spins: [Spin; 12], cord: CordLengt
   }
 }
 
-test "so is the partner's in any duet" (seed: u32) {
+test "in any duet, the partner only touches its ring when a press would count" (seed: u32) {
   var rng = random.new(seed)
   plan = Routine { ..drawn_duet(edit rng), partner_ahead: 6 }
   target = Figure.check(plan) catch :could_be_open(_) { return }

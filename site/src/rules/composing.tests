@@ -11,7 +11,7 @@ test "the speeds that are said to close a phrase are those that do when it's dan
   }
 }
 
-test "so are the partner's, and they're all that its slider can give" {
+test "the speeds that are said to close the partner's phrase are those on its slider that do" {
   var rng = random.new(each(0..12))
   plan = drawn_duet(edit rng)
   var closing = List<Turns>()
@@ -34,7 +34,7 @@ test "a figure can be invented in every form, and always has something to press 
   expect forms.size == Form.all.size
 }
 
-test "so can a duet, with something to press for in each hand" {
+test "a duet can be invented in every form, with something to press for in each hand" {
   set_time_limit(120s)
   var forms = Set<Form>()
   for seed in 0..40 {
@@ -50,7 +50,7 @@ test "a phrase keeps its shape in another form" {
   expect in_form(Piece.lily.figure().plan, :sixfold).phrase == [:loops, :petals, :petals, :loops]
 }
 
-test "so does the partner's" {
+test "the partner's phrase keeps its shape in another form" {
   duet = notation.must_parse("single.LLLPPPPPPLLL.4.190.inward.5.7.PPLLLLLLPPPP")
   expect notation.write(in_form(duet, :fourfold)) == "fourfold.LLPPPL.4.190.inward.4.7.PLLLPP"
 }

@@ -105,7 +105,7 @@ test "searching a range of steps finds a tangle just when trying each one does" 
   }
 }
 
-test "so does searching a range for each poi" (seed: u32) {
+test "searching a range for each poi finds a tangle just when trying each pair does" (seed: u32) {
   set_time_limit(120s)
   var rng = random.new(seed)
   for _ in 0..10 {

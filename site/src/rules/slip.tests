@@ -94,7 +94,7 @@ test "the check refuses what a slip can spoil, at the first tick that it can, an
   expect flaws.any(flaw => flaw is some(:could_tangle(_)))
 }
 
-test "so it does in a duet" {
+test "the check refuses a duet that a slip can spoil, at the first tick that it can, and no other" {
   set_time_limit(120s)
   var rng = random.new(1), flaws = List<Flaw?>()
   while flaws.size < 40 {
@@ -121,7 +121,7 @@ test "a duet is refused though neither hand's slips could tangle it alone" {
   expect flaw_in(plan) is some(:could_tangle(_)) and flaw_in(plan) == modeled_flaw(plan)
 }
 
-test "it agrees with the model when slips pile up from cue to cue, and when there's no cue" {
+test "the check agrees with the model when slips pile up from cue to cue, and with no cue" {
   set_time_limit(120s)
   written = each(
     "twofold.PLLLLLLPLPLL.2.120.outward.5.8",
@@ -149,7 +149,7 @@ test "the composer's advice always makes room for a slip" (seed: u32) {
   for turns in faster { expect flaw_in(Routine { ..plan, turns }) is none }
 }
 
-test "so does its advice for the partner" (seed: u32) {
+test "the composer's advice for the partner always makes room for a slip" (seed: u32) {
   var rng = random.new(seed)
   drawn = Routine { ..drawn_duet(edit rng), turns: 6, partner_ahead: 6 }
   [slowest, ..] = composing.closing_turns(drawn, :partner) else panic("six turns close any phrase")

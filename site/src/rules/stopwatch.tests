@@ -25,7 +25,7 @@ test "an event that's stamped before the latest frame neither loses time nor cou
     == [100.0, 0.0, 0.0, 16.0]
 }
 
-test "nor does one that's stamped after the next frame" {
+test "an event that's stamped after the next frame neither loses time nor counts it twice" {
   expect laps([:frame(100.0), :press(120.0), :frame(116.0), :frame(132.0)])
     == [100.0, 20.0, 0.0, 12.0]
 }

@@ -132,7 +132,7 @@ test "a saved draft that a slip could tangle opens, and can be performed once it
   expect tab.address().ends_with("?figure=fourfold.PPPLPL.9.170.outward.4.6")
 }
 
-test "so does one that a slip could leave open" {
+test "a saved draft that a slip could leave open opens, and can be performed once it's mended" {
   tab = open_saved("sixfold.PPPL.2.175.inward.5.5")
   expect report(tab)
     == "It leaves no room for a slip. A slip could leave it open. Try 4, 6, 8 or 10 turns a lap."
@@ -254,7 +254,7 @@ test "a key pressed after a drag is a change of its own" {
   expect tab.value("Cord length") == "150"
 }
 
-test "so is one pressed after Esc has cut a drag short" {
+test "a key pressed after Esc has cut a drag short is a change of its own" {
   set_time_limit(120s)
   tab = open_composer()
   drag_cord(tab, [190, 175, 160])

@@ -30,7 +30,7 @@ test "a link to a routine that tangles, stays open or makes no sense is refused"
   expect tab.texts(css("h2")) == ["Lotus"]
 }
 
-test "so is a link to a routine that leaves no room for a slip" {
+test "a link to a routine that leaves no room for a slip is refused" {
   tab = open_game(
     "/?figure={each("fourfold.PPPLPL.9.170.outward.4.3", "sixfold.PPPL.2.175.inward.5.5")}"
   )
@@ -38,7 +38,7 @@ test "so is a link to a routine that leaves no room for a slip" {
   expect tab.texts(css("h2")) == ["Lotus"]
 }
 
-test "so is a duet's, if its eighth part is malformed or a slip could spoil it" {
+test "a duet's link is refused if its eighth part is malformed or a slip could spoil it" {
   written = each(
     "single.LLLPPPPPPLLL.4.190.inward.7.5.PPLL",
     "single.LLLPPPPPPLLL.4.190.inward.7.5.",
