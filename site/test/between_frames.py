@@ -1,6 +1,5 @@
 #!/usr/bin/env python3
 """Tries what a page test can't, since that draws a frame after every step and keeps the focus."""
-import os
 import random
 import sys
 import unittest
@@ -13,11 +12,7 @@ import chromium
 FIGURE = "single.LLLLLPPPPPPP.6.180.inward.5.6"
 TICKS = 3600
 
-
-def setUpModule():
-    global tab
-    tab = chromium.Chromium(os.environ["SITE"])
-    unittest.addModuleCleanup(tab.close)
+tab = chromium.open_tab()
 
 
 def ticks_of(marks):
@@ -138,4 +133,4 @@ class Dancing(unittest.TestCase):
                 self.assert_alike(paint("canvas"), before)
 
 
-chromium.run_tests()
+unittest.main()

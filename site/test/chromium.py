@@ -1,4 +1,5 @@
 """Opens the built site in Chromium, where frames and times come only when a test says."""
+import atexit
 import fcntl
 import functools
 import http.server
@@ -11,7 +12,6 @@ import subprocess
 import sys
 import tempfile
 import threading
-import unittest
 
 FLAGS = ["--headless", "--remote-debugging-pipe", "--disable-background-networking",
          "--window-size=800,400"]
@@ -89,14 +89,17 @@ def find():
     return named or next(filter(None, map(shutil.which, names)), None)
 
 
-def run_tests():
+# Opens the one tab that a script's tests share. Without Chromium, the script is skipped.
+def open_tab():
     if not find():
         pathlib.Path(os.environ["SKIP_FILE"]).write_text("This needs Chromium.")
         sys.exit()
 
     # A page that hangs ends the script, and so Chromium too.
     signal.alarm(300)
-    unittest.main()
+    tab = Chromium(os.environ["SITE"])
+    atexit.register(tab.close)
+    return tab
 
 
 class QuietHandler(http.server.SimpleHTTPRequestHandler):
@@ -175,6 +178,16 @@ class Chromium:
     # Plays on from one time to another, with no gap between frames that would count as a stall.
     def play(self, from_ms, to_ms):
         self.frames(*range(from_ms, to_ms, 120), to_ms)
+
+    # Begins a dance at 0 ms on a first visit. A press is its time and its key, and then any other
+    # details of its event. The key that begins the dance has no time.
+    def dance(self, figure, until_ms, presses=(), start=("r",)):
+        self.open_game(figure)
+        now_ms = 0
+        for at_ms, key, *details in [(0, *start), *presses]:
+            self.play(now_ms, now_ms := at_ms)
+            self.press(key, at_ms, **dict(*details))
+        self.play(now_ms, until_ms)
 
     def text(self, selector):
         return self.run(f"document.querySelector('{selector}').innerText")

@@ -1,6 +1,5 @@
 #!/usr/bin/env python3
 """Reads the screen's own pixels in high contrast, which a page test can't turn on."""
-import os
 import sys
 import unittest
 
@@ -110,12 +109,8 @@ const starsSeen = selector => [...document.querySelectorAll(`${selector} .stars`
   .map(stars => [...stars.children].map(star => looksWon(star) ? "*" : "-").join(""));
 """
 
-
-def setUpModule():
-    global tab
-    tab = chromium.Chromium(os.environ["SITE"])
-    unittest.addModuleCleanup(tab.close)
-    tab.call("Page.addScriptToEvaluateOnNewDocument", source=SIGHT)
+tab = chromium.open_tab()
+tab.call("Page.addScriptToEvaluateOnNewDocument", source=SIGHT)
 
 
 def resize(width, height):
@@ -123,19 +118,10 @@ def resize(width, height):
              width=width, height=height, deviceScaleFactor=1, mobile=False)
 
 
-# A dance is quicker to draw in a small window.
-def dance(figure, until_ms, presses=()):
+# A dance is quicker to draw in a small window, and the large one has room for every tile.
+def set_scene(figure, until_ms, presses=()):
     resize(800, 300)
-    tab.open_game(figure)
-    tab.frames(0)
-    tab.press("r", 0)
-    now_ms = 0
-    for at_ms, key in presses:
-        tab.play(now_ms, now_ms := at_ms)
-        tab.press(key, at_ms)
-    tab.play(now_ms, until_ms)
-
-    # This has room for every tile.
+    tab.dance(figure, until_ms, presses)
     resize(1200, 1180)
     tab.frames(until_ms, until_ms)
 
@@ -169,12 +155,12 @@ class Stars(unittest.TestCase):
                 self.assertEqual(tab.run("starsSeen('nav')"), tiles + ["---"] * (18 - len(tiles)))
 
     def test_a_tangle_on_a_first_visit_shows_no_star_won(self):
-        dance("dahlia", 6000)
+        set_scene("dahlia", 6000)
         self.assertEqual(tab.text(".verdict strong"), "Tangled · 5% traced")
         self.assert_stars(verdict=["---"], tiles=[])
 
     def test_two_stars_show_as_two_on_the_chosen_tile_and_after_next(self):
-        dance("lotus", 13000, [(6100, " ")])
+        set_scene("lotus", 13000, [(6100, " ")])
         self.assertEqual(tab.text(".verdict strong"), "Closed · 97% traced")
         self.assert_stars(verdict=["**-"], tiles=["**-"])
         tab.click(".controls .grand")
@@ -184,7 +170,7 @@ class Stars(unittest.TestCase):
     def test_the_stars_seen_are_the_stars_earned_wherever_they_are_shown(self):
         for earned, press_ms in [("---", 5000), ("*--", 6350), ("**-", 6250), ("***", 6000)]:
             with self.subTest(earned=earned):
-                dance("lotus", 13000, [(press_ms, " ")])
+                set_scene("lotus", 13000, [(press_ms, " ")])
                 self.assertEqual(tab.run("document.querySelectorAll('.stars').length"), 1 + 18)
                 hover("#piece-lotus")
                 self.assert_stars(verdict=[earned], tiles=[earned])
@@ -201,7 +187,7 @@ class Sights(unittest.TestCase):
                     self.assertGreaterEqual(tab.run(measure), least)
 
     def test_the_water_lily_shows_the_way_to_its_first_ring(self):
-        dance("lily", 2700)
+        set_scene("lily", 2700)
         name = "wordsIn(document.querySelector('#piece-lily'))[0]"
         self.assert_contrasts([
             ("the white ring", "contrastOnStage(-277, -190)", 7),
@@ -239,14 +225,14 @@ class Sights(unittest.TestCase):
             ("the composer", "lotus", 0, [], ".options > button"),
         ]:
             with self.subTest(screen=screen):
-                dance(figure, until_ms, presses)
+                set_scene(figure, until_ms, presses)
                 if button:
                     tab.click(button)
                     tab.frames(until_ms, until_ms)
                 self.assert_nothing_is_lost()
 
     def test_a_saved_picture_is_the_same_in_any_theme(self):
-        dance("dahlia", 6000)
+        set_scene("dahlia", 6000)
         tab.run("""const pictures = [];
           HTMLCanvasElement.prototype.toBlob = function (done) {
             pictures.push(this.toDataURL());
@@ -258,4 +244,4 @@ class Sights(unittest.TestCase):
         self.assertEqual(tab.run("[pictures.length, new Set(pictures).size]"), [3, 1])
 
 
-chromium.run_tests()
+unittest.main()

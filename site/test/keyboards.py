@@ -2,18 +2,13 @@
 """Plays on other keyboard layouts, where a key types another letter than its place says."""
 import itertools
 import json
-import os
 import sys
 import unittest
 
 sys.dont_write_bytecode = True
 import chromium
 
-
-def setUpModule():
-    global tab
-    tab = chromium.Chromium(os.environ["SITE"])
-    unittest.addModuleCleanup(tab.close)
+tab = chromium.open_tab()
 
 
 def sound_button():
@@ -22,35 +17,31 @@ def sound_button():
 
 class TheOrchid(unittest.TestCase):
     # Each key is what it types and its place.
-    def dance(self, start, partner, shiftKey=False, **held_for_partner):
-        tab.open_game("orchid")
-        tab.frames(0)
-        tab.press(start[0], 0, code=start[1], shiftKey=shiftKey)
-        tab.play(0, 3000)
-        tab.press(" ", 3000, code="Space", shiftKey=shiftKey)
-        for at_ms in [4500, 6000]:
-            tab.play(at_ms - 1500, at_ms)
-            tab.press(partner[0], at_ms, code=partner[1], shiftKey=shiftKey, **held_for_partner)
-        tab.play(6000, 7600)
-        return tab.run("document.querySelector('.verdict strong')?.innerText")
+    def verdict(self, start, partner, shiftKey=False, **held_for_partner):
+        def typed(key, place, **held):
+            return key, {"code": place, "shiftKey": shiftKey, **held}
+
+        presses = [(at_ms, *typed(*partner, **held_for_partner)) for at_ms in [4500, 6000]]
+        tab.dance("orchid", 7600, [(3000, *typed(" ", "Space")), *presses], start=typed(*start))
+        return tab.text(".verdict strong")
 
     def test_on_a_russian_layout(self):
-        self.assertEqual(self.dance(("к", "KeyR"), ("а", "KeyF")), "Closed · 100% traced")
+        self.assertEqual(self.verdict(("к", "KeyR"), ("а", "KeyF")), "Closed · 100% traced")
         tab.press("ь", 7600, code="KeyM")
         self.assertEqual(sound_button(), "Turn the sound on")
 
     def test_with_shift_held(self):
         for start, partner in ["RF", "КА"]:
             with self.subTest(partner):
-                verdict = self.dance((start, "KeyR"), (partner, "KeyF"), shiftKey=True)
+                verdict = self.verdict((start, "KeyR"), (partner, "KeyF"), shiftKey=True)
                 self.assertEqual(verdict, "Closed · 100% traced")
 
     def test_on_dvorak_its_the_key_that_types_f(self):
-        self.assertEqual(self.dance(("r", "KeyO"), ("f", "KeyY")), "Closed · 100% traced")
-        self.assertEqual(self.dance(("r", "KeyO"), ("u", "KeyF")), "Closed · 77% traced")
+        self.assertEqual(self.verdict(("r", "KeyO"), ("f", "KeyY")), "Closed · 100% traced")
+        self.assertEqual(self.verdict(("r", "KeyO"), ("u", "KeyF")), "Closed · 77% traced")
 
     def test_ctrl_f_reverses_nothing(self):
-        verdict = self.dance(("r", "KeyR"), ("f", "KeyF"), ctrlKey=True)
+        verdict = self.verdict(("r", "KeyR"), ("f", "KeyF"), ctrlKey=True)
         self.assertEqual(verdict, "Closed · 77% traced")
 
 
@@ -97,10 +88,7 @@ async function effect(key, details) {
 
 class EveryLayout(unittest.TestCase):
     def setUp(self):
-        tab.open_game("orchid")
-        tab.frames(0)
-        tab.press("r", 0)
-        tab.play(0, 1600)
+        tab.dance("orchid", 1600)
         tab.run(f"let now = 1600; {EFFECT}")
 
     def effect(self, key, **details):
@@ -125,4 +113,4 @@ class EveryLayout(unittest.TestCase):
                 self.assertEqual(set(done), {"-"})
 
 
-chromium.run_tests()
+unittest.main()
