@@ -24,6 +24,18 @@ test "a pause, or a look at another tab, holds the dance until it's counted in a
   expect is_lit(tab, 191.0, -396.0)
 }
 
+test "Esc pauses the first count-in and Shift+Esc doesn't, and the stage counts in from 3 again" {
+  tab = open_game()
+  dance_keys(tab, [(1s, "shift+escape")])
+  expect not tab.is_visible("Paused") and tab.texts(css(".count")) == ["2"]
+  tab.press("escape")
+  expect tab.is_visible("Paused")
+  tab.click(css(".stage"))
+  expect tab.texts(css(".count")) == ["3"]
+  press_keys(tab, [(6s, "space")])
+  expect final_verdict(tab)[0] == "Closed · 100% traced"
+}
+
 // The Lotus's ring comes 6 s after Begin, and its count-in lasts 2.25 s.
 fn resume_lotus(paused_at: Duration) -> BrowserTab {
   tab = open_game()

@@ -53,3 +53,17 @@ test "eighty changes can all be taken back" {
     expect draft.plan == with_cord(cord)
   }
 }
+
+test "of 1,001 changes, only the last 1,000 can be taken back" {
+  var draft = Draft(composing.first_draft()), undone_changes = 0
+  for change in 0..1001 {
+    draft.change(with_cord(if change % 2 == 0 { 150 } else { 160 }))
+  }
+
+  while draft.can_undo() {
+    draft.undo()
+    undone_changes += 1
+  }
+
+  expect undone_changes == 1000 and draft.plan == with_cord(150)
+}

@@ -380,6 +380,31 @@ test "a duet's draft is fitted to a new form, outlasts a reload, and can be perf
   expect tab.address().ends_with("?figure=sixfold.LPPL.4.190.inward.6.6.PLLP")
 }
 
+test "a form that squeezes out the partner's only loops leaves a solo, until Undo" {
+  tab = open_composer()
+  tab.click("Partner's beat 2: petals")
+  tab.type("Form", "Sixfold")
+  expect tab.stored(:local, "draft") == `"sixfold.LLLP.5.190.outward.6.5"`
+  tab.click("Undo")
+  expect written_in(tab) == "threefold.LLLLLLPP.5.190.outward.3.5.PLPPPPPP"
+  expect tab.stored(:local, "draft") == `"threefold.LLLLLLPP.5.190.outward.3.5.PLPPPPPP"`
+}
+
+test "each slider runs from one limit to the other, and Cord length moves by fives" {
+  set_time_limit(120s)
+  tab = open_composer()
+  for (key, shown) in [("home", "2 120 3 30°"), ("end", "10 200 8 330°")] {
+    for slider in ["Turns a lap", "Cord length", "Partner's petals", "Arms apart"] {
+      tab.press_in(slider, key)
+    }
+
+    expect tab.texts(css(".amount")).join(" ") == shown
+  }
+
+  tab.press_in("Cord length", "left")
+  expect written_in(tab) == "threefold.LLLLLLPP.10.195.outward.8.11"
+}
+
 test "a duet's advice says which poi is or could be left open, and fits its room on a phone" {
   set_time_limit(120s)
   slip = "It leaves no room for a slip. A slip could"

@@ -1,7 +1,7 @@
 import test_tabs { BrowserTab, css, wait }
 import ../playing {
   chosen_cord, color_in, dance_keys, dance_lotus, final_verdict, open_game, stage_color,
-  stars_earned,
+  stars_earned, verdict,
 }
 import ../rules/circle { point_at }
 import ../rules/repertoire { Piece }
@@ -131,7 +131,8 @@ test "a tile draws a take on the cord that was saved with it" {
   expect seen == [[true, false], [false, true]]
 }
 
-fn camellia_keys(late: Duration) -> List<(Duration, Str)> {
+// The Camellia and the Columbine have the same rings for the outer poi.
+fn outer_keys(late: Duration = 0s) -> List<(Duration, Str)> {
   rings = [3s, 5500ms, 7s, 9500ms, 11s, 13500ms, 15s, 17500ms, 19s]
   rings.map(ring => (ring + late, "space"))
 }
@@ -153,17 +154,17 @@ test "the Camellia's tile shows its best take, on the cord that it was danced wi
   tab = open_game("/?figure=camellia")
   stars = css("#piece-camellia .is-won")
   tab.click("Short")
-  dance_keys(tab, camellia_keys(200ms))
+  dance_keys(tab, outer_keys(late: 200ms))
   expect final_verdict(tab)[0] == "Closed · 76% traced" and stars_earned(tab) == 1
   tab.reload()
   expect chosen_cord(tab) == ["Usual"] and tab.count(stars) == 1 and camellia_cords(tab) == [120]
 
-  dance_keys(tab, camellia_keys(0s))
+  dance_keys(tab, outer_keys())
   expect final_verdict(tab)[0] == "Closed · 100% traced"
   expect tab.count(stars) == 3 and camellia_cords(tab) == [180]
   album = tab.stored(:local, "album")
   tab.click("Long")
-  dance_keys(tab, camellia_keys(0s))
+  dance_keys(tab, outer_keys())
   expect final_verdict(tab)[0] == "Closed · 100% traced" and tab.stored(:local, "album") == album
   expect tab.count(stars) == 3 and camellia_cords(tab) == [180]
 }
@@ -186,4 +187,20 @@ test "a dance on a refused cord is kept on the one that it had" {
   wait(3s)
   expect tab.count(css("#piece-dragonfly .is-won")) == 3
   expect tab.stored(:local, "album") == `{"presses_by_piece":{"dragonfly":[1050,1800,2850]}}`
+}
+
+test "the last duet on a short cord is saved with both hands and its cord, and leads nowhere" {
+  set_time_limit(120s)
+  tab = open_game()
+  tab.click(css("#piece-columbine"))
+  tab.click("Short")
+  partner_rings = [4s, 5500ms, 8s, 9500ms, 12s, 13500ms, 16s, 17500ms, 20s]
+  dance_keys(tab, (outer_keys() + partner_rings.map(ring => (ring, "f"))).sorted_by(key => key.0))
+  wait(3s)
+  expect verdict(tab)[0] == "Closed · 100% traced" and stars_earned(tab) == 3
+  expect tab.texts(css(".controls .grand")) == ["Try again"]
+  expect tab.stored(:local, "album")
+    == `{"presses_by_piece":{"columbine":[540,1440,1980,2880,3420,4320,4860,5760,6300]},`
+      + `"partner_presses_by_piece":{"columbine":[900,1440,2340,2880,3780,4320,5220,5760,6660]},`
+      + `"cords_by_piece":{"columbine":120}}`
 }

@@ -1,5 +1,5 @@
 import test_tabs { BrowserTab, TestColor, css, open_blank_tab, wait }
-import ../playing { dance_lotus, open_game, save, stage_color, verdict }
+import ../playing { dance_keys, dance_lotus, open_game, save, stage_color, stars_earned, verdict }
 
 with test_tabs
 
@@ -62,6 +62,21 @@ test "a composed figure is scored, but lights no piece of the repertoire" {
   tab = open_game("/?figure=single.LLLLLPPPPPPP.6.120.inward.5.6")
   dance_lotus(tab)
   expect verdict(tab)[0] == "Closed · 100% traced" and tab.count(css("nav .is-won")) == 0
+}
+
+test "a link whose partner is all loops is a duet, though the partner has no ring" {
+  set_time_limit(120s)
+  tab = open_game("/?figure=single.LLLLLPPPPPPP.6.180.inward.5.6.LLLLLLLLLLLL")
+  expect tab.texts(css("hgroup")) == ["Wildflower 1 reversal in 12 beats"]
+  expect tab.count(css(".timeline")) == 2
+  expect tab.count(css(".hand-lead .cue")) == 1 and tab.count(css(".hand-partner .cue")) == 0
+  dance_keys(tab, [(6s, "space")])
+  expect tab.is_visible("Reverse partner") and tab.is_visible("Reverse outer")
+  wait(7s)
+  expect verdict(tab)[0] == "Closed · 100% traced" and stars_earned(tab) == 3
+  expect tab.stored(:local, "album") is none
+  save(tab)
+  expect tab.downloads()[0].name == "Wildflower.png"
 }
 
 test "after a link is refused, Copy link gives the Lotus, and doesn't pass the bad one on" {

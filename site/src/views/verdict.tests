@@ -12,11 +12,18 @@ test "an exact press earns three stars" {
   expect stars_earned(tab) == 3
 }
 
-test "a press that's a quarter of a second late earns two" {
+test "a press that's a quarter of a second late earns two stars" {
   tab = open_game()
   dance_lotus(tab, late: 250ms)
   expect verdict(tab) == ["Closed · 92% traced", "The next star is at 98%."]
   expect stars_earned(tab) == 2
+}
+
+test "a press that's 350 ms late earns one star, which is enough to lead on" {
+  tab = open_game()
+  dance_lotus(tab, late: 350ms)
+  expect verdict(tab) == ["Closed · 88% traced", "The next star is at 90%."]
+  expect stars_earned(tab) == 1 and tab.is_visible("Next: Water Lily")
 }
 
 test "a last, late press doesn't dismiss the picture, but a later one tries again" {
