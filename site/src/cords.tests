@@ -20,7 +20,7 @@ fn starts_on(tab: BrowserTab, plan: Routine, length: Int) -> Bool {
   tab.resize(800, 1400)
   tab.press("r")
   wait(300ms)
-  start = plan.opening().lead
+  start = plan.opening().outer
   light = start.hand() + point_at(start.step, length)
   has_light_at(tab, light.x, light.y)
 }

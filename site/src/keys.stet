@@ -24,7 +24,7 @@ pub fn press(event: KeyEvent) {
   chosen = @listener.press(as_listed(event), offered) else return
   if event.repeat { return }
   match chosen {
-    :reverse => game.reverse(:lead, event.time_stamp)
+    :reverse => game.reverse(:outer, event.time_stamp)
     :reverse_partner => game.reverse(:partner, event.time_stamp)
     :pause => game.pause_at(event.time_stamp)
     :start_over => game.begin()

@@ -88,7 +88,7 @@ test "in a duet's count-in, only the poi whose ring is waiting is reversed" {
   tab.click("Resume")
   press_keys(tab, [(1400ms, "space"), (1400ms, "f")])
   expect tab.texts(css(".remark.hand-partner")) == ["exact"]
-  expect tab.count(css(".hand-lead .press")) == 1
+  expect tab.count(css(".hand-outer .press")) == 1
   press_keys(tab, [(3010ms - 1400ms, "f")])
   expect final_verdict(tab)[0] == "Closed · 100% traced" and stars_earned(tab) == 3
 }

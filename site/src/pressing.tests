@@ -39,7 +39,7 @@ test "with Shift held, Space reverses once, and doesn't press the button in focu
 
 // Counts the partner's presses on the timeline, and then the outer poi's.
 fn presses_shown(tab: BrowserTab) -> (Int, Int) {
-  (tab.count(css(".hand-partner .press")), tab.count(css(".hand-lead .press")))
+  (tab.count(css(".hand-partner .press")), tab.count(css(".hand-outer .press")))
 }
 
 fn tap_stage(tab: BrowserTab, x: F64) {

@@ -72,7 +72,7 @@ EFFECT = """
 async function effect(key, details) {
   const count = selector => document.querySelectorAll(selector).length;
   const state = () => ({
-    Space: count(".hand-lead .press"),
+    Space: count(".hand-outer .press"),
     F: count(".hand-partner .press"),
     R: count(".count"),
     M: document.querySelector("header button").ariaLabel,

@@ -11,8 +11,8 @@ import ./trail { Stroke }
 const steps_per_ray = 30
 const rays_per_glow = 2
 
-// The partner is dimmer, so that the eye stays on the lead. A duet gives it a stronger line, but no
-// more haze, which would burn out the middle of the flower.
+// The partner is dimmer, so that the eye stays on the outer poi. A duet gives the partner a
+// stronger line, but no more haze, which would burn out the middle of the flower.
 const partner_brightness = 0.5
 const duet_line = 0.8
 
@@ -46,8 +46,8 @@ pub fn Film.expose(edit self, poses: [Pose]) {
 
   @brush.blend(:lighter)
   for tick in @exposed_to + 1..poses.size {
-    (lead, partner) = (poses[tick].lead, poses[tick].partner)
-    @add_haze(lead, tick, @colors.hue_of(:lead, lead.spin), 1.0)
+    (outer, partner) = (poses[tick].outer, poses[tick].partner)
+    @add_haze(outer, tick, @colors.hue_of(:outer, outer.spin), 1.0)
     @add_haze(partner, tick, @colors.hue_of(:partner, partner.spin), partner_brightness)
   }
 
@@ -58,8 +58,8 @@ pub fn Film.expose(edit self, poses: [Pose]) {
     @add_line(stroke, @colors.hue_of(:partner, stroke.spin), @partner_line)
   }
 
-  for stroke in trail.strokes(fresh, :lead) {
-    @add_line(stroke, @colors.hue_of(:lead, stroke.spin), 1.0)
+  for stroke in trail.strokes(fresh, :outer) {
+    @add_line(stroke, @colors.hue_of(:outer, stroke.spin), 1.0)
   }
 
   @exposed_to = poses.size - 1

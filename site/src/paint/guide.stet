@@ -11,7 +11,7 @@ import ./trail
 // A ring takes this many beats to close.
 const warning_beats = 2.0
 
-// The lead's rings are circles, and the partner's are diamonds, which reach further at their tips.
+// The outer poi's rings are circles. The partner's are diamonds, which reach further at their tips.
 const corner_radius = 17.0
 const diamond_tip = 4.0
 const ring_width = 3.0
@@ -58,7 +58,7 @@ pub fn draw_cues(brush: Brush, target: Figure, hand: Hand, colors: Palette, tick
 
 fn draw_ring(brush: Brush, hand: Hand, corner: Point, radius: F64, width: F64, ink: Str) {
   match hand {
-    :lead => brush.ring(corner, radius, width, ink)
+    :outer => brush.ring(corner, radius, width, ink)
     :partner => brush.diamond(corner, radius + diamond_tip, width, ink)
   }
 }
@@ -70,7 +70,7 @@ fn is_next_visit(target: Figure, hand: Hand, tick: Int, cue: Int) -> Bool {
   touching = corner_radius
     + ring_width
     + light_radius
-    + if hand == :lead { 0.0 } else { diamond_tip }
+    + if hand == :outer { 0.0 } else { diamond_tip }
   for before in tick..cue - target.plan.form.ticks_per_beat() / 2 {
     if (target.poses[before].poi(hand).light() - corner).length() < touching { return false }
   }
@@ -82,7 +82,7 @@ fn is_next_visit(target: Figure, hand: Hand, tick: Int, cue: Int) -> Bool {
 pub fn draw_flaw(brush: Brush, poses: [Pose]) {
   (first, last) = (poses[0], poses[poses.size - 1])
   if last.is_tangled() {
-    for poi in [last.lead, last.partner] { mark(brush, poi.hand(), poi.light()) }
+    for poi in [last.outer, last.partner] { mark(brush, poi.hand(), poi.light()) }
   } else {
     brush.pen.set_line_dash([2.0, 16.0])
     for end in last.open_ends(first) {

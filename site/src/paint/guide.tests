@@ -42,13 +42,13 @@ fn distance_to_corner(target: Figure, hand: Hand, tick: Int, cue: Int) -> F64 {
 
 // A light is drawn out to 14 from its middle, a circle to 18.5 and a diamond to 22.5.
 fn touches_ring(target: Figure, hand: Hand, tick: Int, cue: Int) -> Bool {
-  distance_to_corner(target, hand, tick, cue) <= if hand == :lead { 32.5 } else { 36.5 }
+  distance_to_corner(target, hand, tick, cue) <= if hand == :outer { 32.5 } else { 36.5 }
 }
 
 test "the Lotus has no white ring up as its light brushes past the corner, long before the cue" {
   target = Piece.lotus.figure()
-  expect touches_ring(target.value, :lead, 710, 1500)
-  expect not is_next_visit(target.value, :lead, 710, 1500)
+  expect touches_ring(target.value, :outer, 710, 1500)
+  expect not is_next_visit(target.value, :outer, 710, 1500)
 }
 
 fn expect_honest_rings(target: Figure, hand: Hand) {
@@ -76,16 +76,16 @@ test "on a short or a long cord, a piece's light only touches its ring when a pr
   set_time_limit(120s)
   (choice, piece) = (each(Cord.short, Cord.long), each(Piece.all))
   target = choice.fitted_to(piece.figure())
-  expect_honest_rings(target.value, :lead)
+  expect_honest_rings(target.value, :outer)
   if (choice, piece) != (Cord.short, Piece.jasmine) {
-    _ = expect_timely_rings(target.value, :lead)
+    _ = expect_timely_rings(target.value, :outer)
     return
   }
 
   // This light creeps up on its first corner, so the ring has to wait until half a beat before.
-  expect touches_ring(target.value, :lead, 269, 360)
-  expect not is_next_visit(target.value, :lead, 269, 360)
-  expect is_next_visit(target.value, :lead, 270, 360)
+  expect touches_ring(target.value, :outer, 269, 360)
+  expect not is_next_visit(target.value, :outer, 269, 360)
+  expect is_next_visit(target.value, :outer, 270, 360)
 }
 
 test "a composed figure's light only touches its ring when a press would count" (
@@ -96,7 +96,7 @@ test "a composed figure's light only touches its ring when a press would count" 
 ) {
   phrase = List.filled_by(form.phrase_beats, beat => spins[beat])
 
-  // The partner doesn't change the rings, and opposite the lead it can't tangle.
+  // The partner doesn't change the rings, and opposite the outer poi it can't tangle.
   plan = Routine {
     form,
     phrase,
@@ -108,9 +108,9 @@ test "a composed figure's light only touches its ring when a press would count" 
     partner_phrase: form.all_petals(),
   }
 
-  for turns in composing.closing_turns(plan, :lead) {
+  for turns in composing.closing_turns(plan, :outer) {
     target = Figure.check(Routine { ..plan, turns }) catch :could_be_open(_) { continue }
-    expect_honest_rings(target, :lead)
+    expect_honest_rings(target, :outer)
   }
 }
 

@@ -1,5 +1,5 @@
-// The colors of the lights. The lead's loops are always golden, and each form has its own for the
-// rest.
+// The colors of the lights. The outer poi's loops are always golden, and each form has its own for
+// the rest.
 import ../rules/poi { Spin }
 import ../rules/pose { Hand }
 import ../rules/routine { Form }
@@ -17,7 +17,7 @@ pub table of(form: Form) -> Palette {
 }
 
 pub fn Palette.hue_of(self, hand: Hand, spin: Spin) -> Int {
-  (loops, petals) = if hand == :lead { (@loops, @petals) } else { (@partner_loops, @partner) }
+  (loops, petals) = if hand == :outer { (@loops, @petals) } else { (@partner_loops, @partner) }
   if spin == :loops { loops } else { petals }
 }
 

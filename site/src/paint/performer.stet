@@ -43,7 +43,7 @@ fn draw_silhouette(brush: Brush, pose: Pose, edge: F64, ink: Str) {
     brush.pen.stroke(shape)
   }
 
-  draw_arm(brush, shoulder_x, pose.lead.hand(), edge, ink)
+  draw_arm(brush, shoulder_x, pose.outer.hand(), edge, ink)
   draw_arm(brush, -shoulder_x, pose.partner.hand(), edge, ink)
 }
 
@@ -80,7 +80,7 @@ pub fn draw_poi(brush: Brush, pose: Pose, colors: Palette, is_duet: Bool) {
     brush.diamond(pose.partner.light(), light_radius - 2.0, 4.0, color(partner_hue, lightness: 85))
   }
 
-  draw_light(brush, pose.lead, colors.hue_of(:lead, pose.lead.spin), 1.0)
+  draw_light(brush, pose.outer, colors.hue_of(:outer, pose.outer.spin), 1.0)
 }
 
 fn draw_light(brush: Brush, poi: Poi, hue: Int, size: F64) {

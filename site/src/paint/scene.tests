@@ -50,8 +50,8 @@ test "the count-in shows both lights at their starts, and a ring then comes on t
   tab.click("Begin")
   wait(500ms)
 
-  // The lead's arm is at 105° with its cord at 270°, and the partner's at 225° with its cord at
-  // 180°.
+  // The outer poi's arm is at 105° with its cord at 270°, and the partner's at 225° with its cord
+  // at 180°.
   expect is_lit(tab, 71.0, 67.0) and is_lit(tab, -99.0, 224.0)
 
   // The corner mirrors the start, and its ring is 17 out from it. That waits until the light has
@@ -91,7 +91,7 @@ test "the picture's trail has no gap at a reversal, or between frames" {
 
   // The haze would fill a short gap with color, but only the trail's core is this pale.
   for pose in Piece.lotus.figure().poses[1495..1550] {
-    light = pose.lead.light()
+    light = pose.outer.light()
     seen = stage_color(tab, light.x, light.y)
     expect min(seen.g, seen.b) > 160
   }

@@ -8,7 +8,7 @@ import ./repertoire { Piece }
 import ./score
 
 pub data Album {
-  // These are the lead's, which are all that a solo has.
+  // These are the outer poi's, which are all that a solo has.
   presses_by_piece: Map<Text, List<Int>> = Map(),
   partner_presses_by_piece: Map<Text, List<Int>> = Map(),
   // A take that isn't here was danced on its piece's own cord.
@@ -45,14 +45,14 @@ pub fn Album.best(self, piece: Piece) -> Take? {
 
 fn Album.presses(self, piece: Piece) -> Presses? {
   Presses {
-    lead: try @presses_by_piece.get(piece.name),
+    outer: try @presses_by_piece.get(piece.name),
     partner: @partner_presses_by_piece.get(piece.name) else [],
   }
 }
 
 fn Album.keep(edit self, piece: Piece, kept: Take) {
   presses = kept.presses
-  @presses_by_piece[piece.name] = presses.lead
+  @presses_by_piece[piece.name] = presses.outer
   if presses.partner.is_empty() {
     _ = @partner_presses_by_piece.swap_remove(piece.name)
   } else {

@@ -5,8 +5,8 @@ import ./stopwatch { Stopwatch }
 test "the album keeps the best take that earned a star" {
   var album = Album {}, kept = List<List<Int>?>()
   for tick in [300, 1600, 1510, 1620] {
-    album.offer(:lotus, replay(Piece.lotus.figure(), Presses { lead: [tick] }))
-    kept.push(album.presses(:lotus)?.lead)
+    album.offer(:lotus, replay(Piece.lotus.figure(), Presses { outer: [tick] }))
+    kept.push(album.presses(:lotus)?.outer)
   }
 
   expect kept == [none, some([1600]), some([1510]), some([1510])]
@@ -15,11 +15,11 @@ test "the album keeps the best take that earned a star" {
 
 test "an equal take doesn't replace the first, and one piece's take leaves another's alone" {
   var album = Album {}
-  album.offer(:lotus, replay(Piece.lotus.figure(), Presses { lead: [1510] }))
-  album.offer(:lily, replay(Piece.lily.figure(), Presses { lead: [900, 2700] }))
-  album.offer(:lotus, replay(Piece.lotus.figure(), Presses { lead: [1500] }))
-  expect album.presses(:lotus) == Presses { lead: [1510] }
-  expect album.presses(:lily) == Presses { lead: [900, 2700] }
+  album.offer(:lotus, replay(Piece.lotus.figure(), Presses { outer: [1510] }))
+  album.offer(:lily, replay(Piece.lily.figure(), Presses { outer: [900, 2700] }))
+  album.offer(:lotus, replay(Piece.lotus.figure(), Presses { outer: [1500] }))
+  expect album.presses(:lotus) == Presses { outer: [1510] }
+  expect album.presses(:lily) == Presses { outer: [900, 2700] }
 }
 
 test "any presses that were saved by hand still replay to an ending" (presses: Presses) {
@@ -70,23 +70,23 @@ test "a saved take replays to the dance that was played" (piece: Piece, cord: Co
 
 test "a take replays with presses on its first tick, twice in one tick, and after a pause" {
   dance = played(:lotus, [
-    :press(:lead), :frames(3, 50), :press(:lead), :press(:lead), :pause, :press(:lead), :resume,
-    :frames(16, 100), :press(:lead),
+    :press(:outer), :frames(3, 50), :press(:outer), :press(:outer), :pause, :press(:outer), :resume,
+    :frames(16, 100), :press(:outer),
   ])
-  expect dance.presses.lead == [0, 90, 90, 150]
+  expect dance.presses.outer == [0, 90, 90, 150]
   expect saved_and_replayed(:lotus, dance) == dance
 }
 
 test "a duet's take keeps both hands' presses, beside a solo's that was saved before duets" {
   var album = json.decode<Album>(`{"presses_by_piece":{"lotus":[1600]}}`)
-  presses = Presses { lead: [900], partner: [1805, 2700] }
+  presses = Presses { outer: [900], partner: [1805, 2700] }
   album.offer(:orchid, replay(Piece.orchid.figure(), presses))
   reread = json.decode<Album>(json.encode(album))
-  expect reread.presses(:orchid) == presses and reread.presses(:lotus) == Presses { lead: [1600] }
+  expect reread.presses(:orchid) == presses and reread.presses(:lotus) == Presses { outer: [1600] }
 }
 
 fn danced_late(piece: Piece, cord: Cord, ticks: Int) -> Performance {
-  presses = Presses { lead: piece.plan().cues(:lead).map(cue => cue + ticks) }
+  presses = Presses { outer: piece.plan().cues(:outer).map(cue => cue + ticks) }
   replay(cord.fitted_to(piece.figure()), presses)
 }
 
@@ -117,7 +117,7 @@ test "a take that was saved before there was a choice of cord is on its piece's 
   var album = json.decode<Album>(`{"presses_by_piece":{"lotus":[1600]}}`)
   album.offer(:camellia, danced_late(:camellia, :short, 0))
   expect album.best(:lotus)?.replayed(:lotus)
-    == replay(Piece.lotus.figure(), Presses { lead: [1600] })
+    == replay(Piece.lotus.figure(), Presses { outer: [1600] })
 }
 
 test "a cord that was saved by hand can't put a piece on one that tangles it" {

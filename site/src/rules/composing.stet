@@ -31,7 +31,7 @@ fn matching_petals(form: Form) -> Int {
 pub fn with_beat_flipped(plan: Routine, hand: Hand, beat: Int) -> Routine {
   var phrase: List<Spin> = plan.phrase_of(hand)
   phrase[beat] = phrase[beat].opposite()
-  if hand == :lead {
+  if hand == :outer {
     Routine { ..plan, phrase }
   } else {
     Routine { ..plan, partner_phrase: phrase }
@@ -41,7 +41,7 @@ pub fn with_beat_flipped(plan: Routine, hand: Hand, beat: Int) -> Routine {
 // The speeds at which this poi's phrase would bring it back to its start.
 pub fn closing_turns(plan: Routine, hand: Hand) -> List<Turns> {
   // The partner draws one more petal than it makes turns, and has eight at most.
-  fastest = if hand == :lead { 10 } else { 7 }
+  fastest = if hand == :outer { 10 } else { 7 }
   var found = List<Turns>()
   for turns in 2..=fastest {
     if wrap(turns * net_ticks(plan, hand) * plan.form.repeats) == 0 { found.push(turns) }
@@ -70,7 +70,7 @@ pub fn invent(seed: Int, is_duet: Bool = false) -> Figure {
   form = Form.all[rng.below(Form.all.size)]
   loop {
     solo = propose(edit rng, form)
-    if not is_worth_dancing(solo, :lead) { continue }
+    if not is_worth_dancing(solo, :outer) { continue }
     plan = if is_duet { propose_partner(edit rng, solo) } else { solo }
     return Figure.check(plan) catch _ { continue }
   }

@@ -7,7 +7,7 @@ test "the speeds that are said to close a phrase are those that do when it's dan
   plan = propose(edit rng, form)
   for turns in 2..=10 {
     poses = Routine { ..plan, turns }.rehearse()
-    expect closing_turns(plan, :lead).has(turns) == poses[poses.size - 1].closes(poses[0])
+    expect closing_turns(plan, :outer).has(turns) == poses[poses.size - 1].closes(poses[0])
   }
 }
 
@@ -27,7 +27,7 @@ test "a figure can be invented in every form, and always has something to press 
   var forms = Set<Form>()
   for seed in 0..40 {
     plan = invent(seed).plan
-    expect not plan.cues(:lead).is_empty() and not plan.is_duet()
+    expect not plan.cues(:outer).is_empty() and not plan.is_duet()
     forms.add(plan.form)
   }
 

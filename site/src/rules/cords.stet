@@ -1,5 +1,5 @@
-// The player's choice of cord for the lead. Another length can tangle a routine, so a figure is
-// checked again on it, and keeps its own cord if it fails.
+// The player's choice of cord for the outer poi. Another length can tangle a routine, so a figure
+// is checked again on it, and keeps its own cord if it fails.
 import ./figure { Figure }
 import ./poi { CordLength }
 import ./pose { Hand }

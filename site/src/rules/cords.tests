@@ -6,12 +6,12 @@ import ./repertoire { Piece }
 import ./score { Score }
 
 fn lengths(usual: Frozen<Figure>) -> List<Int> {
-  Cord.all.map(choice => Int(choice.fitted_to(usual).poses[0].lead.cord))
+  Cord.all.map(choice => Int(choice.fitted_to(usual).poses[0].outer.cord))
 }
 
 test "the Lotus's ring moves with its cord" {
   (choice, x) = each((Cord.short, -131.0), (Cord.usual, -71.0), (Cord.long, -51.0))
-  ring = choice.fitted_to(Piece.lotus.figure()).poses[1500].lead.light()
+  ring = choice.fitted_to(Piece.lotus.figure()).poses[1500].outer.light()
   expect (ring.x.round(), ring.y.round()) == (x, 67.0)
 }
 
@@ -53,7 +53,7 @@ test "on any cord, a piece's usual rings earn three stars, and its partner's pat
 test "a slip that tangles the Camellia on its usual cord is safe on a short one" {
   // A press that's 200 ms late is 72 ticks late.
   usual = Piece.camellia.figure()
-  late = Presses { lead: usual.plan.cues(:lead).map(cue => cue + 72) }
+  late = Presses { outer: usual.plan.cues(:outer).map(cue => cue + 72) }
   expect score.of(replay(usual, late)) == Score { ending: :tangled, percent_traced: 7 }
   expect score.of(replay(Cord.short.fitted_to(usual), late))
     == Score { ending: :closed, percent_traced: 76 }

@@ -26,7 +26,7 @@ pub fn drawn_routine(edit rng: Rng) -> Routine {
       partner_phrase: form.all_petals(),
     }
 
-    if composing.closing_turns(plan, :lead).has(plan.turns) { return plan }
+    if composing.closing_turns(plan, :outer).has(plan.turns) { return plan }
   }
 }
 

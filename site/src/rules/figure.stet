@@ -11,23 +11,25 @@ pub type Figure { pub readonly plan: Routine, pub readonly poses: List<Pose> }
   claim @poses[@poses.size - 1].closes(@poses[0])
   claim allows_for_slips(
     @poses,
-    slip.drifts(@plan, :lead, @poses),
+    slip.drifts(@plan, :outer, @poses),
     slip.drifts(@plan, :partner, @poses),
   )
 
 // No slip lasts to the end, and no tangle is found as far as both hands can slip at once.
-spec fn allows_for_slips(poses: [Pose], lead: [Drift], partner: [Drift]) -> Bool {
-  lead.last() == Drift {}
+spec fn allows_for_slips(poses: [Pose], outer: [Drift], partner: [Drift]) -> Bool {
+  outer.last() == Drift {}
     and partner.last() == Drift {}
-    and every tick, perfect in poses { not could_tangle(perfect, lead[tick], partner[tick]) }
+    and every tick, perfect in poses { not could_tangle(perfect, outer[tick], partner[tick]) }
 }
 
 // Says that the search for tangles stepped over none. That rests on measuring the gap, so it's only
 // tested.
 pub spec fn is_searched_fully(target: Figure) -> Bool {
-  lead = slip.drifts(target.plan, :lead, target.poses)
+  outer = slip.drifts(target.plan, :outer, target.poses)
   partner = slip.drifts(target.plan, :partner, target.poses)
-  every tick, perfect in target.poses { slip.is_searched_fully(perfect, lead[tick], partner[tick]) }
+  every tick, perfect in target.poses {
+    slip.is_searched_fully(perfect, outer[tick], partner[tick])
+  }
 }
 
 // A target spins as its phrases say, at every tick.
@@ -38,7 +40,7 @@ pub proof fn keeps_to_its_phrase(target: Figure, hand: Hand, tick: Int) {
 
   // This is written out, so that neither hand could be given the other's phrase unnoticed.
   spec beat = tick / target.plan.form.ticks_per_beat() % target.plan.form.phrase_beats
-  claim target.poses[tick].lead.spin == target.plan.phrase[beat]
+  claim target.poses[tick].outer.spin == target.plan.phrase[beat]
   claim target.poses[tick].partner.spin == target.plan.partner_phrase[beat]
 }
 
@@ -56,7 +58,7 @@ pub fn Figure.check(plan: Routine) -> Figure {
       and every moment in danced { not moment.is_tangled() }
       and allows_for_slips(
         danced,
-        slip.drifts(plan, :lead, danced),
+        slip.drifts(plan, :outer, danced),
         slip.drifts(plan, :partner, danced),
       ))
   claim if succeeds { result.plan == plan }
@@ -66,19 +68,19 @@ pub fn Figure.check(plan: Routine) -> Figure {
   open_ends = poses[poses.size - 1].open_ends(poses[0])
   if not open_ends.is_empty() { fail Flaw.open(open_ends) }
 
-  (lead, partner) = (slip.drifts(plan, :lead, poses), slip.drifts(plan, :partner, poses))
+  (outer, partner) = (slip.drifts(plan, :outer, poses), slip.drifts(plan, :partner, poses))
   for tick, perfect in poses {
-    if could_tangle(perfect, lead[tick], partner[tick]) { fail Flaw.could_tangle(tick) }
+    if could_tangle(perfect, outer[tick], partner[tick]) { fail Flaw.could_tangle(tick) }
   }
 
   var unsettled = List<Hand>()
-  if lead.last() != Drift {} { unsettled.push(:lead) }
+  if outer.last() != Drift {} { unsettled.push(:outer) }
   if partner.last() != Drift {} { unsettled.push(:partner) }
   if not unsettled.is_empty() { fail Flaw.could_be_open(unsettled) }
   Figure { plan, poses }
 }
 
 // With no drift there's only the perfect pose, which has been checked already.
-fn could_tangle(perfect: Pose, lead: Drift, partner: Drift) -> Bool {
-  (lead != Drift {} or partner != Drift {}) and perfect.tangles_within(lead, partner)
+fn could_tangle(perfect: Pose, outer: Drift, partner: Drift) -> Bool {
+  (outer != Drift {} or partner != Drift {}) and perfect.tangles_within(outer, partner)
 }

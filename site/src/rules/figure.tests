@@ -21,11 +21,11 @@ test "a near miss is refused, though the cords never cross" {
 test "a routine that leaves the poi short of its start is refused" {
   // There are two more beats of petals than of loops, each of 300 ticks of 5 steps.
   expect linked("single.LLLLLPPPPPPP.5.170.inward.5.6") fails Flaw.open([
-    OpenEnd { hand: :lead, steps: 600 },
+    OpenEnd { hand: :outer, steps: 600 },
   ])
 }
 
-test "a duet is refused if its partner is left open, whether or not the lead is" {
+test "a duet is refused if its partner is left open, whether or not the outer poi is" {
   expect linked("single.LLLPPPPPPLLL.4.190.inward.5.7.PPLLLLLLPPPP") succeeds
 
   // The partner has two more beats of petals than of loops, each of 300 ticks of 4 steps.
@@ -33,7 +33,7 @@ test "a duet is refused if its partner is left open, whether or not the lead is"
     OpenEnd { hand: :partner, steps: 1200 },
   ])
   expect linked("single.LLLLLPPPPPPP.5.170.inward.5.6.PPLLLLLPPPPP") fails Flaw.open([
-    OpenEnd { hand: :lead, steps: 600 },
+    OpenEnd { hand: :outer, steps: 600 },
     OpenEnd { hand: :partner, steps: 1200 },
   ])
 }
@@ -41,10 +41,10 @@ test "a duet is refused if its partner is left open, whether or not the lead is"
 test "a routine is refused if a slip could tangle it or leave it open" {
   // Tick 451 is the first of beat 4.
   expect linked("fourfold.PPPLPL.9.170.outward.4.3") fails Flaw.could_tangle(451..=600)
-  expect linked("sixfold.PPPL.2.175.inward.5.5") fails Flaw.could_be_open([:lead])
+  expect linked("sixfold.PPPL.2.175.inward.5.5") fails Flaw.could_be_open([:outer])
 
   // Only a mix of early and late presses leaves this one open.
-  expect linked("twofold.PLLLLLLPLPLL.2.120.outward.5.8") fails Flaw.could_be_open([:lead])
+  expect linked("twofold.PLLLLLLPLPLL.2.120.outward.5.8") fails Flaw.could_be_open([:outer])
 }
 
 test "a duet needs room for slips in both hands at once" {
@@ -52,7 +52,7 @@ test "a duet needs room for slips in both hands at once" {
   expect linked("fourfold.PLLLLL.3.200.inward.4.3.PPPPPL") fails Flaw.could_tangle(2701..=2850)
   expect linked("fourfold.PLLLLL.3.200.inward.4.6.PPPPPL") succeeds
   expect linked("sixfold.LLPP.4.160.outward.3.3.LPPL") fails Flaw.could_be_open([:partner])
-  expect linked("sixfold.LPPL.2.160.outward.3.6.LPPL") fails Flaw.could_be_open([:lead, :partner])
+  expect linked("sixfold.LPPL.2.160.outward.3.6.LPPL") fails Flaw.could_be_open([:outer, :partner])
 }
 
 test "a routine with room for a slip is accepted" {
@@ -67,10 +67,10 @@ test "a routine with room for a slip is accepted" {
 
 // Dances with one press for each cue, each this many ticks late.
 fn ending_with(target: Figure, slips: [Int]) -> Ending? {
-  var presses = target.plan.cues(:lead)
+  var presses = target.plan.cues(:outer)
   for i, edit tick in presses { tick += slips[i] }
-  dance = replay(Frozen.of(target), Presses { lead: presses })
-  expect score.judge_presses(dance, :lead).all(press => press.timing == :exact)
+  dance = replay(Frozen.of(target), Presses { outer: presses })
+  expect score.judge_presses(dance, :outer).all(press => press.timing == :exact)
   dance.ending()
 }
 
@@ -93,7 +93,7 @@ test "on any figure, one exact press for each cue closes it" (seed: u32) {
     most = 100 / plan.turns
     for _ in 0..4 {
       // Most of these slips are as large as an exact press allows.
-      slips = plan.cues(:lead).map(_ => (rng.below(6 * most + 1) - 3 * most).clamp(-most, most))
+      slips = plan.cues(:outer).map(_ => (rng.below(6 * most + 1) - 3 * most).clamp(-most, most))
       written = notation.write(plan)
       expect (written, ending_with(target, slips)) == (written, some(Ending.closed))
     }
@@ -107,8 +107,8 @@ test "on any duet, one exact press for each cue of each hand closes it" (seed: u
     plan = drawn_duet(edit rng)
     target = Frozen.of(Figure.check(plan) catch _ { continue })
     for _ in 0..3 {
-      lead = exact_presses(edit rng, plan, :lead)
-      dance = replay(target, Presses { lead, partner: exact_presses(edit rng, plan, :partner) })
+      outer = exact_presses(edit rng, plan, :outer)
+      dance = replay(target, Presses { outer, partner: exact_presses(edit rng, plan, :partner) })
       for hand in Hand.all {
         expect score.judge_presses(dance, hand).all(press => press.timing == :exact)
       }

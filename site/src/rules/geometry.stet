@@ -44,19 +44,20 @@ fn is_same_side(first: Point, second: Point) -> Bool {
 
 // Tangles are only looked for at whole ticks. That misses no crossing, since a place on one cord
 // that's clear of a place on the other is still on the same side of it a tick later.
-pub proof fn cords_cannot_pass(before: Pose, after: Pose, on_lead: F64, on_partner: F64) {
-  spec apart = bead(before.lead, on_lead) - bead(before.partner, on_partner)
+pub proof fn cords_cannot_pass(before: Pose, after: Pose, on_outer: F64, on_partner: F64) {
+  spec apart = bead(before.outer, on_outer) - bead(before.partner, on_partner)
 
-  require 0.0 <= on_lead <= F64(before.lead.cord) and 0.0 <= on_partner <= F64(before.partner.cord)
+  require 0.0 <= on_outer <= F64(before.outer.cord)
+    and 0.0 <= on_partner <= F64(before.partner.cord)
   require follows(before, after) and apart.length() >= clearance
 
-  claim is_same_side(apart, bead(after.lead, on_lead) - bead(after.partner, on_partner))
+  claim is_same_side(apart, bead(after.outer, on_outer) - bead(after.partner, on_partner))
 
-  bead_moves_little(before.lead, after.lead, on_lead)
+  bead_moves_little(before.outer, after.outer, on_outer)
   bead_moves_little(before.partner, after.partner, on_partner)
   gap_outlasts_two_strides(
-    bead(before.lead, on_lead),
-    bead(after.lead, on_lead),
+    bead(before.outer, on_outer),
+    bead(after.outer, on_outer),
     bead(before.partner, on_partner),
     bead(after.partner, on_partner),
   )

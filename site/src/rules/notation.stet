@@ -6,8 +6,8 @@ import ./poi { CordLength, Spin, Turns }
 import ./routine { Facing, Form, Hours, PetalCount, Routine }
 
 pub fn write(plan: Routine) -> Text {
-  lead = "{plan.form.name}.{write_phrase(plan.phrase)}.{plan.turns}.{plan.cord}.{plan.facing.name}"
-  solo = "{lead}.{plan.partner_petals}.{plan.partner_ahead}"
+  solo = "{plan.form.name}.{write_phrase(plan.phrase)}.{plan.turns}.{plan.cord}.{plan.facing.name}"
+    + ".{plan.partner_petals}.{plan.partner_ahead}"
   if plan.is_duet() { "{solo}.{write_phrase(plan.partner_phrase)}" } else { solo }
 }
 

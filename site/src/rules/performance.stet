@@ -10,14 +10,14 @@ part proofs/performance
 pub type Ending = closed | open | tangled
 
 // The ticks at which each poi is reversed. Within a tick, it doesn't matter which comes first.
-pub data Presses { lead: List<Int> = [], partner: List<Int> = [] }
+pub data Presses { outer: List<Int> = [], partner: List<Int> = [] }
 
 pub fn Presses.ticks(self, hand: Hand) -> [Int] {
-  if hand == :lead { @lead } else { @partner }
+  if hand == :outer { @outer } else { @partner }
 }
 
 pub fn on_cue(plan: Routine) -> Presses {
-  Presses { lead: plan.cues(:lead), partner: plan.cues(:partner) }
+  Presses { outer: plan.cues(:outer), partner: plan.cues(:partner) }
 }
 
 pub type Performance {
@@ -33,14 +33,14 @@ pub type Performance {
   claim every tick in 0..@poses.size - 1 { not @poses[tick].is_tangled() }
   // The presses are in order, and none was made once the dance had ended.
   claim is_take(@target.plan, @presses)
-  claim were_in_time(@target.value, @presses.lead, @poses)
+  claim were_in_time(@target.value, @presses.outer, @poses)
   claim were_in_time(@target.value, @presses.partner, @poses)
   // Nothing but its own presses shapes a poi's path.
-  claim is_shaped_by(@target.value, :lead, @presses.lead, @poses)
+  claim is_shaped_by(@target.value, :outer, @presses.outer, @poses)
   claim is_shaped_by(@target.value, :partner, @presses.partner, @poses)
 
 spec fn is_take(plan: Routine, presses: Presses) -> Bool {
-  is_in_order(presses.lead)
+  is_in_order(presses.outer)
     and is_in_order(presses.partner)
     and (plan.is_duet() or presses.partner.is_empty())
 }
@@ -130,7 +130,8 @@ pub fn Performance.advance_to(edit self, tick: Int) {
   claim @tick() <= max(tick, old @tick())
 
   // Only a press changes a spin.
-  claim @now().lead.spin == old @now().lead.spin and @now().partner.spin == old @now().partner.spin
+  claim @now().outer.spin == old @now().outer.spin
+    and @now().partner.spin == old @now().partner.spin
 
   while @tick() < tick and @ending() is none { @poses.push(@now().advanced()) }
 }
@@ -160,7 +161,7 @@ pub fn Performance.reverse(edit self, hand: Hand) {
   tick = @tick()
   proof owes_little(self, hand, tick)
   @poses[tick] = @now().holding(hand, @now().poi(hand).reversed(tick - @nearest_beat_tick(tick)))
-  if hand == :lead { @presses.lead.push(tick) } else { @presses.partner.push(tick) }
+  if hand == :outer { @presses.outer.push(tick) } else { @presses.partner.push(tick) }
   proof press_is_obeyed(@target.value, hand, (old @presses).ticks(hand), old @poses, @poses)
   proof path_is_kept(@target.value, hand.other(), @presses.ticks(hand.other()), old @poses, @poses)
 }
@@ -175,28 +176,28 @@ pub fn replay(target: Frozen<Figure>, presses: Presses) -> Performance {
   claim result.target == target and result.ending() is not none
   claim if is_take(target.plan, presses) { has_made(result, presses) }
 
-  (lead, partner) = (presses.lead, presses.partner)
-  var dance = Performance(target), leads_done = 0, partners_done = 0
-  for done in 0..lead.size + partner.size {
-    invariant leads_done + partners_done == done
-    invariant 0 <= leads_done <= lead.size and 0 <= partners_done <= partner.size
+  (outer, partner) = (presses.outer, presses.partner)
+  var dance = Performance(target), outer_done = 0, partner_done = 0
+  for done in 0..outer.size + partner.size {
+    invariant outer_done + partner_done == done
+    invariant 0 <= outer_done <= outer.size and 0 <= partner_done <= partner.size
     invariant if is_take(target.plan, presses) {
       has_made(dance, presses)
         and (dance.ending() is not none
-          or (dance.presses.lead.size == leads_done
-            and dance.presses.partner.size == partners_done))
+          or (dance.presses.outer.size == outer_done
+            and dance.presses.partner.size == partner_done))
     }
 
-    is_lead_next = partners_done == partner.size
-      or (leads_done < lead.size and lead[leads_done] <= partner[partners_done])
-    if is_lead_next {
-      dance.advance_to(lead[leads_done])
-      dance.reverse(:lead)
-      leads_done += 1
+    is_outer_next = partner_done == partner.size
+      or (outer_done < outer.size and outer[outer_done] <= partner[partner_done])
+    if is_outer_next {
+      dance.advance_to(outer[outer_done])
+      dance.reverse(:outer)
+      outer_done += 1
     } else {
-      dance.advance_to(partner[partners_done])
+      dance.advance_to(partner[partner_done])
       dance.reverse(:partner)
-      partners_done += 1
+      partner_done += 1
     }
   }
 
@@ -206,7 +207,7 @@ pub fn replay(target: Frozen<Figure>, presses: Presses) -> Performance {
 
 // The dance has all of these presses that come before its present, and no others.
 spec fn has_made(dance: Performance, presses: Presses) -> Bool {
-  is_cut_off(presses.lead, dance.presses.lead, dance.tick())
+  is_cut_off(presses.outer, dance.presses.outer, dance.tick())
     and is_cut_off(presses.partner, dance.presses.partner, dance.tick())
 }
 
@@ -272,6 +273,6 @@ pub proof fn exact_presses_close_the_target(target: Frozen<Figure>, presses: Pre
 }
 
 spec fn is_faultless(plan: Routine, presses: Presses) -> Bool {
-  slip.is_faultless(plan, :lead, presses.lead)
+  slip.is_faultless(plan, :outer, presses.outer)
     and slip.is_faultless(plan, :partner, presses.partner)
 }

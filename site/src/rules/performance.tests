@@ -21,7 +21,7 @@ test "a linked figure can be danced with a cue on every beat, or with none" {
     each(("fivefold.LPLPLPLP.10.120.inward.8.6", 39), ("sixfold.PPPP.2.120.outward.3.6", 0))
   target = linked(written)
   dance = replay(target, on_cue(target.plan))
-  expect dance.presses.lead.size == cues
+  expect dance.presses.outer.size == cues
     and dance.poses == target.poses
     and dance.ending() == :closed
 }
@@ -33,7 +33,7 @@ test "every piece still closes with each press a quarter of a beat out" {
     target = piece.figure()
     slip = target.plan.form.ticks_per_beat() / 4
     var presses = on_cue(target.plan)
-    for i, edit tick in presses.lead {
+    for i, edit tick in presses.outer {
       tick += slip * (if i % 2 == 0 { even_side } else { odd_side })
     }
 
@@ -47,12 +47,12 @@ test "every piece still closes with each press a quarter of a beat out" {
 
 test "a press on the wrong beat can leave the figure open" {
   // One beat of loops and 23 of petals leave the poi a quarter turn from its start.
-  expect replay(Piece.dogwood.figure(), Presses { lead: [150] }).ending() == :open
+  expect replay(Piece.dogwood.figure(), Presses { outer: [150] }).ending() == :open
 }
 
 test "a tangle stops the dance, and later presses do nothing" {
-  dance = replay(Piece.dahlia.figure(), Presses { lead: [7000, 7100] })
-  expect dance.ending() == :tangled and dance.tick() < 7000 and dance.presses.lead.is_empty()
+  dance = replay(Piece.dahlia.figure(), Presses { outer: [7000, 7100] })
+  expect dance.ending() == :tangled and dance.tick() < 7000 and dance.presses.outer.is_empty()
 }
 
 test "however the player presses, a light moves under 8 units a tick on a taut cord" (
@@ -61,13 +61,13 @@ test "however the player presses, a light moves under 8 units a tick on a taut c
   var dance = Performance(Piece.frost.figure())
   for gap in gaps {
     dance.advance_to(dance.tick() + gap)
-    dance.reverse(:lead)
+    dance.reverse(:outer)
   }
 
   for tick in 1..dance.poses.size {
-    lead = dance.poses[tick].lead
-    expect (lead.light() - dance.poses[tick - 1].lead.light()).length() < 8.0
-    expect (lead.light() - lead.hand()).length().is_near(180.0, 1e-9)
+    outer = dance.poses[tick].outer
+    expect (outer.light() - dance.poses[tick - 1].outer.light()).length() < 8.0
+    expect (outer.light() - outer.hand()).length().is_near(180.0, 1e-9)
   }
 }
 
@@ -92,11 +92,11 @@ test "in a duet, each poi goes just where it would with only its own presses" (
 
   dance.advance_to(7200)
   expect replay(target, dance.presses) == dance
-  lead_alone = replay(target, Presses { lead: dance.presses.lead })
+  outer_alone = replay(target, Presses { outer: dance.presses.outer })
   partner_alone = replay(target, Presses { partner: dance.presses.partner })
   for tick in 1..=7200 {
     (before, now) = (dance.poses[tick - 1].partner, dance.poses[tick].partner)
-    expect dance.poses[tick].lead == lead_alone.poses[tick].lead
+    expect dance.poses[tick].outer == outer_alone.poses[tick].outer
     expect now == partner_alone.poses[tick].partner
     expect (now.light() - before.light()).length() < 1.0 and now.cord == 125
   }
@@ -104,6 +104,6 @@ test "in a duet, each poi goes just where it would with only its own presses" (
 
 test "in a solo, a press for the partner does nothing" {
   target = Piece.lotus.figure()
-  expect replay(target, Presses { lead: [1500], partner: [0, 700, 1500] })
-    == replay(target, Presses { lead: [1500] })
+  expect replay(target, Presses { outer: [1500], partner: [0, 700, 1500] })
+    == replay(target, Presses { outer: [1500] })
 }

@@ -6,42 +6,42 @@ import ./poi { Poi }
 // through each other unseen: see `cords_cannot_pass` in geometry.stet.
 pub const clearance = 22.0
 
-// The performer has a poi in each hand. The lead is the outer one.
+// The performer has a poi in each hand.
 pub table Hand | noun: Str {
-  lead         | "outer poi"
+  outer        | "outer poi"
   partner      | "partner"
 }
 
 pub fn Hand.other(self) -> Hand {
-  if self == :lead { :partner } else { :lead }
+  if self == :outer { :partner } else { :outer }
 }
 
-pub data Pose { lead: Poi, partner: Poi }
+pub data Pose { outer: Poi, partner: Poi }
 
 pub fn Pose.poi(self, hand: Hand) -> Poi {
-  if hand == :lead { @lead } else { @partner }
+  if hand == :outer { @outer } else { @partner }
 }
 
 pub spec fn follows(before: Pose, after: Pose) -> Bool {
-  poi.glides(before.lead, after.lead) and poi.glides(before.partner, after.partner)
+  poi.glides(before.outer, after.outer) and poi.glides(before.partner, after.partner)
 }
 
 pub spec fn is_in_same_place(a: Pose, b: Pose) -> Bool {
-  poi.is_in_same_place(a.lead, b.lead) and poi.is_in_same_place(a.partner, b.partner)
+  poi.is_in_same_place(a.outer, b.outer) and poi.is_in_same_place(a.partner, b.partner)
 }
 
 pub fn Pose.advanced(self) -> Pose {
   claim follows(self, result)
 
-  Pose { lead: @lead.advanced(), partner: @partner.advanced() }
+  Pose { outer: @outer.advanced(), partner: @partner.advanced() }
 }
 
 pub fn Pose.holding(self, hand: Hand, swung: Poi) -> Pose {
-  if hand == :lead { Pose { ..self, lead: swung } } else { Pose { ..self, partner: swung } }
+  if hand == :outer { Pose { ..self, outer: swung } } else { Pose { ..self, partner: swung } }
 }
 
 pub fn Pose.closes(self, start: Pose) -> Bool {
-  @lead.is_back_at(start.lead) and @partner.is_back_at(start.partner)
+  @outer.is_back_at(start.outer) and @partner.is_back_at(start.partner)
 }
 
 // A poi that isn't back where it began, and how many steps its cord is from there.
@@ -96,41 +96,41 @@ const step_radians = 0.00175
 fn Drift.sweep(self, swung: Poi) -> Int { (Int(@high) - @middle()) * swung.cord }
 
 // Whether the cords would tangle with each poi at any step of its drift.
-pub fn Pose.tangles_within(self, lead: Drift, partner: Drift) -> Bool {
+pub fn Pose.tangles_within(self, outer: Drift, partner: Drift) -> Bool {
   // With the hands far enough apart, it doesn't matter where the cords point.
-  least_gap = (@lead.hand() - @partner.hand()).length() - F64(@lead.cord + @partner.cord)
-  if least_gap >= clearance or lead.low > lead.high or partner.low > partner.high { return false }
-  @search(lead, partner)
+  least_gap = (@outer.hand() - @partner.hand()).length() - F64(@outer.cord + @partner.cord)
+  if least_gap >= clearance or outer.low > outer.high or partner.low > partner.high { return false }
+  @search(outer, partner)
 }
 
-fn Pose.search(self, lead: Drift, partner: Drift) -> Bool {
-  proved require lead.low <= lead.high and partner.low <= partner.high
+fn Pose.search(self, outer: Drift, partner: Drift) -> Bool {
+  proved require outer.low <= outer.high and partner.low <= partner.high
 
   claim terminates
 
-  decreases Int(lead.high) - lead.low + partner.high - partner.low
+  decreases Int(outer.high) - outer.low + partner.high - partner.low
 
-  spare = @turned(lead.middle(), partner.middle()).cord_gap() - clearance
+  spare = @turned(outer.middle(), partner.middle()).cord_gap() - clearance
   if spare < 0.0 { return true }
 
   // If the two cords can't close the gap between them, there's no need to look any closer.
-  (lead_sweep, partner_sweep) = (lead.sweep(@lead), partner.sweep(@partner))
-  sweep = lead_sweep + partner_sweep
+  (outer_sweep, partner_sweep) = (outer.sweep(@outer), partner.sweep(@partner))
+  sweep = outer_sweep + partner_sweep
   if sweep == 0 or F64(sweep) * step_radians <= spare { return false }
-  if lead_sweep > partner_sweep {
-    @search(lead.lower_half(), partner) or @search(lead.upper_half(), partner)
+  if outer_sweep > partner_sweep {
+    @search(outer.lower_half(), partner) or @search(outer.upper_half(), partner)
   } else {
-    @search(lead, partner.lower_half()) or @search(lead, partner.upper_half())
+    @search(outer, partner.lower_half()) or @search(outer, partner.upper_half())
   }
 }
 
-pub fn Pose.turned(self, lead_steps: Int, partner_steps: Int) -> Pose {
-  Pose { lead: @lead.turned(lead_steps), partner: @partner.turned(partner_steps) }
+pub fn Pose.turned(self, outer_steps: Int, partner_steps: Int) -> Pose {
+  Pose { outer: @outer.turned(outer_steps), partner: @partner.turned(partner_steps) }
 }
 
 // The shortest distance between the two cords.
 pub fn Pose.cord_gap(self) -> F64 {
-  Cord { hand: @lead.hand(), light: @lead.light() }.gap_to(Cord {
+  Cord { hand: @outer.hand(), light: @outer.light() }.gap_to(Cord {
     hand: @partner.hand(),
     light: @partner.light(),
   })

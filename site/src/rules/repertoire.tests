@@ -1,14 +1,16 @@
 import ./circle { wrap }
 import ./pose { Hand }
 
-fn shared_cues(plan: Routine) -> Int { plan.cues(:lead).count(cue => plan.cues(:partner).has(cue)) }
+fn shared_cues(plan: Routine) -> Int {
+  plan.cues(:outer).count(cue => plan.cues(:partner).has(cue))
+}
 
 test "six duets follow the twelve solos, and each has rings for both hands" {
   expect Piece.all.size == 18 and Piece.dahlia.next() == :orchid and Piece.columbine.next() is none
   for i, piece in Piece.all {
     plan = piece.plan()
     expect plan.is_duet() == (i >= 12) and plan.cues(:partner).is_empty() == (i < 12)
-    expect not plan.cues(:lead).is_empty()
+    expect not plan.cues(:outer).is_empty()
   }
 }
 

@@ -4,7 +4,7 @@ import ./circle { half_turn, steps_per_turn, wrap }
 import ./poi { CordLength, Poi, Spin, Turns }
 import ./pose { Hand, Pose }
 
-const lead_reach = 260
+const outer_reach = 260
 const partner_reach = 140
 const partner_cord = 125
 
@@ -37,17 +37,18 @@ pub fn Form.nearest_beat_tick(self, tick: Size) -> Int {
 
 claim every form: Form { form.ticks_per_beat() * form.beats() == form.ticks() }
 
-// Where the lead poi points as its arm first passes the bottom of the circle.
+// Where the outer poi points as its arm first passes the bottom of the circle.
 pub type Facing = inward | outward
 
 pub type PetalCount = Int where 3 <= it <= 8
 
-// How far the partner's arm is ahead of the lead's, as on a clock. At 6 they're furthest apart.
+// How far the partner's arm is ahead of the outer poi's, as on a clock. At 6 they're furthest
+// apart.
 pub type Hours = Int where 1 <= it <= 11
 
 pub data Routine {
   form: Form,
-  // The lead poi's spin in each beat of the phrase.
+  // The outer poi's spin in each beat of the phrase.
   phrase: List<Spin>,
   turns: Turns,
   cord: CordLength,
@@ -64,19 +65,19 @@ pub fn Routine.is_duet(self) -> Bool { @partner_phrase.has(:loops) }
 
 // Whether the player reverses this poi.
 pub fn Routine.is_played(self, hand: Hand) -> Bool {
-  claim result == (hand == :lead or any spin in @partner_phrase { spin != :petals })
+  claim result == (hand == :outer or any spin in @partner_phrase { spin != :petals })
 
-  hand == :lead or @is_duet()
+  hand == :outer or @is_duet()
 }
 
 pub fn Routine.played_hands(self) -> List<Hand> { Hand.all.filter(hand => @is_played(hand)) }
 
 pub fn Routine.phrase_of(self, hand: Hand) -> [Spin] {
-  if hand == :lead { @phrase } else { @partner_phrase }
+  if hand == :outer { @phrase } else { @partner_phrase }
 }
 
 pub fn Routine.turns_of(self, hand: Hand) -> Turns {
-  if hand == :lead { @turns } else { @partner_petals - 1 }
+  if hand == :outer { @turns } else { @partner_petals - 1 }
 }
 
 pub fn Routine.spin_in(self, hand: Hand, beat: Int) -> Spin {
@@ -119,29 +120,29 @@ pub fn Routine.cues(self, hand: Hand) -> List<Int> {
   cues
 }
 
-// The lead starts so that the middle of its first run of beats is at the bottom, and the partner so
-// that, in a solo, it has a petal at the top. That stands both flowers upright.
+// The outer poi starts so that the middle of its first run of beats is at the bottom, and the
+// partner so that, in a solo, it has a petal at the top. That stands both flowers upright.
 pub fn Routine.opening(self) -> Pose {
-  claim result.lead.cord == @cord and result.lead.turns == @turns and result.lead.owed == 0
+  claim result.outer.cord == @cord and result.outer.turns == @turns and result.outer.owed == 0
   claim result.partner.turns + 1 == @partner_petals and result.partner.owed == 0
-  claim result.lead.spin == @phrase[0] and result.partner.spin == @partner_phrase[0]
-  claim (result.partner.arm_step - result.lead.arm_step).floor_mod(steps_per_turn) * 12
+  claim result.outer.spin == @phrase[0] and result.partner.spin == @partner_phrase[0]
+  claim (result.partner.arm_step - result.outer.arm_step).floor_mod(steps_per_turn) * 12
     == @partner_ahead * steps_per_turn
 
-  spin = @spin_in(:lead, 0)
+  spin = @spin_in(:outer, 0)
   ticks_to_bottom = @middle_of_first_run()
   step_at_bottom = if @facing == :inward { 0 } else { half_turn }
   arm_step = wrap(half_turn - ticks_to_bottom)
   step = wrap(step_at_bottom - spin.sign * @turns * ticks_to_bottom)
   Pose {
-    lead: Poi { reach: lead_reach, cord: @cord, turns: @turns, arm_step, step, spin },
+    outer: Poi { reach: outer_reach, cord: @cord, turns: @turns, arm_step, step, spin },
     partner: @partner_at(wrap(arm_step + @partner_ahead * steps_per_turn / 12)),
   }
 }
 
 // A routine that ends in the spin that it began with has begun partway through a run.
 fn Routine.middle_of_first_run(self) -> Int {
-  other = @spin_in(:lead, 0).opposite()
+  other = @spin_in(:outer, 0).opposite()
   beats_after = @phrase.find(other) else 0
   beats_before = @phrase.reversed().find(other) else 0
   (beats_after - beats_before) * @form.ticks_per_beat() / 2
@@ -158,7 +159,7 @@ pub fn Routine.pose_after(self, before: Pose, tick: Int) -> Pose {
   claim pose.follows(before, result)
 
   Pose {
-    lead: @poi_after(:lead, before.lead, tick),
+    outer: @poi_after(:outer, before.outer, tick),
     partner: @poi_after(:partner, before.partner, tick),
   }
 }

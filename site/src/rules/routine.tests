@@ -1,21 +1,22 @@
 import ./notation { must_parse }
 
 test "there's a cue wherever the spin changes, between phrases too" {
-  expect must_parse("twofold.LLLLLLLPPPPP.6.170.outward.6.3").cues(:lead) == [1050, 1800, 2850]
-  expect must_parse("twofold.LLLPPPPPPLLL.6.170.outward.6.3").cues(:lead) == [450, 1350, 2250, 3150]
-  expect must_parse("sixfold.PPPP.6.170.outward.6.3").cues(:lead).is_empty()
+  expect must_parse("twofold.LLLLLLLPPPPP.6.170.outward.6.3").cues(:outer) == [1050, 1800, 2850]
+  expect must_parse("twofold.LLLPPPPPPLLL.6.170.outward.6.3").cues(:outer)
+    == [450, 1350, 2250, 3150]
+  expect must_parse("sixfold.PPPP.6.170.outward.6.3").cues(:outer).is_empty()
 }
 
 test "the opening pose is worked back from the bottom of the circle" {
   // The first cue is at tick 1500, so the bottom comes at 750, after 4500 steps of the poi.
   opening = must_parse("single.LLLLLPPPPPPP.6.170.inward.5.6").opening()
-  expect (opening.lead.arm_step, opening.lead.step) == (1050, 2700)
+  expect (opening.outer.arm_step, opening.outer.step) == (1050, 2700)
   expect (opening.partner.arm_step, opening.partner.step) == (2850, 3000)
 }
 
 test "a routine that begins in the middle of a run begins at the bottom" {
-  lead = must_parse("single.LLLPPPPPPLLL.4.190.inward.5.3").opening().lead
-  expect (lead.arm_step, lead.step) == (1800, 0)
+  outer = must_parse("single.LLLPPPPPPLLL.4.190.inward.5.3").opening().outer
+  expect (outer.arm_step, outer.step) == (1800, 0)
 }
 
 test "a duet's partner starts where a solo's does, and then spins as its own phrase says" {
@@ -28,5 +29,5 @@ test "a duet's partner starts where a solo's does, and then spins as its own phr
   // It starts at step 2400, goes on by 4 steps a tick until its first cue, and then goes back.
   poses = duet.rehearse()
   expect [0, 600, 700].map(tick => Int(poses[tick].partner.step)) == [2400, 1200, 800]
-  expect poses.map(moment => moment.lead) == solo.rehearse().map(moment => moment.lead)
+  expect poses.map(moment => moment.outer) == solo.rehearse().map(moment => moment.outer)
 }

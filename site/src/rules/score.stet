@@ -50,9 +50,9 @@ fn percent_traced(dance: Performance) -> Int {
       == every earlier in 1..tick { is_within_20_degrees(dance, earlier) }
 
     (moment, target) = (dance.poses[tick], dance.target.poses[tick])
-    lead_apart = steps_between(moment.lead.step, target.lead.step)
+    outer_apart = steps_between(moment.outer.step, target.outer.step)
     partner_apart = steps_between(moment.partner.step, target.partner.step)
-    if max(lead_apart, partner_apart) <= tolerance_steps { traced += 1 }
+    if max(outer_apart, partner_apart) <= tolerance_steps { traced += 1 }
   }
 
   traced * 100 / dance.target.plan.form.ticks()
@@ -129,7 +129,7 @@ fn missed_cues(dance: Performance) -> Int {
     }
   }
 
-  missed_by(dance, :lead) + missed_by(dance, :partner)
+  missed_by(dance, :outer) + missed_by(dance, :partner)
 }
 
 fn missed_by(dance: Performance, hand: Hand) -> Int {

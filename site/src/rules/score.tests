@@ -6,7 +6,7 @@ test "a perfect dance earns three stars, and standing by earns none" {
   for piece in Piece.all {
     target = piece.figure()
     expect of(replay(target, on_cue(target.plan))) == Score { ending: :closed, percent_traced: 100 }
-    expect of(replay(target, Presses { lead: [] }))?.stars() == 0
+    expect of(replay(target, Presses { outer: [] }))?.stars() == 0
   }
 }
 
@@ -19,7 +19,7 @@ test "a piece earns three stars whenever every press is called exact" (
   var presses = on_cue(target.plan)
 
   // A tick more than the largest of these slips would be early or late.
-  for i, edit tick in presses.lead { tick += Int(slips[i]) * (100 / target.plan.turns) / 127 }
+  for i, edit tick in presses.outer { tick += Int(slips[i]) * (100 / target.plan.turns) / 127 }
   for i, edit tick in presses.partner {
     tick += Int(partner_slips[i]) * (100 / (target.plan.partner_petals - 1)) / 127
   }
@@ -35,7 +35,7 @@ test "a piece earns three stars whenever every press is called exact" (
 test "a duet earns no star from one hand alone" {
   for piece in Piece.all[12..] {
     (target, cues) = (piece.figure(), on_cue(piece.plan()))
-    expect of(replay(target, Presses { lead: cues.lead }))?.stars() == 0
+    expect of(replay(target, Presses { outer: cues.outer }))?.stars() == 0
     expect of(replay(target, Presses { partner: cues.partner }))?.stars() == 0
   }
 }
@@ -50,38 +50,38 @@ test "stars come at 70, 90 and 98 percent" {
 test "a late press costs the ticks for which the light is off the figure" {
   // The gap grows by 12 steps a tick for 100 ticks, and then shrinks by 5 a tick. So it's over 200
   // for 84 + 199 ticks of the 3600.
-  expect percent_traced(replay(Piece.lotus.figure(), Presses { lead: [1600] })) == 92
+  expect percent_traced(replay(Piece.lotus.figure(), Presses { outer: [1600] })) == 92
 }
 
 test "each press is judged against its cue, and a cue is answered only once" {
   // The partner is out of reach here, so the stray presses can't end the dance.
   target = linked("threefold.LLPPPPPP.7.180.inward.6.6")
-  dance = replay(target, Presses { lead: [614, 2385, 3015, 3020, 3900] })
-  expect dance.target.plan.cues(:lead) == [600, 2400, 3000, 4800, 5400]
-  expect judge_presses(dance, :lead).map(press => press.timing)
+  dance = replay(target, Presses { outer: [614, 2385, 3015, 3020, 3900] })
+  expect dance.target.plan.cues(:outer) == [600, 2400, 3000, 4800, 5400]
+  expect judge_presses(dance, :outer).map(press => press.timing)
     == [:exact, :early, :late, :stray, :stray]
   expect missed_cues(dance) == 2
 }
 
-// The lead's cues are at 900 and 2700, and the partner's at 600 and 2400.
+// The outer poi's cues are at 900 and 2700, and the partner's at 600 and 2400.
 const duet = "single.LLLPPPPPPLLL.4.190.inward.5.7.PPLLLLLLPPPP"
 
 test "a duet is left open by its partner, and only traced while both are on their figures" {
-  dance = replay(linked(duet), Presses { lead: [900, 2700], partner: [600] })
+  dance = replay(linked(duet), Presses { outer: [900, 2700], partner: [600] })
   expect of(dance) == Score { ending: :open, percent_traced: 70, missed_cues: 1 }
 }
 
 test "a press answers only its own poi's rings" {
-  dance = replay(linked(duet), Presses { lead: [600, 900, 2400, 2700] })
-  expect judge_presses(dance, :lead).map(press => press.timing) == [:stray, :exact, :stray, :exact]
+  dance = replay(linked(duet), Presses { outer: [600, 900, 2400, 2700] })
+  expect judge_presses(dance, :outer).map(press => press.timing) == [:stray, :exact, :stray, :exact]
   expect judge_presses(dance, :partner).is_empty() and missed_cues(dance) == 2
 }
 
 test "a press is judged at its own poi's speed" {
   // At 4 turns a lap a press can be 25 ticks out, and at 6 turns 16.
   target = linked("single.LLLPPPPPPLLL.4.190.inward.7.5.PPPPPPLLPPPP")
-  dance = replay(target, Presses { lead: [925, 2674], partner: [1816, 2417] })
-  expect judge_presses(dance, :lead).map(press => press.timing) == [:exact, :early]
+  dance = replay(target, Presses { outer: [925, 2674], partner: [1816, 2417] })
+  expect judge_presses(dance, :outer).map(press => press.timing) == [:exact, :early]
   expect judge_presses(dance, :partner).map(press => press.timing) == [:exact, :late]
   expect dance.ending() == :closed
 }

@@ -21,12 +21,12 @@ test "nothing moves or reverses in a pause, or as the count-in after it begins" 
   var show = lotus_under_way()
   show.elapse(750.0, :steady)
   show.pause()
-  show.reverse(:lead)
+  show.reverse(:outer)
   show.elapse(5000.0, :steady)
   show.resume()
-  show.reverse(:lead)
+  show.reverse(:outer)
   show.elapse(2250.0, :steady)
-  expect show.phase == :playing and show.dance.tick() == 300 and show.dance.presses.lead.is_empty()
+  expect show.phase == :playing and show.dance.tick() == 300 and show.dance.presses.outer.is_empty()
 }
 
 // The judge of a press that's made with no pause says whether there was a ring for it.
@@ -65,8 +65,8 @@ test "the last half beat of a count-in begins 375 ms before the Lotus goes on" {
   show.pause()
   show.resume()
   show.elapse(ms, :steady)
-  show.reverse(:lead)
-  expect show.dance.presses.lead == List.filled(presses, 1496)
+  show.reverse(:outer)
+  expect show.dance.presses.outer == List.filled(presses, 1496)
 }
 
 test "a dance ends in its picture, and beginning again clears it" {

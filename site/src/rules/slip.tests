@@ -49,9 +49,9 @@ fn modeled_steps(plan: Routine, hand: Hand, poses: [Pose]) -> List<List<Int>> {
 
 // Tries every pose of one hand with every pose of the other, unless the partner can't get near. A
 // step moves its light by under a quarter of a unit.
-fn any_tangle(perfect: Pose, lead: [Int], partner: [Int]) -> Bool {
+fn any_tangle(perfect: Pose, outer: [Int], partner: [Int]) -> Bool {
   reach = 0.25 * F64(partner.map(steps => steps.abs()).max() else panic("nobody is dancing"))
-  lead.any(a => {
+  outer.any(a => {
     perfect.turned(a, 0).cord_gap() < 22.0 + reach
       and partner.any(b => perfect.turned(a, b).is_tangled())
   })
@@ -59,16 +59,16 @@ fn any_tangle(perfect: Pose, lead: [Int], partner: [Int]) -> Bool {
 
 fn modeled_flaw(plan: Routine) -> Flaw? {
   poses = plan.rehearse()
-  (lead, partner) = (modeled_steps(plan, :lead, poses), modeled_steps(plan, :partner, poses))
+  (outer, partner) = (modeled_steps(plan, :outer, poses), modeled_steps(plan, :partner, poses))
   for tick, perfect in poses {
-    if any_tangle(perfect, lead[tick], partner[tick]) { return Flaw.could_tangle(tick) }
+    if any_tangle(perfect, outer[tick], partner[tick]) { return Flaw.could_tangle(tick) }
   }
 
-  match (lead[poses.size - 1] == [0], partner[poses.size - 1] == [0]) {
+  match (outer[poses.size - 1] == [0], partner[poses.size - 1] == [0]) {
     (true, true) => none
-    (false, true) => Flaw.could_be_open([:lead])
+    (false, true) => Flaw.could_be_open([:outer])
     (true, false) => Flaw.could_be_open([:partner])
-    (false, false) => Flaw.could_be_open([:lead, :partner])
+    (false, false) => Flaw.could_be_open([:outer, :partner])
   }
 }
 
@@ -90,7 +90,7 @@ test "the check refuses what a slip can spoil, at the first tick that it can, an
     flaws.push(flaw)
   }
 
-  expect flaws.has(none) and flaws.has(Flaw.could_be_open([:lead]))
+  expect flaws.has(none) and flaws.has(Flaw.could_be_open([:outer]))
   expect flaws.any(flaw => flaw is some(:could_tangle(_)))
 }
 
@@ -113,9 +113,9 @@ test "a duet is refused though neither hand's slips could tangle it alone" {
   set_time_limit(120s)
   plan = notation.must_parse("fourfold.PLLLLL.3.200.inward.4.3.PPPPPL")
   poses = plan.rehearse()
-  (lead, partner) = (modeled_steps(plan, :lead, poses), modeled_steps(plan, :partner, poses))
+  (outer, partner) = (modeled_steps(plan, :outer, poses), modeled_steps(plan, :partner, poses))
   for tick, perfect in poses {
-    expect not any_tangle(perfect, lead[tick], [0]) and not any_tangle(perfect, [0], partner[tick])
+    expect not any_tangle(perfect, outer[tick], [0]) and not any_tangle(perfect, [0], partner[tick])
   }
 
   expect flaw_in(plan) is some(:could_tangle(_)) and flaw_in(plan) == modeled_flaw(plan)
@@ -141,10 +141,10 @@ test "the composer's advice always makes room for a slip" (seed: u32) {
   drawn = drawn_routine(edit rng)
 
   // The slowest poi is the likeliest to be left open.
-  plan = Routine { ..drawn, turns: composing.closing_turns(drawn, :lead)[0], partner_ahead: 6 }
-  expect flaw_in(plan) is none | some(:could_be_open([:lead]))
-  if flaw_in(plan) != Flaw.could_be_open([:lead]) { return }
-  faster = composing.closing_turns(plan, :lead).filter(turns => turns > plan.turns)
+  plan = Routine { ..drawn, turns: composing.closing_turns(drawn, :outer)[0], partner_ahead: 6 }
+  expect flaw_in(plan) is none | some(:could_be_open([:outer]))
+  if flaw_in(plan) != Flaw.could_be_open([:outer]) { return }
+  faster = composing.closing_turns(plan, :outer).filter(turns => turns > plan.turns)
   expect not faster.is_empty()
   for turns in faster { expect flaw_in(Routine { ..plan, turns }) is none }
 }

@@ -19,7 +19,7 @@ fn digest(text: Str) -> Int {
 fn loose_take(edit rng: random.Rng, target: Figure) -> List<Int> {
   most = [10, 40, 150][rng.below(3)]
   var presses = List<Int>()
-  for cue in target.plan.cues(:lead) {
+  for cue in target.plan.cues(:outer) {
     if not rng.chance(0.05) { presses.push(cue + rng.below(2 * most + 1) - most) }
   }
 
@@ -28,10 +28,10 @@ fn loose_take(edit rng: random.Rng, target: Figure) -> List<Int> {
 }
 
 fn account_of(target: Frozen<Figure>, presses: [Int]) -> Text {
-  dance = replay(target, Presses { lead: presses })
+  dance = replay(target, Presses { outer: presses })
   earned = score.of(dance) else panic("a replay always ends")
-  words = score.judge_presses(dance, :lead).map(press => press.timing.name).join(" ")
-  path = dance.poses.sum(moment => moment.lead.step + 7 * moment.partner.step)
+  words = score.judge_presses(dance, :outer).map(press => press.timing.name).join(" ")
+  path = dance.poses.sum(moment => moment.outer.step + 7 * moment.partner.step)
   "{show.beat_ms(target.plan)} {words} {path} {earned.ending.name} {earned.percent_traced} "
     + "{earned.missed_cues} {earned.stars()}\n"
 }
@@ -42,7 +42,7 @@ fn checked_and_danced(edit rng: random.Rng, plan: Routine) -> Text {
       :tangled(tick) => "tangled {tick}"
       :open(ends) => "open {ends.map(end => "{end.steps}").join(" ")}"
       :could_tangle(tick) => "could tangle {tick}"
-      :could_be_open([:lead]) => "could be open"
+      :could_be_open([:outer]) => "could be open"
       else => panic("a solo's partner can't slip")
     }
   }

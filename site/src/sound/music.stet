@@ -20,13 +20,13 @@ const height_per_note = 92.0
 
 pub fn for_beat(current: Show) -> List<Note> {
   if current.phase == :counting { return [Note { pitch: 19, volume: 0.1, seconds: 0.15 }] }
-  degree = F64(pentatonic.size) / 2.0 - current.dance.now().lead.light().y / height_per_note
+  degree = F64(pentatonic.size) / 2.0 - current.dance.now().outer.light().y / height_per_note
   [Note { pitch: pentatonic[degree.to_int_clamped(0, pentatonic.size - 1)], volume: 0.09 }]
 }
 
 // The partner answers in another voice, a fourth lower, so that both hands at once make a chord.
 pub fn for_press(hand: Hand, timing: Timing) -> List<Note> {
-  if hand == :lead { return chimes_for(timing) }
+  if hand == :outer { return chimes_for(timing) }
   chimes_for(timing).map(note => Note { ..note, pitch: note.pitch - 5, voice: :reed })
 }
 

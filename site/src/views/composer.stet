@@ -172,7 +172,7 @@ fn settings(hands: [Hand], speeds_of: fn(Hand) -> List<Turns>) -> Text? {
   var parts = List<Text>()
   for hand in hands {
     parts.push(match hand {
-      :lead => "{try listed(speeds_of(hand).map(turns => Int(turns)))} turns a lap"
+      :outer => "{try listed(speeds_of(hand).map(turns => Int(turns)))} turns a lap"
       :partner => "{try listed(speeds_of(hand).map(turns => Int(turns) + 1))} petals"
     })
   }

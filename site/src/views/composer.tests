@@ -44,7 +44,7 @@ test "composing pauses a dance, and closing keeps the draft" {
   wait(1s)
   expect tab.is_visible("Paused")
   tab.click("Compose")
-  expect phrase_in(tab, "lead").size == 4 and phrase_in(tab, "partner") == "PPPP"
+  expect phrase_in(tab, "outer").size == 4 and phrase_in(tab, "partner") == "PPPP"
 }
 
 test "a surprise is always ready to perform" {
@@ -101,7 +101,7 @@ test "no change to a draft is lost, with its tab or to another tab that's behind
 
 fn draft_in(tab: BrowserTab) -> List<Text> {
   fields = ["Form", "Facing", "Turns a lap", "Cord length", "Partner's petals", "Arms apart"]
-  fields.map(field => tab.value(field)) + [phrase_in(tab, "lead"), phrase_in(tab, "partner")]
+  fields.map(field => tab.value(field)) + [phrase_in(tab, "outer"), phrase_in(tab, "partner")]
 }
 
 fn phrase_in(tab: BrowserTab, hand: Str) -> Text {

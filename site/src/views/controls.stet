@@ -72,10 +72,10 @@ view DancingButtons() {
   } else if game.plan.is_duet() {
     <div class="pair hands">
       <ReverseButton hand={Hand.partner} label="Reverse partner"/>
-      <ReverseButton hand={Hand.lead} label="Reverse outer"/>
+      <ReverseButton hand={Hand.outer} label="Reverse outer"/>
     </div>
   } else {
-    <ReverseButton hand={Hand.lead} label="Reverse"/>
+    <ReverseButton hand={Hand.outer} label="Reverse"/>
   }
   <div class="pair">
     <button disabled={game.phase == :paused} on.click={game.pause_at(event.time_stamp)}>
@@ -89,7 +89,7 @@ view DancingButtons() {
 view ReverseButton(hand: Hand, label: Str) {
   <button
     class="primary grand hand-{hand.name}"
-    autofocus={hand == :lead}
+    autofocus={hand == :outer}
     on.pointerdown={if event.button == 0 { game.reverse(hand, event.time_stamp) }}
     on.click={if event.click_count == 0 { game.reverse(hand, event.time_stamp) }}
   >

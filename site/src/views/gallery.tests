@@ -101,8 +101,8 @@ test "a duet's tile draws the partner as it was danced" {
   tile = css("#piece-orchid canvas")
   var seen = List<Bool>()
   for partner in ["[1800,2700]", "[]"] {
-    lead = `{"presses_by_piece":{"orchid":[900]},`
-    tab.store(:local, "album", lead + `"partner_presses_by_piece":{"orchid":` + partner + "}}")
+    outer = `{"presses_by_piece":{"orchid":[900]},`
+    tab.store(:local, "album", outer + `"partner_presses_by_piece":{"orchid":` + partner + "}}")
     wait(200ms)
 
     // With no press, the partner has a petal here, where the target has nothing.
@@ -140,8 +140,8 @@ fn outer_keys(late: Duration = 0s) -> List<(Duration, Str)> {
 // The lengths of cord on which the Camellia's tile has the last of its furthest petals.
 fn camellia_cords(tab: BrowserTab) -> List<Int> {
   tile = css("#piece-camellia canvas")
-  tips = Piece.camellia.figure().poses.filter(moment => moment.lead.step == moment.lead.arm_step)
-  tip = tips[tips.size - 1].lead.arm_step
+  tips = Piece.camellia.figure().poses.filter(moment => moment.outer.step == moment.outer.arm_step)
+  tip = tips[tips.size - 1].outer.arm_step
   cords: List<Int> = [120, 180, 200]
   cords.filter(length => {
     place = point_at(tip, 260 + length)

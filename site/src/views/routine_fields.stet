@@ -21,7 +21,7 @@ pub view RoutineFields(edit draft: Draft) {
         <option value={Facing.outward.name}>"Outward"</option>
       </select>
     </label>
-    <Phrase draft={edit @draft} hand={Hand.lead} title="Outer poi" beat_name="Beat"/>
+    <Phrase draft={edit @draft} hand={Hand.outer} title="Outer poi" beat_name="Beat"/>
     <Phrase draft={edit @draft} hand={Hand.partner} title="Partner" beat_name="Partner's beat"/>
     <Slider name="Turns a lap" shown="{@plan.turns}" on.settle={@draft.settle()}>
       <input

@@ -41,7 +41,7 @@ canvas { position: absolute; inset: 0; width: 100%; height: 100%; object-fit: co
 
 /* In a duet, each half of the stage belongs to a hand. */
 .is-duet .hand-partner { right: 50% }
-.is-duet .hand-lead { left: 50% }
+.is-duet .hand-outer { left: 50% }
 
 .half {
   position: absolute;
@@ -58,7 +58,7 @@ canvas { position: absolute; inset: 0; width: 100%; height: 100%; object-fit: co
 }
 
 .half.hand-partner { border-right: 1px dashed #ffffff24 }
-.half.hand-lead { justify-content: end }
+.half.hand-outer { justify-content: end }
 .is-live .half { background: linear-gradient(transparent 70%, hsl(var(--petals) 100% 60% / 0.1)) }
 
 @keyframes fade { to { opacity: 0 } }

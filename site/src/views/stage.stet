@@ -40,7 +40,7 @@ fn start() {
 }
 
 fn hand_under(event: PointerEvent) -> Hand {
-  if game.plan.is_duet() and event.x < event.width / 2.0 { :partner } else { :lead }
+  if game.plan.is_duet() and event.x < event.width / 2.0 { :partner } else { :outer }
 }
 
 pub view Stage() {
@@ -61,7 +61,7 @@ pub view Stage() {
     ></canvas>
     if game.plan.is_duet() and game.earned is none {
       <p class="half hand-partner"><span class="emblem"></span>"Partner" <kbd>"F"</kbd></p>
-      <p class="half hand-lead"><span class="emblem"></span>"Outer" <kbd>"Space"</kbd></p>
+      <p class="half hand-outer"><span class="emblem"></span>"Outer" <kbd>"Space"</kbd></p>
     }
     if game.phase == :counting {
       <p class="call count">"{game.current.beats_to_go.ceil().to_fixed(0)}"</p>

@@ -64,11 +64,11 @@ test "50 ms late is exact for the outer poi, and late for a faster partner" {
   // A beat is 750 ms, and the first rings are on beats 3 and 6.
   tab = open_game("{faster_partner}.PPPPPPLLPPPP")
   dance_keys(tab, [(4550ms, "space"), (6800ms, "f")])
-  expect tab.texts(css(".remark.hand-lead")) == ["exact"]
+  expect tab.texts(css(".remark.hand-outer")) == ["exact"]
   expect tab.texts(css(".remark.hand-partner")) == ["late"]
 
   // Each word is over its own half of the stage.
   (left, right) =
-    (tab.bounding_box(css(".remark.hand-partner")), tab.bounding_box(css(".remark.hand-lead")))
+    (tab.bounding_box(css(".remark.hand-partner")), tab.bounding_box(css(".remark.hand-outer")))
   expect left.x + left.width == 195.0 and right.x == 195.0
 }

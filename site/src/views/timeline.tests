@@ -17,8 +17,8 @@ test "the timeline shows the routine, and where a press fell at a slow tempo" {
 
 test "each poi has its own row on the timeline" {
   tab = open_game(in_turn)
-  expect tab.attribute(css(".hand-lead .cue:nth-child(13)"), "style") == "left: 25%;"
+  expect tab.attribute(css(".hand-outer .cue:nth-child(13)"), "style") == "left: 25%;"
   expect tab.attribute(css(".hand-partner .cue:nth-child(13)"), "style") == "left: 16.67%;"
-  expect tab.count(css(".hand-lead .beat.loops:nth-child(-n+3)")) == 3
+  expect tab.count(css(".hand-outer .beat.loops:nth-child(-n+3)")) == 3
   expect tab.count(css(".hand-partner .beat.loops:nth-child(-n+3)")) == 1
 }

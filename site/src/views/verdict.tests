@@ -64,7 +64,7 @@ test "standing by in the Dahlia tangles the cords, and earns nothing" {
   expect verdict(tab) == ["Tangled · 5% traced", "You missed 1 ring. The cords met in beat 3."]
   expect tab.count(css(".is-won")) == 0
 
-  // The picture keeps the cords that caught, and this is the lead's hand.
+  // The picture keeps the cords that caught, and this is the outer poi's hand.
   expect is_lit(tab, -119.0, 231.0)
 }
 

@@ -94,16 +94,16 @@ proof fn end_alike(dance: Performance, again: Performance) {
   claim again == dance
 
   end = min(dance.tick(), again.tick())
-  agree_at(dance, again, :lead, end)
+  agree_at(dance, again, :outer, end)
   agree_at(dance, again, :partner, end)
   prove again.poses[end].is_tangled() == dance.poses[end].is_tangled()
   prove again.tick() == dance.tick()
-  prove every press in dance.presses.lead { press < end }
+  prove every press in dance.presses.outer { press < end }
   prove every press in dance.presses.partner { press < end }
-  prove again.presses.lead.size == dance.presses.lead.size
+  prove again.presses.outer.size == dance.presses.outer.size
   prove again.presses.partner.size == dance.presses.partner.size
   prove every tick in 0..=end { again.poses[tick] == dance.poses[tick] } by {
-    agree_at(dance, again, :lead, tick)
+    agree_at(dance, again, :outer, tick)
     agree_at(dance, again, :partner, tick)
   }
 }
@@ -150,15 +150,15 @@ proof fn ends_on_target(dance: Performance) {
   claim dance.poses == target.poses and dance.presses == cues and dance.ending() == :closed
 
   end = dance.tick()
-  is_on_target_at(dance, :lead, end)
+  is_on_target_at(dance, :outer, end)
   is_on_target_at(dance, :partner, end)
   prove dance.poses[end].is_tangled() == target.poses[end].is_tangled()
   prove end == target.plan.form.ticks()
-  prove dance.presses.lead.size == cues.lead.size
+  prove dance.presses.outer.size == cues.outer.size
   prove dance.presses.partner.size == cues.partner.size
   prove dance.presses == cues
   prove every tick in 0..=end { dance.poses[tick] == target.poses[tick] } by {
-    is_on_target_at(dance, :lead, tick)
+    is_on_target_at(dance, :outer, tick)
     is_on_target_at(dance, :partner, tick)
   }
 
@@ -229,7 +229,7 @@ proof fn faultless_is_a_take(plan: Routine, presses: Presses) {
   claim is_take(plan, presses)
 
   // A solo's partner has no cues, and so no presses. Each hand's are in the order of its cues.
-  faultless_is_in_order(plan, :lead, presses.lead)
+  faultless_is_in_order(plan, :outer, presses.outer)
   faultless_is_in_order(plan, :partner, presses.partner)
 }
 
@@ -242,12 +242,12 @@ proof fn ends_closed(dance: Performance, presses: Presses) {
   claim dance.ending() != :open
   claim if figure.is_searched_fully(target) { dance.ending() == :closed }
 
-  ends_within_drifts(dance, :lead, presses.lead)
+  ends_within_drifts(dance, :outer, presses.outer)
   ends_within_drifts(dance, :partner, presses.partner)
   slip.is_clear_within(
     dance.now(),
     target.poses[end],
-    slip.drifts(target.plan, :lead, target.poses)[end],
+    slip.drifts(target.plan, :outer, target.poses)[end],
     slip.drifts(target.plan, :partner, target.poses)[end],
   )
 }

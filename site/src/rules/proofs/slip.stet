@@ -328,10 +328,10 @@ proof fn beats_are_far_apart(plan: Routine, hand: Hand, tick: Size) {
   claim 0 < most_ticks(plan.turns_of(hand)) <= 50
 }
 
-pub spec fn is_searched_fully(perfect: Pose, lead: Drift, partner: Drift) -> Bool {
-  perfect.tangles_within(lead, partner) or every lead_steps in lead.low..=lead.high {
+pub spec fn is_searched_fully(perfect: Pose, outer: Drift, partner: Drift) -> Bool {
+  perfect.tangles_within(outer, partner) or every outer_steps in outer.low..=outer.high {
     every partner_steps in partner.low..=partner.high {
-      not perfect.turned(lead_steps, partner_steps).is_tangled()
+      not perfect.turned(outer_steps, partner_steps).is_tangled()
     }
   }
 }
@@ -340,12 +340,12 @@ pub spec fn is_within(swung: Poi, perfect: Poi, drift: Drift) -> Bool {
   any steps in drift.low..=drift.high { is_turned(swung, perfect, steps) }
 }
 
-pub proof fn is_clear_within(moment: Pose, perfect: Pose, lead: Drift, partner: Drift) {
-  require is_within(moment.lead, perfect.lead, lead)
+pub proof fn is_clear_within(moment: Pose, perfect: Pose, outer: Drift, partner: Drift) {
+  require is_within(moment.outer, perfect.outer, outer)
   require is_within(moment.partner, perfect.partner, partner)
 
-  claim if lead == Drift {} and partner == Drift {} { moment.is_tangled() == perfect.is_tangled() }
-  claim if is_searched_fully(perfect, lead, partner) and moment.is_tangled() {
-    perfect.tangles_within(lead, partner)
+  claim if outer == Drift {} and partner == Drift {} { moment.is_tangled() == perfect.is_tangled() }
+  claim if is_searched_fully(perfect, outer, partner) and moment.is_tangled() {
+    perfect.tangles_within(outer, partner)
   }
 }
