@@ -17,7 +17,7 @@ test "after a stall, the dance carries on from about where it was" {
   expect tick_shown(tab) == before + 3 * 48
 }
 
-// The dance is then at tick 600, and its last three beats before the cue take 500 ms each.
+// The dance is then at tick 600, and its last three beats before the ring take 500 ms each.
 test "a change of tempo in mid-dance only changes the time that's still to come" {
   tab = open_game()
   tab.click("Begin")

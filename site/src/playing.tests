@@ -32,7 +32,7 @@ pub fn press_keys(tab: BrowserTab, keys: [(Duration, Str)]) {
   }
 }
 
-// The Lotus has twelve beats of 750 ms after a count-in of three, and its one cue is on the fifth.
+// The Lotus has twelve beats of 750 ms after a count-in of three, and its one ring is on the fifth.
 // This waits until its picture has come up.
 pub fn dance_lotus(tab: BrowserTab, late: Duration = 0s) {
   dance_keys(tab, [(6s + late, "space")])

@@ -46,7 +46,7 @@ pub fn Brush.line(self, points: [Point], width: F64, ink: Str) {
   @stroke(width, ink)
 }
 
-pub fn Brush.ring(self, center: Point, radius: F64, width: F64, ink: Str) {
+pub fn Brush.circle(self, center: Point, radius: F64, width: F64, ink: Str) {
   @trace_circle(center, radius)
   @stroke(width, ink)
 }

@@ -38,17 +38,17 @@ pub fn draw_way_ahead(brush: Brush, target: Figure, hand: Hand, tick: Int) {
 }
 
 // Marks the corners that are still to come, each in the color of the spin that follows it.
-pub fn draw_cues(brush: Brush, target: Figure, hand: Hand, colors: Palette, tick: Int) {
-  for place, cue in target.plan.cues(hand).filter(later => later >= tick) {
-    turning = target.poses[cue].poi(hand)
+pub fn draw_rings(brush: Brush, target: Figure, hand: Hand, colors: Palette, tick: Int) {
+  for place, ring in target.plan.rings(hand).filter(later => later >= tick) {
+    turning = target.poses[ring].poi(hand)
     (corner, hue) = (turning.light(), colors.hue_of(hand, turning.spin))
     brush.dot(corner, 4.5, color(hue, lightness: 85, opacity: 0.8))
-    if place == 0 and is_next_visit(target, hand, tick, cue) {
+    if place == 0 and is_next_visit(target, hand, tick, ring) {
       if target.plan.is_duet() { draw_ring(brush, hand, corner, corner_radius, 13.0, shade) }
       draw_ring(brush, hand, corner, corner_radius, ring_width, "white")
     }
 
-    share_left = F64(cue - tick) / F64(target.plan.form.ticks_per_beat()) / warning_beats
+    share_left = F64(ring - tick) / F64(target.plan.form.ticks_per_beat()) / warning_beats
     if share_left < 1.0 {
       ink = color(hue, lightness: 80, opacity: 1.0 - share_left)
       draw_ring(brush, hand, corner, corner_radius + 90.0 * share_left, 4.0, ink)
@@ -58,20 +58,20 @@ pub fn draw_cues(brush: Brush, target: Figure, hand: Hand, colors: Palette, tick
 
 fn draw_ring(brush: Brush, hand: Hand, corner: Point, radius: F64, width: F64, ink: Str) {
   match hand {
-    :outer => brush.ring(corner, radius, width, ink)
+    :outer => brush.circle(corner, radius, width, ink)
     :partner => brush.diamond(corner, radius + diamond_tip, width, ink)
   }
 }
 
 // A light may run through a corner's place, or brush past it, before it turns there. The white ring
 // waits until that's over, so that touching it always means "press".
-fn is_next_visit(target: Figure, hand: Hand, tick: Int, cue: Int) -> Bool {
-  corner = target.poses[cue].poi(hand).light()
+fn is_next_visit(target: Figure, hand: Hand, tick: Int, ring: Int) -> Bool {
+  corner = target.poses[ring].poi(hand).light()
   touching = corner_radius
     + ring_width
     + light_radius
     + if hand == :outer { 0.0 } else { diamond_tip }
-  for before in tick..cue - target.plan.form.ticks_per_beat() / 2 {
+  for before in tick..ring - target.plan.form.ticks_per_beat() / 2 {
     if (target.poses[before].poi(hand).light() - corner).length() < touching { return false }
   }
 

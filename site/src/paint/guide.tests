@@ -9,23 +9,23 @@ import ../rules/routine { Facing, Form, Routine }
 // Returns the ticks at which the light is inside a ring's place too soon.
 fn expect_timely_rings(target: Figure, hand: Hand) -> Int {
   var since = 0, held_back = 0
-  for cue in target.plan.cues(hand) {
-    for tick in since..cue - target.plan.form.ticks_per_beat() / 2 {
-      if distance_to_corner(target, hand, tick, cue) < corner_radius {
-        expect not is_next_visit(target, hand, tick, cue)
+  for ring in target.plan.rings(hand) {
+    for tick in since..ring - target.plan.form.ticks_per_beat() / 2 {
+      if distance_to_corner(target, hand, tick, ring) < corner_radius {
+        expect not is_next_visit(target, hand, tick, ring)
         held_back += 1
       }
     }
 
     // Even so, each ring is up a whole beat ahead.
-    expect is_next_visit(target, hand, cue - target.plan.form.ticks_per_beat(), cue)
-    since = cue
+    expect is_next_visit(target, hand, ring - target.plan.form.ticks_per_beat(), ring)
+    since = ring
   }
 
   held_back
 }
 
-test "the light is only ever inside the white ring when a press would count for its cue" {
+test "the light is only ever inside the white ring when a press would count for it" {
   var rings_held_back = 0
   for piece in Piece.all {
     for hand in Hand.all {
@@ -36,16 +36,16 @@ test "the light is only ever inside the white ring when a press would count for 
   expect rings_held_back > 0
 }
 
-fn distance_to_corner(target: Figure, hand: Hand, tick: Int, cue: Int) -> F64 {
-  (target.poses[tick].poi(hand).light() - target.poses[cue].poi(hand).light()).length()
+fn distance_to_corner(target: Figure, hand: Hand, tick: Int, ring: Int) -> F64 {
+  (target.poses[tick].poi(hand).light() - target.poses[ring].poi(hand).light()).length()
 }
 
 // A light is drawn out to 14 from its middle, a circle to 18.5 and a diamond to 22.5.
-fn touches_ring(target: Figure, hand: Hand, tick: Int, cue: Int) -> Bool {
-  distance_to_corner(target, hand, tick, cue) <= if hand == :outer { 32.5 } else { 36.5 }
+fn touches_ring(target: Figure, hand: Hand, tick: Int, ring: Int) -> Bool {
+  distance_to_corner(target, hand, tick, ring) <= if hand == :outer { 32.5 } else { 36.5 }
 }
 
-test "the Lotus has no white ring up as its light brushes past the corner, long before the cue" {
+test "the Lotus has no white ring up as its light brushes past the corner, long before its time" {
   target = Piece.lotus.figure()
   expect touches_ring(target.value, :outer, 710, 1500)
   expect not is_next_visit(target.value, :outer, 710, 1500)
@@ -53,16 +53,16 @@ test "the Lotus has no white ring up as its light brushes past the corner, long 
 
 fn expect_honest_rings(target: Figure, hand: Hand) {
   var since = 0
-  for cue in target.plan.cues(hand) {
-    for tick in since..=cue {
-      if target.plan.form.nearest_beat_tick(tick) == cue {
-        expect is_next_visit(target, hand, tick, cue)
-      } else if touches_ring(target, hand, tick, cue) {
-        expect not is_next_visit(target, hand, tick, cue)
+  for ring in target.plan.rings(hand) {
+    for tick in since..=ring {
+      if target.plan.form.nearest_beat_tick(tick) == ring {
+        expect is_next_visit(target, hand, tick, ring)
+      } else if touches_ring(target, hand, tick, ring) {
+        expect not is_next_visit(target, hand, tick, ring)
       }
     }
 
-    since = cue + 1
+    since = ring + 1
   }
 }
 

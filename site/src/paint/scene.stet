@@ -57,7 +57,7 @@ pub fn Scene.draw(edit self, current: Show) {
     for hand in hands { @draw_tail(poses, hand) }
     for hand in hands {
       guide.draw_way_ahead(@brush, target, hand, tick)
-      guide.draw_cues(@brush, target, hand, @colors, tick)
+      guide.draw_rings(@brush, target, hand, @colors, tick)
     }
 
     performer.draw_poi(@brush, poses[tick], @colors, target.plan.is_duet())

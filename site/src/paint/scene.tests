@@ -9,7 +9,7 @@ with test_tabs
 
 // The arm is 260 long and the Lotus's cord 180. Its middle loop comes to 80 below the chest, and it
 // has a petal every seventh of a lap, of which one has its tip 440 out and 25.7° right of the top.
-test "a press on the cue joins golden loops to pink petals" {
+test "a press at the ring joins golden loops to pink petals" {
   tab = open_game()
   dance_lotus(tab)
   expect is_lit(tab, 0.0, 80.0) and is_lit(tab, 191.0, -396.0) and not is_lit(tab, 0.0, -440.0)
@@ -120,7 +120,7 @@ test "a diamond stands out from the brightest part of a duet" {
   tab.resize(800, 1400)
   wait(300ms)
 
-  // This is the demonstration's next cue for the partner, near the chest.
+  // This is the demonstration's next ring for the partner, near the chest.
   corner = Piece.jasmine.figure().poses[5400].partner.light()
   expect is_white(tab, corner.x + 21.0, corner.y)
   for (across, down) in [(26.0, 0.0), (-26.0, 0.0), (0.0, 26.0), (0.0, -26.0)] {
@@ -138,7 +138,7 @@ test "the picture has the partner as it was danced, and marks the end that it le
   dance_keys(tab, [(2500ms, "f"), (3s, "space"), (5500ms, last_key), (6s, "space")])
   wait(3s)
 
-  // The target passes here at tick 2550, after the partner's second cue.
+  // The target passes here at tick 2550, after the partner's second ring.
   expect is_lit(tab, -243.5, -98.7) == is_closed
 
   // The partner starts here, and a mark's glow is red.

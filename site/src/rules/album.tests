@@ -86,7 +86,7 @@ test "a duet's take keeps both hands' presses, beside a solo's that was saved be
 }
 
 fn danced_late(piece: Piece, cord: Cord, ticks: Int) -> Performance {
-  presses = Presses { outer: piece.plan().cues(:outer).map(cue => cue + ticks) }
+  presses = Presses { outer: piece.plan().rings(:outer).map(ring => ring + ticks) }
   replay(cord.fitted_to(piece.figure()), presses)
 }
 

@@ -61,7 +61,7 @@ fn is_symmetric(plan: Routine, hand: Hand) -> Bool {
 }
 
 fn is_worth_dancing(plan: Routine, hand: Hand) -> Bool {
-  is_symmetric(plan, hand) and not plan.cues(hand).is_empty()
+  is_symmetric(plan, hand) and not plan.rings(hand).is_empty()
 }
 
 // Tries routines at random until one is symmetric and passes the check.
@@ -76,7 +76,7 @@ pub fn invent(seed: Int, is_duet: Bool = false) -> Figure {
   }
 }
 
-// In every form, some speed and phrase give the partner a symmetric flower with cues.
+// In every form, some speed and phrase give the partner a symmetric flower with rings.
 fn propose_partner(edit rng: Rng, solo: Routine) -> Routine {
   loop {
     partner_phrase = propose_phrase(edit rng, solo.form)

@@ -27,7 +27,7 @@ test "a figure can be invented in every form, and always has something to press 
   var forms = Set<Form>()
   for seed in 0..40 {
     plan = invent(seed).plan
-    expect not plan.cues(:outer).is_empty() and not plan.is_duet()
+    expect not plan.rings(:outer).is_empty() and not plan.is_duet()
     forms.add(plan.form)
   }
 
@@ -39,7 +39,7 @@ test "a duet can be invented in every form, with something to press for in each 
   var forms = Set<Form>()
   for seed in 0..40 {
     plan = invent(seed, is_duet: true).plan
-    expect plan.is_duet() and Hand.all.all(hand => not plan.cues(hand).is_empty())
+    expect plan.is_duet() and Hand.all.all(hand => not plan.rings(hand).is_empty())
     forms.add(plan.form)
   }
 

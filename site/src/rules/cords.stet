@@ -42,6 +42,6 @@ pub proof fn cord_keeps_the_time(usual: Frozen<Figure>, choice: Cord, hand: Hand
   claim if choice.fitted_to(usual) returns target {
     target.plan.form == usual.plan.form
       and show.beat_ms(target.plan) == show.beat_ms(usual.plan)
-      and target.plan.cues(hand).has(tick) == usual.plan.cues(hand).has(tick)
+      and target.plan.rings(hand).has(tick) == usual.plan.rings(hand).has(tick)
   }
 }

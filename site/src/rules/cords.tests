@@ -1,7 +1,7 @@
 import random
 import ./drawn { drawn_duet, drawn_routine, linked }
 import ./figure { Flaw }
-import ./performance { Ending, Presses, on_cue, replay }
+import ./performance { Ending, Presses, perfect_presses, replay }
 import ./repertoire { Piece }
 import ./score { Score }
 
@@ -42,7 +42,7 @@ test "on any cord, a piece's usual rings earn three stars, and its partner's pat
   for piece in Piece.all {
     usual = piece.figure()
     for choice in Cord.all {
-      dance = replay(choice.fitted_to(usual), on_cue(usual.plan))
+      dance = replay(choice.fitted_to(usual), perfect_presses(usual.plan))
       expect score.of(dance) == Score { ending: :closed, percent_traced: 100 }
       expect dance.poses.map(moment => moment.partner) == usual.poses.map(moment => moment.partner)
       expect show.beat_ms(dance.target.plan) == show.beat_ms(usual.plan)
@@ -53,7 +53,7 @@ test "on any cord, a piece's usual rings earn three stars, and its partner's pat
 test "a slip that tangles the Camellia on its usual cord is safe on a short one" {
   // A press that's 200 ms late is 72 ticks late.
   usual = Piece.camellia.figure()
-  late = Presses { outer: usual.plan.cues(:outer).map(cue => cue + 72) }
+  late = Presses { outer: usual.plan.rings(:outer).map(ring => ring + 72) }
   expect score.of(replay(usual, late)) == Score { ending: :tangled, percent_traced: 7 }
   expect score.of(replay(Cord.short.fitted_to(usual), late))
     == Score { ending: :closed, percent_traced: 76 }

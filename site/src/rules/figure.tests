@@ -65,9 +65,9 @@ test "a routine with room for a slip is accepted" {
   expect linked(written) succeeds
 }
 
-// Dances with one press for each cue, each this many ticks late.
+// Dances with one press for each ring, each this many ticks late.
 fn ending_with(target: Figure, slips: [Int]) -> Ending? {
-  var presses = target.plan.cues(:outer)
+  var presses = target.plan.rings(:outer)
   for i, edit tick in presses { tick += slips[i] }
   dance = replay(Frozen.of(target), Presses { outer: presses })
   expect score.judge_presses(dance, :outer).all(press => press.timing == :exact)
@@ -84,7 +84,7 @@ test "a routine that exact presses would tangle or leave open isn't a figure" {
   expect ending is not (some(:tangled) | some(:open))
 }
 
-test "on any figure, one exact press for each cue closes it" (seed: u32) {
+test "on any figure, one exact press for each ring closes it" (seed: u32) {
   set_time_limit(120s)
   var rng = random.new(seed)
   for _ in 0..4 {
@@ -93,14 +93,14 @@ test "on any figure, one exact press for each cue closes it" (seed: u32) {
     most = 100 / plan.turns
     for _ in 0..4 {
       // Most of these slips are as large as an exact press allows.
-      slips = plan.cues(:outer).map(_ => (rng.below(6 * most + 1) - 3 * most).clamp(-most, most))
+      slips = plan.rings(:outer).map(_ => (rng.below(6 * most + 1) - 3 * most).clamp(-most, most))
       written = notation.write(plan)
       expect (written, ending_with(target, slips)) == (written, some(Ending.closed))
     }
   }
 }
 
-test "on any duet, one exact press for each cue of each hand closes it" (seed: u32) {
+test "on any duet, one exact press for each ring of each hand closes it" (seed: u32) {
   set_time_limit(120s)
   var rng = random.new(seed)
   for _ in 0..3 {
@@ -122,5 +122,5 @@ test "on any duet, one exact press for each cue of each hand closes it" (seed: u
 // Most of these slip as far as an exact press can.
 fn exact_presses(edit rng: random.Rng, plan: Routine, hand: Hand) -> List<Int> {
   most = 100 / plan.turns_of(hand)
-  plan.cues(hand).map(cue => cue + (rng.below(6 * most + 1) - 3 * most).clamp(-most, most))
+  plan.rings(hand).map(ring => ring + (rng.below(6 * most + 1) - 3 * most).clamp(-most, most))
 }

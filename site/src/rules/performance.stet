@@ -16,8 +16,8 @@ pub fn Presses.ticks(self, hand: Hand) -> [Int] {
   if hand == :outer { @outer } else { @partner }
 }
 
-pub fn on_cue(plan: Routine) -> Presses {
-  Presses { outer: plan.cues(:outer), partner: plan.cues(:partner) }
+pub fn perfect_presses(plan: Routine) -> Presses {
+  Presses { outer: plan.rings(:outer), partner: plan.rings(:partner) }
 }
 
 pub type Performance {
@@ -243,19 +243,19 @@ pub proof fn partner_dances_a_solo_alone(dance: Performance, tick: Size) {
   require not dance.target.plan.is_duet() and tick <= dance.tick()
 
   claim dance.poses[tick].partner == dance.target.poses[tick].partner
-  claim dance.target.plan.cues(:partner).is_empty()
+  claim dance.target.plan.rings(:partner).is_empty()
 
-  cues_are_a_take(dance.target.plan)
+  rings_are_a_take(dance.target.plan)
   is_on_target_at(dance, :partner, tick)
 }
 
 // Any figure can be danced perfectly, whether it's from the repertoire, the composer or a link.
-pub proof fn cues_dance_the_target(target: Frozen<Figure>) {
-  spec dance = replay(target, on_cue(target.plan))
+pub proof fn rings_dance_the_target(target: Frozen<Figure>) {
+  spec dance = replay(target, perfect_presses(target.plan))
   claim dance.poses == target.poses and dance.ending() == :closed
-  claim dance.presses == on_cue(target.plan)
+  claim dance.presses == perfect_presses(target.plan)
 
-  cues_are_a_take(target.plan)
+  rings_are_a_take(target.plan)
   ends_on_target(dance)
 }
 

@@ -2,26 +2,26 @@ import ./composing
 import ./drawn { linked }
 import ./repertoire { Piece }
 
-test "pressing on every cue dances the target, pose for pose" {
+test "pressing at every ring dances the target, pose for pose" {
   for piece in Piece.all {
     target = piece.figure()
-    dance = replay(target, on_cue(target.plan))
+    dance = replay(target, perfect_presses(target.plan))
     expect dance.poses == target.poses and dance.ending() == :closed
   }
 }
 
-test "pressing on every cue dances an invented figure too" (seed: u32) {
+test "pressing at every ring dances an invented figure too" (seed: u32) {
   target = Frozen.of(composing.invent(seed))
-  dance = replay(target, on_cue(target.plan))
+  dance = replay(target, perfect_presses(target.plan))
   expect dance.poses == target.poses and dance.ending() == :closed
 }
 
-test "a linked figure can be danced with a cue on every beat, or with none" {
-  (written, cues) =
+test "a linked figure can be danced with a ring on every beat, or with none" {
+  (written, rings) =
     each(("fivefold.LPLPLPLP.10.120.inward.8.6", 39), ("sixfold.PPPP.2.120.outward.3.6", 0))
   target = linked(written)
-  dance = replay(target, on_cue(target.plan))
-  expect dance.presses.outer.size == cues
+  dance = replay(target, perfect_presses(target.plan))
+  expect dance.presses.outer.size == rings
     and dance.poses == target.poses
     and dance.ending() == :closed
 }
@@ -32,7 +32,7 @@ test "every piece still closes with each press a quarter of a beat out" {
   for piece in Piece.all {
     target = piece.figure()
     slip = target.plan.form.ticks_per_beat() / 4
-    var presses = on_cue(target.plan)
+    var presses = perfect_presses(target.plan)
     for i, edit tick in presses.outer {
       tick += slip * (if i % 2 == 0 { even_side } else { odd_side })
     }
@@ -74,9 +74,9 @@ test "however the player presses, a light moves under 8 units a tick on a taut c
 // The arms are opposite each other, so no press can tangle it.
 const open_duet = "threefold.LLLLLPPP.4.190.outward.3.6.PPPPPLLL"
 
-test "pressing on both hands' cues dances a duet, even if they fall on the same ticks" {
+test "pressing at both hands' rings dances a duet, even if they fall on the same ticks" {
   target = linked(each(open_duet, "single.LLLPPPPPPLLL.4.190.inward.5.7.PPLLLLLLPPPP"))
-  dance = replay(target, on_cue(target.plan))
+  dance = replay(target, perfect_presses(target.plan))
   expect dance.poses == target.poses and dance.ending() == :closed
 }
 

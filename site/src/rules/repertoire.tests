@@ -1,23 +1,23 @@
 import ./circle { wrap }
 import ./pose { Hand }
 
-fn shared_cues(plan: Routine) -> Int {
-  plan.cues(:outer).count(cue => plan.cues(:partner).has(cue))
+fn shared_rings(plan: Routine) -> Int {
+  plan.rings(:outer).count(ring => plan.rings(:partner).has(ring))
 }
 
 test "six duets follow the twelve solos, and each has rings for both hands" {
   expect Piece.all.size == 18 and Piece.dahlia.next() == :orchid and Piece.columbine.next() is none
   for i, piece in Piece.all {
     plan = piece.plan()
-    expect plan.is_duet() == (i >= 12) and plan.cues(:partner).is_empty() == (i < 12)
-    expect not plan.cues(:outer).is_empty()
+    expect plan.is_duet() == (i >= 12) and plan.rings(:partner).is_empty() == (i < 12)
+    expect not plan.rings(:outer).is_empty()
   }
 }
 
 test "the first duet never has both rings on a beat, and the last sometimes does" {
-  expect shared_cues(Piece.orchid.plan()) == 0
+  expect shared_rings(Piece.orchid.plan()) == 0
   last = Piece.columbine.plan()
-  for hand in Hand.all { expect 0 < shared_cues(last) < last.cues(hand).size }
+  for hand in Hand.all { expect 0 < shared_rings(last) < last.rings(hand).size }
 }
 
 test "both flowers of a duet are the same in a mirror, and when turned by a phrase" {

@@ -89,35 +89,37 @@ pub fn Routine.spin_at(self, hand: Hand, tick: Int) -> Spin {
   @spin_in(hand, tick / @form.ticks_per_beat())
 }
 
-pub spec fn is_cue(plan: Routine, hand: Hand, tick: Int) -> Bool {
+pub spec fn has_ring_at(plan: Routine, hand: Hand, tick: Int) -> Bool {
   0 < tick < plan.form.ticks() and plan.spin_at(hand, tick) != plan.spin_at(hand, tick - 1)
 }
 
-// The ticks at which this poi has to be reversed.
-pub fn Routine.cues(self, hand: Hand) -> List<Int> {
-  claim every tick in result { is_cue(self, hand, tick) }
+// The ticks of this poi's rings, which are where it has to be reversed.
+pub fn Routine.rings(self, hand: Hand) -> List<Int> {
+  claim every tick in result { has_ring_at(self, hand, tick) }
   claim every tick in 0..@form.ticks() {
-    if is_cue(self, hand, tick) { result.has(tick) }
+    if has_ring_at(self, hand, tick) { result.has(tick) }
   }
 
   claim every later in 0..result.size {
     every earlier in 0..later { result[earlier] < result[later] }
   }
 
-  var cues = List<Int>()
+  var rings = List<Int>()
   for beat in 1..@form.beats() {
-    invariant every tick in cues {
-      is_cue(self, hand, tick) and tick < beat * @form.ticks_per_beat()
+    invariant every tick in rings {
+      has_ring_at(self, hand, tick) and tick < beat * @form.ticks_per_beat()
     }
 
     invariant every tick in 0..beat * @form.ticks_per_beat() {
-      if is_cue(self, hand, tick) { cues.has(tick) }
+      if has_ring_at(self, hand, tick) { rings.has(tick) }
     }
 
-    if @spin_in(hand, beat) != @spin_in(hand, beat - 1) { cues.push(beat * @form.ticks_per_beat()) }
+    if @spin_in(hand, beat) != @spin_in(hand, beat - 1) {
+      rings.push(beat * @form.ticks_per_beat())
+    }
   }
 
-  cues
+  rings
 }
 
 // The outer poi starts so that the middle of its first run of beats is at the bottom, and the

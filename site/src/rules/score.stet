@@ -11,29 +11,29 @@ const tolerance_steps = 200
 
 pub const percent_for_star = [70, 90, 98]
 
-pub data Score { ending: Ending, percent_traced: Int, missed_cues: Int = 0 }
+pub data Score { ending: Ending, percent_traced: Int, missed_rings: Int = 0 }
 
 // None until the dance has ended.
 pub fn of(dance: Performance) -> Score? {
   claim result?.ending == dance.ending()
   claim if result is some(earned) {
-    earned.percent_traced == percent_traced(dance) and earned.missed_cues == missed_cues(dance)
+    earned.percent_traced == percent_traced(dance) and earned.missed_rings == missed_rings(dance)
   }
 
   Score {
     ending: try dance.ending(),
     percent_traced: percent_traced(dance),
-    missed_cues: missed_cues(dance),
+    missed_rings: missed_rings(dance),
   }
 }
 
 pub fn Score.stars(self) -> Int {
-  claim (result > 0) == (@ending == :closed and @missed_cues == 0 and @percent_traced >= 70)
+  claim (result > 0) == (@ending == :closed and @missed_rings == 0 and @percent_traced >= 70)
   claim if result > 0 {
     (result >= 2) == (@percent_traced >= 90) and (result == 3) == (@percent_traced >= 98)
   }
 
-  if @ending != :closed or @missed_cues != 0 { return 0 }
+  if @ending != :closed or @missed_rings != 0 { return 0 }
   percent_for_star.count(needed => @percent_traced >= needed)
 }
 
@@ -67,12 +67,12 @@ spec fn is_within_20_degrees(dance: Performance, tick: Int) -> Bool {
   }
 }
 
-// A stray press is one that no cue asked for.
+// A stray press is one that no ring asked for.
 pub type Timing = exact | early | late | stray
 
 pub data Press { tick: Int, timing: Timing }
 
-// Each cue is answered by its own hand's first press that's nearer to it than to any other beat.
+// Each ring is answered by its own hand's first press that's nearer to it than to any other beat.
 pub fn judge_presses(dance: Performance, hand: Hand) -> List<Press> {
   claim result.map(press => press.tick) == dance.presses.ticks(hand)
   claim every press in result {
@@ -83,12 +83,12 @@ pub fn judge_presses(dance: Performance, hand: Hand) -> List<Press> {
     (press.timing != :stray) == is_waiting(dance, hand, dance.nearest_beat_tick(press.tick), i)
   }
 
-  var waiting = Set.of(dance.target.plan.cues(hand)), judged = List<Press>()
+  var waiting = Set.of(dance.target.plan.rings(hand)), judged = List<Press>()
   presses = dance.presses.ticks(hand)
   for done, tick in presses {
     invariant judged.map(press => press.tick) == presses[..done]
-    invariant every cue in waiting { routine.is_cue(dance.target.plan, hand, cue) }
-    invariant every cue: Int { waiting.has(cue) == is_waiting(dance, hand, cue, done) }
+    invariant every ring in waiting { routine.has_ring_at(dance.target.plan, hand, ring) }
+    invariant every ring: Int { waiting.has(ring) == is_waiting(dance, hand, ring, done) }
 
     beat_tick = dance.nearest_beat_tick(tick)
     timing = if waiting.has(beat_tick) {
@@ -104,15 +104,16 @@ pub fn judge_presses(dance: Performance, hand: Hand) -> List<Press> {
   judged
 }
 
-// It's a cue, and none of the hand's first `made` presses was for it.
-spec fn is_waiting(dance: Performance, hand: Hand, cue: Int, made: Int) -> Bool {
+// It's a ring, and none of the hand's first `made` presses was for it.
+spec fn is_waiting(dance: Performance, hand: Hand, ring: Int, made: Int) -> Bool {
   require 0 <= made <= dance.presses.ticks(hand).size
 
-  dance.target.plan.cues(hand).has(cue)
-    and every i in 0..made { dance.nearest_beat_tick(dance.presses.ticks(hand)[i]) != cue }
+  dance.target.plan.rings(hand).has(ring) and every i in 0..made {
+    dance.nearest_beat_tick(dance.presses.ticks(hand)[i]) != ring
+  }
 }
 
-// A press is exact if it's too near its cue to take the light off the figure.
+// A press is exact if it's too near its ring to take the light off the figure.
 fn timing_of(ticks_late: Int, turns: Turns) -> Timing {
   // The check for slips allows for just these presses.
   claim (result == :exact) == (ticks_late.abs() <= slip.most_ticks(turns))
@@ -121,11 +122,11 @@ fn timing_of(ticks_late: Int, turns: Turns) -> Timing {
   if ticks_late < 0 { :early } else { :late }
 }
 
-// Counts the cues that went by with no press.
-fn missed_cues(dance: Performance) -> Int {
+// Counts the rings that went by with no press.
+fn missed_rings(dance: Performance) -> Int {
   claim if dance.ending() == :closed {
     (result == 0) == every hand: Hand {
-      every cue in dance.target.plan.cues(hand) { is_answered(dance, hand, cue) }
+      every ring in dance.target.plan.rings(hand) { is_answered(dance, hand, ring) }
     }
   }
 
@@ -135,26 +136,27 @@ fn missed_cues(dance: Performance) -> Int {
 fn missed_by(dance: Performance, hand: Hand) -> Int {
   claim result >= 0
   claim if dance.ending() == :closed {
-    (result == 0) == every cue in dance.target.plan.cues(hand) { is_answered(dance, hand, cue) }
+    (result == 0) == every ring in dance.target.plan.rings(hand) { is_answered(dance, hand, ring) }
   }
 
   spec form = dance.target.plan.form
   prove form.nearest_beat_tick(form.ticks()) == form.ticks() by { cases form }
-  passed = dance.target.plan.cues(hand).filter(cue => cue < dance.nearest_beat_tick(dance.tick()))
-  prove passed == dance.target.plan.cues(hand) or dance.ending() != :closed
-  passed.count(cue => not is_answered(dance, hand, cue))
+  passed =
+    dance.target.plan.rings(hand).filter(ring => ring < dance.nearest_beat_tick(dance.tick()))
+  prove passed == dance.target.plan.rings(hand) or dance.ending() != :closed
+  passed.count(ring => not is_answered(dance, hand, ring))
 }
 
-// Whether a press of this hand's would answer a cue, if it were made now.
+// Whether a press of this hand's would answer a ring, if it were made now.
 pub fn would_answer(dance: Performance, hand: Hand) -> Bool {
   beat_tick = dance.nearest_beat_tick(dance.tick())
-  dance.target.plan.cues(hand).has(beat_tick) and not is_answered(dance, hand, beat_tick)
+  dance.target.plan.rings(hand).has(beat_tick) and not is_answered(dance, hand, beat_tick)
 }
 
-fn is_answered(dance: Performance, hand: Hand, cue: Int) -> Bool {
+fn is_answered(dance: Performance, hand: Hand, ring: Int) -> Bool {
   claim result == any tick in dance.presses.ticks(hand) {
-    dance.target.plan.form.nearest_beat_tick(tick) == cue
+    dance.target.plan.form.nearest_beat_tick(tick) == ring
   }
 
-  dance.presses.ticks(hand).any(tick => dance.nearest_beat_tick(tick) == cue)
+  dance.presses.ticks(hand).any(tick => dance.nearest_beat_tick(tick) == ring)
 }

@@ -1,11 +1,12 @@
 import ./drawn { linked }
-import ./performance { Presses, on_cue, replay }
+import ./performance { Presses, perfect_presses, replay }
 import ./repertoire { Piece }
 
 test "a perfect dance earns three stars, and standing by earns none" {
   for piece in Piece.all {
     target = piece.figure()
-    expect of(replay(target, on_cue(target.plan))) == Score { ending: :closed, percent_traced: 100 }
+    expect of(replay(target, perfect_presses(target.plan)))
+      == Score { ending: :closed, percent_traced: 100 }
     expect of(replay(target, Presses { outer: [] }))?.stars() == 0
   }
 }
@@ -16,7 +17,7 @@ test "a piece earns three stars whenever every press is called exact" (
   partner_slips: [i8; 12],
 ) {
   target = piece.figure()
-  var presses = on_cue(target.plan)
+  var presses = perfect_presses(target.plan)
 
   // A tick more than the largest of these slips would be early or late.
   for i, edit tick in presses.outer { tick += Int(slips[i]) * (100 / target.plan.turns) / 127 }
@@ -34,9 +35,9 @@ test "a piece earns three stars whenever every press is called exact" (
 
 test "a duet earns no star from one hand alone" {
   for piece in Piece.all[12..] {
-    (target, cues) = (piece.figure(), on_cue(piece.plan()))
-    expect of(replay(target, Presses { outer: cues.outer }))?.stars() == 0
-    expect of(replay(target, Presses { partner: cues.partner }))?.stars() == 0
+    (target, rings) = (piece.figure(), perfect_presses(piece.plan()))
+    expect of(replay(target, Presses { outer: rings.outer }))?.stars() == 0
+    expect of(replay(target, Presses { partner: rings.partner }))?.stars() == 0
   }
 }
 
@@ -53,28 +54,28 @@ test "a late press costs the ticks for which the light is off the figure" {
   expect percent_traced(replay(Piece.lotus.figure(), Presses { outer: [1600] })) == 92
 }
 
-test "each press is judged against its cue, and a cue is answered only once" {
+test "each press is judged against its ring, and a ring is answered only once" {
   // The partner is out of reach here, so the stray presses can't end the dance.
   target = linked("threefold.LLPPPPPP.7.180.inward.6.6")
   dance = replay(target, Presses { outer: [614, 2385, 3015, 3020, 3900] })
-  expect dance.target.plan.cues(:outer) == [600, 2400, 3000, 4800, 5400]
+  expect dance.target.plan.rings(:outer) == [600, 2400, 3000, 4800, 5400]
   expect judge_presses(dance, :outer).map(press => press.timing)
     == [:exact, :early, :late, :stray, :stray]
-  expect missed_cues(dance) == 2
+  expect missed_rings(dance) == 2
 }
 
-// The outer poi's cues are at 900 and 2700, and the partner's at 600 and 2400.
+// The outer poi's rings are at 900 and 2700, and the partner's at 600 and 2400.
 const duet = "single.LLLPPPPPPLLL.4.190.inward.5.7.PPLLLLLLPPPP"
 
 test "a duet is left open by its partner, and only traced while both are on their figures" {
   dance = replay(linked(duet), Presses { outer: [900, 2700], partner: [600] })
-  expect of(dance) == Score { ending: :open, percent_traced: 70, missed_cues: 1 }
+  expect of(dance) == Score { ending: :open, percent_traced: 70, missed_rings: 1 }
 }
 
 test "a press answers only its own poi's rings" {
   dance = replay(linked(duet), Presses { outer: [600, 900, 2400, 2700] })
   expect judge_presses(dance, :outer).map(press => press.timing) == [:stray, :exact, :stray, :exact]
-  expect judge_presses(dance, :partner).is_empty() and missed_cues(dance) == 2
+  expect judge_presses(dance, :partner).is_empty() and missed_rings(dance) == 2
 }
 
 test "a press is judged at its own poi's speed" {

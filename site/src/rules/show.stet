@@ -100,9 +100,9 @@ pub fn Show.resume(edit self) {
 
 // A ring of this poi's is within half a beat of the present, and has no press yet.
 spec fn has_ring_waiting(dance: Performance, hand: Hand) -> Bool {
-  any cue in dance.target.plan.cues(hand) {
-    dance.nearest_beat_tick(dance.tick()) == cue
-      and every tick in dance.presses.ticks(hand) { dance.nearest_beat_tick(tick) != cue }
+  any ring in dance.target.plan.rings(hand) {
+    dance.nearest_beat_tick(dance.tick()) == ring
+      and every tick in dance.presses.ticks(hand) { dance.nearest_beat_tick(tick) != ring }
   }
 }
 

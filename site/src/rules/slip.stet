@@ -7,19 +7,19 @@
 import ./circle { steps_per_turn }
 import ./poi { Poi, Spin, Turns }
 import ./pose { Drift, Hand, Pose }
-import ./routine { Routine, is_cue, is_rehearsal }
+import ./routine { Routine, has_ring_at, is_rehearsal }
 
 part proofs/slip
 
 // How early or late a press can be, and still be called exact.
 pub fn most_ticks(turns: Turns) -> Int { 100 / turns }
 
-// These are one press for each of a hand's cues, in order, and each is near enough to be called
+// These are one press for each of a hand's rings, in order, and each is near enough to be called
 // exact.
 pub spec fn is_faultless(plan: Routine, hand: Hand, presses: [Int]) -> Bool {
   (every tick in presses { tick >= 0 and is_exact(plan, hand, tick) })
-    and (every cue in plan.cues(hand) {
-      any tick in presses { plan.form.nearest_beat_tick(tick) == cue }
+    and (every ring in plan.rings(hand) {
+      any tick in presses { plan.form.nearest_beat_tick(tick) == ring }
     })
     and every later in 0..presses.size {
       every earlier in 0..later {
@@ -29,17 +29,17 @@ pub spec fn is_faultless(plan: Routine, hand: Hand, presses: [Int]) -> Bool {
 }
 
 pub spec fn is_exact(plan: Routine, hand: Hand, tick: Size) -> Bool {
-  is_cue(plan, hand, plan.form.nearest_beat_tick(tick))
+  has_ring_at(plan, hand, plan.form.nearest_beat_tick(tick))
     and ticks_late(plan, tick).abs() <= most_ticks(plan.turns_of(hand))
 }
 
 // Every routine has such presses, so a claim about them always says something.
-pub proof fn cues_are_faultless(plan: Routine, hand: Hand, presses: [Int]) {
-  require presses == plan.cues(hand)
+pub proof fn rings_are_faultless(plan: Routine, hand: Hand, presses: [Int]) {
+  require presses == plan.rings(hand)
 
   claim is_faultless(plan, hand, presses)
 
-  prove every cue in presses { plan.form.nearest_beat_tick(cue) == cue }
+  prove every ring in presses { plan.form.nearest_beat_tick(ring) == ring }
 }
 
 // How far this poi can drift at each tick. These are the poses of the routine's perfect dance.
@@ -99,7 +99,7 @@ fn poi_after(favored: Spin, plan: Routine, hand: Hand, before: Poi, tick: Size) 
   next.reversed(ticks_late(plan, tick))
 }
 
-// Near a cue, an exact press leaves a choice of spins.
+// Near a ring, an exact press leaves a choice of spins.
 fn spin_favoring(favored: Spin, plan: Routine, hand: Hand, tick: Size) -> Spin {
   earlier = plan.spin_at(hand, max(tick - most_ticks(plan.turns_of(hand)), 0))
   later = plan.spin_at(hand, min(tick + most_ticks(plan.turns_of(hand)), plan.form.ticks() - 1))

@@ -5,18 +5,18 @@ import ./drawn { drawn_duet, drawn_routine }
 import ./figure { Figure, Flaw }
 import ./notation
 
-// The slow model follows every dance that has one exact press for each cue, and no other.
+// The slow model follows every dance that has one exact press for each ring, and no other.
 data Dancer { swung: Poi, presses: Int = 0 }
 
-fn dancers_at(tick: Int, before: Set<Dancer>, cues: [Int]) -> Set<Dancer> {
+fn dancers_at(tick: Int, before: Set<Dancer>, rings: [Int]) -> Set<Dancer> {
   var after = Set<Dancer>()
   for dancer in before {
     swung = dancer.swung.advanced()
-    cue = cues.get(dancer.presses) else 1_000_000
-    is_exact = 2 * swung.turns * (tick - cue).abs() <= 200
-    can_wait = 2 * swung.turns * (tick + 1 - cue) <= 200
+    ring = rings.get(dancer.presses) else 1_000_000
+    is_exact = 2 * swung.turns * (tick - ring).abs() <= 200
+    can_wait = 2 * swung.turns * (tick + 1 - ring) <= 200
     if is_exact {
-      after.add(Dancer { swung: swung.reversed(tick - cue), presses: dancer.presses + 1 })
+      after.add(Dancer { swung: swung.reversed(tick - ring), presses: dancer.presses + 1 })
     }
 
     if can_wait { after.add(Dancer { ..dancer, swung }) }
@@ -28,10 +28,10 @@ fn dancers_at(tick: Int, before: Set<Dancer>, cues: [Int]) -> Set<Dancer> {
 // By tick, the steps from the perfect pose at which those dances have this poi. It also expects
 // that the drift is exactly that of the furthest two.
 fn modeled_steps(plan: Routine, hand: Hand, poses: [Pose]) -> List<List<Int>> {
-  (found, cues) = (drifts(plan, hand, poses), plan.cues(hand))
+  (found, rings) = (drifts(plan, hand, poses), plan.rings(hand))
   var dancers = Set.of([Dancer { swung: poses[0].poi(hand) }]), by_tick: List<List<Int>> = [[0]]
   for tick in 1..poses.size {
-    dancers = dancers_at(tick, dancers, cues)
+    dancers = dancers_at(tick, dancers, rings)
     var reached = Set<Int>(), low = 0, high = 0
     for dancer in dancers {
       steps = wrap(dancer.swung.step - poses[tick].poi(hand).step + 1800) - 1800
@@ -121,7 +121,7 @@ test "a duet is refused though neither hand's slips could tangle it alone" {
   expect flaw_in(plan) is some(:could_tangle(_)) and flaw_in(plan) == modeled_flaw(plan)
 }
 
-test "the check agrees with the model when slips pile up from cue to cue, and with no cue" {
+test "the check agrees with the model when slips pile up from ring to ring, and with no ring" {
   set_time_limit(120s)
   written = each(
     "twofold.PLLLLLLPLPLL.2.120.outward.5.8",

@@ -15,12 +15,12 @@ fn digest(text: Str) -> Int {
   sum
 }
 
-// Misses some cues, is up to a beat out on the others, and may press once more.
+// Misses some rings, is up to a beat out on the others, and may press once more.
 fn loose_take(edit rng: random.Rng, target: Figure) -> List<Int> {
   most = [10, 40, 150][rng.below(3)]
   var presses = List<Int>()
-  for cue in target.plan.cues(:outer) {
-    if not rng.chance(0.05) { presses.push(cue + rng.below(2 * most + 1) - most) }
+  for ring in target.plan.rings(:outer) {
+    if not rng.chance(0.05) { presses.push(ring + rng.below(2 * most + 1) - most) }
   }
 
   if rng.chance(0.3) { presses.push(rng.below(target.plan.form.ticks())) }
@@ -33,7 +33,7 @@ fn account_of(target: Frozen<Figure>, presses: [Int]) -> Text {
   words = score.judge_presses(dance, :outer).map(press => press.timing.name).join(" ")
   path = dance.poses.sum(moment => moment.outer.step + 7 * moment.partner.step)
   "{show.beat_ms(target.plan)} {words} {path} {earned.ending.name} {earned.percent_traced} "
-    + "{earned.missed_cues} {earned.stars()}\n"
+    + "{earned.missed_rings} {earned.stars()}\n"
 }
 
 fn checked_and_danced(edit rng: random.Rng, plan: Routine) -> Text {

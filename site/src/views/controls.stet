@@ -12,7 +12,7 @@ import ./verdict { Verdict }
 
 pub view Controls() {
   live reversals =
-    Hand.all.sum(hand => game.plan.cues(hand).size).with_noun("reversal", "reversals")
+    Hand.all.sum(hand => game.plan.rings(hand).size).with_noun("reversal", "reversals")
 
   <section class="controls">
     <hgroup>

@@ -69,7 +69,7 @@ test "a link whose partner is all loops is a duet, though the partner has no rin
   tab = open_game("/?figure=single.LLLLLPPPPPPP.6.180.inward.5.6.LLLLLLLLLLLL")
   expect tab.texts(css("hgroup")) == ["Wildflower 1 reversal in 12 beats"]
   expect tab.count(css(".timeline")) == 2
-  expect tab.count(css(".hand-outer .cue")) == 1 and tab.count(css(".hand-partner .cue")) == 0
+  expect tab.count(css(".hand-outer .ring")) == 1 and tab.count(css(".hand-partner .ring")) == 0
   dance_keys(tab, [(6s, "space")])
   expect tab.is_visible("Reverse partner") and tab.is_visible("Reverse outer")
   wait(7s)

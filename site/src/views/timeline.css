@@ -13,8 +13,8 @@
   background: hsl(var(--hue) 90% 62% / 0.6);
 }
 
-.cue, .press, .playhead { position: absolute; top: 50%; translate: -50% -50%; border-radius: 50% }
-.cue { width: 16px; height: 16px; border: 2px solid #fff; background: #06050f }
+.ring, .press, .playhead { position: absolute; top: 50%; translate: -50% -50%; border-radius: 50% }
+.ring { width: 16px; height: 16px; border: 2px solid #fff; background: #06050f }
 .playhead { width: 10px; height: 10px; background: #fff; box-shadow: 0 0 10px 3px #fff8 }
 
 .press {
@@ -27,7 +27,7 @@
 }
 
 .hand-partner { margin-top: 0.5rem }
-.hand-partner :is(.cue, .playhead) { border-radius: 1px; rotate: 45deg; scale: 0.85 }
+.hand-partner :is(.ring, .playhead) { border-radius: 1px; rotate: 45deg; scale: 0.85 }
 
 @media (forced-colors: active) {
   .beat { background: hsl(var(--hue) 90% 62%) }

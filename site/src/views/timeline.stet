@@ -1,4 +1,5 @@
-// The routine's beats in a row for each hand, with its cues on them and the player's presses below.
+// The routine's beats in a row for each hand, with its rings on them and the player's presses
+// below.
 import ../game
 import ../rules/pose { Hand }
 
@@ -21,7 +22,9 @@ view Row(hand: Hand) {
         class.petals={game.plan.spin_in(hand, beat) == :petals}
       ></span>
     }
-    for cue in game.plan.cues(hand) { <span class="cue" style.left="{percent_at(cue)}%"></span> }
+    for ring in game.plan.rings(hand) {
+      <span class="ring" style.left="{percent_at(ring)}%"></span>
+    }
     for i, press in @presses key i {
       <span class="press timing-{press.timing.name}" style.left="{percent_at(press.tick)}%"></span>
     }

@@ -16,7 +16,7 @@ pub view Verdict(earned: Score) {
     <strong>"{headline(earned.ending)} · {earned.percent_traced}% traced"</strong>
     <Stars count={earned.stars()}/>
   </p>
-  <p class="reason">"{misses(earned.missed_cues)}{reason(earned, game.current.dance)}"</p>
+  <p class="reason">"{misses(earned.missed_rings)}{reason(earned, game.current.dance)}"</p>
 }
 
 pub view Stars(count: Int) {
@@ -33,7 +33,7 @@ fn reason(earned: Score, dance: Performance) -> Text {
   match earned.ending {
     :tangled => "The cords met in beat {dance.target.plan.form.beat_number(dance.tick())}."
     :open => what_stayed_open(dance.now().open_ends(dance.poses[0]), dance.target.plan.is_duet())
-    :closed if earned.missed_cues > 0 => "A star needs a press for every ring."
+    :closed if earned.missed_rings > 0 => "A star needs a press for every ring."
     :closed => match score.percent_for_star.get(earned.stars()) {
       some(needed) => "The next star is at {needed}%."
       none => "Beautifully done."

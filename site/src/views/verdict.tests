@@ -34,7 +34,7 @@ test "a last, late press doesn't dismiss the picture, but a later one tries agai
   wait(2s)
   tab.click(css(".stage"))
 
-  // The light is on the figure for the 1500 ticks before the cue, and a ninth of the other 2100.
+  // The light is on the figure for the 1500 ticks before the ring, and a ninth of the other 2100.
   expect verdict(tab)
     == ["Closed · 48% traced", "You missed 1 ring. A star needs a press for every ring."]
   tab.click("Try again")

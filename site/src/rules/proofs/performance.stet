@@ -1,5 +1,5 @@
 // A poi that obeys the same presses in two dances agrees at each tick, by induction. If both poi
-// do, the dances end together. A target is such a dance, whose presses are its cues.
+// do, the dances end together. A target is such a dance, whose presses are its rings.
 part of performance
 
 proof fn press_is_obeyed(
@@ -109,54 +109,54 @@ proof fn end_alike(dance: Performance, again: Performance) {
 }
 
 proof fn is_on_target_at(dance: Performance, hand: Hand, tick: Int) {
-  spec (target, cues) = (dance.target.value, dance.target.plan.cues(hand))
+  spec (target, rings) = (dance.target.value, dance.target.plan.rings(hand))
   spec made = dance.presses.ticks(hand)
 
-  require is_cut_off(cues, made, dance.tick()) and 0 <= tick <= dance.tick()
+  require is_cut_off(rings, made, dance.tick()) and 0 <= tick <= dance.tick()
 
   claim poi.is_in_same_place(dance.poses[tick].poi(hand), target.poses[tick].poi(hand))
-  claim if tick < dance.tick() or made == cues {
+  claim if tick < dance.tick() or made == rings {
     dance.poses[tick].poi(hand) == target.poses[tick].poi(hand)
   }
 
-  if tick < dance.tick() { cut_off_agrees(cues, made, dance.tick(), tick) }
+  if tick < dance.tick() { cut_off_agrees(rings, made, dance.tick(), tick) }
   if tick > 0 { is_on_target_at(dance, hand, tick - 1) }
-  target_obeys_cues(target, hand, cues, tick)
+  target_obeys_rings(target, hand, rings, tick)
   obeys_at(dance, hand, tick)
 }
 
-proof fn target_obeys_cues(target: Figure, hand: Hand, cues: [Int], tick: Int) {
+proof fn target_obeys_rings(target: Figure, hand: Hand, rings: [Int], tick: Int) {
   require 0 <= tick < target.poses.size
-  require reverses_at(cues, tick) == routine.is_cue(target.plan, hand, tick)
+  require reverses_at(rings, tick) == routine.has_ring_at(target.plan, hand, tick)
 
-  claim obeys_presses(target, hand, cues, target.poses, tick)
+  claim obeys_presses(target, hand, rings, target.poses, tick)
 
   if tick == 0 { return }
   prove target.poses[tick] == target.plan.pose_after(target.poses[tick - 1], tick)
   figure.keeps_to_its_phrase(target, hand, tick - 1)
-  if routine.is_cue(target.plan, hand, tick) {
+  if routine.has_ring_at(target.plan, hand, tick) {
     form = target.plan.form
     prove form.nearest_beat_tick(tick) == tick
   }
 }
 
-proof fn cues_are_a_take(plan: Routine) { claim is_take(plan, on_cue(plan)) }
+proof fn rings_are_a_take(plan: Routine) { claim is_take(plan, perfect_presses(plan)) }
 
 proof fn ends_on_target(dance: Performance) {
-  spec (target, cues) = (dance.target.value, on_cue(dance.target.plan))
+  spec (target, rings) = (dance.target.value, perfect_presses(dance.target.plan))
 
-  require has_made(dance, cues) and dance.ending() is not none
+  require has_made(dance, rings) and dance.ending() is not none
 
-  claim dance.poses == target.poses and dance.presses == cues and dance.ending() == :closed
+  claim dance.poses == target.poses and dance.presses == rings and dance.ending() == :closed
 
   end = dance.tick()
   is_on_target_at(dance, :outer, end)
   is_on_target_at(dance, :partner, end)
   prove dance.poses[end].is_tangled() == target.poses[end].is_tangled()
   prove end == target.plan.form.ticks()
-  prove dance.presses.outer.size == cues.outer.size
-  prove dance.presses.partner.size == cues.partner.size
-  prove dance.presses == cues
+  prove dance.presses.outer.size == rings.outer.size
+  prove dance.presses.partner.size == rings.partner.size
+  prove dance.presses == rings
   prove every tick in 0..=end { dance.poses[tick] == target.poses[tick] } by {
     is_on_target_at(dance, :outer, tick)
     is_on_target_at(dance, :partner, tick)
@@ -228,7 +228,7 @@ proof fn faultless_is_a_take(plan: Routine, presses: Presses) {
 
   claim is_take(plan, presses)
 
-  // A solo's partner has no cues, and so no presses. Each hand's are in the order of its cues.
+  // A solo's partner has no rings, and so no presses. Each hand's are in the order of its rings.
   faultless_is_in_order(plan, :outer, presses.outer)
   faultless_is_in_order(plan, :partner, presses.partner)
 }

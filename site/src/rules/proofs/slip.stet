@@ -102,13 +102,13 @@ proof fn stays_turned(perfect: Poi, before: Poi, steps: Int) {
   claim is_turned(before.advanced(), perfect.advanced(), steps + gain(perfect, before))
 }
 
-pub proof fn has_a_choice_only_near_a_cue(plan: Routine, hand: Hand, favored: Spin, tick: Size) {
+pub proof fn has_a_choice_only_near_a_ring(plan: Routine, hand: Hand, favored: Spin, tick: Size) {
   spec (beat, most) = (plan.form.nearest_beat_tick(tick), most_ticks(plan.turns_of(hand)))
 
   require tick < plan.form.ticks()
 
   claim spin_favoring(favored, plan, hand, tick)
-    == if is_cue(plan, hand, beat) and -most <= tick - beat < most {
+    == if has_ring_at(plan, hand, beat) and -most <= tick - beat < most {
       favored
     } else {
       plan.spin_at(hand, tick)
@@ -138,7 +138,7 @@ proof fn follows_its_favorite(favored: Spin, plan: Routine, hand: Hand, path: [P
   claim is_wrist_move(path[tick], path[tick + 1], ticks_late(plan, tick + 1))
 
   if tick > 0 { return }
-  has_a_choice_only_near_a_cue(plan, hand, favored, 0)
+  has_a_choice_only_near_a_ring(plan, hand, favored, 0)
   prove plan.form.nearest_beat_tick(0) == 0
 }
 
@@ -227,8 +227,8 @@ proof fn lies_between(
   (was, was_late) = (perfect[last].poi(hand), ticks_late(plan, last))
 
   // The dance behind favors petals, and the one ahead loops. All three keep to the beat.
-  has_a_choice_only_near_a_cue(plan, hand, :loops, last)
-  has_a_choice_only_near_a_cue(plan, hand, :petals, last)
+  has_a_choice_only_near_a_ring(plan, hand, :loops, last)
+  has_a_choice_only_near_a_ring(plan, hand, :petals, last)
   follows_its_favorite(:petals, plan, hand, behind, last)
   follows_its_favorite(:loops, plan, hand, ahead, last)
   keeps_to_the_beat(plan, hand, perfect, behind[last].spin, last)
@@ -273,7 +273,7 @@ spec fn answer(plan: Routine, presses: [Int], beat: Int) -> Int {
   presses.first_where(tick => plan.form.nearest_beat_tick(tick) == beat) else beat
 }
 
-// A faultless dance spins against its phrase between a cue and its press, whichever comes first.
+// A faultless dance spins against its phrase between a ring and its press, whichever comes first.
 pub spec fn faultless_spin(plan: Routine, hand: Hand, presses: [Int], tick: Size) -> Spin {
   beat = plan.form.nearest_beat_tick(tick)
   is_between = (tick < beat) != (tick < answer(plan, presses, beat))
@@ -286,9 +286,9 @@ proof fn is_answered_once(plan: Routine, hand: Hand, presses: [Int], tick: Size)
   spec beat = plan.form.nearest_beat_tick(tick)
   spec pressed = answer(plan, presses, beat)
   claim (pressed - beat).abs() <= most_ticks(plan.turns_of(hand))
-    and (is_cue(plan, hand, beat) or pressed == beat)
+    and (has_ring_at(plan, hand, beat) or pressed == beat)
   claim presses.count(press => press == tick)
-    == if is_cue(plan, hand, beat) and pressed == tick { 1 } else { 0 }
+    == if has_ring_at(plan, hand, beat) and pressed == tick { 1 } else { 0 }
 }
 
 pub proof fn faultless_spin_is_allowed(plan: Routine, hand: Hand, presses: [Int], tick: Size) {
@@ -297,7 +297,7 @@ pub proof fn faultless_spin_is_allowed(plan: Routine, hand: Hand, presses: [Int]
   claim is_allowed(plan, hand, faultless_spin(plan, hand, presses, tick), tick)
 
   is_answered_once(plan, hand, presses, tick)
-  has_a_choice_only_near_a_cue(plan, hand, :loops, tick)
+  has_a_choice_only_near_a_ring(plan, hand, :loops, tick)
 }
 
 pub proof fn faultless_spin_obeys_presses(plan: Routine, hand: Hand, presses: [Int], tick: Size) {
