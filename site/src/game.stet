@@ -2,7 +2,7 @@
 import router
 import storage
 import ./rules/album { Album }
-import ./rules/cords { Cord }
+import ./rules/cords { CordChoice }
 import ./rules/figure { Figure }
 import ./rules/notation
 import ./rules/pose { Hand }
@@ -20,7 +20,7 @@ pub var piece: Piece? = Piece.lotus
 var usual = Piece.lotus.figure()
 pub var current = Show(@usual)
 pub var tempo = Tempo.steady
-pub var cord = Cord.usual
+pub var cord_choice = CordChoice.usual
 var watch = Stopwatch()
 
 // Counts the shows that have been put on, so that each gets a clean stage.
@@ -36,7 +36,7 @@ pub live title = @piece?.title else "Wildflower"
 pub live link_name = @piece.map(chosen => Text(chosen.name)) else notation.write(@usual.plan)
 pub live phase = @current.phase
 pub live plan = @current.plan()
-pub live is_cord_refused = @plan.cord != @cord.length_for(@usual.plan)
+pub live is_cord_refused = @plan.cord != @cord_choice.length_for(@usual.plan)
 pub live earned = score.of(@current.dance)
 
 task keep_time {
@@ -82,13 +82,13 @@ pub fn choose(chosen: Piece) { put_on(chosen, chosen.figure()) }
 pub fn choose_own(target: Figure) { put_on(none, Frozen.of(target)) }
 
 pub fn perform(composed: Figure) {
-  @cord = :usual
+  @cord_choice = :usual
   choose_own(composed)
 }
 
-pub fn choose_cord(chosen: Cord) {
-  if chosen == @cord { return }
-  @cord = chosen
+pub fn choose_cord(chosen: CordChoice) {
+  if chosen == @cord_choice { return }
+  @cord_choice = chosen
   set_stage()
 }
 
@@ -108,7 +108,7 @@ fn put_on(chosen: Piece?, target: Frozen<Figure>) {
 }
 
 fn set_stage() {
-  @current = Show(@cord.fitted_to(@usual))
+  @current = Show(@cord_choice.fitted_to(@usual))
   @show_number += 1
   Window.focus("begin")
 

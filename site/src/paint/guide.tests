@@ -1,6 +1,6 @@
 import random
 import ../rules/composing
-import ../rules/cords { Cord }
+import ../rules/cords { CordChoice }
 import ../rules/drawn { drawn_duet }
 import ../rules/poi { CordLength, Spin }
 import ../rules/repertoire { Piece }
@@ -74,10 +74,10 @@ test "a piece's ring is up while a press would count, and the light never touche
 
 test "on a short or a long cord, a piece's light only touches its ring when a press would count" {
   set_time_limit(120s)
-  (choice, piece) = (each(Cord.short, Cord.long), each(Piece.all))
+  (choice, piece) = (each(CordChoice.short, CordChoice.long), each(Piece.all))
   target = choice.fitted_to(piece.figure())
   expect_honest_rings(target.value, :outer)
-  if (choice, piece) != (Cord.short, Piece.jasmine) {
+  if (choice, piece) != (CordChoice.short, Piece.jasmine) {
     _ = expect_timely_rings(target.value, :outer)
     return
   }

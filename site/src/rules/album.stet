@@ -1,7 +1,7 @@
 // The player's best take of each piece. Only its presses and its cord are saved, since its picture
 // and its score both follow from those.
 import json { Json }
-import ./cords { Cord, restrung }
+import ./cords { CordChoice, restrung }
 import ./performance { Performance, Presses, replay }
 import ./poi { CordLength }
 import ./repertoire { Piece }
@@ -28,7 +28,7 @@ pub fn Take.replayed(self, piece: Piece) -> Performance {
 }
 
 // A take gives back its dance on any choice of cord, even one that the piece was refused.
-pub proof fn take_replays_the_dance(piece: Piece, choice: Cord, dance: Performance) {
+pub proof fn take_replays_the_dance(piece: Piece, choice: CordChoice, dance: Performance) {
   require dance.target == choice.fitted_to(piece.figure()) and dance.ending() is not none
 
   claim if Take.of(dance).replayed(piece) returns again { again == dance }

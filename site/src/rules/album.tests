@@ -30,8 +30,8 @@ type Move = frames(count: u8, ms: u8) | press(Hand) | pause | resume | change_te
 type Moves = List<Move> where it.size <= 24
 
 // Counts a dance in, makes these moves, and lets it run to its end.
-fn played(piece: Piece, moves: [Move], cord: Cord = :usual) -> Performance {
-  var current = Show(cord.fitted_to(piece.figure()))
+fn played(piece: Piece, moves: [Move], choice: CordChoice = :usual) -> Performance {
+  var current = Show(choice.fitted_to(piece.figure()))
   var watch = Stopwatch()
   var now_ms = 0.0
   var tempo = Tempo.swift
@@ -63,8 +63,12 @@ fn saved_and_replayed(piece: Piece, dance: Performance) -> Performance {
   kept.replayed(piece)
 }
 
-test "a saved take replays to the dance that was played" (piece: Piece, cord: Cord, moves: Moves) {
-  dance = played(piece, moves, cord: cord)
+test "a saved take replays to the dance that was played" (
+  piece: Piece,
+  choice: CordChoice,
+  moves: Moves,
+) {
+  dance = played(piece, moves, choice: choice)
   expect saved_and_replayed(piece, dance) == dance
 }
 
@@ -85,9 +89,9 @@ test "a duet's take keeps both hands' presses, beside a solo's that was saved be
   expect reread.presses(:orchid) == presses and reread.presses(:lotus) == Presses { outer: [1600] }
 }
 
-fn danced_late(piece: Piece, cord: Cord, ticks: Int) -> Performance {
+fn danced_late(piece: Piece, choice: CordChoice, ticks: Int) -> Performance {
   presses = Presses { outer: piece.plan().rings(:outer).map(ring => ring + ticks) }
-  replay(cord.fitted_to(piece.figure()), presses)
+  replay(choice.fitted_to(piece.figure()), presses)
 }
 
 test "a take is judged on its own cord, though it would tangle on the next dance's" {
@@ -103,8 +107,14 @@ test "a take is judged on its own cord, though it would tangle on the next dance
 
 test "a better take brings its own cord, and an equal one on another cord changes nothing" {
   var album = Album {}, kept = List<Text>()
-  for (cord, ticks) in [(Cord.short, 120), (:long, 100), (:usual, 0), (:long, 0), (:short, 0)] {
-    album.offer(:lotus, danced_late(:lotus, cord, ticks))
+  for (choice, ticks) in [
+    (CordChoice.short, 120),
+    (:long, 100),
+    (:usual, 0),
+    (:long, 0),
+    (:short, 0),
+  ] {
+    album.offer(:lotus, danced_late(:lotus, choice, ticks))
     kept.push(json.encode(album))
   }
 

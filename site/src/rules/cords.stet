@@ -6,13 +6,13 @@ import ./pose { Hand }
 import ./routine { Routine }
 import ./show
 
-pub table Cord | label: Str {
-  short        | "Short"
-  usual        | "Usual"
-  long         | "Long"
+pub table CordChoice | label: Str {
+  short              | "Short"
+  usual              | "Usual"
+  long               | "Long"
 }
 
-pub fn Cord.length_for(self, plan: Routine) -> CordLength {
+pub fn CordChoice.length_for(self, plan: Routine) -> CordLength {
   match self {
     :short => 120
     :usual => plan.cord
@@ -20,7 +20,7 @@ pub fn Cord.length_for(self, plan: Routine) -> CordLength {
   }
 }
 
-pub fn Cord.fitted_to(self, usual: Frozen<Figure>) -> Frozen<Figure> {
+pub fn CordChoice.fitted_to(self, usual: Frozen<Figure>) -> Frozen<Figure> {
   claim if self == :usual { result == usual }
   claim if self == :short { result == restrung(usual, 120) }
   claim if self == :long { result == restrung(usual, 200) }
@@ -38,7 +38,7 @@ pub fn restrung(usual: Frozen<Figure>, length: CordLength) -> Frozen<Figure> {
 }
 
 // The player needn't learn a figure again for another cord.
-pub proof fn cord_keeps_the_time(usual: Frozen<Figure>, choice: Cord, hand: Hand, tick: Int) {
+pub proof fn cord_keeps_the_time(usual: Frozen<Figure>, choice: CordChoice, hand: Hand, tick: Int) {
   claim if choice.fitted_to(usual) returns target {
     target.plan.form == usual.plan.form
       and show.beat_ms(target.plan) == show.beat_ms(usual.plan)

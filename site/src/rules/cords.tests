@@ -6,11 +6,12 @@ import ./repertoire { Piece }
 import ./score { Score }
 
 fn lengths(usual: Frozen<Figure>) -> List<Int> {
-  Cord.all.map(choice => Int(choice.fitted_to(usual).poses[0].outer.cord))
+  CordChoice.all.map(choice => Int(choice.fitted_to(usual).poses[0].outer.cord))
 }
 
 test "the Lotus's ring moves with its cord" {
-  (choice, x) = each((Cord.short, -131.0), (Cord.usual, -71.0), (Cord.long, -51.0))
+  (choice, x) =
+    each((CordChoice.short, -131.0), (CordChoice.usual, -71.0), (CordChoice.long, -51.0))
   ring = choice.fitted_to(Piece.lotus.figure()).poses[1500].outer.light()
   expect (ring.x.round(), ring.y.round()) == (x, 67.0)
 }
@@ -34,14 +35,14 @@ test "any figure takes a short cord" (seed: u32, is_duet: Bool) {
   var rng = random.new(seed)
   plan = if is_duet { drawn_duet(edit rng) } else { drawn_routine(edit rng) }
   usual = Frozen.of(Figure.check(plan) catch _ { return })
-  expect Cord.short.fitted_to(usual).plan == Routine { ..plan, cord: 120 }
+  expect CordChoice.short.fitted_to(usual).plan == Routine { ..plan, cord: 120 }
 }
 
 test "on any cord, a piece's usual rings earn three stars, and its partner's path is the same" {
   set_time_limit(120s)
   for piece in Piece.all {
     usual = piece.figure()
-    for choice in Cord.all {
+    for choice in CordChoice.all {
       dance = replay(choice.fitted_to(usual), perfect_presses(usual.plan))
       expect score.of(dance) == Score { ending: :closed, percent_traced: 100 }
       expect dance.poses.map(moment => moment.partner) == usual.poses.map(moment => moment.partner)
@@ -55,6 +56,6 @@ test "a slip that tangles the Camellia on its usual cord is safe on a short one"
   usual = Piece.camellia.figure()
   late = Presses { outer: usual.plan.rings(:outer).map(ring => ring + 72) }
   expect score.of(replay(usual, late)) == Score { ending: :tangled, percent_traced: 7 }
-  expect score.of(replay(Cord.short.fitted_to(usual), late))
+  expect score.of(replay(CordChoice.short.fitted_to(usual), late))
     == Score { ending: :closed, percent_traced: 76 }
 }

@@ -1,8 +1,8 @@
 import ./composing
 
 // With only three plans, a change often changes nothing, and a drag often ends where it began.
-type Cord = Int where 150 <= it <= 152
-type Move = change(Cord) | drag(List<Cord>) | undo
+type Length = Int where 150 <= it <= 152
+type Move = change(Length) | drag(List<Length>) | undo
 
 fn with_cord(cord: Int) -> Routine { Routine { ..composing.first_draft(), cord } }
 

@@ -129,17 +129,15 @@ pub fn Pose.turned(self, outer_steps: Int, partner_steps: Int) -> Pose {
 }
 
 // The shortest distance between the two cords.
-pub fn Pose.cord_gap(self) -> F64 {
-  Cord { hand: @outer.hand(), light: @outer.light() }.gap_to(Cord {
-    hand: @partner.hand(),
-    light: @partner.light(),
-  })
-}
+pub fn Pose.cord_gap(self) -> F64 { Segment.of(@outer).gap_to(Segment.of(@partner)) }
 
-data Cord { hand: Point, light: Point }
+// Where a cord lies on the stage.
+data Segment { hand: Point, light: Point }
+
+fn Segment.of(swung: Poi) -> Segment { Segment { hand: swung.hand(), light: swung.light() } }
 
 // Unless two cords cross, they're nearest at an end of one of them.
-fn Cord.gap_to(self, other: Cord) -> F64 {
+fn Segment.gap_to(self, other: Segment) -> F64 {
   if @parts_ends_of(other) and other.parts_ends_of(self) { return 0.0 }
   min(@distance_to_ends_of(other), other.distance_to_ends_of(self))
 }
@@ -148,22 +146,22 @@ fn Cord.gap_to(self, other: Cord) -> F64 {
 const in_line = 1e-6
 
 // An end that's in line is on neither side. If the cords do meet, its distance will show that.
-fn Cord.parts_ends_of(self, other: Cord) -> Bool {
+fn Segment.parts_ends_of(self, other: Segment) -> Bool {
   (hand, light) = (@side_of(other.hand), @side_of(other.light))
   min(hand, light) < -in_line and max(hand, light) > in_line
 }
 
 // Positive on one side of the cord's line, and negative on the other.
-fn Cord.side_of(self, point: Point) -> F64 {
+fn Segment.side_of(self, point: Point) -> F64 {
   (along, out) = (@light - @hand, point - @hand)
   along.x * out.y - along.y * out.x
 }
 
-fn Cord.distance_to_ends_of(self, other: Cord) -> F64 {
+fn Segment.distance_to_ends_of(self, other: Segment) -> F64 {
   min(@distance_to(other.hand), @distance_to(other.light))
 }
 
-fn Cord.distance_to(self, point: Point) -> F64 {
+fn Segment.distance_to(self, point: Point) -> F64 {
   (along, out) = (@light - @hand, point - @hand)
   share = (along.x * out.x + along.y * out.y) / along.length().powi(2)
   (out - along * share.clamp(0.0, 1.0)).length()

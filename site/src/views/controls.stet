@@ -1,7 +1,7 @@
 // The figure's name, and the buttons for performing it.
 import icons { Icon }
 import ../game
-import ../rules/cords { Cord }
+import ../rules/cords { CordChoice }
 import ../rules/pose { Hand }
 import ../rules/show { Tempo }
 import ./composer { ComposeButton }
@@ -22,7 +22,7 @@ pub view Controls() {
     <div role="status">
       if game.is_cord_refused {
         <p class="refusal warning">
-          "This figure could tangle on a {game.cord.name} cord, so it keeps its usual one."
+          "This figure could tangle on a {game.cord_choice.name} cord, so it keeps its usual one."
         </p>
       }
       <div class="advice"><Advice/></div>
@@ -35,7 +35,7 @@ pub view Controls() {
     }
   </section>
   <div class="options">
-    <div class="pair"><TempoChoice/><CordChoice/></div>
+    <div class="pair"><TempoButtons/><CordButtons/></div>
     <ComposeButton/>
   </div>
 }
@@ -118,7 +118,7 @@ view PictureButtons() {
   <div class="pair"><HelpButton/><ShareButton/></div>
 }
 
-view TempoChoice() {
+view TempoButtons() {
   <Choice name="Tempo">
     for choice in Tempo.all {
       <button aria-pressed={game.tempo == choice} on.click={game.set_tempo(choice)}>
@@ -128,10 +128,10 @@ view TempoChoice() {
   </Choice>
 }
 
-view CordChoice() {
+view CordButtons() {
   <Choice name="Cord">
-    for choice in Cord.all {
-      <button aria-pressed={game.cord == choice} on.click={game.choose_cord(choice)}>
+    for choice in CordChoice.all {
+      <button aria-pressed={game.cord_choice == choice} on.click={game.choose_cord(choice)}>
         {choice.label}
       </button>
     }
