@@ -31,7 +31,7 @@ pub fn draw_outline(brush: Brush, target: Figure, colors: Palette, width: F64, o
 pub fn draw_way_ahead(brush: Brush, target: Figure, hand: Hand, tick: Int) {
   span = target.plan.form.ticks_per_beat()
   for ahead in tick..min(tick + span, target.poses.size) {
-    if ahead % (steps_per_dot / target.plan.turns_of(hand)) != 0 { continue }
+    if ahead % (steps_per_dot / target.plan.flower(hand).turns) != 0 { continue }
     nearness = 1.0 - F64(ahead - tick) / F64(span)
     brush.dot(target.poses[ahead].poi(hand).light(), 3.2, "rgb(255 255 255 / {nearness})")
   }

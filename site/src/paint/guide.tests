@@ -4,7 +4,7 @@ import ../rules/cords { CordChoice }
 import ../rules/drawn { drawn_duet }
 import ../rules/poi { CordLength, Spin }
 import ../rules/repertoire { Piece }
-import ../rules/routine { Facing, Form, Routine }
+import ../rules/routine { Facing, Flower, Form, Routine }
 
 // Returns the ticks at which the light is inside a ring's place too soon.
 fn expect_timely_rings(target: Figure, hand: Hand) -> Int {
@@ -99,17 +99,18 @@ test "a composed figure's light only touches its ring when a press would count" 
   // The partner doesn't change the rings, and opposite the outer poi it can't tangle.
   plan = Routine {
     form,
-    phrase,
-    turns: 2,
+    outer: Flower { phrase, turns: 2 },
+    partner: Flower { phrase: form.all_petals(), turns: 2 },
     cord,
     facing,
-    partner_petals: 3,
     partner_ahead: 6,
-    partner_phrase: form.all_petals(),
   }
 
   for turns in composing.closing_turns(plan, :outer) {
-    target = Figure.check(Routine { ..plan, turns }) catch :could_be_open(_) { continue }
+    target = Figure.check(composing.with_turns(plan, :outer, turns)) catch :could_be_open(_) {
+      continue
+    }
+
     expect_honest_rings(target, :outer)
   }
 }

@@ -5,7 +5,7 @@ import ./figure { Figure }
 import ./notation
 import ./poi { Spin, Turns }
 import ./pose { Hand }
-import ./routine { Facing, Form, Routine }
+import ./routine { Facing, Flower, Form, Routine, fewest_petals, most_petals, turns_for }
 
 pub fn first_draft() -> Routine { notation.must_parse("threefold.LLLLLLPP.5.190.outward.3.5") }
 
@@ -14,36 +14,40 @@ pub fn in_form(plan: Routine, form: Form) -> Routine {
   Routine {
     ..plan,
     form,
-    phrase: fitted(plan.phrase, form.phrase_beats),
-    partner_petals: matching_petals(form),
-    partner_phrase: fitted(plan.partner_phrase, form.phrase_beats),
+    outer: Flower { phrase: fitted(plan.outer.phrase, form), turns: plan.outer.turns },
+    partner: Flower { phrase: fitted(plan.partner.phrase, form), turns: matching_turns(form) },
   }
 }
 
-fn fitted(phrase: [Spin], beats: Int) -> List<Spin> {
-  List.filled_by(beats, beat => phrase[beat * phrase.size / beats])
+fn fitted(phrase: [Spin], form: Form) -> List<Spin> {
+  List.filled_by(form.phrase_beats, beat => phrase[beat * phrase.size / form.phrase_beats])
 }
 
-fn matching_petals(form: Form) -> Int {
-  if form.repeats < 3 { 6 } else { form.repeats }
+fn matching_turns(form: Form) -> Turns {
+  turns_for(if form.repeats < fewest_petals { 6 } else { form.repeats })
 }
 
 pub fn with_beat_flipped(plan: Routine, hand: Hand, beat: Int) -> Routine {
-  var phrase: List<Spin> = plan.phrase_of(hand)
-  phrase[beat] = phrase[beat].opposite()
-  if hand == :outer {
-    Routine { ..plan, phrase }
-  } else {
-    Routine { ..plan, partner_phrase: phrase }
+  var flower: Flower = copy plan.flower(hand)
+  flower.phrase[beat] = flower.phrase[beat].opposite()
+  with_flower(plan, hand, flower)
+}
+
+pub fn with_turns(plan: Routine, hand: Hand, turns: Turns) -> Routine {
+  with_flower(plan, hand, Flower { ..plan.flower(hand), turns })
+}
+
+fn with_flower(plan: Routine, hand: Hand, flower: Flower) -> Routine {
+  match hand {
+    :outer => Routine { ..plan, outer: flower }
+    :partner => Routine { ..plan, partner: flower }
   }
 }
 
 // The speeds at which this poi's phrase would bring it back to its start.
 pub fn closing_turns(plan: Routine, hand: Hand) -> List<Turns> {
-  // The partner draws one more petal than it makes turns, and has eight at most.
-  fastest = if hand == :outer { 10 } else { 7 }
   var found = List<Turns>()
-  for turns in 2..=fastest {
+  for turns in poi.fewest_turns..=routine.most_turns_for(hand) {
     if wrap(turns * net_ticks(plan, hand) * plan.form.repeats) == 0 { found.push(turns) }
   }
 
@@ -52,12 +56,13 @@ pub fn closing_turns(plan: Routine, hand: Hand) -> List<Turns> {
 
 // How many more ticks of a phrase are spent in loops than in petals.
 fn net_ticks(plan: Routine, hand: Hand) -> Int {
-  plan.phrase_of(hand).sum(spin => spin.sign) * plan.form.ticks_per_beat()
+  plan.flower(hand).phrase.sum(spin => spin.sign) * plan.form.ticks_per_beat()
 }
 
 // Every phrase draws the same shape if it turns the poi as far round as it turns the arm.
 fn is_symmetric(plan: Routine, hand: Hand) -> Bool {
-  wrap(plan.turns_of(hand) * net_ticks(plan, hand)) == wrap(plan.form.ticks() / plan.form.repeats)
+  wrap(plan.flower(hand).turns * net_ticks(plan, hand))
+    == wrap(plan.form.ticks() / plan.form.repeats)
 }
 
 fn is_worth_dancing(plan: Routine, hand: Hand) -> Bool {
@@ -79,8 +84,9 @@ pub fn invent(seed: Int, is_duet: Bool = false) -> Figure {
 // In every form, some speed and phrase give the partner a symmetric flower with rings.
 fn propose_partner(edit rng: Rng, solo: Routine) -> Routine {
   loop {
-    partner_phrase = propose_phrase(edit rng, solo.form)
-    plan = Routine { ..solo, partner_phrase, partner_petals: 3 + rng.below(6) }
+    phrase = propose_phrase(edit rng, solo.form)
+    petals = fewest_petals + rng.below(most_petals - fewest_petals + 1)
+    plan = Routine { ..solo, partner: Flower { phrase, turns: turns_for(petals) } }
     if is_worth_dancing(plan, :partner) { return plan }
   }
 }
@@ -98,12 +104,10 @@ fn propose_phrase(edit rng: Rng, form: Form) -> List<Spin> {
 fn propose(edit rng: Rng, form: Form) -> Routine {
   Routine {
     form,
-    phrase: propose_phrase(edit rng, form),
-    turns: 4 + rng.below(7),
+    outer: Flower { phrase: propose_phrase(edit rng, form), turns: 4 + rng.below(7) },
+    partner: Flower { phrase: form.all_petals(), turns: matching_turns(form) },
     cord: 150 + 10 * rng.below(6),
     facing: Facing.all[rng.below(2)],
-    partner_petals: matching_petals(form),
     partner_ahead: 2 + rng.below(3),
-    partner_phrase: form.all_petals(),
   }
 }

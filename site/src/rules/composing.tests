@@ -6,7 +6,7 @@ test "the speeds that are said to close a phrase are those that do when it's dan
   var rng = random.new(each(0..4))
   plan = propose(edit rng, form)
   for turns in 2..=10 {
-    poses = Routine { ..plan, turns }.rehearse()
+    poses = with_turns(plan, :outer, turns).rehearse()
     expect closing_turns(plan, :outer).has(turns) == poses[poses.size - 1].closes(poses[0])
   }
 }
@@ -15,9 +15,9 @@ test "the speeds that are said to close the partner's phrase are those on its sl
   var rng = random.new(each(0..12))
   plan = drawn_duet(edit rng)
   var closing = List<Turns>()
-  for partner_petals in 3..=8 {
-    poses = Routine { ..plan, partner_petals }.rehearse()
-    if poses[poses.size - 1].closes(poses[0]) { closing.push(partner_petals - 1) }
+  for petals in 3..=8 {
+    poses = with_turns(plan, :partner, turns_for(petals)).rehearse()
+    if poses[poses.size - 1].closes(poses[0]) { closing.push(turns_for(petals)) }
   }
 
   expect closing_turns(plan, :partner) == closing
@@ -47,7 +47,8 @@ test "a duet can be invented in every form, with something to press for in each 
 }
 
 test "a phrase keeps its shape in another form" {
-  expect in_form(Piece.lily.figure().plan, :sixfold).phrase == [:loops, :petals, :petals, :loops]
+  expect in_form(Piece.lily.figure().plan, :sixfold).outer.phrase
+    == [:loops, :petals, :petals, :loops]
 }
 
 test "the partner's phrase keeps its shape in another form" {

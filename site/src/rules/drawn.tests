@@ -4,7 +4,7 @@ import ./composing
 import ./figure { Figure }
 import ./notation
 import ./poi { Spin }
-import ./routine { Facing, Form, Routine }
+import ./routine { Facing, Flower, Form, Routine, turns_for }
 
 // The figure that a link gives. It fails with the routine's flaw, if it has one.
 pub fn linked(written: Str) -> Frozen<Figure> {
@@ -17,16 +17,14 @@ pub fn drawn_routine(edit rng: Rng) -> Routine {
     form = Form.all[rng.below(Form.all.size)]
     plan = Routine {
       form,
-      phrase: List.filled_by(form.phrase_beats, _ => Spin.all[rng.below(2)]),
-      turns: 2 + rng.below(9),
+      outer: Flower { phrase: drawn_phrase(edit rng, form), turns: 2 + rng.below(9) },
       cord: 120 + rng.below(81),
       facing: Facing.all[rng.below(2)],
-      partner_petals: 3 + rng.below(6),
+      partner: Flower { phrase: form.all_petals(), turns: turns_for(3 + rng.below(6)) },
       partner_ahead: 1 + rng.below(11),
-      partner_phrase: form.all_petals(),
     }
 
-    if composing.closing_turns(plan, :outer).has(plan.turns) { return plan }
+    if composing.closing_turns(plan, :outer).has(plan.outer.turns) { return plan }
   }
 }
 
@@ -34,13 +32,12 @@ pub fn drawn_routine(edit rng: Rng) -> Routine {
 pub fn drawn_duet(edit rng: Rng) -> Routine {
   solo = drawn_routine(edit rng)
   loop {
-    plan = Routine {
-      ..solo,
-      partner_petals: 3 + rng.below(6),
-      partner_phrase: List.filled_by(solo.form.phrase_beats, _ => Spin.all[rng.below(2)]),
-    }
-
-    closes = composing.closing_turns(plan, :partner).has(plan.turns_of(:partner))
-    if plan.is_duet() and closes { return plan }
+    turns = turns_for(3 + rng.below(6))
+    plan = Routine { ..solo, partner: Flower { phrase: drawn_phrase(edit rng, solo.form), turns } }
+    if plan.is_duet() and composing.closing_turns(plan, :partner).has(turns) { return plan }
   }
+}
+
+fn drawn_phrase(edit rng: Rng, form: Form) -> List<Spin> {
+  List.filled_by(form.phrase_beats, _ => Spin.all[rng.below(2)])
 }

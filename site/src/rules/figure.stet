@@ -40,8 +40,8 @@ pub proof fn keeps_to_its_phrase(target: Figure, hand: Hand, tick: Int) {
 
   // This is written out, so that neither hand could be given the other's phrase unnoticed.
   spec beat = tick / target.plan.form.ticks_per_beat() % target.plan.form.phrase_beats
-  claim target.poses[tick].outer.spin == target.plan.phrase[beat]
-  claim target.poses[tick].partner.spin == target.plan.partner_phrase[beat]
+  claim target.poses[tick].outer.spin == target.plan.outer.phrase[beat]
+  claim target.poses[tick].partner.spin == target.plan.partner.phrase[beat]
 }
 
 // The first two happen with perfect presses, and the others with some that are called exact.

@@ -90,7 +90,7 @@ test "on any figure, one exact press for each ring closes it" (seed: u32) {
   for _ in 0..4 {
     plan = drawn_routine(edit rng)
     target = Figure.check(plan) catch _ { continue }
-    most = 100 / plan.turns
+    most = 100 / plan.outer.turns
     for _ in 0..4 {
       // Most of these slips are as large as an exact press allows.
       slips = plan.rings(:outer).map(_ => (rng.below(6 * most + 1) - 3 * most).clamp(-most, most))
@@ -121,6 +121,6 @@ test "on any duet, one exact press for each ring of each hand closes it" (seed: 
 
 // Most of these slip as far as an exact press can.
 fn exact_presses(edit rng: random.Rng, plan: Routine, hand: Hand) -> List<Int> {
-  most = 100 / plan.turns_of(hand)
+  most = 100 / plan.flower(hand).turns
   plan.rings(hand).map(ring => ring + (rng.below(6 * most + 1) - 3 * most).clamp(-most, most))
 }

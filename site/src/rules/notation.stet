@@ -1,14 +1,16 @@
 // A routine as a line of text, for the repertoire and for links. In
-// "fivefold.LLLLLPPP.4.170.outward.5.2" the parts are a Routine's fields in order, and the phrase
-// has an L for each beat of loops and a P for each beat of petals. Only a duet is written with an
-// eighth part, which is the partner's phrase.
+// "fivefold.LLLLLPPP.4.170.outward.5.2" the parts are the form, then the outer poi's phrase, turns,
+// cord and facing, and then the partner's petals and the hours that it's ahead. A phrase has an L
+// for each beat of loops and a P for each beat of petals. Only a duet is written with an eighth
+// part, which is the partner's phrase.
 import ./poi { CordLength, Spin, Turns }
-import ./routine { Facing, Form, Hours, PetalCount, Routine }
+import ./routine { Facing, Flower, Form, Hours, PetalCount, Routine, petals_at, turns_for }
 
 pub fn write(plan: Routine) -> Text {
-  solo = "{plan.form.name}.{write_phrase(plan.phrase)}.{plan.turns}.{plan.cord}.{plan.facing.name}"
-    + ".{plan.partner_petals}.{plan.partner_ahead}"
-  if plan.is_duet() { "{solo}.{write_phrase(plan.partner_phrase)}" } else { solo }
+  (outer, partner) = (plan.outer, plan.partner)
+  solo = "{plan.form.name}.{write_phrase(outer.phrase)}.{outer.turns}.{plan.cord}"
+    + ".{plan.facing.name}.{petals_at(partner.turns)}.{plan.partner_ahead}"
+  if plan.is_duet() { "{solo}.{write_phrase(partner.phrase)}" } else { solo }
 }
 
 fn write_phrase(phrase: [Spin]) -> Text {
@@ -27,13 +29,17 @@ pub fn parse(text: Str) -> Routine? {
 
   Routine {
     form,
-    phrase: try parse_phrase(letters, form),
-    turns: try Turns.of(try turns.to_int()),
+    outer: Flower {
+      phrase: try parse_phrase(letters, form),
+      turns: try Turns.of(try turns.to_int()),
+    },
+    partner: Flower {
+      phrase: partner_phrase,
+      turns: turns_for(try PetalCount.of(try petals.to_int())),
+    },
     cord: try CordLength.of(try cord.to_int()),
     facing: try Facing.from_name(facing),
-    partner_petals: try PetalCount.of(try petals.to_int()),
     partner_ahead: try Hours.of(try ahead.to_int()),
-    partner_phrase,
   }
 }
 

@@ -17,13 +17,11 @@ test "a routine reads back as it was written" (
 
   plan = Routine {
     form,
-    phrase,
-    turns,
+    outer: Flower { phrase, turns },
+    partner: Flower { phrase: partner_phrase, turns: turns_for(partner_petals) },
     cord,
     facing,
-    partner_petals,
     partner_ahead,
-    partner_phrase,
   }
 
   expect parse(write(plan)) == plan
@@ -31,7 +29,7 @@ test "a routine reads back as it was written" (
 
 test "only a duet is written with an eighth part" {
   solo = "sixfold.LPPP.10.170.inward.6.5"
-  expect parse("{solo}.PLLP")?.partner_phrase == [:petals, :loops, :loops, :petals]
+  expect parse("{solo}.PLLP")?.partner.phrase == [:petals, :loops, :loops, :petals]
   expect parse("{solo}.PLLP").map(write) == "{solo}.PLLP"
   expect parse("{solo}.PPPP") == parse(solo) and parse("{solo}.PPPP").map(write) == solo
 }
@@ -47,6 +45,8 @@ test "damaged notation is refused" {
     "sixfold.LPXP.10.170.inward.6.5",
     "sixfold.LPPP.11.170.inward.6.5",
     "sixfold.LPPP.10.99999999999999999999.inward.6.5",
+    "sixfold.LPPP.10.170.inward.2.5",
+    "sixfold.LPPP.10.170.inward.9.5",
     "sixfold.LPPP.10.170.inward.6.0",
     "sixfold.LPPP.10.170.inward.6.5.",
     "sixfold.LPPP.10.170.inward.6.5.PPP",

@@ -12,7 +12,9 @@ pub fn Spin.opposite(self) -> Spin {
 }
 
 // How many times a poi goes round its hand while the arm goes round once.
-pub type Turns = Int where 2 <= it <= 10
+pub type Turns = Int where fewest_turns <= it <= most_turns
+pub const fewest_turns = 2
+pub const most_turns = 10
 
 // These limit how far anything can move in a tick: see geometry.stet.
 pub type Reach = Int where 0 <= it <= 260

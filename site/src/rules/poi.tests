@@ -1,3 +1,5 @@
+import ./routine
+
 const upright = Poi { reach: 260, cord: 170, turns: 4, arm_step: 0, step: 0, spin: :loops }
 
 fn after_ticks(start: Poi, ticks: Int) -> Poi {
@@ -23,6 +25,11 @@ fn inward_dips(start: Poi) -> Int {
 test "four turns a lap draw three loops, or five petals once reversed" {
   expect inward_dips(upright) == 3
   expect inward_dips(upright.reversed(0)) == 5
+}
+
+test "at any speed, a poi draws as many petals as a link and the composer say" {
+  turns = each(2..=10)
+  expect inward_dips(Poi { ..upright, turns, spin: :petals }) == routine.petals_at(turns)
 }
 
 test "the light is a cord's length from the hand at every step" {

@@ -40,48 +40,64 @@ claim every form: Form { form.ticks_per_beat() * form.beats() == form.ticks() }
 // Where the outer poi points as its arm first passes the bottom of the circle.
 pub type Facing = inward | outward
 
-pub type PetalCount = Int where 3 <= it <= 8
+// A link and the composer give the partner's speed as the petals that it draws in a lap.
+pub type PetalCount = Int where fewest_petals <= it <= most_petals
+pub const fewest_petals = 3
+pub const most_petals = 8
+
+// A poi that spins against its arm draws a petal for each of its own turns, and one for the arm's.
+pub fn petals_at(turns: Turns) -> Int { turns + 1 }
+
+pub fn turns_for(petals: PetalCount) -> Turns {
+  claim petals_at(result) == petals
+
+  petals - 1
+}
+
+pub fn most_turns_for(hand: Hand) -> Turns {
+  if hand == :outer { poi.most_turns } else { turns_for(most_petals) }
+}
 
 // How far the partner's arm is ahead of the outer poi's, as on a clock. At 6 they're furthest
 // apart.
 pub type Hours = Int where 1 <= it <= 11
 
+// What one poi draws. Its phrase has a spin for each beat.
+pub data Flower { phrase: List<Spin>, turns: Turns }
+
 pub data Routine {
   form: Form,
-  // The outer poi's spin in each beat of the phrase.
-  phrase: List<Spin>,
-  turns: Turns,
+  outer: Flower,
+  // In a solo, its phrase is all petals.
+  partner: Flower,
+  // These two are the outer poi's. The partner's are the same in every routine.
   cord: CordLength,
   facing: Facing,
-  partner_petals: PetalCount,
   partner_ahead: Hours,
-  // In a solo, this is all petals.
-  partner_phrase: List<Spin>,
-} where phrase.size == form.phrase_beats and partner_phrase.size == form.phrase_beats
+}
+  where outer.phrase.size == form.phrase_beats
+    and partner.phrase.size == form.phrase_beats
+    and partner.turns <= most_turns_for(:partner)
 
 pub fn Form.all_petals(self) -> List<Spin> { List.filled(@phrase_beats, Spin.petals) }
 
-pub fn Routine.is_duet(self) -> Bool { @partner_phrase.has(:loops) }
+pub fn Routine.is_duet(self) -> Bool { @partner.phrase.has(:loops) }
 
 // Whether the player reverses this poi.
 pub fn Routine.is_played(self, hand: Hand) -> Bool {
-  claim result == (hand == :outer or any spin in @partner_phrase { spin != :petals })
+  claim result == (hand == :outer or any spin in @partner.phrase { spin != :petals })
 
   hand == :outer or @is_duet()
 }
 
 pub fn Routine.played_hands(self) -> List<Hand> { Hand.all.filter(hand => @is_played(hand)) }
 
-pub fn Routine.phrase_of(self, hand: Hand) -> [Spin] {
-  if hand == :outer { @phrase } else { @partner_phrase }
-}
-
-pub fn Routine.turns_of(self, hand: Hand) -> Turns {
-  if hand == :outer { @turns } else { @partner_petals - 1 }
+pub fn Routine.flower(self, hand: Hand) -> read Flower {
+  if hand == :outer { @outer } else { @partner }
 }
 
 pub fn Routine.spin_in(self, hand: Hand, beat: Int) -> Spin {
-  @phrase_of(hand)[beat.floor_mod(@form.phrase_beats)]
+  @flower(hand).phrase[beat.floor_mod(@form.phrase_beats)]
 }
 
 // The spin that the phrase asks for, from this tick to the next.
@@ -125,9 +141,9 @@ pub fn Routine.rings(self, hand: Hand) -> List<Int> {
 // The outer poi starts so that the middle of its first run of beats is at the bottom, and the
 // partner so that, in a solo, it has a petal at the top. That stands both flowers upright.
 pub fn Routine.opening(self) -> Pose {
-  claim result.outer.cord == @cord and result.outer.turns == @turns and result.outer.owed == 0
-  claim result.partner.turns + 1 == @partner_petals and result.partner.owed == 0
-  claim result.outer.spin == @phrase[0] and result.partner.spin == @partner_phrase[0]
+  claim result.outer.cord == @cord and result.outer.turns == @outer.turns and result.outer.owed == 0
+  claim result.partner.turns == @partner.turns and result.partner.owed == 0
+  claim result.outer.spin == @outer.phrase[0] and result.partner.spin == @partner.phrase[0]
   claim (result.partner.arm_step - result.outer.arm_step).floor_mod(steps_per_turn) * 12
     == @partner_ahead * steps_per_turn
 
@@ -135,9 +151,9 @@ pub fn Routine.opening(self) -> Pose {
   ticks_to_bottom = @middle_of_first_run()
   step_at_bottom = if @facing == :inward { 0 } else { half_turn }
   arm_step = wrap(half_turn - ticks_to_bottom)
-  step = wrap(step_at_bottom - spin.sign * @turns * ticks_to_bottom)
+  step = wrap(step_at_bottom - spin.sign * @outer.turns * ticks_to_bottom)
   Pose {
-    outer: Poi { reach: outer_reach, cord: @cord, turns: @turns, arm_step, step, spin },
+    outer: Poi { reach: outer_reach, cord: @cord, turns: @outer.turns, arm_step, step, spin },
     partner: @partner_at(wrap(arm_step + @partner_ahead * steps_per_turn / 12)),
   }
 }
@@ -145,13 +161,13 @@ pub fn Routine.opening(self) -> Pose {
 // A routine that ends in the spin that it began with has begun partway through a run.
 fn Routine.middle_of_first_run(self) -> Int {
   other = @spin_in(:outer, 0).opposite()
-  beats_after = @phrase.find(other) else 0
-  beats_before = @phrase.reversed().find(other) else 0
+  beats_after = @outer.phrase.find(other) else 0
+  beats_before = @outer.phrase.reversed().find(other) else 0
   (beats_after - beats_before) * @form.ticks_per_beat() / 2
 }
 
 fn Routine.partner_at(self, arm_step: circle.Step) -> Poi {
-  (turns, spin) = (@turns_of(:partner), @spin_in(:partner, 0))
+  (turns, spin) = (@partner.turns, @spin_in(:partner, 0))
   step = wrap(-turns * arm_step)
   Poi { reach: partner_reach, cord: partner_cord, turns, arm_step, step, spin }
 }

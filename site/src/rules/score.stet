@@ -92,7 +92,7 @@ pub fn judge_presses(dance: Performance, hand: Hand) -> List<Press> {
 
     beat_tick = dance.nearest_beat_tick(tick)
     timing = if waiting.has(beat_tick) {
-      timing_of(tick - beat_tick, dance.target.plan.turns_of(hand))
+      timing_of(tick - beat_tick, dance.target.plan.flower(hand).turns)
     } else {
       :stray
     }

@@ -20,9 +20,12 @@ test "a piece earns three stars whenever every press is called exact" (
   var presses = perfect_presses(target.plan)
 
   // A tick more than the largest of these slips would be early or late.
-  for i, edit tick in presses.outer { tick += Int(slips[i]) * (100 / target.plan.turns) / 127 }
+  for i, edit tick in presses.outer {
+    tick += Int(slips[i]) * (100 / target.plan.outer.turns) / 127
+  }
+
   for i, edit tick in presses.partner {
-    tick += Int(partner_slips[i]) * (100 / (target.plan.partner_petals - 1)) / 127
+    tick += Int(partner_slips[i]) * (100 / target.plan.partner.turns) / 127
   }
 
   dance = replay(target, presses)

@@ -221,6 +221,6 @@ fn nearest_tick(clock: F64) -> Int { clock.round().to_int_clamped() }
 pub fn beat_ms(plan: Routine) -> F64 {
   claim 500.0 <= result <= 3000.0
 
-  turns = if plan.is_duet() { max(plan.turns, plan.turns_of(:partner)) } else { plan.turns }
+  turns = if plan.is_duet() { max(plan.outer.turns, plan.partner.turns) } else { plan.outer.turns }
   max(1500.0 * F64(turns * plan.form.laps) / F64(plan.form.beats()), 500.0)
 }

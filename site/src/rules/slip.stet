@@ -30,7 +30,7 @@ pub spec fn is_faultless(plan: Routine, hand: Hand, presses: [Int]) -> Bool {
 
 pub spec fn is_exact(plan: Routine, hand: Hand, tick: Size) -> Bool {
   has_ring_at(plan, hand, plan.form.nearest_beat_tick(tick))
-    and ticks_late(plan, tick).abs() <= most_ticks(plan.turns_of(hand))
+    and ticks_late(plan, tick).abs() <= most_ticks(plan.flower(hand).turns)
 }
 
 // Every routine has such presses, so a claim about them always says something.
@@ -101,8 +101,8 @@ fn poi_after(favored: Spin, plan: Routine, hand: Hand, before: Poi, tick: Size) 
 
 // Near a ring, an exact press leaves a choice of spins.
 fn spin_favoring(favored: Spin, plan: Routine, hand: Hand, tick: Size) -> Spin {
-  earlier = plan.spin_at(hand, max(tick - most_ticks(plan.turns_of(hand)), 0))
-  later = plan.spin_at(hand, min(tick + most_ticks(plan.turns_of(hand)), plan.form.ticks() - 1))
+  earlier = plan.spin_at(hand, max(tick - most_ticks(plan.flower(hand).turns), 0))
+  later = plan.spin_at(hand, min(tick + most_ticks(plan.flower(hand).turns), plan.form.ticks() - 1))
   if earlier == later { earlier } else { favored }
 }
 

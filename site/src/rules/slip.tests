@@ -1,6 +1,6 @@
 import random
 import ./circle { wrap }
-import ./composing
+import ./composing { with_turns }
 import ./drawn { drawn_duet, drawn_routine }
 import ./figure { Figure, Flaw }
 import ./notation
@@ -141,24 +141,26 @@ test "the composer's advice always makes room for a slip" (seed: u32) {
   drawn = drawn_routine(edit rng)
 
   // The slowest poi is the likeliest to be left open.
-  plan = Routine { ..drawn, turns: composing.closing_turns(drawn, :outer)[0], partner_ahead: 6 }
+  plan = Routine {
+    ..with_turns(drawn, :outer, composing.closing_turns(drawn, :outer)[0]),
+    partner_ahead: 6,
+  }
+
   expect flaw_in(plan) is none | some(:could_be_open([:outer]))
   if flaw_in(plan) != Flaw.could_be_open([:outer]) { return }
-  faster = composing.closing_turns(plan, :outer).filter(turns => turns > plan.turns)
+  faster = composing.closing_turns(plan, :outer).filter(turns => turns > plan.outer.turns)
   expect not faster.is_empty()
-  for turns in faster { expect flaw_in(Routine { ..plan, turns }) is none }
+  for turns in faster { expect flaw_in(with_turns(plan, :outer, turns)) is none }
 }
 
 test "the composer's advice for the partner always makes room for a slip" (seed: u32) {
   var rng = random.new(seed)
-  drawn = Routine { ..drawn_duet(edit rng), turns: 6, partner_ahead: 6 }
+  drawn = Routine { ..with_turns(drawn_duet(edit rng), :outer, 6), partner_ahead: 6 }
   [slowest, ..] = composing.closing_turns(drawn, :partner) else panic("six turns close any phrase")
-  plan = Routine { ..drawn, partner_petals: slowest + 1 }
+  plan = with_turns(drawn, :partner, slowest)
   if flaw_in(plan) is none { return }
   expect flaw_in(plan) == Flaw.could_be_open([:partner])
   faster = composing.closing_turns(plan, :partner).filter(turns => turns > slowest)
   expect not faster.is_empty()
-  for turns in faster {
-    expect flaw_in(Routine { ..plan, partner_petals: turns + 1 }) is none
-  }
+  for turns in faster { expect flaw_in(with_turns(plan, :partner, turns)) is none }
 }

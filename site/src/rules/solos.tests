@@ -68,7 +68,7 @@ test "other solos are written, checked, played and scored as they were" {
   var rng = random.new(2), accounts = ""
   for _ in 0..300 {
     var plan = drawn_routine(edit rng)
-    if rng.chance(0.2) { plan.turns = 2 + rng.below(9) }
+    if rng.chance(0.2) { plan.outer.turns = 2 + rng.below(9) }
     accounts.add("{notation.write(plan)} {checked_and_danced(edit rng, plan)}")
   }
 

@@ -14,7 +14,7 @@ import ../rules/figure { Figure, Flaw }
 import ../rules/notation
 import ../rules/poi { Turns }
 import ../rules/pose { Hand, OpenEnd }
-import ../rules/routine { Routine }
+import ../rules/routine { Routine, petals_at }
 import ./canvases
 import ./routine_fields { RoutineFields }
 
@@ -162,7 +162,7 @@ fn way_to_close(plan: Routine, ends: [OpenEnd]) -> Text {
 fn way_to_settle(plan: Routine, hands: [Hand]) -> Text {
   speeds = settings(
     hands,
-    hand => composing.closing_turns(plan, hand).filter(turns => turns > plan.turns_of(hand)),
+    hand => composing.closing_turns(plan, hand).filter(turns => turns > plan.flower(hand).turns),
   ) else return flip_a_beat
   "Try {speeds}."
 }
@@ -173,7 +173,7 @@ fn settings(hands: [Hand], speeds_of: fn(Hand) -> List<Turns>) -> Text? {
   for hand in hands {
     parts.push(match hand {
       :outer => "{try listed(speeds_of(hand).map(turns => Int(turns)))} turns a lap"
-      :partner => "{try listed(speeds_of(hand).map(turns => Int(turns) + 1))} petals"
+      :partner => "{try listed(speeds_of(hand).map(turns => petals_at(turns)))} petals"
     })
   }
 

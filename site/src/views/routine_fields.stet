@@ -2,10 +2,11 @@
 import ../rules/composing
 import ../rules/draft { Draft }
 import ../rules/pose { Hand }
-import ../rules/routine { Facing, Form, Routine }
+import ../rules/routine { Facing, Form, Routine, petals_at, turns_for }
 
 pub view RoutineFields(edit draft: Draft) {
   live plan = @draft.plan
+  live petals = petals_at(@plan.partner.turns)
 
   <div class="fields">
     <label>
@@ -23,13 +24,13 @@ pub view RoutineFields(edit draft: Draft) {
     </label>
     <Phrase draft={edit @draft} hand={Hand.outer} title="Outer poi" beat_name="Beat"/>
     <Phrase draft={edit @draft} hand={Hand.partner} title="Partner" beat_name="Partner's beat"/>
-    <Slider name="Turns a lap" shown="{@plan.turns}" on.settle={@draft.settle()}>
+    <Slider name="Turns a lap" shown="{@plan.outer.turns}" on.settle={@draft.settle()}>
       <input
         type="range"
         min="2"
         max="10"
-        value={@plan.turns}
-        on.input={@draft.drag_to(Routine { ..@plan, turns: value })}
+        value={@plan.outer.turns}
+        on.input={@draft.drag_to(composing.with_turns(@plan, :outer, value))}
       />
     </Slider>
     <Slider name="Cord length" shown="{@plan.cord}" on.settle={@draft.settle()}>
@@ -42,13 +43,13 @@ pub view RoutineFields(edit draft: Draft) {
         on.input={@draft.drag_to(Routine { ..@plan, cord: value })}
       />
     </Slider>
-    <Slider name="Partner's petals" shown="{@plan.partner_petals}" on.settle={@draft.settle()}>
+    <Slider name="Partner's petals" shown="{@petals}" on.settle={@draft.settle()}>
       <input
         type="range"
         min="3"
         max="8"
-        value={@plan.partner_petals}
-        on.input={@draft.drag_to(Routine { ..@plan, partner_petals: value })}
+        value={@petals}
+        on.input={@draft.drag_to(composing.with_turns(@plan, :partner, turns_for(value)))}
       />
     </Slider>
     <Slider name="Arms apart" shown="{@plan.partner_ahead * 30}°" on.settle={@draft.settle()}>
@@ -69,7 +70,7 @@ view Phrase(edit draft: Draft, hand: Hand, title: Str, beat_name: Str) {
       "{title}: flip beats between "
       <b class="loops">"loops"</b> " and " <b class="petals">"petals"</b>
     </p>
-    for beat, spin in @draft.plan.phrase_of(hand) key beat {
+    for beat, spin in @draft.plan.flower(hand).phrase key beat {
       <button
         class="plain"
         class.loops={spin == :loops}

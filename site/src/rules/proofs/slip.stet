@@ -103,7 +103,7 @@ proof fn stays_turned(perfect: Poi, before: Poi, steps: Int) {
 }
 
 pub proof fn has_a_choice_only_near_a_ring(plan: Routine, hand: Hand, favored: Spin, tick: Size) {
-  spec (beat, most) = (plan.form.nearest_beat_tick(tick), most_ticks(plan.turns_of(hand)))
+  spec (beat, most) = (plan.form.nearest_beat_tick(tick), most_ticks(plan.flower(hand).turns))
 
   require tick < plan.form.ticks()
 
@@ -285,7 +285,7 @@ proof fn is_answered_once(plan: Routine, hand: Hand, presses: [Int], tick: Size)
 
   spec beat = plan.form.nearest_beat_tick(tick)
   spec pressed = answer(plan, presses, beat)
-  claim (pressed - beat).abs() <= most_ticks(plan.turns_of(hand))
+  claim (pressed - beat).abs() <= most_ticks(plan.flower(hand).turns)
     and (has_ring_at(plan, hand, beat) or pressed == beat)
   claim presses.count(press => press == tick)
     == if has_ring_at(plan, hand, beat) and pressed == tick { 1 } else { 0 }
@@ -325,7 +325,7 @@ proof fn beats_are_far_apart(plan: Routine, hand: Hand, tick: Size) {
   spec (late, was_late) = (ticks_late(plan, tick), ticks_late(plan, tick - 1))
   claim late == was_late + 1 or (was_late > 51 and late < -51)
   claim late == 0 or plan.spin_at(hand, tick) == plan.spin_at(hand, tick - 1)
-  claim 0 < most_ticks(plan.turns_of(hand)) <= 50
+  claim 0 < most_ticks(plan.flower(hand).turns) <= 50
 }
 
 pub spec fn is_searched_fully(perfect: Pose, outer: Drift, partner: Drift) -> Bool {
