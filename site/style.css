@@ -13,11 +13,11 @@ button { touch-action: manipulation }
 /* The page sets these hues from the figure's palette. */
 .loops { --hue: var(--loops) }
 .petals { --hue: var(--petals) }
-.partner { --hue: var(--partner) }
+.partner { --hue: var(--partner-petals) }
 b:is(.loops, .petals, .partner) { color: hsl(var(--hue) 100% 74%) }
 
 /* Whatever belongs to the partner has its hues, and a diamond where the outer poi has a circle. */
-.hand-partner { --loops: var(--partner-loops); --petals: var(--partner) }
+.hand-partner { --loops: var(--partner-loops); --petals: var(--partner-petals) }
 .emblem { flex: none; width: 0.85em; height: 0.85em; border: 2px solid; border-radius: 50% }
 .hand-partner .emblem { border-radius: 1px; rotate: 45deg; scale: 0.9 }
 

@@ -18,10 +18,10 @@ view Page() {
 
   <main
     class="dark theater"
-    style.--loops={@colors.loops}
-    style.--petals={@colors.petals}
-    style.--partner={@colors.partner}
-    style.--partner-loops={@colors.partner_loops}
+    style.--loops={@colors.outer.loops}
+    style.--petals={@colors.outer.petals}
+    style.--partner-loops={@colors.partner.loops}
+    style.--partner-petals={@colors.partner.petals}
     on.mount={canvases.count_losses()}
     on.keydown={keys.press(event)}
   >

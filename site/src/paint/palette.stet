@@ -4,21 +4,26 @@ import ../rules/poi { Spin }
 import ../rules/pose { Hand }
 import ../rules/routine { Form }
 
-// These are hues, in degrees. The partner only draws loops in a duet.
-pub data Palette { loops: Int, petals: Int, partner: Int, partner_loops: Int }
+// These are in degrees.
+pub data Hues { loops: Int, petals: Int }
+
+// The partner only draws loops in a duet.
+pub data Palette { outer: Hues, partner: Hues }
 
 pub table of(form: Form) -> Palette {
-  :single    => Palette { loops: 40, petals: 330, partner: 185, partner_loops: 235 }
-  :twofold   => Palette { loops: 44, petals: 165, partner: 255, partner_loops: 310 }
-  :threefold => Palette { loops: 38, petals: 280, partner: 160, partner_loops: 210 }
-  :fourfold  => Palette { loops: 46, petals: 355, partner: 205, partner_loops: 150 }
-  :fivefold  => Palette { loops: 34, petals: 320, partner: 200, partner_loops: 145 }
-  :sixfold   => Palette { loops: 44, petals: 200, partner: 285, partner_loops: 335 }
+  :single    => Palette { outer: hues(40, 330), partner: hues(235, 185) }
+  :twofold   => Palette { outer: hues(44, 165), partner: hues(310, 255) }
+  :threefold => Palette { outer: hues(38, 280), partner: hues(210, 160) }
+  :fourfold  => Palette { outer: hues(46, 355), partner: hues(150, 205) }
+  :fivefold  => Palette { outer: hues(34, 320), partner: hues(145, 200) }
+  :sixfold   => Palette { outer: hues(44, 200), partner: hues(335, 285) }
 }
 
+fn hues(loops: Int, petals: Int) -> Hues { Hues { loops, petals } }
+
 pub fn Palette.hue_of(self, hand: Hand, spin: Spin) -> Int {
-  (loops, petals) = if hand == :outer { (@loops, @petals) } else { (@partner_loops, @partner) }
-  if spin == :loops { loops } else { petals }
+  own = if hand == :outer { @outer } else { @partner }
+  if spin == :loops { own.loops } else { own.petals }
 }
 
 // Two trails can burn the middle of a duet white, so a ring or a light there needs a dark edge.

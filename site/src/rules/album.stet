@@ -7,15 +7,21 @@ import ./poi { CordLength }
 import ./repertoire { Piece }
 import ./score
 
+// This is the shape of what's in players' browsers. The first saves had only the first map, and the
+// other two were added beside it so that those still open. Only `best` and `keep` know of this, and
+// everything else deals in whole takes.
 pub data Album {
-  // These are the outer poi's, which are all that a solo has.
-  presses_by_piece: Map<Text, List<Int>> = Map(),
+  outer_presses_by_piece: Map<Text, List<Int>> = Map(),
+  // A take that isn't here has no presses for the partner.
   partner_presses_by_piece: Map<Text, List<Int>> = Map(),
   // A take that isn't here was danced on its piece's own cord.
   cords_by_piece: Map<Text, CordLength> = Map(),
 }
 
-pub Album is Json { omits_defaults = true }
+pub Album is Json {
+  omits_defaults = true
+  outer_presses_by_piece as "presses_by_piece"
+}
 
 pub data Take { presses: Presses, cord: CordLength }
 
@@ -37,22 +43,17 @@ pub proof fn take_replays_the_dance(piece: Piece, choice: CordChoice, dance: Per
 }
 
 pub fn Album.best(self, piece: Piece) -> Take? {
-  Take {
-    presses: try @presses(piece),
-    cord: @cords_by_piece.get(piece.name) else piece.plan().cord,
-  }
-}
-
-fn Album.presses(self, piece: Piece) -> Presses? {
-  Presses {
-    outer: try @presses_by_piece.get(piece.name),
+  presses = Presses {
+    outer: try @outer_presses_by_piece.get(piece.name),
     partner: @partner_presses_by_piece.get(piece.name) else [],
   }
+
+  Take { presses, cord: @cords_by_piece.get(piece.name) else piece.plan().cord }
 }
 
 fn Album.keep(edit self, piece: Piece, kept: Take) {
   presses = kept.presses
-  @presses_by_piece[piece.name] = presses.outer
+  @outer_presses_by_piece[piece.name] = presses.outer
   if presses.partner.is_empty() {
     _ = @partner_presses_by_piece.swap_remove(piece.name)
   } else {

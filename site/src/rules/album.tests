@@ -6,11 +6,11 @@ test "the album keeps the best take that earned a star" {
   var album = Album {}, kept = List<List<Int>?>()
   for tick in [300, 1600, 1510, 1620] {
     album.offer(:lotus, replay(Piece.lotus.figure(), Presses { outer: [tick] }))
-    kept.push(album.presses(:lotus)?.outer)
+    kept.push(album.best(:lotus)?.presses.outer)
   }
 
   expect kept == [none, some([1600]), some([1510]), some([1510])]
-  expect album.presses(:lily) is none
+  expect album.best(:lily) is none
 }
 
 test "an equal take doesn't replace the first, and one piece's take leaves another's alone" {
@@ -18,8 +18,8 @@ test "an equal take doesn't replace the first, and one piece's take leaves anoth
   album.offer(:lotus, replay(Piece.lotus.figure(), Presses { outer: [1510] }))
   album.offer(:lily, replay(Piece.lily.figure(), Presses { outer: [900, 2700] }))
   album.offer(:lotus, replay(Piece.lotus.figure(), Presses { outer: [1500] }))
-  expect album.presses(:lotus) == Presses { outer: [1510] }
-  expect album.presses(:lily) == Presses { outer: [900, 2700] }
+  expect album.best(:lotus)?.presses == Presses { outer: [1510] }
+  expect album.best(:lily)?.presses == Presses { outer: [900, 2700] }
 }
 
 test "any presses that were saved by hand still replay to an ending" (presses: Presses) {
@@ -86,7 +86,8 @@ test "a duet's take keeps both hands' presses, beside a solo's that was saved be
   presses = Presses { outer: [900], partner: [1805, 2700] }
   album.offer(:orchid, replay(Piece.orchid.figure(), presses))
   reread = json.decode<Album>(json.encode(album))
-  expect reread.presses(:orchid) == presses and reread.presses(:lotus) == Presses { outer: [1600] }
+  expect reread.best(:orchid)?.presses == presses
+  expect reread.best(:lotus)?.presses == Presses { outer: [1600] }
 }
 
 fn danced_late(piece: Piece, choice: CordChoice, ticks: Int) -> Performance {

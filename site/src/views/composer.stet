@@ -83,10 +83,10 @@ view Composer(edit draft: Draft, on.close) {
   <dialog.Dialog class="composer" aria-label="Compose a figure" on.close={on.close()}>
     <div
       class="desk"
-      style.--loops={@colors.loops}
-      style.--petals={@colors.petals}
-      style.--partner={@colors.partner}
-      style.--partner-loops={@colors.partner_loops}
+      style.--loops={@colors.outer.loops}
+      style.--petals={@colors.outer.petals}
+      style.--partner-loops={@colors.partner.loops}
+      style.--partner-petals={@colors.partner.petals}
     >
       <h2>"Compose a figure"</h2>
       <div class="proof">
