@@ -1,5 +1,5 @@
 import random
-import ./drawn { drawn_duet, drawn_routine, linked }
+import ./drawn { drawn_routine, linked }
 import ./figure { Flaw }
 import ./performance { Ending, Presses, perfect_presses, replay }
 import ./repertoire { Piece }
@@ -33,7 +33,7 @@ test "a composed figure keeps its own cord if just a slip could tangle a long on
 test "any figure takes a short cord" (seed: u32, is_duet: Bool) {
   set_time_limit(120s)
   var rng = random.new(seed)
-  plan = if is_duet { drawn_duet(edit rng) } else { drawn_routine(edit rng) }
+  plan = drawn_routine(edit rng, is_duet)
   usual = Frozen.of(Figure.check(plan) catch _ { return })
   expect CordChoice.short.fitted_to(usual).plan == Routine { ..plan, cord: 120 }
 }

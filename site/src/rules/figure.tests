@@ -1,5 +1,5 @@
 import random
-import ./drawn { drawn_duet, drawn_routine, linked }
+import ./drawn { drawn_routine, largest_slip, linked }
 import ./notation
 import ./performance { Ending, Presses, replay }
 import ./score
@@ -65,12 +65,12 @@ test "a routine with room for a slip is accepted" {
   expect linked(written) succeeds
 }
 
-// Dances with one press for each ring, each this many ticks late.
-fn ending_with(target: Figure, slips: [Int]) -> Ending? {
-  var presses = target.plan.rings(:outer)
-  for i, edit tick in presses { tick += slips[i] }
-  dance = replay(Frozen.of(target), Presses { outer: presses })
-  expect score.judge_presses(dance, :outer).all(press => press.timing == :exact)
+fn ending_with(target: Frozen<Figure>, exact: Presses) -> Ending? {
+  dance = replay(target, exact)
+  for hand in Hand.all {
+    expect score.judge_presses(dance, hand).all(press => press.timing == :exact)
+  }
+
   dance.ending()
 }
 
@@ -80,47 +80,29 @@ test "a routine that exact presses would tangle or leave open isn't a figure" {
     ("sixfold.PPPL.2.175.inward.5.5", List.filled(11, 31)),
     ("twofold.PLLLLLLPLPLL.2.120.outward.5.8", List.filled(7, 0) + [50, -50, 50, -50]),
   )
-  ending = ending_with(linked(written).value, slips) catch _ { none }
+  var outer = notation.must_parse(written).rings(:outer)
+  for i, edit tick in outer { tick += slips[i] }
+  ending = ending_with(linked(written), Presses { outer }) catch _ { none }
   expect ending is not (some(:tangled) | some(:open))
-}
-
-test "on any figure, one exact press for each ring closes it" (seed: u32) {
-  set_time_limit(120s)
-  var rng = random.new(seed)
-  for _ in 0..4 {
-    plan = drawn_routine(edit rng)
-    target = Figure.check(plan) catch _ { continue }
-    most = 100 / plan.outer.turns
-    for _ in 0..4 {
-      // Most of these slips are as large as an exact press allows.
-      slips = plan.rings(:outer).map(_ => (rng.below(6 * most + 1) - 3 * most).clamp(-most, most))
-      written = notation.write(plan)
-      expect (written, ending_with(target, slips)) == (written, some(Ending.closed))
-    }
-  }
-}
-
-test "on any duet, one exact press for each ring of each hand closes it" (seed: u32) {
-  set_time_limit(120s)
-  var rng = random.new(seed)
-  for _ in 0..3 {
-    plan = drawn_duet(edit rng)
-    target = Frozen.of(Figure.check(plan) catch _ { continue })
-    for _ in 0..3 {
-      outer = exact_presses(edit rng, plan, :outer)
-      dance = replay(target, Presses { outer, partner: exact_presses(edit rng, plan, :partner) })
-      for hand in Hand.all {
-        expect score.judge_presses(dance, hand).all(press => press.timing == :exact)
-      }
-
-      written = notation.write(plan)
-      expect (written, dance.ending()) == (written, some(Ending.closed))
-    }
-  }
 }
 
 // Most of these slip as far as an exact press can.
 fn exact_presses(edit rng: random.Rng, plan: Routine, hand: Hand) -> List<Int> {
-  most = 100 / plan.flower(hand).turns
+  most = largest_slip(plan.flower(hand).turns)
   plan.rings(hand).map(ring => ring + (rng.below(6 * most + 1) - 3 * most).clamp(-most, most))
+}
+
+test "on any solo or duet, one exact press for each ring of each poi closes it" (seed: u32) {
+  set_time_limit(120s)
+  var rng = random.new(seed)
+  for drawn in 0..8 {
+    plan = drawn_routine(edit rng, drawn % 2 == 1)
+    target = Frozen.of(Figure.check(plan) catch _ { continue })
+    for _ in 0..4 {
+      outer = exact_presses(edit rng, plan, :outer)
+      presses = Presses { outer, partner: exact_presses(edit rng, plan, :partner) }
+      written = notation.write(plan)
+      expect (written, ending_with(target, presses)) == (written, some(Ending.closed))
+    }
+  }
 }

@@ -1,4 +1,4 @@
-import ./drawn { linked }
+import ./drawn { largest_slip, linked }
 import ./performance { Presses, perfect_presses, replay }
 import ./repertoire { Piece }
 
@@ -21,11 +21,11 @@ test "a piece earns three stars whenever every press is called exact" (
 
   // A tick more than the largest of these slips would be early or late.
   for i, edit tick in presses.outer {
-    tick += Int(slips[i]) * (100 / target.plan.outer.turns) / 127
+    tick += Int(slips[i]) * largest_slip(target.plan.outer.turns) / 127
   }
 
   for i, edit tick in presses.partner {
-    tick += Int(partner_slips[i]) * (100 / target.plan.partner.turns) / 127
+    tick += Int(partner_slips[i]) * largest_slip(target.plan.partner.turns) / 127
   }
 
   dance = replay(target, presses)

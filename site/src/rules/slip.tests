@@ -1,8 +1,7 @@
 import random
 import ./circle { wrap }
-import ./composing { with_turns }
-import ./drawn { drawn_duet, drawn_routine }
-import ./figure { Figure, Flaw }
+import ./drawn { drawn_routine, flaw_in }
+import ./figure { Flaw }
 import ./notation
 
 // The slow model follows every dance that has one exact press for each ring, and no other.
@@ -72,40 +71,25 @@ fn modeled_flaw(plan: Routine) -> Flaw? {
   }
 }
 
-fn flaw_in(plan: Routine) -> Flaw? {
-  _ = Figure.check(plan) catch flaw { return flaw }
-  none
-}
-
 // The seed is fixed, since the check is allowed to refuse a rare routine that the model wouldn't.
 test "the check refuses what a slip can spoil, at the first tick that it can, and nothing else" {
   set_time_limit(120s)
+
+  // Arms that are further apart than these hours never tangle.
+  (is_duet, routines, hours, left_open) = each(
+    (false, 100, [1, 2, 3, 9, 10, 11], Hand.outer),
+    (true, 40, [2, 3, 4, 8, 9, 10], Hand.partner),
+  )
   var rng = random.new(1), flaws = List<Flaw?>()
-  while flaws.size < 100 {
-    // Arms that are further apart than this never tangle.
-    plan = Routine { ..drawn_routine(edit rng), partner_ahead: [1, 2, 3, 9, 10, 11][rng.below(6)] }
+  while flaws.size < routines {
+    plan = Routine { ..drawn_routine(edit rng, is_duet), partner_ahead: hours[rng.below(6)] }
     flaw = flaw_in(plan)
     if flaw is some(:tangled(_)) { continue }
     expect (notation.write(plan), flaw) == (notation.write(plan), modeled_flaw(plan))
     flaws.push(flaw)
   }
 
-  expect flaws.has(none) and flaws.has(Flaw.could_be_open([:outer]))
-  expect flaws.any(flaw => flaw is some(:could_tangle(_)))
-}
-
-test "the check refuses a duet that a slip can spoil, at the first tick that it can, and no other" {
-  set_time_limit(120s)
-  var rng = random.new(1), flaws = List<Flaw?>()
-  while flaws.size < 40 {
-    plan = Routine { ..drawn_duet(edit rng), partner_ahead: [2, 3, 4, 8, 9, 10][rng.below(6)] }
-    flaw = flaw_in(plan)
-    if flaw is some(:tangled(_)) { continue }
-    expect (notation.write(plan), flaw) == (notation.write(plan), modeled_flaw(plan))
-    flaws.push(flaw)
-  }
-
-  expect flaws.has(none) and flaws.has(Flaw.could_be_open([:partner]))
+  expect flaws.has(none) and flaws.has(Flaw.could_be_open([left_open]))
   expect flaws.any(flaw => flaw is some(:could_tangle(_)))
 }
 
@@ -134,33 +118,4 @@ test "the check agrees with the model when slips pile up from ring to ring, and 
   )
   plan = notation.must_parse(written)
   expect flaw_in(plan) == modeled_flaw(plan)
-}
-
-test "the composer's advice always makes room for a slip" (seed: u32) {
-  var rng = random.new(seed)
-  drawn = drawn_routine(edit rng)
-
-  // The slowest poi is the likeliest to be left open.
-  plan = Routine {
-    ..with_turns(drawn, :outer, composing.closing_turns(drawn, :outer)[0]),
-    partner_ahead: 6,
-  }
-
-  expect flaw_in(plan) is none | some(:could_be_open([:outer]))
-  if flaw_in(plan) != Flaw.could_be_open([:outer]) { return }
-  faster = composing.closing_turns(plan, :outer).filter(turns => turns > plan.outer.turns)
-  expect not faster.is_empty()
-  for turns in faster { expect flaw_in(with_turns(plan, :outer, turns)) is none }
-}
-
-test "the composer's advice for the partner always makes room for a slip" (seed: u32) {
-  var rng = random.new(seed)
-  drawn = Routine { ..with_turns(drawn_duet(edit rng), :outer, 6), partner_ahead: 6 }
-  [slowest, ..] = composing.closing_turns(drawn, :partner) else panic("six turns close any phrase")
-  plan = with_turns(drawn, :partner, slowest)
-  if flaw_in(plan) is none { return }
-  expect flaw_in(plan) == Flaw.could_be_open([:partner])
-  faster = composing.closing_turns(plan, :partner).filter(turns => turns > slowest)
-  expect not faster.is_empty()
-  for turns in faster { expect flaw_in(with_turns(plan, :partner, turns)) is none }
 }

@@ -1,6 +1,6 @@
 // The numbers here were recorded before there were duets, and a solo has to go on giving them.
 import random
-import ./drawn { drawn_routine }
+import ./drawn { drawn_solo }
 import ./figure { Figure }
 import ./notation
 import ./performance { Presses, replay }
@@ -67,7 +67,7 @@ test "other solos are written, checked, played and scored as they were" {
   set_time_limit(120s)
   var rng = random.new(2), accounts = ""
   for _ in 0..300 {
-    var plan = drawn_routine(edit rng)
+    var plan = drawn_solo(edit rng)
     if rng.chance(0.2) { plan.outer.turns = 2 + rng.below(9) }
     accounts.add("{notation.write(plan)} {checked_and_danced(edit rng, plan)}")
   }
