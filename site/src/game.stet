@@ -119,14 +119,12 @@ fn set_stage() {
 
 // A press counts from when it was made, which is usually between two frames.
 pub fn reverse(hand: Hand, pressed_ms: F64) {
-  if not @plan.is_played(hand) { return }
   catch_up(pressed_ms)
-  if not @current.takes_press(hand) { return }
-  @current.reverse(hand)
+  if not @current.reverse(hand) { return }
   if presses(hand).last() is some(press) { play(music.for_press(hand, press.timing)) }
 }
 
-pub fn presses(hand: Hand) -> List<score.Press> { score.judge_presses(@current.dance, hand) }
+pub fn presses(hand: Hand) -> List<score.Press> { score.judge(@current.dance, hand).presses }
 
 pub fn begin() {
   @current.begin()

@@ -25,7 +25,8 @@ pub fn press(event: KeyEvent) {
   if event.repeat { return }
   match chosen {
     :reverse => game.reverse(:outer, event.time_stamp)
-    :reverse_partner => game.reverse(:partner, event.time_stamp)
+    // Any press moves the show on to its own moment. In a solo, F isn't to do even that.
+    :reverse_partner => if game.plan.is_duet() { game.reverse(:partner, event.time_stamp) }
     :pause => game.pause_at(event.time_stamp)
     :start_over => game.begin()
     :toggle_sound => game.toggle_sound()

@@ -79,6 +79,10 @@ class Dancing(unittest.TestCase):
         self.assertEqual(tab.run("document.querySelector('.stage').innerText"), "Paused")
         self.assertEqual(tick_shown(), 60)
 
+    def test_in_a_solo_f_doesnt_even_move_the_dance_on_to_its_moment(self):
+        tab.press("f", 3450)
+        self.assertEqual((ticks_of(".press"), tick_shown()), ([], 60))
+
     def test_starting_over_and_pausing_within_a_frame_shows_the_opening(self):
         tab.press("r", 3400)
         tab.frames(3410, 3420)

@@ -68,7 +68,7 @@ test "a routine with room for a slip is accepted" {
 fn ending_with(target: Frozen<Figure>, exact: Presses) -> Ending? {
   dance = replay(target, exact)
   for hand in Hand.all {
-    expect score.judge_presses(dance, hand).all(press => press.timing == :exact)
+    expect score.judge(dance, hand).presses.all(press => press.timing == :exact)
   }
 
   dance.ending()

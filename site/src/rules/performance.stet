@@ -136,19 +136,15 @@ pub fn Performance.advance_to(edit self, tick: Int) {
   while @tick() < tick and @ending() is none { @poses.push(@now().advanced()) }
 }
 
-// In a solo, a press for the partner does nothing.
+// Makes a press that counts. `Show.reverse` says which those are.
 pub fn Performance.reverse(edit self, hand: Hand) {
-  spec counts = old @ending() is none and (old @target).plan.is_played(hand)
+  proved require @ending() is none and @target.plan.is_played(hand)
+
   claim never panics
   claim @target == old @target and @poses.size == old @poses.size
   claim @ending() == old @ending()
-  claim if counts {
-    @presses.ticks(hand) == (old @presses).ticks(hand) + [@tick()]
-  } else {
-    identical(self, old self)
-  }
-
-  claim (@now().poi(hand).spin != (old @now()).poi(hand).spin) == counts
+  claim @presses.ticks(hand) == (old @presses).ticks(hand) + [@tick()]
+  claim @now().poi(hand).spin != (old @now()).poi(hand).spin
   claim identical(@now().poi(hand).light(), (old @now()).poi(hand).light())
   claim pose.is_in_same_place(@now(), old @now())
 
@@ -157,7 +153,6 @@ pub fn Performance.reverse(edit self, hand: Hand) {
   claim @presses.ticks(hand.other()) == (old @presses).ticks(hand.other())
   claim every tick in 0..@tick() { @poses[tick] == (old @poses)[tick] }
 
-  if @ending() is not none or not @target.plan.is_played(hand) { return }
   tick = @tick()
   proof owes_little(self, hand, tick)
   @poses[tick] = @now().holding(hand, @now().poi(hand).reversed(tick - @nearest_beat_tick(tick)))
@@ -191,18 +186,29 @@ pub fn replay(target: Frozen<Figure>, presses: Presses) -> Performance {
     is_outer_next = partner_done == partner.size
       or (outer_done < outer.size and outer[outer_done] <= partner[partner_done])
     if is_outer_next {
-      dance.advance_to(outer[outer_done])
-      dance.reverse(:outer)
+      dance.replay_press(:outer, outer[outer_done])
       outer_done += 1
     } else {
-      dance.advance_to(partner[partner_done])
-      dance.reverse(:partner)
+      dance.replay_press(:partner, partner[partner_done])
       partner_done += 1
     }
   }
 
   dance.advance_to(target.plan.form.ticks())
   dance
+}
+
+// Anyone can edit a saved take, so it may have presses that no show would have counted. One that's
+// after the end, or for a solo's partner, does nothing.
+fn Performance.replay_press(edit self, hand: Hand, tick: Int) {
+  claim if @ending() is none and @target.plan.is_played(hand) {
+    @presses.ticks(hand) == (old @presses).ticks(hand) + [@tick()]
+  } else {
+    carries_on(old self, self)
+  }
+
+  @advance_to(tick)
+  if @ending() is none and @target.plan.is_played(hand) { @reverse(hand) }
 }
 
 // The dance has all of these presses that come before its present, and no others.

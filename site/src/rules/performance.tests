@@ -59,10 +59,7 @@ test "however the player presses, a light moves under 8 units a tick on a taut c
   gaps: List<u8>,
 ) {
   var dance = Performance(Piece.frost.figure())
-  for gap in gaps {
-    dance.advance_to(dance.tick() + gap)
-    dance.reverse(:outer)
-  }
+  for gap in gaps { dance.replay_press(:outer, dance.tick() + gap) }
 
   for tick in 1..dance.poses.size {
     outer = dance.poses[tick].outer
@@ -85,10 +82,7 @@ test "in a duet, each poi goes just where it would with only its own presses" (
 ) {
   target = linked(open_duet)
   var dance = Performance(target)
-  for (gap, hand) in moves {
-    dance.advance_to(dance.tick() + gap / 2 * 4)
-    dance.reverse(hand)
-  }
+  for (gap, hand) in moves { dance.replay_press(hand, dance.tick() + gap / 2 * 4) }
 
   dance.advance_to(7200)
   expect replay(target, dance.presses) == dance

@@ -72,23 +72,44 @@ pub type Timing = exact | early | late | stray
 
 pub data Press { tick: Int, timing: Timing }
 
-// Each ring is answered by its own hand's first press that's nearer to it than to any other beat.
-pub fn judge_presses(dance: Performance, hand: Hand) -> List<Press> {
-  claim result.map(press => press.tick) == dance.presses.ticks(hand)
-  claim every press in result {
+// One hand's presses so far, and the ticks of its rings that they've left waiting.
+pub data Judgment { presses: List<Press>, waiting: Set<Int> }
+
+// A ring waits until it's answered, by its own hand's first press that's nearer to it than to any
+// other beat. This says whether there's one at this tick, after the hand's first `made` presses.
+spec fn is_waiting_after(dance: Performance, hand: Hand, ring: Int, made: Int) -> Bool {
+  require 0 <= made <= dance.presses.ticks(hand).size
+
+  dance.target.plan.rings(hand).has(ring) and every i in 0..made {
+    dance.target.plan.form.nearest_beat_tick(dance.presses.ticks(hand)[i]) != ring
+  }
+}
+
+pub spec fn is_waiting(dance: Performance, hand: Hand, ring: Int) -> Bool {
+  is_waiting_after(dance, hand, ring, dance.presses.ticks(hand).size)
+}
+
+pub fn judge(dance: Performance, hand: Hand) -> Judgment {
+  claim result.presses.map(press => press.tick) == dance.presses.ticks(hand)
+  claim every press in result.presses {
     if press.timing == :exact { slip.is_exact(dance.target.plan, hand, press.tick) }
   }
 
-  claim every i, press in result {
-    (press.timing != :stray) == is_waiting(dance, hand, dance.nearest_beat_tick(press.tick), i)
+  claim every i, press in result.presses {
+    (press.timing != :stray)
+      == is_waiting_after(dance, hand, dance.nearest_beat_tick(press.tick), i)
   }
+
+  claim every ring: Int { result.waiting.has(ring) == is_waiting(dance, hand, ring) }
 
   var waiting = Set.of(dance.target.plan.rings(hand)), judged = List<Press>()
   presses = dance.presses.ticks(hand)
   for done, tick in presses {
     invariant judged.map(press => press.tick) == presses[..done]
     invariant every ring in waiting { routine.has_ring_at(dance.target.plan, hand, ring) }
-    invariant every ring: Int { waiting.has(ring) == is_waiting(dance, hand, ring, done) }
+    invariant every ring: Int {
+      waiting.has(ring) == is_waiting_after(dance, hand, ring, done)
+    }
 
     beat_tick = dance.nearest_beat_tick(tick)
     timing = if waiting.has(beat_tick) {
@@ -101,16 +122,7 @@ pub fn judge_presses(dance: Performance, hand: Hand) -> List<Press> {
     judged.push(Press { tick, timing })
   }
 
-  judged
-}
-
-// It's a ring, and none of the hand's first `made` presses was for it.
-spec fn is_waiting(dance: Performance, hand: Hand, ring: Int, made: Int) -> Bool {
-  require 0 <= made <= dance.presses.ticks(hand).size
-
-  dance.target.plan.rings(hand).has(ring) and every i in 0..made {
-    dance.nearest_beat_tick(dance.presses.ticks(hand)[i]) != ring
-  }
+  Judgment { presses: judged, waiting }
 }
 
 // A press is exact if it's too near its ring to take the light off the figure.
@@ -126,7 +138,7 @@ fn timing_of(ticks_late: Int, turns: Turns) -> Timing {
 fn missed_rings(dance: Performance) -> Int {
   claim if dance.ending() == :closed {
     (result == 0) == every hand: Hand {
-      every ring in dance.target.plan.rings(hand) { is_answered(dance, hand, ring) }
+      every ring in dance.target.plan.rings(hand) { not is_waiting(dance, hand, ring) }
     }
   }
 
@@ -136,7 +148,8 @@ fn missed_rings(dance: Performance) -> Int {
 fn missed_by(dance: Performance, hand: Hand) -> Int {
   claim result >= 0
   claim if dance.ending() == :closed {
-    (result == 0) == every ring in dance.target.plan.rings(hand) { is_answered(dance, hand, ring) }
+    (result == 0)
+      == every ring in dance.target.plan.rings(hand) { not is_waiting(dance, hand, ring) }
   }
 
   spec form = dance.target.plan.form
@@ -144,19 +157,6 @@ fn missed_by(dance: Performance, hand: Hand) -> Int {
   passed =
     dance.target.plan.rings(hand).filter(ring => ring < dance.nearest_beat_tick(dance.tick()))
   prove passed == dance.target.plan.rings(hand) or dance.ending() != :closed
-  passed.count(ring => not is_answered(dance, hand, ring))
-}
-
-// Whether a press of this hand's would answer a ring, if it were made now.
-pub fn would_answer(dance: Performance, hand: Hand) -> Bool {
-  beat_tick = dance.nearest_beat_tick(dance.tick())
-  dance.target.plan.rings(hand).has(beat_tick) and not is_answered(dance, hand, beat_tick)
-}
-
-fn is_answered(dance: Performance, hand: Hand, ring: Int) -> Bool {
-  claim result == any tick in dance.presses.ticks(hand) {
-    dance.target.plan.form.nearest_beat_tick(tick) == ring
-  }
-
-  dance.presses.ticks(hand).any(tick => dance.nearest_beat_tick(tick) == ring)
+  waiting = judge(dance, hand).waiting
+  passed.count(ring => waiting.has(ring))
 }

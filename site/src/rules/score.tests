@@ -30,7 +30,7 @@ test "a piece earns three stars whenever every press is called exact" (
 
   dance = replay(target, presses)
   for hand in Hand.all {
-    expect judge_presses(dance, hand).all(press => press.timing == :exact)
+    expect judge(dance, hand).presses.all(press => press.timing == :exact)
   }
 
   expect of(dance)?.stars() == 3
@@ -62,7 +62,7 @@ test "each press is judged against its ring, and a ring is answered only once" {
   target = linked("threefold.LLPPPPPP.7.180.inward.6.6")
   dance = replay(target, Presses { outer: [614, 2385, 3015, 3020, 3900] })
   expect dance.target.plan.rings(:outer) == [600, 2400, 3000, 4800, 5400]
-  expect judge_presses(dance, :outer).map(press => press.timing)
+  expect judge(dance, :outer).presses.map(press => press.timing)
     == [:exact, :early, :late, :stray, :stray]
   expect missed_rings(dance) == 2
 }
@@ -77,15 +77,15 @@ test "a duet is left open by its partner, and only traced while both are on thei
 
 test "a press answers only its own poi's rings" {
   dance = replay(linked(duet), Presses { outer: [600, 900, 2400, 2700] })
-  expect judge_presses(dance, :outer).map(press => press.timing) == [:stray, :exact, :stray, :exact]
-  expect judge_presses(dance, :partner).is_empty() and missed_rings(dance) == 2
+  expect judge(dance, :outer).presses.map(press => press.timing) == [:stray, :exact, :stray, :exact]
+  expect judge(dance, :partner).presses.is_empty() and missed_rings(dance) == 2
 }
 
 test "a press is judged at its own poi's speed" {
   // At 4 turns a lap a press can be 25 ticks out, and at 6 turns 16.
   target = linked("single.LLLPPPPPPLLL.4.190.inward.7.5.PPPPPPLLPPPP")
   dance = replay(target, Presses { outer: [925, 2674], partner: [1816, 2417] })
-  expect judge_presses(dance, :outer).map(press => press.timing) == [:exact, :early]
-  expect judge_presses(dance, :partner).map(press => press.timing) == [:exact, :late]
+  expect judge(dance, :outer).presses.map(press => press.timing) == [:exact, :early]
+  expect judge(dance, :partner).presses.map(press => press.timing) == [:exact, :late]
   expect dance.ending() == :closed
 }

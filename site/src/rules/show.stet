@@ -98,21 +98,19 @@ pub fn Show.resume(edit self) {
   @beats_to_go = count_in_beats
 }
 
-// A ring of this poi's is within half a beat of the present, and has no press yet.
-spec fn has_ring_waiting(dance: Performance, hand: Hand) -> Bool {
-  any ring in dance.target.plan.rings(hand) {
-    dance.nearest_beat_tick(dance.tick()) == ring
-      and every tick in dance.presses.ticks(hand) { dance.nearest_beat_tick(tick) != ring }
-  }
-}
-
-pub fn Show.reverse(edit self, hand: Hand) {
+// This alone decides whether a press counts, and returns whether it did. In a dance, any press
+// counts for a poi that the player has. In a count-in, it only counts in the last half beat, for a
+// ring that's waiting where the dance was paused. That ring then has the same room for an early
+// press as any other.
+pub fn Show.reverse(edit self, hand: Hand) -> ignorable Bool {
+  spec paused_beat = (old @dance).nearest_beat_tick(old @dance.tick())
   spec counts = match old @phase {
     :playing => (old @plan()).is_played(hand)
-    :counting => old @beats_to_go <= 0.5 and has_ring_waiting(old @dance, hand)
+    :counting => old @beats_to_go <= 0.5 and score.is_waiting(old @dance, hand, paused_beat)
     else => false
   }
 
+  claim result == counts
   claim if counts {
     @dance.presses.ticks(hand) == (old @dance).presses.ticks(hand) + [old @dance.tick()]
   } else {
@@ -125,23 +123,22 @@ pub fn Show.reverse(edit self, hand: Hand) {
 
   // A count-in never holds a press against the player, and the first one takes none.
   claim if @phase == :counting and @dance != old @dance {
-    @dance.tick() > 0 and score.judge_presses(@dance, hand).last()?.timing != :stray
+    @dance.tick() > 0 and score.judge(@dance, hand).presses.last()?.timing != :stray
   }
 
   // Nothing on the stage moves, in the present or in the trail.
   claim @poses().size == old @poses().size
   claim every tick, moment in @poses() { pose.is_in_same_place(moment, (old @poses())[tick]) }
 
-  if @takes_press(hand) { @dance.reverse(hand) }
-}
-
-// A ring that's at the very moment of a pause needs the same room for an early press as any other.
-pub fn Show.takes_press(self, hand: Hand) -> Bool {
-  match @phase {
+  is_taken = match @phase {
     :playing => @plan().is_played(hand)
-    :counting => @beats_to_go <= 0.5 and score.would_answer(@dance, hand)
+    :counting => @beats_to_go <= 0.5
+      and score.judge(@dance, hand).waiting.has(@dance.nearest_beat_tick(@dance.tick()))
     else => false
   }
+
+  if is_taken { @dance.reverse(hand) }
+  is_taken
 }
 
 // This is the only way for the page to move a show on, for a frame or for a press.

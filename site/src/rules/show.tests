@@ -29,6 +29,15 @@ test "nothing moves or reverses in a pause, or as the count-in after it begins" 
   expect show.phase == :playing and show.dance.tick() == 300 and show.dance.presses.outer.is_empty()
 }
 
+// A slow model of whether a press made now would be the first within half a beat of a ring.
+fn is_first_near_a_ring(dance: Performance, hand: Hand) -> Bool {
+  beat = dance.target.plan.form.ticks_per_beat()
+  dance.target.plan.rings(hand).any(ring => {
+    -beat <= 2 * (dance.tick() - ring) < beat
+      and not dance.presses.ticks(hand).any(tick => -beat <= 2 * (tick - ring) < beat)
+  })
+}
+
 // The judge of a press that's made with no pause says whether there was a ring for it.
 test "a press after a pause is the press that was due before it, or else is nothing" (
   piece: Piece,
@@ -42,8 +51,9 @@ test "a press after a pause is the press that was due before it, or else is noth
     show.elapse(beat * F64(wait) / 200.0, tempo)
     if not show.is_under_way() { return }
     var due = copy show.dance
-    due.reverse(hand)
-    is_for_a_ring = due != show.dance and score.judge_presses(due, hand).last()?.timing != :stray
+    if show.plan().is_played(hand) { due.reverse(hand) }
+    is_for_a_ring = due != show.dance and score.judge(due, hand).presses.last()?.timing != :stray
+    expect is_for_a_ring == is_first_near_a_ring(show.dance, hand)
 
     // Half of the presses fall in the last half beat.
     to_go = if share < 128 { F64(share + 1) / 257.0 } else { F64(share) / 86.0 - 0.98 }

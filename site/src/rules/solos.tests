@@ -30,7 +30,7 @@ fn loose_take(edit rng: random.Rng, target: Figure) -> List<Int> {
 fn account_of(target: Frozen<Figure>, presses: [Int]) -> Text {
   dance = replay(target, Presses { outer: presses })
   earned = score.of(dance) else panic("a replay always ends")
-  words = score.judge_presses(dance, :outer).map(press => press.timing.name).join(" ")
+  words = score.judge(dance, :outer).presses.map(press => press.timing.name).join(" ")
   path = dance.poses.sum(moment => moment.outer.step + 7 * moment.partner.step)
   "{show.beat_ms(target.plan)} {words} {path} {earned.ending.name} {earned.percent_traced} "
     + "{earned.missed_rings} {earned.stars()}\n"
