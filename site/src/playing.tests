@@ -89,3 +89,43 @@ pub fn save(tab: BrowserTab) {
   while tab.downloads().size == before { wait(100ms) }
   expect tab.downloads().size == before + 1
 }
+
+pub const first_draft = "threefold.LLLLLLPP.5.190.outward.3.5"
+
+pub fn open_composer() -> BrowserTab {
+  tab = open_game()
+  tab.click("Compose")
+  tab
+}
+
+pub fn open_saved(written: Str) -> BrowserTab {
+  tab = open_game()
+  tab.store(:local, "draft", "\"{written}\"")
+  tab.reload()
+  tab.click("Compose")
+  tab
+}
+
+pub fn report(tab: BrowserTab) -> Text { tab.texts(css(".proof p")).join("") }
+
+pub fn phrase_in(tab: BrowserTab, hand: Str) -> Text {
+  beats = ".phrase.hand-{hand} button"
+  List
+    .filled_by(tab.count(css(beats)), beat => {
+      if tab.name_of(css("{beats}:nth-of-type({beat + 1})")).ends_with("loops") { "L" } else { "P" }
+    })
+    .join("")
+}
+
+pub fn draft_in(tab: BrowserTab) -> List<Text> {
+  fields = ["Form", "Facing", "Turns a lap", "Cord length", "Partner's petals", "Arms apart"]
+  fields.map(field => tab.value(field)) + [phrase_in(tab, "outer"), phrase_in(tab, "partner")]
+}
+
+// Reads the fields back as notation.
+pub fn written_in(tab: BrowserTab) -> Text {
+  [form, facing, turns, cord, petals, ahead, phrase, partner] =
+    draft_in(tab) else panic("a field is missing")
+  solo = [form, phrase, turns, cord, facing, petals, ahead].join(".")
+  if partner.has('L') { "{solo}.{partner}" } else { solo }
+}

@@ -1,15 +1,14 @@
 // A dialog for writing a routine of one's own. It can't be performed until it passes the check.
 import browser
 import icons { Icon }
-import storage
 import widgets/dialog
+import ../drafting
 import ../game
 import ../paint/film
 import ../paint/guide
 import ../paint/palette
 import ../rules/circle
 import ../rules/composing
-import ../rules/draft { Draft }
 import ../rules/figure { Figure, Flaw }
 import ../rules/notation
 import ../rules/poi { Turns }
@@ -26,29 +25,12 @@ fn review(plan: Routine) -> Review {
   :sound(Figure.check(plan) catch flaw { return :flawed(flaw) })
 }
 
-// The draft lives here, so that closing the dialog doesn't lose it or its changes. Every tab has
-// the same plan, and Undo takes back another tab's change like any other.
 pub view ComposeButton() {
   var is_open = false
-  live saved = storage.slot("draft", "")
-  live saved_draft = notation.parse(@saved.value) else composing.first_draft()
-  var draft = Draft(@saved_draft)
-
-  task save_draft {
-    restart on @draft.plan
-
-    if @draft.plan != @saved_draft { @saved.set(notation.write(@draft.plan)) }
-  }
-
-  task follow_other_tabs {
-    restart on @saved_draft
-
-    if @draft.plan != @saved_draft { @draft.change(@saved_draft) }
-  }
 
   // A slider that goes in the middle of a drag never says that the drag has ended.
   fn close() {
-    @draft.settle()
+    drafting.settle()
     @is_open = false
   }
 
@@ -61,17 +43,17 @@ pub view ComposeButton() {
     <Icon name={icons.flower}/>"Compose"
   </button>
   if @is_open {
-    <Composer draft={edit @draft} on.close={close()}/>
+    <Composer on.close={close()}/>
   }
 }
 
-view Composer(edit draft: Draft, on.close) {
-  live plan = @draft.plan
+view Composer(on.close) {
+  live plan = drafting.plan
   live outcome = review(@plan)
   live colors = palette.of(@plan.form)
 
   fn surprise() {
-    @draft.change(composing.invent(Random.below(1_000_000_000), is_duet: @plan.is_duet()).plan)
+    drafting.change(composing.invent(Random.below(1_000_000_000), is_duet: @plan.is_duet()).plan)
   }
 
   fn perform() {
@@ -98,12 +80,12 @@ view Composer(edit draft: Draft, on.close) {
         ></canvas>
         <p role="status" class.is-flawed={@outcome is :flawed(_)}>{describe(@plan, @outcome)}</p>
       </div>
-      <RoutineFields draft={edit @draft}/>
+      <RoutineFields/>
       <footer>
         <button on.click={surprise()}>
           <Icon name={icons.dices}/>"Surprise me"
         </button>
-        <button disabled={not @draft.can_undo()} on.click={@draft.undo()}>
+        <button disabled={not drafting.can_undo} on.click={drafting.undo()}>
           <Icon name={icons.undo_2}/>"Undo"
         </button>
         <button class="ghost" on.click={on.close()}>"Close"</button>

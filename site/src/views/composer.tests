@@ -1,15 +1,9 @@
 import test_tabs { BrowserTab, css, wait }
-import ../playing { color_in, open_game }
-
-with test_tabs
-
-fn open_composer() -> BrowserTab {
-  tab = open_game()
-  tab.click("Compose")
-  tab
+import ../playing {
+  color_in, first_draft, open_composer, open_game, open_saved, phrase_in, report, written_in,
 }
 
-fn report(tab: BrowserTab) -> Text { tab.texts(css(".proof p")).join("") }
+with test_tabs
 
 test "an open routine can't be performed until its advice is taken" {
   tab = open_composer()
@@ -67,60 +61,6 @@ test "the preview follows the draft" {
   expect color_in(tab, preview, 0.0, 450.0).a == 0 and color_in(tab, preview, 0.0, 380.0).a > 240
 }
 
-test "a draft outlasts a reload" {
-  tab = open_composer()
-  tab.type("Cord length", "150")
-  tab.reload()
-  tab.click("Compose")
-  expect tab.value("Cord length") == "150"
-}
-
-test "no change to a draft is lost, with its tab or to another tab that's behind" {
-  set_time_limit(120s)
-  (first, second) = (open_composer(), open_game())
-  match each("form", "fields", "surprise") {
-    "form" => first.type("Form", "Sixfold")
-    "fields" => {
-      first.click("Beat 1: loops")
-      first.click("Partner's beat 2: petals")
-      first.type("Facing", "Inward")
-      first.type("Turns a lap", "7")
-      first.type("Partner's petals", "8")
-      first.type("Arms apart", "1")
-    }
-    else => first.click("Surprise me")
-  }
-
-  written = draft_in(first)
-  first.close()
-  second.click("Compose")
-  expect draft_in(second) == written
-  second.close()
-  expect draft_in(open_composer()) == written
-}
-
-fn draft_in(tab: BrowserTab) -> List<Text> {
-  fields = ["Form", "Facing", "Turns a lap", "Cord length", "Partner's petals", "Arms apart"]
-  fields.map(field => tab.value(field)) + [phrase_in(tab, "outer"), phrase_in(tab, "partner")]
-}
-
-fn phrase_in(tab: BrowserTab, hand: Str) -> Text {
-  beats = ".phrase.hand-{hand} button"
-  List
-    .filled_by(tab.count(css(beats)), beat => {
-      if tab.name_of(css("{beats}:nth-of-type({beat + 1})")).ends_with("loops") { "L" } else { "P" }
-    })
-    .join("")
-}
-
-fn open_saved(written: Str) -> BrowserTab {
-  tab = open_game()
-  tab.store(:local, "draft", "\"{written}\"")
-  tab.reload()
-  tab.click("Compose")
-  tab
-}
-
 test "a saved draft that a slip could tangle opens, and can be performed once it's mended" {
   tab = open_saved("fourfold.PPPLPL.9.170.outward.4.3")
   expect report(tab)
@@ -139,61 +79,6 @@ test "a saved draft that a slip could leave open opens, and can be performed onc
   expect tab.is_disabled("Perform it")
   tab.type("Turns a lap", "4")
   expect tab.is_enabled("Perform it")
-}
-
-const first_draft = "threefold.LLLLLLPP.5.190.outward.3.5"
-
-// Reads the fields back as notation.
-fn written_in(tab: BrowserTab) -> Text {
-  [form, facing, turns, cord, petals, ahead, phrase, partner] =
-    draft_in(tab) else panic("a field is missing")
-  solo = [form, phrase, turns, cord, facing, petals, ahead].join(".")
-  if partner.has('L') { "{solo}.{partner}" } else { solo }
-}
-
-test "Undo takes back a surprise, a change of form and a flip, and the result is saved" {
-  set_time_limit(120s)
-  tab = open_composer()
-  expect tab.is_disabled("Undo")
-  tab.click("Beat 1: loops")
-  tab.type("Form", "Sixfold")
-  tab.click("Surprise me")
-  for written in [
-    "sixfold.PLLP.5.190.outward.6.5",
-    "threefold.PLLLLLPP.5.190.outward.3.5",
-    first_draft,
-  ] {
-    tab.click("Undo")
-    expect written_in(tab) == written
-  }
-
-  expect tab.is_disabled("Undo")
-  tab.reload()
-  tab.click("Compose")
-  expect written_in(tab) == first_draft
-}
-
-test "each field's change is taken back by itself, even after the figure is performed" {
-  set_time_limit(120s)
-  tab = open_composer()
-  var drafts = List<Text>()
-  for (field, value) in [
-    ("Facing", "Inward"), ("Turns a lap", "7"), ("Turns a lap", "8"), ("Cord length", "150"),
-    ("Partner's petals", "8"), ("Arms apart", "6"),
-  ] {
-    drafts.push(written_in(tab))
-    tab.type(field, value)
-  }
-
-  expect written_in(tab) == "threefold.LLLLLLPP.8.150.inward.8.6"
-  tab.click("Perform it")
-  tab.click("Compose")
-  for written in reverse drafts {
-    tab.click("Undo")
-    expect written_in(tab) == written
-  }
-
-  expect tab.is_disabled("Undo")
 }
 
 // How far along Cord length its thumb is at this length.
@@ -327,18 +212,6 @@ test "however a drag ends, it's one change, and whatever comes next is another" 
   }
 }
 
-test "Undo takes back only the latest change, whichever tab made it" {
-  set_time_limit(120s)
-  (first, second) = (open_composer(), open_composer())
-  first.type("Cord length", "150")
-  second.type("Arms apart", "6")
-  second.type("Facing", "Inward")
-  first.click("Undo")
-  for tab in [first, second] {
-    expect written_in(tab) == "threefold.LLLLLLPP.5.150.outward.3.6"
-  }
-}
-
 test "after the last Undo, the keys still stay in the dialog" {
   tab = open_composer()
   tab.click("Beat 1: loops")
@@ -378,16 +251,6 @@ test "a duet's draft is fitted to a new form, outlasts a reload, and can be perf
   tab.click("Compose")
   tab.click("Perform it")
   expect tab.address().ends_with("?figure=sixfold.LPPL.4.190.inward.6.6.PLLP")
-}
-
-test "a form that squeezes out the partner's only loops leaves a solo, until Undo" {
-  tab = open_composer()
-  tab.click("Partner's beat 2: petals")
-  tab.type("Form", "Sixfold")
-  expect tab.stored(:local, "draft") == `"sixfold.LLLP.5.190.outward.6.5"`
-  tab.click("Undo")
-  expect written_in(tab) == "threefold.LLLLLLPP.5.190.outward.3.5.PLPPPPPP"
-  expect tab.stored(:local, "draft") == `"threefold.LLLLLLPP.5.190.outward.3.5.PLPPPPPP"`
 }
 
 test "each slider runs from one limit to the other, and Cord length moves by fives" {
