@@ -5,29 +5,6 @@ import ../playing {
 
 with test_tabs
 
-test "an open routine can't be performed until its advice is taken" {
-  tab = open_composer()
-  expect report(tab) == "It closes, and the cords never meet."
-
-  // Three phrases then have two more beats of petals than loops, each of 300 ticks of 5 steps.
-  for beat in 4..=6 { tab.click("Beat {beat}: loops") }
-  expect report(tab)
-    == "The poi ends 180° from its start. It would close at 2, 4, 6, 8 or 10 turns a lap."
-  expect tab.is_disabled("Perform it")
-  tab.type("Turns a lap", "6")
-  tab.click("Perform it")
-  expect tab.texts(css("hgroup")) == ["Wildflower 5 reversals in 24 beats"]
-  expect tab.count(css(".beat.loops")) == 9 and tab.is_focused("Begin")
-}
-
-test "a tangled routine can't be performed either" {
-  tab = open_composer()
-  tab.type("Arms apart", "1")
-  expect report(tab).starts_with("It tangles in beat ") and tab.is_disabled("Perform it")
-  tab.type("Arms apart", "6")
-  expect tab.is_enabled("Perform it")
-}
-
 test "composing pauses a dance, and closing keeps the draft" {
   tab = open_game()
   tab.click("Begin")
@@ -59,26 +36,6 @@ test "the preview follows the draft" {
   expect color_in(tab, preview, 0.0, 450.0).a > 240
   tab.type("Cord length", "120")
   expect color_in(tab, preview, 0.0, 450.0).a == 0 and color_in(tab, preview, 0.0, 380.0).a > 240
-}
-
-test "a saved draft that a slip could tangle opens, and can be performed once it's mended" {
-  tab = open_saved("fourfold.PPPLPL.9.170.outward.4.3")
-  expect report(tab)
-    == "It leaves no room for a slip. A slip could make the cords meet in beat 4. "
-      + "Set the arms nearer to 180° apart."
-  expect tab.is_disabled("Perform it")
-  tab.type("Arms apart", "6")
-  tab.click("Perform it")
-  expect tab.address().ends_with("?figure=fourfold.PPPLPL.9.170.outward.4.6")
-}
-
-test "a saved draft that a slip could leave open opens, and can be performed once it's mended" {
-  tab = open_saved("sixfold.PPPL.2.175.inward.5.5")
-  expect report(tab)
-    == "It leaves no room for a slip. A slip could leave it open. Try 4, 6, 8 or 10 turns a lap."
-  expect tab.is_disabled("Perform it")
-  tab.type("Turns a lap", "4")
-  expect tab.is_enabled("Perform it")
 }
 
 // How far along Cord length its thumb is at this length.
@@ -222,13 +179,6 @@ test "after the last Undo, the keys still stay in the dialog" {
   expect tab.count(css("dialog")) == 0 and tab.is_visible("Begin")
 }
 
-test "on a phone, Undo stays put when the advice changes" {
-  tab = open_saved("fourfold.PPPLPL.9.170.outward.4.3")
-  refused = tab.bounding_box("Undo").y
-  tab.type("Arms apart", "6")
-  expect tab.is_enabled("Perform it") and tab.bounding_box("Undo").y == refused
-}
-
 test "flipping a beat of the partner's makes a duet, which a surprise keeps and Undo takes back" {
   set_time_limit(120s)
   tab = open_composer()
@@ -266,58 +216,6 @@ test "each slider runs from one limit to the other, and Cord length moves by fiv
 
   tab.press_in("Cord length", "left")
   expect written_in(tab) == "threefold.LLLLLLPP.10.195.outward.8.11"
-}
-
-test "a duet's advice says which poi is or could be left open, and fits its room on a phone" {
-  set_time_limit(120s)
-  slip = "It leaves no room for a slip. A slip could"
-  (written, advice, petals, turns) = each(
-    (
-      "threefold.LLLPPPPP.5.190.outward.3.6.LPPPPPPP",
-      "The outer poi ends 180° from its start. Try 2, 4, 6, 8 or 10 turns a lap.",
-      "3",
-      "4",
-    ),
-    (
-      "threefold.LLLPPPPP.5.190.outward.4.6.LPPPPPPP",
-      "The outer poi ends 180° from its start, and the partner 180°. "
-        + "Try 2, 4, 6, 8 or 10 turns a lap, and 3, 5 or 7 petals.",
-      "5",
-      "6",
-    ),
-    (
-      "sixfold.LLPP.4.160.outward.3.6.LPPL",
-      "{slip} leave the partner open. Try 4, 5, 6, 7 or 8 petals.",
-      "4",
-      "4",
-    ),
-    (
-      "sixfold.PPPL.2.160.outward.3.6.LLPP",
-      "{slip} leave the outer poi open. Try 4, 6, 8 or 10 turns a lap.",
-      "3",
-      "4",
-    ),
-    (
-      "sixfold.LPPL.2.160.outward.3.6.LPPL",
-      "{slip} leave both poi open. "
-        + "Try 3, 4, 5, 6, 7, 8, 9 or 10 turns a lap, and 4, 5, 6, 7 or 8 petals.",
-      "4",
-      "3",
-    ),
-  )
-  tab = open_saved(written)
-  expect report(tab) == advice and tab.is_disabled("Perform it")
-  refused = tab.bounding_box("Undo").y
-  tab.type("Partner's petals", petals)
-  tab.type("Turns a lap", turns)
-  expect tab.is_enabled("Perform it") and tab.bounding_box("Undo").y == refused
-}
-
-test "a duet that two slips could tangle is refused with its beat" {
-  tab = open_saved("fourfold.PLLLLL.3.200.inward.4.3.PPPPPL")
-  expect report(tab).contains("A slip could make the cords meet in beat 19.")
-  tab.type("Arms apart", "6")
-  expect tab.is_enabled("Perform it")
 }
 
 test "both rows of twelve beats and every button fit a phone" {

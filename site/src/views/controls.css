@@ -4,8 +4,8 @@ hgroup { display: flex; flex-wrap: wrap; align-items: baseline; justify-content:
 hgroup p { margin: 0; color: var(--muted-foreground) }
 h2 { margin: 0; font-size: 2rem }
 
-/* This has room for the longest advice, so that the buttons stay put from phase to phase. */
-.advice { min-height: 4.9rem; margin: 0; font-size: 1rem; line-height: 1.5 }
+/* This has room for the longest prompt, so that the buttons stay put from phase to phase. */
+.prompt { min-height: 4.9rem; margin: 0; font-size: 1rem; line-height: 1.5 }
 
 .refusal { margin: 0 0 0.4rem; font-size: 0.92rem }
 

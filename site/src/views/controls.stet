@@ -25,7 +25,7 @@ pub view Controls() {
           "This figure could tangle on a {game.cord_choice.name} cord, so it keeps its usual one."
         </p>
       }
-      <div class="advice"><Advice/></div>
+      <div class="prompt"><Prompt/></div>
     </div>
     match game.phase {
       :watching => <OpeningButtons/>
@@ -40,7 +40,8 @@ pub view Controls() {
   </div>
 }
 
-view Advice() {
+// What to do next, or how the dance went.
+view Prompt() {
   if game.earned is some(earned) {
     <Verdict earned={earned}/>
   } else if game.plan.is_duet() {

@@ -1,9 +1,8 @@
 // What the page says of a finished dance.
 import ../game
-import ../rules/circle
 import ../rules/performance { Ending, Performance }
-import ../rules/pose { OpenEnd }
 import ../rules/score { Score }
+import ./open_ends
 
 table headline(ending: Ending) -> Str {
   :closed  => "Closed"
@@ -32,7 +31,7 @@ fn misses(missed: Int) -> Text {
 fn reason(earned: Score, dance: Performance) -> Text {
   match earned.ending {
     :tangled => "The cords met in beat {dance.target.plan.form.beat_number(dance.tick())}."
-    :open => what_stayed_open(dance.now().open_ends(dance.poses[0]), dance.target.plan.is_duet())
+    :open => what_came_home(dance)
     :closed if earned.missed_rings > 0 => "A star needs a press for every ring."
     :closed => match score.percent_for_star.get(earned.stars()) {
       some(needed) => "The next star is at {needed}%."
@@ -41,11 +40,10 @@ fn reason(earned: Score, dance: Performance) -> Text {
   }
 }
 
-fn what_stayed_open(ends: [OpenEnd], is_duet: Bool) -> Text {
-  strayed = "ended {circle.degrees(ends[0].steps)}° from its start"
-  if not is_duet { return "The arm came home, but the poi {strayed}." }
-  hand = ends[0].hand
-  other =
-    ends.get(1) else return "The {hand.other().noun} came home, but the {hand.noun} {strayed}."
-  "The {hand.noun} {strayed}, and the {other.hand.noun} {circle.degrees(other.steps)}°."
+fn what_came_home(dance: Performance) -> Text {
+  (plan, ends) = (dance.target.plan, dance.now().open_ends(dance.poses[0]))
+  strayed = open_ends.describe(plan, ends, "ended")
+  [end] = ends else return "The {strayed}."
+  home = if plan.is_duet() { end.hand.other().noun } else { "arm" }
+  "The {home} came home, but the {strayed}."
 }
