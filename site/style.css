@@ -10,7 +10,7 @@
 body { margin: 0; background: #06050f }
 button { touch-action: manipulation }
 
-/* The page sets these hues from the figure's palette. */
+/* views/tinted.stet sets these hues from the figure's palette. */
 .loops { --hue: var(--loops) }
 .petals { --hue: var(--petals) }
 .partner { --hue: var(--partner-petals) }

@@ -2,7 +2,6 @@
 import widgets/toasts
 import ./game
 import ./keys
-import ./paint/palette
 import ./sound/speaker { Speaker, WebAudio }
 import ./views/canvases
 import ./views/controls { Controls }
@@ -10,24 +9,17 @@ import ./views/gallery { Gallery }
 import ./views/masthead { Masthead }
 import ./views/stage { Stage }
 import ./views/timeline { Timeline }
+import ./views/tinted { Tinted }
 
 with Speaker = WebAudio {}
 
 view Page() {
-  live colors = palette.of(game.plan.form)
-
-  <main
-    class="dark theater"
-    style.--loops={@colors.outer.loops}
-    style.--petals={@colors.outer.petals}
-    style.--partner-loops={@colors.partner.loops}
-    style.--partner-petals={@colors.partner.petals}
-    on.mount={canvases.count_losses()}
-    on.keydown={keys.press(event)}
-  >
-    <Masthead/>
-    <div class="house"><Stage key={game.show_number}/><Timeline/></div>
-    <div id="wings" class="wings"><Controls/><Gallery/></div>
-    <toasts.ToastList/>
+  <main class="dark" on.mount={canvases.count_losses()} on.keydown={keys.press(event)}>
+    <Tinted class="theater" form={game.plan.form}>
+      <Masthead/>
+      <div class="house"><Stage key={game.show_number}/><Timeline/></div>
+      <div id="wings" class="wings"><Controls/><Gallery/></div>
+      <toasts.ToastList/>
+    </Tinted>
   </main>
 }

@@ -6,7 +6,6 @@ import ../drafting
 import ../game
 import ../paint/film
 import ../paint/guide
-import ../paint/palette
 import ../rules/composing
 import ../rules/figure { Figure, Flaw }
 import ../rules/notation
@@ -14,6 +13,7 @@ import ../rules/routine { Routine }
 import ./advice
 import ./canvases
 import ./routine_fields { RoutineFields }
+import ./tinted { Tinted }
 
 const preview_pixels = 720
 
@@ -49,7 +49,6 @@ view Composer(on.close) {
   live plan = drafting.plan
   live outcome = review(@plan)
   live flaw = if @outcome is :flawed(found) { some(found) } else { none }
-  live colors = palette.of(@plan.form)
 
   fn surprise() {
     drafting.change(composing.invent(Random.below(1_000_000_000), is_duet: @plan.is_duet()).plan)
@@ -62,13 +61,7 @@ view Composer(on.close) {
   }
 
   <dialog.Dialog class="composer" aria-label="Compose a figure" on.close={on.close()}>
-    <div
-      class="desk"
-      style.--loops={@colors.outer.loops}
-      style.--petals={@colors.outer.petals}
-      style.--partner-loops={@colors.partner.loops}
-      style.--partner-petals={@colors.partner.petals}
-    >
+    <Tinted class="desk" form={@plan.form}>
       <h2>"Compose a figure"</h2>
       <div class="proof">
         <canvas
@@ -92,7 +85,7 @@ view Composer(on.close) {
           "Perform it"
         </button>
       </footer>
-    </div>
+    </Tinted>
   </dialog.Dialog>
 }
 
