@@ -14,9 +14,9 @@ pub table CordChoice | label: Str {
 
 pub fn CordChoice.length_for(self, plan: Routine) -> CordLength {
   match self {
-    :short => 120
+    :short => poi.shortest_cord
     :usual => plan.cord
-    :long => 200
+    :long => poi.longest_cord
   }
 }
 

@@ -18,7 +18,9 @@ pub const most_turns = 10
 
 // These limit how far anything can move in a tick: see geometry.stet.
 pub type Reach = Int where 0 <= it <= 260
-pub type CordLength = Int where 120 <= it <= 200
+pub type CordLength = Int where shortest_cord <= it <= longest_cord
+pub const shortest_cord = 120
+pub const longest_cord = 200
 
 pub data Poi {
   reach: Reach,

@@ -60,7 +60,10 @@ pub fn most_turns_for(hand: Hand) -> Turns {
 
 // How far the partner's arm is ahead of the outer poi's, as on a clock. At 6 they're furthest
 // apart.
-pub type Hours = Int where 1 <= it <= 11
+pub type Hours = Int where fewest_hours <= it <= most_hours
+pub const fewest_hours = 1
+pub const most_hours = 11
+pub const hours_per_turn = 12
 
 // What one poi draws. Its phrase has a spin for each beat.
 pub data Flower { phrase: List<Spin>, turns: Turns }
@@ -154,7 +157,7 @@ pub fn Routine.opening(self) -> Pose {
   step = wrap(step_at_bottom - spin.sign * @outer.turns * ticks_to_bottom)
   Pose {
     outer: Poi { reach: outer_reach, cord: @cord, turns: @outer.turns, arm_step, step, spin },
-    partner: @partner_at(wrap(arm_step + @partner_ahead * steps_per_turn / 12)),
+    partner: @partner_at(wrap(arm_step + @partner_ahead * steps_per_turn / hours_per_turn)),
   }
 }
 

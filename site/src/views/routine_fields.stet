@@ -1,12 +1,12 @@
 // The composer's controls, one for each part of a routine.
 import ../drafting
 import ../rules/composing
+import ../rules/poi
 import ../rules/pose { Hand }
 import ../rules/routine { Facing, Form, Routine, petals_at, turns_for }
 
 pub view RoutineFields() {
   live plan = drafting.plan
-  live petals = petals_at(@plan.partner.turns)
 
   <div class="fields">
     <label>
@@ -24,43 +24,7 @@ pub view RoutineFields() {
     </label>
     <Phrase hand={Hand.outer} title="Outer poi" beat_name="Beat"/>
     <Phrase hand={Hand.partner} title="Partner" beat_name="Partner's beat"/>
-    <Slider name="Turns a lap" shown="{@plan.outer.turns}" on.settle={drafting.settle()}>
-      <input
-        type="range"
-        min="2"
-        max="10"
-        value={@plan.outer.turns}
-        on.input={drafting.drag_to(composing.with_turns(@plan, :outer, value))}
-      />
-    </Slider>
-    <Slider name="Cord length" shown="{@plan.cord}" on.settle={drafting.settle()}>
-      <input
-        type="range"
-        min="120"
-        max="200"
-        step="5"
-        value={@plan.cord}
-        on.input={drafting.drag_to(Routine { ..@plan, cord: value })}
-      />
-    </Slider>
-    <Slider name="Partner's petals" shown="{@petals}" on.settle={drafting.settle()}>
-      <input
-        type="range"
-        min="3"
-        max="8"
-        value={@petals}
-        on.input={drafting.drag_to(composing.with_turns(@plan, :partner, turns_for(value)))}
-      />
-    </Slider>
-    <Slider name="Arms apart" shown="{@plan.partner_ahead * 30}°" on.settle={drafting.settle()}>
-      <input
-        type="range"
-        min="1"
-        max="11"
-        value={@plan.partner_ahead}
-        on.input={drafting.drag_to(Routine { ..@plan, partner_ahead: value })}
-      />
-    </Slider>
+    for setting in Setting.all { <Slider setting={setting}/> }
   </div>
 }
 
@@ -82,20 +46,61 @@ view Phrase(hand: Hand, title: Str, beat_name: Str) {
   </div>
 }
 
+// The parts of a routine that are numbers. Each has a slider, which runs over its whole type.
+table Setting | label: Str         | least: Int            | most: Int           | step: Int {
+  turns       | "Turns a lap"      | poi.fewest_turns      | poi.most_turns      | 1
+  cord        | "Cord length"      | poi.shortest_cord     | poi.longest_cord    | 5
+  petals      | "Partner's petals" | routine.fewest_petals | routine.most_petals | 1
+  hours       | "Arms apart"       | routine.fewest_hours  | routine.most_hours  | 1
+}
+
+fn Setting.amount_in(self, plan: Routine) -> Int {
+  match self {
+    :turns => plan.outer.turns
+    :cord => plan.cord
+    :petals => petals_at(plan.partner.turns)
+    :hours => plan.partner_ahead
+  }
+}
+
+fn Setting.changed_in(self, plan: Routine, amount: Int) -> Routine {
+  match self {
+    :turns => composing.with_turns(plan, :outer, amount)
+    :cord => Routine { ..plan, cord: amount }
+    :petals => composing.with_turns(plan, :partner, turns_for(amount))
+    :hours => Routine { ..plan, partner_ahead: amount }
+  }
+}
+
+fn Setting.shown(self, amount: Int) -> Text {
+  if self == :hours { "{amount * 360 / routine.hours_per_turn}°" } else { "{amount}" }
+}
+
 const moving_keys = [
   "ArrowLeft", "ArrowRight", "ArrowUp", "ArrowDown", "Home", "End", "PageUp", "PageDown",
 ]
 
 // A drag usually ends with a change event, but not if it's canceled or is still being held. So a
 // pointer or a key that's about to move a slider begins by settling whatever came before.
-view Slider(name: Str, shown: Str, children: view(), on.settle) {
+view Slider(setting: Setting) {
+  live amount = setting.amount_in(drafting.plan)
+
   <label
-    on.change={on.settle()}
-    on.touchcancel={on.settle()}
-    on.pointerdown={on.settle()}
-    on.keydown={if moving_keys.has(event.key) { on.settle() }}
+    on.change={drafting.settle()}
+    on.touchcancel={drafting.settle()}
+    on.pointerdown={drafting.settle()}
+    on.keydown={if moving_keys.has(event.key) { drafting.settle() }}
   >
-    <span>{name}<span class="amount" aria-hidden="true">{shown}</span></span>
-    children()
+    <span>
+      {setting.label}<span class="amount" aria-hidden="true">{setting.shown(@amount)}</span>
+    </span>
+    <input
+      type="range"
+      min={setting.least}
+      max={setting.most}
+      step={setting.step}
+      value={@amount}
+      on.input={drafting.drag_to(setting.changed_in(drafting.plan, value))}
+    />
   </label>
 }
