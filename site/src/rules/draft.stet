@@ -2,13 +2,16 @@
 import extra/undo { History }
 import ./routine { Routine }
 
+const most_undos = 1000
+
 pub type Draft {
   pub readonly plan: Routine,
   // The plan as the last finished change left it. It only differs partway through a drag.
   settled: Routine,
-  history: History<Routine> = History.new(),
+  history: History<Routine> = History.new(max_steps: most_undos),
 }
-  claim @history.max_steps >= 20
+  // The number is written out, since README.md promises it.
+  claim @history.max_steps == 1000
 
 pub fn Draft.new(plan: Routine) -> Draft { Draft { plan, settled: plan } }
 

@@ -35,7 +35,14 @@ pub fn Form.nearest_beat_tick(self, tick: Size) -> Int {
   (tick + beat / 2) / beat * beat
 }
 
+pub const longest_beat_ticks = 300
+
 claim every form: Form { form.ticks_per_beat() * form.beats() == form.ticks() }
+claim every form: Form { form.ticks_per_beat() <= longest_beat_ticks }
+
+// A reversal is at most half a beat from the nearest one, and the wrist owes twice the poi's turns
+// for each of those ticks. The proofs that nothing overflows add this up, once for each tick.
+pub const most_owed_for_a_reversal = 2 * poi.most_turns * (longest_beat_ticks / 2)
 
 // Where the outer poi points as its arm first passes the bottom of the circle.
 pub type Facing = inward | outward

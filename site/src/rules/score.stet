@@ -4,10 +4,7 @@ import ./performance { Ending, Performance }
 import ./poi { Turns }
 import ./pose { Hand }
 import ./routine
-import ./slip
-
-// A light is on the figure while its cord is within 20° of the target's.
-const tolerance_steps = 200
+import ./slip { tolerance_steps }
 
 pub const percent_for_star = [70, 90, 98]
 

@@ -11,8 +11,12 @@ import ./routine { Routine, has_ring_at, is_rehearsal }
 
 part proofs/slip
 
-// How early or late a press can be, and still be called exact.
-pub fn most_ticks(turns: Turns) -> Int { 100 / turns }
+// A light is on the figure while its cord is within 20° of the target's.
+pub const tolerance_steps = 20 * steps_per_turn / 360
+
+// How early or late a press can be, and still be called exact. Meanwhile the poi and its target
+// spin opposite ways, so in each tick they part by twice its turns.
+pub fn most_ticks(turns: Turns) -> Int { tolerance_steps / 2 / turns }
 
 // These are one press for each of a hand's rings, in order, and each is near enough to be called
 // exact.
@@ -82,7 +86,8 @@ fn rehearse_favoring(favored: Spin, plan: Routine, hand: Hand) -> List<Poi> {
 
   var path: List<Poi> = [plan.opening().poi(hand)]
   for tick in 1..=plan.form.ticks() {
-    invariant path.size == tick and path[tick - 1].owed.abs() <= 3000 * tick
+    invariant path.size == tick
+      and path[tick - 1].owed.abs() <= routine.most_owed_for_a_reversal * tick
 
     path.push(poi_after(favored, plan, hand, path[tick - 1], tick))
   }

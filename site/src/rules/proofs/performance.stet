@@ -64,7 +64,7 @@ proof fn obeys_at(dance: Performance, hand: Hand, tick: Int) {
 proof fn owes_little(dance: Performance, hand: Hand, tick: Int) {
   require 0 <= tick <= dance.tick()
 
-  claim dance.poses[tick].poi(hand).owed.abs() <= 3000 * (tick + 1)
+  claim dance.poses[tick].poi(hand).owed.abs() <= routine.most_owed_for_a_reversal * (tick + 1)
 
   if tick > 0 { owes_little(dance, hand, tick - 1) }
   obeys_at(dance, hand, tick)
