@@ -5,7 +5,7 @@ import ./performance { Performance, Presses, carries_on }
 import ./pose { Hand, Pose, follows }
 import ./routine { Routine }
 import ./score
-import ./stopwatch { Stopwatch }
+import ./stopwatch { Stopwatch, longest_frame_ms }
 
 part proofs/show
 
@@ -160,9 +160,9 @@ pub fn Show.catch_up(edit self, edit watch: Stopwatch, now_ms: F64, tempo: Tempo
 }
 
 fn Show.elapse(edit self, ms: F64, tempo: Tempo) {
-  proved require 0.0 <= ms <= 60_000.0
+  proved require 0.0 <= ms <= longest_frame_ms
 
-  claim if ms <= 120.0 { @dance.tick() <= old @dance.tick() + 110 }
+  claim @dance.tick() <= old @dance.tick() + ticks_in_a_frame
 
   beats = ms * tempo.speed / beat_ms(@plan())
   proof beats_are_bounded(ms, tempo.speed, beat_ms(@plan()))
@@ -187,9 +187,9 @@ fn Show.demonstrate(edit self, beats: F64) {
 
 // The dance gets what's left of the count's last frame, so that the beat stays even.
 fn Show.count(edit self, beats: F64) {
-  proved require @phase == :counting and 0.0 <= beats <= beats_in_a_minute
+  proved require @phase == :counting and 0.0 <= beats <= beats_in_a_frame
 
-  claim if beats <= beats_in_a_frame { @dance.tick() <= old @dance.tick() + 110 }
+  claim @dance.tick() <= old @dance.tick() + ticks_in_a_frame
 
   proof leftover_is_less(@beats_to_go, beats)
   @beats_to_go -= beats
@@ -199,9 +199,9 @@ fn Show.count(edit self, beats: F64) {
 }
 
 fn Show.play(edit self, beats: F64) {
-  proved require @phase == :playing and 0.0 <= beats <= beats_in_a_minute + rounding
+  proved require @phase == :playing and 0.0 <= beats <= beats_in_a_frame + rounding
 
-  claim if beats <= beats_in_a_frame + rounding { @dance.tick() <= old @dance.tick() + 110 }
+  claim @dance.tick() <= old @dance.tick() + ticks_in_a_frame
 
   proof frame_is_short(@clock, @dance.tick(), beats, @plan().form.ticks_per_beat())
   @clock += @ticks_in(beats)

@@ -1,17 +1,28 @@
 import ./drawn { linked }
 import ./repertoire { Piece }
 
+// This is an eighth of the Lotus's beat, so its frames add up to half beats with no rounding.
+const frame_ms = 93.75
+
+fn Show.run_for(edit self, ms: F64, tempo: Tempo) {
+  var left_ms = ms
+  while left_ms > 0.0 {
+    @elapse(min(left_ms, frame_ms), tempo)
+    left_ms -= frame_ms
+  }
+}
+
 // A beat of the Lotus is 750 ms and 300 ticks.
 fn lotus_under_way() -> Show {
   var show = Show(Piece.lotus.figure())
   show.begin()
-  show.elapse(2250.0, :steady)
+  show.run_for(2250.0, :steady)
   show
 }
 
 test "the dance keeps time at each tempo, however the frames fall" {
   (tempo, ticks) = each((Tempo.slow, 240), (Tempo.steady, 400), (Tempo.swift, 600))
-  frames = each(1, 30, 144)
+  frames = each(9, 30, 144)
   var show = lotus_under_way()
   for _ in 0..frames { show.elapse(1000.0 / F64(frames), tempo) }
   expect show.dance.tick() == ticks
@@ -19,13 +30,13 @@ test "the dance keeps time at each tempo, however the frames fall" {
 
 test "nothing moves or reverses in a pause, or as the count-in after it begins" {
   var show = lotus_under_way()
-  show.elapse(750.0, :steady)
+  show.run_for(750.0, :steady)
   show.pause()
   show.reverse(:outer)
-  show.elapse(5000.0, :steady)
+  show.run_for(5000.0, :steady)
   show.resume()
   show.reverse(:outer)
-  show.elapse(2250.0, :steady)
+  show.run_for(2250.0, :steady)
   expect show.phase == :playing and show.dance.tick() == 300 and show.dance.presses.outer.is_empty()
 }
 
@@ -48,7 +59,7 @@ test "a press after a pause is the press that was due before it, or else is noth
   show.begin()
   beat = beat_ms(show.plan()) / tempo.speed
   for (wait, hand, share) in moves {
-    show.elapse(beat * F64(wait) / 200.0, tempo)
+    show.run_for(beat * F64(wait) / 200.0, tempo)
     if not show.is_under_way() { return }
     var due = copy show.dance
     if show.plan().is_played(hand) { due.reverse(hand) }
@@ -61,30 +72,30 @@ test "a press after a pause is the press that was due before it, or else is noth
     show.pause()
     show.reverse(hand)
     show.resume()
-    show.elapse(beat * (3.0 - to_go), tempo)
+    show.run_for(beat * (3.0 - to_go), tempo)
     show.reverse(hand)
     expect show.phase == :counting and show.dance == expected
-    show.elapse(beat * to_go, tempo)
+    show.run_for(beat * to_go, tempo)
   }
 }
 
 test "the last half beat of a count-in begins 375 ms before the Lotus goes on" {
   (ms, presses) = each((1874.0, 0), (1875.0, 1), (2249.0, 1))
   var show = lotus_under_way()
-  show.elapse(3740.0, :steady)
+  show.run_for(3740.0, :steady)
   show.pause()
   show.resume()
-  show.elapse(ms, :steady)
+  show.run_for(ms, :steady)
   show.reverse(:outer)
   expect show.dance.presses.outer == List.filled(presses, 1496)
 }
 
 test "a dance ends in its picture, and beginning again clears it" {
   var show = lotus_under_way()
-  show.elapse(9000.0, :steady)
+  show.run_for(9000.0, :steady)
   show.pause()
   expect show.phase == :developing
-  show.elapse(1200.0, :steady)
+  show.run_for(1200.0, :steady)
   expect show.phase == :shown and show.poses().size == 3601
   show.begin()
   expect show.poses().size == 1 and show.developed == 0.0
@@ -92,22 +103,23 @@ test "a dance ends in its picture, and beginning again clears it" {
 
 test "the demonstration rests on the whole figure, and then starts over" {
   var show = Show(Piece.lotus.figure())
-  show.elapse(3000.0, :steady)
+  show.run_for(3000.0, :steady)
   expect show.poses().size == 3601
-  show.elapse(2250.0, :steady)
+  show.run_for(2250.0, :steady)
   expect show.poses().size == 301
 }
 
 test "a frame that runs past the count-in loses none of the dance" {
   var show = Show(Piece.lotus.figure())
   show.begin()
-  show.elapse(2300.0, :steady)
+  show.run_for(2200.0, :steady)
+  show.elapse(100.0, :steady)
   expect show.dance.tick() == 20
 }
 
 test "time that runs backward takes nothing from the dance" {
   var show = lotus_under_way()
-  show.elapse(750.0, :steady)
+  show.run_for(750.0, :steady)
   var watch = Stopwatch()
   show.catch_up(edit watch, 100.0, :steady)
   show.catch_up(edit watch, 100.0 + each(-1.0, -5000.0, F64.nan()), :steady)

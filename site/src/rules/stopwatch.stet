@@ -1,7 +1,7 @@
 // Turns the times of the browser's frames and presses into time for the show.
 
 // After a stall, the dance carries on from about where it was, and doesn't leap ahead.
-const longest_frame_ms = 120.0
+pub const longest_frame_ms = 120.0
 
 pub type Stopwatch {
   frame_ms: F64 = 0.0,
