@@ -3,11 +3,13 @@
 @palette { color: #8f7bff; buttons: ink }
 
 :root {
+  /* A canvas can't use this, so paint/palette.stet has it too. */
+  --night-sky: #06050f;
   --radius: 0.6rem;
   --font-heading: "Iowan Old Style", "Palatino Linotype", Palatino, Georgia, serif;
 }
 
-body { margin: 0; background: #06050f }
+body { margin: 0; background: var(--night-sky) }
 button { touch-action: manipulation }
 
 /* views/tinted.stet sets these hues from the figure's palette. */
@@ -29,7 +31,7 @@ b:is(.loops, .petals, .partner) { color: hsl(var(--hue) 100% 74%) }
   display: grid;
   grid-template: "house header" auto "house wings" minmax(0, 1fr) / minmax(0, 1fr) 24rem;
   height: 100dvh;
-  background: #06050f;
+  background: var(--night-sky);
 }
 
 .theater > header, .wings { border-left: 1px solid #ffffff12; background: #0c0a1a }
@@ -98,6 +100,6 @@ dialog h2 { margin: 0; font-size: 1.7rem; outline: none }
 /* High contrast replaces every color but a canvas's own, and light only shows in the dark. So the
    stage, its timeline and every other picture keep their night sky. */
 @media (forced-colors: active) {
-  .house, canvas { forced-color-adjust: none; background: #06050f }
+  .house, canvas { forced-color-adjust: none; background: var(--night-sky) }
   .grand { border: 2px solid }
 }

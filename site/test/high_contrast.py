@@ -231,17 +231,22 @@ class Sights(unittest.TestCase):
                     tab.frames(until_ms, until_ms)
                 self.assert_nothing_is_lost()
 
-    def test_a_saved_picture_is_the_same_in_any_theme(self):
+    def test_a_saved_picture_is_the_same_in_any_theme_and_has_the_pages_night_sky(self):
         set_scene("dahlia", 6000)
         tab.run("""const pictures = [];
+          let corner;
           HTMLCanvasElement.prototype.toBlob = function (done) {
             pictures.push(this.toDataURL());
+            corner = [...this.getContext("2d").getImageData(0, 0, 1, 1).data];
             done(null);
           }""")
         for theme in [None, *HIGH_CONTRAST]:
             look(theme)
             tab.click(".controls .grand + .pair button")
         self.assertEqual(tab.run("[pictures.length, new Set(pictures).size]"), [3, 1])
+        look(None)
+        sky = tab.run("getComputedStyle(document.body).backgroundColor")
+        self.assertEqual(sky, "rgb({}, {}, {})".format(*tab.run("corner")))
 
 
 unittest.main()

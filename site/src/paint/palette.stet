@@ -26,8 +26,12 @@ pub fn Palette.hue_of(self, hand: Hand, spin: Spin) -> Int {
   if spin == :loops { own.loops } else { own.petals }
 }
 
+// The page has this as --night-sky in style.css, since it needs it before any code has run.
+pub const night_sky = "#06050f"
+
 // Two trails can burn the middle of a duet white, so a ring or a light there needs a dark edge.
-pub const shade = "rgb(6 5 15 / 0.8)"
+// It's the sky, at an opacity of 80%.
+pub const shade = "{night_sky}cc"
 
 pub fn color(hue: Int, lightness: Int = 60, opacity: F64 = 1.0) -> Text {
   "hsl({hue} 100% {lightness}% / {opacity})"

@@ -3,6 +3,7 @@ import browser
 import ../rules/performance { Performance }
 import ./brush { Brush, stage_width }
 import ./film
+import ./palette { night_sky }
 
 const pixels = 1600
 
@@ -12,7 +13,7 @@ pub fn make(dance: Performance, title: Str) -> HTMLCanvasElement {
 
   paper = document.create_element("canvas")
   printer = Brush(paper, pixels)
-  printer.pen.fill_style = "#06050f"
+  printer.pen.fill_style = night_sky
   printer.pen.fill_rect(-stage_width / 2.0, -stage_width / 2.0, stage_width, stage_width)
   printer.cover_with(exposure)
   printer.pen.font = "italic 18px Palatino, Georgia, serif"

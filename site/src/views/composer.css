@@ -8,7 +8,7 @@ canvas {
   width: 100%;
   aspect-ratio: 1;
   border-radius: var(--radius);
-  background: #06050f;
+  background: var(--night-sky);
   object-fit: contain;
 }
 

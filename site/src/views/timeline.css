@@ -14,7 +14,7 @@
 }
 
 .ring, .press, .playhead { position: absolute; top: 50%; translate: -50% -50%; border-radius: 50% }
-.ring { width: 16px; height: 16px; border: 2px solid #fff; background: #06050f }
+.ring { width: 16px; height: 16px; border: 2px solid #fff; background: var(--night-sky) }
 .playhead { width: 10px; height: 10px; background: #fff; box-shadow: 0 0 10px 3px #fff8 }
 
 .press {
@@ -31,5 +31,5 @@
 
 @media (forced-colors: active) {
   .beat { background: hsl(var(--hue) 90% 62%) }
-  .playhead { box-shadow: 0 0 0 2px #06050f }
+  .playhead { box-shadow: 0 0 0 2px var(--night-sky) }
 }
