@@ -1,231 +1,204 @@
 # Petals of Light
 
-A game of one button, or two in a duet. A performer's arms circle steadily while two glowing poi trace flowers. Each
-press reverses the outer poi, turning inward loops into outward petals and back. Follow the faint
-figure without tangling the cords, and the dance ends as a long exposure that you can save.
+Petals of Light is a game of timing that's played in a browser. A performer's arms circle steadily while two
+glowing poi trace flowers. You reverse a poi at just the right moments, turning its inward loops into outward
+petals and back, to draw a figure without tangling the cords. Each dance ends as a long exposure that you can
+save.
 
-Poi are weights swung on cords, an art that comes from the Māori of New Zealand. This is a modern
-light show, and not a picture of the traditional dance.
+Poi are weights swung on cords, an art that comes from the Māori of New Zealand. This is a modern light show,
+and not a picture of the traditional dance.
 
-## Playing
+## Your first three stars
 
-- **Begin,** and then tap the stage or press **Space** as the light reaches each white ring.
-  **Esc** pauses, **R** starts over, and **M** turns the sound off or on.
-- If the key in the place of F, R or M types a letter that isn't Latin, it acts as F, R or M. On a Latin
-  layout, it's the key that types the letter. Shift makes no difference to those or to Space, and with Ctrl,
-  Alt or Command they're left to the browser.
-- **Resume** counts you in again. In the last half beat of that count-in, a press counts if, made at the
-  moment of the pause, it would have answered a ring of its own poi that has no press yet. It counts at
-  once, and is judged, shown, sounded and saved as a press at that moment. The count-in carries on. Any
-  other press in a pause or a count-in does nothing, whether it's by key, button or stage.
-- There are twelve solos, six duets, three tempos and three cords. Close a figure with no ring missed, and
-  you get stars for tracing 70%, 90% and 98% of it. Your best take lights its tile, and is kept in your
-  browser.
-- **Compose** lets you write a figure of your own, or invents one. Your latest draft is kept in your
-  browser too, and every tab has the same one. **Undo** takes back up to 1,000 changes to it, until a
-  reload. A drag of a slider is one change however it ends, and whatever you do next is another. A drag in
-  another tab comes back a notch at a time.
-- **Copy link** shares the figure that's on the stage, before a dance or with its picture.
+You need Stet, and Node 22.15 or later. Run this in the project's folder:
 
-## Duets
+    stet run
 
-The partner has a phrase too. If that's all petals, the figure is a solo, and otherwise it's a duet, in
-which you reverse both poi. Six duets follow the twelve solos.
+1. Open http://127.0.0.1:8080. The stage is demonstrating the first figure, the Lotus.
+2. Click **Begin**. After a count of three, the outer light sets off along a faint figure.
+3. Press **Space** once, when that light is in the middle of the white ring. That's 6 seconds after Begin.
+4. Let the dance finish. The page says "Closed · 100% traced", and gives you three stars.
 
-- **F** or the stage's left half reverses the partner, and **Space** or the right half the outer poi.
-  Each has a button, a faint figure, rings, a sound and a row on the timeline. The partner's rings are
-  diamonds, and the outer poi's are circles. In a solo, F does nothing.
-- A press answers only its own poi's rings, and is judged at that poi's speed. A beat lasts as long as
-  the faster poi needs.
-- A duet is closed when both arms and both poi are back at their starting steps. A tick is traced if
-  both cords are within 20° of their targets, and a star needs a press for every ring of both.
-- A duet is a target only if it closes, never tangles, and leaves room for slips in both hands at once.
-- The composer has a row of beats for each poi, and Surprise me gives a duet if the draft is one. A
-  duet's link has the partner's phrase as an eighth part.
+A press that's a tenth of a second late earns only two. If so, click **Try again**.
 
-These must always hold:
+## The rules
 
-- A press never changes the other poi's path, and never makes either light jump or changes a cord's length.
-- One "exact" press for each ring of each poi, and no other, closes any duet with no tangle.
-- Every solo, link and saved take plays and scores as it did before there were duets.
+### Pressing
 
-## Short, usual or long cord
+The gallery has twelve solos and then six duets, and none is locked. In a solo you reverse only the outer poi.
+In a duet you reverse its partner too, and each poi has its own button, faint figure, rings, sound and row on
+the timeline. If you press for both at once, both count.
 
-Beside the tempo is a choice of cord for the outer poi. **Short** is 120 units, **Long** is 200 and **Usual**
-is the figure's own length. The demonstration, the faint figure, the rings, the dance and its picture use it.
+| To reverse | Press | Or tap | Its rings are |
+|-|-|-|-|
+| the outer poi | **Space** | the stage, or its right half in a duet | circles |
+| the partner | **F**, which does nothing in a solo | the stage's left half | diamonds |
 
-- Choosing another cord puts the figure on the stage afresh, and abandons any dance. The choice stays from
-  figure to figure. It's Usual when the page loads and after Perform it, and it's never in a link.
-- **A figure that could tangle on the chosen cord keeps its usual one,** and the page says so. On Long even a
-  perfect dance tangles the Dragonfly, the Iris, the Dogwood and the Columbine. Composed figures get the same
-  check, with its room for slips. The choice stays on for the next figure.
-- Stars count on any cord. A figure has one best take, which its tile shows on the cord that it was danced with.
+A ring is answered by its own poi's first press within half a beat of it, and any other press is "stray". An
+answer is "exact" if the slip is worth at most 20° of that poi's swing, and otherwise it's "early" or "late".
+A ring only turns white once touching it would no longer mislead you, which can depend on the cord. The
+Jasmine on a short cord has some that are white for only half a beat.
 
-These must always hold:
+A press acts at once. The poi then runs a little fast or slow, until it's where a reversal on the nearest beat
+would have put it. So a figure can still close exactly, and the slip stays in the picture and the score.
 
-- On Usual, every figure and link plays and scores as it did before there was a choice. So does every take
-  that was already saved, whichever cord is chosen.
-- The choice never changes a figure's beats, or the times of its rings.
+**R** starts over, and **M** turns the sound off or on. On a Latin layout, F, R and M are the keys that type
+those letters. A key that's in the place of F, R or M acts as that letter if it types one that isn't Latin.
+Shift makes no difference to those or to Space, and with Ctrl, Alt or Command they're left to the browser.
 
-## High contrast
+### Time and pauses
 
-In a high-contrast theme, dark or light, the controls take the theme's colors. A star that's won is solid,
-and one that isn't is hollow. The stage, its timeline, the tiles' figures and the composer's picture keep
-their own colors on a night sky, since light doesn't show on white. A saved picture is the same in any theme.
+There are three tempos. In a duet, a beat lasts as long as the faster poi needs. If the page stalls, that
+counts as 120 ms and isn't made up, and a press made later in the stall falls at the end of that time.
 
-This must always hold: the stars that you see are the stars that you earned, in any theme.
+**Esc** and **Pause** hold the dance at the moment that they're pressed. Leaving the window or opening Compose
+holds it at the latest frame. **Resume**, or a click on the stage, counts you in again.
+
+A press in the last half beat of that count-in counts if it would have answered a ring at the moment of the
+pause. It's at once judged, shown, sounded and saved as a press at that moment, and the count carries on. Any
+other press in a pause or a count-in does nothing, whether it's by key, button or stage.
+
+### Endings and stars
+
+The cords tangle if the gap between them is under 22 units, on a stage that's 1,040 wide. That's about a
+light's width, and it ends the dance. A dance that runs its whole length with no tangle is closed if both arms
+and both poi are exactly back where they started, and otherwise it's left open. A solo's verdict and advice
+just say "the poi", since only the outer one can be left open.
+
+"Traced" is the share of the figure's time in which both cords were within 20° of their targets. Close a
+figure with every ring answered, and you get one star for tracing 70%, two for 90% and three for 98%, at any
+tempo and on any cord.
+
+The picture on the stage marks the cords that caught, or an open end, and goes at the next dance. **Save
+picture** gives a photograph with no such marks.
+
+Each figure in the gallery has one best take, which is kept in your browser. It lights the figure's tile, on
+the cord that it was danced with. A dance takes that place if it has a star and traced more than any starred
+take that's there. Links and takes from earlier versions of the game still play and score the same. An old
+link does so on the usual cord, and an old take whichever cord is chosen.
+
+### The cord
+
+The outer poi's cord can be **Short**, which is 120 units, **Long**, which is 200, or **Usual**, which is the
+figure's own length. The demonstration, the faint figure, the rings, the dance and its picture all use it.
+Choosing another cord abandons any dance, and puts the figure on the stage afresh. The choice stays from
+figure to figure. It's Usual when the page loads and after Perform it, and it's never in a link.
+
+A figure that would fail the check below on the chosen cord keeps its usual one, and the page says so. On
+Long, even a perfect dance would tangle the Dragonfly, the Iris, the Dogwood and the Columbine.
+
+### Composing and sharing
+
+**Compose** lets you write a routine, which is the plan of a dance, with a row of beats for each poi, and
+**Perform it** puts it on the stage. It's a solo if the partner's row is all petals, and otherwise it's a
+duet, even if that row is all loops and so has no rings. A change of form can squeeze out the partner's only
+loops, which leaves a solo. **Surprise me** invents a figure, which is a duet if the draft is one.
+
+A routine only becomes a figure that you can dance by passing one check, whether it's from the gallery, the
+composer, a link or a choice of cord. It has to close, never tangle, and leave room for slips in both hands at
+once. For that, the check follows each poi's two dances of "exact" presses that stray furthest, one each way.
+It refuses the routine if any of them is left open, or if the cords could tangle at any angles in between. The
+composer names one kind of flaw at a time, and the next once that's mended.
+
+Your latest draft is kept in your browser, and every tab has the same one. **Undo** gives back exactly the
+draft that you had, for up to 1,000 changes, until a reload. A drag of a slider is one change however it ends,
+and whatever you do next is another. A key that moves a slider in mid-drag is a change of its own, between the
+drag's two parts. A drag in another tab comes back a notch at a time.
+
+**Copy link** shares the figure that's on the stage, before a dance or with its picture. A duet's link has the
+partner's beats as an eighth part. A composed figure lives only in its link, and Back returns to it after
+another is chosen. A linked figure doesn't open in the composer.
+
+### The screen
+
+In a small window, the stage is scrolled into view in preference to its buttons.
+
+In a high-contrast theme, dark or light, the controls take the theme's colors. The stage, its timeline, the
+tiles' figures and the composer's picture keep their own, on a night sky, and a saved picture is the same in
+any theme. A star that's won is solid, and one that isn't is hollow. In every theme, the stars that you see
+are the stars that you earned.
+
+## What's proved, and what's only tested
+
+The proofs cover the rules, and not the page. It's only tested that the page hands them its frames and
+presses, that it shows and draws what they answer, and that nothing crashes or hangs. Time passes in ticks, in
+each of which an arm takes one of a circle's 3,600 steps.
+
+### Proved
+
+- **A reversal never makes a light jump or changes its cord's length.** It flips its own poi's spin, and moves
+  neither poi nor the trail so far. In each tick, even in the demonstration, both arms take exactly one step,
+  and each poi turns at under twice its usual speed. No hand or light moves more than 7.2 units across or up
+  and down, and each cord keeps its length to a millionth of a unit.
+- **A press never changes the other poi's path.** In any two dances of a figure, a poi that gets the same
+  presses takes the same path, for as long as both last. A solo's partner has no rings, and is always exactly
+  on its target.
+- **A dance only goes forward,** and keeps its trail, until you start over or choose another figure or cord. A
+  pause or a count-in holds it. No stall counts for more than the rules say, and a frame or a press moves the
+  arms on by at most 11°.
+- **Presses count, and are "stray", just as the rules say.** One that counts in a count-in is never "stray",
+  and a press that slips too far is never "exact".
+- **A dance is tangled or closed, earns its stars and is 100% traced exactly when the rules say.**
+- **Every target follows its routine, closes, and is tangled at no tick.** Every routine that does so is
+  accepted, unless the check finds no room for a slip. Cords that aren't tangled can't pass through each other
+  before the next tick.
+- **Every target can be danced.** Pressing on the very tick of each ring dances it perfectly. One "exact"
+  press for each ring, and no other, never leaves it open. Such presses never tangle it either, so long as the
+  check's search for tangles misses none.
+- **A choice of cord never changes a figure's beats, or the times of its rings.** Usual gives the very figure
+  that was there, and Short and Long give what the rules say.
+- **A saved take is the dance that was played.** Only its presses are saved, and its cord if that isn't the
+  figure's own. Replaying them gives that very dance, pauses or not. The best take is chosen as the rules say,
+  with each judged on its own cord, and no other figure's take is touched.
+- **An Undo restores the whole routine,** straight after a change or after a drag of two moves, whatever came
+  before.
+
+### Only tested
+
+- Measuring the gap between the cords is only tested, and all that's proved about tangles relies on it. So is
+  that the search for tangles misses none when it skips angles where the gap is wide.
+- It's only tested that safe routines aren't refused. A few could be, since the check counts some angles that
+  no presses give. A trial of 600,000 solos found none, and nor do the tests' few dozen duets.
+- That "exact" presses earn three stars is only tested, for the gallery's figures. On a composed one, slips
+  can add up until there's no star at all.
+- Old links and takes are compared with answers that were recorded for the twelve solos and 300 other
+  routines, and with albums in their older forms.
+- Of the dance, tests alone cover its tempo, that presses don't change that, the lengths of a beat and of a
+  count-in, where a figure starts and which way it faces, a percentage below 100, the words "early" and
+  "late", and the duets' symmetry.
+- Of the cord, tests alone cover which figures are refused Long, that none is refused Short, and that the
+  partner's cord and path stay as they were.
+- Of the composer, tests alone cover its advice, its saved draft, longer drags, where each drag ends, when
+  Undo is disabled, and going back further than one Undo.
+- Of the page, tests alone cover the keys and other controls, the rings, the timeline, the stars on the
+  screen, links, the address and its history, that each take is stored under its own figure, high contrast and
+  which notes it asks for. They also check that, in a running dance, a light on the figure touches a white
+  ring only when a press would answer it.
+
+The game has only been tried in Chromium, where keyboard layouts and high contrast were emulated. Nobody has
+listened to the sound.
+
+## Known limits
+
+- If a tooltip is open, the first Esc only closes it, and the second pauses the dance.
+- The page opens more slowly when every figure has a best take in the album.
+- Going back to a build that has no choice of cord can lose a take's cord, and its stars with it.
+- On an Arabic or a Thai layout, M only works without Shift. With it, that key types a sign and no letter, as
+  it does on a French layout, where it mustn't act as M.
 
 ## Working on it
 
-It's written in Stet, whose pages are experimental, and has only been tried in Chromium.
+The game is written in Stet, whose pages are experimental.
 
-    stet run --watch    # serves the page, and needs Node 22.15 or later
+    stet run --watch    # serves the page, and reloads it as you edit
     stet test --scripts # the page's tests need Chromium, and those in site/test Python 3 too
     stet prove
     stet release        # writes the site to site/dist
 
-In site/src, rules/ has the rules and no vars or views, game.stet has the state, paint/ draws on the
-canvas, sound/ plays the notes and views/ has the markup. The longer proofs are in rules/proofs/. The code
-calls the outer poi the lead, a ring's tick a cue, and a figure in the gallery a piece.
+In site/src, rules/ has the rules and no vars or views, and its longer proofs are in rules/proofs/. The state
+is in game.stet and drafting.stet, paint/ draws on the canvas, sound/ plays the notes and views/ has the
+markup. Each file of tests is named for its subject, and their shared helpers are in playing.tests and
+rules/drawn.tests. The scripts in site/test try what a page test can't.
 
-## The rules that it keeps
-
-A circle has 3,600 steps, and time passes in ticks. In each tick an arm takes one step, and its poi a few.
-The stage is 1,040 units wide. A routine is a dance's written plan, and a figure is a routine that has
-passed the check for tangles.
-
-The proofs cover the rules, and not the page. It's only tested that the page hands them its frames and
-presses, that it shows and draws what they answer, and that nothing crashes or hangs.
-
-**A reversal never makes the light jump or changes its cord's length.**
-
-- Proved: a press during a dance flips its own poi's spin, and moves neither poi nor the trail so far.
-  A press in a pause does nothing, and nor does one for the partner in a solo.
-- Proved: a press in a count-in counts exactly when at most half a beat is left, and its own poi has a ring
-  with no press yet within half a beat of where the dance was paused. It's then a press at that tick, which
-  moves nothing, is never judged "stray", and leaves the count as it was. Any other does nothing, and so does
-  every press in the count-in that opens a dance.
-- Proved: whenever the presses come, in each tick both arms take exactly one step, and each poi turns
-  at under twice its usual speed. No hand or light then moves more than 7.2 units across or up and down,
-  and each light is its cord's length from its hand, to a millionth of a unit. That holds in the
-  demonstration too.
-- Proved: a dance only goes forward, and keeps its trail, until the player starts over or chooses
-  another figure or cord. A pause holds it. However long the page stalls, a frame or a press moves the
-  arms on by at most 11°, and at most 120 ms is counted from one frame to the next.
-- Only tested: that a dance keeps its tempo, and that presses don't speed it up or slow it down. So is the
-  length of a count-in.
-
-**A press never changes the other poi's path.**
-
-- Proved: in any two dances of a figure, a poi that gets the same presses takes the same path, for as
-  long as both last. A tangle still ends the dance for both poi.
-- Only tested: which poi each key, button and half of the stage reverses, and that two at once both count.
-
-**A figure counts as closed only when both arm and poi return to their starting steps.**
-
-- Proved: a dance ends as closed exactly when it has run its whole length with no tangle, and both
-  arms and both poi are at those steps.
-- Proved: it earns a star exactly when it's closed, every ring has a press of its own poi within half a
-  beat, and it's at least 70% traced. The other two come at 90% and 98%. It's 100% traced exactly when it
-  ran its whole length with both cords within 20° of their targets.
-- Only tested: how a percentage below 100 is worked out, and that the stars on the screen are those that
-  were earned, in any theme.
-
-**Every target comes from a routine checked to be free of tangles.** That's so whether it comes from the
-gallery, the composer, a link or a choice of cord. Cords are tangled when the gap between them is under 22
-units, which is about a light's width.
-
-- Proved: every figure follows its routine, is tangled at no tick, and closes. Every routine that does
-  so is accepted, unless it leaves no room for a slip (see below).
-- Proved: cords that are 22 units apart can't pass through each other before the next tick.
-- Only tested: measuring the gap, which everything that's proved about tangles relies on. So are where a
-  figure starts and which way it faces.
-
-**Every target can be danced.**
-
-- Proved: pressing on the very tick of each ring dances any figure perfectly, and closes it.
-- Only tested: that the rings and the timeline are drawn for those ticks. So is that, while a dance is
-  running, a light on the figure touches a white ring only when a press would count.
-
-**One "exact" press for each ring of each poi, and no other, closes any figure with no tangle.** A press
-is "exact" if it's so near its ring's moment that the slip is worth at most 20° of the poi's swing. The
-check for slips follows the two such dances that stray furthest, one each way, for each poi. It refuses a
-routine if any of them is left open, or if the cords could tangle at any angles in between.
-
-- Proved: such presses never leave a figure open, in any mix of early and late. A press that's further
-  from a ring is never judged "exact". A press is judged "stray" exactly when it isn't the first for a ring.
-- Proved, if the check's search for tangles misses none: such presses never tangle a figure either. The
-  search skips angles where the gap is wide, and that it misses nothing is only tested.
-- Only tested: the beat and the poi that the composer names when it refuses a routine.
-- Only tested: that safe routines aren't refused. A few could be, since the check counts some angles that
-  no presses give. A trial of 600,000 solos found none, and nor do the tests' few dozen duets.
-- Closing doesn't promise a star. That "exact" presses earn all three is only tested, for the gallery's
-  figures. On a composed one, slips can add up until there's no star at all.
-
-**Undo gives back exactly the draft that I had.**
-
-- Proved: whatever came before, an Undo straight after a change, or after a drag of two moves, restores
-  the whole routine, with both its phrases.
-- Only tested: going further back, longer drags, when the button is disabled, and that the composer hands
-  over every change, tells where each drag ends, and saves what comes back.
-
-**A saved take is the dance that was played.** Only its presses are saved, for each hand, and its cord if
-that isn't the figure's own.
-
-- Proved: replaying the presses of any finished dance gives that very dance, pauses or not. So does replaying
-  a take of a gallery figure, whichever cord was chosen for it.
-- Proved: a dance is kept, with its cord, if it has a star and traced more than any starred take that's
-  saved for its figure. That take is judged on its own cord. No other dance changes what's saved, and no
-  other figure's take is touched.
-- Only tested: that the page saves each dance under its own figure's name, and the trip through the
-  browser's storage.
-
-**Every solo, link and saved take plays and scores as it did before there were duets.**
-
-- Proved: whatever is pressed in a solo, its partner has no rings and is always exactly on its target.
-- Only tested: the rest, against answers that were recorded before duets for the twelve solos and 300
-  other routines.
-
-**A choice of cord changes nothing but that cord.**
-
-- Proved: Usual gives the very figure that was there. Short and Long give the same routine with an outer
-  cord of 120 or 200, if that passes the check, and otherwise the figure as it was.
-- Proved: on any cord, a figure has the same beats, of the same length, and its rings come at the same
-  times.
-- Only tested: that the partner's cord and path stay as they were, which figures are refused Long, that
-  none is refused Short, and that older takes are read as on their own cords. So is all that the page does
-  with the choice, including the address.
-
-The rest is only tested: the length of a beat, the words for each press, the composer's advice and its
-saved draft, links and the history, the controls, the keys on other layouts, what shows in high contrast, the
-duets' symmetry, and which notes the page asks for. Layouts and high contrast are only emulated, in Chromium.
-Nobody has listened to the sound.
-
-## Where the brief was silent
-
-- **A press acts at once, and the wrist makes up the difference.** Nobody can press on an exact tick,
-  so after a reversal the poi runs a little fast or slow until it's where a reversal on the nearest
-  beat would have put it. Closing can then be exact and still be possible, and the slip stays in the
-  picture and the score.
-- A stall isn't made up afterward. It counts as 120 ms, and a press made later in it falls at the end
-  of those.
-- Esc and Pause hold the dance at the moment that they're pressed. Leaving the window or opening Compose
-  holds it at the latest frame.
-- A tangle ends the dance, and the picture on the stage marks the cords that caught. A saved picture is
-  a photograph, and marks neither a tangle nor an open end. An unsaved one goes at the next dance.
-- "Traced" is the share of ticks in which each cord is within 20° of its target's.
-- A solo's verdict and advice still say "the poi", since only the outer one can be left open. The
-  composer names one kind of flaw at a time, so if one poi is open and a slip could leave the other so,
-  it names the second once the first is mended.
-- A partner's phrase that's all loops makes a duet, though the partner has no rings. A change of form
-  can squeeze out the partner's only loops, which leaves a solo, and Undo brings them back.
-- A white ring waits while touching it would mislead, so how soon it appears can depend on the cord, though
-  its moment never does. The Jasmine on Short gets only half a beat of white ring for some of its cues.
-- On an Arabic or a Thai layout, M only works without Shift. With it, that key types a sign and no letter,
-  as it does on a French layout, where it mustn't act as M.
-- A key that moves a slider in the middle of a drag is a change of its own, between the drag's two parts.
-- In a small window, the stage is scrolled into view in preference to its buttons.
-- Stars count at any tempo, and no figure is locked. A composed figure lives only in its link, and Back
-  returns to it after another is chosen. A linked figure doesn't open in the composer.
-- The page uses Stet's look, icons, dialog, toasts, tooltips, shortcuts and undo. It leaves widgets/tabs
-  out of the gallery, since its arrow keys select as they move, which would abandon a dance.
+The page uses Stet's look, icons, dialog, toasts, tooltips, shortcuts and undo. It leaves widgets/tabs out of
+the gallery, since its arrow keys select as they move, which would abandon a dance.
