@@ -90,6 +90,7 @@ pub fn save(tab: BrowserTab) {
   expect tab.downloads().size == before + 1
 }
 
+// The rest are for the composer, which opens with this on a first visit.
 pub const first_draft = "threefold.LLLLLLPP.5.190.outward.3.5"
 
 pub fn open_composer() -> BrowserTab {
@@ -98,7 +99,8 @@ pub fn open_composer() -> BrowserTab {
   tab
 }
 
-pub fn open_saved(written: Str) -> BrowserTab {
+// Opens the composer on a draft that was saved on an earlier visit.
+pub fn open_draft(written: Str) -> BrowserTab {
   tab = open_game()
   tab.store(:local, "draft", "\"{written}\"")
   tab.reload()
@@ -106,7 +108,7 @@ pub fn open_saved(written: Str) -> BrowserTab {
   tab
 }
 
-pub fn report(tab: BrowserTab) -> Text { tab.texts(css(".proof p")).join("") }
+pub fn advice_in(tab: BrowserTab) -> Text { tab.texts(css(".proof p")).join("") }
 
 pub fn phrase_in(tab: BrowserTab, hand: Str) -> Text {
   beats = ".phrase.hand-{hand} button"

@@ -1,15 +1,15 @@
 import test_tabs { css }
-import ../playing { open_composer, open_saved, report }
+import ../playing { advice_in, open_composer, open_draft }
 
 with test_tabs
 
 test "an open routine can't be performed until its advice is taken" {
   tab = open_composer()
-  expect report(tab) == "It closes, and the cords never meet."
+  expect advice_in(tab) == "It closes, and the cords never meet."
 
   // Three phrases then have two more beats of petals than loops, each of 300 ticks of 5 steps.
   for beat in 4..=6 { tab.click("Beat {beat}: loops") }
-  expect report(tab)
+  expect advice_in(tab)
     == "The poi ends 180° from its start. It would close at 2, 4, 6, 8 or 10 turns a lap."
   expect tab.is_disabled("Perform it")
   tab.type("Turns a lap", "6")
@@ -21,14 +21,14 @@ test "an open routine can't be performed until its advice is taken" {
 test "a tangled routine can't be performed until its arms are spread" {
   tab = open_composer()
   tab.type("Arms apart", "1")
-  expect report(tab).starts_with("It tangles in beat ") and tab.is_disabled("Perform it")
+  expect advice_in(tab).starts_with("It tangles in beat ") and tab.is_disabled("Perform it")
   tab.type("Arms apart", "6")
   expect tab.is_enabled("Perform it")
 }
 
 test "a saved draft that a slip could tangle opens, and can be performed once it's mended" {
-  tab = open_saved("fourfold.PPPLPL.9.170.outward.4.3")
-  expect report(tab)
+  tab = open_draft("fourfold.PPPLPL.9.170.outward.4.3")
+  expect advice_in(tab)
     == "It leaves no room for a slip. A slip could make the cords meet in beat 4. "
       + "Set the arms nearer to 180° apart."
   expect tab.is_disabled("Perform it")
@@ -38,8 +38,8 @@ test "a saved draft that a slip could tangle opens, and can be performed once it
 }
 
 test "a saved draft that a slip could leave open opens, and can be performed once it's mended" {
-  tab = open_saved("sixfold.PPPL.2.175.inward.5.5")
-  expect report(tab)
+  tab = open_draft("sixfold.PPPL.2.175.inward.5.5")
+  expect advice_in(tab)
     == "It leaves no room for a slip. A slip could leave it open. Try 4, 6, 8 or 10 turns a lap."
   expect tab.is_disabled("Perform it")
   tab.type("Turns a lap", "4")
@@ -47,8 +47,8 @@ test "a saved draft that a slip could leave open opens, and can be performed onc
 }
 
 test "a duet that two slips could tangle is refused with its beat" {
-  tab = open_saved("fourfold.PLLLLL.3.200.inward.4.3.PPPPPL")
-  expect report(tab).contains("A slip could make the cords meet in beat 19.")
+  tab = open_draft("fourfold.PLLLLL.3.200.inward.4.3.PPPPPL")
+  expect advice_in(tab).contains("A slip could make the cords meet in beat 19.")
   tab.type("Arms apart", "6")
   expect tab.is_enabled("Perform it")
 }
@@ -90,8 +90,8 @@ test "a duet's advice says which poi is or could be left open, and fits its room
       "3",
     ),
   )
-  tab = open_saved(written)
-  expect report(tab) == advice and tab.is_disabled("Perform it")
+  tab = open_draft(written)
+  expect advice_in(tab) == advice and tab.is_disabled("Perform it")
   refused = tab.bounding_box("Undo").y
   tab.type("Partner's petals", petals)
   tab.type("Turns a lap", turns)
@@ -99,7 +99,7 @@ test "a duet's advice says which poi is or could be left open, and fits its room
 }
 
 test "on a phone, Undo stays put when the advice changes" {
-  tab = open_saved("fourfold.PPPLPL.9.170.outward.4.3")
+  tab = open_draft("fourfold.PPPLPL.9.170.outward.4.3")
   refused = tab.bounding_box("Undo").y
   tab.type("Arms apart", "6")
   expect tab.is_enabled("Perform it") and tab.bounding_box("Undo").y == refused

@@ -1,6 +1,6 @@
 import test_tabs { css, wait }
 import ../playing {
-  color_in, first_draft, open_composer, open_game, open_saved, phrase_in, report, written_in,
+  advice_in, color_in, first_draft, open_composer, open_draft, open_game, phrase_in, written_in,
 }
 
 with test_tabs
@@ -54,7 +54,7 @@ test "flipping a beat of the partner's makes a duet, which a surprise keeps and 
   tab.click("Partner's beat 1: petals")
   expect written_in(tab) == "{first_draft}.LPPPPPPP" and tab.is_enabled("Perform it")
   tab.type("Partner's petals", "4")
-  expect report(tab) == "The partner ends 180° from its start. Try 3, 5 or 7 petals."
+  expect advice_in(tab) == "The partner ends 180° from its start. Try 3, 5 or 7 petals."
   expect tab.is_disabled("Perform it")
   tab.click("Surprise me")
   expect phrase_in(tab, "partner").has('L') and tab.is_enabled("Perform it")
@@ -64,7 +64,7 @@ test "flipping a beat of the partner's makes a duet, which a surprise keeps and 
 
 test "a duet's draft is fitted to a new form, outlasts a reload, and can be performed" {
   set_time_limit(120s)
-  tab = open_saved("single.LLLPPPPPPLLL.4.190.inward.5.6.PPLLLLLLPPPP")
+  tab = open_draft("single.LLLPPPPPPLLL.4.190.inward.5.6.PPLLLLLLPPPP")
   tab.type("Form", "Sixfold")
   tab.reload()
   tab.click("Compose")
@@ -73,7 +73,7 @@ test "a duet's draft is fitted to a new form, outlasts a reload, and can be perf
 }
 
 test "both rows of twelve beats and every button fit a phone" {
-  tab = open_saved("single.LLLPPPPPPLLL.4.190.inward.5.7.PPLLLLLLPPPP")
+  tab = open_draft("single.LLLPPPPPPLLL.4.190.inward.5.7.PPLLLLLLPPPP")
   (dialog, perform) = (tab.bounding_box(css("dialog")), tab.bounding_box("Perform it"))
   expect perform.y + perform.height <= dialog.y + dialog.height <= 800.0
   tab.resize(320, 568)
